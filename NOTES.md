@@ -1,0 +1,15 @@
+# Notes
+
+## Open questions about the spec
+- **Are large blocks merged when they're freed?** The spec says that the heap "merges only when a request requires it", so they aren't. A large block goes into the trie as it is, and is merged along with the parked ones.
+- **Does a request that can never fit cause a merge?** Yes, since "nothing is refused until parked blocks have been merged".
+- **Does "any alignment" include numbers such as 24?** It's read as any power of two, as in C and Rust.
+
+## Rules that must always hold
+1. My block is inside the region, has the size and alignment that I asked for, and keeps its bytes until I free it.
+2. If I ask for a small size that has a block parked, I get the one that was parked last, with no search.
+3. My large request takes the smallest free block that can hold it at its alignment.
+4. Nothing is merged until a request finds no block, and the statistics say when and why it was.
+5. I'm refused only if no stretch of unused bytes could hold my block, even with everything merged.
+6. Live, parked, free and bookkeeping bytes add up to the region's size.
+7. If I pass an address that isn't a live block's, I'm told so, and nothing changes.
