@@ -1,0 +1,88 @@
+// How blocks are laid out in a region's bytes.
+//
+// A block is known by its address, which is the offset of its first usable byte and a multiple of
+// 16. Its header is the word before that. A block's size includes its header, so the next block's
+// address is this one's plus its size.
+//
+// The region begins with the start map, which has a bit for every 16 bytes, set where a block's
+// address is. Callers can't write there, so it tells a real header from bytes that look like one.
+
+pub const word_size = 8
+pub const granule = 16
+
+// This leaves room for a header, two links and a footer. Cutting a block can still leave a sliver
+// of 16 bytes, which is of no use until it's merged.
+pub const min_block = 32
+
+// Blocks below this size are small.
+pub const min_large_block = 512
+
+// Ends a list, or marks an empty branch. The start map is at 0, so no block is.
+pub const no_block = 0
+
+// A header is a number above four bits of flags. The number is the size that was asked for in a
+// live block, and the block's size in any other.
+const flag_bits = 4
+pub const live_flag = 1
+pub const free_flag = 2
+
+pub fn block_size_for(request: Size) -> Int {
+  claim result % 16 == 0 and result >= 32
+  claim result >= request + 8
+  claim result == 32 or result - 16 < request + 8
+
+  max((request + word_size + granule - 1) & ~(granule - 1), min_block)
+}
+
+pub inline fn word(region: [u8], at: Int) -> Int { Int.wrap(region.load_le64(at)) }
+
+pub inline fn set_word(edit region: [u8], at: Int, value: Int) {
+  region.store_le64(at, u64.wrap(value))
+}
+
+pub inline fn header_size(region: [u8], block: Int) -> Int {
+  word(region, block - word_size) >> flag_bits
+}
+
+pub inline fn has_flag(region: [u8], block: Int, flag: Int) -> Bool {
+  (word(region, block - word_size) & flag) != 0
+}
+
+pub inline fn set_header(edit region: [u8], block: Int, size: Int, flags: Int) {
+  set_word(edit region, block - word_size, (size <<% flag_bits) | flags)
+}
+
+// A free block repeats its size in its last word, so that the block after it can find it.
+pub inline fn write_free(edit region: [u8], block: Int, size: Int, flags: Int) {
+  set_header(edit region, block, size, free_flag | flags)
+  set_word(edit region, block + size - 2 * word_size, size)
+}
+
+// Returns the block that ends where this one starts, if it's free. The word that should be its
+// footer may be a caller's data, so it's believed only if a real header agrees with it.
+pub inline fn free_block_before(region: [u8], block: Int) -> Int? {
+  size = word(region, block - 2 * word_size)
+  if not 0 < size < block { return none }
+  before = block - size
+  is_confirmed = is_start(region, before)
+    and has_flag(region, before, free_flag)
+    and header_size(region, before) == size
+  if is_confirmed { before } else { none }
+}
+
+pub fn start_map_size(region_size: Size) -> Int {
+  region_size.ceil_div(8 * granule).round_up(word_size)
+}
+
+// Whether a block has this address, which may be any number.
+pub inline fn is_start(region: [u8], address: Int) -> Bool {
+  0 <= address < region.size
+    and (address & (granule - 1)) == 0
+    and (region[address >> 7] & start_bit(address)) != 0
+}
+
+pub inline fn mark_start(edit region: [u8], block: Int) { region[block >> 7] |= start_bit(block) }
+
+pub inline fn clear_start(edit region: [u8], block: Int) { region[block >> 7] &= ~start_bit(block) }
+
+inline fn start_bit(block: Int) -> u8 { u8(1) << ((block >> 4) & 7) }
