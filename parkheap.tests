@@ -1,0 +1,101 @@
+fn ParkHeap.states(self) -> List<BlockState> { @list_blocks().map(block => block.state) }
+
+test "a block has the bytes that were asked for, and keeps them" {
+  var heap = ParkHeap.new(4096)
+  greeting = heap.allocate(5)
+  heap.bytes(greeting).copy_from("hello")
+  other = heap.allocate(600)
+  heap.bytes(other).fill(0xff)
+  heap.free(other)
+  expect heap.bytes(greeting).utf8_lossy() == "hello"
+}
+
+test "blocks of no bytes have addresses of their own" {
+  var heap = ParkHeap.new(4096)
+  first = heap.allocate(0)
+  expect heap.allocate(0) != first and heap.bytes(first).is_empty()
+}
+
+test "small blocks are parked, and the last one parked is reused first" {
+  var heap = ParkHeap.new(4096)
+  size = each(0, 24, 25, max_small_request)
+  first = heap.allocate(size)
+  second = heap.allocate(size)
+  heap.free(first)
+  heap.free(second)
+  expect heap.states() == [:parked, :parked, :free]
+  expect heap.allocate(size) == second
+  expect heap.allocate(size) == first
+}
+
+test "large blocks are neither parked nor merged when they're freed" {
+  var heap = ParkHeap.new(4096)
+  first = heap.allocate(max_small_request + 1)
+  second = heap.allocate(max_small_request + 1)
+  heap.free(first)
+  heap.free(second)
+  expect heap.states() == [:free, :free, :free]
+}
+
+test "a large request takes the smallest block that holds it" {
+  var heap = ParkHeap.new(1 << 16)
+  var holes = List<Int>()
+  for size in [9000, 1000, 8300, 8400] { holes.push(heap.allocate(size)) }
+  for hole in holes { heap.free(hole) }
+  expect heap.allocate(8250) == holes[2]
+  expect heap.allocate(8250) == holes[3]
+  expect heap.allocate(600) == holes[1]
+}
+
+test "usage follows a block from live to parked" {
+  var heap = ParkHeap.new(4096)
+  empty = heap.usage
+  block = heap.allocate(100)
+  expect heap.usage.live == 100 and heap.usage.bookkeeping == empty.bookkeeping + 12
+  heap.free(block)
+  expect heap.usage.live == 0 and heap.usage.parked == 112 and heap.usage.free == empty.free - 112
+  expect heap.usage.bookkeeping == empty.bookkeeping
+}
+
+test "a region of any size gives out all of its free bytes, and no more" {
+  for region_size in 0..1200 {
+    var heap = ParkHeap.new(region_size)
+    room = heap.usage.free
+    expect heap.allocate(max(room - 7, 0)) fails NoRoom { .. }
+    if room > 0 {
+      block = heap.allocate(room - 8)
+      heap.bytes(block).fill(0xff)
+      expect heap.allocate(0) fails NoRoom { .. }
+      heap.free(block)
+      expect heap.allocate(room - 8) == block
+    }
+  }
+}
+
+test "a huge request is refused" {
+  var heap = ParkHeap.new(4096)
+  size = each(4096, 1 << 56, Int.max_value())
+  expect heap.allocate(size) fails NoRoom { size }
+}
+
+test "only a live block's address is accepted" {
+  var heap = ParkHeap.new(4096)
+  live = heap.allocate(200)
+  small = heap.allocate(40)
+  large = heap.allocate(600)
+  heap.free(small)
+  heap.free(large)
+
+  // Every word of the live block now looks like a live block's header.
+  header = word(heap.region, live - word_size)
+  for at in 0..200 by 8 { heap.bytes(live).store_le64(at, u64(header)) }
+
+  before = heap
+  for address in List.filled_by(4200, i => i - 50) + [Int.min_value(), Int.max_value()] {
+    if address == live { continue }
+    expect heap.free(address) fails NotLive { address }
+    expect heap.bytes(address) fails NotLive { address }
+  }
+
+  expect heap == before
+}
