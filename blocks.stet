@@ -26,6 +26,9 @@ const flag_bits = 4
 pub const live_flag = 1
 pub const free_flag = 2
 
+// The block may have unused neighbors. With no other flag, it's parked.
+pub const unmerged_flag = 4
+
 pub fn block_size_for(request: Size) -> Int {
   claim result % 16 == 0 and result >= 32
   claim result >= request + 8

@@ -8,8 +8,9 @@ pub module
 import hint
 import ./blocks {
   block_size_for, free_flag, granule, has_flag, header_size, live_flag, min_block, min_large_block,
-  no_block, set_header, set_word, word, word_size,
+  no_block, set_header, set_word, unmerged_flag, word, word_size,
 }
+import ./links
 import ./trie { Trie }
 import ./usage
 
@@ -20,7 +21,14 @@ pub const max_small_request = min_large_block - granule - word_size
 
 const small_sizes = min_large_block / granule
 
-// The region holds the start map, then the trie's table, and then blocks from `first` to `end`.
+// Where a large block keeps its item in the unmerged list, after the words that the trie uses.
+const unmerged_item = 4 * word_size
+
+// The region holds the start map, then the heads of the lists and the trie's table, and then blocks
+// from `first` to `end`.
+//
+// Wherever two unused blocks touch, at least one is parked or in the unmerged list. So a merge
+// visits only those, and costs nothing for the rest of the region.
 pub type ParkHeap {
   region: List<u8>,
   first: Int,
@@ -28,6 +36,9 @@ pub type ParkHeap {
 
   // For each small size, the block that was parked last. Its first word links to the one before.
   parked: [Int; small_sizes],
+
+  // The slot that heads the list of large unmerged blocks, which are in the trie as well.
+  unmerged_slot: Int,
   trie: Trie,
   pub readonly usage: Usage,
 }
@@ -48,7 +59,8 @@ NotLive is Shown {
 
 // Makes a heap with a zeroed region. If that's too small for a block, every request is refused.
 pub fn ParkHeap.new(region_size: Size) -> ParkHeap {
-  table = blocks.start_map_size(region_size)
+  unmerged_slot = blocks.start_map_size(region_size)
+  table = unmerged_slot + word_size
   first = (table + trie.table_size(region_size) + word_size).round_up(granule)
   room = (region_size + word_size).round_down(granule) - first
   size = if room >= min_block { room } else { 0 }
@@ -58,13 +70,14 @@ pub fn ParkHeap.new(region_size: Size) -> ParkHeap {
     first,
     end: first + size,
     parked: [no_block; small_sizes],
+    unmerged_slot,
     trie: Trie.new(table),
     usage: Usage.new(region_size, size),
   }
 
   if size > 0 {
     blocks.mark_start(edit heap.region, first)
-    heap.add_free(first, size)
+    heap.add_free(first, size, 0)
   }
 
   heap
@@ -96,7 +109,7 @@ pub inline fn ParkHeap.free(edit self, address: Int) fails NotLive {
     @park(address, block_size)
     @usage.move(block_size, :live(size), :parked)
   } else {
-    @add_free(address, block_size)
+    @add_free(address, block_size, unmerged_flag)
     @usage.move(block_size, :live(size), :free)
   }
 }
@@ -117,41 +130,110 @@ pub fn ParkHeap.bytes(self, address: Int) -> edit [u8] fails NotLive {
 fn ParkHeap.allocate_by_search(edit self, size: Int) -> Int fails NoRoom {
   hint.no_inline()
 
-  block = @find(size) else fail NoRoom { size }
+  block = @find(size) else @merge_and_find(size)
   @cut(block, size)
   block
 }
 
+fn ParkHeap.merge_and_find(edit self, size: Int) -> Int fails NoRoom {
+  hint.no_inline()
+
+  @merge_all()
+  @find(size) else fail NoRoom { size }
+}
+
 // Returns the smallest free block that can hold a request.
 inline fn ParkHeap.find(self, size: Int) -> Int? {
-  if size > @end - @first - word_size or @end == @first { return none }
+  if @has_no_blocks() or size > @end - @first - word_size { return none }
   block = @trie.smallest_from(@region, block_size_for(size))
   if block == no_block { none } else { block }
 }
 
 // Makes a live block from the start of a free one, and puts the rest back.
 inline fn ParkHeap.cut(edit self, block: Int, size: Int) {
-  whole_size = header_size(@region, block)
+  is_unmerged = has_flag(@region, block, unmerged_flag)
+  whole_size = @remove_free(block)
   block_size = block_size_for(size)
-  @trie.remove(edit @region, block, whole_size)
   set_header(edit @region, block, size, live_flag)
   @usage.move(block_size, :free, :live(size))
 
   if whole_size > block_size {
     blocks.mark_start(edit @region, block + block_size)
-    @add_free(block + block_size, whole_size - block_size)
+    @put_back(block + block_size, whole_size - block_size, is_unmerged)
   }
 }
 
+// What's left of an unmerged block is still unmerged, so it's parked if it's small.
+inline fn ParkHeap.put_back(edit self, block: Int, size: Int, is_unmerged: Bool) {
+  if is_unmerged and size < min_large_block {
+    @park(block, size)
+    @usage.move(size, :free, :parked)
+  } else {
+    @add_free(block, size, if is_unmerged { unmerged_flag } else { 0 })
+  }
+}
+
+fn ParkHeap.merge_all(edit self) {
+  for index in 0..small_sizes {
+    var block = replace(edit @parked[index], no_block)
+    while block != no_block {
+      next = word(@region, block)
+      @usage.move(index * granule, :parked, :free)
+      @merge_around(block, index * granule)
+      block = next
+    }
+  }
+
+  while @first_unmerged() is some(block) { @merge_around(block, @remove_free(block)) }
+}
+
+fn ParkHeap.first_unmerged(self) -> Int? {
+  if @has_no_blocks() { return none }
+  item = word(@region, @unmerged_slot)
+  if item == no_block { none } else { item - unmerged_item }
+}
+
+// Such a region may be too small even for the tables, so they mustn't be read.
+inline fn ParkHeap.has_no_blocks(self) -> Bool { @end == @first }
+
+// Joins a block that's in no list with the free blocks on both sides, and adds the result to the
+// trie. A parked neighbor is left alone, and joins when its own turn comes.
+fn ParkHeap.merge_around(edit self, block: Int, size: Int) {
+  var start = block, stop = block + size
+  while blocks.free_block_before(@region, start) is some(before) {
+    _ = @remove_free(before)
+    blocks.clear_start(edit @region, start)
+    start = before
+  }
+
+  while stop < @end and has_flag(@region, stop, free_flag) {
+    blocks.clear_start(edit @region, stop)
+    stop += @remove_free(stop)
+  }
+
+  @add_free(start, stop - start, 0)
+}
+
 inline fn ParkHeap.park(edit self, block: Int, size: Int) {
-  set_header(edit @region, block, size, 0)
+  set_header(edit @region, block, size, unmerged_flag)
   set_word(edit @region, block, @parked[size / granule])
   @parked[size / granule] = block
 }
 
-fn ParkHeap.add_free(edit self, block: Int, size: Int) {
-  blocks.write_free(edit @region, block, size, 0)
+fn ParkHeap.add_free(edit self, block: Int, size: Int, flags: Int) {
+  blocks.write_free(edit @region, block, size, flags)
   if size >= min_block { @trie.insert(edit @region, block, size) }
+  if flags == unmerged_flag {
+    links.push(edit @region, @unmerged_slot, block + unmerged_item)
+  }
+}
+
+// Takes a free block out of every list that it's in, and returns its size.
+inline fn ParkHeap.remove_free(edit self, block: Int) -> Int {
+  size = header_size(@region, block)
+  if has_flag(@region, block, unmerged_flag) { links.unlink(edit @region, block + unmerged_item) }
+  if size >= min_block { @trie.remove(edit @region, block, size) }
+  size
 }
 
 pub type BlockState = live | parked | free

@@ -99,3 +99,54 @@ test "only a live block's address is accepted" {
 
   expect heap == before
 }
+
+// Fills a heap with blocks of one size, and what's left with blocks that stay live.
+fn ParkHeap.fill_with(edit self, size: Int) -> List<Int> {
+  var addresses = List<Int>()
+  loop {
+    addresses.push(@allocate(size) catch _ { break })
+  }
+
+  loop {
+    _ = @allocate(0) catch _ { break }
+  }
+
+  addresses
+}
+
+test "neighbors are merged for a request that needs them, in whatever order they were freed" {
+  var heap = ParkHeap.new(8192)
+  size = each(104, 600)
+  addresses = heap.fill_with(size)
+  for index in each([1, 2, 3], [3, 2, 1], [1, 3, 2], [2, 1, 3]) { heap.free(addresses[index]) }
+  expect heap.allocate(3 * (size + 8) - 8) == addresses[1]
+  expect heap.usage.parked == 0
+}
+
+test "a parked block is cut up for a smaller request only when there's nothing else" {
+  var heap = ParkHeap.new(4096)
+  parked = heap.allocate(200)
+  heap.free(parked)
+  expect heap.allocate(heap.usage.free - 8) != parked
+  expect heap.usage.parked == 208
+  expect heap.allocate(10) == parked
+}
+
+test "what's left of a freed block is still merged with its neighbor" {
+  var heap = ParkHeap.new(8192)
+  addresses = heap.fill_with(1016)
+  heap.free(addresses[1])
+  left = each(16, 32, 496, 512)
+  expect heap.allocate(1016 - left) == addresses[1]
+  heap.free(addresses[2])
+  expect heap.allocate(1016 + left) == addresses[2] - left
+}
+
+test "a block that has been merged away can't be freed again" {
+  var heap = ParkHeap.new(4096)
+  addresses = heap.fill_with(104)
+  heap.free(addresses[1])
+  heap.free(addresses[2])
+  expect heap.allocate(200) == addresses[1]
+  expect heap.free(addresses[2]) fails NotLive { .. }
+}
