@@ -1,0 +1,118 @@
+import parkheap { ParkHeap }
+import random
+import ./plain_heap { Model, Span }
+
+// Runs the real heap and the model side by side. `contents` is what each live block should hold.
+type Trial { heap: ParkHeap, model: Model, contents: Map<Int, List<u8>>, table_bytes: Int }
+
+fn Trial.new(region_size: Size) -> Trial {
+  heap = ParkHeap.new(region_size)
+  spans = heap.list_blocks().map(block => {
+    Span { address: block.address, size: block.size, state: :free, is_merged: true }
+  })
+
+  table_bytes = region_size - spans.sum(span => span.size)
+  Trial { heap, model: Model { spans }, contents: Map(), table_bytes }
+}
+
+fn Trial.allocate(edit self, size: Int, fill: u8) {
+  if @model.choices(size).is_empty() { @model.merge() }
+  choices = @model.choices(size)
+  address = @heap.allocate(size) catch _ {
+    expect choices.is_empty()
+    @expect_no_gap_for(size)
+    return
+  }
+
+  expect choices.has(address)
+  expect address > 0 and address + size <= @heap.usage.region
+  @model.allocate_at(address, size)
+  @heap.bytes(address).fill(fill)
+  @contents[address] = List.filled(size, fill)
+}
+
+// This looks only at the live blocks, so it holds whatever the model believes about merging.
+fn Trial.expect_no_gap_for(self, size: Int) {
+  var start = @model.spans.first()?.address else return
+  needed = max((size + 8).round_up(16), 32)
+  for address in @contents.keys().sorted() {
+    expect start + needed > address
+    start = address + max((@contents[address].size + 8).round_up(16), 32)
+  }
+
+  expect start + needed - 8 > @heap.usage.region
+}
+
+fn Trial.free(edit self, pick: Int) {
+  if @contents.is_empty() { return }
+  address = @contents.keys()[pick % @contents.size]
+  expect @contents.swap_remove(address) is some(contents) and @heap.bytes(address) == contents
+  @heap.free(address)
+  @model.free(address)
+  expect @heap.free(address) fails parkheap.NotLive { address }
+}
+
+fn Trial.compare(self) {
+  blocks = @heap.list_blocks()
+  expect blocks.size == @model.spans.size
+  for index, span in @model.spans {
+    block = blocks[index]
+    expect (block.address, block.size, block.state.name)
+      == (span.address, span.size, span.state.name)
+  }
+
+  usage = @heap.usage
+  expect usage.live == @model.spans.filter(span => span.state == :live).sum(span => span.asked)
+  expect usage.parked == @model.bytes_in(:parked) and usage.free == @model.bytes_in(:free)
+  expect usage.bookkeeping == @table_bytes + @model.bytes_in(:live) - usage.live
+}
+
+// With everything freed, the whole region can be had as one block again.
+fn Trial.finish(edit self) {
+  while not @contents.is_empty() { @free(0) }
+  room = @heap.usage.region - @table_bytes
+  if room > 0 {
+    @allocate(room - 8, 0)
+    expect @contents.size == 1
+  }
+
+  @compare()
+}
+
+type Request = Int where 0 <= it <= 3000
+type Step = allocate(Request, u8) | free(u8)
+
+test "any steps agree with the model" (region_size: u16, steps: List<Step>) {
+  var trial = Trial.new(Int(region_size) % 8192)
+  for step in steps {
+    match step {
+      :allocate(size, fill) => trial.allocate(size, fill)
+      :free(pick) => trial.free(pick)
+    }
+
+    trial.compare()
+  }
+
+  trial.finish()
+}
+
+test "a long run in a crowded region agrees with the model" (seed: u32) {
+  set_time_limit(120s)
+  var rng = random.new(seed)
+  largest = [100, 700, 3000, 20_000][rng.below(4)]
+  var trial = Trial.new(25 * largest + rng.below(4096))
+  for step in 0..600 {
+    // The heap fills and drains in turn.
+    is_filling = step % 200 < 140
+    if rng.chance(if is_filling { 0.75 } else { 0.25 }) {
+      size = rng.below(if rng.chance(0.3) { 100 } else { largest })
+      trial.allocate(size, u8(rng.below(256)))
+    } else {
+      trial.free(rng.below(1000))
+    }
+
+    trial.compare()
+  }
+
+  trial.finish()
+}

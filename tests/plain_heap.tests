@@ -1,0 +1,69 @@
+// A plain heap, written from the spec: a list of blocks in order of address, searched from the
+// start. It shares no code with the real one.
+//
+// The spec doesn't say which of several equal blocks a request gets, so the model lists every
+// address that's allowed, and then follows the one that the real heap chose.
+
+pub type State = live | parked | free
+pub data Span { address: Int, size: Int, state: State, asked: Int = 0, is_merged: Bool = false }
+
+// `parked` has the parked blocks' addresses, oldest first.
+pub data Model { spans: List<Span>, parked: List<Int> = [] }
+
+fn size_with_header(asked: Int) -> Int { max((asked + 8).round_up(16), 32) }
+
+// Returns the addresses that a request may get with no merge.
+pub fn Model.choices(self, asked: Int) -> List<Int> {
+  size = size_with_header(asked)
+  last_parked = @parked.last_where(address => @spans[@index_of(address)].size == size)
+  if last_parked is some(address) { return [address] }
+
+  suitable = @spans.filter(span => span.state == :free and span.size >= size)
+  smallest = suitable.map(span => span.size).min() else return []
+  suitable.filter(span => span.size == smallest).map(span => span.address)
+}
+
+pub fn Model.allocate_at(edit self, address: Int, asked: Int) {
+  index = @index_of(address)
+  whole = @spans[index]
+  size = size_with_header(asked)
+  @parked.retain(each => each != whole.address)
+  @spans[index] = Span { address, size, state: :live, asked }
+  @add_unused(index + 1, address + size, whole.size - size, whole.is_merged)
+}
+
+pub fn Model.free(edit self, address: Int) {
+  index = @index_of(address)
+  span = @spans.remove(index)
+  @add_unused(index, address, span.size, false)
+}
+
+pub fn Model.merge(edit self) {
+  var merged = List<Span>()
+  for span in @spans {
+    if span.state == :live {
+      merged.push(span)
+    } else if merged.last()?.state == :free {
+      merged[merged.size - 1].size += span.size
+    } else {
+      merged.push(Span { ..span, state: :free, is_merged: true })
+    }
+  }
+
+  (@spans, @parked) = (merged, [])
+}
+
+pub fn Model.bytes_in(self, state: State) -> Int {
+  @spans.filter(span => span.state == state).sum(span => span.size)
+}
+
+fn Model.add_unused(edit self, index: Int, address: Int, size: Int, is_merged: Bool) {
+  if size == 0 { return }
+  state: State = if size < 512 and not is_merged { :parked } else { :free }
+  @spans.insert(index, Span { address, size, state, is_merged })
+  if state == :parked { @parked.push(address) }
+}
+
+fn Model.index_of(self, address: Int) -> Int {
+  @spans.partition_point(span => span.address <= address) - 1
+}
