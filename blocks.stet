@@ -37,6 +37,15 @@ pub fn block_size_for(request: Size) -> Int {
   max((request + word_size + granule - 1) & ~(granule - 1), min_block)
 }
 
+// Returns how far it is from a block's address to the first one with this alignment.
+pub fn padding(block: Size, alignment: Int) -> Int {
+  require alignment.is_power_of_two()
+  claim 0 <= result < alignment and (block + result) % alignment == 0
+
+  past = block & (alignment - 1)
+  if past == 0 { 0 } else { alignment - past }
+}
+
 pub inline fn word(region: [u8], at: Int) -> Int { Int.wrap(region.load_le64(at)) }
 
 pub inline fn set_word(edit region: [u8], at: Int, value: Int) {
