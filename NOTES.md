@@ -7,7 +7,7 @@
 
 ## Rules that must always hold
 1. My block is inside the region, has the size and alignment that I asked for, and keeps its bytes until I free it.
-2. If I ask for a small size that has a block parked, I get the one that was parked last, with no search.
+2. If I ask for a small size that has a block parked, I get the one that was parked last, with no search, as long as it has my alignment.
 3. My large request takes the smallest free block that can hold it at its alignment.
 4. Nothing is merged until a request finds no block, and the statistics say when and why it was.
 5. I'm refused only if no stretch of unused bytes could hold my block, even with everything merged.

@@ -29,6 +29,9 @@ pub const free_flag = 2
 // The block may have unused neighbors. With no other flag, it's parked.
 pub const unmerged_flag = 4
 
+// The block is in the trie of misfits.stet, and not the main one.
+pub const misfit_flag = 8
+
 pub fn block_size_for(request: Size) -> Int {
   claim result % 16 == 0 and result >= 32
   claim result >= request + 8
@@ -62,6 +65,10 @@ pub inline fn has_flag(region: [u8], block: Int, flag: Int) -> Bool {
 
 pub inline fn set_header(edit region: [u8], block: Int, size: Int, flags: Int) {
   set_word(edit region, block - word_size, (size <<% flag_bits) | flags)
+}
+
+pub inline fn add_flag(edit region: [u8], block: Int, flag: Int) {
+  set_word(edit region, block - word_size, word(region, block - word_size) | flag)
 }
 
 // A free block repeats its size in its last word, so that the block after it can find it.

@@ -8,9 +8,10 @@ pub module
 import hint
 import ./blocks {
   block_size_for, free_flag, granule, has_flag, header_size, live_flag, min_block, min_large_block,
-  no_block, set_header, set_word, unmerged_flag, word, word_size,
+  misfit_flag, no_block, padding, set_header, set_word, unmerged_flag, word, word_size,
 }
 import ./links
+import ./misfits { Misfits }
 import ./trie { Trie }
 import ./usage
 
@@ -24,8 +25,8 @@ const small_sizes = min_large_block / granule
 // Where a large block keeps its item in the unmerged list, after the words that the trie uses.
 const unmerged_item = 4 * word_size
 
-// The region holds the start map, then the heads of the lists and the trie's table, and then blocks
-// from `first` to `end`.
+// The region holds the start map, then the unmerged list's head and the tries' tables, and then
+// blocks from `first` to `end`.
 //
 // Wherever two unused blocks touch, at least one is parked or in the unmerged list. So a merge
 // visits only those, and costs nothing for the rest of the region.
@@ -37,17 +38,20 @@ pub type ParkHeap {
   // For each small size, the block that was parked last. Its first word links to the one before.
   parked: [Int; small_sizes],
 
-  // The slot that heads the list of large unmerged blocks, which are in the trie as well.
+  // The slot that heads the list of large unmerged blocks, which are in a trie as well.
   unmerged_slot: Int,
   trie: Trie,
+  misfits: Misfits,
   pub readonly usage: Usage,
 }
 
 // No stretch of unused bytes can hold the block.
-pub data NoRoom { size: Int }
+pub data NoRoom { size: Int, alignment: Int }
 
 NoRoom is Shown {
-  fn text(self) -> Text { "the heap has no room for {@size} bytes" }
+  fn text(self) -> Text {
+    "the heap has no room for {@size} bytes aligned to {@alignment}"
+  }
 }
 
 // The address was never returned by `allocate`, or its block has been freed.
@@ -60,8 +64,9 @@ NotLive is Shown {
 // Makes a heap with a zeroed region. If that's too small for a block, every request is refused.
 pub fn ParkHeap.new(region_size: Size) -> ParkHeap {
   unmerged_slot = blocks.start_map_size(region_size)
-  table = unmerged_slot + word_size
-  first = (table + trie.table_size(region_size) + word_size).round_up(granule)
+  trie_table = unmerged_slot + word_size
+  misfits_table = trie_table + trie.table_size(region_size)
+  first = (misfits_table + misfits.table_size(region_size) + word_size).round_up(granule)
   room = (region_size + word_size).round_down(granule) - first
   size = if room >= min_block { room } else { 0 }
 
@@ -71,7 +76,8 @@ pub fn ParkHeap.new(region_size: Size) -> ParkHeap {
     end: first + size,
     parked: [no_block; small_sizes],
     unmerged_slot,
-    trie: Trie.new(table),
+    trie: Trie.new(trie_table),
+    misfits: Misfits.new(misfits_table),
     usage: Usage.new(region_size, size),
   }
 
@@ -83,14 +89,15 @@ pub fn ParkHeap.new(region_size: Size) -> ParkHeap {
   heap
 }
 
-// Returns the address of a new block. Its bytes are whatever was there before.
-pub inline fn ParkHeap.allocate(edit self, size: Int) -> Int fails NoRoom {
-  require size >= 0
+// Returns the address of a new block, which is a multiple of both 16 and the alignment. Its bytes
+// are whatever was there before.
+pub inline fn ParkHeap.allocate(edit self, size: Int, alignment: Int = 16) -> Int fails NoRoom {
+  require size >= 0, alignment.is_power_of_two()
 
   if size <= max_small_request {
     block_size = block_size_for(size)
     block = @parked[block_size / granule]
-    if block != no_block {
+    if block != no_block and (alignment <= granule or padding(block, alignment) == 0) {
       @parked[block_size / granule] = word(@region, block)
       set_header(edit @region, block, size, live_flag)
       @usage.move(block_size, :parked, :live(size))
@@ -98,7 +105,7 @@ pub inline fn ParkHeap.allocate(edit self, size: Int) -> Int fails NoRoom {
     }
   }
 
-  @allocate_by_search(size)
+  @allocate_by_search(size, alignment)
 }
 
 // Gives a block back, without merging it with its neighbors.
@@ -127,40 +134,70 @@ pub fn ParkHeap.bytes(self, address: Int) -> edit [u8] fails NotLive {
   @region[address..address + size]
 }
 
-fn ParkHeap.allocate_by_search(edit self, size: Int) -> Int fails NoRoom {
+fn ParkHeap.allocate_by_search(edit self, size: Int, alignment: Int) -> Int fails NoRoom {
   hint.no_inline()
 
-  block = @find(size) else @merge_and_find(size)
-  @cut(block, size)
-  block
+  block = @find(size, alignment) else @merge_and_find(size, alignment)
+  @cut(block, size, alignment)
 }
 
-fn ParkHeap.merge_and_find(edit self, size: Int) -> Int fails NoRoom {
+fn ParkHeap.merge_and_find(edit self, size: Int, alignment: Int) -> Int fails NoRoom {
   hint.no_inline()
 
   @merge_all()
-  @find(size) else fail NoRoom { size }
+  @find(size, alignment) else fail NoRoom { size, alignment }
 }
 
 // Returns the smallest free block that can hold a request.
-inline fn ParkHeap.find(self, size: Int) -> Int? {
-  if @has_no_blocks() or size > @end - @first - word_size { return none }
-  block = @trie.smallest_from(@region, block_size_for(size))
+inline fn ParkHeap.find(edit self, size: Int, alignment: Int) -> Int? {
+  if @has_no_blocks() or size > @end - @first - word_size or alignment >= @end { return none }
+  block_size = block_size_for(size)
+  var block = @trie.smallest_from(@region, block_size)
+  if alignment > granule { block = @pass_over_misfits(block, block_size, alignment) }
+  if not @misfits.is_empty() {
+    block = @misfits.improve_on(@region, block, block_size, alignment)
+  }
+
   if block == no_block { none } else { block }
 }
 
-// Makes a live block from the start of a free one, and puts the rest back.
-inline fn ParkHeap.cut(edit self, block: Int, size: Int) {
+// Moves blocks out of the main trie until the smallest that's large enough also has room for its
+// padding. Returns that one, or no_block.
+fn ParkHeap.pass_over_misfits(edit self, smallest: Int, block_size: Int, alignment: Int) -> Int {
+  var block = smallest
+  while block != no_block {
+    whole_size = header_size(@region, block)
+    if padding(block, alignment) + block_size <= whole_size { break }
+    @trie.remove(edit @region, block, whole_size)
+    @misfits.insert(edit @region, block, whole_size)
+    blocks.add_flag(edit @region, block, misfit_flag)
+    block = @trie.smallest_from(@region, block_size)
+  }
+
+  block
+}
+
+// Makes a live block at the first aligned address in a free one, and puts back what's on each side.
+inline fn ParkHeap.cut(edit self, block: Int, size: Int, alignment: Int) -> Int {
   is_unmerged = has_flag(@region, block, unmerged_flag)
-  whole_size = @remove_free(block)
+  stop = block + @remove_free(block)
+  address = block + padding(block, alignment)
   block_size = block_size_for(size)
-  set_header(edit @region, block, size, live_flag)
+  set_header(edit @region, address, size, live_flag)
   @usage.move(block_size, :free, :live(size))
 
-  if whole_size > block_size {
-    blocks.mark_start(edit @region, block + block_size)
-    @put_back(block + block_size, whole_size - block_size, is_unmerged)
+  if address > block {
+    blocks.mark_start(edit @region, address)
+    @put_back(block, address - block, is_unmerged)
   }
+
+  rest = address + block_size
+  if rest < stop {
+    blocks.mark_start(edit @region, rest)
+    @put_back(rest, stop - rest, is_unmerged)
+  }
+
+  address
 }
 
 // What's left of an unmerged block is still unmerged, so it's parked if it's small.
@@ -232,7 +269,12 @@ fn ParkHeap.add_free(edit self, block: Int, size: Int, flags: Int) {
 inline fn ParkHeap.remove_free(edit self, block: Int) -> Int {
   size = header_size(@region, block)
   if has_flag(@region, block, unmerged_flag) { links.unlink(edit @region, block + unmerged_item) }
-  if size >= min_block { @trie.remove(edit @region, block, size) }
+  if has_flag(@region, block, misfit_flag) {
+    @misfits.remove(edit @region, block, size)
+  } else if size >= min_block {
+    @trie.remove(edit @region, block, size)
+  }
+
   size
 }
 

@@ -75,7 +75,7 @@ test "a region of any size gives out all of its free bytes, and no more" {
 test "a huge request is refused" {
   var heap = ParkHeap.new(4096)
   size = each(4096, 1 << 56, Int.max_value())
-  expect heap.allocate(size) fails NoRoom { size }
+  expect heap.allocate(size) fails NoRoom { size, alignment: 16 }
 }
 
 test "only a live block's address is accepted" {
@@ -149,4 +149,38 @@ test "a block that has been merged away can't be freed again" {
   heap.free(addresses[2])
   expect heap.allocate(200) == addresses[1]
   expect heap.free(addresses[2]) fails NotLive { .. }
+}
+
+test "a block has the alignment that was asked for" {
+  var heap = ParkHeap.new(1 << 18)
+  size = each(0, 100, 5000)
+  for exponent in 0..=16 {
+    expect heap.allocate(size, 1 << exponent) % max(1 << exponent, 16) == 0
+  }
+}
+
+test "an alignment that no address in the region has is refused" {
+  var heap = ParkHeap.new(4096)
+  alignment = each(4096, 1 << 40, 1 << 62)
+  expect heap.allocate(1, alignment) fails NoRoom { size: 1, alignment }
+  expect heap.allocate(1, 2048) == 2048
+}
+
+test "an aligned block is reused without any room to spare" {
+  var heap = ParkHeap.new(1 << 16)
+  size = each(64, 4096)
+  block = heap.allocate(size, 4096)
+  heap.free(block)
+  expect heap.allocate(size, 4096) == block
+}
+
+test "the gap before an aligned block is still used after it has been passed over" {
+  var heap = ParkHeap.new(1 << 16)
+  first = heap.allocate(2040, 4096)
+  _ = heap.allocate(2040, 4096)
+  _ = heap.allocate(2040, 4096)
+  expect not heap.misfits.is_empty()
+
+  gaps = [heap.allocate(2040), heap.allocate(2040)]
+  expect gaps.sorted() == [first + 2048, first + 4096 + 2048]
 }

@@ -15,32 +15,32 @@ fn Trial.new(region_size: Size) -> Trial {
   Trial { heap, model: Model { spans }, contents: Map(), table_bytes }
 }
 
-fn Trial.allocate(edit self, size: Int, fill: u8) {
-  if @model.choices(size).is_empty() { @model.merge() }
-  choices = @model.choices(size)
-  address = @heap.allocate(size) catch _ {
+fn Trial.allocate(edit self, size: Int, alignment: Int, fill: u8) {
+  if @model.choices(size, alignment).is_empty() { @model.merge() }
+  choices = @model.choices(size, alignment)
+  address = @heap.allocate(size, alignment) catch _ {
     expect choices.is_empty()
-    @expect_no_gap_for(size)
+    @expect_no_gap_for(size, alignment)
     return
   }
 
   expect choices.has(address)
-  expect address > 0 and address + size <= @heap.usage.region
+  expect address > 0 and address % alignment == 0 and address + size <= @heap.usage.region
   @model.allocate_at(address, size)
   @heap.bytes(address).fill(fill)
   @contents[address] = List.filled(size, fill)
 }
 
 // This looks only at the live blocks, so it holds whatever the model believes about merging.
-fn Trial.expect_no_gap_for(self, size: Int) {
+fn Trial.expect_no_gap_for(self, size: Int, alignment: Int) {
   var start = @model.spans.first()?.address else return
   needed = max((size + 8).round_up(16), 32)
   for address in @contents.keys().sorted() {
-    expect start + needed > address
+    expect start.round_up(alignment) + needed > address
     start = address + max((@contents[address].size + 8).round_up(16), 32)
   }
 
-  expect start + needed - 8 > @heap.usage.region
+  expect start.round_up(alignment) + needed - 8 > @heap.usage.region
 }
 
 fn Trial.free(edit self, pick: Int) {
@@ -72,7 +72,7 @@ fn Trial.finish(edit self) {
   while not @contents.is_empty() { @free(0) }
   room = @heap.usage.region - @table_bytes
   if room > 0 {
-    @allocate(room - 8, 0)
+    @allocate(room - 8, 1, 0)
     expect @contents.size == 1
   }
 
@@ -80,13 +80,14 @@ fn Trial.finish(edit self) {
 }
 
 type Request = Int where 0 <= it <= 3000
-type Step = allocate(Request, u8) | free(u8)
+type Exponent = Int where 0 <= it <= 13
+type Step = allocate(Request, Exponent, u8) | free(u8)
 
 test "any steps agree with the model" (region_size: u16, steps: List<Step>) {
   var trial = Trial.new(Int(region_size) % 8192)
   for step in steps {
     match step {
-      :allocate(size, fill) => trial.allocate(size, fill)
+      :allocate(size, exponent, fill) => trial.allocate(size, 1 << exponent, fill)
       :free(pick) => trial.free(pick)
     }
 
@@ -100,13 +101,15 @@ test "a long run in a crowded region agrees with the model" (seed: u32) {
   set_time_limit(120s)
   var rng = random.new(seed)
   largest = [100, 700, 3000, 20_000][rng.below(4)]
+  aligned_share = [0.0, 0.1, 0.9][rng.below(3)]
   var trial = Trial.new(25 * largest + rng.below(4096))
   for step in 0..600 {
     // The heap fills and drains in turn.
     is_filling = step % 200 < 140
     if rng.chance(if is_filling { 0.75 } else { 0.25 }) {
       size = rng.below(if rng.chance(0.3) { 100 } else { largest })
-      trial.allocate(size, u8(rng.below(256)))
+      alignment = if rng.chance(aligned_share) { 1 << rng.below(13) } else { 16 }
+      trial.allocate(size, alignment, u8(rng.below(256)))
     } else {
       trial.free(rng.below(1000))
     }

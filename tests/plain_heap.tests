@@ -13,14 +13,17 @@ pub data Model { spans: List<Span>, parked: List<Int> = [] }
 fn size_with_header(asked: Int) -> Int { max((asked + 8).round_up(16), 32) }
 
 // Returns the addresses that a request may get with no merge.
-pub fn Model.choices(self, asked: Int) -> List<Int> {
+pub fn Model.choices(self, asked: Int, alignment: Int) -> List<Int> {
   size = size_with_header(asked)
   last_parked = @parked.last_where(address => @spans[@index_of(address)].size == size)
-  if last_parked is some(address) { return [address] }
+  if last_parked is some(address) and address % alignment == 0 { return [address] }
 
-  suitable = @spans.filter(span => span.state == :free and span.size >= size)
+  suitable = @spans.filter(span => {
+    span.state == :free and span.address.round_up(alignment) + size <= span.address + span.size
+  })
+
   smallest = suitable.map(span => span.size).min() else return []
-  suitable.filter(span => span.size == smallest).map(span => span.address)
+  suitable.filter(span => span.size == smallest).map(span => span.address.round_up(alignment))
 }
 
 pub fn Model.allocate_at(edit self, address: Int, asked: Int) {
@@ -29,7 +32,10 @@ pub fn Model.allocate_at(edit self, address: Int, asked: Int) {
   size = size_with_header(asked)
   @parked.retain(each => each != whole.address)
   @spans[index] = Span { address, size, state: :live, asked }
-  @add_unused(index + 1, address + size, whole.size - size, whole.is_merged)
+  @add_unused(index, whole.address, address - whole.address, whole.is_merged)
+
+  rest = whole.address + whole.size - (address + size)
+  @add_unused(@index_of(address) + 1, address + size, rest, whole.is_merged)
 }
 
 pub fn Model.free(edit self, address: Int) {
