@@ -11,11 +11,15 @@ import ./blocks {
   misfit_flag, no_block, padding, set_header, set_word, unmerged_flag, word, word_size,
 }
 import ./links
+import ./merges
 import ./misfits { Misfits }
 import ./trie { Trie }
 import ./usage
 
 pub type Usage = usage.Usage
+pub type Merge = merges.Merge
+pub type MergeLog = merges.MergeLog
+pub type MergeReason = merges.Reason
 
 // A block that was asked for with up to this many bytes is parked when it's freed.
 pub const max_small_request = min_large_block - granule - word_size
@@ -43,6 +47,12 @@ pub type ParkHeap {
   trie: Trie,
   misfits: Misfits,
   pub readonly usage: Usage,
+  pub readonly merges: MergeLog,
+
+  // Each request either reuses a parked block or makes a search, and a search may be refused.
+  pub readonly reuses: Int = 0,
+  pub readonly searches: Int = 0,
+  pub readonly refusals: Int = 0,
 }
 
 // No stretch of unused bytes can hold the block.
@@ -79,6 +89,7 @@ pub fn ParkHeap.new(region_size: Size) -> ParkHeap {
     trie: Trie.new(trie_table),
     misfits: Misfits.new(misfits_table),
     usage: Usage.new(region_size, size),
+    merges: MergeLog.new(),
   }
 
   if size > 0 {
@@ -101,6 +112,7 @@ pub inline fn ParkHeap.allocate(edit self, size: Int, alignment: Int = 16) -> In
       @parked[block_size / granule] = word(@region, block)
       set_header(edit @region, block, size, live_flag)
       @usage.move(block_size, :parked, :live(size))
+      @reuses += 1
       return block
     }
   }
@@ -137,6 +149,7 @@ pub fn ParkHeap.bytes(self, address: Int) -> edit [u8] fails NotLive {
 fn ParkHeap.allocate_by_search(edit self, size: Int, alignment: Int) -> Int fails NoRoom {
   hint.no_inline()
 
+  @searches += 1
   block = @find(size, alignment) else @merge_and_find(size, alignment)
   @cut(block, size, alignment)
 }
@@ -144,8 +157,24 @@ fn ParkHeap.allocate_by_search(edit self, size: Int, alignment: Int) -> Int fail
 fn ParkHeap.merge_and_find(edit self, size: Int, alignment: Int) -> Int fails NoRoom {
   hint.no_inline()
 
-  @merge_all()
-  @find(size, alignment) else fail NoRoom { size, alignment }
+  // With nothing to merge, a second search would only repeat the first.
+  if @usage.parked > 0 or @first_unmerged() is not none {
+    reason = @reason_for_miss(size)
+    var merge = Merge { request: @reuses + @searches, size, alignment, reason }
+    @merge_all(edit merge)
+    found = @find(size, alignment)
+    @merges.record(Merge { ..merge, was_served: found is not none })
+    if found is some(block) { return block }
+  }
+
+  @refusals += 1
+  fail NoRoom { size, alignment }
+}
+
+fn ParkHeap.reason_for_miss(edit self, size: Int) -> MergeReason {
+  unused = @usage.parked + @usage.free
+  if size > unused or block_size_for(size) > unused { return :exhausted }
+  if @find(size, granule) is none { :fragmented } else { :misaligned }
 }
 
 // Returns the smallest free block that can hold a request.
@@ -210,18 +239,22 @@ inline fn ParkHeap.put_back(edit self, block: Int, size: Int, is_unmerged: Bool)
   }
 }
 
-fn ParkHeap.merge_all(edit self) {
+fn ParkHeap.merge_all(edit self, edit merge: Merge) {
+  merge.parked_bytes = @usage.parked
   for index in 0..small_sizes {
     var block = replace(edit @parked[index], no_block)
     while block != no_block {
       next = word(@region, block)
       @usage.move(index * granule, :parked, :free)
-      @merge_around(block, index * granule)
+      merge.parked_blocks += 1
+      merge.joins += @merge_around(block, index * granule)
       block = next
     }
   }
 
-  while @first_unmerged() is some(block) { @merge_around(block, @remove_free(block)) }
+  while @first_unmerged() is some(block) {
+    merge.joins += @merge_around(block, @remove_free(block))
+  }
 }
 
 fn ParkHeap.first_unmerged(self) -> Int? {
@@ -234,21 +267,25 @@ fn ParkHeap.first_unmerged(self) -> Int? {
 inline fn ParkHeap.has_no_blocks(self) -> Bool { @end == @first }
 
 // Joins a block that's in no list with the free blocks on both sides, and adds the result to the
-// trie. A parked neighbor is left alone, and joins when its own turn comes.
-fn ParkHeap.merge_around(edit self, block: Int, size: Int) {
-  var start = block, stop = block + size
+// trie. A parked neighbor is left alone, and joins when its own turn comes. Returns the number of
+// joins.
+fn ParkHeap.merge_around(edit self, block: Int, size: Int) -> Int {
+  var start = block, stop = block + size, joins = 0
   while blocks.free_block_before(@region, start) is some(before) {
     _ = @remove_free(before)
     blocks.clear_start(edit @region, start)
     start = before
+    joins += 1
   }
 
   while stop < @end and has_flag(@region, stop, free_flag) {
     blocks.clear_start(edit @region, stop)
     stop += @remove_free(stop)
+    joins += 1
   }
 
   @add_free(start, stop - start, 0)
+  joins
 }
 
 inline fn ParkHeap.park(edit self, block: Int, size: Int) {

@@ -26,6 +26,7 @@ test "small blocks are parked, and the last one parked is reused first" {
   expect heap.states() == [:parked, :parked, :free]
   expect heap.allocate(size) == second
   expect heap.allocate(size) == first
+  expect (heap.reuses, heap.searches, heap.merges.count) == (2, 2, 0)
 }
 
 test "large blocks are neither parked nor merged when they're freed" {
@@ -183,4 +184,38 @@ test "the gap before an aligned block is still used after it has been passed ove
 
   gaps = [heap.allocate(2040), heap.allocate(2040)]
   expect gaps.sorted() == [first + 2048, first + 4096 + 2048]
+}
+
+test "the statistics say which request caused a merge, and why" {
+  var heap = ParkHeap.new(4096)
+  addresses = heap.fill_with(104)
+  for address in addresses[..3] { heap.free(address) }
+  expect heap.merges.count == 0
+
+  request = heap.reuses + heap.searches + 1
+  heap.free(heap.allocate(300))
+  expect heap.allocate(0, 2048) fails NoRoom { .. }
+  heap.free(addresses[5])
+  expect heap.allocate(1000) fails NoRoom { .. }
+
+  // Nothing is left to merge for this one.
+  expect heap.allocate(1000) fails NoRoom { .. }
+
+  expect heap.merges.recent().map(merge => "{merge}") == [
+    "request {request} (300 bytes, aligned to 16): fragmented, "
+      + "merged 3 parked blocks of 336 bytes with 2 joins, then served",
+    "request {request + 1} (0 bytes, aligned to 2048): fragmented, "
+      + "merged 1 parked block of 320 bytes with 1 join, then refused",
+    "request {request + 2} (1000 bytes, aligned to 16): exhausted, "
+      + "merged 1 parked block of 112 bytes with 0 joins, then refused",
+  ]
+}
+
+test "a merge that only alignment called for is recorded as such" {
+  var heap = ParkHeap.new(4096)
+  block = heap.allocate(100, 2048)
+  _ = heap.allocate(100)
+  heap.free(block)
+  expect heap.allocate(50, 2048) == block
+  expect heap.merges.count == 1 and heap.merges.count_for(:misaligned) == 1
 }

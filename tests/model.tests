@@ -1,9 +1,17 @@
-import parkheap { ParkHeap }
+import parkheap { Merge, MergeReason, ParkHeap }
 import random
 import ./plain_heap { Model, Span }
 
 // Runs the real heap and the model side by side. `contents` is what each live block should hold.
-type Trial { heap: ParkHeap, model: Model, contents: Map<Int, List<u8>>, table_bytes: Int }
+type Trial {
+  heap: ParkHeap,
+  model: Model,
+  contents: Map<Int, List<u8>>,
+  table_bytes: Int,
+  requests: Int = 0,
+  refusals: Int = 0,
+  merges: List<Merge> = [],
+}
 
 fn Trial.new(region_size: Size) -> Trial {
   heap = ParkHeap.new(region_size)
@@ -16,11 +24,16 @@ fn Trial.new(region_size: Size) -> Trial {
 }
 
 fn Trial.allocate(edit self, size: Int, alignment: Int, fill: u8) {
-  if @model.choices(size, alignment).is_empty() { @model.merge() }
+  @requests += 1
+  if @model.choices(size, alignment).is_empty() and @model.has_unmerged() {
+    @merge_model(size, alignment)
+  }
+
   choices = @model.choices(size, alignment)
   address = @heap.allocate(size, alignment) catch _ {
     expect choices.is_empty()
     @expect_no_gap_for(size, alignment)
+    @refusals += 1
     return
   }
 
@@ -29,6 +42,21 @@ fn Trial.allocate(edit self, size: Int, alignment: Int, fill: u8) {
   @model.allocate_at(address, size)
   @heap.bytes(address).fill(fill)
   @contents[address] = List.filled(size, fill)
+}
+
+fn Trial.merge_model(edit self, size: Int, alignment: Int) {
+  before = @model
+  @model.merge()
+  @merges.push(Merge {
+    request: @requests,
+    size,
+    alignment,
+    reason: MergeReason.from_name(before.reason_for(size)) else panic("an unknown reason"),
+    parked_blocks: before.parked.size,
+    parked_bytes: before.bytes_in(:parked),
+    joins: before.spans.size - @model.spans.size,
+    was_served: not @model.choices(size, alignment).is_empty(),
+  })
 }
 
 // This looks only at the live blocks, so it holds whatever the model believes about merging.
@@ -65,6 +93,9 @@ fn Trial.compare(self) {
   expect usage.live == @model.spans.filter(span => span.state == :live).sum(span => span.asked)
   expect usage.parked == @model.bytes_in(:parked) and usage.free == @model.bytes_in(:free)
   expect usage.bookkeeping == @table_bytes + @model.bytes_in(:live) - usage.live
+
+  expect @heap.reuses + @heap.searches == @requests and @heap.refusals == @refusals
+  expect @heap.merges.count == @merges.size and @heap.merges.recent() == @merges.last_items(32)
 }
 
 // With everything freed, the whole region can be had as one block again.

@@ -44,6 +44,17 @@ pub fn Model.free(edit self, address: Int) {
   @add_unused(index, address, span.size, false)
 }
 
+pub fn Model.has_unmerged(self) -> Bool {
+  @spans.any(span => span.state != :live and not span.is_merged)
+}
+
+// Says why a request has no choices.
+pub fn Model.reason_for(self, asked: Int) -> Str {
+  size = size_with_header(asked)
+  if @spans.any(span => span.state == :free and span.size >= size) { return "misaligned" }
+  if @bytes_in(:parked) + @bytes_in(:free) >= size { "fragmented" } else { "exhausted" }
+}
+
 pub fn Model.merge(edit self) {
   var merged = List<Span>()
   for span in @spans {
