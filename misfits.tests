@@ -30,7 +30,7 @@ test "the search finds what a search of every block finds" (seed: u32) {
     })
 
     rival = if rng.chance(0.5) { rng.choice(suitable) else no_block } else { no_block }
-    found = misfits.improve_on(region, rival, wanted, alignment)
+    found = misfits.improve_on(edit region, rival, wanted, alignment)
     if suitable.map(block => header_size(region, block)).min() is some(best) {
       expect suitable.has(found) and header_size(region, found) == best
     } else {

@@ -184,7 +184,7 @@ inline fn ParkHeap.find(edit self, size: Int, alignment: Int) -> Int? {
   var block = @trie.smallest_from(@region, block_size)
   if alignment > granule { block = @pass_over_misfits(block, block_size, alignment) }
   if not @misfits.is_empty() {
-    block = @misfits.improve_on(@region, block, block_size, alignment)
+    block = @misfits.improve_on(edit @region, block, block_size, alignment)
   }
 
   if block == no_block { none } else { block }
