@@ -98,7 +98,6 @@ inline fn Path.side_for(self, block: Int, size: Int) -> Int {
 
 type Search { size: Int, alignment: Int, best: Int, best_size: Int }
 
-// This recurses once for each bit of a size and an address, at most.
 fn Search.visit(edit self, edit region: [u8], node: Int, path: Path) {
   least_needed = @size + (path.low_padding & (@alignment - 1))
   if least_needed >= path.lowest + path.span or max(path.lowest, @size) >= @best_size { return }
@@ -113,6 +112,8 @@ fn Search.visit(edit self, edit region: [u8], node: Int, path: Path) {
   for side in 0..2 {
     below = word(region, branch_slot(node, side))
     if below == no_block { continue }
+
+    // allow(may-not-terminate): a path has at most one step for each bit of a size and an address.
     @visit(edit region, below, path.extended(side))
     reach = max(reach, reach_of(region, below, node_size))
   }

@@ -104,6 +104,16 @@ pub fn ParkHeap.new(region_size: Size) -> ParkHeap {
 // are whatever was there before.
 pub inline fn ParkHeap.allocate(edit self, size: Int, alignment: Int = 16) -> Int fails NoRoom {
   require size >= 0, alignment.is_power_of_two()
+  claim never allocates
+
+  // The common path is one pop, which leaves the tries alone and merges nothing.
+  spec last_parked = if size <= 488 { old @parked[block_size_for(size) / 16] } else { no_block }
+  claim if last_parked != no_block and last_parked % alignment == 0 {
+    succeeds
+      and result == last_parked
+      and @searches == old @searches
+      and identical((@trie, @misfits, @merges), old (@trie, @misfits, @merges))
+  }
 
   if size <= max_small_request {
     block_size = block_size_for(size)
@@ -122,6 +132,9 @@ pub inline fn ParkHeap.allocate(edit self, size: Int, alignment: Int = 16) -> In
 
 // Gives a block back, without merging it with its neighbors.
 pub inline fn ParkHeap.free(edit self, address: Int) fails NotLive {
+  claim never allocates
+  claim if fails { identical(self, old self) }
+
   size = @size_of(address)
   block_size = block_size_for(size)
   if block_size < min_large_block {

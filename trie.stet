@@ -147,3 +147,9 @@ inline fn smallest_below(region: [u8], top: Int) -> Int {
 
   best
 }
+
+// Any block in a later bin is larger, which is why a search can take the first bin with a block.
+pub proof fn bins_are_in_order(smaller: Size, larger: Size) {
+  require smaller <= larger
+  claim 0 <= bin_of(smaller) <= bin_of(larger) < 13 * 64 by bits
+}
