@@ -5,7 +5,6 @@
 
 pub module
 
-import hint
 import ./blocks {
   block_size_for, free_flag, granule, has_flag, header_size, live_flag, min_block, min_large_block,
   misfit_flag, no_block, padding, set_header, set_word, unmerged_flag, word, word_size,
@@ -160,16 +159,12 @@ pub fn ParkHeap.bytes(self, address: Int) -> edit [u8] fails NotLive {
 }
 
 fn ParkHeap.allocate_by_search(edit self, size: Int, alignment: Int) -> Int fails NoRoom {
-  hint.no_inline()
-
   @searches += 1
   block = @find(size, alignment) else @merge_and_find(size, alignment)
   @cut(block, size, alignment)
 }
 
 fn ParkHeap.merge_and_find(edit self, size: Int, alignment: Int) -> Int fails NoRoom {
-  hint.no_inline()
-
   // With nothing to merge, a second search would only repeat the first.
   if @usage.parked > 0 or @first_unmerged() is not none {
     reason = @reason_for_miss(size)
