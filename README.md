@@ -1,2 +1,74 @@
 # parkheap
-A general-purpose heap that parks small freed blocks for instant reuse, finds large ones in a bitwise trie, and merges only when a request requires it.
+A general-purpose heap inside one region of bytes. It parks small freed blocks for instant reuse, finds large ones in a bitwise trie, and merges only when a request requires it.
+
+Add it to a program with `stet add DIR you/parkheap`, where DIR is this folder.
+
+```stet
+import you/parkheap { ParkHeap }
+
+fn main() {
+  var heap = ParkHeap.new(1 << 20)
+  name = heap.allocate(5)
+  heap.bytes(name).copy_from("hello")
+  page = heap.allocate(4096, alignment: 4096)
+  Console.print("{heap.bytes(name).utf8_lossy()}, and a page at {page}")
+
+  heap.free(name)  // It's parked, and the next request of its size gets it.
+  Console.print("{heap.usage}")
+}
+```
+
+| Call | What it does |
+|-|-|
+| `ParkHeap.new(region_size)` | Makes a heap that owns a region of that many bytes. |
+| `allocate(size, alignment = 16)` | Returns a block's address, or fails with `NoRoom`. The bytes aren't cleared. |
+| `free(address)` | Gives a block back. |
+| `bytes(address)`, `size_of(address)` | A block's bytes, to read or change in place, and how many there are. |
+| `usage` | The `live`, `parked`, `free` and `bookkeeping` bytes, which add up to `region`. |
+| `reuses`, `searches`, `refusals` | How many requests took a parked block, needed a search, or failed after one. |
+| `merges` | A `count`, `count_for(reason)`, and totals of `parked_blocks` and `parked_bytes`. `recent()` describes the last 32: which request caused each, why, and whether it was then served. |
+| `list_blocks()` | Every block's address, size and state. |
+
+An address is an offset into the region, and alignment is counted from the region's start. It's never 0, so you can store addresses inside blocks, with 0 for none. A call that's given anything but a live block's address fails with `NotLive`. As with `malloc`, an old address refers to a new block once it has been given out again.
+
+demo/main.stet draws a region as it's used. Build it with `stet build demo/main.stet -o tmp/demo`, and run tmp/demo.
+
+## How it works
+- **A small block** (up to 488 bytes) is parked when it's freed, on a list for its size that runs through the blocks' own bytes. The next request of that size pops it.
+- **Any other request** takes the smallest free block that holds it at its alignment, from a trie that branches on the bits of the size (trie.stet). Blocks that were passed over for their alignment go to a second trie, so that later requests can skip them (misfits.stet).
+- **If there's no such block,** everything that was freed since the last merge is merged with its neighbors, and the search is repeated. Only then is a request refused. The reason that's recorded is `fragmented` (enough bytes, but no block large enough), `misaligned` (a block large enough, but not at that alignment) or `exhausted` (not enough bytes).
+
+A block has an 8-byte header, and is rounded up to a multiple of 16, and to at least 32. The region's tables take 1/128 of it, plus a few KB at most. The `ParkHeap` record itself is about 2.5 KB, outside the region.
+
+## Speed
+These are from bench/main.stet, for freeing a random block and allocating another.
+
+| Live blocks | Time |
+|-|-:|
+| 100 of up to 256 bytes | 9 ns |
+| 100,000 of up to 256 bytes | 33 ns |
+| 1,000 of 500 to 32,000 bytes | 200 ns |
+| 100,000 of up to 2,000 bytes | 240 ns |
+| The same, aligned to 64 | 400 ns |
+| 20,000 of up to 8,000 bytes, aligned to 4,096 | 1,900 ns |
+
+Delayed work is paid for by the request that needs it, so this isn't a heap for hard deadlines. Merging a million scattered blocks takes about 0.2 s.
+
+## What's checked
+**Proved**
+- The four counts in `usage` always add up to its `region`. That each one matches the blocks is only tested.
+- A small request gets the block at the head of its parked list, if that has its alignment, with no search or merge.
+- A `free` that fails changes nothing. Which addresses it refuses is only tested.
+- The arithmetic: a block's size is the least multiple of 16, from 32 up, that holds the request and a header, padding leads to the first aligned address, and the trie's bins are in order of size.
+
+The compiler also checks that `allocate` and `free` never use the program's own heap.
+
+**Tested,** by comparing every block and statistic with a plain model after each step of random runs (tests/)
+- Blocks are in the region, are aligned, don't overlap, and keep their bytes.
+- A request that isn't served from a parked list takes the smallest suitable block.
+- Nothing is merged until a request finds no block, and each merge is recorded correctly.
+- A request is refused only if no stretch of unused bytes can hold it.
+
+Other tests try every wrong address in a small heap, and test/large.stet runs a 5 GiB region and a million blocks.
+
+**Checked at run time:** every access to the region is in bounds. A negative size, or an alignment that isn't a power of two, panics.
