@@ -71,14 +71,14 @@ pub inline fn add_flag(edit region: [u8], block: Int, flag: Int) {
   set_word(edit region, block - word_size, word(region, block - word_size) | flag)
 }
 
-// A free block repeats its size in its last word, so that the block after it can find it.
-pub inline fn write_free(edit region: [u8], block: Int, size: Int, flags: Int) {
-  set_header(edit region, block, size, free_flag | flags)
+// A merged block repeats its size in its last word, so that the block after it can find it.
+pub inline fn write_merged(edit region: [u8], block: Int, size: Int) {
+  set_header(edit region, block, size, free_flag)
   set_word(edit region, block + size - 2 * word_size, size)
 }
 
-// Returns the block that ends where this one starts, if it's free. The word that should be its
-// footer may be a caller's data, so it's believed only if a real header agrees with it.
+// Returns the block that ends where this one starts, if it's free and has a footer. That word may
+// be a caller's data, so it's believed only if a real header agrees with it.
 pub inline fn free_block_before(region: [u8], block: Int) -> Int? {
   size = word(region, block - 2 * word_size)
   if not 0 < size < block { return none }

@@ -19,7 +19,7 @@ test "a free block is found from the one after it" {
   var region = List.filled(1024, u8(0))
   size = each(16, 32, 512)
   mark_start(edit region, 64)
-  write_free(edit region, 64, size, 0)
+  write_merged(edit region, 64, size)
   expect free_block_before(region, 64 + size) == 64
 }
 
@@ -27,9 +27,9 @@ test "a caller's bytes can't pass for a footer" {
   // A free block at 64 is followed by a live one at 128, which holds the image of a free one.
   var region = List.filled(1024, u8(0))
   for block in [64, 128, 256] { mark_start(edit region, block) }
-  write_free(edit region, 64, 64, 0)
+  write_merged(edit region, 64, 64)
   set_header(edit region, 128, 120, live_flag)
-  write_free(edit region, 192, 64, 0)
+  write_merged(edit region, 192, 64)
 
   set_word(edit region, 240, each(64, 128, 192, 0, -16, 256, Int.min_value(), Int.max_value()))
   expect free_block_before(region, 256) is none

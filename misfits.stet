@@ -21,6 +21,13 @@ pub fn table_size(region_size: Size) -> Int { (region_size.bit_width() + 1) * wo
 
 pub inline fn Misfits.is_empty(self) -> Bool { @occupied == 0 }
 
+// Returns false only if no misfit's size is in `low..high`.
+pub inline fn Misfits.may_have(self, low: Int, high: Int) -> Bool {
+  if @occupied == 0 or low == high { return false }
+  widths = @occupied >> low.bit_width()
+  widths != 0 and low.bit_width() + widths.trailing_zeros() <= high.bit_width()
+}
+
 pub fn Misfits.insert(edit self, edit region: [u8], block: Int, size: Int) {
   for side in 0..2 { set_word(edit region, branch_slot(block, side), no_block) }
   reach = own_reach(block, size)

@@ -24,6 +24,11 @@ test "the search finds what a search of every block finds" (seed: u32) {
     expect misfits.is_empty() == held.is_empty()
 
     wanted = max(lowest + 16 * (rng.below(spread) - rng.below(4)), 32)
+    beyond = wanted + 16 * rng.below(spread + 2)
+    if held.any(block => wanted <= header_size(region, block) < beyond) {
+      expect misfits.may_have(wanted, beyond)
+    }
+
     alignment = 1 << rng.below(14)
     suitable = held.filter(block => {
       block.round_up(alignment) + wanted <= block + header_size(region, block)

@@ -12,6 +12,7 @@ import ./blocks {
 import ./links
 import ./merges
 import ./misfits { Misfits }
+import ./size_lists { SizeLists }
 import ./trie { Trie }
 import ./usage
 
@@ -31,8 +32,8 @@ const unmerged_item = 4 * word_size
 // The region holds the start map, then the unmerged list's head and the tries' tables, and then
 // blocks from `first` to `end`.
 //
-// Wherever two unused blocks touch, at least one is parked or in the unmerged list. So a merge
-// visits only those, and costs nothing for the rest of the region.
+// Wherever two unused blocks touch, at least one is parked or in a list of unmerged blocks. So a
+// merge visits only those, and costs nothing for the rest of the region.
 pub type ParkHeap {
   region: List<u8>,
   first: Int,
@@ -41,8 +42,10 @@ pub type ParkHeap {
   // For each small size, the block that was parked last. Its first word links to the one before.
   parked: [Int; small_sizes],
 
-  // The slot that heads the list of large unmerged blocks, which are in a trie as well.
+  // A free block is in `lists` if it's below their limit, and else in `trie`, unless it's a misfit.
+  // The slot heads a list of the unmerged blocks that are in `trie` or `misfits`.
   unmerged_slot: Int,
+  lists: SizeLists,
   trie: Trie,
   misfits: Misfits,
   pub readonly usage: Usage,
@@ -85,6 +88,7 @@ pub fn ParkHeap.new(region_size: Size) -> ParkHeap {
     end: first + size,
     parked: [no_block; small_sizes],
     unmerged_slot,
+    lists: SizeLists.new(region_size),
     trie: Trie.new(trie_table),
     misfits: Misfits.new(misfits_table),
     usage: Usage.new(region_size, size),
@@ -93,7 +97,7 @@ pub fn ParkHeap.new(region_size: Size) -> ParkHeap {
 
   if size > 0 {
     blocks.mark_start(edit heap.region, first)
-    heap.add_free(first, size, 0)
+    heap.add_merged(first, size)
   }
 
   heap
@@ -107,11 +111,11 @@ pub inline fn ParkHeap.allocate(edit self, size: Int, alignment: Int = 16) -> In
 
   // The common path is one pop, which leaves the tries alone and merges nothing.
   spec last_parked = if size <= 488 { old @parked[block_size_for(size) / 16] } else { no_block }
-  claim if last_parked != no_block and last_parked % alignment == 0 {
+  tested claim if last_parked != no_block and last_parked % alignment == 0 {
     succeeds
       and result == last_parked
       and @searches == old @searches
-      and identical((@trie, @misfits, @merges), old (@trie, @misfits, @merges))
+      and identical((@lists, @trie, @misfits, @merges), old (@lists, @trie, @misfits, @merges))
   }
 
   if size <= max_small_request {
@@ -132,7 +136,7 @@ pub inline fn ParkHeap.allocate(edit self, size: Int, alignment: Int = 16) -> In
 // Gives a block back, without merging it with its neighbors.
 pub inline fn ParkHeap.free(edit self, address: Int) fails NotLive {
   claim never allocates
-  claim if fails { identical(self, old self) }
+  tested claim if fails { identical(self, old self) }
 
   size = @size_of(address)
   block_size = block_size_for(size)
@@ -140,7 +144,7 @@ pub inline fn ParkHeap.free(edit self, address: Int) fails NotLive {
     @park(address, block_size)
     @usage.move(block_size, :live(size), :parked)
   } else {
-    @add_free(address, block_size, unmerged_flag)
+    @add_unmerged(address, block_size)
     @usage.move(block_size, :live(size), :free)
   }
 }
@@ -160,6 +164,23 @@ pub fn ParkHeap.bytes(self, address: Int) -> edit [u8] fails NotLive {
 
 fn ParkHeap.allocate_by_search(edit self, size: Int, alignment: Int) -> Int fails NoRoom {
   @searches += 1
+
+  // Most searches end at the head of a list, which tells all that's needed to cut the block.
+  if alignment <= granule and size < @lists.limit - granule - word_size {
+    block_size = block_size_for(size)
+    if @lists.first_from(size_lists.first_list_of(block_size)) is some(list)
+        and not @misfits.may_have(block_size, size_lists.size_in(list)) {
+      block = @lists.pop(@region, list)
+      stop = block + size_lists.size_in(list)
+      @make_live(block, size, stop, size_lists.holds_unmerged(list))
+      return block
+    }
+  }
+
+  @allocate_anywhere(size, alignment)
+}
+
+fn ParkHeap.allocate_anywhere(edit self, size: Int, alignment: Int) -> Int fails NoRoom {
   block = @find(size, alignment) else @merge_and_find(size, alignment)
   @cut(block, size, alignment)
 }
@@ -189,13 +210,23 @@ fn ParkHeap.reason_for_miss(edit self, size: Int) -> MergeReason {
 inline fn ParkHeap.find(edit self, size: Int, alignment: Int) -> Int? {
   if @has_no_blocks() or size > @end - @first - word_size or alignment >= @end { return none }
   block_size = block_size_for(size)
-  var block = @trie.smallest_from(@region, block_size)
+  var block = @smallest_from(block_size)
   if alignment > granule { block = @pass_over_misfits(block, block_size, alignment) }
   if not @misfits.is_empty() {
     block = @misfits.improve_on(edit @region, block, block_size, alignment)
   }
 
   if block == no_block { none } else { block }
+}
+
+// Leaves out the misfits. Returns no_block if none is large enough.
+inline fn ParkHeap.smallest_from(self, block_size: Int) -> Int {
+  if block_size < @lists.limit
+      and @lists.first_from(size_lists.first_list_of(block_size)) is some(list) {
+    return @lists.head(list)
+  }
+
+  @trie.smallest_from(@region, max(block_size, @lists.limit))
 }
 
 // Moves blocks out of the main trie until the smallest that's large enough also has room for its
@@ -205,13 +236,21 @@ fn ParkHeap.pass_over_misfits(edit self, smallest: Int, block_size: Int, alignme
   while block != no_block {
     whole_size = header_size(@region, block)
     if padding(block, alignment) + block_size <= whole_size { break }
-    @trie.remove(edit @region, block, whole_size)
-    @misfits.insert(edit @region, block, whole_size)
-    blocks.add_flag(edit @region, block, misfit_flag)
-    block = @trie.smallest_from(@region, block_size)
+    @make_misfit(block)
+    block = @smallest_from(block_size)
   }
 
   block
+}
+
+fn ParkHeap.make_misfit(edit self, block: Int) {
+  is_unmerged = has_flag(@region, block, unmerged_flag)
+  size = @remove_free(block)
+  @misfits.insert(edit @region, block, size)
+  blocks.add_flag(edit @region, block, misfit_flag)
+  if is_unmerged {
+    links.push(edit @region, @unmerged_slot, block + unmerged_item)
+  }
 }
 
 // Makes a live block at the first aligned address in a free one, and puts back what's on each side.
@@ -219,31 +258,37 @@ inline fn ParkHeap.cut(edit self, block: Int, size: Int, alignment: Int) -> Int 
   is_unmerged = has_flag(@region, block, unmerged_flag)
   stop = block + @remove_free(block)
   address = block + padding(block, alignment)
-  block_size = block_size_for(size)
-  set_header(edit @region, address, size, live_flag)
-  @usage.move(block_size, :free, :live(size))
-
   if address > block {
     blocks.mark_start(edit @region, address)
     @put_back(block, address - block, is_unmerged)
   }
+
+  @make_live(address, size, stop, is_unmerged)
+  address
+}
+
+// Makes a live block of the first of some free bytes that are in no list, and puts back the rest.
+inline fn ParkHeap.make_live(edit self, address: Int, size: Int, stop: Int, is_unmerged: Bool) {
+  block_size = block_size_for(size)
+  set_header(edit @region, address, size, live_flag)
+  @usage.move(block_size, :free, :live(size))
 
   rest = address + block_size
   if rest < stop {
     blocks.mark_start(edit @region, rest)
     @put_back(rest, stop - rest, is_unmerged)
   }
-
-  address
 }
 
 // What's left of an unmerged block is still unmerged, so it's parked if it's small.
 inline fn ParkHeap.put_back(edit self, block: Int, size: Int, is_unmerged: Bool) {
-  if is_unmerged and size < min_large_block {
+  if not is_unmerged {
+    @add_merged(block, size)
+  } else if size < min_large_block {
     @park(block, size)
     @usage.move(size, :free, :parked)
   } else {
-    @add_free(block, size, if is_unmerged { unmerged_flag } else { 0 })
+    @add_unmerged(block, size)
   }
 }
 
@@ -267,6 +312,7 @@ fn ParkHeap.merge_all(edit self, edit merge: Merge) {
 
 fn ParkHeap.first_unmerged(self) -> Int? {
   if @has_no_blocks() { return none }
+  if @lists.first_unmerged() is some(list) { return @lists.head(list) }
   item = word(@region, @unmerged_slot)
   if item == no_block { none } else { item - unmerged_item }
 }
@@ -275,8 +321,8 @@ fn ParkHeap.first_unmerged(self) -> Int? {
 inline fn ParkHeap.has_no_blocks(self) -> Bool { @end == @first }
 
 // Joins a block that's in no list with the free blocks on both sides, and adds the result to the
-// trie. A parked neighbor is left alone, and joins when its own turn comes. Returns the number of
-// joins.
+// trie. A neighbor that isn't merged yet may be left alone, and joins when its own turn comes.
+// Returns the number of joins.
 fn ParkHeap.merge_around(edit self, block: Int, size: Int) -> Int {
   var start = block, stop = block + size, joins = 0
   while blocks.free_block_before(@region, start) is some(before) {
@@ -292,7 +338,7 @@ fn ParkHeap.merge_around(edit self, block: Int, size: Int) -> Int {
     joins += 1
   }
 
-  @add_free(start, stop - start, 0)
+  @add_merged(start, stop - start)
   joins
 }
 
@@ -302,10 +348,22 @@ inline fn ParkHeap.park(edit self, block: Int, size: Int) {
   @parked[size / granule] = block
 }
 
-fn ParkHeap.add_free(edit self, block: Int, size: Int, flags: Int) {
-  blocks.write_free(edit @region, block, size, flags)
-  if size >= min_block { @trie.insert(edit @region, block, size) }
-  if flags == unmerged_flag {
+fn ParkHeap.add_merged(edit self, block: Int, size: Int) {
+  blocks.write_merged(edit @region, block, size)
+  if size >= @lists.limit {
+    @trie.insert(edit @region, block, size)
+  } else if size >= min_block {
+    @lists.push(edit @region, size_lists.list_for(size, is_unmerged: false), block)
+  }
+}
+
+// The block has to be large. It needs no footer, since it finds its neighbors when it's merged.
+fn ParkHeap.add_unmerged(edit self, block: Int, size: Int) {
+  set_header(edit @region, block, size, free_flag | unmerged_flag)
+  if size < @lists.limit {
+    @lists.push(edit @region, size_lists.list_for(size, is_unmerged: true), block)
+  } else {
+    @trie.insert(edit @region, block, size)
     links.push(edit @region, @unmerged_slot, block + unmerged_item)
   }
 }
@@ -313,14 +371,23 @@ fn ParkHeap.add_free(edit self, block: Int, size: Int, flags: Int) {
 // Takes a free block out of every list that it's in, and returns its size.
 inline fn ParkHeap.remove_free(edit self, block: Int) -> Int {
   size = header_size(@region, block)
-  if has_flag(@region, block, unmerged_flag) { links.unlink(edit @region, block + unmerged_item) }
-  if has_flag(@region, block, misfit_flag) {
-    @misfits.remove(edit @region, block, size)
+  is_unmerged = has_flag(@region, block, unmerged_flag)
+  if size >= @lists.limit or has_flag(@region, block, misfit_flag) {
+    @remove_from_trie(block, size)
   } else if size >= min_block {
-    @trie.remove(edit @region, block, size)
+    @lists.remove(edit @region, size_lists.list_for(size, is_unmerged), block)
   }
 
   size
+}
+
+fn ParkHeap.remove_from_trie(edit self, block: Int, size: Int) {
+  if has_flag(@region, block, unmerged_flag) { links.unlink(edit @region, block + unmerged_item) }
+  if has_flag(@region, block, misfit_flag) {
+    @misfits.remove(edit @region, block, size)
+  } else {
+    @trie.remove(edit @region, block, size)
+  }
 }
 
 pub type BlockState = live | parked | free

@@ -3,11 +3,12 @@
 // The trie's top levels are flattened into a table of bins, chosen by a size's five leading bits.
 // Below that, each level branches on the next bit of the size. Every node is a free block whose
 // size begins with the bits of the path to it, and further blocks of that size are in a list behind
-// it. A small size has no bits left to branch on, so its bin is only a list.
+// it. Only large blocks are here. The lowest sizes are in size_lists.stet, and their bins stay
+// empty.
 //
-// A block's first two words are its item in that list (links.stet). A large block's next two are
-// its branches, which are empty unless it's a node.
-import ./blocks { granule, header_size, min_large_block, no_block, set_word, word, word_size }
+// A block's first two words are its item in that list (links.stet). The next two are its branches,
+// which are empty unless it's a node.
+import ./blocks { header_size, no_block, set_word, word, word_size }
 import ./links
 
 // The table of bins is in the region, at `table`. `occupied` has a bit for each bin with a block.
@@ -37,12 +38,8 @@ inline fn Trie.root_slot(self, bin: Int) -> Int { @table + bin * word_size }
 pub inline fn Trie.insert(edit self, edit region: [u8], block: Int, size: Int) {
   bin = bin_of(size)
   @occupied[bin >> 6] |= u64(1) << (bin & 63)
-  var slot = @root_slot(bin)
-  if size >= min_large_block {
-    for side in 0..2 { set_word(edit region, branch_slot(block, side), no_block) }
-    slot = slot_for_size(region, slot, size)
-  }
-
+  for side in 0..2 { set_word(edit region, branch_slot(block, side), no_block) }
+  slot = slot_for_size(region, @root_slot(bin), size)
   links.push(edit region, slot, block)
 }
 
@@ -59,7 +56,7 @@ inline fn slot_for_size(region: [u8], root_slot: Int, size: Int) -> Int {
 }
 
 pub inline fn Trie.remove(edit self, edit region: [u8], block: Int, size: Int) {
-  if size >= min_large_block and leftmost_branch(region, block) != no_block {
+  if leftmost_branch(region, block) != no_block {
     replace_node(edit region, block)
     return
   }
@@ -85,24 +82,26 @@ fn replace_node(edit region: [u8], node: Int) {
   }
 }
 
-// Returns no_block if none is large enough. The size can't be larger than the region's.
+// Returns no_block if none is large enough.
 pub inline fn Trie.smallest_from(self, region: [u8], size: Int) -> Int {
-  var bin = bin_of(size), node = no_block
-  if size >= min_large_block {
+  bin = bin_of(size)
+  var node = no_block
+  if @has_block_in(bin) {
     node = smallest_in_bin_from(region, word(region, @root_slot(bin)), size)
-    bin += 1
   }
 
   if node == no_block {
-    bin = @first_occupied_from(bin) else return no_block
-    node = word(region, @root_slot(bin))
-    if bin < min_large_block / granule { return node }
-    node = smallest_below(region, node)
+    later = @first_occupied_from(bin + 1) else return no_block
+    node = smallest_below(region, word(region, @root_slot(later)))
   }
 
   // A block from the list is cheaper to remove than the node.
   behind = word(region, node)
   if behind != no_block { behind } else { node }
+}
+
+inline fn Trie.has_block_in(self, bin: Int) -> Bool {
+  ((@occupied[bin >> 6] >> (bin & 63)) & 1) != 0
 }
 
 inline fn Trie.first_occupied_from(self, bin: Int) -> Int? {

@@ -16,7 +16,7 @@ test "the trie finds what a search of every block finds" (seed: u32) {
   var held = List<Int>(), spare = List.filled_by(100, i => 8192 + 64 * i)
 
   // A narrow range of sizes makes for deep branches and for lists.
-  lowest = [32, 480, 1 << 13, 1 << 16, 1 << 40][rng.below(5)]
+  lowest = [512, 992, 1 << 13, 1 << 16, 1 << 40][rng.below(5)]
   spread = [4, 40, 600][rng.below(3)]
   for _ in 0..300 {
     size = lowest + 16 * rng.below(spread)

@@ -150,3 +150,26 @@ test "a long run in a crowded region agrees with the model" (seed: u32) {
 
   trial.finish()
 }
+
+// This is bench/long_run.stet in miniature. The region is large, since that changes where the heap
+// keeps its free blocks, but one block takes most of it.
+test "a load whose sizes drift agrees with the model" (seed: u32) {
+  set_time_limit(120s)
+  var rng = random.new(seed), trial = Trial.new((2 << 20) + rng.below(4096)), band = 8
+  trial.allocate(trial.heap.usage.free - rng.between(60_000, 200_000), 16, 0)
+  for step in 0..600 {
+    if step % 100 == 0 { band = rng.between(8, 186) }
+    if trial.contents.size > 60 { trial.free(rng.between(1, 60)) }
+    size = match rng.below(20) {
+      0..=11 => rng.between(band, band + 70)
+      12..=16 => rng.between(257, 4096)
+      17 => rng.between(8140, 8200)
+      else => rng.between(4096, 20_000)
+    }
+
+    trial.allocate(size, [16, 16, 16, 16, 64, 4096][rng.below(6)], u8(rng.below(256)))
+    trial.compare()
+  }
+
+  trial.finish()
+}

@@ -1,0 +1,102 @@
+// The part of the trie that's flattened all the way, for free blocks below a limit. A size's high
+// bits pick a bit of `summary`, and its low bits pick a bit of the word of `occupied` below that.
+// So the smallest block is found in two steps, without reading any block.
+//
+// Each size has a list for merged blocks and one for unmerged ones, so that a merge finds its work
+// here too. A block's first word links to the next one in its list, and its second to the one
+// before. That isn't kept up for the head, so that a pop touches no other block.
+import ./blocks { granule, min_large_block, no_block, set_word, word, word_size }
+
+const lists_per_size = 2
+const merged_bit = 1
+
+// Has a bit for each unmerged list in a word of `occupied`.
+const unmerged_lists: u64 = 0x5555_5555_5555_5555
+
+const max_limit = 8192
+const max_lists = max_limit / granule * lists_per_size
+
+pub type ListIndex = Int where 0 <= it < max_lists
+type Limit = Int where min_large_block <= it <= max_limit
+
+// `occupied` has a bit for each list with a block, and `summary` for each of its nonzero words.
+pub type SizeLists {
+  pub readonly limit: Limit,
+  heads: List<Int>,
+  occupied: [u64; max_lists / 64] = [0; max_lists / 64],
+  summary: u64 = 0,
+}
+
+// A small region gets a low limit, so that the table of heads stays small beside it.
+pub fn SizeLists.new(region_size: Size) -> SizeLists {
+  limit = (region_size / 256).round_down(granule).clamp(min_large_block, max_limit)
+  SizeLists { limit, heads: List.filled(first_list_of(limit), no_block) }
+}
+
+pub inline fn first_list_of(size: Int) -> Int { (size >> 4) * lists_per_size }
+
+pub inline fn list_for(size: Int, is_unmerged: Bool) -> ListIndex {
+  first_list_of(size) + merged_bit * Int(not is_unmerged)
+}
+
+pub inline fn size_in(list: ListIndex) -> Int { list / lists_per_size * granule }
+
+pub inline fn holds_unmerged(list: ListIndex) -> Bool { (list & merged_bit) == 0 }
+
+pub inline fn SizeLists.head(self, list: ListIndex) -> Int { @heads[list] }
+
+// Returns the first list from this one on that has a block.
+pub inline fn SizeLists.first_from(self, list: ListIndex) -> ListIndex? {
+  index = list >> 6
+  bits = @occupied[index] >> (list & 63)
+  if bits != 0 { return list + bits.trailing_zeros() }
+
+  later = @summary >> (index + 1)
+  if later == 0 { return none }
+  found = index + 1 + later.trailing_zeros()
+  found * 64 + @occupied[found].trailing_zeros()
+}
+
+pub fn SizeLists.first_unmerged(self) -> ListIndex? {
+  var words = @summary
+  while words != 0 {
+    index = words.trailing_zeros()
+    bits = @occupied[index] & unmerged_lists
+    if bits != 0 { return index * 64 + bits.trailing_zeros() }
+    words &= words - 1
+  }
+
+  none
+}
+
+pub inline fn SizeLists.push(edit self, edit region: [u8], list: ListIndex, block: Int) {
+  next = replace(edit @heads[list], block)
+  set_word(edit region, block, next)
+
+  // With no next block, this writes to the head's unused link, which is cheaper than a branch.
+  set_word(edit region, (if next == no_block { block } else { next }) + word_size, block)
+  @occupied[list >> 6] |= u64(1) << (list & 63)
+  @summary |= u64(1) << (list >> 6)
+}
+
+// The list has to have a block.
+pub inline fn SizeLists.pop(edit self, region: [u8], list: ListIndex) -> Int {
+  block = @heads[list]
+  next = word(region, block)
+  @heads[list] = next
+  @occupied[list >> 6] ^= u64(next == no_block) << (list & 63)
+  @summary ^= u64(@occupied[list >> 6] == 0) << (list >> 6)
+  block
+}
+
+pub inline fn SizeLists.remove(edit self, edit region: [u8], list: ListIndex, block: Int) {
+  if @heads[list] == block {
+    _ = @pop(region, list)
+    return
+  }
+
+  next = word(region, block)
+  before = word(region, block + word_size)
+  set_word(edit region, before, next)
+  if next != no_block { set_word(edit region, next + word_size, before) }
+}
