@@ -29,6 +29,10 @@ const small_sizes = min_large_block / granule
 // Where a large block keeps its item in the unmerged list, after the words that the trie uses.
 const unmerged_item = 4 * word_size
 
+// Skipping a block is much cheaper than moving it to the misfits, unless it's skipped again and
+// again. So blocks are moved only once the searches have skipped this many each, on average.
+const skips_per_search = 2
+
 // The region holds the start map, then the unmerged list's head and the tries' tables, and then
 // blocks from `first` to `end`.
 //
@@ -48,6 +52,9 @@ pub type ParkHeap {
   lists: SizeLists,
   trie: Trie,
   misfits: Misfits,
+
+  // How many times a search has passed over a block for its alignment, and left it in its list.
+  skips: Int = 0,
   pub readonly usage: Usage,
   pub readonly merges: MergeLog,
 
@@ -210,8 +217,7 @@ fn ParkHeap.reason_for_miss(edit self, size: Int) -> MergeReason {
 inline fn ParkHeap.find(edit self, size: Int, alignment: Int) -> Int? {
   if @has_no_blocks() or size > @end - @first - word_size or alignment >= @end { return none }
   block_size = block_size_for(size)
-  var block = @smallest_from(block_size)
-  if alignment > granule { block = @pass_over_misfits(block, block_size, alignment) }
+  var block = @find_in_lists(block_size, alignment) else @find_in_trie(block_size, alignment)
   if not @misfits.is_empty() {
     block = @misfits.improve_on(edit @region, block, block_size, alignment)
   }
@@ -219,28 +225,34 @@ inline fn ParkHeap.find(edit self, size: Int, alignment: Int) -> Int? {
   if block == no_block { none } else { block }
 }
 
-// Leaves out the misfits. Returns no_block if none is large enough.
-inline fn ParkHeap.smallest_from(self, block_size: Int) -> Int {
-  if block_size < @lists.limit
-      and @lists.first_from(size_lists.first_list_of(block_size)) is some(list) {
-    return @lists.head(list)
-  }
+inline fn ParkHeap.find_in_lists(edit self, block_size: Int, alignment: Int) -> Int? {
+  var from = size_lists.first_list_of(block_size)
+  loop {
+    list = try @lists.first_for_alignment(alignment, from)
+    slack = size_lists.size_in(list) - block_size
+    var block = @lists.head(list)
+    while block != no_block {
+      if padding(block, alignment) <= slack { return block }
+      next = size_lists.next_after(@region, block)
+      if @skips < skips_per_search * @searches { @skips += 1 } else { @make_misfit(block) }
+      block = next
+    }
 
-  @trie.smallest_from(@region, max(block_size, @lists.limit))
+    from = list + 1
+  }
 }
 
-// Moves blocks out of the main trie until the smallest that's large enough also has room for its
+// Moves blocks out of the trie until the smallest that's large enough also has room for its
 // padding. Returns that one, or no_block.
-fn ParkHeap.pass_over_misfits(edit self, smallest: Int, block_size: Int, alignment: Int) -> Int {
-  var block = smallest
-  while block != no_block {
-    whole_size = header_size(@region, block)
-    if padding(block, alignment) + block_size <= whole_size { break }
-    @make_misfit(block)
-    block = @smallest_from(block_size)
-  }
+fn ParkHeap.find_in_trie(edit self, block_size: Int, alignment: Int) -> Int {
+  loop {
+    block = @trie.smallest_from(@region, max(block_size, @lists.limit))
+    if block == no_block or padding(block, alignment) + block_size <= header_size(@region, block) {
+      return block
+    }
 
-  block
+    @make_misfit(block)
+  }
 }
 
 fn ParkHeap.make_misfit(edit self, block: Int) {
@@ -353,7 +365,7 @@ fn ParkHeap.add_merged(edit self, block: Int, size: Int) {
   if size >= @lists.limit {
     @trie.insert(edit @region, block, size)
   } else if size >= min_block {
-    @lists.push(edit @region, size_lists.list_for(size, is_unmerged: false), block)
+    @lists.push(edit @region, size_lists.list_for(block, size, is_unmerged: false), block)
   }
 }
 
@@ -361,7 +373,7 @@ fn ParkHeap.add_merged(edit self, block: Int, size: Int) {
 fn ParkHeap.add_unmerged(edit self, block: Int, size: Int) {
   set_header(edit @region, block, size, free_flag | unmerged_flag)
   if size < @lists.limit {
-    @lists.push(edit @region, size_lists.list_for(size, is_unmerged: true), block)
+    @lists.push(edit @region, size_lists.list_for(block, size, is_unmerged: true), block)
   } else {
     @trie.insert(edit @region, block, size)
     links.push(edit @region, @unmerged_slot, block + unmerged_item)
@@ -375,7 +387,7 @@ inline fn ParkHeap.remove_free(edit self, block: Int) -> Int {
   if size >= @lists.limit or has_flag(@region, block, misfit_flag) {
     @remove_from_trie(block, size)
   } else if size >= min_block {
-    @lists.remove(edit @region, size_lists.list_for(size, is_unmerged), block)
+    @lists.remove(edit @region, size_lists.list_for(block, size, is_unmerged), block)
   }
 
   size

@@ -2,16 +2,24 @@
 // bits pick a bit of `summary`, and its low bits pick a bit of the word of `occupied` below that.
 // So the smallest block is found in two steps, without reading any block.
 //
-// Each size has a list for merged blocks and one for unmerged ones, so that a merge finds its work
-// here too. A block's first word links to the next one in its list, and its second to the one
-// before. That isn't kept up for the head, so that a pop touches no other block.
-import ./blocks { granule, min_large_block, no_block, set_word, word, word_size }
+// Each size has four lists. Unmerged blocks are kept apart, so that a merge finds its work here. So
+// are the few blocks that could be cut at the start of a page, so that a request for that alignment
+// or more looks at no others.
+//
+// A block's first word links to the next one in its list, and its second to the one before. That
+// isn't kept up for the head, so that a pop touches no other block.
+import ./blocks { granule, min_block, min_large_block, no_block, set_word, word, word_size }
 
-const lists_per_size = 2
+const page_size = 4096
+
+const lists_per_size = 4
 const merged_bit = 1
+const page_bit = 2
 
-// Has a bit for each unmerged list in a word of `occupied`.
+// These pick lists from a word of `occupied`.
+const all_lists = u64.max_value()
 const unmerged_lists: u64 = 0x5555_5555_5555_5555
+const page_lists: u64 = 0xcccc_cccc_cccc_cccc
 
 const max_limit = 8192
 const max_lists = max_limit / granule * lists_per_size
@@ -35,8 +43,9 @@ pub fn SizeLists.new(region_size: Size) -> SizeLists {
 
 pub inline fn first_list_of(size: Int) -> Int { (size >> 4) * lists_per_size }
 
-pub inline fn list_for(size: Int, is_unmerged: Bool) -> ListIndex {
-  first_list_of(size) + merged_bit * Int(not is_unmerged)
+pub inline fn list_for(block: Int, size: Int, is_unmerged: Bool) -> ListIndex {
+  has_page = blocks.padding(block, page_size) + min_block <= size
+  first_list_of(size) + merged_bit * Int(not is_unmerged) + page_bit * Int(has_page)
 }
 
 pub inline fn size_in(list: ListIndex) -> Int { list / lists_per_size * granule }
@@ -57,17 +66,27 @@ pub inline fn SizeLists.first_from(self, list: ListIndex) -> ListIndex? {
   found * 64 + @occupied[found].trailing_zeros()
 }
 
-pub fn SizeLists.first_unmerged(self) -> ListIndex? {
-  var words = @summary
-  while words != 0 {
-    index = words.trailing_zeros()
-    bits = @occupied[index] & unmerged_lists
-    if bits != 0 { return index * 64 + bits.trailing_zeros() }
-    words &= words - 1
+pub fn SizeLists.first_unmerged(self) -> ListIndex? { @first_among(unmerged_lists, 0) }
+
+// Returns the first list from this one on whose blocks may hold an address with this alignment.
+pub inline fn SizeLists.first_for_alignment(self, alignment: Int, from: Size) -> ListIndex? {
+  @first_among(if alignment >= page_size { page_lists } else { all_lists }, from)
+}
+
+inline fn SizeLists.first_among(self, wanted: u64, from: Size) -> ListIndex? {
+  var index = from >> 6
+  var bits = (try @occupied.get(index)) & wanted & (all_lists <<% (from & 63))
+  while bits == 0 {
+    later = @summary >> (index + 1)
+    if later == 0 { return none }
+    index += 1 + later.trailing_zeros()
+    bits = @occupied[index] & wanted
   }
 
-  none
+  index * 64 + bits.trailing_zeros()
 }
+
+pub inline fn next_after(region: [u8], block: Int) -> Int { word(region, block) }
 
 pub inline fn SizeLists.push(edit self, edit region: [u8], list: ListIndex, block: Int) {
   next = replace(edit @heads[list], block)
