@@ -97,7 +97,7 @@ pub fn start_map_size(region_size: Size) -> Int {
 pub inline fn is_start(region: [u8], address: Int) -> Bool {
   0 <= address < region.size
     and (address & (granule - 1)) == 0
-    and (region[address >> 7] & start_bit(address)) != 0
+    and ((Int(region[address >> 7]) >> ((address >> 4) & 7)) & 1) != 0
 }
 
 pub inline fn mark_start(edit region: [u8], block: Int) { region[block >> 7] |= start_bit(block) }
@@ -105,3 +105,10 @@ pub inline fn mark_start(edit region: [u8], block: Int) { region[block >> 7] |= 
 pub inline fn clear_start(edit region: [u8], block: Int) { region[block >> 7] &= ~start_bit(block) }
 
 inline fn start_bit(block: Int) -> u8 { u8(1) << ((block >> 4) & 7) }
+
+// Starts loading a block's header, its first word and its part of the start map.
+pub inline fn prefetch(region: [u8], block: Int) {
+  region.prefetch(block - word_size)
+  region.prefetch(block)
+  region.prefetch(block >> 7)
+}

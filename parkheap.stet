@@ -129,7 +129,9 @@ pub inline fn ParkHeap.allocate(edit self, size: Int, alignment: Int = 16) -> In
     block_size = block_size_for(size)
     block = @parked[block_size / granule]
     if block != no_block and (alignment <= granule or padding(block, alignment) == 0) {
-      @parked[block_size / granule] = word(@region, block)
+      next = word(@region, block)
+      @parked[block_size / granule] = next
+      blocks.prefetch(@region, next)  // It may have been parked long ago.
       set_header(edit @region, block, size, live_flag)
       @usage.move(block_size, :parked, :live(size))
       @reuses += 1
@@ -145,6 +147,8 @@ pub inline fn ParkHeap.free(edit self, address: Int) fails NotLive {
   claim never allocates
   tested claim if fails { identical(self, old self) }
 
+  // The link that's written here isn't always in the header's cache line.
+  @region.prefetch(address)
   size = @size_of(address)
   block_size = block_size_for(size)
   if block_size < min_large_block {

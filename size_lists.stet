@@ -103,6 +103,7 @@ pub inline fn SizeLists.pop(edit self, region: [u8], list: ListIndex) -> Int {
   block = @heads[list]
   next = word(region, block)
   @heads[list] = next
+  blocks.prefetch(region, next)
   @occupied[list >> 6] ^= u64(next == no_block) << (list & 63)
   @summary ^= u64(@occupied[list >> 6] == 0) << (list >> 6)
   block
