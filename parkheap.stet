@@ -55,6 +55,10 @@ pub type ParkHeap {
 
   // How many times a search has passed over a block for its alignment, and left it in its list.
   skips: Int = 0,
+
+  // The address that was given out last, which is known to be a block's without the start map. A
+  // merge may remove that block, so it resets this.
+  newest: Int = no_block,
   pub readonly usage: Usage,
   pub readonly merges: MergeLog,
 
@@ -135,6 +139,7 @@ pub inline fn ParkHeap.allocate(edit self, size: Int, alignment: Int = 16) -> In
       set_header(edit @region, block, size, live_flag)
       @usage.move(block_size, :parked, :live(size))
       @reuses += 1
+      @newest = block
       return block
     }
   }
@@ -168,8 +173,10 @@ pub inline fn ParkHeap.size_of(self, address: Int) -> Int fails NotLive {
 }
 
 // Returns a live block's bytes, exactly as many as were asked for, to read or change in place.
-pub fn ParkHeap.bytes(self, address: Int) -> edit [u8] fails NotLive {
-  size = @size_of(address)
+pub inline fn ParkHeap.bytes(self, address: Int) -> edit [u8] fails NotLive {
+  // Callers usually write to a block as soon as they get it.
+  is_newest = address == @newest and address != no_block and has_flag(@region, address, live_flag)
+  size = if is_newest { header_size(@region, address) } else { @size_of(address) }
   @region[address..address + size]
 }
 
@@ -288,6 +295,7 @@ inline fn ParkHeap.make_live(edit self, address: Int, size: Int, stop: Int, is_u
   block_size = block_size_for(size)
   set_header(edit @region, address, size, live_flag)
   @usage.move(block_size, :free, :live(size))
+  @newest = address
 
   rest = address + block_size
   if rest < stop {
@@ -309,6 +317,7 @@ inline fn ParkHeap.put_back(edit self, block: Int, size: Int, is_unmerged: Bool)
 }
 
 fn ParkHeap.merge_all(edit self, edit merge: Merge) {
+  @newest = no_block
   merge.parked_bytes = @usage.parked
   for index in 0..small_sizes {
     var block = replace(edit @parked[index], no_block)

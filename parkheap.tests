@@ -152,6 +152,22 @@ test "a block that has been merged away can't be freed again" {
   expect heap.free(addresses[2]) fails NotLive { .. }
 }
 
+test "the newest block's address is refused once it's freed, and once it's merged away" {
+  var heap = ParkHeap.new(4096)
+  expect heap.bytes(0) fails NotLive { .. }
+  first = heap.allocate(104)
+  newest = heap.allocate(104)
+  header = word(heap.region, newest - word_size)
+  heap.free(first)
+  heap.free(newest)
+  expect heap.bytes(newest) fails NotLive { .. }
+
+  // Even a live header in its old place doesn't bring it back.
+  expect heap.allocate(4096) fails NoRoom { .. }
+  set_word(edit heap.region, newest - word_size, header)
+  expect heap.bytes(newest) fails NotLive { .. }
+}
+
 test "a block has the alignment that was asked for" {
   var heap = ParkHeap.new(1 << 18)
   size = each(0, 100, 5000)
