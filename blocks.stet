@@ -77,15 +77,18 @@ pub inline fn write_merged(edit region: [u8], block: Int, size: Int) {
   set_word(edit region, block + size - 2 * word_size, size)
 }
 
-// Returns the block that ends where this one starts, if it's free and has a footer. That word may
-// be a caller's data, so it's believed only if a real header agrees with it.
-pub inline fn free_block_before(region: [u8], block: Int) -> Int? {
+pub inline fn is_merged(region: [u8], block: Int) -> Bool {
+  (word(region, block - word_size) & (free_flag | unmerged_flag)) == free_flag
+}
+
+// Returns the block that ends where this one starts, if it's merged. The word that should be its
+// footer may be a caller's data, so it's believed only if a real header agrees with it.
+pub inline fn merged_block_before(region: [u8], block: Int) -> Int? {
   size = word(region, block - 2 * word_size)
   if not 0 < size < block { return none }
   before = block - size
-  is_confirmed = is_start(region, before)
-    and has_flag(region, before, free_flag)
-    and header_size(region, before) == size
+  is_confirmed =
+    is_start(region, before) and is_merged(region, before) and header_size(region, before) == size
   if is_confirmed { before } else { none }
 }
 
@@ -111,4 +114,12 @@ pub inline fn prefetch(region: [u8], block: Int) {
   region.prefetch(block - word_size)
   region.prefetch(block)
   region.prefetch(block >> 7)
+}
+
+// Starts loading the headers on each side of an unused block. The footer that leads to the earlier
+// one may be a caller's data, which does no harm here.
+pub inline fn prefetch_neighbors(region: [u8], block: Int) {
+  region.prefetch(block + header_size(region, block) - word_size)
+  footer = word(region, block - 2 * word_size)
+  if 0 < footer < block { prefetch(region, block - footer) }
 }

@@ -15,12 +15,16 @@ test "the start map knows only the addresses that were marked" {
   }
 }
 
-test "a free block is found from the one after it" {
+test "a merged block is found from the one after it" {
   var region = List.filled(1024, u8(0))
   size = each(16, 32, 512)
   mark_start(edit region, 64)
   write_merged(edit region, 64, size)
-  expect free_block_before(region, 64 + size) == 64
+  expect merged_block_before(region, 64 + size) == 64
+
+  // An unmerged block may still have a footer from earlier.
+  add_flag(edit region, 64, unmerged_flag)
+  expect merged_block_before(region, 64 + size) is none
 }
 
 test "a caller's bytes can't pass for a footer" {
@@ -32,5 +36,5 @@ test "a caller's bytes can't pass for a footer" {
   write_merged(edit region, 192, 64)
 
   set_word(edit region, 240, each(64, 128, 192, 0, -16, 256, Int.min_value(), Int.max_value()))
-  expect free_block_before(region, 256) is none
+  expect merged_block_before(region, 256) is none
 }

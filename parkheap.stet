@@ -33,6 +33,8 @@ const unmerged_item = 4 * word_size
 // again. So blocks are moved only once the searches have skipped this many each, on average.
 const skips_per_search = 2
 
+const batch_size = 32
+
 // The region holds the start map, then the unmerged list's head and the tries' tables, and then
 // blocks from `first` to `end`.
 //
@@ -133,9 +135,7 @@ pub inline fn ParkHeap.allocate(edit self, size: Int, alignment: Int = 16) -> In
     block_size = block_size_for(size)
     block = @parked[block_size / granule]
     if block != no_block and (alignment <= granule or padding(block, alignment) == 0) {
-      next = word(@region, block)
-      @parked[block_size / granule] = next
-      blocks.prefetch(@region, next)  // It may have been parked long ago.
+      _ = @unpark(block_size / granule)
       set_header(edit @region, block, size, live_flag)
       @usage.move(block_size, :parked, :live(size))
       @reuses += 1
@@ -205,7 +205,7 @@ fn ParkHeap.allocate_anywhere(edit self, size: Int, alignment: Int) -> Int fails
 
 fn ParkHeap.merge_and_find(edit self, size: Int, alignment: Int) -> Int fails NoRoom {
   // With nothing to merge, a second search would only repeat the first.
-  if @usage.parked > 0 or @first_unmerged() is not none {
+  if @has_unmerged() {
     reason = @reason_for_miss(size)
     var merge = Merge { request: @reuses + @searches, size, alignment, reason }
     @merge_all(edit merge)
@@ -316,28 +316,65 @@ inline fn ParkHeap.put_back(edit self, block: Int, size: Int, is_unmerged: Bool)
   }
 }
 
+// Merging mostly waits for memory, so it goes in batches, whose neighbors are all loaded at once.
 fn ParkHeap.merge_all(edit self, edit merge: Merge) {
   @newest = no_block
   merge.parked_bytes = @usage.parked
-  for index in 0..small_sizes {
-    var block = replace(edit @parked[index], no_block)
-    while block != no_block {
-      next = word(@region, block)
-      @usage.move(index * granule, :parked, :free)
-      merge.parked_blocks += 1
-      merge.joins += @merge_around(block, index * granule)
-      block = next
-    }
-  }
+  @usage.move(@usage.parked, :parked, :free)
 
-  while @first_unmerged() is some(block) {
-    merge.joins += @merge_around(block, @remove_free(block))
+  var batch = [no_block; batch_size]
+  loop {
+    parked_count = @take_parked(edit batch)
+    merge.parked_blocks += parked_count
+    count = parked_count + @take_unmerged(edit batch[parked_count..])
+    for block in batch[..count] { blocks.prefetch_neighbors(@region, block) }
+    for block in batch[..count] { merge.joins += @merge_around(block) }
+    if count < batch_size { break }
   }
 }
 
-fn ParkHeap.first_unmerged(self) -> Int? {
+// Fills as much of the batch as it can, and returns how much. It takes from the lists in turn, so
+// that it doesn't have to wait for one link after another.
+fn ParkHeap.take_parked(edit self, edit batch: [Int]) -> Size {
+  var occupied: u64 = 0, this_round: u64 = 0
+  for index, head in @parked { occupied |= u64(head != no_block) << index }
+  for count in 0..batch.size {
+    if occupied == 0 { return count }
+    if this_round == 0 { this_round = occupied }
+    index = this_round.trailing_zeros()
+    this_round &= this_round - 1
+    batch[count] = @unpark(index)
+    occupied ^= u64(@parked[index] == no_block) << index
+  }
+
+  batch.size
+}
+
+// Does the same for large blocks.
+fn ParkHeap.take_unmerged(edit self, edit batch: [Int]) -> Size {
+  var count = 0, from = 0
+  while count < batch.size and @lists.first_unmerged_from(from) is some(list) {
+    batch[count] = @lists.pop(@region, list)
+    (count, from) = (count + 1, list)
+  }
+
+  while count < batch.size and @first_unmerged_in_tries() is some(block) {
+    @remove_from_trie(block, header_size(@region, block))
+    batch[count] = block
+    count += 1
+  }
+
+  count
+}
+
+fn ParkHeap.has_unmerged(self) -> Bool {
+  @usage.parked > 0
+    or @lists.first_unmerged_from(0) is not none
+    or @first_unmerged_in_tries() is not none
+}
+
+fn ParkHeap.first_unmerged_in_tries(self) -> Int? {
   if @has_no_blocks() { return none }
-  if @lists.first_unmerged() is some(list) { return @lists.head(list) }
   item = word(@region, @unmerged_slot)
   if item == no_block { none } else { item - unmerged_item }
 }
@@ -345,19 +382,18 @@ fn ParkHeap.first_unmerged(self) -> Int? {
 // Such a region may be too small even for the tables, so they mustn't be read.
 inline fn ParkHeap.has_no_blocks(self) -> Bool { @end == @first }
 
-// Joins a block that's in no list with the free blocks on both sides, and adds the result to the
-// trie. A neighbor that isn't merged yet may be left alone, and joins when its own turn comes.
-// Returns the number of joins.
-fn ParkHeap.merge_around(edit self, block: Int, size: Int) -> Int {
-  var start = block, stop = block + size, joins = 0
-  while blocks.free_block_before(@region, start) is some(before) {
+// Joins a block that's in no list with the merged blocks on both sides, and returns the number of
+// joins. Any other unused neighbor joins when its own turn comes, so merged blocks never touch.
+fn ParkHeap.merge_around(edit self, block: Int) -> Int {
+  var start = block, stop = block + header_size(@region, block), joins = 0
+  if blocks.merged_block_before(@region, block) is some(before) {
     _ = @remove_free(before)
-    blocks.clear_start(edit @region, start)
+    blocks.clear_start(edit @region, block)
     start = before
     joins += 1
   }
 
-  while stop < @end and has_flag(@region, stop, free_flag) {
+  if stop < @end and blocks.is_merged(@region, stop) {
     blocks.clear_start(edit @region, stop)
     stop += @remove_free(stop)
     joins += 1
@@ -371,6 +407,15 @@ inline fn ParkHeap.park(edit self, block: Int, size: Int) {
   set_header(edit @region, block, size, unmerged_flag)
   set_word(edit @region, block, @parked[size / granule])
   @parked[size / granule] = block
+}
+
+// Pops a parked list, which has to have a block.
+inline fn ParkHeap.unpark(edit self, index: Int) -> Int {
+  block = @parked[index]
+  next = word(@region, block)
+  @parked[index] = next
+  blocks.prefetch(@region, next)  // It may have been parked long ago.
+  block
 }
 
 fn ParkHeap.add_merged(edit self, block: Int, size: Int) {

@@ -66,7 +66,9 @@ pub inline fn SizeLists.first_from(self, list: ListIndex) -> ListIndex? {
   found * 64 + @occupied[found].trailing_zeros()
 }
 
-pub fn SizeLists.first_unmerged(self) -> ListIndex? { @first_among(unmerged_lists, 0) }
+pub fn SizeLists.first_unmerged_from(self, from: Size) -> ListIndex? {
+  @first_among(unmerged_lists, from)
+}
 
 // Returns the first list from this one on whose blocks may hold an address with this alignment.
 pub inline fn SizeLists.first_for_alignment(self, alignment: Int, from: Size) -> ListIndex? {

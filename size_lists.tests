@@ -35,7 +35,7 @@ test "the lists find what a search of every block finds" (seed: u32) {
     expect paged.map(list => size_in(list))
       == with_page.map(each => each.size).filter(size => size >= wanted).min()
 
-    unmerged = lists.first_unmerged()
+    unmerged = lists.first_unmerged_from(0)
     expect unmerged.map(list => holds_unmerged(list))
       == held.first_where(each => each.is_unmerged)?.is_unmerged
     for list in [found, paged, unmerged].filter_map(list => list) {
