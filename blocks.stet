@@ -72,8 +72,7 @@ pub inline fn add_flag(edit region: [u8], block: Int, flag: Int) {
 }
 
 // A merged block repeats its size in its last word, so that the block after it can find it.
-pub inline fn write_merged(edit region: [u8], block: Int, size: Int) {
-  set_header(edit region, block, size, free_flag)
+pub inline fn set_footer(edit region: [u8], block: Int, size: Int) {
   set_word(edit region, block + size - 2 * word_size, size)
 }
 

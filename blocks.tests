@@ -15,6 +15,11 @@ test "the start map knows only the addresses that were marked" {
   }
 }
 
+fn write_merged(edit region: [u8], block: Int, size: Int) {
+  set_header(edit region, block, size, free_flag)
+  set_footer(edit region, block, size)
+}
+
 test "a merged block is found from the one after it" {
   var region = List.filled(1024, u8(0))
   size = each(16, 32, 512)

@@ -13,6 +13,7 @@ import ./links
 import ./merges
 import ./misfits { Misfits }
 import ./size_lists { SizeLists }
+import ./storage
 import ./trie { Trie }
 import ./usage
 
@@ -41,6 +42,8 @@ const batch_size = 32
 // Wherever two unused blocks touch, at least one is parked or in a list of unmerged blocks. So a
 // merge visits only those, and costs nothing for the rest of the region.
 pub type ParkHeap {
+  // This may stop short of the region's end, but it has `max_limit` bytes of the last block, or all
+  // of that block. So a block from `lists` can be cut without growing it.
   region: List<u8>,
   first: Int,
   end: Int,
@@ -96,7 +99,7 @@ pub fn ParkHeap.new(region_size: Size) -> ParkHeap {
   size = if room >= min_block { room } else { 0 }
 
   var heap = ParkHeap {
-    region: List.filled(region_size, u8(0)),
+    region: storage.new(region_size, first + size_lists.max_limit),
     first,
     end: first + size,
     parked: [no_block; small_sizes],
@@ -120,11 +123,10 @@ pub fn ParkHeap.new(region_size: Size) -> ParkHeap {
 // are whatever was there before.
 pub inline fn ParkHeap.allocate(edit self, size: Int, alignment: Int = 16) -> Int fails NoRoom {
   require size >= 0, alignment.is_power_of_two()
-  claim never allocates
 
   // The common path is one pop, which leaves the tries alone and merges nothing.
   spec last_parked = if size <= 488 { old @parked[block_size_for(size) / 16] } else { no_block }
-  tested claim if last_parked != no_block and last_parked % alignment == 0 {
+  claim if last_parked != no_block and last_parked % alignment == 0 {
     succeeds
       and result == last_parked
       and @searches == old @searches
@@ -150,7 +152,7 @@ pub inline fn ParkHeap.allocate(edit self, size: Int, alignment: Int = 16) -> In
 // Gives a block back, without merging it with its neighbors.
 pub inline fn ParkHeap.free(edit self, address: Int) fails NotLive {
   claim never allocates
-  tested claim if fails { identical(self, old self) }
+  claim if fails { identical(self, old self) }
 
   // The link that's written here isn't always in the header's cache line.
   @region.prefetch(address)
@@ -281,6 +283,8 @@ inline fn ParkHeap.cut(edit self, block: Int, size: Int, alignment: Int) -> Int 
   is_unmerged = has_flag(@region, block, unmerged_flag)
   stop = block + @remove_free(block)
   address = block + padding(block, alignment)
+  needed = address + block_size_for(size) + size_lists.max_limit
+  storage.reach(edit @region, @usage.region, needed)
   if address > block {
     blocks.mark_start(edit @region, address)
     @put_back(block, address - block, is_unmerged)
@@ -419,7 +423,10 @@ inline fn ParkHeap.unpark(edit self, index: Int) -> Int {
 }
 
 fn ParkHeap.add_merged(edit self, block: Int, size: Int) {
-  blocks.write_merged(edit @region, block, size)
+  set_header(edit @region, block, size, free_flag)
+
+  // Nothing would read the last block's footer, and the list may not reach that far.
+  if block + size < @end { blocks.set_footer(edit @region, block, size) }
   if size >= @lists.limit {
     @trie.insert(edit @region, block, size)
   } else if size >= min_block {

@@ -1,3 +1,5 @@
+import sim
+
 fn ParkHeap.states(self) -> List<BlockState> { @list_blocks().map(block => block.state) }
 
 test "a block has the bytes that were asked for, and keeps them" {
@@ -234,4 +236,33 @@ test "a merge that only alignment called for is recorded as such" {
   heap.free(block)
   expect heap.allocate(50, 2048) == block
   expect heap.merges.count == 1 and heap.merges.count_for(:misaligned) == 1
+}
+
+test "a region is all there, and zeroed, however far it has grown" {
+  var heap = ParkHeap.new(each(1 << 16, (1 << 16) + 1, (1 << 17) + 24, (1 << 21) + 8200))
+  (size, alignment) = each((1000, 16), (8170, 16), (70_000, 16), (5000, 4096), (100, 1 << 16))
+  is_copied = each(false, true)
+  loop {
+    if is_copied { heap = copy heap }
+    block = heap.allocate(size, alignment) catch _ { break }
+
+    // The heap has written its links to the start of the block.
+    expect heap.bytes(block)[48..] == List.filled(size - 48, u8(0))
+    expect heap.bytes(heap.usage.region - 16) fails NotLive { .. }
+  }
+
+  _ = heap.fill_with(24)
+  expect heap.list_blocks().all(block => block.state == :live or block.size == 16)
+}
+
+test "allocating never uses the program's own heap" {
+  var heap = ParkHeap.new(each(4096, 1 << 22))
+  used = sim.bytes_allocated(() => {
+    for step in 0..3000 {
+      block = heap.allocate(step * 37 % 9000, 1 << (step % 13)) catch _ { continue }
+      if step % 3 != 0 { heap.free(block) }
+    }
+  })
+
+  expect used == 0 and heap.merges.count > 0 and heap.refusals > 0
 }
