@@ -1,6 +1,7 @@
 // Runs the heap at sizes that the ordinary tests can't reach. Any of these would take hours if a
 // request or a merge looked at every block.
 import parkheap { ParkHeap }
+import random
 
 const gib = 1 << 30
 
@@ -48,9 +49,66 @@ fn many_merges(count: Size) {
   check(heap.merges.count_for(:fragmented) == addresses.size / 2, "each merge is counted")
 }
 
+// The load of bench/long_run.stet, in a region so tight that it soon merges and refuses. Each block
+// holds its address at both ends.
+fn crowded_run(live: Size, steps: Size) {
+  var heap = ParkHeap.new(620 * live), rng = random.new(1), addresses = List.filled(live, 0)
+  for step in 0..live + steps {
+    index = if step < live {
+      step
+    } else {
+      rng.below(if rng.chance(0.8) { 200 } else { live })
+    }
+
+    earlier = replace(edit addresses[index], 0)
+    if earlier != 0 {
+      for at in [0, heap.size_of(earlier) - 4] {
+        check(heap.bytes(earlier).load_le32(at) == u32(earlier), "a live block keeps its bytes")
+      }
+
+      heap.free(earlier)
+    }
+
+    band = 8 + step / 500_000 * 53 % 178
+    size = match rng.below(1000) {
+      0..=899 => rng.between(band, band + 70)
+      900..=994 => rng.between(257, 4096)
+      else => rng.between(4096, 65_536)
+    }
+
+    alignment = if rng.chance(0.02) { 64 } else if rng.chance(0.002) { 4096 } else { 16 }
+    address = heap.allocate(size, alignment) catch _ {
+      if heap.refusals % 100 == 1 { check_refusal(heap, size, alignment) }
+      continue
+    }
+
+    check(address % alignment == 0, "each block is aligned")
+    for at in [0, size - 4] { heap.bytes(address).store_le32(at, u32(address)) }
+    addresses[index] = address
+  }
+
+  check(heap.merges.count > 100 and heap.refusals > 100, "the region is crowded")
+}
+
+fn check_refusal(heap: ParkHeap, size: Int, alignment: Int) {
+  var free = 0, was_free = false
+  for block in heap.list_blocks() {
+    is_free = block.state != :live
+    check(block.state != :parked and not (was_free and is_free), "everything is merged")
+    was_free = is_free
+    if not is_free { continue }
+    needed = max(size + 8, 32)
+    check(block.address.round_up(alignment) + needed > block.address + block.size, "nothing fits")
+    free += block.size
+  }
+
+  check(free == heap.usage.free, "the free bytes are counted")
+}
+
 fn main() {
   addresses_beyond_32_bits()
   many_gaps(1_000_000, size: 8, alignment: 64)
   many_gaps(100_000, size: 600, alignment: 2048)
   many_merges(1_000_000)
+  crowded_run(live: 200_000, steps: 4_000_000)
 }
