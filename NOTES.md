@@ -2,6 +2,7 @@
 
 ## Open questions about the spec
 - **Are large blocks merged when they're freed?** The spec says that the heap "merges only when a request requires it", so they aren't. A large block goes into the trie as it is, and is merged along with the parked ones.
+- **May the trie branch on several bits at once?** It's read as allowing that. A size's leading bits index a table, and the rest branch one at a time. Below 8 KiB (less in a region under 2 MiB), the table takes all of a size's bits, and two levels of bitmaps lead to it.
 - **Does a request that can never fit cause a merge?** Yes, since "nothing is refused until parked blocks have been merged".
 - **Does "any alignment" include numbers such as 24?** It's read as any power of two, as in C and Rust.
 

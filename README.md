@@ -35,33 +35,37 @@ demo/main.stet draws a region as it's used. Build it with `stet build demo/main.
 
 ## How it works
 - **A small block** (up to 488 bytes) is parked when it's freed, on a list for its size that runs through the blocks' own bytes. The next request of that size pops it.
-- **Any other request** takes the smallest free block that holds it at its alignment, from a trie that branches on the bits of the size (trie.stet). Blocks that were passed over for their alignment go to a second trie, so that later requests can skip them (misfits.stet).
+- **Any other request** takes the smallest free block that holds it at its alignment, from a trie that branches on the bits of the size (trie.stet). Its top levels are flattened into tables. For sizes below 8 KiB, or less in a region under 2 MiB, all its levels are, so the usual search reads no block (size_lists.stet). If searches keep passing over blocks for their alignment, those go to a second trie, where later requests can rule out many at once (misfits.stet).
 - **If there's no such block,** everything that was freed since the last merge is merged with its neighbors, and the search is repeated. Only then is a request refused. The reason that's recorded is `fragmented` (enough bytes, but no block large enough), `misaligned` (a block large enough, but not at that alignment) or `exhausted` (not enough bytes).
 
-A block has an 8-byte header, and is rounded up to a multiple of 16, and to at least 32. The region's tables take 1/128 of it, plus a few KB at most. The `ParkHeap` record itself is about 2.5 KB, outside the region.
+A block has an 8-byte header, and is rounded up to a multiple of 16, and to at least 32. The region's tables take 1/128 of it, plus a few KB at most. Outside the region, the `ParkHeap` record is about 3 KB, and has a table of 1 to 16 KB.
+
+A region of up to 1 GiB is reserved at once, and zeroed as blocks reach into it, so that it gets huge pages (storage.stet). It takes memory up to the highest address that's been given out, even where you never write, and the first request to reach those bytes pays about 0.2 ms a MB. A larger region takes memory only where it's touched.
 
 ## Speed
-These are from bench/main.stet, for freeing a random block and allocating another.
+bench/long_run.stet keeps 200,000 blocks live, and replaces one 20 million times, with sizes that drift. That takes about 1.8 s in 512 MiB, and 2.0 s in 160 MiB, where it merges 8,000 times. Over half of that is spent waiting for memory when a long-lived block is freed.
+
+These are from bench/main.stet, for freeing a random block and allocating another. On a busy machine, all of these times can double.
 
 | Live blocks | Time |
 |-|-:|
 | 100 of up to 256 bytes | 9 ns |
-| 100,000 of up to 256 bytes | 33 ns |
-| 1,000 of 500 to 32,000 bytes | 200 ns |
-| 100,000 of up to 2,000 bytes | 240 ns |
-| The same, aligned to 64 | 400 ns |
-| 20,000 of up to 8,000 bytes, aligned to 4,096 | 1,900 ns |
+| 100,000 of up to 256 bytes | 27 ns |
+| 1,000 of 500 to 32,000 bytes | 190 ns |
+| 100,000 of up to 2,000 bytes | 100 ns |
+| The same, aligned to 64 | 230 ns |
+| 20,000 of up to 8,000 bytes, aligned to 4,096 | 950 ns |
 
-Delayed work is paid for by the request that needs it, so this isn't a heap for hard deadlines. Merging a million scattered blocks takes about 0.2 s.
+Delayed work is paid for by the request that needs it, so this isn't a heap for hard deadlines. Merging a million scattered blocks takes about 0.1 s.
 
 ## What's checked
 **Proved**
 - The four counts in `usage` always add up to its `region`. That each one matches the blocks is only tested.
 - A small request gets the block at the head of its parked list, if that has its alignment, with no search or merge.
 - A `free` that fails changes nothing. Which addresses it refuses is only tested.
-- The arithmetic: a block's size is the least multiple of 16, from 32 up, that holds the request and a header, padding leads to the first aligned address, and the trie's bins are in order of size.
+- The arithmetic: a block's size is the least multiple of 16, from 32 up, that holds the request and a header, padding leads to the first aligned address, and the bins of trie.stet are in order of size.
 
-The compiler also checks that `allocate` and `free` never use the program's own heap.
+The compiler also checks that `free` never uses the program's own heap. That `allocate` doesn't is only tested, so a function that calls it can't `claim never allocates`. In a copy of a heap, it may do so once, to reserve the rest of the region.
 
 **Tested,** by comparing every block and statistic with a plain model after each step of random runs (tests/)
 - Blocks are in the region, are aligned, don't overlap, and keep their bytes.
@@ -69,6 +73,6 @@ The compiler also checks that `allocate` and `free` never use the program's own 
 - Nothing is merged until a request finds no block, and each merge is recorded correctly.
 - A request is refused only if no stretch of unused bytes can hold it.
 
-Other tests try every wrong address in a small heap, and test/large.stet runs a 5 GiB region and a million blocks.
+Other tests try every wrong address in a small heap, and test/large.stet runs a 5 GiB region, a million blocks, and 200,000 live blocks in a crowded region.
 
 **Checked at run time:** every access to the region is in bounds. A negative size, or an alignment that isn't a power of two, panics.
