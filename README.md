@@ -40,12 +40,12 @@ demo/main.stet draws a region as it's used. Build it with `stet build demo/main.
 
 A block has an 8-byte header, and is rounded up to a multiple of 16, and to at least 32. The region's tables take 1/128 of it, plus a few KB at most. Outside the region, the `ParkHeap` record is about 3 KB, and has a table of 1 to 16 KB.
 
-A region of up to 1 GiB is reserved at once, and zeroed as blocks reach into it, so that it gets huge pages (storage.stet). It takes memory up to the highest address that's been given out, even where you never write, and the first request to reach those bytes pays about 0.2 ms a MB. A larger region takes memory only where it's touched.
+A region of up to 1 GiB is reserved at once, and zeroed as blocks reach into it, so that it gets huge pages (storage.stet). It takes memory up to the highest address that's been given out, even where you never write, and the first request to reach those bytes pays about 0.2 ms a MB. The tables are zeroed when the heap is made, which takes about 0.6 ms for 512 MiB. A larger region takes memory only where it's touched.
 
 ## Speed
 bench/long_run.stet keeps 200,000 blocks live, and replaces one 20 million times, with sizes that drift. That takes about 1.8 s in 512 MiB, and 2.0 s in 160 MiB, where it merges 8,000 times. Over half of that is spent waiting for memory when a long-lived block is freed.
 
-These are from bench/main.stet, for freeing a random block and allocating another. On a busy machine, all of these times can double.
+These are from bench/main.stet, for freeing a random block and allocating another. On a busy machine, all of these times can be several times longer.
 
 | Live blocks | Time |
 |-|-:|
