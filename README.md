@@ -40,7 +40,7 @@ demo/main.stet draws a region as it's used. Build it with `stet build demo/main.
 
 A block has an 8-byte header, and is rounded up to a multiple of 16, and to at least 32. The region's tables take 1/128 of it, plus a few KB at most. Outside the region, the `ParkHeap` record is about 3 KB, and has a table of 1 to 16 KB.
 
-A region of up to 1 GiB is reserved at once, and zeroed as blocks reach into it, so that it gets huge pages (storage.stet). It takes memory up to the highest address that's been given out, even where you never write, and the first request to reach those bytes pays about 0.2 ms a MB. The tables are zeroed when the heap is made, which takes about 0.6 ms for 512 MiB. A larger region takes memory only where it's touched.
+A region of 2 MiB to 1 GiB is filled with zeros when the heap is made, so that it gets huge pages (storage.stet). That takes about 0.2 ms a MB, and all of the region's memory at once. A larger region takes memory only where it's touched.
 
 ## Speed
 bench/long_run.stet keeps 200,000 blocks live, and replaces one 20 million times, with sizes that drift. That takes about 1.8 s in 512 MiB, and 2.0 s in 160 MiB, where it merges 8,000 times. Over half of that is spent waiting for memory when a long-lived block is freed.
@@ -65,7 +65,7 @@ Delayed work is paid for by the request that needs it, so this isn't a heap for 
 - A `free` that fails changes nothing. Which addresses it refuses is only tested.
 - The arithmetic: a block's size is the least multiple of 16, from 32 up, that holds the request and a header, padding leads to the first aligned address, and the bins of trie.stet are in order of size.
 
-The compiler also checks that `free` never uses the program's own heap. That `allocate` doesn't is only tested, so a function that calls it can't `claim never allocates`. In a copy of a heap, it may do so once, to reserve the rest of the region.
+The compiler also checks that `allocate` and `free` never use the program's own heap, so a function that calls them can `claim never allocates`.
 
 **Tested,** by comparing every block and statistic with a plain model after each step of random runs (tests/)
 - Blocks are in the region, are aligned, don't overlap, and keep their bytes.

@@ -42,8 +42,6 @@ const batch_size = 32
 // Wherever two unused blocks touch, at least one is parked or in a list of unmerged blocks. So a
 // merge visits only those, and costs nothing for the rest of the region.
 pub type ParkHeap {
-  // This may stop short of the region's end, but it has `max_limit` bytes of the last block, or all
-  // of that block. So a block from `lists` can be cut without growing it.
   region: List<u8>,
   first: Int,
   end: Int,
@@ -99,7 +97,7 @@ pub fn ParkHeap.new(region_size: Size) -> ParkHeap {
   size = if room >= min_block { room } else { 0 }
 
   var heap = ParkHeap {
-    region: storage.new(region_size, first + size_lists.max_limit),
+    region: storage.new(region_size),
     first,
     end: first + size,
     parked: [no_block; small_sizes],
@@ -123,6 +121,7 @@ pub fn ParkHeap.new(region_size: Size) -> ParkHeap {
 // are whatever was there before.
 pub inline fn ParkHeap.allocate(edit self, size: Int, alignment: Int = 16) -> Int fails NoRoom {
   require size >= 0, alignment.is_power_of_two()
+  claim never allocates
 
   // The common path is one pop, which leaves the tries alone and merges nothing.
   spec last_parked = if size <= 488 { old @parked[block_size_for(size) / 16] } else { no_block }
@@ -283,8 +282,6 @@ inline fn ParkHeap.cut(edit self, block: Int, size: Int, alignment: Int) -> Int 
   is_unmerged = has_flag(@region, block, unmerged_flag)
   stop = block + @remove_free(block)
   address = block + padding(block, alignment)
-  needed = address + block_size_for(size) + size_lists.max_limit
-  storage.reach(edit @region, @usage.region, needed)
   if address > block {
     blocks.mark_start(edit @region, address)
     @put_back(block, address - block, is_unmerged)
@@ -425,7 +422,7 @@ inline fn ParkHeap.unpark(edit self, index: Int) -> Int {
 fn ParkHeap.add_merged(edit self, block: Int, size: Int) {
   set_header(edit @region, block, size, free_flag)
 
-  // Nothing would read the last block's footer, and the list may not reach that far.
+  // Nothing would read the last block's footer.
   if block + size < @end { blocks.set_footer(edit @region, block, size) }
   if size >= @lists.limit {
     @trie.insert(edit @region, block, size)

@@ -238,7 +238,7 @@ test "a merge that only alignment called for is recorded as such" {
   expect heap.merges.count == 1 and heap.merges.count_for(:misaligned) == 1
 }
 
-test "a region is all there, and zeroed, however far it has grown" {
+test "a region is all there, and zeroed, whichever way it was made" {
   var heap = ParkHeap.new(each(1 << 16, (1 << 16) + 1, (1 << 17) + 24, (1 << 21) + 8200))
   (size, alignment) = each((1000, 16), (8170, 16), (70_000, 16), (5000, 4096), (100, 1 << 16))
   is_copied = each(false, true)
@@ -256,7 +256,8 @@ test "a region is all there, and zeroed, however far it has grown" {
 }
 
 test "allocating never uses the program's own heap" {
-  var heap = ParkHeap.new(each(4096, 1 << 22))
+  original = ParkHeap.new(each(4096, 1 << 22))
+  var heap = copy original
   used = sim.bytes_allocated(() => {
     for step in 0..3000 {
       block = heap.allocate(step * 37 % 9000, 1 << (step % 13)) catch _ { continue }

@@ -21,7 +21,7 @@ const all_lists = u64.max_value()
 const unmerged_lists: u64 = 0x5555_5555_5555_5555
 const page_lists: u64 = 0xcccc_cccc_cccc_cccc
 
-pub const max_limit = 8192
+const max_limit = 8192
 const max_lists = max_limit / granule * lists_per_size
 
 pub type ListIndex = Int where 0 <= it < max_lists
