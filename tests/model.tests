@@ -41,7 +41,30 @@ fn Trial.allocate(edit self, size: Int, alignment: Int, fill: u8) {
   expect address > 0 and address % alignment == 0 and address + size <= @heap.usage.region
   @model.allocate_at(address, size)
   @heap.bytes(address).fill(fill)
-  @contents[address] = List.filled(size, fill)
+  if fill % 2 == 1 { @forge(address, random.new(fill + @requests)) }
+  @contents[address] = copy @heap.bytes(address)
+}
+
+// Makes a live block end like a merged one. Its last word is a footer, which leads either to a real
+// block or to a header that's forged inside this one. The bytes stay there after it's freed.
+fn Trial.forge(edit self, address: Int, take rng: random.Rng) {
+  size = @heap.size_of(address)
+  if size < 24 or size % 16 != 8 { return }
+  stop = address + size + 8
+  earlier = @model.spans.last_where(span => span.address < address and span.state == :free)
+  target = match rng.below(4) {
+    0 => address
+    1 => earlier?.address else 16
+    else => address + 16 * rng.between(1, size / 16)
+  }
+
+  edit bytes = @heap.bytes(address)
+  if target > address {
+    merged_header = (stop - target) * 16 + 2
+    bytes.store_le64(target - 8 - address, u64(merged_header))
+  }
+
+  bytes.store_le64(size - 8, u64(stop - target))
 }
 
 fn Trial.merge_model(edit self, size: Int, alignment: Int) {
@@ -171,5 +194,25 @@ test "a load whose sizes drift agrees with the model" (seed: u32) {
     trial.compare()
   }
 
+  trial.finish()
+}
+
+// Each size leaves no padding, so the word where a merge looks for a footer is the caller's.
+test "merges among forged footers and headers agree with the model" (seed: u32) {
+  set_time_limit(120s)
+  var rng = random.new(seed)
+  largest = [4, 12, 80][rng.below(3)]
+  var trial = Trial.new(1024 + 16 * 12 * largest)
+  for _ in 0..400 {
+    if rng.chance(0.6) {
+      trial.allocate(8 + 16 * rng.between(1, largest), if rng.chance(0.1) { 64 } else { 16 }, 1)
+    } else {
+      trial.free(rng.below(1000))
+    }
+
+    trial.compare()
+  }
+
+  expect trial.merges.size > 10
   trial.finish()
 }
