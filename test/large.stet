@@ -1,6 +1,6 @@
 // Runs the heap at sizes that the ordinary tests can't reach. Any of these would take hours if a
 // request or a merge looked at every block.
-import parkheap { ParkHeap }
+import parkheap { Block, ParkHeap }
 import random
 
 const gib = 1 << 30
@@ -77,7 +77,8 @@ fn crowded_run(live: Size, steps: Size) {
     }
 
     alignment = if rng.chance(0.02) { 64 } else if rng.chance(0.002) { 4096 } else { 16 }
-    address = heap.allocate(size, alignment) catch _ {
+    is_checked = step >= live and size > parkheap.max_small_request and rng.chance(0.001)
+    address = allocate(edit heap, size, alignment, is_checked) catch _ {
       if heap.refusals % 100 == 1 { check_refusal(heap, size, alignment) }
       continue
     }
@@ -88,6 +89,69 @@ fn crowded_run(live: Size, steps: Size) {
   }
 
   check(heap.merges.count > 100 and heap.refusals > 100, "the region is crowded")
+}
+
+// Thousands of free blocks share each of the trie's low bins, so its branches are deep, and a few
+// requests are for hundreds of megabytes, so they reach the high bins.
+fn deep_run(live: Size, steps: Size, aligned_share: F64) {
+  var heap = ParkHeap.new(3 * gib), rng = random.new(2), addresses = List<Int>()
+  for step in 0..steps {
+    // The heap fills and drains in turn.
+    if step % (4 * live) >= 2 * live and rng.chance(0.9) and not addresses.is_empty() {
+      heap.free(addresses.swap_remove(rng.below(addresses.size)))
+      continue
+    }
+
+    is_huge = rng.chance(0.02)
+    width = if is_huge { rng.between(17, 28) } else { rng.between(13, 16) }
+    size = (1 << width) + rng.below(1 << width)
+    alignment = if rng.chance(aligned_share) { 1 << rng.between(5, 20) } else { 16 }
+    is_checked = is_huge or rng.chance(0.05)
+    addresses.push(allocate(edit heap, size, alignment, is_checked) catch _ { continue })
+  }
+
+  check(heap.merges.count > 1 and heap.refusals > 100, "the region is crowded")
+}
+
+// Makes a large request, and may check its outcome against a search of every block.
+fn allocate(edit heap: ParkHeap, size: Int, alignment: Int, is_checked: Bool) -> Int {
+  if not is_checked { return heap.allocate(size, alignment) }
+  (blocks, merges) = (heap.list_blocks(), heap.merges.count)
+  var choices = suitable(blocks, size, alignment)
+  may_merge = choices.is_empty()
+  if may_merge { choices = suitable(merged(blocks), size, alignment) }
+  address = heap.allocate(size, alignment) catch e {
+    check(choices.is_empty(), "a request is refused only if no stretch can hold it")
+    fail e
+  }
+
+  check(may_merge == (heap.merges.count > merges), "a request merges only if it finds no block")
+  chosen = choices.first_where(block => block.address.round_up(alignment) == address)
+  check(chosen is not none, "a request takes a suitable block")
+  check(chosen?.size == choices.map(block => block.size).min(), "that block is the smallest")
+  address
+}
+
+fn suitable(blocks: [Block], size: Int, alignment: Int) -> List<Block> {
+  blocks.filter(block => {
+    block.state == :free
+      and block.address.round_up(alignment) + size + 8 <= block.address + block.size
+  })
+}
+
+// Returns the stretches of unused bytes.
+fn merged(blocks: [Block]) -> List<Block> {
+  var stretches = List<Block>()
+  for block in blocks {
+    if block.state == :live { continue }
+    if edit stretches.last() is some(last) and last.address + last.size == block.address {
+      last.size += block.size
+    } else {
+      stretches.push(Block { ..block, state: :free })
+    }
+  }
+
+  stretches
 }
 
 fn check_refusal(heap: ParkHeap, size: Int, alignment: Int) {
@@ -111,4 +175,6 @@ fn main() {
   many_gaps(100_000, size: 600, alignment: 2048)
   many_merges(1_000_000)
   crowded_run(live: 200_000, steps: 4_000_000)
+  deep_run(live: 10_000, steps: 120_000, aligned_share: 0.0)
+  deep_run(live: 10_000, steps: 120_000, aligned_share: 0.3)
 }
