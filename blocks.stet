@@ -7,6 +7,8 @@
 // The region begins with the start map, which has a bit for every 16 bytes, set where a block's
 // address is. Callers can't write there, so it tells a real header from bytes that look like one.
 
+part proofs/blocks
+
 pub const word_size = 8
 pub const granule = 16
 
@@ -36,6 +38,7 @@ pub fn block_size_for(request: Size) -> Int {
   claim result % 16 == 0 and result >= 32
   claim result >= request + 8
   claim result == 32 or result - 16 < request + 8
+  claim result == size_with_header(request)
 
   max((request + word_size + granule - 1) & ~(granule - 1), min_block)
 }
@@ -44,26 +47,48 @@ pub fn block_size_for(request: Size) -> Int {
 pub fn padding(block: Size, alignment: Int) -> Int {
   require alignment.is_power_of_two()
   claim 0 <= result < alignment and (block + result) % alignment == 0
+  claim result == gap_to(block, alignment)
 
   past = block & (alignment - 1)
   if past == 0 { 0 } else { alignment - past }
 }
 
-pub inline fn word(region: [u8], at: Int) -> Int { Int.wrap(region.load_le64(at)) }
+pub inline fn word(region: [u8], at: Int) -> Int {
+  claim result == word_at(region, at)
+
+  Int.wrap(region.load_le64(at))
+}
 
 pub inline fn set_word(edit region: [u8], at: Int, value: Int) {
+  claim word_at(region, at) == value and differs_only_in(old region, region, at, at + 8)
+
+  spec before = region
   region.store_le64(at, u64.wrap(value))
+  proof bytes_to_words(before, region, at, at + 8)
 }
 
 pub inline fn header_size(region: [u8], block: Int) -> Int {
+  claim result == number_at(region, block)
+
   word(region, block - word_size) >> flag_bits
 }
 
 pub inline fn has_flag(region: [u8], block: Int, flag: Int) -> Bool {
+  claim if flag == live_flag { result == (flags_at(region, block) % 2 == 1) }
+  claim if flag == free_flag { result == (flags_at(region, block) % 4 >= 2) }
+  claim if flag == unmerged_flag { result == (flags_at(region, block) % 8 >= 4) }
+  claim if flag == misfit_flag { result == (flags_at(region, block) >= 8) }
+
   (word(region, block - word_size) & flag) != 0
 }
 
 pub inline fn set_header(edit region: [u8], block: Int, size: Int, flags: Int) {
+  claim differs_only_in(old region, region, block - 8, block)
+  claim if 0 <= size <= 1 << 56 and 0 <= flags < 16 {
+    number_at(region, block) == size and flags_at(region, block) == flags
+  }
+
+  proof if 0 <= size <= 1 << 56 and 0 <= flags < 16 { header_has_both(size, flags) }
   set_word(edit region, block - word_size, (size <<% flag_bits) | flags)
 }
 
@@ -77,12 +102,22 @@ pub inline fn set_footer(edit region: [u8], block: Int, size: Int) {
 }
 
 pub inline fn is_merged(region: [u8], block: Int) -> Bool {
+  claim result == (flags_at(region, block) % 8 is 2 | 3)
+
   (word(region, block - word_size) & (free_flag | unmerged_flag)) == free_flag
 }
 
 // Returns the block that ends where this one starts, if it's merged. The word that should be its
 // footer may be a caller's data, so it's believed only if a real header agrees with it.
 pub inline fn merged_block_before(region: [u8], block: Int) -> Int? {
+  spec footer = word_at(region, block - 16)
+  claim if result is some(before) { before == block - footer }
+  claim (result is not none)
+    == (0 < footer < block
+      and starts_at(region, block - footer)
+      and flags_at(region, block - footer) % 8 is 2 | 3
+      and number_at(region, block - footer) == footer)
+
   size = word(region, block - 2 * word_size)
   if not 0 < size < block { return none }
   before = block - size
@@ -92,19 +127,43 @@ pub inline fn merged_block_before(region: [u8], block: Int) -> Int? {
 }
 
 pub fn start_map_size(region_size: Size) -> Int {
+  claim result % 8 == 0 and 128 * result >= region_size
+
   region_size.ceil_div(8 * granule).round_up(word_size)
 }
 
 // Whether a block has this address, which may be any number.
 pub inline fn is_start(region: [u8], address: Int) -> Bool {
+  claim result == starts_at(region, address)
+
   0 <= address < region.size
     and (address & (granule - 1)) == 0
     and ((Int(region[address >> 7]) >> ((address >> 4) & 7)) & 1) != 0
 }
 
-pub inline fn mark_start(edit region: [u8], block: Int) { region[block >> 7] |= start_bit(block) }
+pub inline fn mark_start(edit region: [u8], block: Int) {
+  claim if 0 <= block < region.size and block % 16 == 0 {
+    changes_start(old region, region, block, true)
+  }
 
-pub inline fn clear_start(edit region: [u8], block: Int) { region[block >> 7] &= ~start_bit(block) }
+  spec before = region
+  region[block >> 7] |= start_bit(block)
+  proof if 0 <= block < region.size and block % 16 == 0 {
+    bit_changes_start(before, region, block, true)
+  }
+}
+
+pub inline fn clear_start(edit region: [u8], block: Int) {
+  claim if 0 <= block < region.size and block % 16 == 0 {
+    changes_start(old region, region, block, false)
+  }
+
+  spec before = region
+  region[block >> 7] &= ~start_bit(block)
+  proof if 0 <= block < region.size and block % 16 == 0 {
+    bit_changes_start(before, region, block, false)
+  }
+}
 
 inline fn start_bit(block: Int) -> u8 { u8(1) << ((block >> 4) & 7) }
 

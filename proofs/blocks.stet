@@ -1,0 +1,147 @@
+// The terms in which claims describe a region. They go by words, and leave bytes to the lemmas
+// here.
+part of blocks
+
+pub spec fn size_with_header(request: Int) -> Int { max((request + 23) / 16 * 16, 32) }
+
+// How far it is from a block to the first address with this alignment.
+pub spec fn gap_to(block: Int, alignment: Int) -> Int {
+  opaque
+
+  claim result >= 0
+
+  if alignment <= 0 or block < 0 or block % alignment == 0 {
+    0
+  } else {
+    alignment - block % alignment
+  }
+}
+
+// Whether `needed` bytes with this alignment can be cut from a block.
+pub spec fn fits(block: Int, size: Int, needed: Int, alignment: Int) -> Bool {
+  gap_to(block, alignment) + needed <= size
+}
+
+pub spec fn word_at(region: [u8], at: Int) -> Int {
+  opaque
+
+  claim Int.min_value() <= result <= Int.max_value()
+
+  if 0 <= at and at + 8 <= region.size { Int.wrap(region.load_le64(at)) } else { 0 }
+}
+
+pub spec fn number_at(region: [u8], block: Int) -> Int { number_in(word_at(region, block - 8)) }
+
+pub spec fn flags_at(region: [u8], block: Int) -> Int { flags_in(word_at(region, block - 8)) }
+
+pub spec fn number_in(header: Int) -> Int {
+  opaque
+  header >> 4
+}
+
+pub spec fn flags_in(header: Int) -> Int {
+  opaque
+
+  claim 0 <= result < 16
+
+  header & 15
+}
+
+pub spec fn starts_at(region: [u8], address: Int) -> Bool {
+  opaque
+
+  claim if result { 0 <= address < region.size and address % 16 == 0 }
+
+  0 <= address < region.size
+    and address % 16 == 0
+    and has_start_bit(region[address / 128], address / 16 % 8)
+}
+
+spec fn has_start_bit(byte: u8, bit: Int) -> Bool { 0 <= bit < 8 and ((Int(byte) >> bit) & 1) != 0 }
+
+// Whether the word at `at` has a byte in `low..high`.
+pub spec fn touches(at: Int, low: Int, high: Int) -> Bool { low - 8 < at < high }
+
+pub spec fn differs_only_in(before: [u8], after: [u8], low: Int, high: Int) -> Bool {
+  every at: Int {
+    touches(at, low, high) or word_at(after, at) == word_at(before, at)
+  }
+}
+
+pub spec fn changes_start(before: [u8], after: [u8], block: Int, is_set: Bool) -> Bool {
+  differs_only_in(before, after, block / 128, block / 128 + 1) and every address: Int {
+    starts_at(after, address) == if address == block { is_set } else { starts_at(before, address) }
+  }
+}
+
+proof fn same_word(before: [u8], after: [u8], at: Int) {
+  require before.size == after.size
+  require every i in at..at + 8 {
+    if 0 <= i < before.size { before[i] == after[i] }
+  }
+
+  claim word_at(after, at) == word_at(before, at)
+}
+
+pub proof fn bytes_to_words(before: [u8], after: [u8], low: Int, high: Int) {
+  require before.size == after.size
+  require every i in 0..before.size { low <= i < high or before[i] == after[i] }
+  claim differs_only_in(before, after, low, high)
+
+  prove every at: Int {
+    if not touches(at, low, high) { word_at(after, at) == word_at(before, at) }
+  } by {
+    same_word(before, after, at)
+  }
+}
+
+pub proof fn word_to_byte(before: [u8], after: [u8], at: Int, i: Int) {
+  require before.size == after.size, 0 <= at <= i < at + 8 <= before.size
+  require word_at(after, at) == word_at(before, at)
+  claim after[i] == before[i]
+
+  unfold word_at(after, at)
+  unfold word_at(before, at)
+  loads_same(before, at, after, at)
+}
+
+proof fn header_has_both(size: Int, flags: Int) {
+  require 0 <= size <= 1 << 56, 0 <= flags < 16
+  claim number_in((size <<% 4) | flags) == size and flags_in((size <<% 4) | flags) == flags
+}
+
+proof fn bit_changes_start(before: [u8], after: [u8], block: Int, is_set: Bool) {
+  require before.size == after.size, 0 <= block < before.size, block % 16 == 0
+  require every i in 0..before.size { i == block / 128 or before[i] == after[i] }
+  require after[block / 128]
+    == if is_set {
+      before[block / 128] | start_bit(block)
+    } else {
+      before[block / 128] & ~start_bit(block)
+    }
+
+  claim changes_start(before, after, block, is_set)
+
+  bytes_to_words(before, after, block / 128, block / 128 + 1)
+  prove every bit in 0..8 {
+    has_start_bit(after[block / 128], bit)
+      == if bit == block / 16 % 8 { is_set } else { has_start_bit(before[block / 128], bit) }
+  }
+}
+
+pub proof fn start_map_survives(before: [u8], after: [u8], map_size: Int) {
+  require before.size == after.size,
+    before.size <= 128 * map_size,
+    map_size <= before.size,
+    map_size % 8 == 0,
+    before.size <= 1 << 56
+  require every at: Int {
+    if at + 8 <= map_size { word_at(after, at) == word_at(before, at) }
+  }
+
+  claim every address: Int { starts_at(after, address) == starts_at(before, address) }
+
+  prove every i in 0..map_size { after[i] == before[i] } by {
+    word_to_byte(before, after, i / 8 * 8, i)
+  }
+}
