@@ -100,7 +100,8 @@ test "only a live block's address is accepted" {
     expect heap.bytes(address) fails NotLive { address }
   }
 
-  expect heap == before
+  expect (heap.region, heap.usage, heap.list_blocks())
+    == (before.region, before.usage, before.list_blocks())
 }
 
 // Fills a heap with blocks of one size, and what's left with blocks that stay live.
