@@ -2,7 +2,7 @@ import random
 
 // Only the start of a block is touched, so these can be 48 bytes apart whatever their sizes.
 test "the search finds what a search of every block finds" (seed: u32) {
-  var rng = random.new(seed), region = List.filled(8192, u8(0)), misfits = Misfits.new(8)
+  var rng = random.new(seed), region = List.filled(8192, u8(0)), misfits = Misfits.new(8, 1 << 41)
   var held = List<Int>(), spare = List.filled_by(150, i => 512 + 48 * i)
   rng.shuffle(edit spare)
 

@@ -103,8 +103,8 @@ pub fn ParkHeap.new(region_size: Size) -> ParkHeap {
     parked: [no_block; small_sizes],
     unmerged_slot,
     lists: SizeLists.new(region_size),
-    trie: Trie.new(trie_table),
-    misfits: Misfits.new(misfits_table),
+    trie: Trie.new(trie_table, region_size),
+    misfits: Misfits.new(misfits_table, region_size),
     usage: Usage.new(region_size, size),
     merges: MergeLog.new(),
   }

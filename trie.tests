@@ -12,7 +12,7 @@ test bin_of {
 
 // The trie touches only the start of a block, so these can be 64 bytes apart whatever their sizes.
 test "the trie finds what a search of every block finds" (seed: u32) {
-  var rng = random.new(seed), region = List.filled(16384, u8(0)), trie = Trie.new(8)
+  var rng = random.new(seed), region = List.filled(16384, u8(0)), trie = Trie.new(8, 1 << 41)
   var held = List<Int>(), spare = List.filled_by(100, i => 8192 + 64 * i)
 
   // A narrow range of sizes makes for deep branches and for lists.

@@ -42,3 +42,10 @@ pub proof fn bits_from(bits: u64, from: Int) {
     has_bit(bits & (u64.max_value() <<% from), bit) == (bit >= from and has_bit(bits, bit))
   }
 }
+
+pub proof fn without_lowest_bit(bits: u64) {
+  require bits != 0
+  claim every bit in 0..64 {
+    has_bit(bits & (bits - 1), bit) == (has_bit(bits, bit) and bit != bits.trailing_zeros())
+  }
+}

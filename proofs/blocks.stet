@@ -145,3 +145,53 @@ pub proof fn start_map_survives(before: [u8], after: [u8], map_size: Int) {
     word_to_byte(before, after, i / 8 * 8, i)
   }
 }
+
+pub proof fn gap_is_low_bits(block: Size, alignment: Int) {
+  require alignment <= Int.max_value(), alignment.is_power_of_two()
+  claim gap_to(block, alignment) == -block & (alignment - 1)
+
+  past = block & (alignment - 1)
+  prove -block & (alignment - 1) == (if past == 0 { 0 } else { alignment - past }) by bits
+  prove past == block % alignment
+}
+
+pub proof fn gap_is_least(block: Int, alignment: Int, address: Int) {
+  require 0 <= block <= address, alignment > 0, address % alignment == 0
+  claim block + gap_to(block, alignment) <= address
+
+  unfold gap_to(block, alignment)
+}
+
+proof fn low_bits_grow(block: Size, alignment: Int) {
+  require alignment <= Int.max_value(), alignment.is_power_of_two(), block % 16 == 0
+  claim (-block & (alignment - 1)) % 16 == 0 by bits
+  claim if alignment <= 16 { -block & (alignment - 1) == 0 } by bits
+  claim if alignment >= 4096 { -block & 4095 <= -block & (alignment - 1) } by bits
+}
+
+pub proof fn gaps_of_blocks(alignment: Int) {
+  require alignment <= Int.max_value(), alignment.is_power_of_two()
+  claim every block: Size {
+    if block > 0 and block % 16 == 0 {
+      gap_to(block, alignment) % 16 == 0
+        and block + gap_to(block, alignment) >= alignment
+        and (alignment > 16 or gap_to(block, alignment) == 0)
+        and (alignment < 4096 or gap_to(block, 4096) <= gap_to(block, alignment))
+    }
+  } by {
+    if block > 0 and block % 16 == 0 {
+      gap_is_low_bits(block, alignment)
+      gap_is_low_bits(block, 4096)
+      low_bits_grow(block, alignment)
+      unfold gap_to(block, alignment)
+    }
+  }
+}
+
+pub proof fn gap_leads_to_alignment(block: Size, alignment: Int) {
+  require alignment > 0
+  claim (block + gap_to(block, alignment)) % alignment == 0
+  claim (gap_to(block, alignment) == 0) == (block % alignment == 0)
+
+  unfold gap_to(block, alignment)
+}

@@ -31,6 +31,7 @@ pub spec fn SizeLists.owns(self, at: Int) -> Bool {
 }
 
 pub spec fn SizeLists.is_valid(self, region: [u8]) -> Bool {
+  opaque
   @has_valid_bits() and has_valid_links(region, @heads, @members)
 }
 
@@ -65,7 +66,7 @@ spec fn has_valid_links(region: [u8], heads: [Int], members: SpecMap<Int, Member
     }
 }
 
-spec fn is_in(members: SpecMap<Int, Member>, block: Int, list: Int) -> Bool {
+pub spec fn is_in(members: SpecMap<Int, Member>, block: Int, list: Int) -> Bool {
   members.has(block) and members[block].list == list
 }
 
@@ -95,6 +96,46 @@ spec fn is_linked(region: [u8], heads: [Int], members: SpecMap<Int, Member>, blo
 
 spec fn SizeLists.is_wanted(self, wanted: u64, list: Int) -> Bool {
   @head_of(list) != no_block and has_bit(wanted, list % 64)
+}
+
+pub proof fn SizeLists.heads_lead_to_members(self, region: [u8]) {
+  require @is_valid(region)
+  claim @has_valid_bits()
+  claim every list in 0..2048 {
+    @head_of(list) == no_block or is_in(@members, @head_of(list), list)
+  }
+
+  claim every block: Int {
+    if @members.has(block) {
+      block > 0
+        and 0 <= @members[block].list < 2048
+        and @head_of(@members[block].list) != no_block
+        and leads_to(@members, @head_of(@members[block].list), block)
+    }
+  }
+
+  unfold @is_valid(region)
+}
+
+pub proof fn SizeLists.next_leads_on(self, region: [u8], block: Int) {
+  require @is_valid(region), @members.has(block)
+
+  spec next = word_at(region, block)
+  claim next == no_block or (next != block and is_in(@members, next, @members[block].list))
+  claim every other: Int {
+    if leads_to(@members, block, other) { other == block or leads_to(@members, next, other) }
+  }
+
+  unfold @is_valid(region)
+}
+
+pub proof fn SizeLists.starts_valid(self, region: [u8]) {
+  require @has_valid_bits(), @has_no_heads(), every block: Int { not @members.has(block) }
+  claim @is_valid(region)
+
+  prove every list in 0..@heads.size { @heads[list] == @head_of(list) }
+
+  unfold @is_valid(region)
 }
 
 pub proof fn SizeLists.survives(self, before: [u8], after: [u8]) {

@@ -1,0 +1,445 @@
+// The blocks of a region, as claims see them. None of this is compiled.
+import ./blocks { fits, flags_at, gap_to, number_at, size_with_header, starts_at, word_at }
+
+// - `absent`: no block has that address.
+// - `live`: it holds the size that was asked for.
+// - `merged` and `unmerged`: the two kinds of free block.
+// The last two are only seen in the middle of a call, and count as free.
+// - `waiting`: it's at this place in a batch that's being merged.
+// - `held`: it's in no list, and its bytes mean nothing.
+pub spec type State = absent | live(Int) | parked | merged | unmerged | waiting(Int) | held
+
+pub spec data Tile { size: Int, state: State }
+
+// The blocks run from `first` to `end`.
+pub spec data Layout { first: Int, end: Int, tiles: SpecMap<Int, Tile> }
+
+pub spec fn Layout.tile(self, block: Int) -> Tile {
+  opaque
+
+  claim if result.state is not :absent { Int.min_value() <= block <= Int.max_value() }
+
+  @tiles.get(block) else Tile { size: 0, state: :absent }
+}
+
+pub spec fn Layout.state(self, block: Int) -> State { @tile(block).state }
+
+pub spec fn Layout.size(self, block: Int) -> Int { @tile(block).size }
+
+pub spec fn Layout.has(self, block: Int) -> Bool { @state(block) is not :absent }
+
+pub spec fn Layout.is_live(self, block: Int) -> Bool { @state(block) is :live(_) }
+
+pub spec fn Layout.is_free(self, block: Int) -> Bool { @state(block) is :merged | :unmerged }
+
+pub spec fn Layout.asked(self, block: Int) -> Int { @tile(block).asked() }
+
+pub spec fn Tile.asked(self) -> Int {
+  if @state is :live(asked) { asked } else { 0 }
+}
+
+// The blocks follow each other from `first` to `end`, with no gap and no overlap.
+pub spec fn Layout.is_tiled(self) -> Bool {
+  16 <= @first <= @end <= (1 << 56) + 8
+    and @first % 16 == 0
+    and (@first == @end or @has(@first))
+    and (every block: Int {
+      if @has(block) { @is_placed(block) }
+    })
+    and every a: Int {
+      every b: Int {
+        if @has(a) and @has(b) and a < b { a + @size(a) <= b }
+      }
+    }
+}
+
+pub spec fn Layout.is_placed(self, block: Int) -> Bool {
+  @first <= block
+    and @size(block) >= 16
+    and block + @size(block) <= @end
+    and block % 16 == 0
+    and @size(block) % 16 == 0
+}
+
+// Each block but the last is followed by another, and two merged ones never touch.
+pub spec fn Layout.is_chained(self) -> Bool {
+  opaque
+  every block: Int {
+    if @has(block) { @is_followed(block) }
+  }
+}
+
+pub spec fn Layout.is_followed(self, block: Int) -> Bool {
+  next = block + @size(block)
+  (next == @end or @has(next)) and not (@state(block) is :merged and @state(next) is :merged)
+}
+
+pub spec fn Layout.has_no_merged_neighbor(self, block: Int) -> Bool {
+  @state(block + @size(block)) is not :merged and every before: Int {
+    not (@state(before) is :merged and before + @size(before) == block)
+  }
+}
+
+// No call is under way.
+pub spec fn Layout.is_settled(self) -> Bool {
+  every block: Int {
+    @state(block) is not :held and @state(block) is not :waiting(_)
+  }
+}
+
+pub spec fn Layout.is_all_merged(self) -> Bool {
+  every block: Int { @state(block) is :absent | :live(_) | :merged }
+}
+
+// The start map, the headers and the footers say the same as this.
+pub spec fn Layout.is_written_in(self, region: [u8]) -> Bool {
+  opaque
+  (every address: Int { starts_at(region, address) == @has(address) })
+    and every block: Int { @describes(region, block, @tile(block)) }
+}
+
+pub spec fn Layout.describes(self, region: [u8], block: Int, tile: Tile) -> Bool {
+  (number, flags) = (number_at(region, block), flags_at(region, block))
+  match tile.state {
+    :absent | :held => true
+    :live(asked) =>
+      flags == 1 and number == asked and asked >= 0 and tile.size == size_with_header(asked)
+    :parked => flags == 4 and number == tile.size and tile.size < 512
+    :merged => (flags == 2 or flags == 10)
+      and number == tile.size
+      and (block + tile.size == @end or word_at(region, block + tile.size - 16) == tile.size)
+    :unmerged => (flags == 6 or flags == 14) and number == tile.size and tile.size >= 512
+    :waiting(_) => flags % 8 >= 4 and number == tile.size
+  }
+}
+
+// Totals
+
+// `overhead` is the headers and rounding of live blocks.
+pub spec data Totals { live: Int, overhead: Int, parked: Int, free: Int }
+
+pub spec fn Layout.totals(self) -> Totals {
+  opaque
+  Totals {
+    live: @tiles.entry_list().sum(entry => entry.value.asked()),
+    overhead: @tiles.entry_list().sum(entry => entry.value.overhead()),
+    parked: @tiles.entry_list().sum(entry => entry.value.parked()),
+    free: @tiles.entry_list().sum(entry => entry.value.free()),
+  }
+}
+
+pub spec fn Tile.overhead(self) -> Int {
+  if @state is :live(asked) { @size - asked } else { 0 }
+}
+
+pub spec fn Tile.parked(self) -> Int {
+  if @state is :parked { @size } else { 0 }
+}
+
+pub spec fn Tile.free(self) -> Int {
+  if @state is :absent | :live(_) | :parked { 0 } else { @size }
+}
+
+pub proof fn Layout.parked_total_counts_blocks(self) {
+  require @is_tiled()
+  claim (@totals().parked > 0) == any block: Int { @state(block) is :parked }
+  claim @totals().parked >= 0
+
+  unfold @totals()
+  prove every entry in @tiles.entry_list() { entry.value == @tile(entry.key) } by {
+    unfold @tile(entry.key)
+  }
+
+  prove every entry in @tiles.entry_list() { entry.value.parked() >= 0 }
+  prove every block: Int {
+    if @state(block) is :parked { @totals().parked > 0 }
+  } by {
+    unfold @tile(block)
+  }
+}
+
+// Changes
+
+pub spec fn empty(first: Int, end: Int) -> Layout {
+  opaque
+
+  claim result.first == first and result.end == end
+  claim every block: Int { not result.has(block) }
+  claim result.totals() == Totals { live: 0, overhead: 0, parked: 0, free: 0 }
+
+  Layout { first, end, tiles: SpecMap<Int, Tile>() }
+}
+
+pub spec fn Layout.with_tile(self, block: Int, tile: Tile) -> Layout {
+  opaque
+
+  require 0 <= block <= 1 << 57
+  claim result.first == @first and result.end == @end and result.tile(block) == tile
+  claim every other: Int { other == block or result.tile(other) == @tile(other) }
+  claim result.totals().live == @totals().live + tile.asked() - @tile(block).asked()
+  claim result.totals().overhead == @totals().overhead + tile.overhead() - @tile(block).overhead()
+  claim result.totals().parked == @totals().parked + tile.parked() - @tile(block).parked()
+  claim result.totals().free == @totals().free + tile.free() - @tile(block).free()
+
+  Layout { ..self, tiles: @tiles.with_entry(block, tile) }
+}
+
+pub spec fn Layout.with_state(self, block: Int, state: State) -> Layout {
+  if 0 <= block <= 1 << 57 { @with_tile(block, Tile { size: @size(block), state }) } else { self }
+}
+
+// Makes two held blocks of one.
+pub spec fn Layout.split(self, block: Int, at: Int) -> Layout {
+  if not 0 <= block <= at <= 1 << 57 { return self }
+  @with_tile(block, Tile { size: at - block, state: :held })
+    .with_tile(at, Tile { size: block + @size(block) - at, state: :held })
+}
+
+// Makes one held block of two.
+pub spec fn Layout.joined(self, block: Int, next: Int) -> Layout {
+  if not 0 <= block <= next <= 1 << 57 { return self }
+  @with_tile(block, Tile { size: @size(block) + @size(next), state: :held })
+    .with_tile(next, Tile { size: 0, state: :absent })
+}
+
+pub spec fn Layout.is_sound(self, region: [u8]) -> Bool {
+  @is_tiled() and @is_chained() and @is_written_in(region)
+}
+
+pub proof fn Layout.has_block(self, region: [u8], block: Int) {
+  require @is_sound(region)
+  claim starts_at(region, block) == @has(block) and @describes(region, block, @tile(block))
+  claim if @has(block) { @is_placed(block) and @is_followed(block) }
+  claim if @state(block) is :merged { @has_no_merged_neighbor(block) }
+
+  unfold @is_written_in(region)
+  unfold @is_chained()
+}
+
+pub proof fn Layout.relabeling_is_sound(self, region: [u8], block: Int, state: State) {
+  spec now = @with_state(block, state)
+
+  require @is_sound(region), @has(block), state is not :absent
+  require @describes(region, block, Tile { size: @size(block), state })
+  require if state is :merged { @has_no_merged_neighbor(block) }
+
+  claim now.is_sound(region)
+
+  unfold @is_written_in(region)
+  unfold @is_chained()
+  unfold now.is_written_in(region)
+  unfold now.is_chained()
+}
+
+// Whether what a block's header and footer say is the same in both.
+pub spec fn Layout.keeps_marks(self, before: [u8], after: [u8]) -> Bool {
+  every block: Int {
+    if @has(block) and @state(block) is not :held {
+      word_at(after, block - 8) == word_at(before, block - 8)
+        and if @state(block) is :merged {
+          word_at(after, block + @size(block) - 16) == word_at(before, block + @size(block) - 16)
+        }
+    }
+  }
+}
+
+pub proof fn Layout.survives(self, before: [u8], after: [u8]) {
+  require @is_sound(before), @keeps_marks(before, after)
+  require every address: Int { starts_at(after, address) == starts_at(before, address) }
+  claim @is_sound(after)
+
+  unfold @is_written_in(before)
+  unfold @is_written_in(after)
+}
+
+pub proof fn Layout.splitting_is_sound(self, before: [u8], after: [u8], block: Int, at: Int) {
+  spec now = @split(block, at)
+
+  require @is_sound(before),
+    @state(block) is :held,
+    block < at < block + @size(block),
+    at % 16 == 0,
+    @keeps_marks(before, after)
+  require every address: Int {
+    starts_at(after, address) == (address == at or starts_at(before, address))
+  }
+
+  claim now.is_sound(after) and not @has(at)
+
+  unfold @is_written_in(before)
+  unfold @is_chained()
+  prove now.is_tiled()
+  unfold now.is_written_in(after)
+  unfold now.is_chained()
+}
+
+pub proof fn Layout.joining_is_sound(self, before: [u8], after: [u8], block: Int, next: Int) {
+  spec now = @joined(block, next)
+
+  require @is_sound(before),
+    @state(block) is :held,
+    @state(next) is :held,
+    next == block + @size(block),
+    @keeps_marks(before, after)
+  require every address: Int {
+    starts_at(after, address) == (address != next and starts_at(before, address))
+  }
+
+  claim now.is_sound(after)
+
+  unfold @is_written_in(before)
+  unfold @is_chained()
+  prove now.is_tiled()
+  unfold now.is_written_in(after)
+  unfold now.is_chained()
+}
+
+// Choices
+
+pub spec fn Layout.can_hold(self, block: Int, needed: Int, alignment: Int) -> Bool {
+  @is_free(block) and fits(block, @size(block), needed, alignment)
+}
+
+pub spec fn Layout.has_fit(self, needed: Int, alignment: Int) -> Bool {
+  any block: Int { @can_hold(block, needed, alignment) }
+}
+
+pub spec fn Layout.is_best_fit(self, block: Int, needed: Int, alignment: Int) -> Bool {
+  @can_hold(block, needed, alignment) and every other: Int {
+    if @can_hold(other, needed, alignment) { @size(block) <= @size(other) }
+  }
+}
+
+// Whether a block could be put here without overlapping a live one.
+pub spec fn Layout.is_unused(self, start: Int, stop: Int) -> Bool {
+  @first <= start and stop <= @end and every block: Int {
+    if @is_live(block) { block + @size(block) <= start or stop <= block }
+  }
+}
+
+// Whether these bytes are unused, and have a live block or an end of the region on each side.
+pub spec fn Layout.is_stretch(self, start: Int, stop: Int) -> Bool {
+  start < stop
+    and @is_unused(start, stop)
+    and (stop == @end or @is_live(stop))
+    and (start == @first or any block: Int { @is_live(block) and block + @size(block) == start })
+}
+
+pub spec fn Layout.is_best_stretch(
+  self,
+  start: Int,
+  stop: Int,
+  needed: Int,
+  alignment: Int,
+) -> Bool {
+  @is_stretch(start, stop) and fits(start, stop - start, needed, alignment) and every low: Int {
+    every high: Int {
+      if @is_stretch(low, high) and fits(low, high - low, needed, alignment) {
+        stop - start <= high - low
+      }
+    }
+  }
+}
+
+pub spec fn Layout.has_same_live_blocks(self, other: Layout) -> Bool {
+  @first == other.first and @end == other.end and every block: Int {
+    if @is_live(block) or other.is_live(block) { @tile(block) == other.tile(block) }
+  }
+}
+
+// Returns the block that an address is in, walking from an earlier block.
+spec fn Layout.block_around(self, region: [u8], from: Int, address: Int) -> Int {
+  opaque
+
+  require @is_sound(region), @has(from), from <= address < @end
+  decreases address - from
+  claim @has(result) and result <= address < result + @size(result)
+
+  proof @has_block(region, from)
+
+  if address < from + @size(from) {
+    from
+  } else {
+    @block_around(region, from + @size(from), address)
+  }
+}
+
+// Once everything is merged, any unused bytes are inside one free block.
+proof fn Layout.unused_bytes_are_in_a_block(self, region: [u8], start: Int, stop: Int) {
+  require @is_sound(region), @is_all_merged(), @is_unused(start, stop), start < stop
+
+  spec block = @block_around(region, @first, start)
+  claim @state(block) is :merged and stop <= block + @size(block)
+
+  @has_block(region, block)
+  @has_block(region, block + @size(block))
+}
+
+pub proof fn Layout.no_fit_means_no_room(
+  self,
+  region: [u8],
+  earlier: Layout,
+  needed: Int,
+  alignment: Int,
+) {
+  require @is_sound(region),
+    @is_all_merged(),
+    @has_same_live_blocks(earlier),
+    not @has_fit(needed, alignment),
+    needed > 0,
+    alignment > 0
+  claim every address: Int {
+    if address % alignment == 0 { not earlier.is_unused(address, address + needed) }
+  } by {
+    if address % alignment == 0 and earlier.is_unused(address, address + needed) {
+      @unused_bytes_are_in_a_block(region, address, address + needed)
+      block = @block_around(region, @first, address)
+      blocks.gap_is_least(block, alignment, address)
+      prove @can_hold(block, needed, alignment)
+    }
+  }
+}
+
+proof fn Layout.stretch_is_a_block(self, region: [u8], start: Int, stop: Int) {
+  require @is_sound(region), @is_all_merged(), @is_stretch(start, stop)
+  claim @state(start) is :merged and @size(start) == stop - start
+
+  @unused_bytes_are_in_a_block(region, start, stop)
+  prove @block_around(region, @first, start) == start
+}
+
+proof fn Layout.block_is_a_stretch(self, region: [u8], block: Int) {
+  require @is_sound(region), @is_all_merged(), @state(block) is :merged
+  claim @is_stretch(block, block + @size(block))
+
+  @has_block(region, block)
+  if block > @first {
+    before = @block_around(region, @first, block - 1)
+    prove @is_live(before) and before + @size(before) == block
+  }
+}
+
+pub proof fn Layout.best_fit_is_best_stretch(
+  self,
+  region: [u8],
+  earlier: Layout,
+  block: Int,
+  needed: Int,
+  alignment: Int,
+) {
+  require @is_sound(region),
+    @is_all_merged(),
+    @has_same_live_blocks(earlier),
+    @is_best_fit(block, needed, alignment)
+  claim earlier.is_best_stretch(block, block + @size(block), needed, alignment)
+
+  @block_is_a_stretch(region, block)
+  prove earlier.is_stretch(block, block + @size(block))
+  prove every low: Int {
+    every high: Int {
+      if earlier.is_stretch(low, high) { @state(low) is :merged and @size(low) == high - low }
+    }
+  } by {
+    if earlier.is_stretch(low, high) { @stretch_is_a_block(region, low, high) }
+  }
+}
