@@ -92,10 +92,6 @@ pub inline fn set_header(edit region: [u8], block: Int, size: Int, flags: Int) {
   set_word(edit region, block - word_size, (size <<% flag_bits) | flags)
 }
 
-pub inline fn add_flag(edit region: [u8], block: Int, flag: Int) {
-  set_word(edit region, block - word_size, word(region, block - word_size) | flag)
-}
-
 // A merged block repeats its size in its last word, so that the block after it can find it.
 pub inline fn set_footer(edit region: [u8], block: Int, size: Int) {
   set_word(edit region, block + size - 2 * word_size, size)

@@ -28,7 +28,7 @@ test "a merged block is found from the one after it" {
   expect merged_block_before(region, 64 + size) == 64
 
   // An unmerged block may still have a footer from earlier.
-  add_flag(edit region, 64, unmerged_flag)
+  set_header(edit region, 64, size, free_flag | unmerged_flag)
   expect merged_block_before(region, 64 + size) is none
 }
 

@@ -1,4 +1,5 @@
 import sim
+import ./blocks { set_word, word }
 
 fn ParkHeap.states(self) -> List<BlockState> { @list_blocks().map(block => block.state) }
 
@@ -90,7 +91,7 @@ test "only a live block's address is accepted" {
   heap.free(large)
 
   // Every word of the live block now looks like a live block's header.
-  header = word(heap.region, live - word_size)
+  header = word(heap.arena.region, live - word_size)
   for at in 0..200 by 8 { heap.bytes(live).store_le64(at, u64(header)) }
 
   before = heap
@@ -100,8 +101,8 @@ test "only a live block's address is accepted" {
     expect heap.bytes(address) fails NotLive { address }
   }
 
-  expect (heap.region, heap.usage, heap.list_blocks())
-    == (before.region, before.usage, before.list_blocks())
+  expect (heap.arena.region, heap.usage, heap.list_blocks())
+    == (before.arena.region, before.usage, before.list_blocks())
 }
 
 // Fills a heap with blocks of one size, and what's left with blocks that stay live.
@@ -160,14 +161,14 @@ test "the newest block's address is refused once it's freed, and once it's merge
   expect heap.bytes(0) fails NotLive { .. }
   first = heap.allocate(104)
   newest = heap.allocate(104)
-  header = word(heap.region, newest - word_size)
+  header = word(heap.arena.region, newest - word_size)
   heap.free(first)
   heap.free(newest)
   expect heap.bytes(newest) fails NotLive { .. }
 
   // Even a live header in its old place doesn't bring it back.
   expect heap.allocate(4096) fails NoRoom { .. }
-  set_word(edit heap.region, newest - word_size, header)
+  set_word(edit heap.arena.region, newest - word_size, header)
   expect heap.bytes(newest) fails NotLive { .. }
 }
 
@@ -199,7 +200,7 @@ test "the gap before an aligned block is still used after it has been passed ove
   first = heap.allocate(2040, 4096)
   _ = heap.allocate(2040, 4096)
   _ = heap.allocate(2040, 4096)
-  expect not heap.misfits.is_empty()
+  expect not heap.arena.misfits.is_empty()
 
   gaps = [heap.allocate(2040), heap.allocate(2040)]
   expect gaps.sorted() == [first + 2048, first + 4096 + 2048]
