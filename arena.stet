@@ -22,9 +22,15 @@ type Arena {
 
   // How many times a search has passed over a block for its alignment, and left it in its list.
   skips: Int = 0,
+  layout: ProofOnly<Layout>,
 }
 
 fn Arena.new(region_size: Size) -> Arena {
+  claim result.is_sound() and result.layout.is_all_merged() and result.region.size == region_size
+  claim every block: Int { not result.layout.is_live(block) }
+  claim result.layout.totals()
+    == layout.Totals { live: 0, overhead: 0, parked: 0, free: result.end - result.first }
+
   unmerged_slot = blocks.start_map_size(region_size)
   trie_table = unmerged_slot + word_size
   misfits_table = trie_table + trie.table_size(region_size)
@@ -41,13 +47,29 @@ fn Arena.new(region_size: Size) -> Arena {
     trie: Trie.new(trie_table, region_size),
     misfits: Misfits.new(misfits_table, region_size),
     unmerged: Unmerged.new(unmerged_slot),
+    layout: proof_only(layout.empty(first, first + size)),
   }
+
+  proof blocks.zeros_are_blank(arena.region)
 
   if size > 0 {
     blocks.mark_start(edit arena.region, first)
-    arena.add_merged(first, size)
+    arena.layout = proof_only(arena.layout.with_tile(first, Tile { size, state: :held }))
   }
 
+  proof {
+    prove every at: Int { at < unmerged_slot or word_at(arena.region, at) == 0 }
+    arena.lists.starts_valid(arena.region)
+    arena.trie.starts_valid(arena.region, trie_table, region_size)
+    arena.misfits.starts_valid(arena.region, misfits_table, region_size)
+    arena.unmerged.starts_valid(arena.region)
+    unfold arena.layout.is_chained()
+    unfold arena.layout.is_written_in(arena.region)
+    unfold arena.view().is_sound_but(no_block)
+    prove arena.is_sound()
+  }
+
+  if size > 0 { arena.add_merged(first, size) }
   arena
 }
 
@@ -55,79 +77,402 @@ fn Arena.new(region_size: Size) -> Arena {
 inline fn Arena.has_no_blocks(self) -> Bool { @end == @first }
 
 // Pops a parked list, which has to have a block.
-inline fn Arena.unpark(edit self, index: Int) -> Int { @parked.pop(@region, index) }
+inline fn Arena.unpark(edit self, index: Int) -> Int {
+  proved require @is_sound(), @parked.head_of(index) != no_block
+  claim result == (old self).parked.head_of(index)
+    and (old self).layout.tile(result) == Tile { size: 16 * index, state: :parked }
+  claim @changes_state(old self, result, :held) and identical(@region, old @region)
+  claim @has_same_free_lists(old self)
+    and (old self).parked.stacks.is_pushed(@parked.stacks, index, result)
+  claim every other in 0..64 {
+    other == index or @parked.head_of(other) == (old self).parked.head_of(other)
+  }
 
-inline fn Arena.pop_listed(edit self, list: ListIndex) -> Int { @lists.pop(@region, list) }
+  spec start = @view()
+  proof {
+    unfold start.is_sound_but(no_block)
+    start.has_block(@parked.head_of(index))
+  }
+
+  proof @parked.heads_are_tops(@region)
+  block = @parked.pop(@region, index)
+  @layout = proof_only(@layout.with_state(block, :held))
+  proof {
+    start.layout.relabeling_is_sound(@region, block, :held)
+    unfold @view().is_sound_but(no_block)
+  }
+
+  block
+}
+
+inline fn Arena.pop_listed(edit self, list: ListIndex) -> Int {
+  proved require @is_sound(), @lists.head_of(list) != no_block
+  claim result == (old self).lists.head_of(list) and (old self).layout.is_free(result)
+  claim (old self).layout.size(result) == list / 4 * 16
+    and ((old self).layout.state(result) is :unmerged) == (list % 2 == 0)
+  claim @changes_state(old self, result, :held) and identical(@region, old @region)
+  claim identical(@lists.members, (old self).lists.members.without(result))
+
+  spec start = @view()
+  proof {
+    unfold start.is_sound_but(no_block)
+    start.has_block(@lists.head_of(list))
+  }
+
+  proof @lists.heads_lead_to_members(@region)
+  block = @lists.pop(@region, list)
+  @layout = proof_only(@layout.with_state(block, :held))
+  proof {
+    start.layout.relabeling_is_sound(@region, block, :held)
+    unfold @view().is_sound_but(no_block)
+  }
+
+  block
+}
 
 // Takes a free block out of every list that it's in, and returns its size.
 inline fn Arena.remove_free(edit self, block: Int) -> Int {
+  proved require @is_sound(), @layout.is_free(block)
+  claim result == (old self).layout.size(block) and @changes_state(old self, block, :held)
+  claim (old self).layout.keeps_marks_of(old @region, @region, block)
+  claim every other: Int {
+    @lists.members.get(other)
+      == if other == block { none } else { (old self).lists.members.get(other) }
+  }
+
+  proof @view().has_block(block)
   size = header_size(@region, block)
   is_unmerged = has_flag(@region, block, unmerged_flag)
   if size >= @lists.limit or has_flag(@region, block, misfit_flag) {
     @remove_from_trie(block, size)
-  } else if size >= min_block {
-    @lists.remove(edit @region, size_lists.list_for(block, size, is_unmerged), block)
+  } else {
+    @remove_from_lists(block, size, is_unmerged)
   }
 
   size
 }
 
+// A sliver is in no list.
+inline fn Arena.remove_from_lists(edit self, block: Int, size: Int, is_unmerged: Bool) {
+  proved require @is_sound(), @layout.is_free(block), not @view().is_in_a_trie(block)
+  proved require size == @layout.size(block), is_unmerged == (@layout.state(block) is :unmerged)
+  claim @changes_state(old self, block, :held)
+    and (old self).layout.keeps_marks_of(old @region, @region, block)
+  claim every other: Int {
+    @lists.members.get(other)
+      == if other == block { none } else { (old self).lists.members.get(other) }
+  }
+
+  spec start = @view()
+  proof {
+    unfold start.is_sound_but(no_block)
+    start.has_block(block)
+  }
+
+  if size >= min_block {
+    @lists.remove(edit @region, size_lists.list_for(block, size, is_unmerged), block)
+  }
+
+  proof start.survives(@region, :lists, no_block, 0, 0)
+  @layout = proof_only(@layout.with_state(block, :held))
+  proof {
+    start.layout.relabeling_is_sound(@region, block, :held)
+    unfold @view().is_sound_but(no_block)
+  }
+}
+
 fn Arena.remove_from_trie(edit self, block: Int, size: Int) {
+  proved require @is_sound(),
+    @layout.is_free(block),
+    @view().is_in_a_trie(block),
+    size == @layout.size(block)
+  claim @changes_state(old self, block, :held)
+    and (old self).layout.keeps_marks_of(old @region, @region, block)
+  claim identical(@lists, old @lists) and not @lists.members.has(block)
+
+  spec start = @view()
+  proof {
+    unfold start.is_sound_but(no_block)
+    start.has_block(block)
+  }
+
   is_misfit = has_flag(@region, block, misfit_flag)
   if has_flag(@region, block, unmerged_flag) { @unmerged.remove(edit @region, block) }
+  spec unlinked = @view()
+  proof {
+    start.survives(@region, :unmerged, no_block, 0, 0)
+    unfold unlinked.is_sound_but(block)
+    prove unlinked.is_sound_but(block)
+  }
+
   if is_misfit {
     @misfits.remove(edit @region, block, size)
+    proof unlinked.survives(@region, :misfits, block, 0, 0)
   } else {
     @trie.remove(edit @region, block, size)
+    proof unlinked.survives(@region, :trie, block, 0, 0)
+  }
+
+  @layout = proof_only(@layout.with_state(block, :held))
+  proof {
+    start.layout.relabeling_is_sound(@region, block, :held)
+    unfold @view().is_sound_but(no_block)
+  }
+}
+
+// Moves a block between states that have no list, when its header already suits the new one.
+inline fn Arena.relabel(edit self, block: Int, state: ProofOnly<State>) {
+  proved require @is_sound(),
+    @layout.state(block) is :live(_) | :waiting(_) | :held,
+    state is :live(_) | :waiting(_) | :held
+  proved require @layout.describes(@region, block, Tile { size: @layout.size(block), state })
+  claim @is_sound() and identical(self, Arena { ..old self, layout: @layout })
+  claim identical(@layout, (old self).layout.with_state(block, state))
+
+  spec start = @view()
+  proof {
+    unfold start.is_sound_but(no_block)
+    start.has_block(block)
+  }
+
+  @layout = proof_only(@layout.with_state(block, state))
+  proof {
+    start.layout.relabeling_is_sound(@region, block, state)
+    unfold @view().is_sound_but(no_block)
+  }
+}
+
+inline fn Arena.write_header(edit self, block: Int, number: Int, flags: Int) {
+  proved require @is_sound(),
+    @layout.state(block) is :held,
+    0 <= number <= @layout.size(block),
+    0 <= flags < 16
+  claim @follows(old self) and identical(self, Arena { ..old self, region: @region })
+  claim number_at(@region, block) == number and flags_at(@region, block) == flags
+  claim blocks.differs_only_in(old @region, @region, block - 8, block)
+
+  spec start = @view()
+  proof {
+    unfold start.is_sound_but(no_block)
+    start.has_block(block)
+  }
+
+  set_header(edit @region, block, number, flags)
+  proof {
+    start.survives(@region, :holder, block, block - 8, block)
+    unfold @view().is_sound_but(no_block)
+  }
+}
+
+inline fn Arena.write_footer(edit self, block: Int, size: Int) {
+  proved require @is_sound(), @holds(block, size)
+  claim @follows(old self) and identical(self, Arena { ..old self, region: @region })
+  claim word_at(@region, block + size - 16) == size and same_header(old @region, @region, block)
+
+  spec start = @view()
+  proof {
+    unfold start.is_sound_but(no_block)
+    start.has_block(block)
+  }
+
+  blocks.set_footer(edit @region, block, size)
+  proof {
+    start.survives(@region, :holder, block, block + size - 16, block + size - 8)
+    unfold @view().is_sound_but(no_block)
   }
 }
 
 inline fn Arena.make_live(edit self, block: Int, size: Int) {
-  set_header(edit @region, block, size, live_flag)
+  proved require @is_sound(), size >= 0, @holds(block, size_with_header(size))
+  claim @changes_state(old self, block, :live(size))
+  claim @has_same_free_lists(old self) and identical(@parked, old @parked)
+
+  @write_header(block, size, live_flag)
+  @relabel(block, proof_only(:live(size)))
 }
 
 inline fn Arena.park(edit self, block: Int, size: Int) {
-  set_header(edit @region, block, size, unmerged_flag)
+  proved require @is_sound(), @holds(block, size), size < 512
+  claim @changes_state(old self, block, :parked)
+  claim @has_same_free_lists(old self)
+    and @parked.stacks.is_pushed((old self).parked.stacks, size / 16, block)
+
+  proof @view().has_block(block)
+  @write_header(block, size, unmerged_flag)
+  spec start = @view()
+  proof {
+    unfold start.is_sound_but(no_block)
+    start.has_block(block)
+  }
+
   @parked.push(edit @region, size / granule, block)
+  proof start.survives(@region, :parked, block, block, block + 8)
+  @layout = proof_only(@layout.with_state(block, :parked))
+  proof {
+    start.layout.relabeling_is_sound(@region, block, :parked)
+    unfold @view().is_sound_but(no_block)
+  }
 }
 
 fn Arena.add_merged(edit self, block: Int, size: Int) {
-  set_header(edit @region, block, size, free_flag)
+  proved require @is_sound(), @holds(block, size), @layout.has_no_merged_neighbor(block)
+  claim @changes_state(old self, block, :merged)
+
+  proof @view().has_block(block)
+  @write_header(block, size, free_flag)
 
   // Nothing would read the last block's footer.
-  if block + size < @end { blocks.set_footer(edit @region, block, size) }
+  if block + size < @end { @write_footer(block, size) }
   if size >= @lists.limit {
-    @trie.insert(edit @region, block, size)
-  } else if size >= min_block {
-    @lists.push(edit @region, size_lists.list_for(block, size, is_unmerged: false), block)
+    @add_to_trie(block, size, is_unmerged: false)
+  } else {
+    @add_to_lists(block, size, is_unmerged: false)
   }
 }
 
 // The block has to be large. It needs no footer, since it finds its neighbors when it's merged.
 fn Arena.add_unmerged(edit self, block: Int, size: Int) {
-  set_header(edit @region, block, size, free_flag | unmerged_flag)
-  if size < @lists.limit {
-    @lists.push(edit @region, size_lists.list_for(block, size, is_unmerged: true), block)
+  proved require @is_sound(), @holds(block, size), size >= 512
+  claim @changes_state(old self, block, :unmerged) and identical(@parked, old @parked)
+
+  @write_header(block, size, free_flag | unmerged_flag)
+  if size >= @lists.limit {
+    @add_to_trie(block, size, is_unmerged: true)
   } else {
-    @unmerged.push(edit @region, block)
-    @trie.insert(edit @region, block, size)
+    @add_to_lists(block, size, is_unmerged: true)
   }
+}
+
+inline fn Arena.add_to_lists(edit self, block: Int, size: Int, is_unmerged: Bool) {
+  proved require @is_sound(),
+    @is_ready(block, size, is_unmerged),
+    flags_at(@region, block) < 8,
+    size < @lists.limit
+  claim @changes_state(old self, block, free_state(is_unmerged)) and identical(@parked, old @parked)
+
+  spec start = @view()
+  proof {
+    unfold start.is_sound_but(no_block)
+    start.has_block(block)
+  }
+
+  if size >= min_block {
+    @lists.push(edit @region, size_lists.list_for(block, size, is_unmerged), block)
+    proof start.survives(@region, :lists, block, block, block + 16)
+  }
+
+  @layout = proof_only(@layout.with_state(block, free_state(is_unmerged)))
+  proof {
+    start.layout.relabeling_is_sound(@region, block, free_state(is_unmerged))
+    unfold @view().is_sound_but(no_block)
+  }
+}
+
+inline fn Arena.add_to_trie(edit self, block: Int, size: Int, is_unmerged: Bool) {
+  proved require @is_sound(),
+    @is_ready(block, size, is_unmerged),
+    flags_at(@region, block) < 8,
+    size >= @lists.limit
+  claim @changes_state(old self, block, free_state(is_unmerged)) and identical(@parked, old @parked)
+
+  proof @view().has_block(block)
+  @list_if_unmerged(block, is_unmerged)
+  spec start = @view()
+  proof unfold start.is_sound_but(block)
+  @trie.insert(edit @region, block, size)
+  proof start.survives(@region, :trie, block, block, block + 32)
+  @layout = proof_only(@layout.with_state(block, free_state(is_unmerged)))
+  proof {
+    start.layout.relabeling_is_sound(@region, block, free_state(is_unmerged))
+    unfold @view().is_sound_but(no_block)
+  }
+}
+
+inline fn Arena.list_if_unmerged(edit self, block: Int, is_unmerged: Bool) {
+  proved require @is_sound(),
+    @layout.state(block) is :held,
+    if is_unmerged { @layout.size(block) >= 512 }
+  claim @view().is_sound_but(block) and @unmerged.has(block) == is_unmerged
+  claim identical(self, Arena { ..old self, region: @region, unmerged: @unmerged })
+    and @region.size == old @region.size
+  claim keeps_words(@layout, old @region, @region) and same_header(old @region, @region, block)
+  claim is_unmerged or identical(@region, old @region)
+
+  spec start = @view()
+  proof {
+    unfold start.is_sound_but(no_block)
+    start.has_block(block)
+  }
+
+  if is_unmerged {
+    @unmerged.push(edit @region, block)
+    proof start.survives(@region, :unmerged, block, block + 32, block + 48)
+  }
+
+  proof unfold @view().is_sound_but(block)
 }
 
 // The block keeps any footer that it had.
 fn Arena.add_misfit(edit self, block: Int, size: Int, is_unmerged: Bool) {
-  set_header(
-    edit @region,
-    block,
-    size,
-    free_flag + misfit_flag + if is_unmerged { unmerged_flag } else { 0 },
-  )
-  if is_unmerged { @unmerged.push(edit @region, block) }
+  proved require @is_sound(), @is_ready(block, size, is_unmerged), size >= 32
+  claim @changes_state(old self, block, free_state(is_unmerged)) and identical(@lists, old @lists)
+  claim @misfits.shape.has(block)
+
+  proof @view().has_block(block)
+  @write_header(block, size, free_flag + misfit_flag + if is_unmerged { unmerged_flag } else { 0 })
+  @list_if_unmerged(block, is_unmerged)
+  spec start = @view()
+  proof unfold start.is_sound_but(block)
   @misfits.insert(edit @region, block, size)
+  proof start.survives(@region, :misfits, block, block, block + misfits.link_bytes(size))
+  @layout = proof_only(@layout.with_state(block, free_state(is_unmerged)))
+  proof {
+    start.layout.relabeling_is_sound(@region, block, free_state(is_unmerged))
+    unfold @view().is_sound_but(no_block)
+  }
 }
 
 // Makes two held blocks of one.
-inline fn Arena.split(edit self, _block: Int, at: Int) { blocks.mark_start(edit @region, at) }
+inline fn Arena.split(edit self, block: Int, at: Int) {
+  proved require @is_sound(),
+    @layout.state(block) is :held,
+    block < at < block + @layout.size(block),
+    at % 16 == 0
+  claim @follows(old self)
+    and identical(@layout, (old self).layout.split(block, at))
+    and not (old self).layout.has(at)
+
+  spec start = @view()
+  proof {
+    unfold start.is_sound_but(no_block)
+    start.has_block(block)
+  }
+
+  blocks.mark_start(edit @region, at)
+  @layout = proof_only(@layout.split(block, at))
+  proof {
+    start.survives_start_change(@region, at, true)
+    start.layout.splitting_is_sound(start.region, @region, block, at)
+    unfold @view().is_sound_but(no_block)
+  }
+}
 
 // Makes one held block of two.
-inline fn Arena.join(edit self, _block: Int, next: Int) { blocks.clear_start(edit @region, next) }
+inline fn Arena.join(edit self, block: Int, next: Int) {
+  proved require @is_sound(), @holds(block, next - block), @layout.state(next) is :held
+  claim @follows(old self) and identical(@layout, (old self).layout.joined(block, next))
+
+  spec start = @view()
+  proof {
+    unfold start.is_sound_but(no_block)
+    start.has_block(next)
+  }
+
+  blocks.clear_start(edit @region, next)
+  @layout = proof_only(@layout.joined(block, next))
+  proof {
+    start.survives_start_change(@region, next, false)
+    start.layout.joining_is_sound(start.region, @region, block, next)
+    unfold @view().is_sound_but(no_block)
+  }
+}

@@ -234,13 +234,15 @@ pub proof fn Layout.relabeling_is_sound(self, region: [u8], block: Int, state: S
 // Whether what a block's header and footer say is the same in both.
 pub spec fn Layout.keeps_marks(self, before: [u8], after: [u8]) -> Bool {
   every block: Int {
-    if @has(block) and @state(block) is not :held {
-      word_at(after, block - 8) == word_at(before, block - 8)
-        and if @state(block) is :merged {
-          word_at(after, block + @size(block) - 16) == word_at(before, block + @size(block) - 16)
-        }
-    }
+    if @has(block) and @state(block) is not :held { @keeps_marks_of(before, after, block) }
   }
+}
+
+pub spec fn Layout.keeps_marks_of(self, before: [u8], after: [u8], block: Int) -> Bool {
+  word_at(after, block - 8) == word_at(before, block - 8)
+    and if @state(block) is :merged {
+      word_at(after, block + @size(block) - 16) == word_at(before, block + @size(block) - 16)
+    }
 }
 
 pub proof fn Layout.survives(self, before: [u8], after: [u8]) {

@@ -5,12 +5,14 @@
 
 pub module
 
-part arena, searching, merging
+part arena, searching, merging, proofs/arena
 
 import ./blocks {
-  block_size_for, free_flag, granule, has_flag, header_size, live_flag, min_block, min_large_block,
-  misfit_flag, no_block, padding, set_header, unmerged_flag, word_size,
+  block_size_for, fits, flags_at, gap_to, number_at, size_with_header, starts_at, touches, word_at,
+  free_flag, granule, has_flag, header_size, live_flag, min_block, min_large_block, misfit_flag,
+  no_block, padding, set_header, unmerged_flag, word_size,
 }
+import ./layout { Layout, State, Tile }
 import ./merges
 import ./misfits { Misfits }
 import ./parked { Parked }

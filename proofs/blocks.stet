@@ -195,3 +195,11 @@ pub proof fn gap_leads_to_alignment(block: Size, alignment: Int) {
 
   unfold gap_to(block, alignment)
 }
+
+pub proof fn zeros_are_blank(region: [u8]) {
+  require every byte in region { byte == 0 }
+  claim every at: Int { word_at(region, at) == 0 and not starts_at(region, at) } by {
+    unfold word_at(region, at)
+    unfold starts_at(region, at)
+  }
+}

@@ -1,0 +1,339 @@
+// What it means for an arena to be right, and why a write to one of its parts can't harm the rest.
+part of parkheap
+
+// All of an arena that the rules are about.
+spec data View {
+  region: List<u8>,
+  layout: Layout,
+  parked: Parked,
+  lists: SizeLists,
+  trie: Trie,
+  misfits: Misfits,
+  unmerged: Unmerged,
+}
+
+// Which part of an arena makes a write.
+spec type Writer = holder | parked | lists | trie | misfits | unmerged
+
+spec fn Arena.view(self) -> View {
+  View {
+    region: @region,
+    layout: @layout,
+    parked: @parked,
+    lists: @lists,
+    trie: @trie,
+    misfits: @misfits,
+    unmerged: @unmerged,
+  }
+}
+
+spec fn Arena.is_sound(self) -> Bool {
+  @first == @layout.first and @end == @layout.end and @view().is_sound_but(no_block)
+}
+
+// One block may be on its way into or out of the list of unmerged blocks.
+spec fn View.is_sound_but(self, moving: Int) -> Bool {
+  opaque
+  @has_tables()
+    and @layout.is_sound(@region)
+    and @has_valid_parts(@region, :holder)
+    and @parked_agree()
+    and @lists_agree()
+    and @trie_agrees()
+    and @misfits_agree()
+    and @unmerged_agree(moving)
+    and @flags_agree(@region)
+}
+
+spec fn View.has_tables(self) -> Bool {
+  128 * @unmerged.slot >= @region.size
+    and @unmerged.slot % 8 == 0
+    and @trie.shape.table == @unmerged.slot + 8
+    and @misfits.shape.table == @trie.shape.table_end()
+    and @misfits.shape.table_end() + 8 <= @layout.first
+    and @trie.shape.max_size == @region.size
+    and @misfits.shape.max_size == @region.size
+    and @region.size <= 1 << 48
+    and (@layout.end == @layout.first or @layout.end - 8 <= @region.size)
+}
+
+// Every part but the writer is valid in this region.
+spec fn View.has_valid_parts(self, region: [u8], writer: Writer) -> Bool {
+  (writer is :parked or @parked.is_valid(region))
+    and (writer is :lists or @lists.is_valid(region))
+    and (writer is :trie or @trie.is_valid(region))
+    and (writer is :misfits or @misfits.is_valid(region))
+    and (writer is :unmerged or @unmerged.is_valid(region))
+}
+
+// Each part has exactly the blocks that belong in it.
+
+spec fn View.parked_agree(self) -> Bool {
+  every block: Int {
+    @parked.stacks.has(block) == (@layout.state(block) is :parked)
+      and if @parked.stacks.has(block) {
+        @parked.stacks.index_of(block) == @layout.size(block) / 16
+      }
+  }
+}
+
+spec fn View.lists_agree(self) -> Bool {
+  every block: Int {
+    @lists.members.has(block) == (@is_ordinary(block) and 32 <= @layout.size(block) < @lists.limit)
+      and if @lists.members.has(block) {
+        @lists.members[block].list
+          == size_lists.list_of(block, @layout.size(block), @layout.state(block) is :unmerged)
+      }
+  }
+}
+
+spec fn View.trie_agrees(self) -> Bool {
+  every block: Int {
+    @trie.shape.has(block) == (@is_ordinary(block) and @layout.size(block) >= @lists.limit)
+      and if @trie.shape.has(block) { @trie.shape.size(block) == @layout.size(block) }
+  }
+}
+
+spec fn View.misfits_agree(self) -> Bool {
+  every block: Int {
+    if @misfits.shape.has(block) {
+      @layout.is_free(block)
+        and @misfits.shape.size(block) == @layout.size(block)
+        and @layout.size(block) >= 32
+    }
+  }
+}
+
+spec fn View.unmerged_agree(self, moving: Int) -> Bool {
+  (every block: Int {
+    block == moving
+      or @unmerged.has(block) == (@layout.state(block) is :unmerged and @is_in_a_trie(block))
+  })
+    and if @unmerged.has(moving) {
+      @layout.state(moving) is :unmerged | :held and @layout.size(moving) >= 512
+    }
+}
+
+spec fn View.flags_agree(self, region: [u8]) -> Bool {
+  every block: Int {
+    if @layout.is_free(block) { (flags_at(region, block) >= 8) == @misfits.shape.has(block) }
+  }
+}
+
+spec fn View.is_ordinary(self, block: Int) -> Bool {
+  @layout.is_free(block) and not @misfits.shape.has(block)
+}
+
+spec fn View.is_in_a_trie(self, block: Int) -> Bool {
+  @misfits.shape.has(block) or @layout.size(block) >= @lists.limit
+}
+
+// Changes
+
+// The words of these live blocks are the same in both regions.
+spec fn keeps_words(layout: Layout, before: [u8], after: [u8]) -> Bool {
+  every block: Int {
+    every at: Int {
+      if layout.is_live(block) and block <= at <= block + layout.size(block) - 16 {
+        word_at(after, at) == word_at(before, at)
+      }
+    }
+  }
+}
+
+// The arena is still sound, and the blocks that were live have their bytes.
+spec fn Arena.follows(self, before: Arena) -> Bool {
+  @is_sound()
+    and @region.size == before.region.size
+    and @lists.limit == before.lists.limit
+    and keeps_words(before.layout, before.region, @region)
+}
+
+spec fn Arena.changes_state(self, before: Arena, block: Int, state: State) -> Bool {
+  @follows(before) and identical(@layout, before.layout.with_state(block, state))
+}
+
+spec fn Arena.holds(self, block: Int, size: Int) -> Bool {
+  @layout.state(block) is :held and @layout.size(block) == size
+}
+
+spec fn free_state(is_unmerged: Bool) -> State {
+  if is_unmerged { :unmerged } else { :merged }
+}
+
+// A held block has the header, the footer and the neighbors that it needs in order to be free.
+spec fn Arena.is_ready(self, block: Int, size: Int, is_unmerged: Bool) -> Bool {
+  @holds(block, size)
+    and @layout.describes(@region, block, Tile { size, state: free_state(is_unmerged) })
+    and (is_unmerged or @layout.has_no_merged_neighbor(block))
+}
+
+spec fn same_header(before: [u8], after: [u8], block: Int) -> Bool {
+  word_at(after, block - 8) == word_at(before, block - 8)
+}
+
+spec fn Arena.has_same_free_lists(self, before: Arena) -> Bool {
+  identical((@lists, @trie, @misfits), (before.lists, before.trie, before.misfits))
+}
+
+// Writes
+
+spec fn View.owns(self, writer: Writer, at: Int) -> Bool {
+  match writer {
+    :holder | :parked => false
+    :lists => @lists.owns(at)
+    :trie => @trie.shape.owns(at)
+    :misfits => @misfits.shape.owns(at)
+    :unmerged => @unmerged.owns(at)
+  }
+}
+
+// Whether a part may write this word because it's in its table.
+spec fn View.is_table_word(self, writer: Writer, at: Int) -> Bool {
+  (writer is :trie and touches(at, @trie.shape.table, @trie.shape.table_end()))
+    or (writer is :misfits and touches(at, @misfits.shape.table, @misfits.shape.table_end()))
+    or (writer is :unmerged and touches(at, @unmerged.slot, @unmerged.slot + 8))
+}
+
+// Whether a part may write this word because it's one of this block's links.
+spec fn View.is_link_word(self, writer: Writer, block: Int, at: Int) -> Bool {
+  (writer is :lists and @lists.members.has(block) and touches(at, block, block + 16))
+    or (writer is :trie and @trie.shape.has(block) and touches(at, block, block + 32))
+    or (writer is :misfits
+      and @misfits.shape.has(block)
+      and touches(at, block, block + misfits.link_bytes(@layout.size(block))))
+    or (writer is :unmerged and @unmerged.has(block) and touches(at, block + 32, block + 48))
+}
+
+// Whether the writer changed only its own words, and `low..high` of a held block.
+spec fn View.allows(self, after: [u8], writer: Writer, held: Int, low: Int, high: Int) -> Bool {
+  after.size == @region.size
+    and (held == no_block or @layout.has(held))
+    and (low == high
+      or (@layout.state(held) is :held
+        and held - 8 <= low < high <= held + @layout.size(held) - 8
+        and (high <= held + 32 or not @unmerged.has(held))))
+    and every at: Int {
+      word_at(after, at) == word_at(@region, at)
+        or @owns(writer, at)
+        or (low < high and touches(at, low, high))
+    }
+}
+
+proof fn View.tables_survive(self, after: [u8], writer: Writer, held: Int, low: Int, high: Int) {
+  require @is_sound_but(held), @allows(after, writer, held, low, high)
+  claim every at: Int {
+    if at <= @layout.first - 16 and not @is_table_word(writer, at) {
+      word_at(after, at) == word_at(@region, at)
+    }
+  }
+
+  unfold @is_sound_but(held)
+  prove every at: Int {
+    if at <= @layout.first - 16 and not @is_table_word(writer, at) { not @owns(writer, at) }
+  } by {
+    cases writer
+  }
+}
+
+spec fn View.keeps_block(self, after: [u8], writer: Writer, block: Int, at: Int) -> Bool {
+  word_at(after, at) == word_at(@region, at) or @is_link_word(writer, block, at)
+}
+
+proof fn View.word_survives(
+  self,
+  after: [u8],
+  writer: Writer,
+  held: Int,
+  low: Int,
+  high: Int,
+  block: Int,
+  at: Int,
+) {
+  require @is_sound_but(held), @allows(after, writer, held, low, high)
+  require @layout.has(block), block - 8 <= at <= block + @layout.size(block) - 16
+  claim @keeps_block(after, writer, block, at)
+    or (block == held and low < high and touches(at, low, high))
+
+  unfold @is_sound_but(held)
+  prove not @is_table_word(writer, at)
+  prove if @owns(writer, at) { @is_link_word(writer, block, at) } by { cases writer }
+}
+
+// A write by one part leaves the layout, the live blocks and all the other parts as they were.
+proof fn View.survives(self, after: [u8], writer: Writer, held: Int, low: Int, high: Int) {
+  require @is_sound_but(held), @allows(after, writer, held, low, high), @layout.first < @layout.end
+  claim @layout.is_sound(after) and @has_valid_parts(after, writer)
+  claim @layout.keeps_marks(@region, after)
+    and @flags_agree(after)
+    and keeps_words(@layout, @region, after)
+  claim if @layout.has(held) and (low == high or low >= held) { same_header(@region, after, held) }
+  claim if @layout.has(held)
+      and (low == high or high <= held + @layout.size(held) - 16)
+      and not @unmerged.has(held)
+      and @layout.state(held) is :held {
+    word_at(after, held + @layout.size(held) - 16)
+      == word_at(@region, held + @layout.size(held) - 16)
+  }
+
+  @tables_survive(after, writer, held, low, high)
+  prove every block: Int {
+    every at: Int {
+      if @layout.has(block) and block - 8 <= at <= block + @layout.size(block) - 16 {
+        @keeps_block(after, writer, block, at)
+          or (block == held and low < high and touches(at, low, high))
+      }
+    }
+  } by {
+    if @layout.has(block) and block - 8 <= at <= block + @layout.size(block) - 16 {
+      @word_survives(after, writer, held, low, high, block, at)
+    }
+  }
+
+  unfold @is_sound_but(held)
+  prove @layout.keeps_marks(@region, after)
+  blocks.start_map_survives(@region, after, @unmerged.slot)
+  @layout.survives(@region, after)
+  if writer is not :parked { @parked.survives(@region, after) }
+  if writer is not :lists { @lists.survives(@region, after) }
+  if writer is not :trie { @trie.survives(@region, after) }
+  if writer is not :misfits { @misfits.survives(@region, after) }
+  if writer is not :unmerged { @unmerged.survives(@region, after) }
+}
+
+// So does a change to the start map, apart from what that says.
+proof fn View.survives_start_change(self, after: [u8], block: Int, is_set: Bool) {
+  require @is_sound_but(no_block), after.size == @region.size, 0 <= block < @region.size
+  require blocks.changes_start(@region, after, block, is_set)
+  claim @has_valid_parts(after, :holder)
+    and @layout.keeps_marks(@region, after)
+    and @flags_agree(after)
+  claim keeps_words(@layout, @region, after)
+
+  unfold @is_sound_but(no_block)
+  prove every at: Int {
+    at < @unmerged.slot or word_at(after, at) == word_at(@region, at)
+  }
+
+  @parked.survives(@region, after)
+  @lists.survives(@region, after)
+  @trie.survives(@region, after)
+  @misfits.survives(@region, after)
+  @unmerged.survives(@region, after)
+}
+
+// What callers of an opaque `is_sound_but` usually need.
+proof fn View.has_block(self, block: Int) {
+  require @is_sound_but(no_block), Int.min_value() <= block <= Int.max_value()
+  claim @has_tables() and @layout.is_sound(@region) and @has_valid_parts(@region, :holder)
+  claim starts_at(@region, block) == @layout.has(block)
+    and @layout.describes(@region, block, @layout.tile(block))
+  claim if @layout.has(block) { @layout.is_placed(block) and @layout.is_followed(block) }
+  claim if @layout.state(block) is :merged { @layout.has_no_merged_neighbor(block) }
+  claim if @layout.is_free(block) { (flags_at(@region, block) >= 8) == @misfits.shape.has(block) }
+  claim if @layout.has(block) { @is_sound_but(block) }
+
+  unfold @is_sound_but(no_block)
+  @layout.has_block(@region, block)
+  if @layout.has(block) { unfold @is_sound_but(block) }
+}
