@@ -188,6 +188,23 @@ pub spec fn Layout.with_state(self, block: Int, state: State) -> Layout {
   if 0 <= block <= 1 << 57 { @with_tile(block, Tile { size: @size(block), state }) } else { self }
 }
 
+// One block has been cut into a live one and some unused ones. No other has changed, so none has
+// been merged.
+pub spec fn Layout.is_cut_from(self, before: Layout, block: Int, address: Int, asked: Int) -> Bool {
+  @first == before.first
+    and @end == before.end
+    and @has(block)
+    and @state(address) == :live(asked)
+    and block <= address < block + before.size(block)
+    and every other: Int {
+      other == address
+        or @tile(other) == before.tile(other)
+        or (block <= other < block + before.size(block)
+          and (other == block or not before.has(other))
+          and @state(other) is :parked | :merged | :unmerged)
+    }
+}
+
 // Makes two held blocks of one.
 pub spec fn Layout.split(self, block: Int, at: Int) -> Layout {
   if not 0 <= block <= at <= 1 << 57 { return self }

@@ -144,7 +144,7 @@ fn ParkHeap.allocate_by_search(edit self, size: Int, alignment: Int) -> Int fail
   @searches += 1
 
   // Most searches end at the head of a list, which tells all that's needed to cut the block.
-  if alignment <= granule and @arena.best_list(size) is some(list) {
+  if @arena.best_list(size, alignment) is some(list) {
     block = @arena.pop_listed(list)
     stop = block + size_lists.size_in(list)
     @arena.cut_front(edit @usage, block, size, stop, size_lists.holds_unmerged(list))

@@ -7,8 +7,20 @@ const skips_per_search = 2
 
 // Returns a list whose blocks are the smallest that hold a request of no special alignment, if that
 // can be told without reading any block.
-inline fn Arena.best_list(self, size: Int) -> ListIndex? {
-  if size >= @lists.limit - granule - word_size { return none }
+inline fn Arena.best_list(self, size: Int, alignment: Int) -> ListIndex? {
+  proved require @is_sound(), size >= 0, alignment.is_power_of_two()
+  claim if result is some(list) {
+    @lists.head_of(list) != no_block
+      and @layout.is_best_fit(@lists.head_of(list), size_with_header(size), alignment)
+      and gap_to(@lists.head_of(list), alignment) == 0
+  }
+
+  if alignment > granule or size >= @lists.limit - granule - word_size { return none }
+  proof {
+    @view().lists_every_free_block()
+    blocks.gaps_of_blocks(alignment)
+  }
+
   block_size = block_size_for(size)
   list = try @lists.first_from(size_lists.first_list_of(block_size))
   if @misfits.may_have(block_size, size_lists.size_in(list)) { none } else { list }
@@ -16,39 +28,145 @@ inline fn Arena.best_list(self, size: Int) -> ListIndex? {
 
 // Returns the smallest free block that can hold a request.
 inline fn Arena.find(edit self, size: Int, alignment: Int, searches: Int) -> Int? {
-  if @has_no_blocks() or size > @end - @first - word_size or alignment >= @end { return none }
-  block_size = block_size_for(size)
-  var block =
-    @find_in_lists(block_size, alignment, searches) else @find_in_trie(block_size, alignment)
-  if not @misfits.is_empty() {
-    block = @misfits.improve_on(edit @region, block, block_size, alignment)
+  spec needed = size_with_header(size)
+  proved require @is_sound(), size >= 0, alignment.is_power_of_two()
+  claim @has_same_blocks(old self)
+  claim if result is some(block) {
+    @layout.is_best_fit(block, needed, alignment)
+  } else {
+    not @layout.has_fit(needed, alignment)
   }
 
+  proof {
+    @view().has_block(no_block)
+    blocks.gaps_of_blocks(alignment)
+  }
+
+  if @has_no_blocks() or size > @end - @first - word_size or alignment >= @end { return none }
+  block_size = block_size_for(size)
+  rival = @find_ordinary(block_size, alignment, searches)
+  block = @improve_on(rival, block_size, alignment)
   if block == no_block { none } else { block }
 }
 
+// Returns the smallest suitable block that isn't a misfit, or no_block.
+inline fn Arena.find_ordinary(edit self, block_size: Int, alignment: Int, searches: Int) -> Int {
+  proved require @is_sound(), is_request(block_size, alignment)
+  claim @has_same_blocks(old self) and @is_best_ordinary(result, block_size, alignment)
+
+  if @find_in_lists(block_size, alignment, searches) is some(listed) {
+    proof @view().lists_every_free_block()
+    return listed
+  }
+
+  block = @find_in_trie(block_size, alignment)
+  proof @view().lists_every_free_block()
+  block
+}
+
 inline fn Arena.find_in_lists(edit self, block_size: Int, alignment: Int, searches: Int) -> Int? {
+  proved require @is_sound(), is_request(block_size, alignment)
+  claim @has_same_blocks(old self)
+  claim if result is some(block) { @lists_a_fit(block, block_size, alignment) }
+  claim every other: Int {
+    if @lists_a_fit(other, block_size, alignment) {
+      result is some(block) and @layout.size(block) <= @layout.size(other)
+    }
+  }
+
+  spec start = self
+  proof {
+    @view().lists_every_free_block()
+    blocks.gaps_of_blocks(alignment)
+  }
+
   var from = size_lists.first_list_of(block_size)
   loop {
+    invariant @has_same_blocks(start) and from >= block_size / 16 * 4
+    invariant @lists_no_fit_before(from, block_size, alignment)
+
+    proof @view().lists_every_free_block()
     list = try @lists.first_for_alignment(alignment, from)
-    slack = size_lists.size_in(list) - block_size
-    var block = @lists.head(list)
-    while block != no_block {
-      if padding(block, alignment) <= slack { return block }
-      next = size_lists.next_after(@region, block)
-      if @skips < skips_per_search * searches { @skips += 1 } else { @make_misfit(block) }
-      block = next
+    prove @lists_no_fit_before(list, block_size, alignment)
+    if @find_in_list(list, block_size, alignment, searches) is some(block) {
+      proof @view().lists_every_free_block()
+      return block
     }
 
     from = list + 1
   }
 }
 
+inline fn Arena.find_in_list(
+  edit self,
+  list: ListIndex,
+  block_size: Int,
+  alignment: Int,
+  searches: Int,
+) -> Int? {
+  proved require @is_sound(),
+    is_request(block_size, alignment),
+    @lists_no_fit_before(list, block_size, alignment)
+  claim @has_same_blocks(old self)
+    and @lists_no_fit_before(list + Int(result is none), block_size, alignment)
+  claim if result is some(block) {
+    @lists_a_fit(block, block_size, alignment) and @lists.members[block].list == list
+  }
+
+  spec start = self
+  proof @view().lists_every_free_block()
+  slack = size_lists.size_in(list) - block_size
+  var block = @lists.head(list)
+  while block != no_block {
+    invariant @has_same_blocks(start)
+    invariant block == no_block or size_lists.is_in(@lists.members, block, list)
+    invariant every other: Int {
+      if @lists_a_fit(other, block_size, alignment) {
+        @lists.members[other].list > list
+          or (block != no_block and size_lists.leads_to(@lists.members, block, other))
+      }
+    }
+
+    proof {
+      @view().lists_every_free_block()
+      @lists.next_leads_on(@region, block)
+    }
+
+    if padding(block, alignment) <= slack { return block }
+    next = size_lists.next_after(@region, block)
+    if @skips < skips_per_search * searches { @skips += 1 } else { @make_misfit(block) }
+    block = next
+  }
+
+  none
+}
+
 // Moves blocks out of the trie until the smallest that's large enough also has room for its
 // padding. Returns that one, or no_block.
 fn Arena.find_in_trie(edit self, block_size: Int, alignment: Int) -> Int {
+  proved require @is_sound(), is_request(block_size, alignment)
+  claim @has_same_blocks(old self)
+  claim every block: Int {
+    if @lists.members.has(block) { (old self).lists.members.has(block) }
+  }
+
+  claim result == no_block or @layout.can_hold(result, block_size, alignment)
+  claim every other: Int {
+    if @trie.shape.has(other) and @layout.size(other) >= block_size {
+      result != no_block and @layout.size(result) <= @layout.size(other)
+    }
+  }
+
+  spec start = self
   loop {
+    invariant @has_same_blocks(start)
+    invariant every other: Int {
+      if @lists.members.has(other) { start.lists.members.has(other) }
+    }
+
+    proof @view().lists_every_free_block()
     block = @trie.smallest_from(@region, max(block_size, @lists.limit))
+    proof @view().has_block(block)
     if block == no_block or padding(block, alignment) + block_size <= header_size(@region, block) {
       return block
     }
@@ -58,13 +176,66 @@ fn Arena.find_in_trie(edit self, block_size: Int, alignment: Int) -> Int {
 }
 
 fn Arena.make_misfit(edit self, block: Int) {
+  proved require @is_sound(), @layout.is_free(block), @layout.size(block) >= 32
+  claim @has_same_blocks(old self)
+  claim every other: Int {
+    @lists.members.get(other)
+      == if other == block { none } else { (old self).lists.members.get(other) }
+  }
+
+  spec start = @layout
+  proof @view().has_block(block)
   is_unmerged = has_flag(@region, block, unmerged_flag)
   size = @remove_free(block)
   @add_misfit(block, size, is_unmerged)
+  proof @view().depends_only_on_tiles(start)
+  @layout = proof_only(start)
+}
+
+// Returns the smallest suitable block of all, given the smallest that isn't a misfit.
+inline fn Arena.improve_on(edit self, rival: Int, block_size: Int, alignment: Int) -> Int {
+  proved require @is_sound(),
+    @first < @end,
+    is_request(block_size, alignment),
+    @is_best_ordinary(rival, block_size, alignment)
+  claim @has_same_blocks(old self)
+  claim if result == no_block {
+    not @layout.has_fit(block_size, alignment)
+  } else {
+    @layout.is_best_fit(result, block_size, alignment)
+  }
+
+  spec start = @view()
+  proof {
+    unfold start.is_sound_but(no_block)
+    start.has_block(rival)
+    @misfits.widths_are_occupied(@region)
+  }
+
+  if @misfits.is_empty() { return rival }
+  block = @misfits.improve_on(edit @region, rival, block_size, alignment)
+  proof {
+    start.survives(@region, :misfits, no_block, 0, 0)
+    unfold @view().is_sound_but(no_block)
+  }
+
+  block
 }
 
 // Makes a live block at the first aligned address in a free one, and puts back what's on each side.
 inline fn Arena.cut(edit self, edit counts: Usage, block: Int, size: Int, alignment: Int) -> Int {
+  proved require @is_sound(), @is_counted_by(counts), size >= 0, alignment.is_power_of_two()
+  proved require @layout.can_hold(block, size_with_header(size), alignment)
+  claim result == block + gap_to(block, alignment)
+  claim @follows(old self)
+    and @is_counted_by(counts)
+    and @layout.is_cut_from((old self).layout, block, result, size)
+
+  proof {
+    @view().has_block(block)
+    blocks.gaps_of_blocks(alignment)
+  }
+
   is_unmerged = has_flag(@region, block, unmerged_flag)
   stop = block + @remove_free(block)
   address = block + padding(block, alignment)
@@ -86,6 +257,15 @@ inline fn Arena.cut_front(
   stop: Int,
   is_unmerged: Bool,
 ) {
+  proved require @is_sound(), @is_counted_by(counts), @holds(block, stop - block)
+  proved require size >= 0,
+    block + size_with_header(size) <= stop,
+    is_unmerged or @layout.state(stop) is not :merged
+  claim @follows(old self)
+    and @is_counted_by(counts)
+    and @layout.is_cut_from((old self).layout, block, block, size)
+
+  proof @view().has_block(block)
   block_size = block_size_for(size)
   rest = block + block_size
   if rest < stop {
@@ -99,6 +279,16 @@ inline fn Arena.cut_front(
 
 // What's left of an unmerged block is still unmerged, so it's parked if it's small.
 inline fn Arena.put_back(edit self, edit counts: Usage, block: Int, size: Int, is_unmerged: Bool) {
+  proved require @is_sound(), @is_counted_by(counts), @holds(block, size)
+  proved require is_unmerged or @layout.has_no_merged_neighbor(block)
+  claim @changes_state(
+    old self,
+    block,
+    if is_unmerged and size < 512 { :parked } else { free_state(is_unmerged) },
+  )
+  claim @is_counted_by(counts)
+
+  proof @view().has_block(block)
   if not is_unmerged {
     @add_merged(block, size)
   } else if size < min_large_block {

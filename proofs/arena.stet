@@ -337,3 +337,85 @@ proof fn View.has_block(self, block: Int) {
   @layout.has_block(@region, block)
   if @layout.has(block) { unfold @is_sound_but(block) }
 }
+
+// Searches
+
+spec fn is_request(block_size: Int, alignment: Int) -> Bool {
+  32 <= block_size <= 1 << 56 and block_size % 16 == 0 and alignment.is_power_of_two()
+}
+
+// A search may move free blocks between lists, but nothing else.
+spec fn Arena.has_same_blocks(self, before: Arena) -> Bool {
+  @follows(before) and identical(@layout, before.layout)
+}
+
+spec fn Arena.lists_a_fit(self, block: Int, needed: Int, alignment: Int) -> Bool {
+  @lists.members.has(block) and @layout.can_hold(block, needed, alignment)
+}
+
+spec fn Arena.lists_no_fit_before(self, list: Int, needed: Int, alignment: Int) -> Bool {
+  every block: Int {
+    if @lists_a_fit(block, needed, alignment) { @lists.members[block].list >= list }
+  }
+}
+
+spec fn Arena.is_best_ordinary(self, block: Int, needed: Int, alignment: Int) -> Bool {
+  (block == no_block or @layout.can_hold(block, needed, alignment)) and every other: Int {
+    if @layout.can_hold(other, needed, alignment) and not @misfits.shape.has(other) {
+      block != no_block and @layout.size(block) <= @layout.size(other)
+    }
+  }
+}
+
+spec fn Arena.is_counted_by(self, counts: Usage) -> Bool {
+  totals = @layout.totals()
+  counts.region == @region.size
+    and counts.live == totals.live
+    and counts.parked == totals.parked
+    and counts.free == totals.free
+    and counts.bookkeeping == @region.size - (@end - @first) + totals.overhead
+}
+
+proof fn View.lists_every_free_block(self) {
+  require @is_sound_but(no_block)
+  claim @has_valid_parts(@region, :holder)
+    and @lists.has_valid_bits()
+    and @misfits.has_every_width()
+  claim @lists_agree() and @trie_agrees() and @misfits_agree()
+  claim every block: Int {
+    if @layout.has(block) { @layout.is_placed(block) and block <= 1 << 56 }
+  }
+
+  claim every list in 0..2048 {
+    @lists.head_of(list) == no_block or size_lists.is_in(@lists.members, @lists.head_of(list), list)
+  }
+
+  claim every block: Int {
+    if @lists.members.has(block) {
+      list = @lists.members[block].list
+      0 <= list < 2048
+        and @lists.head_of(list) != no_block
+        and size_lists.leads_to(@lists.members, @lists.head_of(list), block)
+    }
+  }
+
+  unfold @is_sound_but(no_block)
+  @lists.heads_lead_to_members(@region)
+  @misfits.widths_are_occupied(@region)
+}
+
+proof fn View.depends_only_on_tiles(self, other: Layout) {
+  spec now = View { ..self, layout: other }
+
+  require @is_sound_but(no_block), other.first == @layout.first, other.end == @layout.end
+  require every block: Int { other.tile(block) == @layout.tile(block) }
+
+  claim now.is_sound_but(no_block)
+
+  unfold @is_sound_but(no_block)
+  unfold @layout.is_chained()
+  unfold @layout.is_written_in(@region)
+  unfold other.is_chained()
+  unfold other.is_written_in(@region)
+  unfold now.is_sound_but(no_block)
+}
