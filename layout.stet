@@ -75,9 +75,17 @@ pub spec fn Layout.is_followed(self, block: Int) -> Bool {
 }
 
 pub spec fn Layout.has_no_merged_neighbor(self, block: Int) -> Bool {
-  @state(block + @size(block)) is not :merged and every before: Int {
-    not (@state(before) is :merged and before + @size(before) == block)
+  @state(block + @size(block)) is not :merged and not @has_merged_before(block)
+}
+
+pub spec fn Layout.has_merged_before(self, block: Int) -> Bool {
+  any before: Int {
+    @state(before) is :merged and before + @size(before) == block
   }
+}
+
+pub spec fn Layout.has_any(self, state: State) -> Bool {
+  any block: Int { @state(block) == state }
 }
 
 // No call is under way.
@@ -203,6 +211,31 @@ pub spec fn Layout.is_cut_from(self, before: Layout, block: Int, address: Int, a
           and (other == block or not before.has(other))
           and @state(other) is :parked | :merged | :unmerged)
     }
+}
+
+// The waiting blocks are just those in this part of the batch, and no block is held.
+pub spec fn Layout.is_waiting_in(self, batch: [Int], from: Int, to: Int) -> Bool {
+  0 <= from <= to <= batch.size
+    and not @has_any(:held)
+    and (every place in from..to { @state(batch[place]) == :waiting(place) })
+    and every block: Int {
+      if @state(block) is :waiting(place) { from <= place < to and batch[place] == block }
+    }
+}
+
+pub spec fn Layout.has_no_more_to_merge_than(self, before: Layout) -> Bool {
+  every block: Int {
+    if @state(block) is :parked | :unmerged { before.state(block) == @state(block) }
+  }
+}
+
+// Apart from this block, only merged ones have changed.
+pub spec fn Layout.only_merges(self, before: Layout, block: Int) -> Bool {
+  every other: Int {
+    other == block
+      or @tile(other) == before.tile(other)
+      or (before.state(other) is :merged and @state(other) is :absent | :merged)
+  }
 }
 
 // Makes two held blocks of one.

@@ -4,19 +4,34 @@ part of parkheap
 const batch_size = 32
 
 fn Arena.has_large_unmerged(self) -> Bool {
+  proved require @is_sound()
+  claim result == @layout.has_any(:unmerged)
+
+  proof {
+    @view().lists_every_unmerged_block()
+    @view().has_block(no_block)
+  }
+
   if @has_no_blocks() { return false }
   @lists.first_unmerged_from(0) is not none or @unmerged.first(@region) is not none
 }
 
 // Merging mostly waits for memory, so it goes in batches, whose neighbors are all loaded at once.
 fn Arena.merge_all(edit self, edit merge: Merge) {
+  proved require @is_sound(), @layout.is_settled()
+  claim @is_rearranged(old self) and @layout.is_all_merged()
+  claim merge == Merge { ..old merge, parked_blocks: merge.parked_blocks, joins: merge.joins }
+
+  spec (start, asked) = (self, merge)
   var batch = [no_block; batch_size]
   loop {
+    invariant @is_rearranged(start) and @layout.is_waiting_in(batch, 0, 0)
+    invariant merge == Merge { ..asked, parked_blocks: merge.parked_blocks, joins: merge.joins }
+
     parked_count = @take_parked(edit batch)
     merge.parked_blocks += parked_count
     count = @take_unmerged(edit batch, parked_count)
-    for block in batch[..count] { blocks.prefetch_neighbors(@region, block) }
-    for place in 0..count { merge.joins += @merge_around(batch[place]) }
+    merge.joins += @merge_batch(batch, count)
     if count < batch_size { break }
   }
 }
@@ -24,13 +39,36 @@ fn Arena.merge_all(edit self, edit merge: Merge) {
 // Fills as much of the batch as it can, and returns how much. It takes from the lists in turn, so
 // that it doesn't have to wait for one link after another.
 fn Arena.take_parked(edit self, edit batch: [Int]) -> Size {
+  proved require @is_sound(), @layout.is_waiting_in(batch, 0, 0)
+  claim @is_rearranged(old self) and @layout.is_waiting_in(batch, 0, result)
+  claim result == batch.size or not @layout.has_any(:parked)
+
+  spec start = self
   var occupied = @parked.occupied(), this_round: u64 = 0
   for count in 0..batch.size {
+    invariant @is_rearranged(start) and @layout.is_waiting_in(batch, 0, count)
+    invariant every bit in 0..64 { has_bit(occupied, bit) == (@parked.head_of(bit) != no_block) }
+    invariant every bit in 0..64 {
+      if has_bit(this_round, bit) { has_bit(occupied, bit) }
+    }
+
+    proof {
+      zero_has_no_bits()
+      @view().lists_every_parked_block()
+    }
+
     if occupied == 0 { return count }
     if this_round == 0 { this_round = occupied }
     index = this_round.trailing_zeros()
+    proof {
+      bits.lowest_bit_from(this_round, 0)
+      bits.without_lowest_bit(this_round)
+    }
+
     this_round &= this_round - 1
-    batch[count] = @unpark(index)
+    proof @view().has_block(@parked.head_of(index))
+    @add_to_batch(edit batch, count, @unpark(index))
+    proof bits.flip_bit_if(occupied, index, @parked.head_of(index) == no_block)
     occupied ^= u64(@parked.head(index) == no_block) << index
   }
 
@@ -39,39 +77,126 @@ fn Arena.take_parked(edit self, edit batch: [Int]) -> Size {
 
 // Goes on filling the batch with large blocks, and returns how much of it is then full.
 fn Arena.take_unmerged(edit self, edit batch: [Int], taken: Size) -> Size {
+  proved require @is_sound(), @layout.is_waiting_in(batch, 0, taken)
+  claim @is_rearranged(old self) and @layout.is_waiting_in(batch, 0, result) and result >= taken
+  claim result == batch.size or not @layout.has_any(:unmerged)
+  claim if @layout.has_any(:parked) { (old self).layout.has_any(:parked) }
+
+  spec start = self
   var count = taken, from = 0
-  while count < batch.size and @lists.first_unmerged_from(from) is some(list) {
-    batch[count] = @pop_listed(list)
+  while count < batch.size {
+    invariant @is_rearranged(start) and @layout.is_waiting_in(batch, 0, count) and count >= taken
+    invariant every other: Int {
+      if @layout.state(other) is :parked { start.layout.state(other) is :parked }
+    }
+
+    invariant from >= 0 and @lists_no_unmerged_before(from)
+
+    proof @view().lists_every_unmerged_block()
+    list = @lists.first_unmerged_from(from) else break
+    proof @view().has_block(@lists.head_of(list))
+    @add_to_batch(edit batch, count, @pop_listed(list))
     (count, from) = (count + 1, list)
   }
 
-  while count < batch.size and @unmerged.first(@region) is some(block) {
+  while count < batch.size {
+    invariant @is_rearranged(start) and @layout.is_waiting_in(batch, 0, count) and count >= taken
+    invariant every other: Int {
+      if @layout.state(other) is :parked { start.layout.state(other) is :parked }
+    }
+
+    invariant count == batch.size or @lists_no_unmerged_before(2048)
+
+    proof @view().lists_every_unmerged_block()
+    block = @unmerged.first(@region) else break
+    proof @view().has_block(block)
     @remove_from_trie(block, header_size(@region, block))
-    batch[count] = block
+    @add_to_batch(edit batch, count, block)
     count += 1
   }
 
   count
 }
 
+inline fn Arena.add_to_batch(edit self, edit batch: [Int], place: Int, block: Int) {
+  batch[place] = block
+  @relabel(block, proof_only(:waiting(place)))
+}
+
+// Returns the number of joins.
+inline fn Arena.merge_batch(edit self, batch: [Int], count: Size) -> Int {
+  proved require @is_sound(), @layout.is_waiting_in(batch, 0, count)
+  claim @is_rearranged(old self)
+    and @layout.is_settled()
+    and @layout.has_no_more_to_merge_than((old self).layout)
+
+  for block in batch[..count] { blocks.prefetch_neighbors(@region, block) }
+  spec start = self
+  var joins = 0
+  for place in 0..count {
+    invariant @is_rearranged(start) and @layout.is_waiting_in(batch, place, count)
+    invariant @layout.has_no_more_to_merge_than(start.layout)
+
+    joins += @merge_around(batch[place])
+  }
+
+  joins
+}
+
 // Joins a block that's in no list with the merged blocks on both sides, and returns the number of
 // joins. Any other unused neighbor joins when its own turn comes, so merged blocks never touch.
 fn Arena.merge_around(edit self, block: Int) -> Int {
-  var start = block, stop = block + header_size(@region, block), joins = 0
-  if blocks.merged_block_before(@region, block) is some(before) {
-    _ = @remove_free(before)
-    @join(before, block)
-    start = before
-    joins += 1
-  }
+  proved require @is_sound(), @layout.state(block) is :waiting(_), not @layout.has_any(:held)
+  claim @is_rearranged(old self) and @layout.state(block) is :absent | :merged
+  claim @layout.only_merges((old self).layout, block)
 
-  if stop < @end and blocks.is_merged(@region, stop) {
-    size = @remove_free(stop)
-    @join(start, stop)
-    stop += size
-    joins += 1
-  }
-
+  proof @view().has_block(block)
+  end = block + header_size(@region, block)
+  start = @join_before(block)
+  stop = @join_after(start, end)
   @add_merged(start, stop - start)
-  joins
+  Int(start < block) + Int(stop > end)
+}
+
+// Holds a block, joins it to any merged one before it, and returns where it then starts.
+inline fn Arena.join_before(edit self, block: Int) -> Int {
+  proved require @is_sound(), @layout.state(block) is :waiting(_), not @layout.has_any(:held)
+  spec was = (old self).layout
+  claim @is_rearranged(old self) and @holds(result, block + was.size(block) - result)
+  claim result == block or (was.state(result) is :merged and not @layout.has(block))
+  claim every other: Int {
+    other == block or other == result or @layout.tile(other) == was.tile(other)
+  }
+
+  claim not @layout.has_merged_before(result)
+
+  proof @view().footer_finds_merged_block(block)
+  found = blocks.merged_block_before(@region, block)
+  @relabel(block, proof_only(:held))
+  before = found else return block
+  proof @view().has_block(before)
+  _ = @remove_free(before)
+  @join(before, block)
+  before
+}
+
+// Joins a held block to any merged one after it, and returns where it then stops.
+inline fn Arena.join_after(edit self, block: Int, stop: Int) -> Int {
+  proved require @is_sound(), @holds(block, stop - block), @layout.state(stop) is not :held
+  spec was = (old self).layout
+  claim @is_rearranged(old self)
+    and @holds(block, result - block)
+    and @layout.state(result) is not :merged
+  claim every other: Int {
+    other == block
+      or @layout.tile(other) == was.tile(other)
+      or (was.state(other) is :merged and not @layout.has(other))
+  }
+
+  proof @view().has_block(block)
+  proof @view().has_block(stop)
+  if stop == @end or not blocks.is_merged(@region, stop) { return stop }
+  size = @remove_free(stop)
+  @join(block, stop)
+  stop + size
 }

@@ -16,6 +16,7 @@ import ./layout { Layout, State, Tile }
 import ./merges
 import ./misfits { Misfits }
 import ./parked { Parked }
+import ./proofs/bits
 import ./size_lists { ListIndex, SizeLists }
 import ./storage
 import ./trie { Trie }

@@ -419,3 +419,94 @@ proof fn View.depends_only_on_tiles(self, other: Layout) {
   unfold other.is_written_in(@region)
   unfold now.is_sound_but(no_block)
 }
+
+// Merges
+
+// Only unused blocks have changed, and they have as many bytes as before.
+spec fn Arena.is_rearranged(self, before: Arena) -> Bool {
+  (now, was) = (@layout.totals(), before.layout.totals())
+  @follows(before)
+    and @layout.has_same_live_blocks(before.layout)
+    and now.live == was.live
+    and now.overhead == was.overhead
+    and now.parked + now.free == was.parked + was.free
+}
+
+spec fn Arena.lists_no_unmerged_before(self, list: Int) -> Bool {
+  every block: Int {
+    if @lists.members.has(block) and @layout.state(block) is :unmerged {
+      @lists.members[block].list >= list
+    }
+  }
+}
+
+proof fn View.lists_every_parked_block(self) {
+  require @is_sound_but(no_block)
+  claim every block: Int {
+    if @layout.state(block) is :parked {
+      0 <= @layout.size(block) / 16 < 32 and @parked.head_of(@layout.size(block) / 16) != no_block
+    }
+  }
+
+  claim every index in 0..32 {
+    @parked.head_of(index) == (@parked.stacks.stack(index).last() else no_block)
+  }
+
+  claim every index in 0..32 {
+    @parked.head_of(index) == no_block or @layout.state(@parked.head_of(index)) is :parked
+  }
+
+  unfold @is_sound_but(no_block)
+  @parked.heads_are_tops(@region)
+}
+
+proof fn View.lists_every_unmerged_block(self) {
+  require @is_sound_but(no_block)
+  claim @lists.has_valid_bits() and @unmerged.is_valid(@region)
+  claim every list in 0..2048 {
+    if list % 2 == 0 and @lists.head_of(list) != no_block {
+      @layout.state(@lists.head_of(list)) is :unmerged
+    }
+  }
+
+  claim every block: Int {
+    @unmerged.has(block) == (@layout.state(block) is :unmerged and @is_in_a_trie(block))
+  }
+
+  claim every block: Int {
+    if @layout.state(block) is :unmerged and not @is_in_a_trie(block) { @lists.members.has(block) }
+  }
+
+  claim every block: Int {
+    if @layout.state(block) is :unmerged and @lists.members.has(block) {
+      list = @lists.members[block].list
+      0 <= list < 2048 and list % 2 == 0 and @lists.head_of(list) != no_block
+    }
+  }
+
+  unfold @is_sound_but(no_block)
+  unfold @layout.is_written_in(@region)
+  @lists.heads_lead_to_members(@region)
+}
+
+// Whatever a caller has written where a footer would be, the test of it gives the right answer.
+proof fn View.footer_finds_merged_block(self, block: Size) {
+  require @is_sound_but(no_block), @layout.has(block), not @layout.has_any(:held)
+
+  spec footer = word_at(@region, block - 16)
+  spec is_confirmed = 0 < footer < block
+    and starts_at(@region, block - footer)
+    and flags_at(@region, block - footer) % 8 is 2 | 3
+    and number_at(@region, block - footer) == footer
+  claim if is_confirmed {
+    @layout.tile(block - footer) == Tile { size: footer, state: :merged }
+  } else {
+    not @layout.has_merged_before(block)
+  }
+
+  claim @layout.is_placed(block)
+
+  @has_block(block)
+  if 0 < footer < block { @has_block(block - footer) }
+  unfold @layout.is_written_in(@region)
+}
