@@ -393,6 +393,21 @@ pub spec fn Layout.is_best_stretch(
   }
 }
 
+pub spec fn Layout.is_in_best_stretch(self, address: Int, needed: Int, alignment: Int) -> Bool {
+  any start: Int {
+    any stop: Int {
+      @is_best_stretch(start, stop, needed, alignment)
+        and address == start + gap_to(start, alignment)
+    }
+  }
+}
+
+pub spec fn Layout.has_no_room_for(self, needed: Int, alignment: Int) -> Bool {
+  every address: Int {
+    if address % alignment == 0 { not @is_unused(address, address + needed) }
+  }
+}
+
 pub spec fn Layout.has_same_live_blocks(self, other: Layout) -> Bool {
   @first == other.first and @end == other.end and every block: Int {
     if @is_live(block) or other.is_live(block) { @tile(block) == other.tile(block) }

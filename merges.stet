@@ -42,11 +42,17 @@ pub type MergeLog {
 internal fn MergeLog.new() -> MergeLog { MergeLog {} }
 
 internal fn MergeLog.record(edit self, merge: Merge) {
+  claim @count == old @count + 1 and @last() == merge
+
   @latest[@count % kept_merges] = merge
   @count += 1
   @parked_blocks += merge.parked_blocks
   @parked_bytes += merge.parked_bytes
   @by_reason[Int(merge.reason)] += 1
+}
+
+pub spec fn MergeLog.last(self) -> Merge? {
+  if @count == 0 { none } else { @latest[(@count - 1) % kept_merges] }
 }
 
 pub fn MergeLog.count_for(self, reason: Reason) -> Int { @by_reason[Int(reason)] }

@@ -5,7 +5,7 @@
 
 pub module
 
-part arena, searching, merging, proofs/arena
+part arena, searching, merging, proofs/arena, proofs/parkheap
 
 import ./blocks {
   block_size_for, fits, flags_at, gap_to, number_at, size_with_header, starts_at, touches, word_at,
@@ -45,6 +45,12 @@ pub type ParkHeap {
   pub readonly searches: Int = 0,
   pub readonly refusals: Int = 0,
 }
+  // The blocks fill the region with no gap or overlap, and each is in just the lists that it should
+  // be in. This holds whatever a caller writes through `bytes`.
+  claim @arena.is_at_rest()
+  // Each count in `usage` is the total of the blocks of its kind.
+  claim @arena.is_counted_by(@usage)
+  claim @newest == no_block or @arena.layout.has(@newest)
 
 // No stretch of unused bytes can hold the block.
 pub data NoRoom { size: Int, alignment: Int }
@@ -64,42 +70,93 @@ NotLive is Shown {
 
 // Makes a heap with a zeroed region. If that's too small for a block, every request is refused.
 pub fn ParkHeap.new(region_size: Size) -> ParkHeap {
+  claim result.usage.region == region_size and result.merges.count == 0
+  claim every address: Int { not result.is_live(address) }
+
   arena = Arena.new(region_size)
+  proof unfold rests(arena.view())
   ParkHeap { usage: Usage.new(region_size, arena.end - arena.first), arena, merges: MergeLog.new() }
 }
 
 // Returns the address of a new block, which is a multiple of both 16 and the alignment. Its bytes
 // are whatever was there before.
 pub inline fn ParkHeap.allocate(edit self, size: Int, alignment: Int = 16) -> Int fails NoRoom {
+  spec before = old self
+  spec was = before.arena.layout
+  spec needed = size_with_header(size)
+  spec is_reuse =
+    size <= 488 and before.parked_for(size).last() is some(last) and last % alignment == 0
   require size >= 0, alignment.is_power_of_two()
   claim never allocates
 
-  // The common path is one pop, which leaves the tries alone and merges nothing.
-  spec last_parked = if size <= 488 {
-    old @arena.parked.head_of(block_size_for(size) / 16)
-  } else {
-    no_block
+  // The block is a new one, and every other keeps its place and its bytes.
+  claim if succeeds {
+    not before.is_live(result) and @is_live(result) and @contents(result).size == size
   }
 
-  claim if last_parked != no_block and last_parked % alignment == 0 {
+  claim if succeeds { result % alignment == 0 and result % 16 == 0 }
+  claim every other: Int {
+    (succeeds and other == result) or @keeps_block(before, other)
+  }
+
+  // The common path is one pop, which leaves the tries alone and merges nothing.
+  claim if is_reuse {
     succeeds
-      and result == last_parked
-      and @searches == old @searches
-      and identical(
-        (@arena.lists, @arena.trie, @arena.misfits, @merges),
-        old (@arena.lists, @arena.trie, @arena.misfits, @merges),
-      )
+      and @parked_for(size) + [result] == before.parked_for(size)
+      and identical(@arena.layout, was.with_state(result, :held).with_state(result, :live(size)))
+      and @arena.has_same_free_lists(before.arena)
+      and identical(@merges, before.merges)
+  }
+
+  // Otherwise it takes the smallest free block that holds it, if there is one, and merges nothing.
+  claim if not is_reuse and was.has_fit(needed, alignment) {
+    succeeds
+      and @has_cut_best_fit(before, result, size, alignment)
+      and identical(@merges, before.merges)
+  }
+
+  // If there's none, everything is merged, and it takes the smallest stretch between live blocks.
+  claim if not is_reuse and not was.has_fit(needed, alignment) {
+    @has_recorded_merge(before, size, alignment, succeeds)
+      and if succeeds { was.is_in_best_stretch(result, needed, alignment) }
+  }
+
+  // It's refused only when all is merged, and a live block is in the way of every aligned address.
+  claim if fails {
+    @arena.layout.is_all_merged() and was.has_no_room_for(needed, alignment)
+  }
+
+  claim @reuses == before.reuses + Int(is_reuse)
+    and @searches == before.searches + Int(not is_reuse)
+  claim @refusals == before.refusals + Int(fails)
+
+  spec start = self
+  proof {
+    @arena.opens()
+    @arena.view().lists_every_parked_block()
+    blocks.gaps_of_blocks(alignment)
   }
 
   if size <= max_small_request {
     block_size = block_size_for(size)
     block = @arena.parked.head(block_size / granule)
+    proof {
+      @arena.view().has_block(block)
+      if block != no_block { blocks.gap_leads_to_alignment(block, alignment) }
+    }
+
+    proof @arena.view().parked_blocks_are_not_zero(block_size / 16)
     if block != no_block and (alignment <= granule or padding(block, alignment) == 0) {
       _ = @arena.unpark(block_size / granule)
       @arena.make_live(block, size)
       @usage.move(block_size, :parked, :live(size))
       @reuses += 1
       @newest = block
+      proof {
+        @arena.closes()
+        @keeps_other_blocks(start, block)
+      }
+
       return block
     }
   }
@@ -109,13 +166,41 @@ pub inline fn ParkHeap.allocate(edit self, size: Int, alignment: Int = 16) -> In
 
 // Gives a block back, without merging it with its neighbors.
 pub inline fn ParkHeap.free(edit self, address: Int) fails NotLive {
+  spec before = old self
+  spec was = before.arena.layout
   claim never allocates
-  claim if fails { identical(self, old self) }
+
+  // It refuses every address but a live block's, and then changes nothing.
+  claim fails == not before.is_live(address)
+  claim if fails { identical(self, before) }
+
+  // The block keeps its place and its size, and so does every other, so nothing is merged.
+  claim not @is_live(address)
+    and every other: Int { other == address or @keeps_block(before, other) }
+  claim if succeeds {
+    state: State = if before.contents(address).size <= 488 { :parked } else { :unmerged }
+    identical(@arena.layout, was.with_state(address, :held).with_state(address, state))
+  }
+
+  claim identical(self, ParkHeap { ..before, arena: @arena, usage: @usage })
+
+  // A small block goes on top of the parked ones of its size.
+  claim if succeeds and before.contents(address).size <= 488 {
+    size = before.contents(address).size
+    @parked_for(size) == before.parked_for(size) + [address]
+  }
 
   // The link that's written here isn't always in the header's cache line.
   @arena.region.prefetch(address)
+  spec start = self
   size = @size_of(address)
+  proof {
+    @arena.opens()
+    @arena.view().has_block(address)
+  }
+
   block_size = block_size_for(size)
+  @arena.relabel(address, proof_only(:held))
   if block_size < min_large_block {
     @arena.park(address, block_size)
     @usage.move(block_size, :live(size), :parked)
@@ -123,10 +208,25 @@ pub inline fn ParkHeap.free(edit self, address: Int) fails NotLive {
     @arena.add_unmerged(address, block_size)
     @usage.move(block_size, :live(size), :free)
   }
+
+  proof {
+    @arena.closes()
+    @keeps_other_blocks(start, address)
+  }
 }
 
 // Returns the size that a live block was asked for with.
 pub inline fn ParkHeap.size_of(self, address: Int) -> Int fails NotLive {
+  claim fails == not @is_live(address)
+  claim if succeeds {
+    result == @contents(address).size and result == @arena.layout.asked(address)
+  }
+
+  proof {
+    @arena.opens()
+    @arena.view().has_block(address)
+  }
+
   is_live = blocks.is_start(@arena.region, address) and has_flag(@arena.region, address, live_flag)
   if not is_live { fail NotLive { address } }
   header_size(@arena.region, address)
@@ -134,22 +234,65 @@ pub inline fn ParkHeap.size_of(self, address: Int) -> Int fails NotLive {
 
 // Returns a live block's bytes, exactly as many as were asked for, to read or change in place.
 pub inline fn ParkHeap.bytes(self, address: Int) -> edit [u8] fails NotLive {
+  size = @size_to_lend(address)
+  @arena.region[address..address + size]
+}
+
+inline fn ParkHeap.size_to_lend(self, address: Int) -> Int fails NotLive {
+  claim fails == not @is_live(address)
+  claim if succeeds {
+    result == @contents(address).size and lends(@arena.view(), address, result)
+  }
+
+  proof {
+    @arena.opens()
+    @arena.view().has_block(address)
+  }
+
   // Callers usually write to a block as soon as they get it.
   is_newest =
     address == @newest and address != no_block and has_flag(@arena.region, address, live_flag)
   size = if is_newest { header_size(@arena.region, address) } else { @size_of(address) }
-  @arena.region[address..address + size]
+  proof unfold lends(@arena.view(), address, size)
+  size
 }
 
 fn ParkHeap.allocate_by_search(edit self, size: Int, alignment: Int) -> Int fails NoRoom {
+  spec before = old self
+  spec was = before.arena.layout
+  spec needed = size_with_header(size)
+  proved require size >= 0, alignment.is_power_of_two()
+  claim if succeeds {
+    @has_given(before, result, size, alignment)
+  } else {
+    @has_refused(before, size, alignment)
+  }
+
+  claim if was.has_fit(needed, alignment) {
+    succeeds
+      and @has_cut_best_fit(before, result, size, alignment)
+      and identical(@merges, before.merges)
+  } else {
+    @has_recorded_merge(before, size, alignment, succeeds)
+      and if succeeds { was.is_in_best_stretch(result, needed, alignment) }
+  }
+
+  claim (@reuses, @searches, @refusals)
+    == (before.reuses, before.searches + 1, before.refusals + Int(fails))
+
+  spec start = self
   @searches += 1
+  proof @arena.opens()
 
   // Most searches end at the head of a list, which tells all that's needed to cut the block.
   if @arena.best_list(size, alignment) is some(list) {
-    block = @arena.pop_listed(list)
-    stop = block + size_lists.size_in(list)
-    @arena.cut_front(edit @usage, block, size, stop, size_lists.holds_unmerged(list))
+    block = @arena.cut_listed(edit @usage, list, size)
     @newest = block
+    proof {
+      @arena.closes()
+      @cutting_gives_a_block(start, start.arena, block, block, size, alignment)
+    }
+
     return block
   }
 
@@ -157,14 +300,88 @@ fn ParkHeap.allocate_by_search(edit self, size: Int, alignment: Int) -> Int fail
 }
 
 fn ParkHeap.allocate_anywhere(edit self, size: Int, alignment: Int) -> Int fails NoRoom {
-  block = @arena.find(size, alignment, @searches) else @merge_and_find(size, alignment)
+  spec before = old self
+  spec was = before.arena.layout
+  spec needed = size_with_header(size)
+  proved require size >= 0, alignment.is_power_of_two()
+  claim if succeeds {
+    @has_given(before, result, size, alignment)
+  } else {
+    @has_refused(before, size, alignment)
+  }
+
+  claim if was.has_fit(needed, alignment) {
+    succeeds
+      and @has_cut_best_fit(before, result, size, alignment)
+      and identical(@merges, before.merges)
+  } else {
+    @has_recorded_merge(before, size, alignment, succeeds)
+      and if succeeds { was.is_in_best_stretch(result, needed, alignment) }
+  }
+
+  claim (@reuses, @searches, @refusals)
+    == (before.reuses, before.searches, before.refusals + Int(fails))
+
+  spec start = self
+  block = @find(size, alignment) else @merge_and_find(size, alignment)
+  spec found = @arena
+  proof @arena.opens()
   @newest = @arena.cut(edit @usage, block, size, alignment)
+  proof {
+    @arena.closes()
+    @cutting_gives_a_block(start, found, block, @newest, size, alignment)
+  }
+
   @newest
 }
 
+inline fn ParkHeap.find(edit self, size: Int, alignment: Int) -> Int? {
+  spec needed = size_with_header(size)
+  proved require size >= 0, alignment.is_power_of_two()
+  claim @arena.has_same_blocks((old self).arena)
+    and identical(self, ParkHeap { ..old self, arena: @arena })
+  claim if result is some(block) {
+    @arena.layout.is_best_fit(block, needed, alignment)
+  } else {
+    not @arena.layout.has_fit(needed, alignment)
+  }
+
+  claim every other: Int { @keeps_block(old self, other) }
+
+  spec start = self
+  proof @arena.opens()
+  found = @arena.find(size, alignment, @searches)
+  proof {
+    @arena.closes()
+    @keeps_other_blocks(start, no_block)
+  }
+
+  found
+}
+
 fn ParkHeap.merge_and_find(edit self, size: Int, alignment: Int) -> Int fails NoRoom {
+  spec before = old self
+  spec was = before.arena.layout
+  spec needed = size_with_header(size)
+  proved require size >= 0,
+    alignment.is_power_of_two(),
+    not @arena.layout.has_fit(size_with_header(size), alignment)
+  claim @arena.is_rearranged(before.arena)
+    and @has_recorded_merge(before, size, alignment, succeeds)
+  claim if succeeds {
+    @arena.layout.is_best_fit(result, needed, alignment)
+      and was.is_best_stretch(result, result + @arena.layout.size(result), needed, alignment)
+  } else {
+    @has_refused(before, size, alignment)
+  }
+
+  claim (@reuses, @searches, @refusals)
+    == (before.reuses, before.searches, before.refusals + Int(fails))
+
+  spec start = self
+
   // With nothing to merge, a second search would only repeat the first.
-  if @usage.parked > 0 or @arena.has_large_unmerged() {
+  if @has_unmerged() {
     reason = @reason_for_miss(size)
     var merge = Merge {
       request: @reuses + @searches,
@@ -174,22 +391,77 @@ fn ParkHeap.merge_and_find(edit self, size: Int, alignment: Int) -> Int fails No
       parked_bytes: @usage.parked,
     }
 
-    @arena.merge_all(edit merge)
-    @usage.move(@usage.parked, :parked, :free)
-    @newest = no_block
-    found = @arena.find(size, alignment, @searches)
+    @merge_all(edit merge)
+    found = @find(size, alignment)
     @merges.record(Merge { ..merge, was_served: found is not none })
-    if found is some(block) { return block }
+    if found is some(block) {
+      proof {
+        @arena.view().has_block(block)
+        @arena.layout.best_fit_is_best_stretch(
+          @arena.region,
+          start.arena.layout,
+          block,
+          size_with_header(size),
+          alignment,
+        )
+      }
+
+      return block
+    }
   }
 
   @refusals += 1
+  proof {
+    @arena.opens()
+    @arena.layout.no_fit_means_no_room(
+      @arena.region,
+      start.arena.layout,
+      size_with_header(size),
+      alignment,
+    )
+    @keeps_other_blocks(start, no_block)
+  }
+
   fail NoRoom { size, alignment }
 }
 
+fn ParkHeap.has_unmerged(self) -> Bool {
+  claim result == not @arena.layout.is_all_merged()
+
+  proof {
+    @arena.opens()
+    @arena.layout.parked_total_counts_blocks()
+  }
+
+  @usage.parked > 0 or @arena.has_large_unmerged()
+}
+
+inline fn ParkHeap.merge_all(edit self, edit merge: Merge) {
+  claim @arena.is_rearranged((old self).arena) and @arena.layout.is_all_merged()
+  claim identical(self, ParkHeap { ..old self, arena: @arena, usage: @usage, newest: no_block })
+  claim merge == Merge { ..old merge, parked_blocks: merge.parked_blocks, joins: merge.joins }
+
+  proof @arena.opens()
+  @arena.merge_all(edit merge)
+  @usage.move(@usage.parked, :parked, :free)
+  @newest = no_block
+  proof {
+    @arena.closes()
+    @arena.opens()
+    @arena.layout.parked_total_counts_blocks()
+  }
+}
+
 fn ParkHeap.reason_for_miss(edit self, size: Int) -> MergeReason {
+  proved require size >= 0
+  claim @arena.has_same_blocks((old self).arena)
+    and identical(self, ParkHeap { ..old self, arena: @arena })
+  claim result == (old self).reason_for(size)
+
+  proof @arena.opens()
   unused = @usage.parked + @usage.free
   if size > unused or block_size_for(size) > unused { return :exhausted }
-  if @arena.find(size, granule, @searches) is none { :fragmented } else { :misaligned }
+  if @find(size, granule) is none { :fragmented } else { :misaligned }
 }
 
 pub type BlockState = live | parked | free
@@ -199,8 +471,33 @@ pub data Block { address: Int, size: Int, state: BlockState }
 
 // Lists every block in order of address, for a leak report or a map of the region.
 pub fn ParkHeap.list_blocks(self) -> List<Block> {
+  claim every block in result { @shows(block) }
+  claim every address: Int {
+    if @arena.layout.has(address) { result.any(block => block.address == address) }
+  }
+
+  claim every i in 1..result.size {
+    result[i].address == result[i - 1].address + result[i - 1].size
+  }
+
+  proof @arena.opens()
   var found = List<Block>(), address = @arena.first
   while address < @arena.end {
+    invariant address == @arena.end or @arena.layout.has(address)
+    invariant every block in found { @shows(block) }
+    invariant every earlier: Int {
+      if @arena.layout.has(earlier) and earlier < address {
+        found.any(block => block.address == earlier)
+      }
+    }
+
+    invariant every i in 1..found.size {
+      found[i].address == found[i - 1].address + found[i - 1].size
+    }
+
+    invariant if found.last() is some(last) { address == last.address + last.size }
+
+    proof @arena.view().has_block(address)
     number = header_size(@arena.region, address)
     block = if has_flag(@arena.region, address, live_flag) {
       Block { address, size: block_size_for(number), state: :live }
@@ -215,4 +512,81 @@ pub fn ParkHeap.list_blocks(self) -> List<Block> {
   }
 
   found
+}
+
+// The words that the claims above are written in. None of this is compiled.
+
+// Whether `allocate` has returned this address, and it hasn't been freed since.
+pub spec fn ParkHeap.is_live(self, address: Int) -> Bool { @arena.layout.is_live(address) }
+
+// What `bytes` returns.
+pub spec fn ParkHeap.contents(self, address: Int) -> [u8] {
+  stop = address + @arena.layout.asked(address)
+  if 0 <= address <= stop <= @arena.region.size { @arena.region[address..stop] } else { [] }
+}
+
+// The blocks that are parked for a request of this size, in the order that they were parked.
+pub spec fn ParkHeap.parked_for(self, size: Int) -> [Int] {
+  @arena.parked.stacks.stack(size_with_header(size) / 16)
+}
+
+// Whether a block is live now exactly if it was before, and then has the same bytes.
+pub spec fn ParkHeap.keeps_block(self, before: ParkHeap, address: Int) -> Bool {
+  @is_live(address) == before.is_live(address)
+    and if @is_live(address) { @contents(address) == before.contents(address) }
+}
+
+spec fn ParkHeap.has_cut_best_fit(
+  self,
+  before: ParkHeap,
+  address: Int,
+  size: Int,
+  alignment: Int,
+) -> Bool {
+  any block: Int {
+    before.arena.layout.is_best_fit(block, size_with_header(size), alignment)
+      and address == block + gap_to(block, alignment)
+      and @arena.layout.is_cut_from(before.arena.layout, block, address, size)
+  }
+}
+
+// A merge is recorded exactly if there was anything to merge.
+spec fn ParkHeap.has_recorded_merge(
+  self,
+  before: ParkHeap,
+  size: Int,
+  alignment: Int,
+  was_served: Bool,
+) -> Bool {
+  if before.arena.layout.is_all_merged() { return identical(@merges, before.merges) }
+  @merges.count == before.merges.count + 1
+    and @merges.last() is some(merge)
+    and (merge.request, merge.size, merge.alignment) == (@reuses + @searches, size, alignment)
+    and (merge.reason, merge.parked_bytes, merge.was_served)
+      == (before.reason_for(size), before.usage.parked, was_served)
+}
+
+spec fn ParkHeap.reason_for(self, size: Int) -> MergeReason {
+  needed = size_with_header(size)
+  if needed > @usage.parked + @usage.free { return :exhausted }
+  if @arena.layout.has_fit(needed, 16) { :misaligned } else { :fragmented }
+}
+
+spec fn ParkHeap.shows(self, block: Block) -> Bool {
+  block.size == @arena.layout.size(block.address) and match block.state {
+    :live => @is_live(block.address)
+    :parked => @arena.layout.state(block.address) is :parked
+    :free => @arena.layout.is_free(block.address)
+  }
+}
+
+// A live block is inside the region, and overlaps no other.
+pub proof fn ParkHeap.live_blocks_are_apart(self, address: Int, other: Int) {
+  require @is_live(address)
+  claim 0 < address and address + @contents(address).size <= @usage.region
+  claim @contents(address).size == @arena.layout.asked(address)
+  claim if @is_live(other) and address < other { address + @contents(address).size < other }
+
+  @arena.opens()
+  @arena.view().has_block(address)
 }

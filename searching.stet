@@ -248,6 +248,27 @@ inline fn Arena.cut(edit self, edit counts: Usage, block: Int, size: Int, alignm
   address
 }
 
+// Makes a live block of the front of the first one in a list.
+inline fn Arena.cut_listed(edit self, edit counts: Usage, list: ListIndex, size: Int) -> Int {
+  proved require @is_sound(), @is_counted_by(counts), @lists.head_of(list) != no_block
+  proved require size >= 0, size_with_header(size) <= @layout.size(@lists.head_of(list))
+  claim result == (old self).lists.head_of(list)
+  claim @follows(old self)
+    and @is_counted_by(counts)
+    and @layout.is_cut_from((old self).layout, result, result, size)
+
+  proof @view().has_block(@lists.head_of(list))
+  block = @pop_listed(list)
+  @cut_front(
+    edit counts,
+    block,
+    size,
+    block + size_lists.size_in(list),
+    size_lists.holds_unmerged(list),
+  )
+  block
+}
+
 // Makes a live block of the front of a held one, and puts back the rest.
 inline fn Arena.cut_front(
   edit self,

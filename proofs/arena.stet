@@ -460,6 +460,14 @@ proof fn View.lists_every_parked_block(self) {
   @parked.heads_are_tops(@region)
 }
 
+proof fn View.parked_blocks_are_not_zero(self, index: Int) {
+  require @is_sound_but(no_block), 0 <= index < 32
+  claim if @parked.stacks.stack(index).last() is some(last) { last != no_block }
+
+  unfold @is_sound_but(no_block)
+  unfold @parked.is_valid(@region)
+}
+
 proof fn View.lists_every_unmerged_block(self) {
   require @is_sound_but(no_block)
   claim @lists.has_valid_bits() and @unmerged.is_valid(@region)

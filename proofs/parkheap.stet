@@ -1,0 +1,181 @@
+// Leads from an arena's words to the bytes and blocks that a caller sees.
+part of parkheap
+
+// The arena is sound, and no call is under way.
+spec fn Arena.is_at_rest(self) -> Bool {
+  @first == @layout.first and @end == @layout.end and rests(@view())
+}
+
+spec fn rests(view: View) -> Bool {
+  opaque
+  view.is_sound_but(no_block) and view.layout.is_settled()
+}
+
+proof fn Arena.opens(self) {
+  require @is_at_rest()
+  claim @is_sound() and @layout.is_settled() and @view().has_tables() and @layout.is_sound(@region)
+
+  unfold rests(@view())
+  @view().has_block(no_block)
+}
+
+proof fn Arena.closes(self) {
+  require @is_sound(), @layout.is_settled()
+  claim @is_at_rest()
+
+  unfold rests(@view())
+}
+
+spec fn lends(view: View, address: Int, size: Int) -> Bool {
+  opaque
+  rests(view) and view.layout.state(address) == :live(size)
+}
+
+// `bytes` can't cite a lemma for what its caller does, so the prover applies this one by itself.
+proof fn callers_write_does_no_harm(before: View, after: View, address: Int, size: Int) {
+  about lends(before, address, size), rests(after)
+
+  require lends(before, address, size), identical(after, View { ..before, region: after.region })
+  require after.region.size == before.region.size
+  require every i in 0..before.region.size {
+    address <= i < address + size or after.region[i] == before.region[i]
+  }
+
+  claim rests(after)
+
+  unfold lends(before, address, size)
+  unfold rests(before)
+  before.has_block(address)
+  blocks.bytes_to_words(before.region, after.region, address, address + size)
+  before.survives_callers_write(after.region, address, size)
+  unfold before.is_sound_but(no_block)
+  unfold after.is_sound_but(no_block)
+  unfold rests(after)
+}
+
+proof fn View.survives_callers_write(self, after: [u8], address: Int, size: Int) {
+  require @is_sound_but(no_block), @layout.state(address) == :live(size), after.size == @region.size
+  require blocks.differs_only_in(@region, after, address, address + size)
+  claim @layout.is_sound(after) and @has_valid_parts(after, :holder) and @flags_agree(after)
+
+  @has_block(address)
+  unfold @is_sound_but(no_block)
+  prove every block: Int {
+    every at: Int {
+      if @layout.has(block)
+          and block != address
+          and block - 8 <= at <= block + @layout.size(block) - 16 {
+        word_at(after, at) == word_at(@region, at)
+      }
+    }
+  }
+
+  prove @layout.keeps_marks(@region, after)
+  blocks.start_map_survives(@region, after, @unmerged.slot)
+  @layout.survives(@region, after)
+  @parked.survives(@region, after)
+  @lists.survives(@region, after)
+  @trie.survives(@region, after)
+  @misfits.survives(@region, after)
+  @unmerged.survives(@region, after)
+}
+
+proof fn same_contents(before: [u8], after: [u8], block: Int, size: Int, asked: Int) {
+  require before.size == after.size,
+    before.size <= 1 << 48,
+    0 <= block,
+    size % 16 == 0,
+    0 <= asked <= size - 8,
+    block + size - 8 <= before.size
+  require every at in block..=block + size - 16 { word_at(after, at) == word_at(before, at) }
+  claim after[block..block + asked] == before[block..block + asked]
+
+  prove every i in block..block + asked { after[i] == before[i] } by {
+    blocks.word_to_byte(before, after, min(i, block + size - 16), i)
+  }
+}
+
+proof fn ParkHeap.keeps_other_blocks(self, before: ParkHeap, changed: Int) {
+  spec (now, was) = (@arena.layout, before.arena.layout)
+
+  require @arena.region.size == before.arena.region.size
+  require every block: Int {
+    if block != changed and (now.is_live(block) or was.is_live(block)) {
+      now.tile(block) == was.tile(block)
+    }
+  }
+
+  require every block: Int {
+    every at: Int {
+      if block != changed and was.is_live(block) and block <= at <= block + was.size(block) - 16 {
+        word_at(@arena.region, at) == word_at(before.arena.region, at)
+      }
+    }
+  }
+
+  claim every other: Int { other == changed or @keeps_block(before, other) } by {
+    if other != changed and was.is_live(other) {
+      before.arena.opens()
+      before.arena.view().has_block(other)
+      same_contents(before.arena.region, @arena.region, other, was.size(other), was.asked(other))
+    }
+  }
+
+  claim not @is_live(no_block) and not before.is_live(no_block) by {
+    @arena.opens()
+    before.arena.opens()
+  }
+
+  claim if @is_live(changed) { @contents(changed).size == now.asked(changed) } by {
+    if @is_live(changed) {
+      @arena.opens()
+      @arena.view().has_block(changed)
+    }
+  }
+}
+
+spec fn ParkHeap.has_given(
+  self,
+  before: ParkHeap,
+  address: Int,
+  size: Int,
+  alignment: Int,
+) -> Bool {
+  not before.is_live(address)
+    and @is_live(address)
+    and @contents(address).size == size
+    and address % alignment == 0
+    and address % 16 == 0
+    and every other: Int { other == address or @keeps_block(before, other) }
+}
+
+spec fn ParkHeap.has_refused(self, before: ParkHeap, size: Int, alignment: Int) -> Bool {
+  @arena.layout.is_all_merged()
+    and before.arena.layout.has_no_room_for(size_with_header(size), alignment)
+    and every other: Int { @keeps_block(before, other) }
+}
+
+// `found` is the arena after the search, and before the cut.
+proof fn ParkHeap.cutting_gives_a_block(
+  self,
+  before: ParkHeap,
+  found: Arena,
+  block: Int,
+  address: Int,
+  size: Int,
+  alignment: Int,
+) {
+  require found.is_rearranged(before.arena),
+    @arena.follows(found),
+    found.layout.is_free(block),
+    alignment > 0
+  require @arena.layout.is_cut_from(found.layout, block, address, size),
+    address == block + gap_to(block, alignment)
+  claim @has_given(before, address, size, alignment)
+
+  found.view().has_block(block)
+  @arena.view().has_block(address)
+  blocks.gap_leads_to_alignment(block, alignment)
+  prove not found.layout.is_live(address)
+  @keeps_other_blocks(before, address)
+}
