@@ -95,7 +95,7 @@ pub spec fn Stacks.stack(self, index: Int) -> [Int] {
 }
 
 spec fn Stacks.pushed(self, index: Int, block: Int) -> Stacks {
-  require 0 <= index < @blocks.size
+  require 0 <= index < @blocks.size, 0 <= block <= 1 << 56
 
   Stacks {
     blocks: @blocks.with_item_at(index, @blocks[index] + [block]),

@@ -583,7 +583,7 @@ spec fn ParkHeap.shows(self, block: Block) -> Bool {
 // A live block is inside the region, and overlaps no other.
 pub proof fn ParkHeap.live_blocks_are_apart(self, address: Int, other: Int) {
   require @is_live(address)
-  claim 0 < address and address + @contents(address).size <= @usage.region
+  claim 0 < address and address % 16 == 0 and address + @contents(address).size <= @usage.region
   claim @contents(address).size == @arena.layout.asked(address)
   claim if @is_live(other) and address < other { address + @contents(address).size < other }
 

@@ -10,3 +10,72 @@ pub fn use_one_block(edit heap: ParkHeap, size: Size) {
   heap.bytes(address).fill(0)
   heap.free(address)
 }
+
+// What's written to one block is what it then holds, and no other block changes.
+pub fn write(edit heap: ParkHeap, address: Int, contents: [u8]) {
+  claim fails == not (old heap).is_live(address)
+  claim if succeeds { heap.contents(address) == contents }
+  claim every other: Int { other == address or heap.keeps_block(old heap, other) }
+
+  spec before = heap
+  heap.bytes(address).copy_from(contents)
+  prove every other: Int { other == address or heap.keeps_block(before, other) } by {
+    before.live_blocks_are_apart(address, other)
+    if before.is_live(other) { before.live_blocks_are_apart(other, address) }
+  }
+}
+
+pub type Call = allocate(Size, Alignment) | free(Int) | write(Int, List<u8>)
+pub type Alignment = Int where it.is_power_of_two()
+
+// A block keeps its bytes through any calls at all, so long as none frees it or writes to it.
+pub fn make_other_calls(edit heap: ParkHeap, mine: Int, calls: [Call]) {
+  claim if (old heap).is_live(mine) { heap.keeps_block(old heap, mine) }
+
+  spec before = heap
+  for call in calls {
+    invariant if before.is_live(mine) { heap.keeps_block(before, mine) }
+
+    match call {
+      :allocate(size, alignment) => _ = heap.allocate(size, alignment) catch _ { continue }
+      :free(address) => if address != mine {
+        heap.free(address) catch _ {}
+      }
+      :write(address, contents) => if address != mine {
+        write(edit heap, address, contents) catch _ {}
+      }
+    }
+  }
+}
+
+// A block can be freed once, and only once.
+pub fn free_twice(edit heap: ParkHeap, size: Size) -> Bool {
+  claim succeeds and result
+
+  address = heap.allocate(size) catch _ { return true }
+  heap.free(address)
+  heap.free(address) catch _ { return true }
+  false
+}
+
+// Small blocks come back in the opposite order to the one that they were freed in.
+pub fn free_two_and_allocate_two(
+  edit heap: ParkHeap,
+  first: Int,
+  second: Int,
+  size: Size,
+) -> (Int, Int) {
+  spec before = old heap
+  proved require before.is_live(first), before.is_live(second), first != second, size <= 488
+  proved require before.contents(first).size == size, before.contents(second).size == size
+  claim succeeds and result == (second, first) and heap.searches == before.searches
+
+  proof {
+    heap.live_blocks_are_apart(first, second)
+    heap.live_blocks_are_apart(second, first)
+  }
+
+  heap.free(first)
+  heap.free(second)
+  (heap.allocate(size), heap.allocate(size))
+}
