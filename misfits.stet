@@ -50,7 +50,7 @@ pub inline fn Misfits.is_empty(self) -> Bool {
 }
 
 // Returns false only if no misfit's size is in `low..high`.
-pub inline fn Misfits.may_have(self, low: Int, high: Int) -> Bool {
+internal inline fn Misfits.may_have(self, low: Int, high: Int) -> Bool {
   proved require @has_every_width(), 0 <= low <= 1 << 56, 0 <= high <= 1 << 56
   claim result or every block: Int { not (@shape.has(block) and low <= @shape.size(block) < high) }
 
@@ -65,7 +65,7 @@ pub inline fn Misfits.may_have(self, low: Int, high: Int) -> Bool {
   widths != 0 and width(low) + widths.trailing_zeros() <= width(high)
 }
 
-pub fn Misfits.insert(edit self, edit region: [u8], block: Int, size: Int) {
+internal fn Misfits.insert(edit self, edit region: [u8], block: Int, size: Int) {
   proved require @is_valid(region),
     @shape.has_room_for(block, size),
     number_at(region, block) == size
@@ -131,7 +131,7 @@ inline fn Misfits.make_way(
 }
 
 // Gives the block's place to a leaf from below it, if there is one.
-pub fn Misfits.remove(edit self, edit region: [u8], block: Int, size: Int) {
+internal fn Misfits.remove(edit self, edit region: [u8], block: Int, size: Int) {
   proved require @is_valid(region), @shape.has(block) and @shape.size(block) == size
   claim @is_valid(region) and @shape.drops((old self).shape, block)
   claim every at: Int {
@@ -194,7 +194,13 @@ inline fn Misfits.leaf_below(self, region: [u8], block: Int, slot: Int) -> (Int,
 
 // Returns the smallest block that can hold `size` bytes at this alignment, if that's smaller than
 // `rival`. Otherwise it returns `rival`, which may be no_block.
-pub fn Misfits.improve_on(self, edit region: [u8], rival: Int, size: Int, alignment: Int) -> Int {
+internal fn Misfits.improve_on(
+  self,
+  edit region: [u8],
+  rival: Int,
+  size: Int,
+  alignment: Int,
+) -> Int {
   proved require @is_valid(region), 32 <= size <= 1 << 56, alignment.is_power_of_two()
   spec rival_size = if rival == no_block { Int.max_value() } else { number_at(old region, rival) }
   claim @is_valid(region)

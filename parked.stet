@@ -43,7 +43,7 @@ pub fn Parked.occupied(self) -> u64 {
   occupied
 }
 
-pub inline fn Parked.push(edit self, edit region: [u8], index: Int, block: Int) {
+internal inline fn Parked.push(edit self, edit region: [u8], index: Int, block: Int) {
   proved require @is_valid(region), 0 < block <= 1 << 56, 0 <= index < 32
   proved require every other: Int {
     if @stacks.has(other) { other + 8 <= block or block + 8 <= other }
@@ -59,7 +59,7 @@ pub inline fn Parked.push(edit self, edit region: [u8], index: Int, block: Int) 
 }
 
 // The stack has to have a block.
-pub inline fn Parked.pop(edit self, region: [u8], index: Int) -> Int {
+internal inline fn Parked.pop(edit self, region: [u8], index: Int) -> Int {
   proved require @is_valid(region), @head_of(index) != no_block
   claim result == (old self).head_of(index)
   claim @is_valid(region) and (old self).stacks.is_pushed(@stacks, index, result)

@@ -73,7 +73,7 @@ pub inline fn SizeLists.head(self, list: ListIndex) -> Int {
 }
 
 // Returns the first list from this one on that has a block.
-pub inline fn SizeLists.first_from(self, list: ListIndex) -> ListIndex? {
+internal inline fn SizeLists.first_from(self, list: ListIndex) -> ListIndex? {
   proved require @has_valid_bits()
   claim if result is some(found) { found >= list and @head_of(found) != no_block }
   claim every other in list..(result else max_lists) { @head_of(other) == no_block }
@@ -91,7 +91,7 @@ pub inline fn SizeLists.first_from(self, list: ListIndex) -> ListIndex? {
   found * 64 + @occupied[found].trailing_zeros()
 }
 
-pub fn SizeLists.first_unmerged_from(self, from: Size) -> ListIndex? {
+internal fn SizeLists.first_unmerged_from(self, from: Size) -> ListIndex? {
   proved require @has_valid_bits()
   claim if result is some(list) {
     list >= from and list % 2 == 0 and @head_of(list) != no_block
@@ -104,7 +104,7 @@ pub fn SizeLists.first_unmerged_from(self, from: Size) -> ListIndex? {
 }
 
 // Returns the first list from this one on whose blocks may hold an address with this alignment.
-pub inline fn SizeLists.first_for_alignment(self, alignment: Int, from: Size) -> ListIndex? {
+internal inline fn SizeLists.first_for_alignment(self, alignment: Int, from: Size) -> ListIndex? {
   proved require @has_valid_bits()
   claim if result is some(list) { list >= from and @head_of(list) != no_block }
   claim every list in from..(result else max_lists) {
@@ -147,7 +147,7 @@ inline fn SizeLists.first_among(self, wanted: u64, from: Size) -> ListIndex? {
 
 pub inline fn next_after(region: [u8], block: Int) -> Int { word(region, block) }
 
-pub inline fn SizeLists.push(edit self, edit region: [u8], list: ListIndex, block: Int) {
+internal inline fn SizeLists.push(edit self, edit region: [u8], list: ListIndex, block: Int) {
   proved require @is_valid(region), 0 < block <= 1 << 56
   proved require every other, _ in @members { other + 16 <= block or block + 16 <= other }
   claim @is_valid(region) and @limit == old @limit
@@ -171,7 +171,7 @@ pub inline fn SizeLists.push(edit self, edit region: [u8], list: ListIndex, bloc
 }
 
 // The list has to have a block.
-pub inline fn SizeLists.pop(edit self, region: [u8], list: ListIndex) -> Int {
+internal inline fn SizeLists.pop(edit self, region: [u8], list: ListIndex) -> Int {
   proved require @is_valid(region), @head_of(list) != no_block
   claim @is_valid(region) and @limit == old @limit
   claim result == (old self).head_of(list) and identical(@members, (old @members).without(result))
@@ -188,7 +188,7 @@ pub inline fn SizeLists.pop(edit self, region: [u8], list: ListIndex) -> Int {
   block
 }
 
-pub inline fn SizeLists.remove(edit self, edit region: [u8], list: ListIndex, block: Int) {
+internal inline fn SizeLists.remove(edit self, edit region: [u8], list: ListIndex, block: Int) {
   proved require @is_valid(region), @members.has(block) and @members[block].list == list
   claim @is_valid(region)
     and @limit == old @limit

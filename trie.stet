@@ -73,7 +73,7 @@ inline fn Trie.attach(self, edit region: [u8], slot: Int, item: Int) {
   links.attach(edit region, slot, item)
 }
 
-pub inline fn Trie.insert(edit self, edit region: [u8], block: Int, size: Int) {
+internal inline fn Trie.insert(edit self, edit region: [u8], block: Int, size: Int) {
   proved require @is_valid(region),
     @shape.has_room_for(block, size),
     number_at(region, block) == size
@@ -141,7 +141,7 @@ inline fn side_at(size: Int, bit: Int) -> Int {
   (size >> bit) & 1
 }
 
-pub inline fn Trie.remove(edit self, edit region: [u8], block: Int, size: Int) {
+internal inline fn Trie.remove(edit self, edit region: [u8], block: Int, size: Int) {
   proved require @is_valid(region), @shape.has(block) and @shape.size(block) == size
   claim @is_valid(region) and @shape.drops((old self).shape, block)
   claim every at: Int {
@@ -209,7 +209,7 @@ inline fn Trie.leaf_below(self, region: [u8], node: Int) -> Int {
 }
 
 // Returns no_block if none is large enough.
-pub inline fn Trie.smallest_from(self, region: [u8], size: Int) -> Int {
+internal inline fn Trie.smallest_from(self, region: [u8], size: Int) -> Int {
   proved require @is_valid(region), 0 <= size <= 1 << 56
   claim result == no_block or (@shape.has(result) and @shape.size(result) >= size)
   claim every block: Int {

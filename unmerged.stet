@@ -15,7 +15,7 @@ pub fn Unmerged.new(slot: Int) -> Unmerged {
   Unmerged { slot, members: proof_only(SpecMap<Int, Member>()) }
 }
 
-pub fn Unmerged.first(self, region: [u8]) -> Int? {
+internal fn Unmerged.first(self, region: [u8]) -> Int? {
   proved require @is_valid(region)
   claim if result is some(block) {
     @has(block)
@@ -28,7 +28,7 @@ pub fn Unmerged.first(self, region: [u8]) -> Int? {
   if item == no_block { none } else { item - item_offset }
 }
 
-pub inline fn Unmerged.push(edit self, edit region: [u8], block: Int) {
+internal inline fn Unmerged.push(edit self, edit region: [u8], block: Int) {
   proved require @is_valid(region), @slot + 8 <= block <= 1 << 56
   proved require every other: Int {
     if @has(other) { other + 48 <= block or block + 48 <= other }
@@ -56,7 +56,7 @@ pub inline fn Unmerged.push(edit self, edit region: [u8], block: Int) {
   proof unfold @is_valid(region)
 }
 
-pub inline fn Unmerged.remove(edit self, edit region: [u8], block: Int) {
+internal inline fn Unmerged.remove(edit self, edit region: [u8], block: Int) {
   proved require @is_valid(region), @has(block)
   claim @is_valid(region) and @slot == old @slot
   claim every other: Int { @has(other) == (other != block and (old self).has(other)) }
