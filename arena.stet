@@ -28,6 +28,7 @@ type Arena {
 fn Arena.new(region_size: Size) -> Arena {
   claim result.is_sound() and result.layout.is_all_merged() and result.region.size == region_size
   claim every block: Int { not result.layout.is_live(block) }
+  claim result.end - result.first >= region_size - region_size / 128 - 8192
   claim result.layout.totals()
     == layout.Totals { live: 0, overhead: 0, parked: 0, free: result.end - result.first }
 
@@ -35,6 +36,7 @@ fn Arena.new(region_size: Size) -> Arena {
   trie_table = unmerged_slot + word_size
   misfits_table = trie_table + trie.table_size(region_size)
   first = (misfits_table + misfits.table_size(region_size) + word_size).round_up(granule)
+  proof trie.bins_are_in_order(0, region_size)
   room = (region_size + word_size).round_down(granule) - first
   size = if room >= min_block { room } else { 0 }
 

@@ -123,7 +123,7 @@ pub inline fn merged_block_before(region: [u8], block: Int) -> Int? {
 }
 
 pub fn start_map_size(region_size: Size) -> Int {
-  claim result % 8 == 0 and 128 * result >= region_size
+  claim result % 8 == 0 and region_size <= 128 * result and result <= region_size / 128 + 8
 
   region_size.ceil_div(8 * granule).round_up(word_size)
 }

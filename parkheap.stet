@@ -73,6 +73,9 @@ pub fn ParkHeap.new(region_size: Size) -> ParkHeap {
   claim result.usage.region == region_size and result.merges.count == 0
   claim every address: Int { not result.is_live(address) }
 
+  // Nearly all of the region is there to be given out.
+  claim result.usage.free >= region_size - region_size / 128 - 8192
+
   arena = Arena.new(region_size)
   proof unfold rests(arena.view())
   ParkHeap { usage: Usage.new(region_size, arena.end - arena.first), arena, merges: MergeLog.new() }
@@ -103,6 +106,9 @@ pub inline fn ParkHeap.allocate(edit self, size: Int, alignment: Int = 16) -> In
   claim if is_reuse {
     succeeds
       and @parked_for(size) + [result] == before.parked_for(size)
+      and (every other in 0..=488 {
+        size_with_header(other) == needed or @parked_for(other) == before.parked_for(other)
+      })
       and identical(@arena.layout, was.with_state(result, :held).with_state(result, :live(size)))
       and @arena.has_same_free_lists(before.arena)
       and identical(@merges, before.merges)
@@ -185,9 +191,14 @@ pub inline fn ParkHeap.free(edit self, address: Int) fails NotLive {
   claim identical(self, ParkHeap { ..before, arena: @arena, usage: @usage })
 
   // A small block goes on top of the parked ones of its size.
-  claim if succeeds and before.contents(address).size <= 488 {
-    size = before.contents(address).size
-    @parked_for(size) == before.parked_for(size) + [address]
+  claim every request in 0..=488 {
+    is_its_size = succeeds and size_with_header(request) == was.size(address)
+    @parked_for(request)
+      == if is_its_size {
+        before.parked_for(request) + [address]
+      } else {
+        before.parked_for(request)
+      }
   }
 
   // The link that's written here isn't always in the header's cache line.
@@ -589,4 +600,14 @@ pub proof fn ParkHeap.live_blocks_are_apart(self, address: Int, other: Int) {
 
   @arena.opens()
   @arena.view().has_block(address)
+}
+
+// Every parked block is there for the requests of its size.
+pub proof fn ParkHeap.parked_blocks_are_listed(self, block: Int, size: Size) {
+  require @arena.layout.tile(block) == Tile { size: size_with_header(size), state: :parked }
+  claim @parked_for(size).has(block)
+
+  @arena.opens()
+  unfold @arena.view().is_sound_but(no_block)
+  unfold @arena.parked.is_valid(@arena.region)
 }
