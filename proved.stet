@@ -75,7 +75,14 @@ pub fn free_two_and_allocate_two(
     heap.live_blocks_are_apart(second, first)
   }
 
+  spec earlier = heap.parked_for(size)
   heap.free(first)
+  prove heap.parked_for(size) == earlier + [first]
+  prove heap.is_live(second) and heap.contents(second).size == size
+  proof heap.live_blocks_are_apart(second, first)
   heap.free(second)
-  (heap.allocate(size), heap.allocate(size))
+  prove heap.parked_for(size) == earlier + [first] + [second]
+  newer = heap.allocate(size)
+  prove newer == second and heap.parked_for(size) == earlier + [first]
+  (newer, heap.allocate(size))
 }
