@@ -91,12 +91,8 @@ inline fn Arena.unpark(edit self, index: Int) -> Int {
   }
 
   spec start = @view()
-  proof {
-    unfold start.is_sound_but(no_block)
-    start.has_block(@parked.head_of(index))
-  }
+  proof start.has_block(@parked.head_of(index))
 
-  proof @parked.heads_are_tops(@region)
   block = @parked.pop(@region, index)
   @layout = proof_only(@layout.with_state(block, :held))
   proof {
@@ -203,7 +199,6 @@ fn Arena.remove_from_trie(edit self, block: Int, size: Int) {
   spec unlinked = @view()
   proof {
     start.survives(@region, :unmerged, no_block, 0, 0)
-    unfold unlinked.is_sound_but(block)
     prove unlinked.is_sound_but(block)
   }
 
@@ -238,10 +233,7 @@ inline fn Arena.relabel(edit self, block: Int, state: ProofOnly<State>) {
   }
 
   @layout = proof_only(@layout.with_state(block, state))
-  proof {
-    start.layout.relabeling_is_sound(@region, block, state)
-    unfold @view().is_sound_but(no_block)
-  }
+  proof start.layout.relabeling_is_sound(@region, block, state)
 }
 
 inline fn Arena.write_header(edit self, block: Int, number: Int, flags: Int) {
@@ -254,16 +246,10 @@ inline fn Arena.write_header(edit self, block: Int, number: Int, flags: Int) {
   claim blocks.differs_only_in(old @region, @region, block - 8, block)
 
   spec start = @view()
-  proof {
-    unfold start.is_sound_but(no_block)
-    start.has_block(block)
-  }
+  proof start.has_block(block)
 
   set_header(edit @region, block, number, flags)
-  proof {
-    start.survives(@region, :holder, block, block - 8, block)
-    unfold @view().is_sound_but(no_block)
-  }
+  proof start.survives(@region, :holder, block, block - 8, block)
 }
 
 inline fn Arena.write_footer(edit self, block: Int, size: Int) {
@@ -401,17 +387,12 @@ inline fn Arena.list_if_unmerged(edit self, block: Int, is_unmerged: Bool) {
   claim is_unmerged or identical(@region, old @region)
 
   spec start = @view()
-  proof {
-    unfold start.is_sound_but(no_block)
-    start.has_block(block)
-  }
+  proof start.has_block(block)
 
   if is_unmerged {
     @unmerged.push(edit @region, block)
     proof start.survives(@region, :unmerged, block, block + 32, block + 48)
   }
-
-  proof unfold @view().is_sound_but(block)
 }
 
 // The block keeps any footer that it had.
@@ -445,17 +426,13 @@ inline fn Arena.split(edit self, block: Int, at: Int) {
     and not (old self).layout.has(at)
 
   spec start = @view()
-  proof {
-    unfold start.is_sound_but(no_block)
-    start.has_block(block)
-  }
+  proof start.has_block(block)
 
   blocks.mark_start(edit @region, at)
   @layout = proof_only(@layout.split(block, at))
   proof {
     start.survives_start_change(@region, at, true)
     start.layout.splitting_is_sound(start.region, @region, block, at)
-    unfold @view().is_sound_but(no_block)
   }
 }
 
@@ -475,6 +452,5 @@ inline fn Arena.join(edit self, block: Int, next: Int) {
   proof {
     start.survives_start_change(@region, next, false)
     start.layout.joining_is_sound(start.region, @region, block, next)
-    unfold @view().is_sound_but(no_block)
   }
 }

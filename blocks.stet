@@ -62,9 +62,7 @@ pub inline fn word(region: [u8], at: Int) -> Int {
 pub inline fn set_word(edit region: [u8], at: Int, value: Int) {
   claim word_at(region, at) == value and differs_only_in(old region, region, at, at + 8)
 
-  spec before = region
   region.store_le64(at, u64.wrap(value))
-  proof bytes_to_words(before, region, at, at + 8)
 }
 
 pub inline fn header_size(region: [u8], block: Int) -> Int {
@@ -154,11 +152,7 @@ pub inline fn clear_start(edit region: [u8], block: Int) {
     changes_start(old region, region, block, false)
   }
 
-  spec before = region
   region[block >> 7] &= ~start_bit(block)
-  proof if 0 <= block < region.size and block % 16 == 0 {
-    bit_changes_start(before, region, block, false)
-  }
 }
 
 inline fn start_bit(block: Int) -> u8 { u8(1) << ((block >> 4) & 7) }

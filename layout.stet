@@ -154,16 +154,8 @@ pub proof fn Layout.parked_total_counts_blocks(self) {
   claim @totals().parked >= 0
 
   unfold @totals()
-  prove every entry in @tiles.entry_list() { entry.value == @tile(entry.key) } by {
-    unfold @tile(entry.key)
-  }
 
   prove every entry in @tiles.entry_list() { entry.value.parked() >= 0 }
-  prove every block: Int {
-    if @state(block) is :parked { @totals().parked > 0 }
-  } by {
-    unfold @tile(block)
-  }
 }
 
 // Changes
@@ -276,9 +268,6 @@ pub proof fn Layout.relabeling_is_sound(self, region: [u8], block: Int, state: S
   claim now.is_sound(region)
 
   unfold @is_written_in(region)
-  unfold @is_chained()
-  unfold now.is_written_in(region)
-  unfold now.is_chained()
 }
 
 // Whether what a block's header and footer say is the same in both.
@@ -299,9 +288,6 @@ pub proof fn Layout.survives(self, before: [u8], after: [u8]) {
   require @is_sound(before), @keeps_marks(before, after)
   require every address: Int { starts_at(after, address) == starts_at(before, address) }
   claim @is_sound(after)
-
-  unfold @is_written_in(before)
-  unfold @is_written_in(after)
 }
 
 pub proof fn Layout.splitting_is_sound(self, before: [u8], after: [u8], block: Int, at: Int) {
@@ -319,10 +305,7 @@ pub proof fn Layout.splitting_is_sound(self, before: [u8], after: [u8], block: I
   claim now.is_sound(after) and not @has(at)
 
   unfold @is_written_in(before)
-  unfold @is_chained()
   prove now.is_tiled()
-  unfold now.is_written_in(after)
-  unfold now.is_chained()
 }
 
 pub proof fn Layout.joining_is_sound(self, before: [u8], after: [u8], block: Int, next: Int) {
@@ -340,9 +323,7 @@ pub proof fn Layout.joining_is_sound(self, before: [u8], after: [u8], block: Int
   claim now.is_sound(after)
 
   unfold @is_written_in(before)
-  unfold @is_chained()
   prove now.is_tiled()
-  unfold now.is_written_in(after)
   unfold now.is_chained()
 }
 
@@ -439,7 +420,6 @@ proof fn Layout.unused_bytes_are_in_a_block(self, region: [u8], start: Int, stop
   claim @state(block) is :merged and stop <= block + @size(block)
 
   @has_block(region, block)
-  @has_block(region, block + @size(block))
 }
 
 pub proof fn Layout.no_fit_means_no_room(
@@ -470,9 +450,6 @@ pub proof fn Layout.no_fit_means_no_room(
 proof fn Layout.stretch_is_a_block(self, region: [u8], start: Int, stop: Int) {
   require @is_sound(region), @is_all_merged(), @is_stretch(start, stop)
   claim @state(start) is :merged and @size(start) == stop - start
-
-  @unused_bytes_are_in_a_block(region, start, stop)
-  prove @block_around(region, @first, start) == start
 }
 
 proof fn Layout.block_is_a_stretch(self, region: [u8], block: Int) {
@@ -501,7 +478,6 @@ pub proof fn Layout.best_fit_is_best_stretch(
   claim earlier.is_best_stretch(block, block + @size(block), needed, alignment)
 
   @block_is_a_stretch(region, block)
-  prove earlier.is_stretch(block, block + @size(block))
   prove every low: Int {
     every high: Int {
       if earlier.is_stretch(low, high) { @state(low) is :merged and @size(low) == high - low }

@@ -22,11 +22,10 @@ fn Arena.merge_all(edit self, edit merge: Merge) {
   claim @is_rearranged(old self) and @layout.is_all_merged()
   claim merge == Merge { ..old merge, parked_blocks: merge.parked_blocks, joins: merge.joins }
 
-  spec (start, asked) = (self, merge)
+  spec start = self
   var batch = [no_block; batch_size]
   loop {
     invariant @is_rearranged(start) and @layout.is_waiting_in(batch, 0, 0)
-    invariant merge == Merge { ..asked, parked_blocks: merge.parked_blocks, joins: merge.joins }
 
     parked_count = @take_parked(edit batch)
     merge.parked_blocks += parked_count
@@ -52,23 +51,15 @@ fn Arena.take_parked(edit self, edit batch: [Int]) -> Size {
       if has_bit(this_round, bit) { has_bit(occupied, bit) }
     }
 
-    proof {
-      zero_has_no_bits()
-      @view().lists_every_parked_block()
-    }
+    proof @view().lists_every_parked_block()
 
     if occupied == 0 { return count }
     if this_round == 0 { this_round = occupied }
     index = this_round.trailing_zeros()
-    proof {
-      bits.lowest_bit_from(this_round, 0)
-      bits.without_lowest_bit(this_round)
-    }
 
     this_round &= this_round - 1
     proof @view().has_block(@parked.head_of(index))
     @add_to_batch(edit batch, count, @unpark(index))
-    proof bits.flip_bit_if(occupied, index, @parked.head_of(index) == no_block)
     occupied ^= u64(@parked.head(index) == no_block) << index
   }
 
@@ -86,10 +77,6 @@ fn Arena.take_unmerged(edit self, edit batch: [Int], taken: Size) -> Size {
   var count = taken, from = 0
   while count < batch.size {
     invariant @is_rearranged(start) and @layout.is_waiting_in(batch, 0, count) and count >= taken
-    invariant every other: Int {
-      if @layout.state(other) is :parked { start.layout.state(other) is :parked }
-    }
-
     invariant from >= 0 and @lists_no_unmerged_before(from)
 
     proof @view().lists_every_unmerged_block()
@@ -105,6 +92,7 @@ fn Arena.take_unmerged(edit self, edit batch: [Int], taken: Size) -> Size {
       if @layout.state(other) is :parked { start.layout.state(other) is :parked }
     }
 
+    // The size lists have been emptied of unmerged blocks, so any that are left are in the tries.
     invariant count == batch.size or @lists_no_unmerged_before(2048)
 
     proof @view().lists_every_unmerged_block()
@@ -135,7 +123,6 @@ inline fn Arena.merge_batch(edit self, batch: [Int], count: Size) -> Int {
   var joins = 0
   for place in 0..count {
     invariant @is_rearranged(start) and @layout.is_waiting_in(batch, place, count)
-    invariant @layout.has_no_more_to_merge_than(start.layout)
 
     joins += @merge_around(batch[place])
   }

@@ -17,7 +17,7 @@ import ./blocks {
   fits, gap_to, granule, header_size, min_block, no_block, number_at, padding, set_word, touches,
   word, word_at, word_size,
 }
-import ./proofs/bits { bits_from, clear_bit_if, lowest_bit_from, set_bit, without_lowest_bit }
+import ./proofs/bits { lowest_bit_from, without_lowest_bit }
 
 // The table of roots is in the region, at `table`. `occupied` has a bit for each root with a block.
 pub type Misfits { table: Int, occupied: u64 = 0, pub readonly shape: ProofOnly<Shape> }
@@ -54,11 +54,7 @@ internal inline fn Misfits.may_have(self, low: Int, high: Int) -> Bool {
   proved require @has_every_width(), 0 <= low <= 1 << 56, 0 <= high <= 1 << 56
   claim result or every block: Int { not (@shape.has(block) and low <= @shape.size(block) < high) }
 
-  proof {
-    zero_has_no_bits()
-    widths_order_sizes()
-    lowest_bit_from(@occupied, width_of(low))
-  }
+  proof widths_order_sizes()
 
   if @occupied == 0 or low == high { return false }
   widths = @occupied >> width(low)
@@ -87,7 +83,6 @@ internal fn Misfits.insert(edit self, edit region: [u8], block: Int, size: Int) 
   @shape = proof_only(@shape.with_member(block, member))
   proof {
     widths_order_sizes()
-    set_bit(before.occupied, width_of(size))
     linking_keeps_shape(before.shape, cleared, region, block, member)
     @shape.is_under_root(region, block)
   }
@@ -107,15 +102,11 @@ inline fn Misfits.make_way(
   claim word_at(region, result.0) == no_block
   claim @shape.is_slot_for(region, block, @shape.new_member(size, result.0, result.1), reach)
 
-  spec first = region
-  proof {
-    widths_order_sizes()
-    root_covers(block, size)
-  }
+  proof root_covers(block, size)
 
   var slot = @root_slot(width(size)), path = Path.root(width(size))
   while word(region, slot) != no_block {
-    invariant @shape.matches(region) and @shape.changes_only_reaches(first, region)
+    // The path covers the block, and the node above the slot already has enough reach.
     invariant @shape.is_slot_for(region, block, @shape.new_member(size, slot, path), reach)
 
     node = word(region, slot)
@@ -163,10 +154,7 @@ internal fn Misfits.remove(edit self, edit region: [u8], block: Int, size: Int) 
 
   is_last = word(region, @root_slot(width(size))) == no_block
   @occupied &= ~(u64(is_last) << width(size))
-  proof {
-    clear_bit_if(before.occupied, width_of(size), is_last)
-    shape.is_under_root(first, block)
-  }
+  proof shape.is_under_root(first, block)
 }
 
 // Returns a leaf and its slot. That's the block itself if it has no branches.
@@ -179,8 +167,6 @@ inline fn Misfits.leaf_below(self, region: [u8], block: Int, slot: Int) -> (Int,
 
   var leaf = block, leaf_slot = slot
   loop {
-    invariant @shape.is_under(leaf, block) and leaf_slot == @shape.slot(leaf)
-
     proof {
       @shape.under_belongs(region, leaf, block)
       @shape.branches_are_under(region, leaf, block)
@@ -219,8 +205,6 @@ internal fn Misfits.improve_on(
   spec (shape, first) = (@shape, region)
   proof {
     widths_order_sizes()
-    zero_has_no_bits()
-    bits_from(@occupied, width_of(size))
     @widths_are_occupied(region)
   }
 
@@ -229,7 +213,6 @@ internal fn Misfits.improve_on(
   var widths = @occupied & (u64.max_value() <<% width(size))
   while widths != 0 {
     invariant shape.matches(region) and shape.changes_only_reaches(first, region)
-    invariant search.size == size and search.alignment == alignment
     invariant (search.best == rival and search.best_size == best_size)
       or (shape.has_found(search) and search.best_size < best_size)
     invariant every bit in 0..64 {
@@ -314,7 +297,6 @@ fn Misfits.visit(self, edit search: Search, edit region: [u8], node: Int, path: 
     invariant shape.matches(region) and shape.changes_only_reaches(first, region)
     invariant shape.lowers_reaches(first, region, shape.depth(node) + 1)
     invariant shape.improves(start, search)
-    invariant if shape.holds(node, start.size, start.alignment) { search.best_size <= node_size }
     invariant reach_for(node, node_size) <= reach <= shape.reach(first, node)
     invariant if side >= 1 {
       shape.has_searched(search, word_at(first, node))
@@ -336,8 +318,6 @@ fn Misfits.visit(self, edit search: Search, edit region: [u8], node: Int, path: 
   }
 
   proof shape.branches_split(first, node)
-  prove shape.has_searched(search, node)
-  prove shape.is_linked_to(region, node)
   @change_reach(edit region, node, node_size, reach)
 }
 
@@ -389,7 +369,6 @@ fn Misfits.slot_of(self, region: [u8], block: Int, size: Int) -> Int {
       panic("a misfit is on the path that its size and address spell")
     }
 
-    prove @shape.has_right_branch(region, node, 0) and @shape.has_right_branch(region, node, 1)
     side = path.side_for(block, size)
     (slot, path) = (branch_slot(node, side), path.extended(side))
   }

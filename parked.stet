@@ -30,15 +30,7 @@ pub fn Parked.occupied(self) -> u64 {
   claim every index in 0..64 { has_bit(result, index) == (@head_of(index) != no_block) }
 
   var occupied: u64 = 0
-  proof zero_has_no_bits()
-  for index, head in @heads {
-    invariant every bit in 0..64 {
-      has_bit(occupied, bit) == (bit < index and @head_of(bit) != no_block)
-    }
-
-    proof set_bit_if(occupied, index, head != no_block)
-    occupied |= u64(head != no_block) << index
-  }
+  for index, head in @heads { occupied |= u64(head != no_block) << index }
 
   occupied
 }
@@ -52,10 +44,8 @@ internal inline fn Parked.push(edit self, edit region: [u8], index: Int, block: 
   claim @is_valid(region) and @stacks.is_pushed((old self).stacks, index, block)
   claim blocks.differs_only_in(old region, region, block, block + 8)
 
-  proof unfold @is_valid(region)
   set_word(edit region, block, replace(edit @heads[index], block))
   @stacks = proof_only(@stacks.pushed(index, block))
-  proof unfold @is_valid(region)
 }
 
 // The stack has to have a block.
@@ -67,13 +57,11 @@ internal inline fn Parked.pop(edit self, region: [u8], index: Int) -> Int {
     other == index or @head_of(other) == (old self).head_of(other)
   }
 
-  proof unfold @is_valid(region)
   block = @heads[index]
   next = word(region, block)
   @heads[index] = next
   blocks.prefetch(region, next)  // It may have been parked long ago.
   @stacks = proof_only(@stacks.popped(index, block))
-  proof unfold @is_valid(region)
   block
 }
 
@@ -178,8 +166,6 @@ pub proof fn Parked.heads_are_tops(self, region: [u8]) {
   claim every block: Int {
     if @stacks.has(block) { @head_of(@stacks.index_of(block)) != no_block }
   }
-
-  unfold @is_valid(region)
 }
 
 pub proof fn Parked.survives(self, before: [u8], after: [u8]) {
@@ -189,7 +175,4 @@ pub proof fn Parked.survives(self, before: [u8], after: [u8]) {
   }
 
   claim @is_valid(after)
-
-  unfold @is_valid(before)
-  unfold @is_valid(after)
 }

@@ -8,15 +8,14 @@ pub module
 part arena, searching, merging, proofs/arena, proofs/parkheap
 
 import ./blocks {
-  block_size_for, fits, flags_at, gap_to, number_at, size_with_header, starts_at, touches, word_at,
-  free_flag, granule, has_flag, header_size, live_flag, min_block, min_large_block, misfit_flag,
-  no_block, padding, set_header, unmerged_flag, word_size,
+  block_size_for, fits, flags_at, free_flag, gap_to, granule, has_flag, header_size, live_flag,
+  min_block, min_large_block, misfit_flag, no_block, number_at, padding, set_header,
+  size_with_header, starts_at, touches, unmerged_flag, word_at, word_size,
 }
 import ./layout { Layout, State, Tile }
 import ./merges
 import ./misfits { Misfits }
 import ./parked { Parked }
-import ./proofs/bits
 import ./size_lists { ListIndex, SizeLists }
 import ./storage
 import ./trie { Trie }
@@ -77,7 +76,6 @@ pub fn ParkHeap.new(region_size: Size) -> ParkHeap {
   claim result.usage.free >= region_size - region_size / 128 - 8192
 
   arena = Arena.new(region_size)
-  proof unfold rests(arena.view())
   ParkHeap { usage: Usage.new(region_size, arena.end - arena.first), arena, merges: MergeLog.new() }
 }
 
@@ -140,7 +138,6 @@ pub inline fn ParkHeap.allocate(edit self, size: Int, alignment: Int = 16) -> In
   proof {
     @arena.opens()
     @arena.view().lists_every_parked_block()
-    blocks.gaps_of_blocks(alignment)
   }
 
   if size <= max_small_request {
@@ -233,10 +230,7 @@ pub inline fn ParkHeap.size_of(self, address: Int) -> Int fails NotLive {
     result == @contents(address).size and result == @arena.layout.asked(address)
   }
 
-  proof {
-    @arena.opens()
-    @arena.view().has_block(address)
-  }
+  proof @arena.view().has_block(address)
 
   is_live = blocks.is_start(@arena.region, address) and has_flag(@arena.region, address, live_flag)
   if not is_live { fail NotLive { address } }
@@ -255,16 +249,12 @@ inline fn ParkHeap.size_to_lend(self, address: Int) -> Int fails NotLive {
     result == @contents(address).size and lends(@arena.view(), address, result)
   }
 
-  proof {
-    @arena.opens()
-    @arena.view().has_block(address)
-  }
+  proof @arena.opens()
 
   // Callers usually write to a block as soon as they get it.
   is_newest =
     address == @newest and address != no_block and has_flag(@arena.region, address, live_flag)
   size = if is_newest { header_size(@arena.region, address) } else { @size_of(address) }
-  proof unfold lends(@arena.view(), address, size)
   size
 }
 
@@ -293,7 +283,6 @@ fn ParkHeap.allocate_by_search(edit self, size: Int, alignment: Int) -> Int fail
 
   spec start = self
   @searches += 1
-  proof @arena.opens()
 
   // Most searches end at the head of a list, which tells all that's needed to cut the block.
   if @arena.best_list(size, alignment) is some(list) {
@@ -360,7 +349,6 @@ inline fn ParkHeap.find(edit self, size: Int, alignment: Int) -> Int? {
   claim every other: Int { @keeps_block(old self, other) }
 
   spec start = self
-  proof @arena.opens()
   found = @arena.find(size, alignment, @searches)
   proof {
     @arena.closes()
@@ -423,7 +411,6 @@ fn ParkHeap.merge_and_find(edit self, size: Int, alignment: Int) -> Int fails No
 
   @refusals += 1
   proof {
-    @arena.opens()
     @arena.layout.no_fit_means_no_room(
       @arena.region,
       start.arena.layout,
@@ -439,10 +426,7 @@ fn ParkHeap.merge_and_find(edit self, size: Int, alignment: Int) -> Int fails No
 fn ParkHeap.has_unmerged(self) -> Bool {
   claim result == not @arena.layout.is_all_merged()
 
-  proof {
-    @arena.opens()
-    @arena.layout.parked_total_counts_blocks()
-  }
+  proof @arena.layout.parked_total_counts_blocks()
 
   @usage.parked > 0 or @arena.has_large_unmerged()
 }
@@ -452,13 +436,11 @@ inline fn ParkHeap.merge_all(edit self, edit merge: Merge) {
   claim identical(self, ParkHeap { ..old self, arena: @arena, usage: @usage, newest: no_block })
   claim merge == Merge { ..old merge, parked_blocks: merge.parked_blocks, joins: merge.joins }
 
-  proof @arena.opens()
   @arena.merge_all(edit merge)
   @usage.move(@usage.parked, :parked, :free)
   @newest = no_block
   proof {
     @arena.closes()
-    @arena.opens()
     @arena.layout.parked_total_counts_blocks()
   }
 }
@@ -469,7 +451,6 @@ fn ParkHeap.reason_for_miss(edit self, size: Int) -> MergeReason {
     and identical(self, ParkHeap { ..old self, arena: @arena })
   claim result == (old self).reason_for(size)
 
-  proof @arena.opens()
   unused = @usage.parked + @usage.free
   if size > unused or block_size_for(size) > unused { return :exhausted }
   if @find(size, granule) is none { :fragmented } else { :misaligned }
@@ -495,15 +476,10 @@ pub fn ParkHeap.list_blocks(self) -> List<Block> {
   var found = List<Block>(), address = @arena.first
   while address < @arena.end {
     invariant address == @arena.end or @arena.layout.has(address)
-    invariant every block in found { @shows(block) }
     invariant every earlier: Int {
       if @arena.layout.has(earlier) and earlier < address {
         found.any(block => block.address == earlier)
       }
-    }
-
-    invariant every i in 1..found.size {
-      found[i].address == found[i - 1].address + found[i - 1].size
     }
 
     invariant if found.last() is some(last) { address == last.address + last.size }
@@ -598,7 +574,6 @@ pub proof fn ParkHeap.live_blocks_are_apart(self, address: Int, other: Int) {
   claim @contents(address).size == @arena.layout.asked(address)
   claim if @is_live(other) and address < other { address + @contents(address).size < other }
 
-  @arena.opens()
   @arena.view().has_block(address)
 }
 
@@ -607,7 +582,6 @@ pub proof fn ParkHeap.parked_blocks_are_listed(self, block: Int, size: Size) {
   require @arena.layout.tile(block) == Tile { size: size_with_header(size), state: :parked }
   claim @parked_for(size).has(block)
 
-  @arena.opens()
   unfold @arena.view().is_sound_but(no_block)
   unfold @arena.parked.is_valid(@arena.region)
 }

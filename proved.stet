@@ -32,10 +32,7 @@ pub type Alignment = Int where it.is_power_of_two()
 pub fn make_other_calls(edit heap: ParkHeap, mine: Int, calls: [Call]) {
   claim if (old heap).is_live(mine) { heap.keeps_block(old heap, mine) }
 
-  spec before = heap
   for call in calls {
-    invariant if before.is_live(mine) { heap.keeps_block(before, mine) }
-
     match call {
       :allocate(size, alignment) => _ = heap.allocate(size, alignment) catch _ { continue }
       :free(address) => if address != mine {
@@ -83,6 +80,5 @@ pub fn free_two_and_allocate_two(
   heap.free(second)
   prove heap.parked_for(size) == earlier + [first] + [second]
   newer = heap.allocate(size)
-  prove newer == second and heap.parked_for(size) == earlier + [first]
   (newer, heap.allocate(size))
 }

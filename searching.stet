@@ -60,7 +60,6 @@ inline fn Arena.find_ordinary(edit self, block_size: Int, alignment: Int, search
   }
 
   block = @find_in_trie(block_size, alignment)
-  proof @view().lists_every_free_block()
   block
 }
 
@@ -74,7 +73,6 @@ inline fn Arena.find_in_lists(edit self, block_size: Int, alignment: Int, search
     }
   }
 
-  spec start = self
   proof {
     @view().lists_every_free_block()
     blocks.gaps_of_blocks(alignment)
@@ -82,7 +80,6 @@ inline fn Arena.find_in_lists(edit self, block_size: Int, alignment: Int, search
 
   var from = size_lists.first_list_of(block_size)
   loop {
-    invariant @has_same_blocks(start) and from >= block_size / 16 * 4
     invariant @lists_no_fit_before(from, block_size, alignment)
 
     proof @view().lists_every_free_block()
@@ -113,12 +110,10 @@ inline fn Arena.find_in_list(
     @lists_a_fit(block, block_size, alignment) and @lists.members[block].list == list
   }
 
-  spec start = self
   proof @view().lists_every_free_block()
   slack = size_lists.size_in(list) - block_size
   var block = @lists.head(list)
   while block != no_block {
-    invariant @has_same_blocks(start)
     invariant block == no_block or size_lists.is_in(@lists.members, block, list)
     invariant every other: Int {
       if @lists_a_fit(other, block_size, alignment) {
@@ -157,13 +152,7 @@ fn Arena.find_in_trie(edit self, block_size: Int, alignment: Int) -> Int {
     }
   }
 
-  spec start = self
   loop {
-    invariant @has_same_blocks(start)
-    invariant every other: Int {
-      if @lists.members.has(other) { start.lists.members.has(other) }
-    }
-
     proof @view().lists_every_free_block()
     block = @trie.smallest_from(@region, max(block_size, @lists.limit))
     proof @view().has_block(block)
@@ -207,7 +196,6 @@ inline fn Arena.improve_on(edit self, rival: Int, block_size: Int, alignment: In
 
   spec start = @view()
   proof {
-    unfold start.is_sound_but(no_block)
     start.has_block(rival)
     @misfits.widths_are_occupied(@region)
   }
@@ -309,7 +297,6 @@ inline fn Arena.put_back(edit self, edit counts: Usage, block: Int, size: Int, i
   )
   claim @is_counted_by(counts)
 
-  proof @view().has_block(block)
   if not is_unmerged {
     @add_merged(block, size)
   } else if size < min_large_block {

@@ -99,7 +99,6 @@ internal fn SizeLists.first_unmerged_from(self, from: Size) -> ListIndex? {
 
   claim every list in from..(result else max_lists) { list % 2 == 1 or @head_of(list) == no_block }
 
-  proof masks_pick_lists()
   @first_among(unmerged_lists, from)
 }
 
@@ -111,7 +110,6 @@ internal inline fn SizeLists.first_for_alignment(self, alignment: Int, from: Siz
     @head_of(list) == no_block or (alignment >= 4096 and list % 4 < 2)
   }
 
-  proof masks_pick_lists()
   @first_among(if alignment >= page_size { page_lists } else { all_lists }, from)
 }
 
@@ -122,7 +120,6 @@ inline fn SizeLists.first_among(self, wanted: u64, from: Size) -> ListIndex? {
 
   var index = from >> 6
   var bits = (try @occupied.get(index)) & wanted & (all_lists <<% (from & 63))
-  proof masked_bits(@occupied[index], wanted, from % 64)
   while bits == 0 {
     invariant from / 64 <= index < 32
     invariant every list in from..64 * index { not @is_wanted(wanted, list) }
@@ -133,15 +130,12 @@ inline fn SizeLists.first_among(self, wanted: u64, from: Size) -> ListIndex? {
 
     later = @summary >> (index + 1)
     proof lowest_bit_from(@summary, index + 1)
-    proof zero_has_no_bits()
     prove every list in from..64 * index + 64 { not @is_wanted(wanted, list) }
     if later == 0 { return none }
     index += 1 + later.trailing_zeros()
     bits = @occupied[index] & wanted
-    proof masked_bits(@occupied[index], wanted, 0)
   }
 
-  proof lowest_bit_from(bits, 0)
   index * 64 + bits.trailing_zeros()
 }
 

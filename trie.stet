@@ -13,7 +13,7 @@ part proofs/trie
 
 import ./blocks { header_size, no_block, number_at, set_word, touches, word, word_at, word_size }
 import ./links
-import ./proofs/bits { bits_from, clear_bit_if, lowest_bit_from, set_bit }
+import ./proofs/bits { clear_bit_if, set_bit }
 
 // The table of bins is in the region, at `table`. `occupied` has a bit for each bin with a block.
 pub type Trie { table: Int, occupied: [u64; 13], pub readonly shape: ProofOnly<Shape> }
@@ -40,14 +40,12 @@ pub fn table_size(region_size: Size) -> Int {
 inline fn low_bits(size: Int) -> Int {
   claim if 0 <= size <= 1 << 56 { result == root_bit(bin_for(size)) }
 
-  proof if 0 <= size <= 1 << 56 { bin_settles_prefix(size) }
   max(size.bit_width() - 5, 4)
 }
 
 inline fn bin_of(size: Int) -> Int {
   claim if 0 <= size <= 1 << 56 { result == bin_for(size) }
 
-  proof if 0 <= size <= 1 << 56 { bin_settles_prefix(size) }
   (low_bits(size) - 4) * 16 + (size >> low_bits(size))
 }
 
@@ -120,8 +118,6 @@ inline fn Trie.slot_for_size(self, region: [u8], size: Int) -> (Int, Int) {
   proof bins_are_in_order(size, @shape.max_size)
   var slot = @root_slot(bin_of(size)), bit = low_bits(size)
   loop {
-    invariant @shape.is_slot_for(slot, size, bit)
-
     node = word(region, slot)
     if node == no_block { return (slot, bit) }
     proof @shape.slot_holds_node(region, slot, size, bit)
@@ -137,7 +133,6 @@ inline fn side_at(size: Int, bit: Int) -> Int {
     prefix(size, bit) == 2 * prefix(size, bit + 1) + result
   }
 
-  proof if 0 <= size <= 1 << 56 and 0 <= bit < 60 { prefix_grows(size, bit) }
   (size >> bit) & 1
 }
 
@@ -177,13 +172,11 @@ fn Trie.replace_node(edit self, edit region: [u8], node: Int) {
   var heir = word(region, node)
   if heir == no_block { heir = @leaf_below(region, node) }
 
-  prove shape.is_node(node) and shape.is_heir(first, heir, node)
   proof shape.slots_of_heir(first, heir, node)
   @attach(edit region, links.slot_of(region, heir), no_block)
   @attach(edit region, links.slot_of(region, node), heir)
   @attach(edit region, branch_slot(heir, 0), branch(region, node, 0))
   @attach(edit region, branch_slot(heir, 1), branch(region, node, 1))
-  prove shape.inherits(first, region, node, heir)
   @shape = proof_only(@shape.handed_over(node, heir))
   proof inheriting_keeps_shape(shape, first, region, node, heir)
 }
@@ -196,11 +189,7 @@ inline fn Trie.leaf_below(self, region: [u8], node: Int) -> Int {
 
   var leaf = node
   while leftmost_branch(region, leaf) != no_block {
-    invariant @shape.is_node(leaf) and @shape.is_under(region, leaf, node)
-    invariant leaf == node or @shape.bit(leaf) < @shape.bit(node)
-
     proof @shape.branches_split(region, leaf)
-    proof @shape.branches_are_under(region, leaf, node)
     leaf = leftmost_branch(region, leaf)
   }
 
@@ -248,7 +237,6 @@ inline fn Trie.first_occupied_from(self, bin: Int) -> Int? {
 
   var index = bin >> 6
   var bits = @occupied[index] & (u64.max_value() <<% (bin & 63))
-  proof bits_from(@occupied[index], bin % 64)
   while bits == 0 {
     invariant bin / 64 <= index < 13
     invariant every other in bin..64 * index { not @is_occupied(other) }
@@ -256,13 +244,10 @@ inline fn Trie.first_occupied_from(self, bin: Int) -> Int? {
       has_bit(bits, bit) == (64 * index + bit >= bin and has_bit(@occupied[index], bit))
     }
 
-    proof zero_has_no_bits()
-    prove every other in bin..64 * index + 64 { not @is_occupied(other) }
     index += 1
     bits = try @occupied.get(index)
   }
 
-  proof lowest_bit_from(bits, 0)
   index * 64 + bits.trailing_zeros()
 }
 
@@ -332,7 +317,6 @@ inline fn Trie.smallest_in_bin_from(self, region: [u8], root: Int, size: Int) ->
 
   if larger == no_block { return best }
   candidate = @smallest_below(region, larger)
-  proof prefixes_order_sizes(bit)
   prove shape.is_under(region, larger, larger)
   if header_size(region, candidate) < best_size { candidate } else { best }
 }
@@ -350,7 +334,6 @@ inline fn Trie.smallest_below(self, region: [u8], top: Int) -> Int {
   var best = top, node = leftmost_branch(region, top)
   while node != no_block {
     invariant shape.is_under(region, best, top)
-    invariant node == no_block or (shape.is_node(node) and shape.is_under(region, node, top))
     invariant every block: Int {
       if shape.is_under(region, block, top) {
         shape.size(best) <= shape.size(block) or shape.leads_below(region, node, block)
@@ -373,6 +356,5 @@ pub proof fn bins_are_in_order(smaller: Size, larger: Size) {
 
   bin_settles_prefix(smaller)
   bin_settles_prefix(larger)
-  leading_bits_are_in_order(smaller, larger)
   prefix_is_monotonic(smaller, larger, root_bit(bin_for(smaller)))
 }

@@ -23,7 +23,6 @@ internal fn Unmerged.first(self, region: [u8]) -> Int? {
     every block: Int { not @has(block) }
   }
 
-  proof unfold @is_valid(region)
   item = word(region, @slot)
   if item == no_block { none } else { item - item_offset }
 }
@@ -38,7 +37,6 @@ internal inline fn Unmerged.push(edit self, edit region: [u8], block: Int) {
   claim every other: Int { @has(other) == (other == block or (old self).has(other)) }
   claim every at: Int { @owns(at) or word_at(region, at) == word_at(old region, at) }
 
-  proof unfold @is_valid(region)
   spec (before, first, head) = (self, region, word_at(region, @slot))
   @members = proof_only(@members.with_entry(block, Member { age: @age(head - 32) + 1 }))
   links.push(edit region, @slot, block + item_offset)
@@ -52,8 +50,6 @@ internal inline fn Unmerged.push(edit self, edit region: [u8], block: Int) {
           == if other + 32 == head { block + 32 } else { word_at(first, other + 40) }
     }
   }
-
-  proof unfold @is_valid(region)
 }
 
 internal inline fn Unmerged.remove(edit self, edit region: [u8], block: Int) {
@@ -64,7 +60,6 @@ internal inline fn Unmerged.remove(edit self, edit region: [u8], block: Int) {
     (old self).owns(at) or word_at(region, at) == word_at(old region, at)
   }
 
-  proof unfold @is_valid(region)
   spec (before, first, next, back) =
     (self, region, word_at(region, block + 32), word_at(region, block + 40))
   prove @is_linked(region, block)
@@ -79,8 +74,6 @@ internal inline fn Unmerged.remove(edit self, edit region: [u8], block: Int) {
           == if other + 32 == next { back } else { word_at(first, other + 40) }
     }
   }
-
-  proof unfold @is_valid(region)
 }
 
 // What it means for the list to be right.
@@ -138,8 +131,6 @@ pub proof fn Unmerged.starts_valid(self, region: [u8]) {
     word_at(region, @slot) == no_block,
     every block: Int { not @has(block) }
   claim @is_valid(region)
-
-  unfold @is_valid(region)
 }
 
 pub proof fn Unmerged.survives(self, before: [u8], after: [u8]) {
@@ -152,7 +143,4 @@ pub proof fn Unmerged.survives(self, before: [u8], after: [u8]) {
   }
 
   claim @is_valid(after)
-
-  unfold @is_valid(before)
-  unfold @is_valid(after)
 }

@@ -228,11 +228,8 @@ proof fn View.tables_survive(self, after: [u8], writer: Writer, held: Int, low: 
     }
   }
 
-  unfold @is_sound_but(held)
   prove every at: Int {
     if at <= @layout.first - 16 and not @is_table_word(writer, at) { not @owns(writer, at) }
-  } by {
-    cases writer
   }
 }
 
@@ -256,8 +253,7 @@ proof fn View.word_survives(
     or (block == held and low < high and touches(at, low, high))
 
   unfold @is_sound_but(held)
-  prove not @is_table_word(writer, at)
-  prove if @owns(writer, at) { @is_link_word(writer, block, at) } by { cases writer }
+  prove if @owns(writer, at) { @is_link_word(writer, block, at) }
 }
 
 // A write by one part leaves the layout, the live blocks and all the other parts as they were.
@@ -290,8 +286,6 @@ proof fn View.survives(self, after: [u8], writer: Writer, held: Int, low: Int, h
     }
   }
 
-  unfold @is_sound_but(held)
-  prove @layout.keeps_marks(@region, after)
   blocks.start_map_survives(@region, after, @unmerged.slot)
   @layout.survives(@region, after)
   if writer is not :parked { @parked.survives(@region, after) }
@@ -310,7 +304,6 @@ proof fn View.survives_start_change(self, after: [u8], block: Int, is_set: Bool)
     and @flags_agree(after)
   claim keeps_words(@layout, @region, after)
 
-  unfold @is_sound_but(no_block)
   prove every at: Int {
     at < @unmerged.slot or word_at(after, at) == word_at(@region, at)
   }
@@ -333,9 +326,7 @@ proof fn View.has_block(self, block: Int) {
   claim if @layout.is_free(block) { (flags_at(@region, block) >= 8) == @misfits.shape.has(block) }
   claim if @layout.has(block) { @is_sound_but(block) }
 
-  unfold @is_sound_but(no_block)
   @layout.has_block(@region, block)
-  if @layout.has(block) { unfold @is_sound_but(block) }
 }
 
 // Searches
@@ -399,8 +390,6 @@ proof fn View.lists_every_free_block(self) {
     }
   }
 
-  unfold @is_sound_but(no_block)
-  @lists.heads_lead_to_members(@region)
   @misfits.widths_are_occupied(@region)
 }
 
@@ -413,11 +402,6 @@ proof fn View.depends_only_on_tiles(self, other: Layout) {
   claim now.is_sound_but(no_block)
 
   unfold @is_sound_but(no_block)
-  unfold @layout.is_chained()
-  unfold @layout.is_written_in(@region)
-  unfold other.is_chained()
-  unfold other.is_written_in(@region)
-  unfold now.is_sound_but(no_block)
 }
 
 // Merges
@@ -456,16 +440,12 @@ proof fn View.lists_every_parked_block(self) {
     @parked.head_of(index) == no_block or @layout.state(@parked.head_of(index)) is :parked
   }
 
-  unfold @is_sound_but(no_block)
   @parked.heads_are_tops(@region)
 }
 
 proof fn View.parked_blocks_are_not_zero(self, index: Int) {
   require @is_sound_but(no_block), 0 <= index < 32
   claim if @parked.stacks.stack(index).last() is some(last) { last != no_block }
-
-  unfold @is_sound_but(no_block)
-  unfold @parked.is_valid(@region)
 }
 
 proof fn View.lists_every_unmerged_block(self) {
@@ -493,7 +473,6 @@ proof fn View.lists_every_unmerged_block(self) {
   }
 
   unfold @is_sound_but(no_block)
-  unfold @layout.is_written_in(@region)
   @lists.heads_lead_to_members(@region)
 }
 
@@ -514,7 +493,5 @@ proof fn View.footer_finds_merged_block(self, block: Size) {
 
   claim @layout.is_placed(block)
 
-  @has_block(block)
   if 0 < footer < block { @has_block(block - footer) }
-  unfold @layout.is_written_in(@region)
 }

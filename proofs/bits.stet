@@ -36,13 +36,6 @@ pub proof fn clear_bit_if(bits: u64, at: Int, is_cleared: Bool) {
   }
 }
 
-pub proof fn bits_from(bits: u64, from: Int) {
-  require 0 <= from < 64
-  claim every bit in 0..64 {
-    has_bit(bits & (u64.max_value() <<% from), bit) == (bit >= from and has_bit(bits, bit))
-  }
-}
-
 pub proof fn without_lowest_bit(bits: u64) {
   require bits != 0
   claim every bit in 0..64 {

@@ -74,35 +74,10 @@ pub spec fn changes_start(before: [u8], after: [u8], block: Int, is_set: Bool) -
   }
 }
 
-proof fn same_word(before: [u8], after: [u8], at: Int) {
-  require before.size == after.size
-  require every i in at..at + 8 {
-    if 0 <= i < before.size { before[i] == after[i] }
-  }
-
-  claim word_at(after, at) == word_at(before, at)
-}
-
-pub proof fn bytes_to_words(before: [u8], after: [u8], low: Int, high: Int) {
-  require before.size == after.size
-  require every i in 0..before.size { low <= i < high or before[i] == after[i] }
-  claim differs_only_in(before, after, low, high)
-
-  prove every at: Int {
-    if not touches(at, low, high) { word_at(after, at) == word_at(before, at) }
-  } by {
-    same_word(before, after, at)
-  }
-}
-
 pub proof fn word_to_byte(before: [u8], after: [u8], at: Int, i: Int) {
   require before.size == after.size, 0 <= at <= i < at + 8 <= before.size
   require word_at(after, at) == word_at(before, at)
   claim after[i] == before[i]
-
-  unfold word_at(after, at)
-  unfold word_at(before, at)
-  loads_same(before, at, after, at)
 }
 
 proof fn header_has_both(size: Int, flags: Int) {
@@ -121,12 +96,6 @@ proof fn bit_changes_start(before: [u8], after: [u8], block: Int, is_set: Bool) 
     }
 
   claim changes_start(before, after, block, is_set)
-
-  bytes_to_words(before, after, block / 128, block / 128 + 1)
-  prove every bit in 0..8 {
-    has_start_bit(after[block / 128], bit)
-      == if bit == block / 16 % 8 { is_set } else { has_start_bit(before[block / 128], bit) }
-  }
 }
 
 pub proof fn start_map_survives(before: [u8], after: [u8], map_size: Int) {
@@ -152,14 +121,11 @@ pub proof fn gap_is_low_bits(block: Size, alignment: Int) {
 
   past = block & (alignment - 1)
   prove -block & (alignment - 1) == (if past == 0 { 0 } else { alignment - past }) by bits
-  prove past == block % alignment
 }
 
 pub proof fn gap_is_least(block: Int, alignment: Int, address: Int) {
   require 0 <= block <= address, alignment > 0, address % alignment == 0
   claim block + gap_to(block, alignment) <= address
-
-  unfold gap_to(block, alignment)
 }
 
 proof fn low_bits_grow(block: Size, alignment: Int) {
@@ -181,9 +147,7 @@ pub proof fn gaps_of_blocks(alignment: Int) {
   } by {
     if block > 0 and block % 16 == 0 {
       gap_is_low_bits(block, alignment)
-      gap_is_low_bits(block, 4096)
       low_bits_grow(block, alignment)
-      unfold gap_to(block, alignment)
     }
   }
 }
@@ -192,14 +156,9 @@ pub proof fn gap_leads_to_alignment(block: Size, alignment: Int) {
   require alignment > 0
   claim (block + gap_to(block, alignment)) % alignment == 0
   claim (gap_to(block, alignment) == 0) == (block % alignment == 0)
-
-  unfold gap_to(block, alignment)
 }
 
 pub proof fn zeros_are_blank(region: [u8]) {
   require every byte in region { byte == 0 }
-  claim every at: Int { word_at(region, at) == 0 and not starts_at(region, at) } by {
-    unfold word_at(region, at)
-    unfold starts_at(region, at)
-  }
+  claim every at: Int { word_at(region, at) == 0 and not starts_at(region, at) }
 }

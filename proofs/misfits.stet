@@ -331,16 +331,9 @@ spec fn Path.covers(self, block: Int, size: Int) -> Bool {
     and (-block & (@next_bit - 1)) == @low_padding
 }
 
-proof fn width_bounds_size(size: Size, width: Int) {
-  require 1 <= width <= 57
-  claim (width_of(size) >= width) == (size >= least_size(width))
-}
-
 proof fn least_size_of_width(width: Int) {
   require 1 <= width <= 57
-  claim every size: Size { (width_of(size) >= width) == (size >= least_size(width)) } by {
-    width_bounds_size(size, width)
-  }
+  claim every size: Size { (width_of(size) >= width) == (size >= least_size(width)) }
 }
 
 proof fn width_is_monotonic(a: Size, b: Size) {
@@ -351,16 +344,12 @@ proof fn width_is_monotonic(a: Size, b: Size) {
 proof fn widths_order_sizes() {
   claim every size: Size {
     if size >= 32 { width_of(size) >= 6 }
-  } by {
-    width_bounds_size(size, 6)
   }
 
   claim every a: Size {
     every b: Size {
       if width_of(a) < width_of(b) { a < b }
     }
-  } by {
-    if b <= a { width_is_monotonic(b, a) }
   }
 }
 
@@ -375,7 +364,6 @@ proof fn root_covers(block: Size, size: Size) {
     and least <= size < 2 * least
     and (least == 32 or least >= 64)
     and (least & (least - 1)) == 0
-  prove (-block & 15) == 0
 }
 
 proof fn halves(lowest: Size, span: Int, size: Size) {
@@ -400,15 +388,11 @@ proof fn step_covers(path: Path, next: Path, block: Int, size: Int) {
   require path.covers(block, size), path.steps_to(next, path.side_of(block, size))
   claim next.covers(block, size)
 
-  unfold path.covers(block, size)
-  unfold path.side_of(block, size)
   if path.span > 16 {
     halves(path.lowest, path.span, size)
   } else {
     next_padding_bit(block, path.next_bit)
   }
-
-  unfold next.covers(block, size)
 }
 
 // A path covers whatever a longer one does. The node only shows that the path is a sensible one.
@@ -426,12 +410,7 @@ proof fn step_narrows(
 
   unfold path.covers(node, node_size)
   unfold next.covers(block, size)
-  if path.span <= 16 {
-    next_padding_bit(block, path.next_bit)
-    next_padding_bit(node, path.next_bit)
-  }
-
-  unfold path.covers(block, size)
+  if path.span <= 16 { next_padding_bit(block, path.next_bit) }
 }
 
 proof fn low_padding_is_less(block: Size, bit: Int, alignment: Int) {
@@ -456,7 +435,6 @@ proof fn path_bounds_fit(path: Path, block: Int, size: Int, needed: Int, alignme
   claim needed + (path.low_padding & (alignment - 1)) <= size
     and reach_for(block, size) >= alignment
 
-  unfold path.covers(block, size)
   blocks.gap_is_low_bits(block, alignment)
   low_padding_is_less(block, path.next_bit, alignment)
   reach_bounds_alignment(block, size, alignment)
@@ -518,8 +496,6 @@ proof fn Shape.goes_up(self, region: [u8], block: Int) {
       and @reach(region, block) <= @reach(region, above)
       and ((word_at(region, above) == block and @path(above).steps_to(@path(block), 0))
         or (word_at(region, above + 8) == block and @path(above).steps_to(@path(block), 1))))
-
-  prove @is_linked_to(region, block)
 }
 
 proof fn Shape.is_under_root(self, region: [u8], block: Int) {
@@ -527,9 +503,7 @@ proof fn Shape.is_under_root(self, region: [u8], block: Int) {
   decreases max(@depth(block), 0)
   claim @is_under(block, @root(region, @width(block)))
 
-  @goes_up(region, block)
   if @has(@parent(block)) { @is_under_root(region, @parent(block)) }
-  unfold @is_under(block, @root(region, @width(block)))
 }
 
 proof fn Shape.all_are_under_roots(self, region: [u8]) {
@@ -549,7 +523,6 @@ pub proof fn Misfits.widths_are_occupied(self, region: [u8]) {
   }
 
   @shape.all_are_under_roots(region)
-  zero_has_no_bits()
 }
 
 proof fn Shape.covers_from_above(self, region: [u8], node: Int, top: Int, block: Int, size: Int) {
@@ -562,7 +535,6 @@ proof fn Shape.covers_from_above(self, region: [u8], node: Int, top: Int, block:
 
   if node != top {
     above = @parent(node)
-    unfold @is_under(node, top)
     @goes_up(region, node)
     side = if word_at(region, above) == node and @path(above).steps_to(@path(node), 0) {
       0
@@ -609,11 +581,7 @@ proof fn Shape.under_a_branch(self, region: [u8], block: Int, top: Int) {
   decreases max(@depth(block), 0)
   claim @is_under(block, word_at(region, top)) or @is_under(block, word_at(region, top + 8))
 
-  unfold @is_under(block, top)
-  @goes_up(region, block)
   if @parent(block) != top { @under_a_branch(region, @parent(block), top) }
-  unfold @is_under(block, word_at(region, top))
-  unfold @is_under(block, word_at(region, top + 8))
 }
 
 proof fn Shape.branches_split(self, region: [u8], node: Int) {
@@ -633,10 +601,6 @@ proof fn Shape.branches_are_under(self, region: [u8], node: Int, top: Int) {
   spec (left, right) = (word_at(region, node), word_at(region, node + 8))
   claim left == no_block or (@is_under(left, top) and @slot(left) == node)
   claim right == no_block or (@is_under(right, top) and @slot(right) == node + 8)
-
-  prove @has_right_branch(region, node, 0) and @has_right_branch(region, node, 1)
-  unfold @is_under(left, top)
-  unfold @is_under(right, top)
 }
 
 // Reaches
@@ -692,7 +656,6 @@ proof fn new_reach_keeps_shape(shape: Shape, before: [u8], after: [u8], node: In
 
   now = shape
   prove now.is_spaced()
-  prove every width in 0..=width_of(shape.max_size) { now.has_right_root(after, width) }
   prove every other: Int {
     if now.has(other) { now.is_in_place(after, other) }
   }
@@ -704,10 +667,6 @@ proof fn new_reach_keeps_shape(shape: Shape, before: [u8], after: [u8], node: In
   prove every other: Int {
     if now.has(other) { now.has_right_branch(after, other, 1) }
   }
-
-  prove every other: Int {
-    if now.has(other) { now.is_linked_to(after, other) }
-  }
 }
 
 // Edits
@@ -716,8 +675,6 @@ pub proof fn Misfits.starts_valid(self, region: [u8], table: Int, max_size: Size
   require @is_new(table, max_size), 0 < table <= 1 << 56
   require every at in table..@shape.table_end() { word_at(region, at) == 0 }
   claim @is_valid(region)
-
-  zero_has_no_bits()
 }
 
 pub proof fn Misfits.survives(self, before: [u8], after: [u8]) {
@@ -795,7 +752,6 @@ proof fn unlinking_keeps_shape(shape: Shape, before: [u8], after: [u8], leaf: In
 
   prove shape.is_linked_to(before, leaf)
   prove now.is_spaced()
-  prove every width in 0..=width_of(shape.max_size) { now.has_right_root(after, width) }
   prove every other: Int {
     if now.has(other) { now.is_in_place(after, other) }
   }

@@ -14,16 +14,11 @@ spec fn rests(view: View) -> Bool {
 proof fn Arena.opens(self) {
   require @is_at_rest()
   claim @is_sound() and @layout.is_settled() and @view().has_tables() and @layout.is_sound(@region)
-
-  unfold rests(@view())
-  @view().has_block(no_block)
 }
 
 proof fn Arena.closes(self) {
   require @is_sound(), @layout.is_settled()
   claim @is_at_rest()
-
-  unfold rests(@view())
 }
 
 spec fn lends(view: View, address: Int, size: Int) -> Bool {
@@ -43,14 +38,8 @@ proof fn callers_write_does_no_harm(before: View, after: View, address: Int, siz
 
   claim rests(after)
 
-  unfold lends(before, address, size)
-  unfold rests(before)
   before.has_block(address)
-  blocks.bytes_to_words(before.region, after.region, address, address + size)
   before.survives_callers_write(after.region, address, size)
-  unfold before.is_sound_but(no_block)
-  unfold after.is_sound_but(no_block)
-  unfold rests(after)
 }
 
 proof fn View.survives_callers_write(self, after: [u8], address: Int, size: Int) {
@@ -90,9 +79,7 @@ proof fn same_contents(before: [u8], after: [u8], block: Int, size: Int, asked: 
   require every at in block..=block + size - 16 { word_at(after, at) == word_at(before, at) }
   claim after[block..block + asked] == before[block..block + asked]
 
-  prove every i in block..block + asked { after[i] == before[i] } by {
-    blocks.word_to_byte(before, after, min(i, block + size - 16), i)
-  }
+  prove every i in block..block + asked { after[i] == before[i] }
 }
 
 proof fn ParkHeap.keeps_other_blocks(self, before: ParkHeap, changed: Int) {
@@ -116,22 +103,13 @@ proof fn ParkHeap.keeps_other_blocks(self, before: ParkHeap, changed: Int) {
   claim every other: Int { other == changed or @keeps_block(before, other) } by {
     if other != changed and was.is_live(other) {
       before.arena.opens()
-      before.arena.view().has_block(other)
       same_contents(before.arena.region, @arena.region, other, was.size(other), was.asked(other))
     }
   }
 
-  claim not @is_live(no_block) and not before.is_live(no_block) by {
-    @arena.opens()
-    before.arena.opens()
-  }
+  claim not @is_live(no_block) and not before.is_live(no_block) by { @arena.opens() }
 
-  claim if @is_live(changed) { @contents(changed).size == now.asked(changed) } by {
-    if @is_live(changed) {
-      @arena.opens()
-      @arena.view().has_block(changed)
-    }
-  }
+  claim if @is_live(changed) { @contents(changed).size == now.asked(changed) }
 }
 
 spec fn ParkHeap.has_given(

@@ -113,8 +113,6 @@ pub proof fn SizeLists.heads_lead_to_members(self, region: [u8]) {
         and leads_to(@members, @head_of(@members[block].list), block)
     }
   }
-
-  unfold @is_valid(region)
 }
 
 pub proof fn SizeLists.next_leads_on(self, region: [u8], block: Int) {
@@ -125,17 +123,11 @@ pub proof fn SizeLists.next_leads_on(self, region: [u8], block: Int) {
   claim every other: Int {
     if leads_to(@members, block, other) { other == block or leads_to(@members, next, other) }
   }
-
-  unfold @is_valid(region)
 }
 
 pub proof fn SizeLists.starts_valid(self, region: [u8]) {
   require @has_valid_bits(), @has_no_heads(), every block: Int { not @members.has(block) }
   claim @is_valid(region)
-
-  prove every list in 0..@heads.size { @heads[list] == @head_of(list) }
-
-  unfold @is_valid(region)
 }
 
 pub proof fn SizeLists.survives(self, before: [u8], after: [u8]) {
@@ -148,26 +140,6 @@ pub proof fn SizeLists.survives(self, before: [u8], after: [u8]) {
   }
 
   claim @is_valid(after)
-}
-
-proof fn masks_pick_lists() {
-  claim every bit in 0..64 {
-    has_bit(all_lists, bit)
-      and has_bit(unmerged_lists, bit) == (bit % 2 == 0)
-      and has_bit(page_lists, bit) == (bit % 4 >= 2)
-  }
-}
-
-proof fn masked_bits(bits: u64, wanted: u64, from: Int) {
-  require 0 <= from < 64
-  claim every bit in 0..64 {
-    has_bit(bits & wanted, bit) == (has_bit(bits, bit) and has_bit(wanted, bit))
-  }
-
-  claim every bit in 0..64 {
-    has_bit(bits & wanted & (all_lists <<% from), bit)
-      == (bit >= from and has_bit(bits, bit) and has_bit(wanted, bit))
-  }
 }
 
 proof fn bits_follow_push(before: SizeLists, after: SizeLists, list: ListIndex) {
@@ -207,5 +179,4 @@ proof fn bits_follow_pop(before: SizeLists, after: SizeLists, list: ListIndex) {
 
   flip_bit_if(before.occupied[list / 64], list % 64, after.heads[list] == no_block)
   flip_bit_if(before.summary, list / 64, after.occupied[list / 64] == 0)
-  zero_has_no_bits()
 }

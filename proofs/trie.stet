@@ -232,11 +232,6 @@ proof fn bin_settles_prefix(size: Size) {
   claim bin_for(size) < 13 * 64 - 1
 }
 
-proof fn leading_bits_are_in_order(smaller: Size, larger: Size) {
-  require smaller <= larger
-  claim smaller.bit_width() <= larger.bit_width()
-}
-
 proof fn bins_order_sizes() {
   claim every a: Size {
     every b: Size {
@@ -264,23 +259,18 @@ proof fn prefix_shrinks(a: Size, b: Size, low: Int, high: Int) {
 
   if low < high {
     prefix_grows(a, low)
-    prefix_grows(b, low)
     prefix_shrinks(a, b, low + 1, high)
   }
 }
 
 proof fn prefixes_order_sizes(bit: Int) {
   require 0 <= bit < 60
-  claim every size: Size { 0 <= prefix(size, bit) - 2 * prefix(size, bit + 1) <= 1 } by {
-    prefix_grows(size, bit)
-  }
+  claim every size: Size { 0 <= prefix(size, bit) - 2 * prefix(size, bit + 1) <= 1 }
 
   claim every a: Size {
     every b: Size {
       if prefix(a, bit) < prefix(b, bit) { a < b }
     }
-  } by {
-    if b <= a { prefix_is_monotonic(b, a, bit) }
   }
 }
 
@@ -319,8 +309,6 @@ proof fn Shape.goes_up(self, region: [u8], block: Int) {
           and not @is_node(block))
         or word_at(region, above + 16) == block
         or word_at(region, above + 24) == block))
-
-  prove @is_linked_to(region, block)
 }
 
 proof fn Shape.is_under_root(self, region: [u8], block: Int) {
@@ -328,9 +316,7 @@ proof fn Shape.is_under_root(self, region: [u8], block: Int) {
   decreases @depth(block)
   claim @is_under(region, block, @root(region, @bin(block)))
 
-  @goes_up(region, block)
   if @has(@parent(region, block)) { @is_under_root(region, @parent(region, block)) }
-  unfold @is_under(region, block, @root(region, @bin(block)))
 }
 
 proof fn Shape.all_are_under_roots(self, region: [u8]) {
@@ -349,7 +335,6 @@ proof fn Shape.under_shares_prefix(self, region: [u8], block: Int, top: Int) {
 
   if block != top {
     above = @parent(region, block)
-    unfold @is_under(region, block, top)
     @goes_up(region, block)
     @under_shares_prefix(region, above, top)
     if @is_node(block) {
@@ -366,13 +351,7 @@ proof fn Shape.under_a_branch(self, region: [u8], block: Int, top: Int) {
     or @is_under(region, block, word_at(region, top + 16))
     or @is_under(region, block, word_at(region, top + 24))
 
-  if block != top {
-    unfold @is_under(region, block, top)
-    @goes_up(region, block)
-    @under_a_branch(region, @parent(region, block), top)
-    unfold @is_under(region, block, word_at(region, top + 16))
-    unfold @is_under(region, block, word_at(region, top + 24))
-  }
+  if block != top { @under_a_branch(region, @parent(region, block), top) }
 }
 
 // Each block under a node has the node's size, or is under the branch that its next bit picks.
@@ -401,8 +380,6 @@ proof fn Shape.branches_split(self, region: [u8], node: Int) {
     if @is_under(region, block, right) {
       prefix(@size(block), @bit(node) - 1) == 2 * @path(node) + 1
     }
-  } by {
-    if @is_under(region, block, right) { @under_shares_prefix(region, block, right) }
   }
 }
 
@@ -412,9 +389,6 @@ proof fn Shape.branches_are_under(self, region: [u8], node: Int, top: Int) {
   spec (left, right) = (word_at(region, node + 16), word_at(region, node + 24))
   claim left == no_block or @is_under(region, left, top)
   claim right == no_block or @is_under(region, right, top)
-
-  unfold @is_under(region, left, top)
-  unfold @is_under(region, right, top)
 }
 
 proof fn Shape.leftmost_leads_below(self, region: [u8], node: Int, top: Int) {
@@ -440,9 +414,6 @@ pub proof fn Trie.starts_valid(self, region: [u8], table: Int, max_size: Size) {
   require @is_new(table, max_size), 0 < table <= 1 << 56
   require every at in table..@shape.table_end() { word_at(region, at) == 0 }
   claim @is_valid(region)
-
-  zero_has_no_bits()
-  bin_settles_prefix(max_size)
 }
 
 pub proof fn Trie.survives(self, before: [u8], after: [u8]) {
@@ -699,7 +670,6 @@ proof fn Shape.slots_of_heir(self, region: [u8], heir: Int, node: Int) {
     and not node <= slot < node + 32
 
   prove @is_linked_to(region, node) and @is_linked_to(region, heir)
-  prove @has_right_root(region, @bin(node))
   @is_under_root(region, node)
   @under_shares_prefix(region, node, @root(region, @bin(node)))
 }
