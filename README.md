@@ -40,10 +40,10 @@ demo/main.stet draws a region as it's used. Build it with `stet build demo/main.
 
 A block has an 8-byte header, and is rounded up to a multiple of 16, and to at least 32. The region's tables take 1/128 of it, plus a few KB at most. Outside the region, the `ParkHeap` record is about 3 KB, and has a table of 1 to 16 KB.
 
-A region of 2 MiB to 1 GiB is filled with zeros when the heap is made, so that it gets huge pages (storage.stet). That takes about 0.2 ms a MB, and all of the region's memory at once. A larger region takes memory only where it's touched.
+A region of 2 MiB to 1 GiB is filled with zeros when the heap is made, so that it gets huge pages (storage.stet). That takes about 0.2 ms a MB, or 0.12 s for 512 MiB, and all of the region's memory at once, even if you never use it. A larger region takes memory only where it's touched.
 
 ## Speed
-bench/long_run.stet keeps 200,000 blocks live, and replaces one 20 million times, with sizes that drift. That takes about 1.8 s in 512 MiB, and 2.0 s in 160 MiB, where it merges 8,000 times. Over half of that is spent waiting for memory when a long-lived block is freed.
+bench/long_run.stet keeps 200,000 blocks live, and replaces one 20 million times, with sizes that drift. That takes about 1.8 s in 512 MiB, and 2.0 s in 160 MiB, where it merges 8,000 times. Those times include making the heap. Over half of that is spent waiting for memory when a long-lived block is freed.
 
 These are from bench/main.stet, for freeing a random block and allocating another. On a busy machine, all of these times can be several times longer.
 
@@ -59,20 +59,30 @@ These are from bench/main.stet, for freeing a random block and allocating anothe
 Delayed work is paid for by the request that needs it, so this isn't a heap for hard deadlines. Merging a million scattered blocks takes about 0.1 s.
 
 ## What's checked
-**Proved**
-- The four counts in `usage` always add up to its `region`. That each one matches the blocks is only tested.
-- A small request gets the block at the head of its parked list, if that has its alignment, with no search or merge.
-- A `free` that fails changes nothing. Which addresses it refuses is only tested.
-- The arithmetic: a block's size is the least multiple of 16, from 32 up, that holds the request and a header, padding leads to the first aligned address, and the bins of trie.stet are in order of size.
+**Proved,** for the tuned code itself and for any region, calls and bytes that you write. The claims are in parkheap.stet, and those about several calls are in proved.stet.
+- A block is inside the region, has the size and alignment that you asked for, and overlaps no other. It keeps its bytes through any other calls, and through writes to other blocks.
+- `free`, `size_of` and `bytes` accept a live block's address, and refuse any other. A `free` that fails changes nothing.
+- `free` changes the state of its own block and of no other, so it merges nothing. A small block goes on top of the parked ones of its size.
+- A small request gets the block on top of those, if that has its alignment. The block leaves its list and becomes live, with no search or merge.
+- Any other request takes the smallest free block that holds it at its alignment, if there is one. No other block changes, and no merge is recorded.
+- If there's none, the request gets the smallest stretch of unused bytes that holds it. It's refused only once everything is merged, and only if a live block or an end of the heap is in the way at every aligned address.
+- A merge is recorded exactly when a request finds no block and something is unmerged. Its record has that request's number, size and alignment, the reason, the parked bytes, and whether it was served. `reuses`, `searches` and `refusals` count what they say.
+- `live`, `parked` and `free` in `usage` are the totals of the blocks of each kind, `bookkeeping` is the tables and the live blocks' headers and rounding, and the four add up to the region's size. The blocks leave no gaps, and `list_blocks` lists them all, in order.
+- A new heap has all of its region free, apart from at most 1/128 of it and 8 KiB.
 
 The compiler also checks that `allocate` and `free` never use the program's own heap, so a function that calls them can `claim never allocates`.
 
-**Tested,** by comparing every block and statistic with a plain model after each step of random runs (tests/)
-- Blocks are in the region, are aligned, don't overlap, and keep their bytes.
-- A request that isn't served from a parked list takes the smallest suitable block.
-- Nothing is merged until a request finds no block, and each merge is recorded correctly.
-- A request is refused only if no stretch of unused bytes can hold it.
+**Where the proofs stop.** They cover the calls that return or fail. That a call doesn't panic or loop forever is only tested, and so is its speed.
 
-Other tests try every wrong address in a small heap, and test/large.stet runs a 5 GiB region, a million blocks, and 200,000 live blocks in a crowded region.
+**Only tested**
+- A merge's `parked_blocks` and `joins`, and the totals and `recent()` of `merges`.
+- The order of the parked blocks after a search, which may park what's left of a block that it cuts.
 
-**Checked at run time:** every access to the region is in bounds. A negative size, or an alignment that isn't a power of two, panics.
+tests/ also compares every block and statistic with a plain model after each step of random runs, in which blocks hold forged headers and footers. test/large.stet runs a 5 GiB region and a million blocks. It also checks samples of the large requests against a search of every block, among 200,000 live blocks in a crowded region, and in deep tries with sizes of up to 512 MiB.
+
+**Checked at run time:** every access to the region is in bounds, and no sum overflows. A negative size, or an alignment that isn't a power of two, panics.
+
+### Reading the proofs
+layout.stet describes a region as a map of its blocks, which only proofs can see. Each list and trie proves that it holds just what was put in it, and writes only its own words. proofs/arena.stet says how they all agree with the layout, and each step in arena.stet keeps that true. searching.stet and merging.stet are built from those steps. Proving it all afresh takes a few minutes.
+
+Your own claims can use `is_live`, `contents`, `keeps_block` and `parked_for`, as proved.stet does. Your `stet prove` then proves the heap's claims that yours rest on.
