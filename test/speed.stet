@@ -1,0 +1,40 @@
+// Checks that an aligned request stays quick, however many free blocks it can't use.
+import parkheap { ParkHeap }
+import random
+
+const hole_count = 30_000
+
+// These requests take a few microseconds each, and hundreds if they look at every hole.
+const time_per_request = 100us
+
+fn check_time(start: MonotonicTime, requests: Size, load: Str) {
+  mean = (Clock.monotonic() - start) / requests
+  if mean > time_per_request {
+    Log.line("{load}: {mean} a request")
+    panic("expected that requests stay quick")
+  }
+}
+
+// Leaves free blocks of one to two times `scale` bytes, with live ones between them.
+fn make_holes(edit heap: ParkHeap, edit rng: random.Rng, scale: Size) {
+  var holes = List<Int>()
+  for _ in 0..hole_count {
+    holes.push(heap.allocate(scale + rng.below(scale)))
+    _ = heap.allocate(24)
+  }
+
+  for hole in holes { heap.free(hole) }
+}
+
+// Each hole is larger than a page and has the start of one, but only half of them hold a whole one.
+fn pages_among_holes() {
+  var heap = ParkHeap.new(512 << 20), rng = random.new(1)
+  make_holes(edit heap, edit rng, 4096)
+  start = Clock.monotonic()
+  for _ in 0..hole_count { _ = heap.allocate(4096, 4096) }
+  check_time(start, hole_count, "pages among holes")
+}
+
+fn main() {
+  pages_among_holes()
+}
