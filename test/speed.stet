@@ -35,6 +35,35 @@ fn pages_among_holes() {
   check_time(start, hole_count, "pages among holes")
 }
 
+// Several alignments take turns, with sizes that are near the holes', and some blocks are freed.
+fn drawn_load(seed: Int) {
+  var rng = random.new(seed), live = List<Int>()
+  scale = 64 << (seed % 8)
+  var heap = ParkHeap.new(min(8 * scale * hole_count, 1 << 30))
+  make_holes(edit heap, edit rng, scale)
+
+  // A refusal merges the holes. Small ones are parked until then, so no search would meet them.
+  if scale < 512 or rng.chance(0.5) {
+    _ = heap.allocate(heap.usage.region) catch _ {}
+  }
+
+  kinds = List.filled_by(rng.between(1, 4), _ => {
+    (rng.between(scale / 2, scale), (scale / 2) << rng.below(4))
+  })
+
+  spread = [1, scale / 2][rng.below(2)]
+  freed_share = [0.0, 0.3][rng.below(2)]
+  start = Clock.monotonic()
+  for step in 0..hole_count {
+    (size, alignment) = kinds[step % kinds.size]
+    live.push(heap.allocate(size + rng.below(spread), alignment) catch _ { continue })
+    if rng.chance(freed_share) { heap.free(live.swap_remove(rng.below(live.size))) }
+  }
+
+  check_time(start, hole_count, "the load with seed {seed}")
+}
+
 fn main() {
   pages_among_holes()
+  for seed in 0..32 { drawn_load(seed) }
 }
