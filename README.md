@@ -35,7 +35,7 @@ demo/main.stet draws a region as it's used. Build it with `stet build demo/main.
 
 ## How it works
 - **A small block** (up to 488 bytes) is parked when it's freed, on a list for its size that runs through the blocks' own bytes. The next request of that size pops it.
-- **Any other request** takes the smallest free block that holds it at its alignment, from a trie that branches on the bits of the size (trie.stet). Its top levels are flattened into tables. For sizes below 8 KiB, or less in a region under 2 MiB, all its levels are, so the usual search reads no block (size_lists.stet). If searches keep passing over blocks for their alignment, those go to a second trie, where later requests can rule out many at once (misfits.stet).
+- **Any other request** takes the smallest free block that holds it at its alignment, from a trie that branches on the bits of the size (trie.stet). Its top levels are flattened into tables. For sizes below 8 KiB, or less in a region under 2 MiB, all its levels are, so the usual search reads no block (size_lists.stet). If searches keep passing over blocks for their alignment, those go to a second trie, where later requests can rule out many at once (misfits.stet). A search that finds no room in one of its branches leaves a note there, so that the next needn't look again (room_notes.stet).
 - **If there's no such block,** everything that was freed since the last merge is merged with its neighbors, and the search is repeated. Only then is a request refused. The reason that's recorded is `fragmented` (enough bytes, but no block large enough), `misaligned` (a block large enough, but not at that alignment) or `exhausted` (not enough bytes).
 
 A block has an 8-byte header, and is rounded up to a multiple of 16, and to at least 32. The region's tables take 1/128 of it, plus a few KB at most. Outside the region, the `ParkHeap` record is about 3 KB, and has a table of 1 to 16 KB.
@@ -78,7 +78,7 @@ The compiler also checks that `allocate` and `free` never use the program's own 
 - A merge's `parked_blocks` and `joins`, and the totals and `recent()` of `merges`.
 - The order of the parked blocks after a search, which may park what's left of a block that it cuts.
 
-tests/ also compares every block and statistic with a plain model after each step of random runs, in which blocks hold forged headers and footers. test/large.stet runs a 5 GiB region and a million blocks. It also checks samples of the large requests against a search of every block, among 200,000 live blocks in a crowded region, and in deep tries with sizes of up to 512 MiB.
+tests/ also compares every block and statistic with a plain model after each step of random runs, in which blocks hold forged headers and footers. test/large.stet runs a 5 GiB region and a million blocks. It also checks samples of the large requests against a search of every block, among 200,000 live blocks in a crowded region, and in deep tries with sizes of up to 512 MiB. test/speed.stet times aligned requests among 30,000 holes that are large enough, but often not at that alignment.
 
 **Checked at run time:** every access to the region is in bounds, and no sum overflows. A negative size, or an alignment that isn't a power of two, panics.
 

@@ -407,7 +407,7 @@ fn Arena.add_misfit(edit self, block: Int, size: Int, is_unmerged: Bool) {
   spec start = @view()
   proof unfold start.is_sound_but(block)
   @misfits.insert(edit @region, block, size)
-  proof start.survives(@region, :misfits, block, block, block + misfits.link_bytes(size))
+  proof start.survives(@region, :misfits, block, block, block + misfits.used_bytes(size))
   @layout = proof_only(@layout.with_state(block, free_state(is_unmerged)))
   proof {
     start.layout.relabeling_is_sound(@region, block, free_state(is_unmerged))

@@ -10,14 +10,19 @@
 // third is its reach, which no alignment that's found in it or below it exceeds. Most gaps hold no
 // aligned address at all, so that rules out many sizes at once. The reach may be too high after a
 // removal, until a search lowers it.
+//
+// That leaves blocks that hold an aligned address, but too near their end. Large ones come in so
+// many sizes that a path rules out few of them, so a search that finds no room in a branch notes
+// that in its top block (room_notes.stet). The note stands until a block is added to the branch.
 
-part proofs/misfits
+part proofs/misfits, proofs/misfit_notes
 
 import ./blocks {
-  fits, gap_to, granule, header_size, min_block, no_block, number_at, padding, set_word, touches,
-  word, word_at, word_size,
+  fits, gap_to, granule, header_size, min_block, min_large_block, no_block, number_at, padding,
+  set_word, touches, word, word_at, word_size,
 }
 import ./proofs/bits { lowest_bit_from, without_lowest_bit }
+import ./room_notes
 
 // The table of roots is in the region, at `table`. `occupied` has a bit for each root with a block.
 pub type Misfits { table: Int, occupied: u64 = 0, pub readonly shape: ProofOnly<Shape> }
@@ -67,7 +72,9 @@ internal fn Misfits.insert(edit self, edit region: [u8], block: Int, size: Int) 
     number_at(region, block) == size
   claim @is_valid(region) and @shape.adds((old self).shape, block, size)
   claim every at: Int {
-    @shape.owns(at) or word_at(region, at) == word_at(old region, at)
+    (old self).shape.owns(at)
+      or uses_word(block, size, at)
+      or word_at(region, at) == word_at(old region, at)
   }
 
   spec (before, first) = (self, region)
@@ -85,11 +92,15 @@ internal fn Misfits.insert(edit self, edit region: [u8], block: Int, size: Int) 
     widths_order_sizes()
     linking_keeps_shape(before.shape, cleared, region, block, member)
     @shape.is_under_root(region, block)
+    before.shape.notes_survive(cleared, region)
   }
+
+  @clear_notes(edit region, block, size)
+  proof linking_keeps_notes(before.shape, cleared, region, block, member)
 }
 
-// Returns the empty slot where a block belongs, with its path, and raises the reach of
-// each node on the way there.
+// Returns the empty slot where a block belongs, with its path. It raises the reach of each node on
+// the way there, and clears its notes.
 inline fn Misfits.make_way(
   self,
   edit region: [u8],
@@ -98,20 +109,25 @@ inline fn Misfits.make_way(
   reach: Int,
 ) -> (Int, Path) {
   proved require @shape.matches(region), @table == @shape.table, @shape.has_room_for(block, size)
-  claim @shape.matches(region) and @shape.changes_only_reaches(old region, region)
+  claim @shape.matches(region) and @shape.keeps_links(old region, region)
   claim word_at(region, result.0) == no_block
   claim @shape.is_slot_for(region, block, @shape.new_member(size, result.0, result.1), reach)
+  claim @shape.adds_no_notes(old region, region) and @shape.has_no_notes_above(region, result.0)
 
+  spec first = region
   proof root_covers(block, size)
 
   var slot = @root_slot(width(size)), path = Path.root(width(size))
   while word(region, slot) != no_block {
     // The path covers the block, and the node above the slot already has enough reach.
     invariant @shape.is_slot_for(region, block, @shape.new_member(size, slot, path), reach)
+    invariant @shape.adds_no_notes(first, region) and @shape.has_no_notes_above(region, slot)
 
     node = word(region, slot)
     proof @shape.slot_holds_node(region, block, @shape.new_member(size, slot, path), reach)
     @change_reach(edit region, node, size, max(reach_of(region, node, size), reach))
+    @clear_notes(edit region, node, size)
+    proof @shape.is_under_same_as_parent(node)
     side = path.side_for(block, size)
     below = path.extended(side)
     proof step_covers(path, below, block, size)
@@ -133,18 +149,26 @@ internal fn Misfits.remove(edit self, edit region: [u8], block: Int, size: Int) 
   slot = @slot_of(region, block, size)
   (leaf, leaf_slot) = @leaf_below(region, block, slot)
   set_word(edit region, leaf_slot, no_block)
-  proof unlinking_keeps_shape(shape, first, region, leaf)
+  proof {
+    shape.owns_words_of(first, leaf)
+    prove every at: Int { shape.owns(at) or word_at(region, at) == word_at(first, at) }
+    unlinking_keeps_shape(shape, first, region, leaf)
+    shape.notes_survive(first, region)
+    unlinking_keeps_notes(shape, first, region, leaf)
+  }
+
   @shape = proof_only(@shape.without(leaf))
   if leaf != block {
-    spec (pruned, middle) = (@shape, region)
-    (left, right) = (word(region, branch_slot(block, 0)), word(region, branch_slot(block, 1)))
-    reach = reach_of(region, block, size)
-    set_word(edit region, branch_slot(leaf, 0), left)
-    set_word(edit region, branch_slot(leaf, 1), right)
-    set_reach(edit region, leaf, size, reach)
-    set_word(edit region, slot, leaf)
-    @shape = proof_only(@shape.handed_over(block, leaf, shape.size(leaf), left, right))
-    proof inheriting_keeps_shape(pruned, middle, region, block, leaf, shape.size(leaf))
+    spec middle = region
+    prove number_at(region, leaf) == shape.size(leaf)
+    @hand_over(edit region, block, size, slot, leaf)
+    @clear_notes(edit region, leaf, size)
+    proof {
+      inheriting_keeps_notes(shape, first, middle, region, block, leaf)
+      shape.without(leaf).owns_no_more_than(shape, leaf)
+      @shape.owns_no_more_than(shape, block)
+      prove every at: Int { shape.owns(at) or word_at(region, at) == word_at(first, at) }
+    }
   }
 
   prove @shape.matches(region) and @shape.drops(shape, block)
@@ -157,10 +181,59 @@ internal fn Misfits.remove(edit self, edit region: [u8], block: Int, size: Int) 
   proof shape.is_under_root(first, block)
 }
 
+// Puts a block that has been unlinked from below this one in its slot.
+inline fn Misfits.hand_over(
+  edit self,
+  edit region: [u8],
+  block: Int,
+  size: Int,
+  slot: Int,
+  heir: Int,
+) {
+  spec was = (old self).shape
+  spec heir_size = number_at(old region, heir)
+  proved require was.matches(region),
+    was.has(block),
+    was.size(block) == size,
+    slot == was.slot(block)
+  proved require was.can_inherit(region, block, heir, heir_size)
+  claim identical(self, Misfits {
+    ..old self,
+    shape: was.handed_over(
+      block,
+      heir,
+      heir_size,
+      word_at(old region, block),
+      word_at(old region, block + 8),
+    ),
+  })
+
+  claim @shape.matches(region) and @shape.adds(was.without(block), heir, heir_size)
+  claim was.adds_no_notes(old region, region) and was.relinks(old region, region, slot, heir)
+  claim every at: Int {
+    was.owns(at) or uses_word(heir, heir_size, at) or word_at(region, at) == word_at(old region, at)
+  }
+
+  spec (shape, first) = (@shape, region)
+  prove shape.is_linked_to(region, block) and shape.is_in_place(region, block)
+  (left, right) = (word(region, branch_slot(block, 0)), word(region, branch_slot(block, 1)))
+  reach = reach_of(region, block, size)
+  set_word(edit region, branch_slot(heir, 0), left)
+  set_word(edit region, branch_slot(heir, 1), right)
+  set_reach(edit region, heir, size, reach)
+  prove blocks.differs_only_in(first, region, heir, heir + link_bytes(size))
+  set_word(edit region, slot, heir)
+  @shape = proof_only(@shape.handed_over(block, heir, number_at(first, heir), left, right))
+  proof {
+    inheriting_keeps_shape(shape, first, region, block, heir, number_at(first, heir))
+    shape.notes_survive(first, region)
+  }
+}
+
 // Returns a leaf and its slot. That's the block itself if it has no branches.
 inline fn Misfits.leaf_below(self, region: [u8], block: Int, slot: Int) -> (Int, Int) {
   proved require @shape.matches(region), @shape.has(block), slot == @shape.slot(block)
-  claim @shape.has(result.0)
+  claim @shape.is_under(result.0, block)
     and result.1 == @shape.slot(result.0)
     and @shape.belongs_under(region, result.0, block)
   claim word_at(region, result.0) == no_block and word_at(region, result.0 + 8) == no_block
@@ -187,7 +260,7 @@ internal fn Misfits.improve_on(
   size: Int,
   alignment: Int,
 ) -> Int {
-  proved require @is_valid(region), 32 <= size <= 1 << 56, alignment.is_power_of_two()
+  proved require @is_valid(region), 32 <= size <= 1 << 56, room_notes.is_alignment(alignment)
   spec rival_size = if rival == no_block { Int.max_value() } else { number_at(old region, rival) }
   claim @is_valid(region)
   claim every at: Int {
@@ -212,7 +285,8 @@ internal fn Misfits.improve_on(
   var search = Search { size, alignment, best: rival, best_size }
   var widths = @occupied & (u64.max_value() <<% width(size))
   while widths != 0 {
-    invariant shape.matches(region) and shape.changes_only_reaches(first, region)
+    invariant shape.matches(region) and shape.keeps_links(first, region)
+    invariant shape.has_true_notes(region)
     invariant (search.best == rival and search.best_size == best_size)
       or (shape.has_found(search) and search.best_size < best_size)
     invariant every bit in 0..64 {
@@ -236,7 +310,7 @@ internal fn Misfits.improve_on(
     path = Path.root(lowest)
     if path.lowest >= search.best_size { break }
     prove shape.has_right_root(region, lowest)
-    @visit(edit search, edit region, word(region, @root_slot(lowest)), path)
+    _ = @visit(edit search, edit region, word(region, @root_slot(lowest)), path)
     widths &= widths - 1
   }
 
@@ -271,41 +345,49 @@ inline fn Path.side_for(self, block: Int, size: Int) -> Int {
 
 type Search { size: Int, alignment: Int, best: Int, best_size: Int }
 
-fn Misfits.visit(self, edit search: Search, edit region: [u8], node: Int, path: Path) {
+// Returns a room that no block in the branch exceeds, at the search's alignment.
+fn Misfits.visit(self, edit search: Search, edit region: [u8], node: Int, path: Path) -> Int {
   proved require @shape.matches(region), @shape.has(node), path == @shape.path(node)
-  proved require 32 <= search.size <= 1 << 56, search.alignment.is_power_of_two()
-  claim @shape.matches(region) and @shape.changes_only_reaches(old region, region)
+  proved require 32 <= search.size <= 1 << 56, room_notes.is_alignment(search.alignment)
+  proved require @shape.has_true_notes(region)
+  claim @shape.matches(region) and @shape.keeps_links(old region, region)
   claim @shape.lowers_reaches(old region, region, @shape.depth(node))
   claim @shape.improves(old search, search) and @shape.has_searched(search, node)
+  claim @shape.has_true_notes(region) and @shape.has_at_most(node, search.alignment, result)
 
   spec (shape, first, start) = (@shape, region, search)
-  proof shape.bounds_what_fits(region, node, search.size, search.alignment)
-  least_needed = search.size + (path.low_padding & (search.alignment - 1))
-  if least_needed >= path.lowest + path.span or max(path.lowest, search.size) >= search.best_size {
-    return
+  proof shape.bounds_room(region, node, search.alignment)
+  bound = path.lowest + path.span - 1 - (path.low_padding & (search.alignment - 1))
+  if bound < search.size or max(path.lowest, search.size) >= search.best_size { return bound }
+  if reach_of(region, node, path.lowest) < search.alignment { return min_block - 1 }
+  if has_notes(path.lowest) {
+    noted = room_notes.get(region, node, search.alignment)
+    if noted < search.size { return noted }
   }
 
-  if reach_of(region, node, path.lowest) < search.alignment { return }
-
   node_size = header_size(region, node)
-  if search.size + padding(node, search.alignment) <= node_size < search.best_size {
+  var room = node_size - padding(node, search.alignment)
+  if search.size <= room and node_size < search.best_size {
     (search.best, search.best_size) = (node, node_size)
   }
 
   var reach = own_reach(node, node_size)
   for side in 0..2 {
-    invariant shape.matches(region) and shape.changes_only_reaches(first, region)
+    invariant shape.matches(region) and shape.keeps_links(first, region)
     invariant shape.lowers_reaches(first, region, shape.depth(node) + 1)
     invariant shape.improves(start, search)
+    invariant shape.has_true_notes(region) and room >= shape.room(node, search.alignment)
     invariant reach_for(node, node_size) <= reach <= shape.reach(first, node)
     invariant if side >= 1 {
       shape.has_searched(search, word_at(first, node))
         and shape.is_within(region, word_at(first, node), reach)
+        and shape.has_at_most(word_at(first, node), search.alignment, room)
     }
 
     invariant if side >= 2 {
       shape.has_searched(search, word_at(first, node + 8))
         and shape.is_within(region, word_at(first, node + 8), reach)
+        and shape.has_at_most(word_at(first, node + 8), search.alignment, room)
     }
 
     prove shape.has_right_branch(region, node, 0) and shape.has_right_branch(region, node, 1)
@@ -313,12 +395,19 @@ fn Misfits.visit(self, edit search: Search, edit region: [u8], node: Int, path: 
     if below == no_block { continue }
 
     // allow(may-not-terminate): a path has at most one step for each bit of a size and an address.
-    @visit(edit search, edit region, below, path.extended(side))
+    room = max(room, @visit(edit search, edit region, below, path.extended(side)))
     reach = max(reach, reach_of(region, below, node_size))
   }
 
   proof shape.branches_split(first, node)
+  spec searched = region
   @change_reach(edit region, node, node_size, reach)
+  proof shape.notes_stay_true(searched, region)
+  if room < search.size and has_notes(node_size) {
+    @add_note(edit region, node, search.alignment, room)
+  }
+
+  room
 }
 
 // A block can be cut at an address with some alignment only if this is at least that alignment.
@@ -344,12 +433,49 @@ inline fn set_reach(edit region: [u8], node: Int, size: Int, reach: Int) {
 inline fn Misfits.change_reach(self, edit region: [u8], node: Int, size: Int, reach: Int) {
   proved require @shape.matches(region), @shape.has(node), (size >= 64) == (@shape.size(node) >= 64)
   proved require if size >= 64 { @shape.allows_reach(region, node, reach) }
-  claim @shape.matches(region) and @shape.changes_only_reaches(old region, region)
+  claim @shape.matches(region) and @shape.keeps_links(old region, region)
   claim @shape.has_new_reach(old region, region, node, reach)
+    and @shape.adds_no_notes(old region, region)
 
   spec first = region
   set_reach(edit region, node, size, reach)
   proof new_reach_keeps_shape(@shape, first, region, node, reach)
+  proof @shape.notes_survive(first, region)
+}
+
+// Small blocks have no space for notes, and come in too few sizes to need them. As with a reach,
+// the size can be that of any block under the same root.
+inline fn has_notes(size: Int) -> Bool { size >= min_large_block }
+
+inline fn Misfits.clear_notes(self, edit region: [u8], node: Int, size: Int) {
+  proved require @shape.matches(region),
+    @shape.has(node),
+    (size >= 512) == (@shape.size(node) >= 512)
+  claim @shape.matches(region) and @shape.changes_only_notes(old region, region)
+  claim @shape.adds_no_notes(old region, region) and @shape.has_no_notes(region, node)
+
+  spec first = region
+  if has_notes(size) {
+    room_notes.clear(edit region, node)
+    proof new_notes_keep_shape(@shape, first, region, node)
+  }
+}
+
+inline fn Misfits.add_note(self, edit region: [u8], node: Int, alignment: Int, room: Int) {
+  proved require @shape.matches(region), @shape.has(node), @shape.size(node) >= 512
+  proved require @shape.has_true_notes(region),
+    room_notes.is_alignment(alignment),
+    @shape.has_at_most(node, alignment, room)
+  claim @shape.matches(region) and @shape.changes_only_notes(old region, region)
+  claim @shape.has_true_notes(region)
+
+  spec first = region
+  room_notes.put(edit region, node, alignment, room)
+  proof {
+    new_notes_keep_shape(@shape, first, region, node)
+    unfold @shape.has_true_notes(first)
+    unfold @shape.has_true_notes(region)
+  }
 }
 
 fn Misfits.slot_of(self, region: [u8], block: Int, size: Int) -> Int {

@@ -1,9 +1,9 @@
 import random
 
-// Only the start of a block is touched, so these can be 48 bytes apart whatever their sizes.
+// Only the start of a block is touched, so these can be 528 bytes apart whatever their sizes.
 test "the search finds what a search of every block finds" (seed: u32) {
-  var rng = random.new(seed), region = List.filled(8192, u8(0)), misfits = Misfits.new(8, 1 << 41)
-  var held = List<Int>(), spare = List.filled_by(150, i => 512 + 48 * i)
+  var rng = random.new(seed), region = List.filled(80_000, u8(0)), misfits = Misfits.new(8, 1 << 41)
+  var held = List<Int>(), spare = List.filled_by(150, i => 512 + 528 * i)
   rng.shuffle(edit spare)
 
   // A narrow range of sizes makes for branches on the address.

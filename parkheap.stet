@@ -16,6 +16,7 @@ import ./layout { Layout, State, Tile }
 import ./merges
 import ./misfits { Misfits }
 import ./parked { Parked }
+import ./room_notes
 import ./size_lists { ListIndex, SizeLists }
 import ./storage
 import ./trie { Trie }

@@ -172,6 +172,11 @@ spec fn same_header(before: [u8], after: [u8], block: Int) -> Bool {
   word_at(after, block - 8) == word_at(before, block - 8)
 }
 
+spec fn same_unmerged_item(before: [u8], after: [u8], block: Int) -> Bool {
+  word_at(after, block + 32) == word_at(before, block + 32)
+    and word_at(after, block + 40) == word_at(before, block + 40)
+}
+
 spec fn Arena.has_same_free_lists(self, before: Arena) -> Bool {
   identical((@lists, @trie, @misfits), (before.lists, before.trie, before.misfits))
 }
@@ -201,7 +206,7 @@ spec fn View.is_link_word(self, writer: Writer, block: Int, at: Int) -> Bool {
     or (writer is :trie and @trie.shape.has(block) and touches(at, block, block + 32))
     or (writer is :misfits
       and @misfits.shape.has(block)
-      and touches(at, block, block + misfits.link_bytes(@layout.size(block))))
+      and misfits.uses_word(block, @layout.size(block), at))
     or (writer is :unmerged and @unmerged.has(block) and touches(at, block + 32, block + 48))
 }
 
@@ -212,7 +217,7 @@ spec fn View.allows(self, after: [u8], writer: Writer, held: Int, low: Int, high
     and (low == high
       or (@layout.state(held) is :held
         and held - 8 <= low < high <= held + @layout.size(held) - 8
-        and (high <= held + 32 or not @unmerged.has(held))))
+        and (same_unmerged_item(@region, after, held) or not @unmerged.has(held))))
     and every at: Int {
       word_at(after, at) == word_at(@region, at)
         or @owns(writer, at)
@@ -332,7 +337,7 @@ proof fn View.has_block(self, block: Int) {
 // Searches
 
 spec fn is_request(block_size: Int, alignment: Int) -> Bool {
-  32 <= block_size <= 1 << 56 and block_size % 16 == 0 and alignment.is_power_of_two()
+  32 <= block_size <= 1 << 56 and block_size % 16 == 0 and room_notes.is_alignment(alignment)
 }
 
 // A search may move free blocks between lists, but nothing else.

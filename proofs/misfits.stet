@@ -56,22 +56,37 @@ spec fn reach_for(block: Int, size: Int) -> Int {
   if 0 < block <= 1 << 56 and 32 <= size <= 1 << 56 { (block - 1) ^ (block + size - 32) } else { 0 }
 }
 
-// How many of a block's bytes the trie uses.
-pub spec fn link_bytes(size: Int) -> Int {
+// How many of a block's bytes its branches and reach take.
+spec fn link_bytes(size: Int) -> Int {
   if size >= 64 { 24 } else { 16 }
+}
+
+pub spec fn used_bytes(size: Int) -> Int {
+  if size >= 512 { room_notes.stop } else { link_bytes(size) }
+}
+
+// Whether a word has a byte of a block's links or notes.
+pub spec fn uses_word(block: Int, size: Int, at: Int) -> Bool {
+  touches(at, block, block + link_bytes(size))
+    or (size >= 512 and touches(at, block + room_notes.start, block + room_notes.stop))
+}
+
+// How far it has to be from a block to the next one in the trie.
+spec fn spacing(size: Int) -> Int {
+  if size >= 512 { 512 } else { 32 }
 }
 
 // The words that the trie may write.
 pub spec fn Shape.owns(self, at: Int) -> Bool {
-  touches(at, @table, @table_end()) or any block: Int {
-    @has(block) and touches(at, block, block + link_bytes(@size(block)))
-  }
+  touches(at, @table, @table_end())
+    or any block: Int { @has(block) and uses_word(block, @size(block), at) }
 }
 
 // The words that the trie depends on.
 pub spec fn Shape.reads(self, at: Int) -> Bool {
   @table <= at <= @table_end() - 8 or any block: Int {
-    @has(block) and block - 8 <= at <= block + link_bytes(@size(block)) - 8
+    @has(block)
+      and (block - 8 <= at <= block + link_bytes(@size(block)) - 8 or @is_note_word(block, at))
   }
 }
 
@@ -80,7 +95,9 @@ pub spec fn Shape.has_room_for(self, block: Int, size: Int) -> Bool {
     and block % 16 == 0
     and 32 <= size <= @max_size
     and every other: Int {
-      if @has(other) { other + 32 <= block or block + 32 <= other }
+      if @has(other) {
+        other + spacing(@size(other)) <= block or block + spacing(size) <= other
+      }
     }
 }
 
@@ -155,10 +172,13 @@ pub spec fn Misfits.has_every_width(self) -> Bool {
 
 pub spec fn Misfits.is_valid(self, region: [u8]) -> Bool {
   opaque
-  @table == @shape.table and @shape.matches(region) and every width in 0..64 {
-    has_bit(@occupied, width)
-      == (width <= width_of(@shape.max_size) and @shape.root(region, width) != no_block)
-  }
+  @table == @shape.table
+    and @shape.matches(region)
+    and @shape.has_true_notes(region)
+    and every width in 0..64 {
+      has_bit(@occupied, width)
+        == (width <= width_of(@shape.max_size) and @shape.root(region, width) != no_block)
+    }
 }
 
 spec fn Shape.matches(self, region: [u8]) -> Bool {
@@ -186,7 +206,7 @@ spec fn Shape.is_spaced(self) -> Bool {
     })
     and every a: Int {
       every b: Int {
-        if @has(a) and @has(b) and a < b { a + 32 <= b }
+        if @has(a) and @has(b) and a < b { a + spacing(@size(a)) <= b }
       }
     }
 }
@@ -254,8 +274,10 @@ spec fn Shape.is_branch_for(
     and reach <= @reach(region, node)
 }
 
-spec fn Shape.parent(self, block: Int) -> Int {
-  if @has(@slot(block)) { @slot(block) } else { @slot(block) - 8 }
+spec fn Shape.parent(self, block: Int) -> Int { @owner(@slot(block)) }
+
+spec fn Shape.owner(self, slot: Int) -> Int {
+  if @has(slot) { slot } else { slot - 8 }
 }
 
 spec fn Shape.is_under(self, block: Int, top: Int) -> Bool {
@@ -315,7 +337,9 @@ spec fn Path.covers(self, block: Int, size: Int) -> Bool {
   opaque
 
   claim if result {
-    @lowest <= size < @lowest + @span and (@lowest >= 64) == (size >= 64)
+    @lowest <= size < @lowest + @span
+      and (@lowest >= 64) == (size >= 64)
+      and (@lowest >= 512) == (size >= 512)
   }
 
   0 < block <= 1 << 56
@@ -326,6 +350,7 @@ spec fn Path.covers(self, block: Int, size: Int) -> Bool {
     and @next_bit.is_power_of_two()
     and @lowest <= size < @lowest + @span
     and (@lowest >= 64 or @lowest + @span <= 64)
+    and (@lowest >= 512 or @lowest + @span <= 512)
     and @lowest >= 0
     and (@lowest & (@span - 1)) == 0
     and (-block & (@next_bit - 1)) == @low_padding
@@ -363,6 +388,7 @@ proof fn root_covers(block: Size, size: Size) {
   prove least.is_power_of_two()
     and least <= size < 2 * least
     and (least == 32 or least >= 64)
+    and (least <= 256 or least >= 512)
     and (least & (least - 1)) == 0
 }
 
@@ -426,18 +452,14 @@ proof fn reach_bounds_alignment(block: Size, size: Size, alignment: Int) {
   claim (block - 1) ^ (block + size - 32) >= alignment by bits
 }
 
-proof fn path_bounds_fit(path: Path, block: Int, size: Int, needed: Int, alignment: Int) {
-  require path.covers(block, size),
-    needed >= 32,
-    alignment <= Int.max_value(),
-    alignment.is_power_of_two(),
-    fits(block, size, needed, alignment)
-  claim needed + (path.low_padding & (alignment - 1)) <= size
-    and reach_for(block, size) >= alignment
+proof fn path_bounds_room(path: Path, block: Int, size: Int, alignment: Int) {
+  require path.covers(block, size), room_notes.is_alignment(alignment)
+  claim path.low_padding & (alignment - 1) <= gap_to(block, alignment)
+  claim if fits(block, size, 32, alignment) { reach_for(block, size) >= alignment }
 
   blocks.gap_is_low_bits(block, alignment)
   low_padding_is_less(block, path.next_bit, alignment)
-  reach_bounds_alignment(block, size, alignment)
+  if fits(block, size, 32, alignment) { reach_bounds_alignment(block, size, alignment) }
 }
 
 // Searches
@@ -473,7 +495,7 @@ proof fn Shape.slot_holds_node(self, region: [u8], block: Int, member: Member, r
     and @slot(node) == member.slot
     and @path(node) == member.path
     and @width(node) == width_of(member.size)
-  claim (@size(node) >= 64) == (member.size >= 64)
+  claim (@size(node) >= 64) == (member.size >= 64) and (@size(node) >= 512) == (member.size >= 512)
   claim if member.size >= 64 {
     @allows_reach(region, node, max(@reach(region, node), reach))
   }
@@ -554,25 +576,26 @@ proof fn Shape.under_belongs(self, region: [u8], block: Int, top: Int) {
   @covers_from_above(region, block, top, block, @size(block))
 }
 
-proof fn Shape.bounds_what_fits(self, region: [u8], node: Int, needed: Int, alignment: Int) {
-  require @matches(region),
-    @has(node),
-    needed >= 32,
-    alignment <= Int.max_value(),
-    alignment.is_power_of_two()
+// The three ways to rule out a branch: by its path, its reach and its note.
+proof fn Shape.bounds_room(self, region: [u8], node: Int, alignment: Int) {
+  require @matches(region), @has_true_notes(region), @has(node), room_notes.is_alignment(alignment)
 
   spec path = @path(node)
   claim every block: Int {
-    if @is_under(block, node) and @holds(block, needed, alignment) {
-      needed + (path.low_padding & (alignment - 1)) < path.lowest + path.span
+    if @is_under(block, node) {
+      @room(block, alignment) + (path.low_padding & (alignment - 1)) < path.lowest + path.span
         and @size(block) >= path.lowest
-        and @reach(region, node) >= alignment
+        and (@room(block, alignment) < 32 or @reach(region, node) >= alignment)
     }
   } by {
-    if @is_under(block, node) and @holds(block, needed, alignment) {
+    if @is_under(block, node) {
       @under_belongs(region, block, node)
-      path_bounds_fit(path, block, @size(block), needed, alignment)
+      path_bounds_room(path, block, @size(block), alignment)
     }
+  }
+
+  claim @has_at_most(node, alignment, @note(region, node, alignment)) by {
+    unfold @has_true_notes(region)
   }
 }
 
@@ -616,7 +639,7 @@ spec fn Shape.allows_reach(self, region: [u8], node: Int, reach: Int) -> Bool {
     and if @has(@parent(node)) { reach <= @reach(region, @parent(node)) }
 }
 
-spec fn Shape.changes_only_reaches(self, before: [u8], after: [u8]) -> Bool {
+spec fn Shape.keeps_links(self, before: [u8], after: [u8]) -> Bool {
   (every at: Int { @owns(at) or word_at(after, at) == word_at(before, at) })
     and (every width in 0..=width_of(@max_size) { @root(after, width) == @root(before, width) })
     and every block: Int {
@@ -651,7 +674,7 @@ proof fn new_reach_keeps_shape(shape: Shape, before: [u8], after: [u8], node: In
   require shape.matches(before),
     shape.has(node),
     if shape.size(node) >= 64 { shape.allows_reach(before, node, reach) }
-  require shape.changes_only_reaches(before, after), shape.has_new_reach(before, after, node, reach)
+  require shape.keeps_links(before, after), shape.has_new_reach(before, after, node, reach)
   claim shape.matches(after)
 
   now = shape
@@ -686,6 +709,9 @@ pub proof fn Misfits.survives(self, before: [u8], after: [u8]) {
   claim @is_valid(after)
 
   prove @shape.relinks(before, after, no_block, no_block)
+
+  @shape.notes_survive(before, after)
+  @shape.notes_stay_true(before, after)
 }
 
 // Whether the trie's words are as they were, except that one slot now links to this item.
@@ -769,6 +795,31 @@ proof fn unlinking_keeps_shape(shape: Shape, before: [u8], after: [u8], leaf: In
   }
 }
 
+proof fn Shape.owns_no_more_than(self, before: Shape, block: Int) {
+  require @drops(before, block)
+  claim every at: Int {
+    if @owns(at) { before.owns(at) }
+  }
+}
+
+proof fn Shape.owns_words_of(self, region: [u8], block: Int) {
+  require @matches(region), @has(block)
+  claim every at: Int {
+    if touches(at, @slot(block), @slot(block) + 8) or uses_word(block, @size(block), at) {
+      @owns(at)
+    }
+  }
+
+  prove @is_linked_to(region, block) and @is_in_place(region, block)
+}
+
+spec fn Shape.can_inherit(self, region: [u8], block: Int, heir: Int, size: Int) -> Bool {
+  @has_room_for(heir, size)
+    and @path(block).covers(heir, size)
+    and width_of(size) == @width(block)
+    and reach_for(heir, size) <= @reach(region, block)
+}
+
 proof fn inheriting_keeps_shape(
   shape: Shape,
   before: [u8],
@@ -780,10 +831,7 @@ proof fn inheriting_keeps_shape(
   spec (left, right) = (word_at(before, block), word_at(before, block + 8))
   spec now = shape.handed_over(block, heir, size, left, right)
 
-  require shape.matches(before), shape.has(block), shape.has_room_for(heir, size)
-  require shape.path(block).covers(heir, size),
-    width_of(size) == shape.width(block),
-    reach_for(heir, size) <= shape.reach(before, block)
+  require shape.matches(before), shape.has(block), shape.can_inherit(before, block, heir, size)
   require shape.relinks(before, after, shape.slot(block), heir)
   require number_at(after, heir) == size,
     word_at(after, heir) == left,

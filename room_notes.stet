@@ -1,0 +1,101 @@
+// What searches have learned about a branch of the misfits' trie, kept in the large block at its
+// top. A block's *room* at an alignment is how much of it is left after its padding. For each
+// alignment, a note gives a room that no block in the branch exceeds.
+//
+// The notes follow the block's item in the unmerged list. Their first word has the bit of each
+// alignment that has a note, so that one write clears them all. Then comes a word for each.
+import ./blocks { differs_only_in, set_word, word, word_at, word_size }
+
+// No region is larger than this.
+pub const max_alignment = 1 << 48
+
+// Where the notes start and stop, from a block's address.
+pub const start = 6 * word_size
+pub const stop = start + 50 * word_size
+
+const no_note = Int.max_value()
+
+internal inline fn clear(edit region: [u8], block: Int) {
+  claim every alignment: Int { note_at(region, block, alignment) == no_note }
+  claim differs_only_in(old region, region, block + start, block + stop)
+
+  set_word(edit region, block + start, 0)
+}
+
+// With no note, this returns a room that rules nothing out.
+internal inline fn get(region: [u8], block: Int, alignment: Int) -> Int {
+  proved require is_alignment(alignment)
+  claim result == note_at(region, block, alignment)
+
+  if (word(region, block + start) & alignment) == 0 { return no_note }
+  word(region, block + offset_of(alignment))
+}
+
+internal inline fn put(edit region: [u8], block: Int, alignment: Int, room: Int) {
+  proved require is_alignment(alignment)
+  claim note_at(region, block, alignment) == room
+  claim every other: Int {
+    other == alignment or note_at(region, block, other) == note_at(old region, block, other)
+  }
+
+  claim differs_only_in(old region, region, block + start, block + stop)
+
+  spec before = region
+  noted = word(region, block + start)
+  set_word(edit region, block + start, noted | alignment)
+  set_word(edit region, block + offset_of(alignment), room)
+  proof notes_are_apart(noted, alignment, alignment)
+  prove every other: Int {
+    other == alignment or note_at(region, block, other) == note_at(before, block, other)
+  } by {
+    if is_alignment(other) { notes_are_apart(noted, alignment, other) }
+  }
+}
+
+inline fn offset_of(alignment: Int) -> Int {
+  proved require is_alignment(alignment)
+  claim result == offset_for(alignment)
+
+  start + word_size * (1 + alignment.trailing_zeros())
+}
+
+// The words that the claims above are written in.
+
+pub spec fn is_alignment(alignment: Int) -> Bool {
+  0 < alignment <= max_alignment and alignment.is_power_of_two()
+}
+
+spec fn offset_for(alignment: Int) -> Int {
+  opaque
+
+  claim start + 8 <= result <= stop - 8
+
+  if is_alignment(alignment) { start + 8 + 8 * alignment.trailing_zeros() } else { start + 8 }
+}
+
+pub spec fn note_at(region: [u8], block: Int, alignment: Int) -> Int {
+  opaque
+
+  claim result <= no_note
+
+  if is_alignment(alignment) and (word_at(region, block + start) & alignment) != 0 {
+    word_at(region, block + offset_for(alignment))
+  } else {
+    no_note
+  }
+}
+
+proof fn notes_are_apart(noted: Int, alignment: Int, other: Int) {
+  require Int.min_value() <= noted <= Int.max_value(), is_alignment(alignment), is_alignment(other)
+  claim (((noted | alignment) & other) != 0) == (other == alignment or (noted & other) != 0) by bits
+  claim other == alignment or offset_for(other) != offset_for(alignment)
+
+  prove other == alignment or other.trailing_zeros() != alignment.trailing_zeros() by bits
+}
+
+pub proof fn survive(before: [u8], after: [u8], block: Int) {
+  require every at in block + start..=block + stop - 8 { word_at(after, at) == word_at(before, at) }
+  claim every alignment: Int {
+    note_at(after, block, alignment) == note_at(before, block, alignment)
+  }
+}
