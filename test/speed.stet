@@ -35,6 +35,15 @@ fn pages_among_holes() {
   check_time(start, hole_count, "pages among holes")
 }
 
+// Each of these requests leaves a gap that's large enough for the next, but not aligned for it.
+fn gaps_in_an_old_heap() {
+  var heap = ParkHeap.new(64 << 20)
+  for _ in 0..150_000_000 { heap.free(heap.allocate(600)) }
+  start = Clock.monotonic()
+  for _ in 0..hole_count { _ = heap.allocate(8, 1024) }
+  check_time(start, hole_count, "gaps in an old heap")
+}
+
 // Several alignments take turns, with sizes that are near the holes', and some blocks are freed.
 fn drawn_load(seed: Int) {
   var rng = random.new(seed), live = List<Int>()
@@ -65,5 +74,6 @@ fn drawn_load(seed: Int) {
 
 fn main() {
   pages_among_holes()
+  gaps_in_an_old_heap()
   for seed in 0..32 { drawn_load(seed) }
 }
