@@ -1,3 +1,4 @@
+import random
 import sim
 import ./blocks { set_word, word }
 
@@ -204,6 +205,33 @@ test "the gap before an aligned block is still used after it has been passed ove
 
   gaps = [heap.allocate(2040), heap.allocate(2040)]
   expect gaps.sorted() == [first + 2048, first + 4096 + 2048]
+}
+
+// Counts the blocks that are large enough for a request, but that it would have to pass over.
+fn ParkHeap.count_in_the_way(self, size: Int, alignment: Int) -> Int {
+  needed = block_size_for(size)
+  @list_blocks().count(block => {
+    block.state == :free
+      and needed <= block.size < needed + padding(block.address, alignment)
+      and not has_flag(@arena.region, block.address, misfit_flag)
+  })
+}
+
+// The gaps that larger alignments leave are in lists that their searches don't look at.
+test "a run of aligned requests passes over a few blocks each, however old the heap is" (
+  seed: u32,
+) {
+  var rng = random.new(seed), heap = ParkHeap.new(2 << 20), passed_over = 0
+  heap.searches = 1 << rng.below(50)
+  alignment = 1 << rng.between(6, 11)
+  largest = rng.between(1, alignment / 2 - 8)
+  for _ in 0..300 {
+    size = rng.below(largest)
+    passed_over += heap.count_in_the_way(size, alignment)
+    _ = heap.allocate(size, alignment)
+  }
+
+  expect passed_over <= 300 * 10
 }
 
 test "the statistics say which request caused a merge, and why" {
