@@ -15,7 +15,7 @@
 6. Live, parked, free and bookkeeping bytes add up to the region's size.
 7. If I pass an address that isn't a live block's, I'm told so, and nothing changes.
 8. `allocate` and `free` never use the program's own heap, so my code that calls them can `claim never allocates`.
-9. My aligned requests don't keep looking at every free block that they can't use, however many there are.
+9. My aligned requests don't keep looking at every free block that they can't use, however many there are and however old the heap is.
 
 ## Other rules
 - When a block that hasn't been merged is cut, what's left is still unmerged, so it's parked if it's small.

@@ -21,6 +21,7 @@ type Arena {
   unmerged: Unmerged,
 
   // How many times a search has passed over a block for its alignment, and left it in its list.
+  // This also counts the chances to do so that have lapsed.
   skips: Int = 0,
   layout: ProofOnly<Layout>,
 }

@@ -5,6 +5,10 @@ part of parkheap
 // again. So blocks are moved only once the searches have skipped this many each, on average.
 const skips_per_search = 2
 
+// Only this many unused skips are saved up, or a heap that had made millions of searches would skip
+// the same blocks millions of times.
+const max_saved_skips = 1024
+
 // Returns a list whose blocks are the smallest that hold a request of no special alignment, if that
 // can be told without reading any block.
 inline fn Arena.best_list(self, size: Int, alignment: Int) -> ListIndex? {
@@ -78,6 +82,7 @@ inline fn Arena.find_in_lists(edit self, block_size: Int, alignment: Int, search
     blocks.gaps_of_blocks(alignment)
   }
 
+  @skips = max(@skips, skips_per_search * searches - max_saved_skips)
   var from = size_lists.first_list_of(block_size)
   loop {
     invariant @lists_no_fit_before(from, block_size, alignment)
