@@ -38,11 +38,16 @@ pub type MergeLog {
   by_reason: [Int; 3] = [0; 3],
   latest: [Merge?; kept_merges] = [none; kept_merges],
 }
+  claim every place in 0..kept_merges { (@latest[place] is none) == (place >= @count) }
 
-internal fn MergeLog.new() -> MergeLog { MergeLog {} }
+internal fn MergeLog.new() -> MergeLog {
+  claim result.is_new()
+
+  MergeLog {}
+}
 
 internal fn MergeLog.record(edit self, merge: Merge) {
-  claim @count == old @count + 1 and @last() == merge
+  claim @adds(old self, merge)
 
   @latest[@count % kept_merges] = merge
   @count += 1
@@ -51,14 +56,39 @@ internal fn MergeLog.record(edit self, merge: Merge) {
   @by_reason[Int(merge.reason)] += 1
 }
 
-pub spec fn MergeLog.last(self) -> Merge? {
-  if @count == 0 { none } else { @latest[(@count - 1) % kept_merges] }
-}
-
 pub fn MergeLog.count_for(self, reason: Reason) -> Int { @by_reason[Int(reason)] }
 
 // Returns the last 32 merges, oldest first.
 pub fn MergeLog.recent(self) -> List<Merge> {
-  oldest = @count % kept_merges
-  (@latest[oldest..] + @latest[..oldest]).filter_map(merge => merge)
+  claim result.size == min(@count, 32)
+  claim every index, merge in result { @back(result.size - 1 - index) == merge }
+
+  kept = min(@count, kept_merges)
+  List.filled_by(kept, index => {
+    @latest[(@count - kept + index) % kept_merges] else panic("the ring has the last merges")
+  })
+}
+
+// The merge that has this many after it, if it's still kept.
+pub spec fn MergeLog.back(self, later: Int) -> Merge? {
+  if 0 <= later < min(@count, 32) { @latest[(@count - 1 - later) % kept_merges] } else { none }
+}
+
+pub spec fn MergeLog.last(self) -> Merge? { @back(0) }
+
+pub spec fn MergeLog.is_new(self) -> Bool {
+  (@count, @parked_blocks, @parked_bytes) == (0, 0, 0)
+    and every reason: Reason { @count_for(reason) == 0 }
+}
+
+// Whether this is an earlier log with one more merge.
+pub spec fn MergeLog.adds(self, before: MergeLog, merge: Merge) -> Bool {
+  @count == before.count + 1
+    and @parked_blocks == before.parked_blocks + merge.parked_blocks
+    and @parked_bytes == before.parked_bytes + merge.parked_bytes
+    and (every reason: Reason {
+      @count_for(reason) == before.count_for(reason) + Int(reason == merge.reason)
+    })
+    and @last() == merge
+    and every later in 1..32 { @back(later) == before.back(later - 1) }
 }

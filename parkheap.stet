@@ -70,7 +70,8 @@ NotLive is Shown {
 
 // Makes a heap with a zeroed region. If that's too small for a block, every request is refused.
 pub fn ParkHeap.new(region_size: Size) -> ParkHeap {
-  claim result.usage.region == region_size and result.merges.count == 0
+  claim result.usage.region == region_size and result.merges.is_new()
+  claim (result.reuses, result.searches, result.refusals) == (0, 0, 0)
   claim every address: Int { not result.is_live(address) }
 
   // Nearly all of the region is there to be given out.
@@ -547,8 +548,8 @@ spec fn ParkHeap.has_recorded_merge(
   was_served: Bool,
 ) -> Bool {
   if before.arena.layout.is_all_merged() { return identical(@merges, before.merges) }
-  @merges.count == before.merges.count + 1
-    and @merges.last() is some(merge)
+  @merges.last() is some(merge)
+    and @merges.adds(before.merges, merge)
     and (merge.request, merge.size, merge.alignment) == (@reuses + @searches, size, alignment)
     and (merge.reason, merge.parked_bytes, merge.was_served)
       == (before.reason_for(size), before.usage.parked, was_served)
