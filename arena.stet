@@ -30,8 +30,14 @@ fn Arena.new(region_size: Size) -> Arena {
   claim result.is_sound() and result.layout.is_all_merged() and result.region.size == region_size
   claim every block: Int { not result.layout.is_live(block) }
   claim result.end - result.first >= region_size - region_size / 128 - 8192
-  claim result.layout.totals()
-    == layout.Totals { live: 0, overhead: 0, parked: 0, free: result.end - result.first }
+  claim result.layout.totals() == layout.Totals {
+    live: 0,
+    overhead: 0,
+    parked: 0,
+    free: result.end - result.first,
+    blocks: Int(result.end > result.first),
+    parked_blocks: 0,
+  }
 
   unmerged_slot = blocks.start_map_size(region_size)
   trie_table = unmerged_slot + word_size

@@ -123,8 +123,15 @@ pub spec fn Layout.describes(self, region: [u8], block: Int, tile: Tile) -> Bool
 
 // Totals
 
-// `overhead` is the headers and rounding of live blocks.
-pub spec data Totals { live: Int, overhead: Int, parked: Int, free: Int }
+// `overhead` is the headers and rounding of live blocks. The last two count blocks, not bytes.
+pub spec data Totals {
+  live: Int,
+  overhead: Int,
+  parked: Int,
+  free: Int,
+  blocks: Int,
+  parked_blocks: Int,
+}
 
 pub spec fn Layout.totals(self) -> Totals {
   opaque
@@ -133,6 +140,8 @@ pub spec fn Layout.totals(self) -> Totals {
     overhead: @tiles.entry_list().sum(entry => entry.value.overhead()),
     parked: @tiles.entry_list().sum(entry => entry.value.parked()),
     free: @tiles.entry_list().sum(entry => entry.value.free()),
+    blocks: @tiles.entry_list().sum(entry => entry.value.blocks()),
+    parked_blocks: @tiles.entry_list().sum(entry => entry.value.parked_blocks()),
   }
 }
 
@@ -148,10 +157,15 @@ pub spec fn Tile.free(self) -> Int {
   if @state is :absent | :live(_) | :parked { 0 } else { @size }
 }
 
+pub spec fn Tile.blocks(self) -> Int { Int(@state is not :absent) }
+
+pub spec fn Tile.parked_blocks(self) -> Int { Int(@state is :parked) }
+
 pub proof fn Layout.parked_total_counts_blocks(self) {
   require @is_tiled()
   claim (@totals().parked > 0) == any block: Int { @state(block) is :parked }
   claim @totals().parked >= 0
+  claim @has_any(:parked) or @totals().parked_blocks == 0
 
   unfold @totals()
 
@@ -165,7 +179,8 @@ pub spec fn empty(first: Int, end: Int) -> Layout {
 
   claim result.first == first and result.end == end
   claim every block: Int { not result.has(block) }
-  claim result.totals() == Totals { live: 0, overhead: 0, parked: 0, free: 0 }
+  claim result.totals()
+    == Totals { live: 0, overhead: 0, parked: 0, free: 0, blocks: 0, parked_blocks: 0 }
 
   Layout { first, end, tiles: SpecMap<Int, Tile>() }
 }
@@ -180,6 +195,9 @@ pub spec fn Layout.with_tile(self, block: Int, tile: Tile) -> Layout {
   claim result.totals().overhead == @totals().overhead + tile.overhead() - @tile(block).overhead()
   claim result.totals().parked == @totals().parked + tile.parked() - @tile(block).parked()
   claim result.totals().free == @totals().free + tile.free() - @tile(block).free()
+  claim result.totals().blocks == @totals().blocks + tile.blocks() - @tile(block).blocks()
+  claim result.totals().parked_blocks
+    == @totals().parked_blocks + tile.parked_blocks() - @tile(block).parked_blocks()
 
   Layout { ..self, tiles: @tiles.with_entry(block, tile) }
 }
@@ -219,6 +237,12 @@ pub spec fn Layout.has_no_more_to_merge_than(self, before: Layout) -> Bool {
   every block: Int {
     if @state(block) is :parked | :unmerged { before.state(block) == @state(block) }
   }
+}
+
+// There are this many fewer blocks than before, and this many fewer parked ones.
+pub spec fn Layout.has_lost(self, before: Layout, joins: Int, parked_blocks: Int) -> Bool {
+  @totals().blocks == before.totals().blocks - joins
+    and @totals().parked_blocks == before.totals().parked_blocks - parked_blocks
 }
 
 // Apart from this block, only merged ones have changed.

@@ -21,11 +21,21 @@ fn Arena.merge_all(edit self, edit merge: Merge) {
   proved require @is_sound(), @layout.is_settled()
   claim @is_rearranged(old self) and @layout.is_all_merged()
   claim merge == Merge { ..old merge, parked_blocks: merge.parked_blocks, joins: merge.joins }
+  claim @layout.has_lost(
+    (old self).layout,
+    merge.joins - (old merge).joins,
+    merge.parked_blocks - (old merge).parked_blocks,
+  )
 
-  spec start = self
+  spec (start, first) = (self, merge)
   var batch = [no_block; batch_size]
   loop {
     invariant @is_rearranged(start) and @layout.is_waiting_in(batch, 0, 0)
+    invariant @layout.has_lost(
+      start.layout,
+      merge.joins - first.joins,
+      merge.parked_blocks - first.parked_blocks,
+    )
 
     parked_count = @take_parked(edit batch)
     merge.parked_blocks += parked_count
@@ -41,11 +51,13 @@ fn Arena.take_parked(edit self, edit batch: [Int]) -> Size {
   proved require @is_sound(), @layout.is_waiting_in(batch, 0, 0)
   claim @is_rearranged(old self) and @layout.is_waiting_in(batch, 0, result)
   claim result == batch.size or not @layout.has_any(:parked)
+  claim @layout.has_lost((old self).layout, 0, result)
 
   spec start = self
   var occupied = @parked.occupied(), this_round: u64 = 0
   for count in 0..batch.size {
     invariant @is_rearranged(start) and @layout.is_waiting_in(batch, 0, count)
+    invariant @layout.has_lost(start.layout, 0, count)
     invariant every bit in 0..64 { has_bit(occupied, bit) == (@parked.head_of(bit) != no_block) }
     invariant every bit in 0..64 {
       if has_bit(this_round, bit) { has_bit(occupied, bit) }
@@ -71,12 +83,14 @@ fn Arena.take_unmerged(edit self, edit batch: [Int], taken: Size) -> Size {
   proved require @is_sound(), @layout.is_waiting_in(batch, 0, taken)
   claim @is_rearranged(old self) and @layout.is_waiting_in(batch, 0, result) and result >= taken
   claim result == batch.size or not @layout.has_any(:unmerged)
+  claim @layout.has_lost((old self).layout, 0, 0)
   claim if @layout.has_any(:parked) { (old self).layout.has_any(:parked) }
 
   spec start = self
   var count = taken, from = 0
   while count < batch.size {
     invariant @is_rearranged(start) and @layout.is_waiting_in(batch, 0, count) and count >= taken
+    invariant @layout.has_lost(start.layout, 0, 0)
     invariant from >= 0 and @lists_no_unmerged_before(from)
 
     proof @view().lists_every_unmerged_block()
@@ -88,6 +102,7 @@ fn Arena.take_unmerged(edit self, edit batch: [Int], taken: Size) -> Size {
 
   while count < batch.size {
     invariant @is_rearranged(start) and @layout.is_waiting_in(batch, 0, count) and count >= taken
+    invariant @layout.has_lost(start.layout, 0, 0)
     invariant every other: Int {
       if @layout.state(other) is :parked { start.layout.state(other) is :parked }
     }
@@ -117,12 +132,14 @@ inline fn Arena.merge_batch(edit self, batch: [Int], count: Size) -> Int {
   claim @is_rearranged(old self)
     and @layout.is_settled()
     and @layout.has_no_more_to_merge_than((old self).layout)
+  claim @layout.has_lost((old self).layout, result, 0)
 
   for block in batch[..count] { blocks.prefetch_neighbors(@region, block) }
   spec start = self
   var joins = 0
   for place in 0..count {
     invariant @is_rearranged(start) and @layout.is_waiting_in(batch, place, count)
+    invariant @layout.has_lost(start.layout, joins, 0)
 
     joins += @merge_around(batch[place])
   }
@@ -136,6 +153,7 @@ fn Arena.merge_around(edit self, block: Int) -> Int {
   proved require @is_sound(), @layout.state(block) is :waiting(_), not @layout.has_any(:held)
   claim @is_rearranged(old self) and @layout.state(block) is :absent | :merged
   claim @layout.only_merges((old self).layout, block)
+    and @layout.has_lost((old self).layout, result, 0)
 
   proof @view().has_block(block)
   end = block + header_size(@region, block)
@@ -155,7 +173,7 @@ inline fn Arena.join_before(edit self, block: Int) -> Int {
     other == block or other == result or @layout.tile(other) == was.tile(other)
   }
 
-  claim not @layout.has_merged_before(result)
+  claim not @layout.has_merged_before(result) and @layout.has_lost(was, Int(result < block), 0)
 
   proof @view().footer_finds_merged_block(block)
   found = blocks.merged_block_before(@region, block)
@@ -174,6 +192,7 @@ inline fn Arena.join_after(edit self, block: Int, stop: Int) -> Int {
   claim @is_rearranged(old self)
     and @holds(block, result - block)
     and @layout.state(result) is not :merged
+  claim @layout.has_lost(was, Int(result > stop), 0)
   claim every other: Int {
     other == block
       or @layout.tile(other) == was.tile(other)

@@ -369,6 +369,9 @@ fn ParkHeap.merge_and_find(edit self, size: Int, alignment: Int) -> Int fails No
     not @arena.layout.has_fit(size_with_header(size), alignment)
   claim @arena.is_rearranged(before.arena)
     and @has_recorded_merge(before, size, alignment, succeeds)
+  claim was.is_all_merged()
+    or (@merges.last() is some(merge)
+      and merge.joins == was.totals().blocks - @arena.layout.totals().blocks)
   claim if succeeds {
     @arena.layout.is_best_fit(result, needed, alignment)
       and was.is_best_stretch(result, result + @arena.layout.size(result), needed, alignment)
@@ -434,9 +437,12 @@ fn ParkHeap.has_unmerged(self) -> Bool {
 }
 
 inline fn ParkHeap.merge_all(edit self, edit merge: Merge) {
+  spec was = (old self).arena.layout.totals()
   claim @arena.is_rearranged((old self).arena) and @arena.layout.is_all_merged()
   claim identical(self, ParkHeap { ..old self, arena: @arena, usage: @usage, newest: no_block })
   claim merge == Merge { ..old merge, parked_blocks: merge.parked_blocks, joins: merge.joins }
+  claim merge.parked_blocks == (old merge).parked_blocks + was.parked_blocks
+  claim merge.joins == (old merge).joins + was.blocks - @arena.layout.totals().blocks
 
   @arena.merge_all(edit merge)
   @usage.move(@usage.parked, :parked, :free)
@@ -553,6 +559,7 @@ spec fn ParkHeap.has_recorded_merge(
     and (merge.request, merge.size, merge.alignment) == (@reuses + @searches, size, alignment)
     and (merge.reason, merge.parked_bytes, merge.was_served)
       == (before.reason_for(size), before.usage.parked, was_served)
+    and merge.parked_blocks == before.arena.layout.totals().parked_blocks
 }
 
 spec fn ParkHeap.reason_for(self, size: Int) -> MergeReason {
