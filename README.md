@@ -64,8 +64,8 @@ Delayed work is paid for by the request that needs it, so this isn't a heap for 
 - `free`, `size_of` and `bytes` accept a live block's address, and refuse any other. A `free` that fails changes nothing.
 - `free` changes the state of its own block and of no other, so it merges nothing. A small block goes on top of the parked ones of its size.
 - A small request gets the block on top of those, if that has its alignment. The block leaves its list and becomes live, with no search or merge.
-- Any other request takes the smallest free block that holds it at its alignment, if there is one. No other block changes, and no merge is recorded.
-- If there's none, the request gets the smallest stretch of unused bytes that holds it. It's refused only once everything is merged, and only if a live block or an end of the heap is in the way at every aligned address.
+- Any other request takes the smallest free block that holds it at its alignment, if there is one. What's left on each side stays in one piece. No other block changes, the parked ones keep their order, and no merge is recorded.
+- If there's none, everything is merged, and the request gets the smallest stretch of unused bytes that holds it. It's refused only if a live block or an end of the heap is in the way at every aligned address.
 - A merge is recorded exactly when a request finds no block and something is unmerged. Its record has that request's number, size and alignment, the reason, the parked blocks and their bytes, the joins, and whether it was served.
 - `reuses`, `searches`, `refusals` and the totals of `merges` start at 0, and count what they say. `recent()` gives the last 32 records, in order.
 - `live`, `parked` and `free` in `usage` are the totals of the blocks of each kind, `bookkeeping` is the tables and the live blocks' headers and rounding, and the four add up to the region's size. The blocks leave no gaps, and `list_blocks` lists them all, in order.
@@ -74,9 +74,6 @@ Delayed work is paid for by the request that needs it, so this isn't a heap for 
 The compiler also checks that `allocate` and `free` never use the program's own heap, so a function that calls them can `claim never allocates`.
 
 **Where the proofs stop.** They cover the calls that return or fail. That a call doesn't panic or loop forever is only tested, and so is its speed.
-
-**Only tested**
-- The order of the parked blocks after a search, which may park what's left of a block that it cuts.
 
 tests/ also compares every block and statistic with a plain model after each step of random runs, in which blocks hold forged headers and footers. test/large.stet runs a 5 GiB region and a million blocks. It also checks samples of the large requests against a search of every block, among 200,000 live blocks in a crowded region, and in deep tries with sizes of up to 512 MiB. test/speed.stet times aligned requests among 30,000 holes that are large enough, but often not at that alignment, and in a heap that has already served 150 million.
 

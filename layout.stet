@@ -206,8 +206,8 @@ pub spec fn Layout.with_state(self, block: Int, state: State) -> Layout {
   if 0 <= block <= 1 << 57 { @with_tile(block, Tile { size: @size(block), state }) } else { self }
 }
 
-// One block has been cut into a live one and some unused ones. No other has changed, so none has
-// been merged.
+// One block has been cut into a live one, with at most one unused one on each side. No other has
+// changed, so none has been merged.
 pub spec fn Layout.is_cut_from(self, before: Layout, block: Int, address: Int, asked: Int) -> Bool {
   @first == before.first
     and @end == before.end
@@ -218,7 +218,7 @@ pub spec fn Layout.is_cut_from(self, before: Layout, block: Int, address: Int, a
       other == address
         or @tile(other) == before.tile(other)
         or (block <= other < block + before.size(block)
-          and (other == block or not before.has(other))
+          and (other == block or (other == address + @size(address) and not before.has(other)))
           and @state(other) is :parked | :merged | :unmerged)
     }
 }

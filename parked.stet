@@ -112,6 +112,15 @@ pub spec fn Stacks.is_pushed(self, before: Stacks, index: Int, block: Int) -> Bo
     }
 }
 
+// Every block is where it was, though others may now be on top.
+pub spec fn Stacks.builds_on(self, before: Stacks) -> Bool {
+  every index in 0..32 { begins_with(@stack(index), before.stack(index)) }
+}
+
+pub spec fn begins_with(stack: [Int], bottom: [Int]) -> Bool {
+  bottom.size <= stack.size and every height in 0..bottom.size { stack[height] == bottom[height] }
+}
+
 pub spec fn Parked.head_of(self, index: Int) -> Int {
   if 0 <= index < 32 { @heads[index] } else { no_block }
 }

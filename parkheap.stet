@@ -118,12 +118,14 @@ pub inline fn ParkHeap.allocate(edit self, size: Int, alignment: Int = 16) -> In
   claim if not is_reuse and was.has_fit(needed, alignment) {
     succeeds
       and @has_cut_best_fit(before, result, size, alignment)
+      and @keeps_parked_order(before)
       and identical(@merges, before.merges)
   }
 
   // If there's none, everything is merged, and it takes the smallest stretch between live blocks.
   claim if not is_reuse and not was.has_fit(needed, alignment) {
     @has_recorded_merge(before, size, alignment, succeeds)
+      and @arena.layout.is_all_merged()
       and if succeeds { was.is_in_best_stretch(result, needed, alignment) }
   }
 
@@ -274,9 +276,11 @@ fn ParkHeap.allocate_by_search(edit self, size: Int, alignment: Int) -> Int fail
   claim if was.has_fit(needed, alignment) {
     succeeds
       and @has_cut_best_fit(before, result, size, alignment)
+      and @keeps_parked_order(before)
       and identical(@merges, before.merges)
   } else {
     @has_recorded_merge(before, size, alignment, succeeds)
+      and @arena.layout.is_all_merged()
       and if succeeds { was.is_in_best_stretch(result, needed, alignment) }
   }
 
@@ -315,9 +319,11 @@ fn ParkHeap.allocate_anywhere(edit self, size: Int, alignment: Int) -> Int fails
   claim if was.has_fit(needed, alignment) {
     succeeds
       and @has_cut_best_fit(before, result, size, alignment)
+      and @keeps_parked_order(before)
       and identical(@merges, before.merges)
   } else {
     @has_recorded_merge(before, size, alignment, succeeds)
+      and @arena.layout.is_all_merged()
       and if succeeds { was.is_in_best_stretch(result, needed, alignment) }
   }
 
@@ -368,6 +374,7 @@ fn ParkHeap.merge_and_find(edit self, size: Int, alignment: Int) -> Int fails No
     alignment.is_power_of_two(),
     not @arena.layout.has_fit(size_with_header(size), alignment)
   claim @arena.is_rearranged(before.arena)
+    and @arena.layout.is_all_merged()
     and @has_recorded_merge(before, size, alignment, succeeds)
   claim was.is_all_merged()
     or (@merges.last() is some(merge)
@@ -542,6 +549,12 @@ spec fn ParkHeap.has_cut_best_fit(
     before.arena.layout.is_best_fit(block, size_with_header(size), alignment)
       and address == block + gap_to(block, alignment)
       and @arena.layout.is_cut_from(before.arena.layout, block, address, size)
+  }
+}
+
+spec fn ParkHeap.keeps_parked_order(self, before: ParkHeap) -> Bool {
+  every size in 0..=488 {
+    parked.begins_with(@parked_for(size), before.parked_for(size))
   }
 }
 

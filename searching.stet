@@ -223,6 +223,8 @@ inline fn Arena.cut(edit self, edit counts: Usage, block: Int, size: Int, alignm
   claim @follows(old self)
     and @is_counted_by(counts)
     and @layout.is_cut_from((old self).layout, block, result, size)
+  claim if (old self).layout.is_all_merged() { @layout.is_all_merged() }
+  claim @parked.stacks.builds_on((old self).parked.stacks)
 
   proof {
     @view().has_block(block)
@@ -249,6 +251,7 @@ inline fn Arena.cut_listed(edit self, edit counts: Usage, list: ListIndex, size:
   claim @follows(old self)
     and @is_counted_by(counts)
     and @layout.is_cut_from((old self).layout, result, result, size)
+  claim @parked.stacks.builds_on((old self).parked.stacks)
 
   proof @view().has_block(@lists.head_of(list))
   block = @pop_listed(list)
@@ -278,6 +281,8 @@ inline fn Arena.cut_front(
   claim @follows(old self)
     and @is_counted_by(counts)
     and @layout.is_cut_from((old self).layout, block, block, size)
+  claim is_unmerged or @layout.has_no_more_to_merge_than((old self).layout)
+  claim @parked.stacks.builds_on((old self).parked.stacks)
 
   proof @view().has_block(block)
   block_size = block_size_for(size)
@@ -301,6 +306,7 @@ inline fn Arena.put_back(edit self, edit counts: Usage, block: Int, size: Int, i
     if is_unmerged and size < 512 { :parked } else { free_state(is_unmerged) },
   )
   claim @is_counted_by(counts)
+  claim @parked.stacks.builds_on((old self).parked.stacks)
 
   if not is_unmerged {
     @add_merged(block, size)
