@@ -203,7 +203,9 @@ test "merges among forged footers and headers agree with the model" (seed: u32) 
   var rng = random.new(seed)
   largest = [4, 12, 80][rng.below(3)]
   var trial = Trial.new(1024 + 16 * 12 * largest)
-  for _ in 0..400 {
+  for step in 0..4000 {
+    // A few seeds free so often that the region takes longer to fill.
+    if step >= 400 and trial.merges.size > 10 { break }
     if rng.chance(0.6) {
       trial.allocate(8 + 16 * rng.between(1, largest), if rng.chance(0.1) { 64 } else { 16 }, 1)
     } else {
