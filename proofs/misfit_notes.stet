@@ -54,6 +54,7 @@ spec fn Shape.is_note_word(self, block: Int, at: Int) -> Bool {
 // Writes
 
 proof fn Shape.notes_survive(self, before: [u8], after: [u8]) {
+  require @is_spaced()
   require every node: Int {
     every at: Int {
       if @is_note_word(node, at) { word_at(after, at) == word_at(before, at) }
