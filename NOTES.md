@@ -4,7 +4,9 @@
 - **Are large blocks merged when they're freed?** The spec says that the heap "merges only when a request requires it", so they aren't. A large block goes into the trie as it is, and is merged along with the parked ones.
 - **May the trie branch on several bits at once?** It's read as allowing that. A size's leading bits index a table, and the rest branch one at a time. Below 8 KiB (less in a region under 2 MiB), the table takes all of a size's bits, and two levels of bitmaps lead to it.
 - **Does a request that can never fit cause a merge?** Yes, since "nothing is refused until parked blocks have been merged".
-- **Does "any alignment" include numbers such as 24?** It's read as any power of two, as in C and Rust.
+- **Does "any alignment" include numbers such as 24?** It's read as any power of two, as in C and Rust, and any other number panics. The search for aligned blocks depends on that. `allocate` could fail instead.
+- **Should a request look past the top of its own parked list?** It doesn't, since the common path has to be one pop. So it can cause a merge although a larger parked block, or an aligned one further down, could have held it. A loop that frees an aligned block and then an unaligned one of the same size parks one more block each time, until the region is full and they're merged.
+- **May a new heap take all of its memory at once?** From 2 MiB to 1 GiB it does, to get huge pages, so an unused heap of 1 GiB costs 1 GiB. The alternative is memory that's taken as it's touched, and slower frees.
 
 ## Rules that must always hold
 1. My block is inside the region, has the size and alignment that I asked for, and keeps its bytes until I free it.

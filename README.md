@@ -29,14 +29,14 @@ fn main() {
 | `merges` | A `count`, `count_for(reason)`, and totals of `parked_blocks` and `parked_bytes`. `recent()` describes the last 32: which request caused each, why, and whether it was then served. |
 | `list_blocks()` | Every block's address, size and state. |
 
-An address is an offset into the region, and alignment is counted from the region's start. It's never 0, so you can store addresses inside blocks, with 0 for none. A call that's given anything but a live block's address fails with `NotLive`. As with `malloc`, an old address refers to a new block once it has been given out again.
+An address is an offset into the region, and alignment is counted from the region's start. It's never 0, so you can store addresses inside blocks, with 0 for none. A call that's given anything but a live block's address fails with `NotLive`. As with `malloc`, an old address refers to a new block once it has been given out again. You can't read one block's `bytes` while you change another's, so copy between blocks through a buffer.
 
 demo/main.stet draws a region as it's used. Build it with `stet build demo/main.stet -o tmp/demo`, and run tmp/demo.
 
 ## How it works
-- **A small block** (up to 488 bytes) is parked when it's freed, on a list for its size that runs through the blocks' own bytes. The next request of that size pops it.
+- **A small block** (up to 488 bytes) is parked when it's freed, on a list for its size that runs through the blocks' own bytes. The next request of that size pops it, if it has that request's alignment.
 - **Any other request** takes the smallest free block that holds it at its alignment, from a trie that branches on the bits of the size (trie.stet). Its top levels are flattened into tables. For sizes below 8 KiB, or less in a region under 2 MiB, all its levels are, so the usual search reads no block (size_lists.stet). If searches keep passing over blocks for their alignment, those go to a second trie, where later requests can rule out many at once (misfits.stet). A search that finds no room in one of its branches leaves a note there, so that the next needn't look again (room_notes.stet).
-- **If there's no such block,** everything that was freed since the last merge is merged with its neighbors, and the search is repeated. Only then is a request refused. The reason that's recorded is `fragmented` (enough bytes, but no block large enough), `misaligned` (a block large enough, but not at that alignment) or `exhausted` (not enough bytes).
+- **If there's no such block,** everything that was freed since the last merge is merged with its neighbors, and the search is repeated. Only then is a request refused. The reason that's recorded is `fragmented` (enough bytes, but no free block large enough), `misaligned` (a free block large enough, but not at that alignment) or `exhausted` (not enough bytes). Parked blocks count here only as bytes, even if one is large enough.
 
 A block has an 8-byte header, and is rounded up to a multiple of 16, and to at least 32. The region's tables take 1/128 of it, plus a few KB at most. Outside the region, the `ParkHeap` record is about 3 KB, and has a table of 1 to 16 KB.
 
@@ -54,7 +54,7 @@ These are from bench/main.stet, for freeing a random block and allocating anothe
 | 1,000 of 500 to 32,000 bytes | 190 ns |
 | 100,000 of up to 2,000 bytes | 100 ns |
 | The same, aligned to 64 | 230 ns |
-| 20,000 of up to 8,000 bytes, aligned to 4,096 | 950 ns |
+| 20,000 of up to 8,000 bytes, aligned to 4,096 | 400 ns |
 
 Delayed work is paid for by the request that needs it, so this isn't a heap for hard deadlines. Merging a million scattered blocks takes about 0.1 s.
 
@@ -75,9 +75,9 @@ The compiler also checks that `allocate` and `free` never use the program's own 
 
 **Where the proofs stop.** They cover the calls that return or fail. That a call doesn't panic or loop forever is only tested, and so is its speed.
 
-tests/ also compares every block and statistic with a plain model after each step of random runs, in which blocks hold forged headers and footers. test/large.stet runs a 5 GiB region and a million blocks. It also checks samples of the large requests against a search of every block, among 200,000 live blocks in a crowded region, and in deep tries with sizes of up to 512 MiB. test/speed.stet times aligned requests among 30,000 holes that are large enough, but often not at that alignment, and in a heap that has already served 150 million.
+**Tested:** tests/ compares every block and statistic with a plain model after each step of random runs, in which blocks hold forged headers and footers. test/large.stet runs a 5 GiB region and a million blocks. It also checks samples of the large requests against a search of every block, among 200,000 live blocks in a crowded region, and in deep tries with sizes of up to 512 MiB. test/speed.stet times aligned requests among 30,000 holes that are large enough, but often not at that alignment, and in a heap that has already served 150 million requests.
 
-**Checked at run time:** every access to the region is in bounds, and no sum overflows. A negative size, or an alignment that isn't a power of two, panics.
+**Checked at run time:** every access to the region is in bounds, and no sum overflows. A negative size, or an alignment that isn't a power of two, panics. A region that the machine can't provide stops the program.
 
 ### Reading the proofs
 layout.stet describes a region as a map of its blocks, which only proofs can see. Each list and trie proves that it holds just what was put in it, and writes only its own words. proofs/arena.stet says how they all agree with the layout, and each step in arena.stet keeps that true. searching.stet and merging.stet are built from those steps. Proving it all afresh takes a few minutes.
