@@ -74,7 +74,6 @@ fn Arena.new(region_size: Size) -> Arena {
     arena.unmerged.starts_valid(arena.region)
     unfold arena.layout.is_chained()
     unfold arena.layout.is_written_in(arena.region)
-    unfold arena.view().is_sound_but(no_block)
     prove arena.is_sound()
   }
 
@@ -234,10 +233,7 @@ inline fn Arena.relabel(edit self, block: Int, state: ProofOnly<State>) {
   claim identical(@layout, (old self).layout.with_state(block, state))
 
   spec start = @view()
-  proof {
-    unfold start.is_sound_but(no_block)
-    start.has_block(block)
-  }
+  proof start.has_block(block)
 
   @layout = proof_only(@layout.with_state(block, state))
   proof start.layout.relabeling_is_sound(@region, block, state)
@@ -449,10 +445,7 @@ inline fn Arena.join(edit self, block: Int, next: Int) {
   claim @follows(old self) and identical(@layout, (old self).layout.joined(block, next))
 
   spec start = @view()
-  proof {
-    unfold start.is_sound_but(no_block)
-    start.has_block(next)
-  }
+  proof start.has_block(next)
 
   blocks.clear_start(edit @region, next)
   @layout = proof_only(@layout.joined(block, next))

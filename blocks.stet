@@ -140,11 +140,7 @@ pub inline fn mark_start(edit region: [u8], block: Int) {
     changes_start(old region, region, block, true)
   }
 
-  spec before = region
   region[block >> 7] |= start_bit(block)
-  proof if 0 <= block < region.size and block % 16 == 0 {
-    bit_changes_start(before, region, block, true)
-  }
 }
 
 pub inline fn clear_start(edit region: [u8], block: Int) {

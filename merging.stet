@@ -90,7 +90,6 @@ fn Arena.take_unmerged(edit self, edit batch: [Int], taken: Size) -> Size {
   var count = taken, from = 0
   while count < batch.size {
     invariant @is_rearranged(start) and @layout.is_waiting_in(batch, 0, count) and count >= taken
-    invariant @layout.has_lost(start.layout, 0, 0)
     invariant from >= 0 and @lists_no_unmerged_before(from)
 
     proof @view().lists_every_unmerged_block()
@@ -139,7 +138,6 @@ inline fn Arena.merge_batch(edit self, batch: [Int], count: Size) -> Int {
   var joins = 0
   for place in 0..count {
     invariant @is_rearranged(start) and @layout.is_waiting_in(batch, place, count)
-    invariant @layout.has_lost(start.layout, joins, 0)
 
     joins += @merge_around(batch[place])
   }

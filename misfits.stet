@@ -375,6 +375,8 @@ fn Misfits.visit(self, edit search: Search, edit region: [u8], node: Int, path: 
   for side in 0..2 {
     invariant shape.matches(region) and shape.keeps_links(first, region)
     invariant shape.lowers_reaches(first, region, shape.depth(node) + 1)
+
+    // The best block so far only gets smaller, so a side that has been searched stays searched.
     invariant shape.improves(start, search)
     invariant shape.has_true_notes(region) and room >= shape.room(node, search.alignment)
     invariant reach_for(node, node_size) <= reach <= shape.reach(first, node)
@@ -400,9 +402,7 @@ fn Misfits.visit(self, edit search: Search, edit region: [u8], node: Int, path: 
   }
 
   proof shape.branches_split(first, node)
-  spec searched = region
   @change_reach(edit region, node, node_size, reach)
-  proof shape.notes_stay_true(searched, region)
   if room < search.size and has_notes(node_size) {
     @add_note(edit region, node, search.alignment, room)
   }
@@ -471,11 +471,7 @@ inline fn Misfits.add_note(self, edit region: [u8], node: Int, alignment: Int, r
 
   spec first = region
   room_notes.put(edit region, node, alignment, room)
-  proof {
-    new_notes_keep_shape(@shape, first, region, node)
-    unfold @shape.has_true_notes(first)
-    unfold @shape.has_true_notes(region)
-  }
+  proof new_notes_keep_shape(@shape, first, region, node)
 }
 
 fn Misfits.slot_of(self, region: [u8], block: Int, size: Int) -> Int {

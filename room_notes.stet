@@ -89,8 +89,6 @@ proof fn notes_are_apart(noted: Int, alignment: Int, other: Int) {
   require Int.min_value() <= noted <= Int.max_value(), is_alignment(alignment), is_alignment(other)
   claim (((noted | alignment) & other) != 0) == (other == alignment or (noted & other) != 0) by bits
   claim other == alignment or offset_for(other) != offset_for(alignment)
-
-  prove other == alignment or other.trailing_zeros() != alignment.trailing_zeros() by bits
 }
 
 pub proof fn survive(before: [u8], after: [u8], block: Int) {

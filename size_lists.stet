@@ -129,8 +129,6 @@ inline fn SizeLists.first_among(self, wanted: u64, from: Size) -> ListIndex? {
     }
 
     later = @summary >> (index + 1)
-    proof lowest_bit_from(@summary, index + 1)
-    prove every list in from..64 * index + 64 { not @is_wanted(wanted, list) }
     if later == 0 { return none }
     index += 1 + later.trailing_zeros()
     bits = @occupied[index] & wanted

@@ -238,7 +238,6 @@ inline fn Trie.first_occupied_from(self, bin: Int) -> Int? {
   var index = bin >> 6
   var bits = @occupied[index] & (u64.max_value() <<% (bin & 63))
   while bits == 0 {
-    invariant bin / 64 <= index < 13
     invariant every other in bin..64 * index { not @is_occupied(other) }
     invariant every bit in 0..64 {
       has_bit(bits, bit) == (64 * index + bit >= bin and has_bit(@occupied[index], bit))
@@ -356,5 +355,4 @@ pub proof fn bins_are_in_order(smaller: Size, larger: Size) {
 
   bin_settles_prefix(smaller)
   bin_settles_prefix(larger)
-  prefix_is_monotonic(smaller, larger, root_bit(bin_for(smaller)))
 }

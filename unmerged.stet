@@ -40,9 +40,6 @@ internal inline fn Unmerged.push(edit self, edit region: [u8], block: Int) {
   spec (before, first, head) = (self, region, word_at(region, @slot))
   @members = proof_only(@members.with_entry(block, Member { age: @age(head - 32) + 1 }))
   links.push(edit region, @slot, block + item_offset)
-  prove word_at(region, @slot) == block + 32
-    and word_at(region, block + 32) == head
-    and word_at(region, block + 40) == @slot
   prove every other: Int {
     if before.has(other) {
       word_at(region, other + 32) == word_at(first, other + 32)

@@ -85,19 +85,6 @@ proof fn header_has_both(size: Int, flags: Int) {
   claim number_in((size <<% 4) | flags) == size and flags_in((size <<% 4) | flags) == flags
 }
 
-proof fn bit_changes_start(before: [u8], after: [u8], block: Int, is_set: Bool) {
-  require before.size == after.size, 0 <= block < before.size, block % 16 == 0
-  require every i in 0..before.size { i == block / 128 or before[i] == after[i] }
-  require after[block / 128]
-    == if is_set {
-      before[block / 128] | start_bit(block)
-    } else {
-      before[block / 128] & ~start_bit(block)
-    }
-
-  claim changes_start(before, after, block, is_set)
-}
-
 pub proof fn start_map_survives(before: [u8], after: [u8], map_size: Int) {
   require before.size == after.size,
     before.size <= 128 * map_size,

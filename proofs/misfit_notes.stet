@@ -62,22 +62,11 @@ proof fn Shape.notes_survive(self, before: [u8], after: [u8]) {
   }
 
   claim @adds_no_notes(before, after)
-
-  prove every node: Int {
-    every alignment: Int {
-      @note(after, node, alignment) == @note(before, node, alignment)
-    }
-  } by {
-    if @size(node) >= 512 { room_notes.survive(before, after, node) }
-  }
 }
 
 proof fn Shape.notes_stay_true(self, before: [u8], after: [u8]) {
   require @has_true_notes(before), @adds_no_notes(before, after)
   claim @has_true_notes(after)
-
-  unfold @has_true_notes(before)
-  unfold @has_true_notes(after)
 }
 
 proof fn new_notes_keep_shape(shape: Shape, before: [u8], after: [u8], node: Int) {
@@ -93,7 +82,6 @@ proof fn new_notes_keep_shape(shape: Shape, before: [u8], after: [u8], node: Int
   }
 
   prove shape.has(node)
-  prove shape.relinks(before, after, no_block, no_block)
 }
 
 // Edits
@@ -101,8 +89,6 @@ proof fn new_notes_keep_shape(shape: Shape, before: [u8], after: [u8], node: Int
 proof fn Shape.is_under_same_as_parent(self, block: Int) {
   claim every top: Int {
     if @is_under(block, top) { top == block or @is_under(@parent(block), top) }
-  } by {
-    unfold @is_under(block, top)
   }
 }
 
@@ -122,9 +108,6 @@ proof fn under_after_linking(
 
   claim shape.is_under(other, top)
 
-  unfold now.is_under(other, top)
-  unfold shape.is_under(other, top)
-  prove shape.is_linked_to(region, other) and shape.is_in_place(region, other)
   prove now.parent(other) == shape.parent(other) and now.parent(other) != block
   if other != top {
     under_after_linking(shape, region, block, member, now.parent(other), top)
@@ -150,7 +133,6 @@ proof fn linking_keeps_notes(shape: Shape, before: [u8], after: [u8], block: Int
     }
   } by {
     if now.is_under(other, top) and top != block {
-      unfold now.is_under(other, top)
       under_after_linking(
         shape,
         before,
@@ -159,19 +141,8 @@ proof fn linking_keeps_notes(shape: Shape, before: [u8], after: [u8], block: Int
         if other == block { now.parent(block) } else { other },
         top,
       )
-      shape.note_is_true(before, other, top, alignment)
-      prove shape.note(after, top, alignment) >= shape.note(before, top, alignment)
     }
   }
-
-  unfold now.has_true_notes(after)
-}
-
-proof fn Shape.note_is_true(self, region: [u8], block: Int, top: Int, alignment: Int) {
-  require @has_true_notes(region)
-  claim if @is_under(block, top) { @room(block, alignment) <= @note(region, top, alignment) }
-
-  unfold @has_true_notes(region)
 }
 
 proof fn under_after_unlinking(shape: Shape, leaf: Int, other: Int, top: Int) {
@@ -182,8 +153,6 @@ proof fn under_after_unlinking(shape: Shape, leaf: Int, other: Int, top: Int) {
 
   claim shape.is_under(other, top)
 
-  unfold now.is_under(other, top)
-  unfold shape.is_under(other, top)
   if other != top { under_after_unlinking(shape, leaf, now.parent(other), top) }
 }
 
@@ -203,14 +172,8 @@ proof fn unlinking_keeps_notes(shape: Shape, before: [u8], after: [u8], leaf: In
       }
     }
   } by {
-    if now.is_under(other, top) {
-      under_after_unlinking(shape, leaf, other, top)
-      shape.note_is_true(before, other, top, alignment)
-      prove shape.note(after, top, alignment) >= shape.note(before, top, alignment)
-    }
+    if now.is_under(other, top) { under_after_unlinking(shape, leaf, other, top) }
   }
-
-  unfold now.has_true_notes(after)
 }
 
 // The heir stands where the block did.
@@ -233,8 +196,6 @@ proof fn under_after_inheriting(
 
   claim shape.is_under(was, top)
 
-  unfold now.is_under(other, top)
-  unfold shape.is_under(was, top)
   prove shape.has_right_branch(region, block, 0) and shape.has_right_branch(region, block, 1)
   prove every each: Int {
     now.has(each) == (each == heir or (each != block and shape.has(each)))
@@ -245,7 +206,6 @@ proof fn under_after_inheriting(
   if other != top {
     above = now.parent(other)
     prove shape.parent(was) == if above == heir { block } else { above }
-    prove now.depth(above) == shape.depth(shape.parent(was))
     under_after_inheriting(shape, region, block, heir, size, above, top)
   }
 }
@@ -285,12 +245,9 @@ proof fn inheriting_keeps_notes(
       under_after_inheriting(pruned, middle, block, heir, size, other, top)
       under_after_unlinking(shape, heir, if other == heir { block } else { other }, top)
       if other == heir { shape.under_is_transitive(heir, block, top) }
-      shape.note_is_true(before, other, top, alignment)
       prove shape.note(after, top, alignment) >= shape.note(before, top, alignment)
     }
   }
-
-  unfold now.has_true_notes(after)
 }
 
 proof fn Shape.under_is_transitive(self, block: Int, middle: Int, top: Int) {

@@ -434,14 +434,7 @@ proof fn step_narrows(
   require path.covers(node, node_size), path.steps_to(next, side), next.covers(block, size)
   claim path.covers(block, size)
 
-  unfold path.covers(node, node_size)
-  unfold next.covers(block, size)
   if path.span <= 16 { next_padding_bit(block, path.next_bit) }
-}
-
-proof fn low_padding_is_less(block: Size, bit: Int, alignment: Int) {
-  require bit.is_power_of_two(), alignment.is_power_of_two()
-  claim (-block & (bit - 1)) & (alignment - 1) <= -block & (alignment - 1) by bits
 }
 
 proof fn reach_bounds_alignment(block: Size, size: Size, alignment: Int) {
@@ -458,7 +451,6 @@ proof fn path_bounds_room(path: Path, block: Int, size: Int, alignment: Int) {
   claim if fits(block, size, 32, alignment) { reach_for(block, size) >= alignment }
 
   blocks.gap_is_low_bits(block, alignment)
-  low_padding_is_less(block, path.next_bit, alignment)
   if fits(block, size, 32, alignment) { reach_bounds_alignment(block, size, alignment) }
 }
 
@@ -594,9 +586,7 @@ proof fn Shape.bounds_room(self, region: [u8], node: Int, alignment: Int) {
     }
   }
 
-  claim @has_at_most(node, alignment, @note(region, node, alignment)) by {
-    unfold @has_true_notes(region)
-  }
+  claim @has_at_most(node, alignment, @note(region, node, alignment))
 }
 
 proof fn Shape.under_a_branch(self, region: [u8], block: Int, top: Int) {
@@ -809,8 +799,6 @@ proof fn Shape.owns_words_of(self, region: [u8], block: Int) {
       @owns(at)
     }
   }
-
-  prove @is_linked_to(region, block) and @is_in_place(region, block)
 }
 
 spec fn Shape.can_inherit(self, region: [u8], block: Int, heir: Int, size: Int) -> Bool {

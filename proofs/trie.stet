@@ -247,11 +247,6 @@ proof fn prefix_grows(size: Size, bit: Int) {
   claim prefix(size, bit) == 2 * prefix(size, bit + 1) + ((size >> bit) & 1) by bits
 }
 
-proof fn prefix_is_monotonic(a: Size, b: Size, bit: Int) {
-  require 0 <= bit <= 60, a <= b
-  claim prefix(a, bit) <= prefix(b, bit) by bits
-}
-
 proof fn prefix_shrinks(a: Size, b: Size, low: Int, high: Int) {
   require 0 <= low <= high <= 60, prefix(a, low) == prefix(b, low)
   decreases high - low
