@@ -75,7 +75,7 @@ The compiler also checks that `allocate` and `free` never use the program's own 
 
 **Where the proofs stop.** They cover the calls that return or fail. That a call doesn't panic or loop forever is only tested, and so is its speed.
 
-**Tested:** tests/ compares every block and statistic with a plain model after each step of random runs, in which blocks hold forged headers and footers. test/large.stet runs a 5 GiB region and a million blocks. It also checks samples of the large requests against a search of every block, among 200,000 live blocks in a crowded region, and in deep tries with sizes of up to 512 MiB. test/speed.stet times aligned requests among 30,000 holes that are large enough, but often not at that alignment, and in a heap that has already served 150 million requests.
+**Tested:** tests/ compares every block, the usage and the recent merges with a plain model after each step of random runs, in which blocks hold forged headers and footers. test/large.stet runs a 5 GiB region and a million blocks. It also checks samples of the large requests against a search of every block, among 200,000 live blocks in a crowded region, and in deep tries with sizes of up to 512 MiB. test/speed.stet times aligned requests among 30,000 holes that are large enough, but often not at that alignment, and in a heap that has already served 150 million requests.
 
 **Checked at run time:** every access to the region is in bounds, and no sum overflows. A negative size, or an alignment that isn't a power of two, panics. A region that the machine can't provide stops the program.
 
