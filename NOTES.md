@@ -1,25 +1,33 @@
 # Notes
 
 ## Open questions about the spec
-- **Are large blocks merged when they're freed?** The spec says that the heap "merges only when a request requires it", so they aren't. A large block goes into the trie as it is, and is merged along with the parked ones.
-- **May the trie branch on several bits at once?** It's read as allowing that. A size's leading bits index a table, and the rest branch one at a time. Below 8 KiB (less in a region under 2 MiB), the table takes all of a size's bits, and two levels of bitmaps lead to it.
-- **Does a request that can never fit cause a merge?** Yes, since "nothing is refused until parked blocks have been merged".
-- **Does "any alignment" include numbers such as 24?** It's read as any power of two, as in C and Rust, and any other number panics. The search for aligned blocks depends on that. `allocate` could fail instead.
-- **Should a request look past the top of its own parked list?** It doesn't, since the common path has to be one pop. So it can cause a merge although a larger parked block, or an aligned one further down, could have held it. A loop that frees an aligned block and then an unaligned one of the same size parks one more block each time, until the region is full and they're merged.
-- **May a new heap take all of its memory at once?** From 2 MiB to 1 GiB it does, to get huge pages, so an unused heap of 1 GiB costs 1 GiB. The alternative is memory that's taken as it's touched, and slower frees.
+- **What's the reason for a resize's merge, when only its own address is misaligned?** The ticket changes only `exhausted`. So `misaligned` still means that a *free* block was large enough, and this merge is `fragmented`. The alternative is to count the block itself, and the free one after it.
 
 ## Rules that must always hold
-1. My block is inside the region, has the size and alignment that I asked for, and keeps its bytes until I free it.
-2. If I ask for a small size that has a block parked, I get the one that was parked last, with no search, as long as it has my alignment.
-3. My large request takes the smallest free block that can hold it at its alignment.
+1. My block is inside the region, has the size and alignment that I last asked for, and keeps its bytes until I free or resize it.
+2. If I allocate a small size that has a block parked, I get the one that was parked last, with no search, as long as it has my alignment. So does a resize that can't stay.
+3. My large request takes the smallest free block that can hold it at its alignment. So does a resize that can't stay.
 4. Nothing is merged until a request finds no block, and the statistics say when and why it was.
-5. I'm refused only if no stretch of unused bytes could hold my block, even with everything merged.
+5. I'm refused only if no stretch of unused bytes could hold my block, even with everything merged. For a resize, the block's own bytes count as unused.
 6. Live, parked, free and bookkeeping bytes add up to the region's size.
 7. If I pass an address that isn't a live block's, I'm told so, and nothing changes.
-8. `allocate` and `free` never use the program's own heap, so my code that calls them can `claim never allocates`.
+8. `allocate`, `resize` and `free` never use the program's own heap, so my code that calls them can `claim never allocates`.
 9. My aligned requests don't keep looking at every free block that they can't use, however many there are and however old the heap is.
+10. A resize keeps my block's bytes up to the smaller size, and changes no other live block. If it's refused, my block keeps its address, its size and all its bytes.
+11. Shrinking a block whose address has the alignment never fails, moves or merges.
+12. A resize that stays at once copies nothing, and takes no longer for a larger block.
 
 ## Other rules
+- A large block isn't merged when it's freed. It goes into the trie as it is, and is merged along with the parked ones.
+- The trie may branch on several bits at once.
+- A request that can never fit still merges before it's refused.
+- An alignment that isn't a power of two panics. A bad size or alignment panics even if a resize's address isn't live.
+- A request looks only at the top of its own parked list. So it can cause a merge although a larger parked block, or an aligned one further down, could have held it.
+- A new heap may take all of its memory at once.
 - When a block that hasn't been merged is cut, what's left is still unmerged, so it's parked if it's small.
-- A request that finds nothing to merge is refused at once, and no merge is recorded.
+- A request that finds nothing to merge records no merge. An allocation is then refused at once, and a resize tries to slide.
 - Which of several equal free blocks a request gets isn't specified.
+- A resize takes the first of these steps that works: stay, move, merge and try both again, slide.
+- A resize that stays at once isn't a request. Any other resize of a live block is one: a reuse or a search, and perhaps a refusal.
+- A resize's merge is `exhausted` only if the unused bytes and the whole of its own block, header included, are too few. It's served if any later step works, and a slide adds no joins.
+- A resize to the same size counts as one that kept its address. A refused resize counts as neither kept nor changed.
