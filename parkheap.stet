@@ -5,7 +5,7 @@
 
 pub module
 
-part arena, searching, merging, proofs/arena, proofs/parkheap
+part arena, searching, merging, resizing, proofs/arena, proofs/parkheap
 
 import ./blocks {
   block_size_for, fits, flags_at, free_flag, gap_to, granule, has_flag, header_size, live_flag,
@@ -44,6 +44,7 @@ pub type ParkHeap {
   pub readonly reuses: Int = 0,
   pub readonly searches: Int = 0,
   pub readonly refusals: Int = 0,
+  pub readonly resizes: Resizes = Resizes {},
 }
   // The blocks fill the region with no gap or overlap, and each is in just the lists that it should
   // be in. This holds whatever a caller writes through `bytes`.
@@ -51,6 +52,9 @@ pub type ParkHeap {
   // Each count in `usage` is the total of the blocks of its kind.
   claim @arena.is_counted_by(@usage)
   claim @newest == no_block or @arena.layout.has(@newest)
+
+// Counts the resizes that succeeded. Each change of address copies the smaller of the two sizes.
+pub data Resizes { kept_address: Int = 0, changed_address: Int = 0, bytes_copied: Int = 0 }
 
 // No stretch of unused bytes can hold the block.
 pub data NoRoom { size: Int, alignment: Int }
@@ -225,6 +229,19 @@ pub inline fn ParkHeap.free(edit self, address: Int) fails NotLive {
     @arena.closes()
     @keeps_other_blocks(start, address)
   }
+}
+
+// Gives a live block a new size and alignment, and returns its address. It keeps its bytes up to
+// the smaller size, and any more are whatever was there before.
+pub fn ParkHeap.resize(edit self, address: Int, size: Int, alignment: Int = 16) -> Int
+    fails NotLive | NoRoom {
+  require size >= 0, alignment.is_power_of_two()
+  claim never allocates
+
+  _ = @size_of(address)
+  resized = @stay(address, size, alignment) else fail NoRoom { size, alignment }
+  @resizes.kept_address += 1
+  resized
 }
 
 // Returns the size that a live block was asked for with.

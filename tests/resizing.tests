@@ -1,0 +1,124 @@
+import parkheap { Block, NoRoom, NotLive, ParkHeap, Resizes }
+
+const kib = 1 << 10
+const mib = 1 << 20
+
+// A heap whose blocks each hold a pattern of their own, which is checked after every call.
+type Patterned { heap: ParkHeap, contents: Map<Int, List<u8>>, patterns: Int = 0 }
+
+fn Patterned.new() -> Patterned { Patterned { heap: ParkHeap.new(64 * kib), contents: Map() } }
+
+fn Patterned.allocate(edit self, size: Int) -> Int {
+  address = @heap.allocate(size)
+  @write_pattern(address)
+  address
+}
+
+fn Patterned.fill_up(edit self) { _ = @allocate(@heap.usage.free - 8) }
+
+fn Patterned.free(edit self, address: Int) {
+  @heap.free(address)
+  _ = @contents.swap_remove(address)
+  @check()
+}
+
+fn Patterned.resize(edit self, address: Int, size: Int, alignment: Int = 16) -> Int {
+  resized = @heap.resize(address, size, alignment) catch e {
+    @check()
+    fail e
+  }
+
+  earlier = @contents.swap_remove(address) else panic("the block was live")
+  kept = min(earlier.size, size)
+  expect @heap.size_of(resized) == size and @heap.bytes(resized)[..kept] == earlier[..kept]
+  @write_pattern(resized)
+  resized
+}
+
+// The period is a prime, so bytes that are shifted by whole granules don't match.
+fn Patterned.write_pattern(edit self, address: Int) {
+  @patterns += 1
+  pattern = List.filled_by(@heap.size_of(address), at => u8((at + 37 * @patterns) % 251))
+  @heap.bytes(address).copy_from(pattern)
+  @contents[address] = pattern
+  @check()
+}
+
+fn Patterned.check(self) {
+  for address, contents in @contents { expect @heap.bytes(address) == contents }
+  usage = @heap.usage
+  expect usage.live + usage.parked + usage.free + usage.bookkeeping == 64 * kib
+}
+
+fn Patterned.unused_blocks(self) -> List<Block> {
+  @heap.list_blocks().filter(block => block.state != :live)
+}
+
+test "a lone buffer grows to nearly the whole region, where it is" {
+  var heap = ParkHeap.new(64 * mib)
+  buffer = heap.allocate(mib)
+  for step in 1..60 {
+    heap.bytes(buffer)[(step - 1) * mib..].fill(u8(step))
+    expect heap.resize(buffer, (step + 1) * mib) == buffer
+    usage = heap.usage
+    expect usage.live + usage.parked + usage.free + usage.bookkeeping == 64 * mib
+  }
+
+  for step in 1..60 {
+    expect heap.bytes(buffer)[(step - 1) * mib..step * mib] == List.filled(mib, u8(step))
+  }
+
+  expect heap.size_of(buffer) == 60 * mib and heap.resizes == Resizes { kept_address: 59 }
+  expect (heap.reuses, heap.searches, heap.merges.count) == (0, 1, 0)
+}
+
+test "a block that shrinks gives up its tail as if that were freed" {
+  var run = Patterned.new()
+  a = run.allocate(1000)
+  _ = run.allocate(24)
+  expect run.resize(a, 100) == a
+  blocks = run.heap.list_blocks()
+  expect blocks.has(Block { address: a + 112, size: 896, state: :free })
+
+  expect run.resize(a, 104) == a and run.heap.list_blocks() == blocks
+
+  expect run.resize(a, 40) == a
+  expect run.unused_blocks().has(Block { address: a + 48, size: 64, state: :parked })
+  expect run.allocate(56) == a + 48
+  expect (run.heap.reuses, run.heap.searches, run.heap.merges.count) == (1, 2, 0)
+}
+
+test "a huge size is refused, and a size of 0 keeps the block live" {
+  var run = Patterned.new()
+  a = run.allocate(100)
+  expect run.resize(a, Int.max_value()) fails NoRoom { size: Int.max_value(), alignment: 16 }
+  expect run.heap.merges.count == 0 and run.heap.resizes == Resizes {}
+
+  expect run.resize(a, 0) == a and run.heap.bytes(a).is_empty()
+  expect run.unused_blocks().has(Block { address: a + 32, size: 80, state: :parked })
+}
+
+test "what's left of an unmerged neighbor is parked if it's small" {
+  var run = Patterned.new()
+  a = run.allocate(24)
+  b = run.allocate(1016)
+  run.fill_up()
+  run.free(b)
+  left = each(16, 496, 512)
+  expect run.resize(a, 24 + 1024 - left) == a
+  expect run.unused_blocks() == [
+    Block { address: b + 1024 - left, size: left, state: if left < 512 { :parked } else { :free } },
+  ]
+}
+
+test "the newest block's address is refused once its neighbor has grown over it" {
+  var heap = ParkHeap.new(64 * kib)
+  a = heap.allocate(24)
+  newest = heap.allocate(1000)
+  heap.free(newest)
+  expect heap.resize(a, 600) == a
+
+  // This looks like the header of a live block of 8 bytes.
+  heap.bytes(a).store_le64(newest - 8 - a, 8 * 16 + 1)
+  expect heap.bytes(newest) fails NotLive { address: newest }
+}
