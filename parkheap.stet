@@ -142,37 +142,7 @@ pub inline fn ParkHeap.allocate(edit self, size: Int, alignment: Int = 16) -> In
     and @searches == before.searches + Int(not is_reuse)
   claim @refusals == before.refusals + Int(fails)
 
-  spec start = self
-  proof {
-    @arena.opens()
-    @arena.view().lists_every_parked_block()
-  }
-
-  if size <= max_small_request {
-    block_size = block_size_for(size)
-    block = @arena.parked.head(block_size / granule)
-    proof {
-      @arena.view().has_block(block)
-      if block != no_block { blocks.gap_leads_to_alignment(block, alignment) }
-    }
-
-    proof @arena.view().parked_blocks_are_not_zero(block_size / 16)
-    if block != no_block and (alignment <= granule or padding(block, alignment) == 0) {
-      _ = @arena.unpark(block_size / granule)
-      @arena.make_live(block, size)
-      @usage.move(block_size, :parked, :live(size))
-      @reuses += 1
-      @newest = block
-      proof {
-        @arena.closes()
-        @keeps_other_blocks(start, block)
-      }
-
-      return block
-    }
-  }
-
-  @allocate_by_search(size, alignment)
+  @reuse(size, alignment) else @allocate_by_search(size, alignment)
 }
 
 // Gives a block back, without merging it with its neighbors.
@@ -238,9 +208,15 @@ pub fn ParkHeap.resize(edit self, address: Int, size: Int, alignment: Int = 16) 
   require size >= 0, alignment.is_power_of_two()
   claim never allocates
 
-  _ = @size_of(address)
-  resized = @stay(address, size, alignment) else fail NoRoom { size, alignment }
-  @resizes.kept_address += 1
+  kept_bytes = min(@size_of(address), size)
+  resized = @stay(address, size, alignment) else @resize_by_request(address, size, alignment)
+  if resized == address {
+    @resizes.kept_address += 1
+  } else {
+    @resizes.changed_address += 1
+    @resizes.bytes_copied += kept_bytes
+  }
+
   resized
 }
 
@@ -277,6 +253,41 @@ inline fn ParkHeap.size_to_lend(self, address: Int) -> Int fails NotLive {
     address == @newest and address != no_block and has_flag(@arena.region, address, live_flag)
   size = if is_newest { header_size(@arena.region, address) } else { @size_of(address) }
   size
+}
+
+// Takes the top parked block of a request's size, if there's one and it has the alignment.
+inline fn ParkHeap.reuse(edit self, size: Int, alignment: Int) -> Int? {
+  spec start = self
+  proof {
+    @arena.opens()
+    @arena.view().lists_every_parked_block()
+  }
+
+  if size <= max_small_request {
+    block_size = block_size_for(size)
+    block = @arena.parked.head(block_size / granule)
+    proof {
+      @arena.view().has_block(block)
+      if block != no_block { blocks.gap_leads_to_alignment(block, alignment) }
+    }
+
+    proof @arena.view().parked_blocks_are_not_zero(block_size / 16)
+    if block != no_block and (alignment <= granule or padding(block, alignment) == 0) {
+      _ = @arena.unpark(block_size / granule)
+      @arena.make_live(block, size)
+      @usage.move(block_size, :parked, :live(size))
+      @reuses += 1
+      @newest = block
+      proof {
+        @arena.closes()
+        @keeps_other_blocks(start, block)
+      }
+
+      return block
+    }
+  }
+
+  none
 }
 
 fn ParkHeap.allocate_by_search(edit self, size: Int, alignment: Int) -> Int fails NoRoom {

@@ -11,6 +11,32 @@ fn ParkHeap.stay(edit self, address: Int, size: Int, alignment: Int) -> Int? {
   address
 }
 
+fn ParkHeap.resize_by_request(edit self, address: Int, size: Int, alignment: Int) -> Int {
+  if @reuse(size, alignment) is some(block) {
+    @move_to(address, block)
+    return block
+  }
+
+  @searches += 1
+  if @move_to_free_block(address, size, alignment) is some(moved) { return moved }
+  @refusals += 1
+  fail NoRoom { size, alignment }
+}
+
+fn ParkHeap.move_to_free_block(edit self, address: Int, size: Int, alignment: Int) -> Int? {
+  block = try @find(size, alignment)
+  moved = @arena.cut(edit @usage, block, size, alignment)
+  @newest = moved
+  @move_to(address, moved)
+  moved
+}
+
+// Copies as much of one live block as fits into another, and frees the first.
+fn ParkHeap.move_to(edit self, address: Int, target: Int) {
+  @arena.region.copy_items(address, target, min(@size_of(address), @size_of(target)))
+  @free(address)
+}
+
 inline fn Arena.has_room_at(self, block: Int, size: Int) -> Bool {
   stop = @stop_of_live(block)
   holds_request(stop + @free_size_at(stop) - block, size)

@@ -122,3 +122,39 @@ test "the newest block's address is refused once its neighbor has grown over it"
   heap.bytes(a).store_le64(newest - 8 - a, 8 * 16 + 1)
   expect heap.bytes(newest) fails NotLive { address: newest }
 }
+
+test "a block that can't stay moves to the top parked one, and its old address isn't live" {
+  var run = Patterned.new()
+  a = run.allocate(24)
+  _ = run.allocate(24)
+  c = run.allocate(100)
+  run.free(c)
+  expect run.resize(a, 100) == c
+  expect (run.heap.reuses, run.heap.searches) == (1, 3)
+  expect run.heap.resizes == Resizes { changed_address: 1, bytes_copied: 24 }
+  expect run.unused_blocks().has(Block { address: a, size: 32, state: :parked })
+
+  before = run.heap
+  expect run.resize(a, each(0, 24, 100, Int.max_value())) fails NotLive { address: a }
+  heap = run.heap
+  expect (heap.list_blocks(), heap.usage, heap.resizes)
+    == (before.list_blocks(), before.usage, before.resizes)
+  expect (heap.reuses, heap.searches, heap.refusals, heap.merges.count) == (1, 3, 0, 0)
+}
+
+test "a block moves to the smallest free one, and doesn't take a parked neighbor" {
+  var run = Patterned.new()
+  a = run.allocate(300)
+  holes = [400, 2000, 700, 900].map(size => run.allocate(size))
+  for hole in holes { run.free(hole) }
+  expect run.resize(a, 600) == holes[2]
+  expect (run.heap.reuses, run.heap.searches, run.heap.merges.count) == (0, 6, 0)
+  expect run.heap.resizes == Resizes { changed_address: 1, bytes_copied: 300 }
+}
+
+test "a block that lacks the new alignment moves, even if it shrinks" {
+  var run = Patterned.new()
+  a = run.allocate(1000)
+  expect run.resize(a, 10, 8192) == 8192
+  expect run.heap.resizes == Resizes { changed_address: 1, bytes_copied: 10 }
+}
