@@ -4,10 +4,13 @@
 // - `fragmented`: there were enough unused bytes, but no free block was large enough.
 // - `misaligned`: a free block was large enough, but not from an address with that alignment.
 // - `exhausted`: there weren't enough unused bytes. A merge still comes before the refusal.
+//
+// For a resize, the block's own bytes count as unused, but it doesn't count as a free block.
 pub type Reason = fragmented | misaligned | exhausted
 
-// `request` says which call of `allocate` caused the merge, counting from 1. `joins` counts the
-// boundaries between blocks that it removed, whether they were parked or large.
+// `request` says which request caused the merge, counting from 1. Each `allocate` is one, and so is
+// each `resize` that can't stay at once. `joins` counts the boundaries between blocks that the
+// merge removed, whether they were parked or large.
 pub data Merge {
   request: Int,
   size: Int,
@@ -17,12 +20,14 @@ pub data Merge {
   parked_bytes: Int = 0,
   joins: Int = 0,
   was_served: Bool = false,
+  is_resize: Bool = false,
 }
 
 Merge is Shown {
   fn text(self) -> Text {
     outcome = if @was_served { "served" } else { "refused" }
-    "request {@request} ({@size} bytes, aligned to {@alignment}): {@reason.name}, "
+    kind = if @is_resize { "resize to " } else { "" }
+    "request {@request} ({kind}{@size} bytes, aligned to {@alignment}): {@reason.name}, "
       + "merged {@parked_blocks.with_noun("parked block")} of {@parked_bytes} bytes "
       + "with {@joins.with_noun("join")}, then {outcome}"
   }

@@ -421,16 +421,7 @@ fn ParkHeap.merge_and_find(edit self, size: Int, alignment: Int) -> Int fails No
 
   // With nothing to merge, a second search would only repeat the first.
   if @has_unmerged() {
-    reason = @reason_for_miss(size)
-    var merge = Merge {
-      request: @reuses + @searches,
-      size,
-      alignment,
-      reason,
-      parked_bytes: @usage.parked,
-    }
-
-    @merge_all(edit merge)
+    merge = @merge_for(size, alignment, own_bytes: 0)
     found = @find(size, alignment)
     @merges.record(Merge { ..merge, was_served: found is not none })
     if found is some(block) {
@@ -471,6 +462,22 @@ fn ParkHeap.has_unmerged(self) -> Bool {
   @usage.parked > 0 or @arena.has_large_unmerged()
 }
 
+// Merges everything for the current request, and returns the record of that. A request to resize a
+// block also has that block's `own_bytes` to draw on.
+inline fn ParkHeap.merge_for(edit self, size: Int, alignment: Int, own_bytes: Int) -> Merge {
+  reason = @reason_for_miss(size, own_bytes)
+  var merge = Merge {
+    request: @reuses + @searches,
+    size,
+    alignment,
+    reason,
+    parked_bytes: @usage.parked,
+  }
+
+  @merge_all(edit merge)
+  merge
+}
+
 inline fn ParkHeap.merge_all(edit self, edit merge: Merge) {
   spec was = (old self).arena.layout.totals()
   claim @arena.is_rearranged((old self).arena) and @arena.layout.is_all_merged()
@@ -488,13 +495,13 @@ inline fn ParkHeap.merge_all(edit self, edit merge: Merge) {
   }
 }
 
-fn ParkHeap.reason_for_miss(edit self, size: Int) -> MergeReason {
+fn ParkHeap.reason_for_miss(edit self, size: Int, own_bytes: Int) -> MergeReason {
   proved require size >= 0
   claim @arena.has_same_blocks((old self).arena)
     and identical(self, ParkHeap { ..old self, arena: @arena })
-  claim result == (old self).reason_for(size)
+  claim result == (old self).reason_for(size, own_bytes)
 
-  unused = @usage.parked + @usage.free
+  unused = @usage.parked + @usage.free + own_bytes
   if size > unused or block_size_for(size) > unused { return :exhausted }
   if @find(size, granule) is none { :fragmented } else { :misaligned }
 }
@@ -599,13 +606,13 @@ spec fn ParkHeap.has_recorded_merge(
     and @merges.adds(before.merges, merge)
     and (merge.request, merge.size, merge.alignment) == (@reuses + @searches, size, alignment)
     and (merge.reason, merge.parked_bytes, merge.was_served)
-      == (before.reason_for(size), before.usage.parked, was_served)
+      == (before.reason_for(size, 0), before.usage.parked, was_served)
     and merge.parked_blocks == before.arena.layout.totals().parked_blocks
 }
 
-spec fn ParkHeap.reason_for(self, size: Int) -> MergeReason {
+spec fn ParkHeap.reason_for(self, size: Int, own_bytes: Int) -> MergeReason {
   needed = size_with_header(size)
-  if needed > @usage.parked + @usage.free { return :exhausted }
+  if needed > @usage.parked + @usage.free + own_bytes { return :exhausted }
   if @arena.layout.has_fit(needed, 16) { :misaligned } else { :fragmented }
 }
 

@@ -19,8 +19,20 @@ fn ParkHeap.resize_by_request(edit self, address: Int, size: Int, alignment: Int
 
   @searches += 1
   if @move_to_free_block(address, size, alignment) is some(moved) { return moved }
+  if @has_unmerged() and @merge_and_resize(address, size, alignment) is some(resized) {
+    return resized
+  }
+
   @refusals += 1
   fail NoRoom { size, alignment }
+}
+
+// A merge leaves nothing parked, so there's no block to reuse after it.
+fn ParkHeap.merge_and_resize(edit self, address: Int, size: Int, alignment: Int) -> Int? {
+  merge = @merge_for(size, alignment, own_bytes: @arena.stop_of_live(address) - address)
+  resized = @stay(address, size, alignment) else @move_to_free_block(address, size, alignment)
+  @merges.record(Merge { ..merge, was_served: resized is not none, is_resize: true })
+  resized
 }
 
 fn ParkHeap.move_to_free_block(edit self, address: Int, size: Int, alignment: Int) -> Int? {

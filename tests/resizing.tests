@@ -1,4 +1,4 @@
-import parkheap { Block, NoRoom, NotLive, ParkHeap, Resizes }
+import parkheap { Block, Merge, NoRoom, NotLive, ParkHeap, Resizes }
 
 const kib = 1 << 10
 const mib = 1 << 20
@@ -157,4 +157,60 @@ test "a block that lacks the new alignment moves, even if it shrinks" {
   a = run.allocate(1000)
   expect run.resize(a, 10, 8192) == 8192
   expect run.heap.resizes == Resizes { changed_address: 1, bytes_copied: 10 }
+}
+
+test "a block grows into a parked neighbor once that has been merged" {
+  var run = Patterned.new()
+  a = run.allocate(100)
+  b = run.allocate(100)
+  run.fill_up()
+  run.free(b)
+  expect run.resize(a, 200) == a
+  expect run.unused_blocks() == [Block { address: a + 208, size: 16, state: :free }]
+  expect run.heap.merges.recent().map(merge => "{merge}") == [
+    "request 4 (resize to 200 bytes, aligned to 16): fragmented, "
+      + "merged 1 parked block of 112 bytes with 0 joins, then served",
+  ]
+
+  expect (run.heap.reuses, run.heap.searches, run.heap.refusals) == (0, 4, 0)
+  expect run.heap.resizes == Resizes { kept_address: 1 }
+}
+
+test "after a merge, a block stays if it can, and else moves" {
+  var run = Patterned.new()
+  a = run.allocate(104)
+  neighbors = List.filled_by(3, _ => run.allocate(104))
+  _ = run.allocate(0)
+  others = List.filled_by(5, _ => run.allocate(104))
+  run.fill_up()
+  for block in neighbors + others { run.free(block) }
+  (size, address) = each((440, a), (441, others[0]))
+  expect run.resize(a, size) == address
+  expect run.heap.merges.recent() == [
+    Merge {
+      request: 12,
+      size,
+      alignment: 16,
+      reason: :fragmented,
+      parked_blocks: 8,
+      parked_bytes: 8 * 112,
+      joins: 6,
+      was_served: true,
+      is_resize: true,
+    },
+  ]
+}
+
+test "a hopeless resize merges before it's refused" {
+  var run = Patterned.new()
+  a = run.allocate(100)
+  run.free(run.allocate(100))
+  (size, alignment, reason) = each((Int.max_value(), 16, "exhausted"), (8, 1 << 62, "misaligned"))
+  expect run.resize(a, size, alignment) fails NoRoom { size, alignment }
+  expect run.heap.merges.recent().map(merge => "{merge}") == [
+    "request 3 (resize to {size} bytes, aligned to {alignment}): {reason}, "
+      + "merged 1 parked block of 112 bytes with 1 join, then refused",
+  ]
+
+  expect (run.heap.searches, run.heap.refusals, run.heap.resizes) == (3, 1, Resizes {})
 }
