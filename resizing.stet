@@ -3,7 +3,8 @@ part of parkheap
 
 // Resizes a block where it is, if it can.
 fn ParkHeap.stay(edit self, address: Int, size: Int, alignment: Int) -> Int? {
-  if padding(address, alignment) != 0 or not @arena.has_room_at(address, size) { return none }
+  if padding(address, alignment) != 0 { return none }
+  if not holds_request(@arena.reach_of_live(address) - address, size) { return none }
   @arena.resize_in_place(edit @usage, address, size)
 
   // The block that was newest may have been freed, and now be a part of this one.
@@ -19,10 +20,13 @@ fn ParkHeap.resize_by_request(edit self, address: Int, size: Int, alignment: Int
 
   @searches += 1
   if @move_to_free_block(address, size, alignment) is some(moved) { return moved }
-  if @has_unmerged() and @merge_and_resize(address, size, alignment) is some(resized) {
-    return resized
+  last_resort = if @has_unmerged() {
+    @merge_and_resize(address, size, alignment)
+  } else {
+    @slide(address, size, alignment)
   }
 
+  if last_resort is some(resized) { return resized }
   @refusals += 1
   fail NoRoom { size, alignment }
 }
@@ -30,7 +34,9 @@ fn ParkHeap.resize_by_request(edit self, address: Int, size: Int, alignment: Int
 // A merge leaves nothing parked, so there's no block to reuse after it.
 fn ParkHeap.merge_and_resize(edit self, address: Int, size: Int, alignment: Int) -> Int? {
   merge = @merge_for(size, alignment, own_bytes: @arena.stop_of_live(address) - address)
-  resized = @stay(address, size, alignment) else @move_to_free_block(address, size, alignment)
+  resized = @stay(address, size, alignment)
+    else @move_to_free_block(address, size, alignment)
+    else @slide(address, size, alignment)
   @merges.record(Merge { ..merge, was_served: resized is not none, is_resize: true })
   resized
 }
@@ -49,9 +55,15 @@ fn ParkHeap.move_to(edit self, address: Int, target: Int) {
   @free(address)
 }
 
-inline fn Arena.has_room_at(self, block: Int, size: Int) -> Bool {
-  stop = @stop_of_live(block)
-  holds_request(stop + @free_size_at(stop) - block, size)
+// Moves a block to the lowest aligned address in the stretch of it and its free neighbors, if it
+// fits there. Everything has to have been merged.
+fn ParkHeap.slide(edit self, address: Int, size: Int, alignment: Int) -> Int? {
+  start = blocks.merged_block_before(@arena.region, address) else address
+  target = start + padding(start, alignment)
+  if not holds_request(@arena.reach_of_live(address) - target, size) { return none }
+  @arena.slide(edit @usage, address, start, target, size)
+  @newest = target
+  target
 }
 
 // Where the block after a live one starts, or the end of the heap.
@@ -59,9 +71,11 @@ inline fn Arena.stop_of_live(self, block: Int) -> Int {
   block + block_size_for(header_size(@region, block))
 }
 
-// Returns 0 for a live or parked block, and for the end of the heap.
-inline fn Arena.free_size_at(self, block: Int) -> Int {
-  if block < @end and has_flag(@region, block, free_flag) { header_size(@region, block) } else { 0 }
+// The same, but past the next block if that's free.
+inline fn Arena.reach_of_live(self, block: Int) -> Int {
+  next = @stop_of_live(block)
+  is_free = next < @end and has_flag(@region, next, free_flag)
+  if is_free { next + header_size(@region, next) } else { next }
 }
 
 // The first test keeps a huge size from overflowing in the second.
@@ -73,18 +87,42 @@ inline fn holds_request(room: Int, size: Int) -> Bool {
 inline fn Arena.resize_in_place(edit self, edit counts: Usage, block: Int, size: Int) {
   next = @stop_of_live(block)
   is_growing = block + block_size_for(size) > next
+  stop = if is_growing { @reach_of_live(block) } else { next }
 
   // A spare tail is unmerged, as if it were freed.
   is_unmerged = not is_growing or has_flag(@region, next, unmerged_flag)
-  stop = if is_growing { next + @remove_free(next) } else { next }
-  @hold_live(edit counts, block)
-  if is_growing { @join(block, next) }
+  @hold_live(edit counts, block, stop)
   @cut_front(edit counts, block, size, stop, is_unmerged)
 }
 
-// The block's bytes stay as they are.
-inline fn Arena.hold_live(edit self, edit counts: Usage, block: Int) {
+// The neighbors' links are read before the copy, and the new headers and links are written after
+// it, since any of them may be where the block's bytes are or will be.
+inline fn Arena.slide(
+  edit self,
+  edit counts: Usage,
+  block: Int,
+  start: Int,
+  target: Int,
+  size: Int,
+) {
+  kept_bytes = min(header_size(@region, block), size)
+  stop = @reach_of_live(block)
+  if start < block { _ = @remove_free(start) }
+  @hold_live(edit counts, block, stop)
+  if start < block { @join(start, block) }
+  @region.copy_items(block, target, kept_bytes)
+  if start < target { @split(start, target) }
+  @cut_front(edit counts, target, size, stop, is_unmerged: false)
+  if start < target { @add_merged(start, target - start) }
+}
+
+// Makes one held block of a live one and any free one between it and `stop`. The live one's bytes
+// stay as they are.
+inline fn Arena.hold_live(edit self, edit counts: Usage, block: Int, stop: Int) {
   size = header_size(@region, block)
+  next = @stop_of_live(block)
+  if next < stop { _ = @remove_free(next) }
   @relabel(block, proof_only(:held))
-  counts.move(block_size_for(size), :live(size), :free)
+  counts.move(next - block, :live(size), :free)
+  if next < stop { @join(block, next) }
 }

@@ -214,3 +214,72 @@ test "a hopeless resize merges before it's refused" {
 
   expect (run.heap.searches, run.heap.refusals, run.heap.resizes) == (3, 1, Resizes {})
 }
+
+test "a block slides over both of its neighbors, if the three are enough" {
+  var run = Patterned.new()
+  (a, b, c) = (run.allocate(1000), run.allocate(1000), run.allocate(1000))
+  run.fill_up()
+  run.free(a)
+  run.free(c)
+  merge = Merge { request: 5, size: 3016, alignment: 16, reason: :fragmented, is_resize: true }
+  if each(true, false) {
+    expect run.resize(b, 3016) == a and run.unused_blocks().is_empty()
+    expect run.heap.merges.recent() == [Merge { ..merge, was_served: true }]
+    expect run.heap.refusals == 0
+  } else {
+    expect run.resize(b, 3017) fails NoRoom { size: 3017, alignment: 16 }
+    expect run.heap.merges.recent() == [Merge { ..merge, size: 3017, reason: :exhausted }]
+    expect run.heap.refusals == 1
+  }
+}
+
+test "a block slides down onto its own bytes" {
+  var run = Patterned.new()
+  a = run.allocate(24)
+  b = run.allocate(5000)
+  run.fill_up()
+  run.free(a)
+  expect run.resize(b, 5020) == a and a == b - 32
+  expect run.heap.bytes(b) fails NotLive { address: b }
+  expect run.heap.resizes == Resizes { changed_address: 1, bytes_copied: 5000 }
+}
+
+test "a block slides up to an alignment, and records no merge if nothing was unmerged" {
+  var run = Patterned.new()
+  a = run.allocate(10_000)
+  run.fill_up()
+  expect a < 4096 and run.resize(a, 5000, 4096) == 4096
+  expect run.unused_blocks() == [
+    Block { address: a, size: 4096 - a, state: :free },
+    Block { address: 4096 + 5008, size: a + 10_016 - (4096 + 5008), state: :free },
+  ]
+
+  expect (run.heap.reuses, run.heap.searches, run.heap.merges.count) == (0, 3, 0)
+
+  // Both sides are already merged.
+  expect run.heap.allocate(10_000) fails NoRoom { .. }
+  expect run.heap.merges.count == 0
+}
+
+test "a block moves rather than slides, if it can do either" {
+  var run = Patterned.new()
+  a = run.allocate(1000)
+  b = run.allocate(1000)
+  _ = run.allocate(0)
+  others = [run.allocate(1000), run.allocate(1000)]
+  run.fill_up()
+  for block in others[..] + [a] { run.free(block) }
+  expect run.resize(b, 2000) == others[0]
+}
+
+test "the newest block's address is refused once it has slid away" {
+  var heap = ParkHeap.new(64 * kib)
+  a = heap.allocate(24)
+  newest = heap.allocate(heap.usage.free - 8)
+  heap.free(a)
+  expect heap.resize(newest, heap.size_of(newest) + 1) == a
+
+  // This looks like the header of a live block of 8 bytes.
+  heap.bytes(a).store_le64(newest - 8 - a, 8 * 16 + 1)
+  expect heap.bytes(newest) fails NotLive { address: newest }
+}
