@@ -297,3 +297,17 @@ test "allocating never uses the program's own heap" {
 
   expect used == 0 and heap.merges.count > 0 and heap.refusals > 0
 }
+
+test "resizing never uses the program's own heap" {
+  var heap = ParkHeap.new(1 << 15)
+  var addresses = List.filled_by(8, _ => heap.allocate(100))
+  used = sim.bytes_allocated(() => {
+    for step in 0..3000 {
+      edit address = addresses[step % 8]
+      address = heap.resize(address, step * 937 % 9000, 1 << (step % 13)) catch _ { continue }
+    }
+  })
+
+  expect used == 0 and heap.merges.count > 0 and heap.refusals > 0
+  expect heap.resizes.kept_address > 0 and heap.resizes.changed_address > 0
+}

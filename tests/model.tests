@@ -1,4 +1,4 @@
-import parkheap { Merge, MergeReason, ParkHeap }
+import parkheap { Merge, MergeReason, NoRoom, ParkHeap, Resizes }
 import random
 import ./plain_heap { Model, Span }
 
@@ -9,7 +9,9 @@ type Trial {
   contents: Map<Int, List<u8>>,
   table_bytes: Int,
   requests: Int = 0,
+  reuses: Int = 0,
   refusals: Int = 0,
+  resizes: Resizes = Resizes {},
   merges: List<Merge> = [],
 }
 
@@ -24,15 +26,11 @@ fn Trial.new(region_size: Size) -> Trial {
 }
 
 fn Trial.allocate(edit self, size: Int, alignment: Int, fill: u8) {
-  @requests += 1
-  if @model.choices(size, alignment).is_empty() and @model.has_unmerged() {
-    @merge_model(size, alignment)
-  }
-
+  @start_request(size, alignment, resized: none)
   choices = @model.choices(size, alignment)
   address = @heap.allocate(size, alignment) catch _ {
     expect choices.is_empty()
-    @expect_no_gap_for(size, alignment)
+    @expect_no_gap_for(size, alignment, resized: none)
     @refusals += 1
     return
   }
@@ -40,7 +38,52 @@ fn Trial.allocate(edit self, size: Int, alignment: Int, fill: u8) {
   expect choices.has(address)
   expect address > 0 and address % alignment == 0 and address + size <= @heap.usage.region
   @model.allocate_at(address, size)
+  @write(address, fill)
+}
+
+fn Trial.resize(edit self, address: Int, size: Int, alignment: Int, fill: u8) {
+  if not @model.can_stay(address, size, alignment) { @start_request(size, alignment, address) }
+  choices = @model.resize_choices(address, size, alignment)
+  target = @heap.resize(address, size, alignment) catch NoRoom(_) {
+    expect choices.is_empty() and @heap.bytes(address) == @contents[address]
+    @expect_no_gap_for(size, alignment, address)
+    @refusals += 1
+    return
+  }
+
+  expect choices.has(target)
+  @model.resize_to(address, target, size, alignment)
+  earlier = @contents.swap_remove(address) else panic("the block was live")
+  kept = min(earlier.size, size)
+  expect @heap.size_of(target) == size and @heap.bytes(target)[..kept] == earlier[..kept]
+  if target == address {
+    @resizes.kept_address += 1
+  } else {
+    expect @heap.bytes(address) fails parkheap.NotLive { address }
+    @resizes.changed_address += 1
+    @resizes.bytes_copied += kept
+  }
+
+  @write(target, fill)
+}
+
+// Counts a request, and merges the model if that has no block for it.
+fn Trial.start_request(edit self, size: Int, alignment: Int, resized: Int?) {
+  @requests += 1
+  choices = @model.choices(size, alignment)
+  if choices.any(address => @model.parked.has(address)) { @reuses += 1 }
+  if choices.is_empty() and @model.has_unmerged() { @merge_model(size, alignment, resized) }
+}
+
+fn Trial.pick(self, pick: Int) -> Int? {
+  if @contents.is_empty() { none } else { @contents.keys()[pick % @contents.size] }
+}
+
+fn Trial.write(edit self, address: Int, fill: u8) {
   @heap.bytes(address).fill(fill)
+
+  // These marks would show a copy that's shifted.
+  for at in 0..@heap.size_of(address) by 40 { @heap.bytes(address)[at] = u8.wrap(fill + at / 40) }
   if fill % 2 == 1 { @forge(address, random.new(fill + @requests)) }
   @contents[address] = copy @heap.bytes(address)
 }
@@ -67,26 +110,34 @@ fn Trial.forge(edit self, address: Int, take rng: random.Rng) {
   bytes.store_le64(size - 8, u64(stop - target))
 }
 
-fn Trial.merge_model(edit self, size: Int, alignment: Int) {
+fn Trial.merge_model(edit self, size: Int, alignment: Int, resized: Int?) {
   before = @model
   @model.merge()
+  choices = if resized is some(address) {
+    @model.resize_choices(address, size, alignment)
+  } else {
+    @model.choices(size, alignment)
+  }
+
   @merges.push(Merge {
     request: @requests,
     size,
     alignment,
-    reason: MergeReason.from_name(before.reason_for(size)) else panic("an unknown reason"),
+    reason: MergeReason.from_name(before.reason_for(size, resized)) else panic("an unknown reason"),
     parked_blocks: before.parked.size,
     parked_bytes: before.bytes_in(:parked),
     joins: before.spans.size - @model.spans.size,
-    was_served: not @model.choices(size, alignment).is_empty(),
+    was_served: not choices.is_empty(),
+    is_resize: resized is not none,
   })
 }
 
 // This looks only at the live blocks, so it holds whatever the model believes about merging.
-fn Trial.expect_no_gap_for(self, size: Int, alignment: Int) {
+fn Trial.expect_no_gap_for(self, size: Int, alignment: Int, resized: Int?) {
   var start = @model.spans.first()?.address else return
   needed = max((size + 8).round_up(16), 32)
   for address in @contents.keys().sorted() {
+    if address == resized { continue }
     expect start.round_up(alignment) + needed > address
     start = address + max((@contents[address].size + 8).round_up(16), 32)
   }
@@ -95,8 +146,7 @@ fn Trial.expect_no_gap_for(self, size: Int, alignment: Int) {
 }
 
 fn Trial.free(edit self, pick: Int) {
-  if @contents.is_empty() { return }
-  address = @contents.keys()[pick % @contents.size]
+  address = @pick(pick) else return
   expect @contents.swap_remove(address) is some(contents) and @heap.bytes(address) == contents
   @heap.free(address)
   @model.free(address)
@@ -118,6 +168,7 @@ fn Trial.compare(self) {
   expect usage.bookkeeping == @table_bytes + @model.bytes_in(:live) - usage.live
 
   expect @heap.reuses + @heap.searches == @requests and @heap.refusals == @refusals
+  expect @heap.reuses == @reuses and @heap.resizes == @resizes
   expect @heap.merges.count == @merges.size and @heap.merges.recent() == @merges.last_items(32)
 }
 
@@ -135,7 +186,7 @@ fn Trial.finish(edit self) {
 
 type Request = Int where 0 <= it <= 3000
 type Exponent = Int where 0 <= it <= 13
-type Step = allocate(Request, Exponent, u8) | free(u8)
+type Step = allocate(Request, Exponent, u8) | free(u8) | resize(u8, Request, Exponent, u8)
 
 test "any steps agree with the model" (region_size: u16, steps: List<Step>) {
   var trial = Trial.new(Int(region_size) % 8192)
@@ -143,6 +194,9 @@ test "any steps agree with the model" (region_size: u16, steps: List<Step>) {
     match step {
       :allocate(size, exponent, fill) => trial.allocate(size, 1 << exponent, fill)
       :free(pick) => trial.free(pick)
+      :resize(pick, size, exponent, fill) => if trial.pick(pick) is some(address) {
+        trial.resize(address, size, 1 << exponent, fill)
+      }
     }
 
     trial.compare()
@@ -216,5 +270,34 @@ test "merges among forged footers and headers agree with the model" (seed: u32) 
   }
 
   expect trial.merges.size > 10
+  trial.finish()
+}
+
+// The region holds only a few blocks, so that many resizes have to merge or slide. Half of the
+// sizes leave no padding, so the word where a slide looks for a footer is the caller's.
+test "resizes in a crowded region agree with the model" (seed: u32) {
+  set_time_limit(120s)
+  var rng = random.new(seed)
+  largest = [100, 700, 3000, 20_000][rng.below(4)]
+  aligned_share = [0.0, 0.1, 0.6][rng.below(3)]
+  var trial = Trial.new(2048 + rng.between(2, 10) * largest)
+  for _ in 0..400 {
+    address = trial.pick(rng.below(1000))
+    var size = rng.below(largest)
+    if address is some(live) and rng.chance(0.5) {
+      size = max(trial.heap.size_of(live) + rng.between(-40, 80), 0)
+    }
+
+    if rng.chance(0.5) { size = size / 16 * 16 + 8 }
+    alignment = if rng.chance(aligned_share) { 1 << rng.below(13) } else { 16 }
+    match (rng.below(10), address) {
+      (0..=5, some(live)) => trial.resize(live, size, alignment, u8(rng.below(256)))
+      (6, _) => trial.free(rng.below(1000))
+      else => trial.allocate(size, alignment, u8(rng.below(256)))
+    }
+
+    trial.compare()
+  }
+
   trial.finish()
 }

@@ -44,15 +44,65 @@ pub fn Model.free(edit self, address: Int) {
   @add_unused(index, address, span.size, false)
 }
 
+pub fn Model.can_stay(self, address: Int, asked: Int, alignment: Int) -> Bool {
+  index = @index_of(address)
+  address % alignment == 0 and size_with_header(asked) <= @spans[index].size + @free_size(index + 1)
+}
+
+// Returns the addresses that a resize may get with no merge. It slides only if there's nothing to
+// merge.
+pub fn Model.resize_choices(self, address: Int, asked: Int, alignment: Int) -> List<Int> {
+  if @can_stay(address, asked, alignment) { return [address] }
+  moves = @choices(asked, alignment)
+  if not moves.is_empty() or @has_unmerged() { return moves }
+
+  index = @index_of(address)
+  lowest = (address - @free_size(index - 1)).round_up(alignment)
+  stop = address + @spans[index].size + @free_size(index + 1)
+  if lowest + size_with_header(asked) <= stop { [lowest] } else { [] }
+}
+
+pub fn Model.resize_to(edit self, address: Int, target: Int, asked: Int, alignment: Int) {
+  if @can_stay(address, asked, alignment) {
+    @stay(address, asked)
+  } else if @choices(asked, alignment).has(target) {
+    @allocate_at(target, asked)
+    @free(address)
+  } else {
+    // Everything else is merged already, so this joins just the block and its free neighbors.
+    @free(address)
+    @merge()
+    @allocate_at(target, asked)
+  }
+}
+
+fn Model.stay(edit self, address: Int, asked: Int) {
+  index = @index_of(address)
+  size = size_with_header(asked)
+  spare = @spans[index].size - size
+  @spans[index] = Span { address, size, state: :live, asked }
+  if spare >= 0 {
+    @add_unused(index + 1, address + size, spare, false)
+  } else {
+    next = @spans.remove(index + 1)
+    @add_unused(index + 1, address + size, next.size + spare, next.is_merged)
+  }
+}
+
+fn Model.free_size(self, index: Int) -> Int {
+  if @spans.get(index) is some(span) and span.state == :free { span.size } else { 0 }
+}
+
 pub fn Model.has_unmerged(self) -> Bool {
   @spans.any(span => span.state != :live and not span.is_merged)
 }
 
-// Says why a request has no choices.
-pub fn Model.reason_for(self, asked: Int) -> Str {
+// Says why a request has no choices. `resized` is its block, if it's a resize.
+pub fn Model.reason_for(self, asked: Int, resized: Int?) -> Str {
   size = size_with_header(asked)
+  own = resized.map(address => @spans[@index_of(address)].size) else 0
   if @spans.any(span => span.state == :free and span.size >= size) { return "misaligned" }
-  if @bytes_in(:parked) + @bytes_in(:free) >= size { "fragmented" } else { "exhausted" }
+  if @bytes_in(:parked) + @bytes_in(:free) + own >= size { "fragmented" } else { "exhausted" }
 }
 
 pub fn Model.merge(edit self) {

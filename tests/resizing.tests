@@ -1,4 +1,6 @@
 import parkheap { Block, Merge, NoRoom, NotLive, ParkHeap, Resizes }
+import sim
+import tasks
 
 const kib = 1 << 10
 const mib = 1 << 20
@@ -282,4 +284,13 @@ test "the newest block's address is refused once it has slid away" {
   // This looks like the header of a live block of 8 bytes.
   heap.bytes(a).store_le64(newest - 8 - a, 8 * 16 + 1)
   expect heap.bytes(newest) fails NotLive { address: newest }
+}
+
+test "a bad size or alignment panics" {
+  sim.allow_panics(1)
+  (size, alignment) = each((-1, 16), (8, 24), (8, 0), (8, -16))
+  expect tasks.isolated(() => {
+    var heap = ParkHeap.new(4096)
+    heap.resize(heap.allocate(8), size, alignment)
+  }) fails tasks.StopReport { .. }
 }
