@@ -23,6 +23,44 @@ fn addresses_beyond_32_bits() {
   check(heap.allocate(room - 8) == huge, "the whole region is one block again")
 }
 
+fn resizes_beyond_32_bits() {
+  var heap = ParkHeap.new(5 * gib)
+  room = heap.usage.free
+  block = heap.allocate(5)
+  heap.bytes(block).copy_from("hello")
+  check(heap.resize(block, room - 8) == block, "a block grows to the whole region")
+  high = heap.resize(block, 5, 4 * gib)
+  check(high == 4 * gib and heap.bytes(high).utf8_lossy() == "hello", "it slides up")
+  check(heap.resize(high, room - 8) == block, "it slides back down")
+  check(heap.bytes(block)[..5].utf8_lossy() == "hello", "it keeps its bytes")
+}
+
+// The region is nearly full, and each block holds its index in every word.
+fn crowded_resizes(live: Size, steps: Size) {
+  var heap = ParkHeap.new(480 * live), rng = random.new(3)
+  var addresses = List.filled_by(live, _ => heap.allocate(0))
+  for _ in 0..steps {
+    index = rng.below(live)
+    earlier = heap.size_of(addresses[index])
+    size = 4 * rng.below(if rng.chance(0.9) { 120 } else { 2000 })
+    alignment = if rng.chance(0.02) { 1 << rng.between(5, 12) } else { 16 }
+    addresses[index] = heap.resize(addresses[index], size, alignment) catch _ {
+      if heap.refusals % 10_000 == 1 { check_refusal(heap, size, alignment) }
+      continue
+    }
+
+    check(addresses[index] % alignment == 0, "each block is aligned")
+    edit bytes = heap.bytes(addresses[index])
+    for at in 0..min(earlier, size) by 4 {
+      check(bytes.load_le32(at) == u32(index), "a resized block keeps its bytes")
+    }
+
+    for at in earlier..size by 4 { bytes.store_le32(at, u32(index)) }
+  }
+
+  check(heap.merges.count > 100 and heap.refusals > 100, "the region is crowded")
+}
+
 // Each of these requests leaves a gap that's large enough for the next, but not aligned for it.
 fn many_gaps(count: Size, size: Int, alignment: Int) {
   var heap = ParkHeap.new(2 * count * alignment)
@@ -171,10 +209,12 @@ fn check_refusal(heap: ParkHeap, size: Int, alignment: Int) {
 
 fn main() {
   addresses_beyond_32_bits()
+  resizes_beyond_32_bits()
   many_gaps(1_000_000, size: 8, alignment: 64)
   many_gaps(100_000, size: 600, alignment: 2048)
   many_merges(1_000_000)
   crowded_run(live: 200_000, steps: 4_000_000)
+  crowded_resizes(live: 200_000, steps: 2_000_000)
   deep_run(live: 10_000, steps: 120_000, aligned_share: 0.0)
   deep_run(live: 10_000, steps: 120_000, aligned_share: 0.3)
 }

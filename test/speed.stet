@@ -1,4 +1,5 @@
-// Checks that an aligned request stays quick, however many free blocks it can't use.
+// Checks that an aligned request stays quick, however many free blocks it can't use, and that a
+// resize that stays is quick, however large its block is.
 import parkheap { ParkHeap }
 import random
 
@@ -33,6 +34,30 @@ fn pages_among_holes() {
   start = Clock.monotonic()
   for _ in 0..hole_count { _ = heap.allocate(4096, 4096) }
   check_time(start, hole_count, "pages among holes")
+}
+
+// The same, for blocks that have to move to become pages.
+fn resizes_among_holes() {
+  var heap = ParkHeap.new(512 << 20), rng = random.new(1)
+  small = List.filled_by(hole_count, _ => heap.allocate(24))
+  make_holes(edit heap, edit rng, 4096)
+  start = Clock.monotonic()
+  for block in small { _ = heap.resize(block, 4096, 4096) }
+  check_time(start, hole_count, "resizes among holes")
+}
+
+// Even a pass over this block's part of the start map would take milliseconds.
+fn huge_block_stays() {
+  var heap = ParkHeap.new(5 << 30)
+  room = heap.usage.free - 8
+  block = heap.allocate(room)
+  start = Clock.monotonic()
+  for _ in 0..hole_count {
+    for size in [2 << 30, room] { _ = heap.resize(block, size) }
+  }
+
+  if heap.searches != 1 { panic("expected that each resize stays at once") }
+  check_time(start, 2 * hole_count, "a huge block that stays")
 }
 
 // Each of these requests leaves a gap that's large enough for the next, but not aligned for it.
@@ -74,6 +99,8 @@ fn drawn_load(seed: Int) {
 
 fn main() {
   pages_among_holes()
+  resizes_among_holes()
+  huge_block_stays()
   gaps_in_an_old_heap()
   for seed in 0..32 { drawn_load(seed) }
 }
