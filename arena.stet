@@ -277,6 +277,7 @@ inline fn Arena.make_live(edit self, block: Int, size: Int) {
   proved require @is_sound(), size >= 0, @holds(block, size_with_header(size))
   claim @changes_state(old self, block, :live(size))
   claim @has_same_free_lists(old self) and identical(@parked, old @parked)
+  claim blocks.differs_only_in(old @region, @region, block - 8, block)
 
   @write_header(block, size, live_flag)
   @relabel(block, proof_only(:live(size)))
@@ -427,6 +428,7 @@ inline fn Arena.split(edit self, block: Int, at: Int) {
   claim @follows(old self)
     and identical(@layout, (old self).layout.split(block, at))
     and not (old self).layout.has(at)
+  claim @changes_only_tables(old self)
 
   spec start = @view()
   proof start.has_block(block)
@@ -443,6 +445,7 @@ inline fn Arena.split(edit self, block: Int, at: Int) {
 inline fn Arena.join(edit self, block: Int, next: Int) {
   proved require @is_sound(), @holds(block, next - block), @layout.state(next) is :held
   claim @follows(old self) and identical(@layout, (old self).layout.joined(block, next))
+  claim @changes_only_tables(old self)
 
   spec start = @view()
   proof start.has_block(next)

@@ -65,6 +65,16 @@ pub inline fn set_word(edit region: [u8], at: Int, value: Int) {
   region.store_le64(at, u64.wrap(value))
 }
 
+// The two ranges may overlap.
+pub fn copy_bytes(edit region: [u8], from: Int, to: Int, count: Int) {
+  claim bytes_at(region, to, count) == bytes_at(old region, from, count)
+  claim differs_only_in(old region, region, to, to + count)
+
+  spec before = region
+  region.copy_items(from, to, count)
+  prove every i in 0..region.size { to <= i < to + count or region[i] == before[i] }
+}
+
 pub inline fn header_size(region: [u8], block: Int) -> Int {
   claim result == number_at(region, block)
 

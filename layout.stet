@@ -419,6 +419,78 @@ pub spec fn Layout.has_same_live_blocks(self, other: Layout) -> Bool {
   }
 }
 
+// Resizes
+
+// The same blocks, but this one's bytes count as unused.
+pub spec fn Layout.without(self, block: Int) -> Layout { @with_state(block, :held) }
+
+// Where a block stops, or the next one does if that's free.
+pub spec fn Layout.reach(self, block: Int) -> Int {
+  next = block + @size(block)
+  if @is_free(next) { next + @size(next) } else { next }
+}
+
+pub spec fn Layout.can_stay(self, block: Int, needed: Int, alignment: Int) -> Bool {
+  alignment > 0 and block % alignment == 0 and block + needed <= @reach(block)
+}
+
+pub spec fn Layout.can_stay_once_merged(self, block: Int, needed: Int, alignment: Int) -> Bool {
+  alignment > 0 and block % alignment == 0 and @without(block).is_unused(block, block + needed)
+}
+
+// Whether `start` is the merged block before this one, or this one itself if there's none.
+pub spec fn Layout.starts_stretch_of(self, block: Int, start: Int) -> Bool {
+  if start == block {
+    not @has_merged_before(block)
+  } else {
+    @state(start) is :merged and start + @size(start) == block
+  }
+}
+
+pub spec fn Layout.is_all_merged_but(self, held: Int) -> Bool {
+  every block: Int {
+    block == held or @state(block) is :absent | :live(_) | :merged
+  }
+}
+
+// What a cut leaves of an unused block.
+pub spec fn remainder(size: Int, is_unmerged: Bool) -> Tile {
+  Tile {
+    size,
+    state: if not is_unmerged { :merged } else if size < 512 { :parked } else { :unmerged },
+  }
+}
+
+// A live block has given up its tail, or taken the front of the next block. No other has changed.
+pub spec fn Layout.is_resized_from(self, before: Layout, block: Int, asked: Int) -> Bool {
+  (next, rest) = (block + before.size(block), block + size_with_header(asked))
+  stop = if rest > next { next + before.size(next) } else { next }
+  @first == before.first
+    and @end == before.end
+    and @tile(block) == Tile { size: rest - block, state: :live(asked) }
+    and (rest <= next or not @has(next))
+    and (rest == stop
+      or @tile(rest) == remainder(stop - rest, rest < next or before.state(next) is :unmerged))
+    and every other: Int {
+      other == block
+        or (other < stop and (other == next or other == rest))
+        or @tile(other) == before.tile(other)
+    }
+}
+
+// Whether this is the lowest aligned address in the stretch of a block and the unused bytes on each
+// side of it.
+pub spec fn Layout.slides_to(self, block: Int, address: Int, alignment: Int) -> Bool {
+  any start: Int {
+    any stop: Int {
+      @without(block).is_stretch(start, stop)
+        and start <= block < stop
+        and address == start + gap_to(start, alignment)
+        and address < stop
+    }
+  }
+}
+
 // Returns the block that an address is in, walking from an earlier block.
 spec fn Layout.block_around(self, region: [u8], from: Int, address: Int) -> Int {
   opaque
@@ -509,4 +581,108 @@ pub proof fn Layout.best_fit_is_best_stretch(
   } by {
     if earlier.is_stretch(low, high) { @stretch_is_a_block(region, low, high) }
   }
+}
+
+pub proof fn Layout.merged_reach_is_all_the_room(
+  self,
+  region: [u8],
+  block: Int,
+  asked: Int,
+  alignment: Int,
+) {
+  spec needed = size_with_header(asked)
+
+  require @is_sound(region), @is_all_merged(), @is_live(block)
+
+  claim @can_stay(block, needed, alignment) == @can_stay_once_merged(block, needed, alignment)
+
+  @has_block(region, block)
+  if block + @size(block) < @end { @has_block(region, block + @size(block)) }
+  prove @reach(block) == @end or @is_live(@reach(block))
+  prove @without(block).is_unused(block, @reach(block))
+}
+
+pub proof fn Layout.neighbors_make_a_stretch(self, region: [u8], start: Int, block: Int) {
+  require @is_sound(region), @is_all_merged(), @is_live(block)
+  require @starts_stretch_of(block, start)
+  claim @without(block).is_stretch(start, @reach(block))
+
+  @has_block(region, start)
+  @has_block(region, block)
+  if block + @size(block) < @end { @has_block(region, block + @size(block)) }
+  prove @reach(block) == @end or @is_live(@reach(block))
+  prove @without(block).is_unused(start, @reach(block))
+  if start > @first {
+    before = @block_around(region, @first, start - 1)
+    prove @is_live(before) and before + @size(before) == start
+    prove @without(block).is_live(before) and before + @without(block).size(before) == start
+  }
+}
+
+// Unused bytes that overlap a block are all in its stretch, and any others were unused with it.
+pub proof fn Layout.no_slide_means_no_room(
+  self,
+  start: Int,
+  stop: Int,
+  block: Int,
+  needed: Int,
+  alignment: Int,
+) {
+  spec others = @without(block)
+
+  require @is_tiled(),
+    @is_live(block),
+    @has_no_room_for(needed, alignment),
+    needed > 0,
+    alignment > 0
+  require others.is_stretch(start, stop), start <= block, block + @size(block) <= stop
+  require start >= 0, not fits(start, stop - start, needed, alignment)
+
+  claim every address: Int {
+    if address % alignment == 0 { not others.is_unused(address, address + needed) }
+  } by {
+    if address % alignment == 0 and others.is_unused(address, address + needed) {
+      prove not @is_unused(address, address + needed)
+      prove address < block + @size(block) and block < address + needed
+      prove start <= address and address + needed <= stop
+      blocks.gap_is_least(start, alignment, address)
+    }
+  }
+}
+
+// Stretches depend only on the live blocks.
+pub proof fn Layout.has_same_stretches(self, earlier: Layout, needed: Int, alignment: Int) {
+  require @has_same_live_blocks(earlier), alignment > 0
+  claim every start: Int {
+    every stop: Int { @is_stretch(start, stop) == earlier.is_stretch(start, stop) }
+  }
+
+  claim if @has_no_room_for(needed, alignment) { earlier.has_no_room_for(needed, alignment) }
+  claim every address: Int {
+    if @is_in_best_stretch(address, needed, alignment) {
+      earlier.is_in_best_stretch(address, needed, alignment)
+    }
+  }
+}
+
+pub proof fn Layout.merging_keeps_stretches(
+  self,
+  earlier: Layout,
+  block: Int,
+  needed: Int,
+  alignment: Int,
+) {
+  spec (now, was) = (@without(block), earlier.without(block))
+
+  require @has_same_live_blocks(earlier), alignment > 0, 0 <= block <= 1 << 57
+
+  claim if now.has_no_room_for(needed, alignment) { was.has_no_room_for(needed, alignment) }
+  claim @can_stay_once_merged(block, needed, alignment)
+    == earlier.can_stay_once_merged(block, needed, alignment)
+  claim every address: Int {
+    if @slides_to(block, address, alignment) { earlier.slides_to(block, address, alignment) }
+  }
+
+  prove now.has_same_live_blocks(was)
+  now.has_same_stretches(was, needed, alignment)
 }

@@ -5,12 +5,12 @@
 
 pub module
 
-part arena, searching, merging, resizing, proofs/arena, proofs/parkheap
+part arena, searching, merging, resizing, proofs/arena, proofs/parkheap, proofs/resizing
 
 import ./blocks {
-  block_size_for, fits, flags_at, free_flag, gap_to, granule, has_flag, header_size, live_flag,
-  min_block, min_large_block, misfit_flag, no_block, number_at, padding, set_header,
-  size_with_header, starts_at, touches, unmerged_flag, word_at, word_size,
+  block_size_for, bytes_at, fits, flags_at, free_flag, gap_to, granule, has_flag, header_size,
+  live_flag, min_block, min_large_block, misfit_flag, no_block, number_at, padding, same_words,
+  set_header, size_with_header, starts_at, touches, unmerged_flag, word_at, word_size,
 }
 import ./layout { Layout, State, Tile }
 import ./merges
@@ -76,6 +76,7 @@ NotLive is Shown {
 pub fn ParkHeap.new(region_size: Size) -> ParkHeap {
   claim result.usage.region == region_size and result.merges.is_new()
   claim (result.reuses, result.searches, result.refusals) == (0, 0, 0)
+  claim result.resizes == Resizes { kept_address: 0, changed_address: 0, bytes_copied: 0 }
   claim every address: Int { not result.is_live(address) }
 
   // Nearly all of the region is there to be given out.
@@ -128,7 +129,7 @@ pub inline fn ParkHeap.allocate(edit self, size: Int, alignment: Int = 16) -> In
 
   // If there's none, everything is merged, and it takes the smallest stretch between live blocks.
   claim if not is_reuse and not was.has_fit(needed, alignment) {
-    @has_recorded_merge(before, size, alignment, succeeds)
+    @has_recorded_merge(before, size, alignment, succeeds, resized: none)
       and @arena.layout.is_all_merged()
       and if succeeds { was.is_in_best_stretch(result, needed, alignment) }
   }
@@ -141,6 +142,7 @@ pub inline fn ParkHeap.allocate(edit self, size: Int, alignment: Int = 16) -> In
   claim @reuses == before.reuses + Int(is_reuse)
     and @searches == before.searches + Int(not is_reuse)
   claim @refusals == before.refusals + Int(fails)
+  claim @resizes == before.resizes
 
   @reuse(size, alignment) else @allocate_by_search(size, alignment)
 }
@@ -205,9 +207,88 @@ pub inline fn ParkHeap.free(edit self, address: Int) fails NotLive {
 // the smaller size, and any more are whatever was there before.
 pub fn ParkHeap.resize(edit self, address: Int, size: Int, alignment: Int = 16) -> Int
     fails NotLive | NoRoom {
+  spec before = old self
+  spec was = before.arena.layout
+  spec needed = size_with_header(size)
+  spec smaller = min(before.contents(address).size, size)
+  spec stays = before.is_live(address) and was.can_stay(address, needed, alignment)
+  spec is_request = before.is_live(address) and not stays
+  spec is_reuse = is_request and before.can_reuse(size, alignment)
+  spec is_search = is_request and not is_reuse
   require size >= 0, alignment.is_power_of_two()
   claim never allocates
 
+  // It refuses every address but a live block's, and then changes nothing.
+  claim (fails NotLive) == not before.is_live(address)
+  claim if fails NotLive(_) { identical(self, before) }
+
+  // The block has its new size and alignment and its old bytes, and every other is as it was.
+  claim if succeeds {
+    @is_live(result)
+      and @contents(result).size == size
+      and @contents(result)[..smaller] == before.contents(address)[..smaller]
+  }
+
+  claim if succeeds { result % alignment == 0 and result % 16 == 0 }
+  claim if succeeds and result != address { not @is_live(address) and not before.is_live(result) }
+  claim every other: Int {
+    (succeeds and (other == address or other == result)) or @keeps_block(before, other)
+  }
+
+  // It's refused only if another live block is in the way of every aligned address.
+  claim if fails NoRoom(_) {
+    @arena.layout.is_all_merged() and was.without(address).has_no_room_for(needed, alignment)
+  }
+
+  // Shrinking an aligned block never fails, moves or merges.
+  claim if before.is_live(address)
+      and address % alignment == 0
+      and size <= before.contents(address).size {
+    succeeds and result == address and identical(@merges, before.merges)
+  }
+
+  // It stays if it can, and else moves to where `allocate` would put it with no merge.
+  claim if stays {
+    succeeds
+      and result == address
+      and @arena.layout.is_resized_from(was, address, size)
+      and @keeps_parked_order(before)
+      and identical(@merges, before.merges)
+  }
+
+  claim if is_reuse {
+    succeeds and @has_moved_to_parked(before, address, result, size)
+  }
+
+  claim if is_search and was.has_fit(needed, alignment) {
+    succeeds and @has_moved_to_best_fit(before, address, result, size, alignment)
+  }
+
+  // If there's no such block, everything is merged, and it stays, moves or slides.
+  claim if is_search and not was.has_fit(needed, alignment) {
+    @has_recorded_merge(before, size, alignment, succeeds, resized: address)
+      and if succeeds {
+        @has_resized_once_merged(before, address, result, size, alignment)
+      }
+  }
+
+  claim (@reuses, @searches, @refusals)
+    == (
+      before.reuses + Int(is_reuse),
+      before.searches + Int(is_search),
+      before.refusals + Int(fails NoRoom),
+    )
+  claim if succeeds {
+    (now, earlier, has_changed) = (@resizes, before.resizes, result != address)
+    now.kept_address == earlier.kept_address + Int(not has_changed)
+      and now.changed_address == earlier.changed_address + Int(has_changed)
+      and now.bytes_copied == earlier.bytes_copied + if has_changed { smaller } else { 0 }
+  } else {
+    @resizes == before.resizes
+  }
+
+  spec start = self
+  proof @arena.view().has_block(address)
   kept_bytes = min(@size_of(address), size)
   resized = @stay(address, size, alignment) else @resize_by_request(address, size, alignment)
   if resized == address {
@@ -215,6 +296,11 @@ pub fn ParkHeap.resize(edit self, address: Int, size: Int, alignment: Int = 16) 
   } else {
     @resizes.changed_address += 1
     @resizes.bytes_copied += kept_bytes
+  }
+
+  proof {
+    start.contents_begin_with(address, kept_bytes)
+    @contents_begin_with(resized, kept_bytes)
   }
 
   resized
@@ -257,6 +343,8 @@ inline fn ParkHeap.size_to_lend(self, address: Int) -> Int fails NotLive {
 
 // Takes the top parked block of a request's size, if there's one and it has the alignment.
 inline fn ParkHeap.reuse(edit self, size: Int, alignment: Int) -> Int? {
+  proved require size >= 0, alignment.is_power_of_two()
+
   spec start = self
   proof {
     @arena.opens()
@@ -307,7 +395,7 @@ fn ParkHeap.allocate_by_search(edit self, size: Int, alignment: Int) -> Int fail
       and @keeps_parked_order(before)
       and identical(@merges, before.merges)
   } else {
-    @has_recorded_merge(before, size, alignment, succeeds)
+    @has_recorded_merge(before, size, alignment, succeeds, resized: none)
       and @arena.layout.is_all_merged()
       and if succeeds { was.is_in_best_stretch(result, needed, alignment) }
   }
@@ -350,7 +438,7 @@ fn ParkHeap.allocate_anywhere(edit self, size: Int, alignment: Int) -> Int fails
       and @keeps_parked_order(before)
       and identical(@merges, before.merges)
   } else {
-    @has_recorded_merge(before, size, alignment, succeeds)
+    @has_recorded_merge(before, size, alignment, succeeds, resized: none)
       and @arena.layout.is_all_merged()
       and if succeeds { was.is_in_best_stretch(result, needed, alignment) }
   }
@@ -403,7 +491,7 @@ fn ParkHeap.merge_and_find(edit self, size: Int, alignment: Int) -> Int fails No
     not @arena.layout.has_fit(size_with_header(size), alignment)
   claim @arena.is_rearranged(before.arena)
     and @arena.layout.is_all_merged()
-    and @has_recorded_merge(before, size, alignment, succeeds)
+    and @has_recorded_merge(before, size, alignment, succeeds, resized: none)
   claim was.is_all_merged()
     or (@merges.last() is some(merge)
       and merge.joins == was.totals().blocks - @arena.layout.totals().blocks)
@@ -465,6 +553,17 @@ fn ParkHeap.has_unmerged(self) -> Bool {
 // Merges everything for the current request, and returns the record of that. A request to resize a
 // block also has that block's `own_bytes` to draw on.
 inline fn ParkHeap.merge_for(edit self, size: Int, alignment: Int, own_bytes: Int) -> Merge {
+  spec before = old self
+  spec was = before.arena.layout.totals()
+  proved require size >= 0
+  claim @arena.is_rearranged(before.arena) and @arena.layout.is_all_merged()
+  claim identical(self, ParkHeap { ..before, arena: @arena, usage: @usage, newest: no_block })
+  claim (result.request, result.size, result.alignment, result.is_resize)
+    == (@reuses + @searches, size, alignment, false)
+  claim (result.reason, result.parked_bytes, result.parked_blocks)
+    == (before.reason_for(size, own_bytes), before.usage.parked, was.parked_blocks)
+  claim result.joins == was.blocks - @arena.layout.totals().blocks
+
   reason = @reason_for_miss(size, own_bytes)
   var merge = Merge {
     request: @reuses + @searches,
@@ -600,14 +699,83 @@ spec fn ParkHeap.has_recorded_merge(
   size: Int,
   alignment: Int,
   was_served: Bool,
+  resized: Int?,
 ) -> Bool {
+  own_bytes = if resized is some(block) { before.arena.layout.size(block) } else { 0 }
   if before.arena.layout.is_all_merged() { return identical(@merges, before.merges) }
   @merges.last() is some(merge)
     and @merges.adds(before.merges, merge)
     and (merge.request, merge.size, merge.alignment) == (@reuses + @searches, size, alignment)
     and (merge.reason, merge.parked_bytes, merge.was_served)
-      == (before.reason_for(size, 0), before.usage.parked, was_served)
+      == (before.reason_for(size, own_bytes), before.usage.parked, was_served)
     and merge.parked_blocks == before.arena.layout.totals().parked_blocks
+    and merge.is_resize == (resized is not none)
+}
+
+spec fn ParkHeap.can_reuse(self, size: Int, alignment: Int) -> Bool {
+  size <= 488 and alignment > 0 and @parked_for(size).last() is some(last) and last % alignment == 0
+}
+
+// A block that was live is now as `free` leaves it.
+spec fn ParkHeap.has_freed(self, before: ParkHeap, address: Int) -> Bool {
+  asked = before.arena.layout.asked(address)
+  @arena.layout.tile(address)
+      == layout.remainder(before.arena.layout.size(address), is_unmerged: true)
+    and (asked > 488 or @parked_for(asked).last() == address)
+}
+
+spec fn ParkHeap.has_moved_to_parked(
+  self,
+  before: ParkHeap,
+  address: Int,
+  target: Int,
+  size: Int,
+) -> Bool {
+  before.parked_for(size).last() == target
+    and @has_freed(before, address)
+    and (every other: Int {
+      other == address
+        or other == target
+        or @arena.layout.tile(other) == before.arena.layout.tile(other)
+    })
+    and identical(@merges, before.merges)
+}
+
+spec fn ParkHeap.has_moved_to_best_fit(
+  self,
+  before: ParkHeap,
+  address: Int,
+  target: Int,
+  size: Int,
+  alignment: Int,
+) -> Bool {
+  was = before.arena.layout
+  (any block: Int {
+    was.is_best_fit(block, size_with_header(size), alignment)
+      and target == block + gap_to(block, alignment)
+      and @arena.layout.with_state(address, was.state(address))
+        .is_cut_from(was, block, target, size)
+  })
+    and @has_freed(before, address)
+    and identical(@merges, before.merges)
+}
+
+// It stays if it can, and slides only if no stretch between the live blocks holds it.
+spec fn ParkHeap.has_resized_once_merged(
+  self,
+  before: ParkHeap,
+  address: Int,
+  target: Int,
+  size: Int,
+  alignment: Int,
+) -> Bool {
+  (was, needed) = (before.arena.layout, size_with_header(size))
+  if alignment <= 0 { return false }
+  if was.can_stay_once_merged(address, needed, alignment) { return target == address }
+  (was.is_in_best_stretch(target, needed, alignment) and @has_freed(before, address))
+    or (was.has_no_room_for(needed, alignment)
+      and was.slides_to(address, target, alignment)
+      and @arena.layout.is_all_merged())
 }
 
 spec fn ParkHeap.reason_for(self, size: Int, own_bytes: Int) -> MergeReason {

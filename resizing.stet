@@ -3,77 +3,334 @@ part of parkheap
 
 // Resizes a block where it is, if it can.
 fn ParkHeap.stay(edit self, address: Int, size: Int, alignment: Int) -> Int? {
+  spec before = old self
+  spec was = before.arena.layout
+  proved require @is_live(address), size >= 0, alignment.is_power_of_two()
+  claim if was.can_stay(address, size_with_header(size), alignment) {
+    result == address
+      and @has_resized(before, address, address, size, alignment)
+      and @arena.layout.is_resized_from(was, address, size)
+      and @keeps_parked_order(before)
+      and @has_same_counts(before)
+  } else {
+    result is none and identical(self, before)
+  }
+
+  spec start = self
+  proof {
+    @arena.opens()
+    @arena.view().has_block(address)
+    blocks.gap_leads_to_alignment(address, alignment)
+  }
+
   if padding(address, alignment) != 0 { return none }
   if not holds_request(@arena.reach_of_live(address) - address, size) { return none }
   @arena.resize_in_place(edit @usage, address, size)
 
   // The block that was newest may have been freed, and now be a part of this one.
   @newest = address
+  proof {
+    @arena.closes()
+    @resizing_keeps_other_blocks(start, address, address, size)
+  }
+
   address
 }
 
 fn ParkHeap.resize_by_request(edit self, address: Int, size: Int, alignment: Int) -> Int {
-  if @reuse(size, alignment) is some(block) {
-    @move_to(address, block)
-    return block
+  spec before = old self
+  spec was = before.arena.layout
+  spec needed = size_with_header(size)
+  spec is_reuse = before.can_reuse(size, alignment)
+  proved require @is_live(address), size >= 0, alignment.is_power_of_two()
+  proved require not @arena.layout.can_stay(address, size_with_header(size), alignment)
+  claim if succeeds {
+    @has_resized(before, address, result, size, alignment)
+  } else {
+    @has_refused_resize(before, address, size, alignment)
   }
 
+  claim if is_reuse {
+    succeeds and @has_moved_to_parked(before, address, result, size)
+  } else if was.has_fit(needed, alignment) {
+    succeeds and @has_moved_to_best_fit(before, address, result, size, alignment)
+  } else {
+    @has_recorded_merge(before, size, alignment, succeeds, resized: address)
+      and if succeeds {
+        @has_resized_once_merged(before, address, result, size, alignment)
+      }
+  }
+
+  claim (@reuses, @searches, @refusals)
+    == (
+      before.reuses + Int(is_reuse),
+      before.searches + Int(not is_reuse),
+      before.refusals + Int(fails),
+    )
+  claim @resizes == before.resizes
+
+  spec start = self
+  if @move_to_parked_block(address, size, alignment) is some(moved) { return moved }
   @searches += 1
   if @move_to_free_block(address, size, alignment) is some(moved) { return moved }
+  spec searched = self
   last_resort = if @has_unmerged() {
     @merge_and_resize(address, size, alignment)
   } else {
+    proof {
+      @arena.opens()
+      @arena.layout.merged_reach_is_all_the_room(@arena.region, address, size, alignment)
+      @arena.layout.no_fit_means_no_room(
+        @arena.region,
+        @arena.layout,
+        size_with_header(size),
+        alignment,
+      )
+    }
+
     @slide(address, size, alignment)
   }
 
-  if last_resort is some(resized) { return resized }
+  if last_resort is some(resized) {
+    proof @resize_follows(start, searched, address, resized, size, alignment)
+    return resized
+  }
+
   @refusals += 1
   fail NoRoom { size, alignment }
 }
 
 // A merge leaves nothing parked, so there's no block to reuse after it.
 fn ParkHeap.merge_and_resize(edit self, address: Int, size: Int, alignment: Int) -> Int? {
+  spec before = old self
+  proved require @is_live(address), size >= 0, alignment.is_power_of_two()
+  proved require not @arena.layout.is_all_merged()
+  claim if result is some(target) {
+    @has_resized(before, address, target, size, alignment)
+      and @has_resized_once_merged(before, address, target, size, alignment)
+  } else {
+    @has_refused_resize(before, address, size, alignment)
+  }
+
+  claim @has_recorded_merge(before, size, alignment, result is not none, resized: address)
+  claim @has_same_counts(ParkHeap { ..before, merges: @merges })
+
+  spec start = self
+  proof @arena.opens()
   merge = @merge_for(size, alignment, own_bytes: @arena.stop_of_live(address) - address)
-  resized = @stay(address, size, alignment)
-    else @move_to_free_block(address, size, alignment)
-    else @slide(address, size, alignment)
+  spec merged = self
+  proof @keeps_other_blocks(start, no_block)
+  resized = @resize_when_merged(address, size, alignment)
+  proof @merging_changes_no_answer(start, merged, address, resized, size, alignment)
   @merges.record(Merge { ..merge, was_served: resized is not none, is_resize: true })
   resized
 }
 
+inline fn ParkHeap.resize_when_merged(edit self, address: Int, size: Int, alignment: Int) -> Int? {
+  spec before = old self
+  proved require @is_live(address), size >= 0, alignment.is_power_of_two()
+  proved require @arena.layout.is_all_merged()
+  claim if result is some(target) {
+    @has_resized(before, address, target, size, alignment)
+      and @has_resized_once_merged(before, address, target, size, alignment)
+  } else {
+    @has_refused_resize(before, address, size, alignment)
+  }
+
+  claim @has_same_counts(before)
+
+  spec (start, was, needed) = (self, @arena.layout, size_with_header(size))
+  proof {
+    @arena.opens()
+    was.merged_reach_is_all_the_room(@arena.region, address, size, alignment)
+  }
+
+  if @stay(address, size, alignment) is not none { return address }
+  if @move_to_free_block(address, size, alignment) is some(moved) {
+    prove every block: Int {
+      if was.is_best_fit(block, needed, alignment) {
+        was.is_best_stretch(block, block + was.size(block), needed, alignment)
+      }
+    } by {
+      if was.is_best_fit(block, needed, alignment) {
+        was.best_fit_is_best_stretch(start.arena.region, was, block, needed, alignment)
+      }
+    }
+
+    prove was.is_in_best_stretch(moved, needed, alignment)
+    return moved
+  }
+
+  spec searched = self
+  proof was.no_fit_means_no_room(start.arena.region, was, needed, alignment)
+  slid = try @slide(address, size, alignment)
+  proof @resize_follows(start, searched, address, slid, size, alignment)
+  slid
+}
+
+inline fn ParkHeap.move_to_parked_block(
+  edit self,
+  address: Int,
+  size: Int,
+  alignment: Int,
+) -> Int? {
+  spec before = old self
+  proved require @is_live(address), size >= 0, alignment.is_power_of_two()
+  claim if before.can_reuse(size, alignment) {
+    result is some(target)
+      and @has_resized(before, address, target, size, alignment)
+      and @has_moved_to_parked(before, address, target, size)
+      and (@reuses, @searches, @refusals) == (before.reuses + 1, before.searches, before.refusals)
+      and @resizes == before.resizes
+  } else {
+    result is none and identical(self, before)
+  }
+
+  spec start = self
+  moved = try @reuse(size, alignment)
+  spec given = self
+  @move_to(address, moved)
+  proof @moving_is_resizing(start, given, address, moved, size, alignment)
+  moved
+}
+
 fn ParkHeap.move_to_free_block(edit self, address: Int, size: Int, alignment: Int) -> Int? {
+  spec before = old self
+  proved require @is_live(address), size >= 0, alignment.is_power_of_two()
+  claim @has_same_counts(before)
+  claim if before.arena.layout.has_fit(size_with_header(size), alignment) {
+    result is some(target)
+      and @has_resized(before, address, target, size, alignment)
+      and @has_moved_to_best_fit(before, address, target, size, alignment)
+  } else {
+    result is none
+      and identical(@arena.layout, before.arena.layout)
+      and identical(@usage, before.usage)
+      and every other: Int { @keeps_block(before, other) }
+  }
+
+  spec start = self
   block = try @find(size, alignment)
+  spec found = @arena
+  proof @arena.opens()
   moved = @arena.cut(edit @usage, block, size, alignment)
   @newest = moved
+  proof {
+    @arena.closes()
+    @cutting_gives_a_block(start, found, block, moved, size, alignment)
+  }
+
+  spec given = self
   @move_to(address, moved)
+  proof @moving_is_resizing(start, given, address, moved, size, alignment)
+  prove @arena.layout.with_state(address, found.layout.state(address))
+    .is_cut_from(found.layout, block, moved, size)
   moved
 }
 
 // Copies as much of one live block as fits into another, and frees the first.
 fn ParkHeap.move_to(edit self, address: Int, target: Int) {
-  @arena.region.copy_items(address, target, min(@size_of(address), @size_of(target)))
-  @free(address)
+  spec before = old self
+  proved require @is_live(address), @is_live(target), address != target
+  claim @has_same_counts(before) and @has_moved(before, address, target)
+
+  spec start = self
+  kept_bytes = min(header_size(@arena.region, address), header_size(@arena.region, target))
+  proof {
+    @arena.opens()
+    @arena.view().has_block(address)
+    @arena.view().has_block(target)
+  }
+
+  @arena.copy_to_live(address, target, kept_bytes)
+  spec copied = self
+  proof {
+    @arena.closes()
+    @keeps_other_blocks(start, target)
+    @contents_begin_with(target, kept_bytes)
+    @contents_begin_with(address, kept_bytes)
+    @arena.view().has_block(address)
+  }
+
+  @free(address) catch _ { panic("a block is live until it has been moved") }
+  proof {
+    @contents_begin_with(target, 0)
+    @contents_begin_with(target, kept_bytes)
+  }
 }
 
 // Moves a block to the lowest aligned address in the stretch of it and its free neighbors, if it
-// fits there. Everything has to have been merged.
+// fits there.
 fn ParkHeap.slide(edit self, address: Int, size: Int, alignment: Int) -> Int? {
+  spec before = old self
+  proved require @is_live(address), size >= 0, alignment.is_power_of_two()
+  proved require @arena.layout.is_all_merged(),
+    @arena.layout.has_no_room_for(size_with_header(size), alignment)
+  claim if result is some(target) {
+    @has_resized(before, address, target, size, alignment)
+      and before.arena.layout.slides_to(address, target, alignment)
+  } else {
+    @has_refused_resize(before, address, size, alignment)
+  }
+
+  claim @arena.layout.is_all_merged() and @has_same_counts(before)
+
+  spec (first, was) = (self, @arena.layout)
+  proof {
+    @arena.opens()
+    @arena.view().has_block(address)
+    @arena.view().footer_finds_merged_block(address)
+  }
+
   start = blocks.merged_block_before(@arena.region, address) else address
   target = start + padding(start, alignment)
-  if not holds_request(@arena.reach_of_live(address) - target, size) { return none }
+  proof {
+    @arena.view().has_block(start)
+    was.neighbors_make_a_stretch(@arena.region, start, address)
+    blocks.gaps_of_blocks(alignment)
+  }
+
+  if not holds_request(@arena.reach_of_live(address) - target, size) {
+    proof was.no_slide_means_no_room(
+      start,
+      was.reach(address),
+      address,
+      size_with_header(size),
+      alignment,
+    )
+    return none
+  }
+
   @arena.slide(edit @usage, address, start, target, size)
   @newest = target
+  proof {
+    @arena.closes()
+    @resizing_keeps_other_blocks(first, address, target, size)
+  }
+
   target
 }
 
 // Where the block after a live one starts, or the end of the heap.
 inline fn Arena.stop_of_live(self, block: Int) -> Int {
+  proved require @is_sound(), @layout.is_live(block)
+  claim result == block + @layout.size(block)
+
+  proof @view().has_block(block)
   block + block_size_for(header_size(@region, block))
 }
 
 // The same, but past the next block if that's free.
 inline fn Arena.reach_of_live(self, block: Int) -> Int {
+  proved require @is_sound(), @layout.is_settled(), @layout.is_live(block)
+  claim result == @layout.reach(block)
+
   next = @stop_of_live(block)
+  proof {
+    @view().has_block(block)
+    @view().has_block(next)
+  }
+
   is_free = next < @end and has_flag(@region, next, free_flag)
   if is_free { next + header_size(@region, next) } else { next }
 }
@@ -85,7 +342,19 @@ inline fn holds_request(room: Int, size: Int) -> Bool {
 
 // Cuts a block anew from itself, and from the free one after it if it grows.
 inline fn Arena.resize_in_place(edit self, edit counts: Usage, block: Int, size: Int) {
+  proved require @is_sound(), @is_counted_by(counts), @layout.is_settled(), @layout.is_live(block)
+  proved require size >= 0, block + size_with_header(size) <= @layout.reach(block)
+  claim @has_resized(old self, block, block, size) and @is_counted_by(counts)
+  claim @layout.is_resized_from((old self).layout, block, size)
+  claim @parked.stacks.builds_on((old self).parked.stacks)
+
+  spec (first, was) = (@region, @layout)
   next = @stop_of_live(block)
+  proof {
+    @view().has_block(block)
+    @view().has_block(next)
+  }
+
   is_growing = block + block_size_for(size) > next
   stop = if is_growing { @reach_of_live(block) } else { next }
 
@@ -93,6 +362,16 @@ inline fn Arena.resize_in_place(edit self, edit counts: Usage, block: Int, size:
   is_unmerged = not is_growing or has_flag(@region, next, unmerged_flag)
   @hold_live(edit counts, block, stop)
   @cut_front(edit counts, block, size, stop, is_unmerged)
+  proof {
+    @view().has_block(block)
+    same_bytes(
+      first,
+      @region,
+      block,
+      min(was.size(block), size_with_header(size)),
+      min(was.asked(block), size),
+    )
+  }
 }
 
 // The neighbors' links are read before the copy, and the new headers and links are written after
@@ -105,24 +384,145 @@ inline fn Arena.slide(
   target: Int,
   size: Int,
 ) {
+  proved require @is_sound(),
+    @is_counted_by(counts),
+    @layout.is_all_merged(),
+    @layout.is_live(block)
+  proved require @layout.starts_stretch_of(block, start)
+  proved require size >= 0,
+    start <= target,
+    target % 16 == 0,
+    target + size_with_header(size) <= @layout.reach(block)
+  claim @has_resized(old self, block, target, size) and @is_counted_by(counts)
+  claim @layout.is_all_merged()
+
+  spec (first, was) = (@region, @layout)
+  proof @view().has_block(block)
   kept_bytes = min(header_size(@region, block), size)
   stop = @reach_of_live(block)
+  @hold_stretch(edit counts, block, start, stop)
+  proof same_bytes(first, @region, block, was.size(block), kept_bytes)
+  spec held = @layout
+  @copy_in_held(start, block, target, kept_bytes)
+  spec copied = @region
+  @cut_merged(edit counts, start, target, size, stop)
+  proof {
+    @view().has_block(target)
+    same_bytes(copied, @region, target, size_with_header(size), kept_bytes)
+  }
+
+  prove @layout.without(target).has_same_live_blocks(held)
+}
+
+// Makes one held block of a live one and its free neighbors. The live one's bytes stay as they are.
+inline fn Arena.hold_stretch(edit self, edit counts: Usage, block: Int, start: Int, stop: Int) {
+  spec was = (old self).layout
+  proved require @is_sound(),
+    @is_counted_by(counts),
+    @layout.is_all_merged(),
+    @layout.is_live(block)
+  proved require @layout.starts_stretch_of(block, start), stop == @layout.reach(block)
+  claim @follows(old self) and @is_counted_by(counts) and @holds(start, stop - start)
+  claim @layout.has_same_live_blocks(was.without(block)) and @layout.has_no_merged_neighbor(start)
+  claim @layout.is_all_merged_but(start)
+
+  proof {
+    @view().has_block(start)
+    @view().has_block(block)
+    @view().has_block(block + @layout.size(block))
+  }
+
   if start < block { _ = @remove_free(start) }
   @hold_live(edit counts, block, stop)
   if start < block { @join(start, block) }
-  @region.copy_items(block, target, kept_bytes)
+}
+
+// Makes a live block at an address in a held one, and leaves what's on each side merged.
+inline fn Arena.cut_merged(
+  edit self,
+  edit counts: Usage,
+  start: Int,
+  target: Int,
+  size: Int,
+  stop: Int,
+) {
+  proved require @is_sound(), @is_counted_by(counts), @holds(start, stop - start)
+  proved require @layout.has_no_merged_neighbor(start), @layout.is_all_merged_but(start)
+  proved require size >= 0,
+    start <= target,
+    target % 16 == 0,
+    target + size_with_header(size) <= stop
+  claim @follows(old self) and @is_counted_by(counts) and @layout.is_all_merged()
+  claim @layout.state(target) == :live(size) and not (old self).layout.is_live(target)
+  claim @layout.without(target).has_same_live_blocks((old self).layout)
+  claim same_words(old @region, @region, target, size_with_header(size))
+
+  proof @view().has_block(start)
   if start < target { @split(start, target) }
   @cut_front(edit counts, target, size, stop, is_unmerged: false)
+  proof @view().has_block(target)
   if start < target { @add_merged(start, target - start) }
 }
 
 // Makes one held block of a live one and any free one between it and `stop`. The live one's bytes
 // stay as they are.
 inline fn Arena.hold_live(edit self, edit counts: Usage, block: Int, stop: Int) {
+  spec was = (old self).layout
+  spec after = block + was.size(block)
+  proved require @is_sound(), @is_counted_by(counts), @layout.is_live(block)
+  proved require stop == block + @layout.size(block) or stop == @layout.reach(block)
+  claim @follows(old self) and @is_counted_by(counts) and @holds(block, stop - block)
+  claim @layout.first == was.first
+    and @layout.end == was.end
+    and (after == stop or not @layout.has(after))
+  claim every other: Int {
+    other == block or (other == after and after < stop) or @layout.tile(other) == was.tile(other)
+  }
+
+  claim identical(@parked, old @parked)
+
+  proof @view().has_block(block)
   size = header_size(@region, block)
   next = @stop_of_live(block)
+  proof @view().has_block(next)
   if next < stop { _ = @remove_free(next) }
   @relabel(block, proof_only(:held))
   counts.move(next - block, :live(size), :free)
   if next < stop { @join(block, next) }
+}
+
+inline fn Arena.copy_in_held(edit self, held: Int, from: Int, to: Int, count: Int) {
+  proved require @is_sound(), @layout.state(held) is :held
+  proved require held <= to <= to + count <= held + @layout.size(held) - 8
+  claim @follows(old self) and identical(self, Arena { ..old self, region: @region })
+  claim bytes_at(@region, to, count) == bytes_at(old @region, from, count)
+
+  spec start = @view()
+  proof {
+    unfold start.is_sound_but(no_block)
+    start.has_block(held)
+  }
+
+  blocks.copy_bytes(edit @region, from, to, count)
+  proof {
+    start.survives(@region, :holder, held, to, held + start.layout.size(held) - 8)
+    unfold @view().is_sound_but(no_block)
+  }
+}
+
+inline fn Arena.copy_to_live(edit self, from: Int, block: Int, count: Int) {
+  proved require @is_sound(), @layout.is_live(block), 0 <= count <= @layout.asked(block)
+  claim @is_sound() and identical(self, Arena { ..old self, region: @region })
+  claim @region.size == old @region.size
+    and keeps_words(@layout.without(block), old @region, @region)
+  claim bytes_at(@region, block, count) == bytes_at(old @region, from, count)
+
+  spec start = @view()
+  proof start.has_block(block)
+  blocks.copy_bytes(edit @region, from, block, count)
+  proof {
+    start.survives_callers_write(@region, block, start.layout.asked(block))
+    unfold start.is_sound_but(no_block)
+    unfold @view().is_sound_but(no_block)
+  }
 }

@@ -283,17 +283,19 @@ inline fn Arena.cut_front(
     and @layout.is_cut_from((old self).layout, block, block, size)
   claim is_unmerged or @layout.has_no_more_to_merge_than((old self).layout)
   claim @parked.stacks.builds_on((old self).parked.stacks)
+  claim same_words(old @region, @region, block, size_with_header(size))
+  claim {
+    rest = block + size_with_header(size)
+    rest == stop or @layout.tile(rest) == layout.remainder(stop - rest, is_unmerged)
+  }
 
   proof @view().has_block(block)
   block_size = block_size_for(size)
   rest = block + block_size
-  if rest < stop {
-    @split(block, rest)
-    @put_back(edit counts, rest, stop - rest, is_unmerged)
-  }
-
+  if rest < stop { @split(block, rest) }
   @make_live(block, size)
   counts.move(block_size, :free, :live(size))
+  if rest < stop { @put_back(edit counts, rest, stop - rest, is_unmerged) }
 }
 
 // What's left of an unmerged block is still unmerged, so it's parked if it's small.

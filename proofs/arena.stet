@@ -153,6 +153,10 @@ spec fn Arena.changes_state(self, before: Arena, block: Int, state: State) -> Bo
   @follows(before) and identical(@layout, before.layout.with_state(block, state))
 }
 
+spec fn Arena.changes_only_tables(self, before: Arena) -> Bool {
+  blocks.differs_only_in(before.region, @region, 0, @first - 8)
+}
+
 spec fn Arena.holds(self, block: Int, size: Int) -> Bool {
   @layout.state(block) is :held and @layout.size(block) == size
 }

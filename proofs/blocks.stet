@@ -30,6 +30,16 @@ pub spec fn word_at(region: [u8], at: Int) -> Int {
   if 0 <= at and at + 8 <= region.size { Int.wrap(region.load_le64(at)) } else { 0 }
 }
 
+pub spec fn bytes_at(region: [u8], at: Int, count: Int) -> [u8] {
+  opaque
+  if 0 <= at <= at + count <= region.size { region[at..at + count] } else { [] }
+}
+
+// Whether the words of a block of this size are the same in both regions.
+pub spec fn same_words(before: [u8], after: [u8], block: Int, size: Int) -> Bool {
+  every at in block..=block + size - 16 { word_at(after, at) == word_at(before, at) }
+}
+
 pub spec fn number_at(region: [u8], block: Int) -> Int { number_in(word_at(region, block - 8)) }
 
 pub spec fn flags_at(region: [u8], block: Int) -> Int { flags_in(word_at(region, block - 8)) }

@@ -44,18 +44,18 @@ fn crowded_resizes(live: Size, steps: Size) {
     earlier = heap.size_of(addresses[index])
     size = 4 * rng.below(if rng.chance(0.9) { 120 } else { 2000 })
     alignment = if rng.chance(0.02) { 1 << rng.between(5, 12) } else { 16 }
-    addresses[index] = heap.resize(addresses[index], size, alignment) catch _ {
+    address = heap.resize(addresses[index], size, alignment) catch _ {
       if heap.refusals % 10_000 == 1 { check_refusal(heap, size, alignment) }
       continue
     }
 
-    check(addresses[index] % alignment == 0, "each block is aligned")
-    edit bytes = heap.bytes(addresses[index])
+    check(address % alignment == 0, "each block is aligned")
     for at in 0..min(earlier, size) by 4 {
-      check(bytes.load_le32(at) == u32(index), "a resized block keeps its bytes")
+      check(heap.bytes(address).load_le32(at) == u32(index), "a resized block keeps its bytes")
     }
 
-    for at in earlier..size by 4 { bytes.store_le32(at, u32(index)) }
+    for at in earlier..size by 4 { heap.bytes(address).store_le32(at, u32(index)) }
+    addresses[index] = address
   }
 
   check(heap.merges.count > 100 and heap.refusals > 100, "the region is crowded")
