@@ -6,7 +6,7 @@ import ./parkheap { ParkHeap }
 pub fn use_one_block(edit heap: ParkHeap, size: Size) {
   claim never allocates
 
-  address = heap.allocate(size)
+  address = heap.resize(heap.allocate(0), size)
   heap.bytes(address).fill(0)
   heap.free(address)
 }
@@ -25,16 +25,24 @@ pub fn write(edit heap: ParkHeap, address: Int, contents: [u8]) {
   }
 }
 
-pub type Call = allocate(Size, Alignment) | free(Int) | write(Int, List<u8>)
+pub type Call =
+  | allocate(Size, Alignment)
+  | resize(Int, Size, Alignment)
+  | free(Int)
+  | write(Int, List<u8>)
+
 pub type Alignment = Int where it.is_power_of_two()
 
-// A block keeps its bytes through any calls at all, so long as none frees it or writes to it.
+// A block keeps its bytes through any calls at all, so long as none resizes, frees or writes to it.
 pub fn make_other_calls(edit heap: ParkHeap, mine: Int, calls: [Call]) {
   claim if (old heap).is_live(mine) { heap.keeps_block(old heap, mine) }
 
   for call in calls {
     match call {
       :allocate(size, alignment) => _ = heap.allocate(size, alignment) catch _ { continue }
+      :resize(address, size, alignment) => if address != mine {
+        _ = heap.resize(address, size, alignment) catch _ { continue }
+      }
       :free(address) => if address != mine {
         heap.free(address) catch _ {}
       }
@@ -81,4 +89,16 @@ pub fn free_two_and_allocate_two(
   prove heap.parked_for(size) == earlier + [first] + [second]
   newer = heap.allocate(size)
   (newer, heap.allocate(size))
+}
+
+// A block that grows and then shrinks back has its bytes, wherever it went. If there's no room to
+// grow, it's just as it was.
+pub fn grow_and_shrink_back(edit heap: ParkHeap, address: Int, extra: Size) -> Int {
+  spec before = old heap
+  proved require before.is_live(address)
+  claim succeeds and heap.is_live(result) and heap.contents(result) == before.contents(address)
+
+  size = heap.size_of(address)
+  grown = heap.resize(address, size + extra) catch _ { return address }
+  heap.resize(grown, size)
 }
