@@ -70,9 +70,7 @@ pub fn copy_bytes(edit region: [u8], from: Int, to: Int, count: Int) {
   claim bytes_at(region, to, count) == bytes_at(old region, from, count)
   claim differs_only_in(old region, region, to, to + count)
 
-  spec before = region
   region.copy_items(from, to, count)
-  prove every i in 0..region.size { to <= i < to + count or region[i] == before[i] }
 }
 
 pub inline fn header_size(region: [u8], block: Int) -> Int {

@@ -596,10 +596,7 @@ pub proof fn Layout.merged_reach_is_all_the_room(
 
   claim @can_stay(block, needed, alignment) == @can_stay_once_merged(block, needed, alignment)
 
-  @has_block(region, block)
   if block + @size(block) < @end { @has_block(region, block + @size(block)) }
-  prove @reach(block) == @end or @is_live(@reach(block))
-  prove @without(block).is_unused(block, @reach(block))
 }
 
 pub proof fn Layout.neighbors_make_a_stretch(self, region: [u8], start: Int, block: Int) {
@@ -642,10 +639,8 @@ pub proof fn Layout.no_slide_means_no_room(
     if address % alignment == 0 { not others.is_unused(address, address + needed) }
   } by {
     if address % alignment == 0 and others.is_unused(address, address + needed) {
-      prove not @is_unused(address, address + needed)
+      // They weren't unused with the block live, so they overlap it.
       prove address < block + @size(block) and block < address + needed
-      prove start <= address and address + needed <= stop
-      blocks.gap_is_least(start, alignment, address)
     }
   }
 }
@@ -683,6 +678,5 @@ pub proof fn Layout.merging_keeps_stretches(
     if @slides_to(block, address, alignment) { earlier.slides_to(block, address, alignment) }
   }
 
-  prove now.has_same_live_blocks(was)
   now.has_same_stretches(was, needed, alignment)
 }

@@ -17,11 +17,7 @@ fn ParkHeap.stay(edit self, address: Int, size: Int, alignment: Int) -> Int? {
   }
 
   spec start = self
-  proof {
-    @arena.opens()
-    @arena.view().has_block(address)
-    blocks.gap_leads_to_alignment(address, alignment)
-  }
+  proof @arena.opens()
 
   if padding(address, alignment) != 0 { return none }
   if not holds_request(@arena.reach_of_live(address) - address, size) { return none }
@@ -29,10 +25,7 @@ fn ParkHeap.stay(edit self, address: Int, size: Int, alignment: Int) -> Int? {
 
   // The block that was newest may have been freed, and now be a part of this one.
   @newest = address
-  proof {
-    @arena.closes()
-    @resizing_keeps_other_blocks(start, address, address, size)
-  }
+  proof @resizing_keeps_other_blocks(start, address, address, size)
 
   address
 }
@@ -78,7 +71,6 @@ fn ParkHeap.resize_by_request(edit self, address: Int, size: Int, alignment: Int
     @merge_and_resize(address, size, alignment)
   } else {
     proof {
-      @arena.opens()
       @arena.layout.merged_reach_is_all_the_room(@arena.region, address, size, alignment)
       @arena.layout.no_fit_means_no_room(
         @arena.region,
@@ -116,7 +108,6 @@ fn ParkHeap.merge_and_resize(edit self, address: Int, size: Int, alignment: Int)
   claim @has_same_counts(ParkHeap { ..before, merges: @merges })
 
   spec start = self
-  proof @arena.opens()
   merge = @merge_for(size, alignment, own_bytes: @arena.stop_of_live(address) - address)
   spec merged = self
   proof @keeps_other_blocks(start, no_block)
@@ -140,11 +131,7 @@ inline fn ParkHeap.resize_when_merged(edit self, address: Int, size: Int, alignm
   claim @has_same_counts(before)
 
   spec (start, was, needed) = (self, @arena.layout, size_with_header(size))
-  proof {
-    @arena.opens()
-    was.merged_reach_is_all_the_room(@arena.region, address, size, alignment)
-  }
-
+  proof was.merged_reach_is_all_the_room(@arena.region, address, size, alignment)
   if @stay(address, size, alignment) is not none { return address }
   if @move_to_free_block(address, size, alignment) is some(moved) {
     prove every block: Int {
@@ -157,7 +144,6 @@ inline fn ParkHeap.resize_when_merged(edit self, address: Int, size: Int, alignm
       }
     }
 
-    prove was.is_in_best_stretch(moved, needed, alignment)
     return moved
   }
 
@@ -253,10 +239,7 @@ fn ParkHeap.move_to(edit self, address: Int, target: Int) {
   }
 
   @free(address) catch _ { panic("a block is live until it has been moved") }
-  proof {
-    @contents_begin_with(target, 0)
-    @contents_begin_with(target, kept_bytes)
-  }
+  proof @contents_begin_with(target, kept_bytes)
 }
 
 // Moves a block to the lowest aligned address in the stretch of it and its free neighbors, if it
@@ -277,7 +260,6 @@ fn ParkHeap.slide(edit self, address: Int, size: Int, alignment: Int) -> Int? {
 
   spec (first, was) = (self, @arena.layout)
   proof {
-    @arena.opens()
     @arena.view().has_block(address)
     @arena.view().footer_finds_merged_block(address)
   }
@@ -287,7 +269,6 @@ fn ParkHeap.slide(edit self, address: Int, size: Int, alignment: Int) -> Int? {
   proof {
     @arena.view().has_block(start)
     was.neighbors_make_a_stretch(@arena.region, start, address)
-    blocks.gaps_of_blocks(alignment)
   }
 
   if not holds_request(@arena.reach_of_live(address) - target, size) {
@@ -316,7 +297,6 @@ inline fn Arena.stop_of_live(self, block: Int) -> Int {
   proved require @is_sound(), @layout.is_live(block)
   claim result == block + @layout.size(block)
 
-  proof @view().has_block(block)
   block + block_size_for(header_size(@region, block))
 }
 
@@ -406,11 +386,7 @@ inline fn Arena.slide(
   @copy_in_held(start, block, target, kept_bytes)
   spec copied = @region
   @cut_merged(edit counts, start, target, size, stop)
-  proof {
-    @view().has_block(target)
-    same_bytes(copied, @region, target, size_with_header(size), kept_bytes)
-  }
-
+  proof same_bytes(copied, @region, target, size_with_header(size), kept_bytes)
   prove @layout.without(target).has_same_live_blocks(held)
 }
 
@@ -498,16 +474,10 @@ inline fn Arena.copy_in_held(edit self, held: Int, from: Int, to: Int, count: In
   claim bytes_at(@region, to, count) == bytes_at(old @region, from, count)
 
   spec start = @view()
-  proof {
-    unfold start.is_sound_but(no_block)
-    start.has_block(held)
-  }
+  proof start.has_block(held)
 
   blocks.copy_bytes(edit @region, from, to, count)
-  proof {
-    start.survives(@region, :holder, held, to, held + start.layout.size(held) - 8)
-    unfold @view().is_sound_but(no_block)
-  }
+  proof start.survives(@region, :holder, held, to, held + start.layout.size(held) - 8)
 }
 
 inline fn Arena.copy_to_live(edit self, from: Int, block: Int, count: Int) {
@@ -520,9 +490,5 @@ inline fn Arena.copy_to_live(edit self, from: Int, block: Int, count: Int) {
   spec start = @view()
   proof start.has_block(block)
   blocks.copy_bytes(edit @region, from, block, count)
-  proof {
-    start.survives_callers_write(@region, block, start.layout.asked(block))
-    unfold start.is_sound_but(no_block)
-    unfold @view().is_sound_but(no_block)
-  }
+  proof start.survives_callers_write(@region, block, start.layout.asked(block))
 }

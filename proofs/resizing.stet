@@ -44,8 +44,6 @@ proof fn same_bytes(before: [u8], after: [u8], block: Int, size: Int, count: Int
   require before.size == after.size, before.size <= 1 << 48, same_words(before, after, block, size)
   require 0 <= block, size % 16 == 0, 0 <= count <= size - 8, block + size - 8 <= before.size
   claim bytes_at(after, block, count) == bytes_at(before, block, count)
-
-  same_contents(before, after, block, size, count)
 }
 
 proof fn ParkHeap.contents_begin_with(self, address: Int, count: Int) {
@@ -54,8 +52,6 @@ proof fn ParkHeap.contents_begin_with(self, address: Int, count: Int) {
   claim @contents(address)[..count] == bytes_at(@arena.region, address, count)
 
   @arena.opens()
-  @arena.view().has_block(address)
-  unfold bytes_at(@arena.region, address, count)
 }
 
 proof fn ParkHeap.resizing_keeps_other_blocks(
@@ -100,10 +96,6 @@ proof fn ParkHeap.resize_follows(
   claim @has_resized(before, address, target, size, alignment)
 
   before.contents_begin_with(address, 0)
-  between.contents_begin_with(address, 0)
-  kept = min(before.arena.layout.asked(address), size)
-  before.contents_begin_with(address, kept)
-  between.contents_begin_with(address, kept)
 }
 
 spec fn ParkHeap.has_refused_resize(
@@ -150,7 +142,6 @@ proof fn ParkHeap.moving_is_resizing(
   before.arena.view().has_block(address)
   given.arena.view().has_block(address)
   given.arena.view().has_block(target)
-  before.contents_begin_with(address, 0)
   given.contents_begin_with(address, 0)
   given.contents_begin_with(target, 0)
   kept = min(before.arena.layout.asked(address), size)
