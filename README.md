@@ -13,7 +13,11 @@ fn main() {
   page = heap.allocate(4096, alignment: 4096)
   Console.print("{heap.bytes(name).utf8_lossy()}, and a page at {page}")
 
-  heap.free(name)  // It's parked, and the next request of its size gets it.
+  greeting = heap.resize(name, 12)  // It may move, so use the address that's returned.
+  heap.bytes(greeting)[5..].copy_from(", world")
+  Console.print(heap.bytes(greeting).utf8_lossy())
+
+  heap.free(greeting)  // It's parked, and the next request of its size gets it.
   Console.print("{heap.usage}")
 }
 ```
@@ -22,14 +26,16 @@ fn main() {
 |-|-|
 | `ParkHeap.new(region_size)` | Makes a heap that owns a region of that many bytes. |
 | `allocate(size, alignment = 16)` | Returns a block's address, or fails with `NoRoom`. The bytes aren't cleared. |
+| `resize(address, size, alignment = 16)` | Gives a live block a new size, and returns its address, which may be a new one. It keeps its bytes up to the smaller size, and added bytes aren't cleared. If it fails with `NoRoom`, the block is as it was. |
 | `free(address)` | Gives a block back. |
 | `bytes(address)`, `size_of(address)` | A block's bytes, to read or change in place, and how many there are. |
 | `usage` | The `live`, `parked`, `free` and `bookkeeping` bytes, which add up to `region`. |
-| `reuses`, `searches`, `refusals` | How many requests took a parked block, needed a search, or failed after one. |
-| `merges` | A `count`, `count_for(reason)`, and totals of `parked_blocks` and `parked_bytes`. `recent()` describes the last 32: which request caused each, why, and whether it was then served. |
+| `reuses`, `searches`, `refusals` | How many requests took a parked block, needed a search, or failed after one. A request is an `allocate`, or a `resize` that can't stay at once. |
+| `resizes` | How many resizes `kept_address`, how many `changed_address`, and the `bytes_copied` by those. |
+| `merges` | A `count`, `count_for(reason)`, and totals of `parked_blocks` and `parked_bytes`. `recent()` describes the last 32: which request caused each, whether that `is_resize`, why, and whether it was then served. |
 | `list_blocks()` | Every block's address, size and state. |
 
-An address is an offset into the region, and alignment is counted from the region's start. It's never 0, so you can store addresses inside blocks, with 0 for none. A call that's given anything but a live block's address fails with `NotLive`. As with `malloc`, an old address refers to a new block once it has been given out again. You can't read one block's `bytes` while you change another's, so copy between blocks through a buffer.
+An address is an offset into the region, and alignment is counted from the region's start. It's never 0, so you can store addresses inside blocks, with 0 for none. A call that's given anything but a live block's address fails with `NotLive`. As with `malloc`, an old address refers to a new block once it has been given out again. You can't read one block's `bytes` while you change another's, so copy between blocks through a buffer. To grow one, use `resize`, which needs none.
 
 demo/main.stet draws a region as it's used. Build it with `stet build demo/main.stet -o tmp/demo`, and run tmp/demo.
 
@@ -37,6 +43,12 @@ demo/main.stet draws a region as it's used. Build it with `stet build demo/main.
 - **A small block** (up to 488 bytes) is parked when it's freed, on a list for its size that runs through the blocks' own bytes. The next request of that size pops it, if it has that request's alignment.
 - **Any other request** takes the smallest free block that holds it at its alignment, from a trie that branches on the bits of the size (trie.stet). Its top levels are flattened into tables. For sizes below 8 KiB, or less in a region under 2 MiB, all its levels are, so the usual search reads no block (size_lists.stet). If searches keep passing over blocks for their alignment, those go to a second trie, where later requests can rule out many at once (misfits.stet). A search that finds no room in one of its branches leaves a note there, so that the next needn't look again (room_notes.stet).
 - **If there's no such block,** everything that was freed since the last merge is merged with its neighbors, and the search is repeated. Only then is a request refused. The reason that's recorded is `fragmented` (enough bytes, but no free block large enough), `misaligned` (a free block large enough, but not at that alignment) or `exhausted` (not enough bytes). Parked blocks count here only as bytes, even if one is large enough.
+
+A resize takes the first of these steps that works (resizing.stet). A size of 0 keeps the block live. The old alignment isn't remembered, so pass it again if you still need it.
+1. **Stay,** if the address has the alignment. A block that shrinks gives up its tail as if that were freed. One that grows takes the front of the free block right after it, but not of a parked one. Nothing is copied.
+2. **Move** to the block that `allocate` would get without merging, and free the old one.
+3. **Merge** everything, if anything is unmerged, and try 1 and 2 again. The reason is `exhausted` only if the unused bytes and the block's own are too few.
+4. **Slide** to the lowest aligned address in the stretch of the block and any free block on each side. The old and new places may overlap, so there needn't be room for both.
 
 A block has an 8-byte header, and is rounded up to a multiple of 16, and to at least 32. The region's tables take 1/128 of it, plus a few KB at most. Outside the region, the `ParkHeap` record is about 3 KB, and has a table of 1 to 16 KB.
 
@@ -60,26 +72,29 @@ Delayed work is paid for by the request that needs it, so this isn't a heap for 
 
 ## What's checked
 **Proved,** for the tuned code itself and for any region, calls and bytes that you write. The claims are in parkheap.stet, and those about several calls are in proved.stet.
-- A block is inside the region, has the size and alignment that you asked for, and overlaps no other. It keeps its bytes through any other calls, and through writes to other blocks.
-- `free`, `size_of` and `bytes` accept a live block's address, and refuse any other. A `free` that fails changes nothing.
+- A block is inside the region, has the size and alignment that you asked for, and overlaps no other. It keeps its bytes through any calls on other blocks, and through writes to other blocks.
+- `free`, `resize`, `size_of` and `bytes` accept a live block's address, and refuse any other, which changes nothing.
 - `free` changes the state of its own block and of no other, so it merges nothing. A small block goes on top of the parked ones of its size.
-- A small request gets the block on top of those, if that has its alignment. The block leaves its list and becomes live, with no search or merge.
-- Any other request takes the smallest free block that holds it at its alignment, if there is one. What's left on each side stays in one piece. No other block changes, the parked ones keep their order, and no merge is recorded.
-- If there's none, everything is merged, and the request gets the smallest stretch of unused bytes that holds it. It's refused only if a live block or an end of the heap is in the way at every aligned address.
-- A merge is recorded exactly when a request finds no block and something is unmerged. Its record has that request's number, size and alignment, the reason, the parked blocks and their bytes, the joins, and whether it was served.
-- `reuses`, `searches`, `refusals` and the totals of `merges` start at 0, and count what they say. `recent()` gives the last 32 records, in order.
+- A small allocation gets the block on top of those, if that has its alignment. The block leaves its list and becomes live, with no search or merge.
+- Any other allocation takes the smallest free block that holds it at its alignment, if there is one. What's left on each side stays in one piece. No other block changes, the parked ones keep their order, and no merge is recorded.
+- If there's none, everything is merged, and it gets the smallest stretch of unused bytes that holds it. It's refused only if a live block or an end of the heap is in the way at every aligned address.
+- A resized block has its new size and alignment and its old bytes up to the smaller size, and no other live block changes. If it's refused, it keeps its address, its size and all its bytes. That happens only if another live block or an end of the heap is in the way at every aligned address.
+- Shrinking a block whose address has the alignment never fails, moves or merges.
+- A resize gets the address that the first of its four steps to work gives. One that stays at once changes no block but its own, its tail and the free one that it grows into. One that moves leaves its old block as `free` would, and a slide leaves everything merged.
+- A merge is recorded exactly when a request finds no block and something is unmerged. Its record has that request's number, size and alignment, the reason, the parked blocks and their bytes, whether it was a resize, and whether it was served. An allocation's also has the right joins.
+- `reuses`, `searches`, `refusals`, `resizes` and the totals of `merges` start at 0, and count what they say. `recent()` gives the last 32 records, in order.
 - `live`, `parked` and `free` in `usage` are the totals of the blocks of each kind, `bookkeeping` is the tables and the live blocks' headers and rounding, and the four add up to the region's size. The blocks leave no gaps, and `list_blocks` lists them all, in order.
 - A new heap has all of its region free, apart from at most 1/128 of it and 8 KiB.
 
-The compiler also checks that `allocate` and `free` never use the program's own heap, so a function that calls them can `claim never allocates`.
+The compiler also checks that `allocate`, `resize` and `free` never use the program's own heap, so a function that calls them can `claim never allocates`.
 
-**Where the proofs stop.** They cover the calls that return or fail. That a call doesn't panic or loop forever is only tested, and so is its speed.
+**Where the proofs stop.** They cover the calls that return or fail. That a call doesn't panic or loop forever is only tested, and so is its speed. Of a resize, these are only tested too: the joins in its merge's record, the unused blocks that are left when it stays or moves after a merge, and the order of the other parked blocks when it moves.
 
-**Tested:** tests/ compares every block, the usage and the recent merges with a plain model after each step of random runs, in which blocks hold forged headers and footers. test/large.stet runs a 5 GiB region and a million blocks. It also checks samples of the large requests against a search of every block, among 200,000 live blocks in a crowded region, and in deep tries with sizes of up to 512 MiB. test/speed.stet times aligned requests among 30,000 holes that are large enough, but often not at that alignment, and in a heap that has already served 150 million requests.
+**Tested:** tests/ compares every block, the usage and the recent merges with a plain model after each step of random runs, in which blocks are allocated, resized and freed, and hold forged headers and footers. test/large.stet runs a 5 GiB region, a million blocks, and two million resizes in a crowded region. It also checks samples of the large requests against a search of every block, among 200,000 live blocks in a crowded region, and in deep tries with sizes of up to 512 MiB. test/speed.stet times aligned requests among 30,000 holes that are large enough, but often not at that alignment, and in a heap that has already served 150 million requests. It also times resizes of a 5 GiB block that stays.
 
 **Checked at run time:** every access to the region is in bounds, and no sum overflows. A negative size, or an alignment that isn't a power of two, panics. A region that the machine can't provide stops the program.
 
 ### Reading the proofs
-layout.stet describes a region as a map of its blocks, which only proofs can see. Each list and trie proves that it holds just what was put in it, and writes only its own words. proofs/arena.stet says how they all agree with the layout, and each step in arena.stet keeps that true. searching.stet and merging.stet are built from those steps. Proving it all afresh takes a few minutes.
+layout.stet describes a region as a map of its blocks, which only proofs can see. Each list and trie proves that it holds just what was put in it, and writes only its own words. proofs/arena.stet says how they all agree with the layout, and each step in arena.stet keeps that true. searching.stet, merging.stet and resizing.stet are built from those steps. Proving it all afresh takes a few minutes.
 
 Your own claims can use `is_live`, `contents`, `keeps_block` and `parked_for`, as proved.stet does. Your `stet prove` then proves the heap's claims that yours rest on.

@@ -65,7 +65,7 @@ NoRoom is Shown {
   }
 }
 
-// The address was never returned by `allocate`, or its block has been freed.
+// The address was never returned by `allocate` or `resize`, or its block has been freed or moved.
 pub data NotLive { address: Int }
 
 NotLive is Shown {
@@ -652,7 +652,7 @@ pub fn ParkHeap.list_blocks(self) -> List<Block> {
 
 // The words that the claims above are written in. None of this is compiled.
 
-// Whether `allocate` has returned this address, and it hasn't been freed since.
+// Whether `allocate` or `resize` has returned this address, and its block is still there.
 pub spec fn ParkHeap.is_live(self, address: Int) -> Bool { @arena.layout.is_live(address) }
 
 // What `bytes` returns.
