@@ -1,7 +1,7 @@
 # Notes
 
 ## Open questions about the spec
-- **What's the reason for a resize's merge, when only its own address is misaligned?** The ticket changes only `exhausted`. So `misaligned` still means that a *free* block was large enough, and this merge is `fragmented`. The alternative is to count the block itself, and the free one after it.
+None.
 
 ## Rules that must always hold
 1. My block is inside the region, has the size and alignment that I last asked for, and keeps its bytes until I free or resize it.
@@ -11,11 +11,14 @@
 5. I'm refused only if no stretch of unused bytes could hold my block, even with everything merged. For a resize, the block's own bytes count as unused.
 6. Live, parked, free and bookkeeping bytes add up to the region's size.
 7. If I pass an address that isn't a live block's, I'm told so, and nothing changes.
-8. `allocate`, `resize` and `free` never use the program's own heap, so my code that calls them can `claim never allocates`.
+8. `allocate`, `resize`, `free` and `largest_available` never use the program's own heap, so my code that calls them can `claim never allocates`.
 9. My aligned requests don't keep looking at every free block that they can't use, however many there are and however old the heap is.
 10. A resize keeps my block's bytes up to the smaller size, and changes no other live block. If it's refused, my block keeps its address, its size and all its bytes.
 11. Shrinking a block whose address has the alignment never fails, moves or merges.
 12. A resize that stays at once copies nothing, and takes no longer for a larger block.
+13. If I allocate the size that `largest_available` just told me, with the same alignment, I get a block. If I ask for one byte more instead, I'm refused.
+14. If I'm told that there's no size, every allocation with that alignment is refused.
+15. Asking for the largest size isn't a request. It changes no block and no statistic, and takes no request number.
 
 ## Other rules
 - A large block isn't merged when it's freed. It goes into the trie as it is, and is merged along with the parked ones.
@@ -30,4 +33,5 @@
 - A resize takes the first of these steps that works: stay, move, merge and try both again, slide.
 - A resize that stays at once isn't a request. Any other resize of a live block is one: a reuse or a search, and perhaps a refusal.
 - A resize's merge is `exhausted` only if the unused bytes and the whole of its own block, header included, are too few. It's served if any later step works, and a slide adds no joins.
+- `misaligned` is always about a free block. When only a resized block's own address lacks the alignment, the reason is `fragmented`.
 - A resize to the same size counts as one that kept its address. A refused resize counts as neither kept nor changed.
