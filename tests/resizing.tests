@@ -217,6 +217,16 @@ test "a hopeless resize merges before it's refused" {
   expect (run.heap.searches, run.heap.refusals, run.heap.resizes) == (3, 1, Resizes {})
 }
 
+test "a merge is fragmented, and not misaligned, if only the block's own address is misaligned" {
+  var run = Patterned.new()
+  a = run.allocate(10_000)
+  b = run.allocate(24)
+  run.fill_up()
+  run.free(b)
+  expect run.resize(a, 5000, 4096) == 4096
+  expect run.heap.merges.recent().map(merge => merge.reason) == [:fragmented]
+}
+
 test "a block slides over both of its neighbors, if the three are enough" {
   var run = Patterned.new()
   (a, b, c) = (run.allocate(1000), run.allocate(1000), run.allocate(1000))
