@@ -634,20 +634,44 @@ pub fn ParkHeap.list_blocks(self) -> List<Block> {
     invariant if found.last() is some(last) { address == last.address + last.size }
 
     proof @arena.view().has_block(address)
-    number = header_size(@arena.region, address)
-    block = if has_flag(@arena.region, address, live_flag) {
-      Block { address, size: block_size_for(number), state: :live }
-    } else if has_flag(@arena.region, address, free_flag) {
-      Block { address, size: number, state: :free }
-    } else {
-      Block { address, size: number, state: :parked }
-    }
-
+    block = @block_at(address)
     found.push(block)
     address += block.size
   }
 
   found
+}
+
+// Returns the largest size that `allocate` would grant now, or none if it would refuse even 0. This
+// isn't a request, and merges nothing. It reads every block's header.
+pub fn ParkHeap.largest_available(self, alignment: Int = 16) -> Int? {
+  require alignment.is_power_of_two()
+  claim never allocates
+
+  // A request merges before it's refused, so it can have any stretch between the live blocks.
+  var room = 0, stretch_start = @arena.first, address = @arena.first
+  while address < @arena.end {
+    block = @block_at(address)
+    address += block.size
+    if block.state == :live {
+      stretch_start = address
+    } else {
+      room = max(room, address - stretch_start - padding(stretch_start, alignment))
+    }
+  }
+
+  if room >= min_block { room - word_size } else { none }
+}
+
+inline fn ParkHeap.block_at(self, address: Int) -> Block {
+  number = header_size(@arena.region, address)
+  if has_flag(@arena.region, address, live_flag) {
+    Block { address, size: block_size_for(number), state: :live }
+  } else if has_flag(@arena.region, address, free_flag) {
+    Block { address, size: number, state: :free }
+  } else {
+    Block { address, size: number, state: :parked }
+  }
 }
 
 // The words that the claims above are written in. None of this is compiled.

@@ -311,3 +311,15 @@ test "resizing never uses the program's own heap" {
   expect used == 0 and heap.merges.count > 0 and heap.refusals > 0
   expect heap.resizes.kept_address > 0 and heap.resizes.changed_address > 0
 }
+
+test "asking for the largest size never uses the program's own heap" {
+  var heap = ParkHeap.new(1 << 15), answers = 0
+  for block in List.filled_by(20, step => heap.allocate(50 * step))[5..15] { heap.free(block) }
+  used = sim.bytes_allocated(() => {
+    for exponent in 0..63 {
+      answers += Int(heap.largest_available(1 << exponent) is not none)
+    }
+  })
+
+  expect used == 0 and answers == 15
+}
