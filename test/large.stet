@@ -35,6 +35,26 @@ fn resizes_beyond_32_bits() {
   check(heap.bytes(block)[..5].utf8_lossy() == "hello", "it keeps its bytes")
 }
 
+fn largest_size_beyond_32_bits() {
+  var heap = ParkHeap.new(5 * gib)
+  largest = heap.usage.free - 8
+  check(heap.largest_available() == largest, "all the free bytes but a header are offered")
+  check(heap.largest_available(4 * gib) == gib - 8, "an alignment keeps its high bits")
+  _ = heap.allocate(largest)
+  check(heap.largest_available() is none, "nothing is left")
+}
+
+// Every block is parked but one, which has the larger stretch before it.
+fn largest_size_among_many(count: Size) {
+  var heap = ParkHeap.new(32 * count), addresses = List<Int>()
+  while heap.usage.free >= 32 { addresses.push(heap.allocate(24)) }
+  kept = addresses.swap_remove(2 * count / 3)
+  for address in addresses { heap.free(address) }
+  largest = kept - addresses[0] - 8
+  check(heap.largest_available() == largest, "parked neighbors are offered as one")
+  check(heap.allocate(largest) == addresses[0], "the size that's offered is granted")
+}
+
 // The region is nearly full, and each block holds its index in every word.
 fn crowded_resizes(live: Size, steps: Size) {
   var heap = ParkHeap.new(480 * live), rng = random.new(3)
@@ -158,11 +178,14 @@ fn allocate(edit heap: ParkHeap, size: Int, alignment: Int, is_checked: Bool) ->
   var choices = suitable(blocks, size, alignment)
   may_merge = choices.is_empty()
   if may_merge { choices = suitable(merged(blocks), size, alignment) }
+  is_offered = heap.largest_available(alignment) is some(largest) and size <= largest
   address = heap.allocate(size, alignment) catch e {
     check(choices.is_empty(), "a request is refused only if no stretch can hold it")
+    check(not is_offered, "a size that's offered is granted")
     fail e
   }
 
+  check(is_offered, "a size that's granted was offered")
   check(may_merge == (heap.merges.count > merges), "a request merges only if it finds no block")
   chosen = choices.first_where(block => block.address.round_up(alignment) == address)
   check(chosen is not none, "a request takes a suitable block")
@@ -210,6 +233,8 @@ fn check_refusal(heap: ParkHeap, size: Int, alignment: Int) {
 fn main() {
   addresses_beyond_32_bits()
   resizes_beyond_32_bits()
+  largest_size_beyond_32_bits()
+  largest_size_among_many(1_000_000)
   many_gaps(1_000_000, size: 8, alignment: 64)
   many_gaps(100_000, size: 600, alignment: 2048)
   many_merges(1_000_000)

@@ -28,17 +28,27 @@ fn Trial.new(region_size: Size) -> Trial {
 fn Trial.allocate(edit self, size: Int, alignment: Int, fill: u8) {
   @start_request(size, alignment, resized: none)
   choices = @model.choices(size, alignment)
+  is_offered = @heap.largest_available(alignment) is some(largest) and size <= largest
   address = @heap.allocate(size, alignment) catch _ {
-    expect choices.is_empty()
+    expect choices.is_empty() and not is_offered
     @expect_no_gap_for(size, alignment, resized: none)
     @refusals += 1
     return
   }
 
-  expect choices.has(address)
+  expect choices.has(address) and is_offered
   expect address > 0 and address % alignment == 0 and address + size <= @heap.usage.region
   @model.allocate_at(address, size)
   @write(address, fill)
+}
+
+// Allocates the largest size, or one byte more. If there's no size, it tries 0.
+fn Trial.allocate_largest(edit self, alignment: Int, is_over: Bool) {
+  largest = @heap.largest_available(alignment)
+  expect largest == @model.largest_available(alignment)
+  refusals = @heap.refusals
+  @allocate(largest.map(size => size + Int(is_over)) else 0, alignment, 0)
+  expect (@heap.refusals > refusals) == (is_over or largest is none)
 }
 
 fn Trial.resize(edit self, address: Int, size: Int, alignment: Int, fill: u8) {
@@ -186,7 +196,12 @@ fn Trial.finish(edit self) {
 
 type Request = Int where 0 <= it <= 3000
 type Exponent = Int where 0 <= it <= 13
-type Step = allocate(Request, Exponent, u8) | free(u8) | resize(u8, Request, Exponent, u8)
+
+type Step =
+  | allocate(Request, Exponent, u8)
+  | free(u8)
+  | resize(u8, Request, Exponent, u8)
+  | allocate_largest(Exponent, Bool)
 
 test "any steps agree with the model" (region_size: u16, steps: List<Step>) {
   var trial = Trial.new(Int(region_size) % 8192)
@@ -197,6 +212,7 @@ test "any steps agree with the model" (region_size: u16, steps: List<Step>) {
       :resize(pick, size, exponent, fill) => if trial.pick(pick) is some(address) {
         trial.resize(address, size, 1 << exponent, fill)
       }
+      :allocate_largest(exponent, is_over) => trial.allocate_largest(1 << exponent, is_over)
     }
 
     trial.compare()
@@ -296,6 +312,22 @@ test "resizes in a crowded region agree with the model" (seed: u32) {
       else => trial.allocate(size, alignment, u8(rng.below(256)))
     }
 
+    trial.compare()
+  }
+
+  trial.finish()
+}
+
+// Several blocks are freed before each question, so most stretches haven't been merged yet.
+test "the largest size in a crowded region agrees with the model" (seed: u32) {
+  set_time_limit(120s)
+  var rng = random.new(seed)
+  largest = [40, 700, 3000][rng.below(3)]
+  var trial = Trial.new(2048 + 15 * largest + rng.below(16))
+  for _ in 0..30 {
+    for _ in 0..rng.below(15) { trial.allocate(rng.below(largest), 16, u8(rng.below(256))) }
+    for _ in 0..rng.below(10) { trial.free(rng.below(1000)) }
+    trial.allocate_largest(1 << rng.below(13), rng.chance(0.5))
     trial.compare()
   }
 

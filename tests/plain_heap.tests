@@ -26,6 +26,20 @@ pub fn Model.choices(self, asked: Int, alignment: Int) -> List<Int> {
   suitable.filter(span => span.size == smallest).map(span => span.address.round_up(alignment))
 }
 
+// Finds the largest size that a request would be granted, by trying sizes on a merged copy.
+pub fn Model.largest_available(self, alignment: Int) -> Int? {
+  var merged = self
+  merged.merge()
+  if merged.choices(0, alignment).is_empty() { return none }
+  var granted = 0, refused = merged.bytes_in(:free)
+  while refused - granted > 1 {
+    asked = (granted + refused) / 2
+    if merged.choices(asked, alignment).is_empty() { refused = asked } else { granted = asked }
+  }
+
+  granted
+}
+
 pub fn Model.allocate_at(edit self, address: Int, asked: Int) {
   index = @index_of(address)
   whole = @spans[index]
