@@ -419,6 +419,57 @@ pub spec fn Layout.has_same_live_blocks(self, other: Layout) -> Bool {
   }
 }
 
+// The largest size
+
+pub proof fn Layout.unused_block_has_room(self, block: Int, needed: Int, alignment: Int) {
+  require @is_tiled(), @has(block), not @is_live(block), needed <= @size(block)
+  require alignment > 0, block % alignment == 0
+  claim not @has_no_room_for(needed, alignment)
+
+  prove @is_unused(block, block + needed)
+}
+
+// Whether a live block or the start of the heap is just before this address.
+pub spec fn Layout.follows_live_block(self, start: Int) -> Bool {
+  start == @first or any block: Int { @is_live(block) and block + @size(block) == start }
+}
+
+// Whether `room` is the most unused bytes that run from an aligned address, and stop by `limit`.
+pub spec fn Layout.is_most_room_before(self, limit: Int, room: Int, alignment: Int) -> Bool {
+  alignment > 0
+    and room >= 0
+    and (room == 0 or not @has_no_room_for(room, alignment))
+    and every low: Int {
+      every high: Int {
+        if low % alignment == 0 and high <= limit and @is_unused(low, high) { high - low <= room }
+      }
+    }
+}
+
+// One more block can only add room in the stretch that it extends, which begins at `start`.
+pub proof fn Layout.most_room_grows(self, start: Int, block: Int, room: Int, alignment: Int) {
+  spec stop = block + @size(block)
+  spec aligned = start + gap_to(start, alignment)
+
+  require @is_tiled(), @has(block), start <= block
+  require @is_unused(start, block), @follows_live_block(start)
+  require @is_most_room_before(block, room, alignment)
+
+  claim if @is_live(block) {
+    @is_most_room_before(stop, room, alignment)
+  } else {
+    @is_unused(start, stop) and @is_most_room_before(stop, max(room, stop - aligned), alignment)
+  }
+
+  blocks.gap_leads_to_alignment(start, alignment)
+  prove @is_live(block) or @is_unused(aligned, stop)
+  prove every low: Int {
+    if low >= start and low % alignment == 0 { low >= aligned }
+  } by {
+    if low >= start and low % alignment == 0 { blocks.gap_is_least(start, alignment, low) }
+  }
+}
+
 // Resizes
 
 // The same blocks, but this one's bytes count as unused.

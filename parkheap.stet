@@ -139,6 +139,9 @@ pub inline fn ParkHeap.allocate(edit self, size: Int, alignment: Int = 16) -> In
     @arena.layout.is_all_merged() and was.has_no_room_for(needed, alignment)
   }
 
+  // So where the live blocks are is all that decides whether it's granted.
+  claim succeeds == before.has_room_for(size, alignment)
+
   claim @reuses == before.reuses + Int(is_reuse)
     and @searches == before.searches + Int(not is_reuse)
   claim @refusals == before.refusals + Int(fails)
@@ -369,6 +372,7 @@ inline fn ParkHeap.reuse(edit self, size: Int, alignment: Int) -> Int? {
       proof {
         @arena.closes()
         @keeps_other_blocks(start, block)
+        start.arena.layout.unused_block_has_room(block, size_with_header(size), alignment)
       }
 
       return block
@@ -648,9 +652,31 @@ pub fn ParkHeap.largest_available(self, alignment: Int = 16) -> Int? {
   require alignment.is_power_of_two()
   claim never allocates
 
+  // There's room for every size up to the answer, and for no other.
+  claim if result is some(largest) { largest >= 0 }
+  claim every size: Int {
+    if size >= 0 {
+      @has_room_for(size, alignment) == (result is some(largest) and size <= largest)
+    }
+  }
+
+  proof @arena.opens()
+
   // A request merges before it's refused, so it can have any stretch between the live blocks.
   var room = 0, stretch_start = @arena.first, address = @arena.first
   while address < @arena.end {
+    invariant address == @arena.end or @arena.layout.has(address)
+    invariant stretch_start <= address and stretch_start % 16 == 0
+    invariant @arena.layout.is_unused(stretch_start, address)
+      and @arena.layout.follows_live_block(stretch_start)
+    invariant room % 16 == 0 and @arena.layout.is_most_room_before(address, room, alignment)
+
+    proof {
+      @arena.view().has_block(address)
+      blocks.gaps_of_blocks(alignment)
+      @arena.layout.most_room_grows(stretch_start, address, room, alignment)
+    }
+
     block = @block_at(address)
     address += block.size
     if block.state == :live {
@@ -683,6 +709,11 @@ pub spec fn ParkHeap.is_live(self, address: Int) -> Bool { @arena.layout.is_live
 pub spec fn ParkHeap.contents(self, address: Int) -> [u8] {
   stop = address + @arena.layout.asked(address)
   if 0 <= address <= stop <= @arena.region.size { @arena.region[address..stop] } else { [] }
+}
+
+// Whether a block of this size could be put at an aligned address, with no live block in its way.
+pub spec fn ParkHeap.has_room_for(self, size: Int, alignment: Int) -> Bool {
+  alignment > 0 and not @arena.layout.has_no_room_for(size_with_header(size), alignment)
 }
 
 // The blocks that are parked for a request of this size, in the order that they were parked.

@@ -102,3 +102,21 @@ pub fn grow_and_shrink_back(edit heap: ParkHeap, address: Int, extra: Size) -> I
   grown = heap.resize(address, size + extra) catch _ { return address }
   heap.resize(grown, size)
 }
+
+// The size that's offered is granted, and one is offered whenever there's room for any block.
+pub fn allocate_largest(edit heap: ParkHeap, alignment: Alignment) -> Int? {
+  claim never allocates
+  claim succeeds and (result is not none) == (old heap).has_room_for(0, alignment)
+  claim if succeeds and result is some(address) { heap.is_live(address) }
+
+  size = try heap.largest_available(alignment)
+  heap.allocate(size, alignment)
+}
+
+// Any larger size is refused, and so is every size if none is offered.
+pub fn allocate_more_than_offered(edit heap: ParkHeap, extra: Size, alignment: Alignment) -> Int {
+  claim fails
+
+  least = if heap.largest_available(alignment) is some(largest) { largest + 1 } else { 0 }
+  heap.allocate(least + extra, alignment)
+}

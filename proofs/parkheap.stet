@@ -124,6 +124,7 @@ spec fn ParkHeap.has_given(
     and @contents(address).size == size
     and address % alignment == 0
     and address % 16 == 0
+    and before.has_room_for(size, alignment)
     and every other: Int { other == address or @keeps_block(before, other) }
 }
 
@@ -155,5 +156,7 @@ proof fn ParkHeap.cutting_gives_a_block(
   @arena.view().has_block(address)
   blocks.gap_leads_to_alignment(block, alignment)
   prove not found.layout.is_live(address)
+  prove found.layout.is_unused(address, address + size_with_header(size))
+  prove before.arena.layout.is_unused(address, address + size_with_header(size))
   @keeps_other_blocks(before, address)
 }
