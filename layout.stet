@@ -461,8 +461,7 @@ pub proof fn Layout.most_room_grows(self, start: Int, block: Int, room: Int, ali
     @is_unused(start, stop) and @is_most_room_before(stop, max(room, stop - aligned), alignment)
   }
 
-  blocks.gap_leads_to_alignment(start, alignment)
-  prove @is_live(block) or @is_unused(aligned, stop)
+  // No aligned address in the stretch has more room after it than the first.
   prove every low: Int {
     if low >= start and low % alignment == 0 { low >= aligned }
   } by {
