@@ -19,6 +19,12 @@ fn main() {
 
   heap.free(greeting)  // It's parked, and the next request of its size gets it.
   Console.print("{heap.usage}")
+
+  // Size a buffer to the room that there is. The answer is none if no block would fit.
+  if heap.largest_available() is some(size) {
+    buffer = heap.allocate(size)
+    Console.print("a buffer of {heap.size_of(buffer)} bytes")
+  }
 }
 ```
 
@@ -29,6 +35,7 @@ fn main() {
 | `resize(address, size, alignment = 16)` | Gives a live block a new size, and returns its address, which may be a new one. It keeps its bytes up to the smaller size, and added bytes aren't cleared. If it fails with `NoRoom`, the block is as it was. |
 | `free(address)` | Gives a block back. |
 | `bytes(address)`, `size_of(address)` | A block's bytes, to read or change in place, and how many there are. |
+| `largest_available(alignment = 16)` | The largest size that `allocate` would grant right now, or none if it would refuse even 0. It says nothing of how far a live block could be resized. Asking isn't a request, and changes nothing. It reads every block's header, so it's far slower than allocating (see Speed). |
 | `usage` | The `live`, `parked`, `free` and `bookkeeping` bytes, which add up to `region`. |
 | `reuses`, `searches`, `refusals` | How many requests took a parked block, needed a search, or failed after one. A request is an `allocate`, or a `resize` that can't stay at once. |
 | `resizes` | How many resizes `kept_address`, how many `changed_address`, and the `bytes_copied` by those. |
@@ -70,6 +77,8 @@ These are from bench/main.stet, for freeing a random block and allocating anothe
 
 Delayed work is paid for by the request that needs it, so this isn't a heap for hard deadlines. Merging a million scattered blocks takes about 0.1 s.
 
+`largest_available` takes time in proportion to the number of blocks, whether they're live, parked or free. That's about 0.02 ms for 1,000 blocks, 6 to 16 ms for 100,000, and 40 to 200 ms for a million. The longer times are for blocks of a KB or more, where each header is a cache miss. It counts unused neighbors as one stretch without merging them, so allocating the size that it gives may cause a merge.
+
 ## What's checked
 **Proved,** for the tuned code itself and for any region, calls and bytes that you write. The claims are in parkheap.stet, and those about several calls are in proved.stet.
 - A block is inside the region, has the size and alignment that you asked for, and overlaps no other. It keeps its bytes through any calls on other blocks, and through writes to other blocks.
@@ -78,6 +87,7 @@ Delayed work is paid for by the request that needs it, so this isn't a heap for 
 - A small allocation gets the block on top of those, if that has its alignment. The block leaves its list and becomes live, with no search or merge.
 - Any other allocation takes the smallest free block that holds it at its alignment, if there is one. What's left on each side stays in one piece. No other block changes, the parked ones keep their order, and no merge is recorded.
 - If there's none, everything is merged, and it gets the smallest stretch of unused bytes that holds it. It's refused only if a live block or an end of the heap is in the way at every aligned address.
+- An allocation is granted exactly if its size is at most what `largest_available` gives for its alignment. So that size is granted, and one byte more is refused. If there's no size, every allocation with that alignment is refused.
 - A resized block has its new size and alignment and its old bytes up to the smaller size, and no other live block changes. If it's refused, it keeps its address, its size and all its bytes. That happens only if another live block or an end of the heap is in the way at every aligned address.
 - Shrinking a block whose address has the alignment never fails, moves or merges.
 - A resize gets the address that the first of its four steps to work gives. One that stays at once changes no block but its own, its tail and the free one that it grows into. One that moves leaves its old block as `free` would, and a slide leaves everything merged.
@@ -86,15 +96,15 @@ Delayed work is paid for by the request that needs it, so this isn't a heap for 
 - `live`, `parked` and `free` in `usage` are the totals of the blocks of each kind, `bookkeeping` is the tables and the live blocks' headers and rounding, and the four add up to the region's size. The blocks leave no gaps, and `list_blocks` lists them all, in order.
 - A new heap has all of its region free, apart from at most 1/128 of it and 8 KiB.
 
-The compiler also checks that `allocate`, `resize` and `free` never use the program's own heap, so a function that calls them can `claim never allocates`.
+The compiler also checks that `allocate`, `resize`, `free` and `largest_available` never use the program's own heap, so a function that calls them can `claim never allocates`. It checks too that `largest_available` only reads the heap.
 
 **Where the proofs stop.** They cover the calls that return or fail. That a call doesn't panic or loop forever is only tested, and so is its speed. Of a resize, these are only tested too: the joins in its merge's record, the unused blocks that are left when it stays or moves after a merge, and the order of the other parked blocks when it moves.
 
-**Tested:** tests/ compares every block, the usage and the recent merges with a plain model after each step of random runs, in which blocks are allocated, resized and freed, and hold forged headers and footers. test/large.stet runs a 5 GiB region, a million blocks, and two million resizes in a crowded region. It also checks samples of the large requests against a search of every block, among 200,000 live blocks in a crowded region, and in deep tries with sizes of up to 512 MiB. test/speed.stet times aligned requests among 30,000 holes that are large enough, but often not at that alignment, and in a heap that has already served 150 million requests. It also times resizes of a 5 GiB block that stays.
+**Tested:** tests/ compares every block, the usage and the recent merges with a plain model after each step of random runs, in which blocks are allocated, resized and freed, and hold forged headers and footers. Each allocation there has to agree with `largest_available`, and some ask for just that size, or one byte more. test/large.stet runs a 5 GiB region, a million blocks, and two million resizes in a crowded region. It also checks samples of the large requests against a search of every block, among 200,000 live blocks in a crowded region, and in deep tries with sizes of up to 512 MiB. test/speed.stet times aligned requests among 30,000 holes that are large enough, but often not at that alignment, and in a heap that has already served 150 million requests. It also times resizes of a 5 GiB block that stays.
 
 **Checked at run time:** every access to the region is in bounds, and no sum overflows. A negative size, or an alignment that isn't a power of two, panics. A region that the machine can't provide stops the program.
 
 ### Reading the proofs
 layout.stet describes a region as a map of its blocks, which only proofs can see. Each list and trie proves that it holds just what was put in it, and writes only its own words. proofs/arena.stet says how they all agree with the layout, and each step in arena.stet keeps that true. searching.stet, merging.stet and resizing.stet are built from those steps. Proving it all afresh takes a few minutes.
 
-Your own claims can use `is_live`, `contents`, `keeps_block` and `parked_for`, as proved.stet does. Your `stet prove` then proves the heap's claims that yours rest on.
+Your own claims can use `is_live`, `contents`, `keeps_block`, `has_room_for` and `parked_for`, as proved.stet does. Your `stet prove` then proves the heap's claims that yours rest on.
