@@ -80,31 +80,45 @@ Delayed work is paid for by the request that needs it, so this isn't a heap for 
 `largest_available` takes time in proportion to the number of blocks, whether they're live, parked or free. That's about 0.02 ms for 1,000 blocks, 6 to 16 ms for 100,000, and 40 to 200 ms for a million. The longer times are for blocks of a KB or more, where each header is a cache miss. It counts unused neighbors as one stretch without merging them, so allocating the size that it gives may cause a merge.
 
 ## What's checked
-**Proved,** for the tuned code itself and for any region, calls and bytes that you write. The claims are in parkheap.stet, and those about several calls are in proved.stet.
+**Proved,** of the code that you run, for any region, any calls and any bytes that you write. Wherever a block has to fit, that includes its header and rounding. A *free* block is an unused one that isn't parked.
+
+Your blocks:
 - A block is inside the region, has the size and alignment that you asked for, and overlaps no other. It keeps its bytes through any calls on other blocks, and through writes to other blocks.
-- `free`, `resize`, `size_of` and `bytes` accept a live block's address, and refuse any other, which changes nothing.
-- `free` changes the state of its own block and of no other, so it merges nothing. A small block goes on top of the parked ones of its size.
-- A small allocation gets the block on top of those, if that has its alignment. The block leaves its list and becomes live, with no search or merge.
-- Any other allocation takes the smallest free block that holds it at its alignment, if there is one. What's left on each side stays in one piece. No other block changes, the parked ones keep their order, and no merge is recorded.
-- If there's none, everything is merged, and it gets the smallest stretch of unused bytes that holds it. It's refused only if a live block or an end of the heap is in the way at every aligned address.
-- An allocation is granted exactly if its size is at most what `largest_available` gives for its alignment. So that size is granted, and one byte more is refused. If there's no size, every allocation with that alignment is refused.
-- A resized block has its new size and alignment and its old bytes up to the smaller size, and no other live block changes. If it's refused, it keeps its address, its size and all its bytes. That happens only if another live block or an end of the heap is in the way at every aligned address.
+- `free`, `resize`, `size_of` and `bytes` accept a live block's address. They refuse any other, and then change nothing.
+
+Freeing and allocating:
+- `free` changes no block but its own, so it merges nothing. A small block goes on top of the parked list for its size.
+- A small allocation gets the top block of that list, if it has the alignment, with no search or merge. The block leaves the list.
+- Any other allocation takes the smallest free block that holds it at its alignment. What's left on each side stays in one piece. No other block changes, the parked ones keep their order, and no merge is recorded.
+- If no free block holds it, everything is merged, and it gets the smallest stretch of unused bytes that does. It's refused only if a live block or an end of the heap is in the way at every aligned address.
+- An allocation is granted exactly if its size is at most what `largest_available` gives for its alignment. If that gives no size, every allocation with that alignment is refused.
+
+Resizing:
+- A resized block has its new size and alignment, and its old bytes up to the smaller size. No other live block changes.
+- A resize is refused for room only if another live block or an end of the heap is in the way at every aligned address. The block then keeps its address, its size and all its bytes.
 - Shrinking a block whose address has the alignment never fails, moves or merges.
-- A resize gets the address that the first of its four steps to work gives. One that stays at once changes no block but its own, its tail and the free one that it grows into. One that moves leaves its old block as `free` would, and a slide leaves everything merged.
-- A merge is recorded exactly when a request finds no block and something is unmerged. Its record has that request's number, size and alignment, the reason, the parked blocks and their bytes, whether it was a resize, and whether it was served. An allocation's also has the right joins.
-- `reuses`, `searches`, `refusals`, `resizes` and the totals of `merges` start at 0, and count what they say. `recent()` gives the last 32 records, in order.
-- `live`, `parked` and `free` in `usage` are the totals of the blocks of each kind, `bookkeeping` is the tables and the live blocks' headers and rounding, and the four add up to the region's size. The blocks leave no gaps, and `list_blocks` lists them all, in order.
-- A new heap has all of its region free, apart from at most 1/128 of it and 8 KiB.
+- A resize gets its address from the first of the four steps that works. Staying at once changes only the block, the tail that it gives up and the free block that it grows into. Moving leaves the old block as `free` would, and sliding leaves everything merged.
+
+Statistics:
+- A merge is recorded exactly when a request finds no block and something is unmerged. The record has the request's number, size and alignment, the reason, the parked blocks and their bytes, whether it was a resize, and whether it was served. For an allocation, it also has the right `joins`, which is how many boundaries between blocks the merge removed.
+- `reuses`, `searches`, `refusals`, `resizes` and the totals of `merges` start at 0, and count what the table of calls says. `recent()` gives the last 32 records, in order.
+- In `usage`, `live` is the bytes that you asked for in live blocks, and `parked` and `free` are the whole sizes of those blocks. `bookkeeping` is the tables and the live blocks' headers and rounding. The four add up to the region's size.
+- The blocks leave no gaps, and `list_blocks` lists them all, in order.
+- A new heap has all of its region free, apart from at most 1/128 of it plus 8 KiB.
 
 The compiler also checks that `allocate`, `resize`, `free` and `largest_available` never use the program's own heap, so a function that calls them can `claim never allocates`. It checks too that `largest_available` only reads the heap.
 
-**Where the proofs stop.** They cover the calls that return or fail. That a call doesn't panic or loop forever is only tested, and so is its speed. Of a resize, these are only tested too: the joins in its merge's record, the unused blocks that are left when it stays or moves after a merge, and the order of the other parked blocks when it moves.
+**Where the proofs stop.** They say what's true once a call returns or fails. These are only tested:
+- that a valid call doesn't panic or loop forever, and how fast it is
+- the `joins` of a merge that a resize caused
+- which unused blocks are left when a resize stays or moves after a merge
+- that the other parked blocks keep their order when a resize moves
 
 **Tested:** tests/ compares every block, the usage and the recent merges with a plain model after each step of random runs, in which blocks are allocated, resized and freed, and hold forged headers and footers. Each allocation there has to agree with `largest_available`, and some ask for just that size, or one byte more. test/large.stet runs a 5 GiB region, a million blocks, and two million resizes in a crowded region. It also checks samples of the large requests against a search of every block, among 200,000 live blocks in a crowded region, and in deep tries with sizes of up to 512 MiB. test/speed.stet times aligned requests among 30,000 holes that are large enough, but often not at that alignment, and in a heap that has already served 150 million requests. It also times resizes of a 5 GiB block that stays.
 
 **Checked at run time:** every access to the region is in bounds, and no sum overflows. A negative size, or an alignment that isn't a power of two, panics. A region that the machine can't provide stops the program.
 
 ### Reading the proofs
-layout.stet describes a region as a map of its blocks, which only proofs can see. Each list and trie proves that it holds just what was put in it, and writes only its own words. proofs/arena.stet says how they all agree with the layout, and each step in arena.stet keeps that true. searching.stet, merging.stet and resizing.stet are built from those steps. Proving it all afresh takes a few minutes.
+Most of the claims are in parkheap.stet, and those about several calls are in proved.stet. layout.stet describes a region as a map of its blocks, which only proofs can see. Each list and trie proves that it holds just what was put in it, and writes only its own words. proofs/arena.stet says how they all agree with the layout, and each step in arena.stet keeps that true. searching.stet, merging.stet and resizing.stet are built from those steps. Proving it all afresh takes a few minutes.
 
 Your own claims can use `is_live`, `contents`, `keeps_block`, `has_room_for` and `parked_for`, as proved.stet does. Your `stet prove` then proves the heap's claims that yours rest on.
