@@ -5,9 +5,9 @@
 
 ### What was tried
 Apart from the demo and the benchmarks, it was all run from a separate project that added the package.
-- About 18 million random steps, checked against a new model of the README's rules: the address that each allocation and resize gets, kept bytes, refusals, the usage, allocations' merge records and `largest_available`. They used every region size below 9,000, and 3,000 more of up to 8 GiB, with short runs in the largest. They included 2 million merges and 54,000 slides.
+- About 18 million random steps, checked against a new model of the README's rules: the address that each allocation and resize gets, kept bytes, refusals, the usage, allocations' merge records and `largest_available`. They used every region size below 9,000, and 3,000 more of up to several GiB, with short runs in the largest. They included 1.7 million merges and 40,000 slides.
 - In those runs: sizes near 488, near 8 KiB, near each block's own and near 2^63; exact fits and one byte more; alignments from 1 to 2^62; forged headers and footers; and addresses that aren't live, down to the lowest Int.
-- 300 loads of aligned requests among 5,000 and then 50,000 holes, many placed to just miss the alignment, with rising, falling and alternating sizes. The slowest took 9 µs a request.
+- 300 loads of aligned requests among 5,000 and then 50,000 holes, many placed to just miss the alignment, with rising, falling and alternating sizes. The slowest load of 50,000 took 9 µs a request, on average.
 - The README's example, the demo, both benchmarks, the cost of `largest_available`, and a caller's own proofs with `has_room_for`, `keeps_block`, `contents` and `never allocates`. All were as the README says.
 
 ### For the owner to decide
