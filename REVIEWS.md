@@ -27,3 +27,34 @@ Each of these follows the rules as written, but could hurt a user. The worst is 
 3. **A new block shows its last owner's bytes.** Write "password is hunter2 okay" in a block of 24, free it, and allocate 24. All but the first 8 bytes can be read. No call gives a cleared block.
 4. **A resize silently drops an alignment that isn't passed again.** In 64 KiB, allocate 4,096 aligned to 4,096, and then 3,000. Resizing the first to 8,192 gives the address 11,216.
 5. **`ParkHeap.new` can't fail, so a region that's too large stops the program.** 64 GiB did, on a machine with 24. Also, a region of 1 GiB takes all its memory at once, while one a byte larger takes almost none.
+
+## 2027-01-07, a second review, of 6ba09eb
+**No bug was found.** But an ordinary read loop can take minutes under the resize rules, so see question 6.
+
+### What was tried
+This looked where the first review didn't, also from a separate project that added the package.
+- The parts of a resize that the README calls only tested. 3 million random steps, half of them resizes, were checked against a new model after each one: every block, every count and the latest merge's printed record. Resizes caused 175,000 merges, and there were 37,000 slides. All agreed, including `joins`, the unused blocks that were left and the order in which parked blocks were reused.
+- In those runs, carrying on with a copy of the heap after overwriting and freeing the original's blocks.
+- 50,000 of those steps in a development build, in JavaScript and in WebAssembly. Each printed just what the native build did.
+- Misuse by a caller: keeping a block's `bytes` across a `free`, resizing within the expression that writes to it, replacing or swapping those bytes, and editing the statistics. The compiler refused each.
+- Eight tasks that shared a heap for 800,000 requests, and 2,100 heaps of 4 KiB to 5 GiB that were made and dropped in turn. No bytes changed, no memory leaked, and no new heap showed an old one's blocks.
+- The time of resizes that shrink and grow in turn, and of aligned requests among a million holes, where the slowest took 13 ms.
+
+### For the owner to decide
+Each of these follows the rules as written, but could hurt a user. The worst is first, and the numbers go on from those above.
+
+6. **A buffer that's trimmed between reads is copied whole on nearly every read, even if it's the only block.** In 256 MiB, allocate 0 bytes. Then repeat: resize it to 4,096 more than it holds, write 2,048 bytes, and resize it to what it holds. The trimmed tail is too small to grow into, and isn't merged with the free bytes after it, so the block moves.
+
+   | Bytes read | Time | Moves | Bytes copied |
+   |-|-:|-:|-:|
+   | 4 MiB | 1.2 s | 2,031 | 4 GiB |
+   | 16 MiB | 19 s | 7,917 | 61 GiB |
+   | 32 MiB | 74 s | 15,203 | 231 GiB |
+   | 64 MiB | 274 s | 27,248 | 786 GiB |
+
+   Without the trim, 32 MiB takes 0.01 s. With it, the C library's `realloc` takes 0.07 s. A parked tail does the same: shrinking a 16 MiB block by 16 bytes and growing it back, 1,000 times, takes 5 s, where by 512 bytes it takes 0.07 ms.
+
+   The resize ticket requires each of these moves, so it isn't counted as a bug. The README doesn't warn of it. Should it, or should a growing block be allowed to take all the unused blocks right after it?
+7. **Storing a heap that's used again silently makes a second heap.** After `var cache = Cache { heap }`, `cache.heap.allocate(5)` and `heap.allocate(5)` give the same address, for different bytes. With an untouched region of 2 GiB, that took 1.3 s and all 2 GiB of memory. It's how Stet treats any value, but `stet check` gives no warning, and the README doesn't say that a heap can be copied. Should it be copyable?
+8. **One heap accepts another's address.** In two new heaps of 64 KiB, allocate 24 in the first and 1,000 in the second. Both get 1,840, so freeing the first's block in the second succeeds, and frees the wrong one. Heaps of the same size start at the same address, so `NotLive` can easily miss this slip.
+9. **An aligned block isn't aligned in the machine's memory.** The bytes of `allocate(4096, 4096)`, passed to a C host, were 672 past a page's start in a region of 64 KiB, and 16 past in 1 MiB, 64 MiB and 5 GiB. The README says that alignment counts from the region's start. But that's no use to a caller who wants it for direct I/O, wide vector loads or cache lines. Should the region itself start on a page?
