@@ -1,4 +1,4 @@
-import parkheap { Block, Merge, NoRoom, NotLive, ParkHeap, Resizes }
+import parkheap { Block, Merge, NoRoom, NotLive, ParkHeap, Resizes, Usage }
 import sim
 import tasks
 
@@ -48,8 +48,11 @@ fn Patterned.write_pattern(edit self, address: Int) {
 
 fn Patterned.check(self) {
   for address, contents in @contents { expect @heap.bytes(address) == contents }
-  usage = @heap.usage
-  expect usage.live + usage.parked + usage.free + usage.bookkeeping == 64 * kib
+  expect adds_up(@heap.usage, 64 * kib)
+}
+
+fn adds_up(usage: Usage, region_size: Int) -> Bool {
+  usage.live + usage.parked + usage.free + usage.bookkeeping == region_size
 }
 
 fn Patterned.unused_blocks(self) -> List<Block> {
@@ -62,8 +65,7 @@ test "a lone buffer grows to nearly the whole region, where it is" {
   for step in 1..60 {
     heap.bytes(buffer)[(step - 1) * mib..].fill(u8(step))
     expect heap.resize(buffer, (step + 1) * mib) == buffer
-    usage = heap.usage
-    expect usage.live + usage.parked + usage.free + usage.bookkeeping == 64 * mib
+    expect adds_up(heap.usage, 64 * mib)
   }
 
   for step in 1..60 {
@@ -111,6 +113,89 @@ test "what's left of an unmerged neighbor is parked if it's small" {
   expect run.unused_blocks() == [
     Block { address: b + 1024 - left, size: left, state: if left < 512 { :parked } else { :free } },
   ]
+}
+
+test "a buffer that's trimmed after each read never moves" {
+  var heap = ParkHeap.new(256 * mib)
+  buffer = heap.allocate(0)
+  for held in 0..32 * mib by 2048 {
+    expect heap.resize(buffer, held + 4096) == buffer and adds_up(heap.usage, 256 * mib)
+    heap.bytes(buffer)[held..held + 2048].fill(u8(held % 251))
+    expect heap.resize(buffer, held + 2048) == buffer and adds_up(heap.usage, 256 * mib)
+  }
+
+  for at in 0..32 * mib by 2048 {
+    expect heap.bytes(buffer)[at..at + 2048] == List.filled(2048, u8(at % 251))
+  }
+
+  expect heap.resizes == Resizes { kept_address: 32_768 }
+  expect (heap.reuses, heap.searches, heap.merges.count) == (0, 1, 0)
+}
+
+test "two blocks each grow back into the tail that they gave up" {
+  var heap = ParkHeap.new(256 * mib)
+  (a, b) = (heap.allocate(16 * mib), heap.allocate(16 * mib))
+  for block in [a, b] { heap.bytes(block).fill(u8(block % 251)) }
+  for _ in 0..1000 {
+    for size in [16 * mib - 16, 16 * mib] {
+      for block in [a, b] {
+        expect heap.resize(block, size) == block and adds_up(heap.usage, 256 * mib)
+      }
+    }
+  }
+
+  for block in [a, b] {
+    expect heap.bytes(block)[..16 * mib - 16] == List.filled(16 * mib - 16, u8(block % 251))
+  }
+
+  expect heap.resizes == Resizes { kept_address: 4000 } and heap.usage.parked == 0
+  expect (heap.reuses, heap.searches, heap.merges.count) == (0, 2, 0)
+}
+
+// Returns a block that's followed by a parked one, a free one, a parked one and a live one.
+fn Patterned.allocate_before_three_unused(edit self) -> Int {
+  blocks = [24, 100, 1000, 40, 24].map(size => @allocate(size))
+  for block in blocks[1..4] { @free(block) }
+  blocks[0]
+}
+
+test "a block grows over parked and free ones, only as far as it needs" {
+  var run = Patterned.new()
+  a = run.allocate_before_three_unused()
+  if each(true, false) {
+    expect run.resize(a, 1000) == a
+    expect run.unused_blocks()[..2] == [
+      Block { address: a + 1008, size: 144, state: :parked },
+      Block { address: a + 1152, size: 48, state: :parked },
+    ]
+  } else {
+    expect run.resize(a, 1192) == a and run.unused_blocks()[0].address == a + 1232
+  }
+
+  expect (run.heap.reuses, run.heap.searches, run.heap.merges.count) == (0, 5, 0)
+}
+
+test "a block takes none of the unused ones after it, if they aren't enough" {
+  var run = Patterned.new()
+  a = run.allocate_before_three_unused()
+  expect run.resize(a, 1193) == a + 1232
+  expect run.unused_blocks()[..4] == [
+    Block { address: a, size: 32, state: :parked },
+    Block { address: a + 32, size: 112, state: :parked },
+    Block { address: a + 144, size: 1008, state: :free },
+    Block { address: a + 1152, size: 48, state: :parked },
+  ]
+
+  expect (run.heap.reuses, run.heap.searches, run.heap.merges.count) == (0, 6, 0)
+}
+
+test "a block grows into one from the middle of a parked list, and the others keep their order" {
+  var run = Patterned.new()
+  blocks = List.filled_by(6, _ => run.allocate(24))
+  for index in [1, 3, 5] { run.free(blocks[index]) }
+  expect run.resize(blocks[2], 56) == blocks[2]
+  expect (run.allocate(24), run.allocate(24)) == (blocks[5], blocks[1])
+  expect (run.heap.reuses, run.heap.searches) == (2, 6)
 }
 
 test "the newest block's address is refused once its neighbor has grown over it" {
@@ -161,21 +246,16 @@ test "a block that lacks the new alignment moves, even if it shrinks" {
   expect run.heap.resizes == Resizes { changed_address: 1, bytes_copied: 10 }
 }
 
-test "a block grows into a parked neighbor once that has been merged" {
+test "a block in a full heap grows into a parked neighbor, with no search or merge" {
   var run = Patterned.new()
   a = run.allocate(100)
   b = run.allocate(100)
   run.fill_up()
   run.free(b)
   expect run.resize(a, 200) == a
-  expect run.unused_blocks() == [Block { address: a + 208, size: 16, state: :free }]
-  expect run.heap.merges.recent().map(merge => "{merge}") == [
-    "request 4 (resize to 200 bytes, aligned to 16): fragmented, "
-      + "merged 1 parked block of 112 bytes with 0 joins, then served",
-  ]
-
-  expect (run.heap.reuses, run.heap.searches, run.heap.refusals) == (0, 4, 0)
-  expect run.heap.resizes == Resizes { kept_address: 1 }
+  expect run.unused_blocks() == [Block { address: a + 208, size: 16, state: :parked }]
+  expect (run.heap.reuses, run.heap.searches, run.heap.refusals) == (0, 3, 0)
+  expect run.heap.merges.count == 0 and run.heap.resizes == Resizes { kept_address: 1 }
 }
 
 test "after a merge, a block stays if it can, and else moves" {
