@@ -250,6 +250,17 @@ pub fn ParkHeap.resize(edit self, address: Int, size: Int, alignment: Int = 16) 
     succeeds and result == address and identical(@merges, before.merges)
   }
 
+  // Nor does growing one, if no other live block or end of the heap is in its way.
+  claim if before.is_live(address)
+      and address % alignment == 0
+      and was.without(address).is_unused(address, address + needed) {
+    succeeds
+      and result == address
+      and (@reuses, @searches) == (before.reuses, before.searches)
+      and @resizes.bytes_copied == before.resizes.bytes_copied
+      and identical(@merges, before.merges)
+  }
+
   // It stays if it can, and else moves to where `allocate` would put it with no merge.
   claim if stays {
     succeeds

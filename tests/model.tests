@@ -318,6 +318,34 @@ test "resizes in a crowded region agree with the model" (seed: u32) {
   trial.finish()
 }
 
+// Most blocks are freed or trimmed, so the rest have runs of unused ones after them. With so few
+// sizes, the parked lists are long, and the allocations of the next round show their order.
+test "blocks that grow over many unused ones agree with the model" (seed: u32) {
+  set_time_limit(120s)
+  var rng = random.new(seed)
+  sizes = [[24, 40, 56], [24, 40, 488], [40, 504, 3000]][rng.below(3)]
+  var trial = Trial.new(2048 + 20 * sizes[2])
+  for _ in 0..4 {
+    for _ in 0..40 {
+      trial.allocate(sizes[rng.below(3)], if rng.chance(0.1) { 64 } else { 16 }, 1)
+    }
+
+    for _ in 0..40 {
+      address = trial.pick(rng.below(1000)) else break
+      size = trial.heap.size_of(address)
+      match rng.below(4) {
+        0 => trial.resize(address, max(size - 16, 0), 16, u8(rng.below(256)))
+        1 => trial.resize(address, size + rng.below(2 * sizes[rng.below(3)]), 16, 1)
+        else => trial.free(rng.below(1000))
+      }
+
+      trial.compare()
+    }
+  }
+
+  trial.finish()
+}
+
 // Several blocks are freed before each question, so most stretches haven't been merged yet.
 test "the largest size in a crowded region agrees with the model" (seed: u32) {
   set_time_limit(120s)

@@ -59,8 +59,10 @@ pub fn Model.free(edit self, address: Int) {
 }
 
 pub fn Model.can_stay(self, address: Int, asked: Int, alignment: Int) -> Bool {
-  index = @index_of(address)
-  address % alignment == 0 and size_with_header(asked) <= @spans[index].size + @free_size(index + 1)
+  later = @spans[@index_of(address)..]
+  in_the_way = later.find_where(span => span.state == :live and span.address != address)
+  room = later[..(in_the_way else later.size)].sum(span => span.size)
+  address % alignment == 0 and size_with_header(asked) <= room
 }
 
 // Returns the addresses that a resize may get with no merge. It slides only if there's nothing to
@@ -93,14 +95,15 @@ pub fn Model.resize_to(edit self, address: Int, target: Int, asked: Int, alignme
 fn Model.stay(edit self, address: Int, asked: Int) {
   index = @index_of(address)
   size = size_with_header(asked)
-  spare = @spans[index].size - size
-  @spans[index] = Span { address, size, state: :live, asked }
-  if spare >= 0 {
-    @add_unused(index + 1, address + size, spare, false)
-  } else {
+  var spare = @spans[index].size - size, is_merged = false
+  while spare < 0 {
     next = @spans.remove(index + 1)
-    @add_unused(index + 1, address + size, next.size + spare, next.is_merged)
+    @parked.retain(each => each != next.address)
+    (spare, is_merged) = (spare + next.size, next.is_merged)
   }
+
+  @spans[index] = Span { address, size, state: :live, asked }
+  @add_unused(index + 1, address + size, spare, is_merged)
 }
 
 fn Model.free_size(self, index: Int) -> Int {
