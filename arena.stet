@@ -289,15 +289,13 @@ inline fn Arena.park(edit self, block: Int, size: Int) {
   claim @has_same_free_lists(old self)
     and @parked.stacks.is_pushed((old self).parked.stacks, size / 16, block)
 
-  proof @view().has_block(block)
-  @write_header(block, size, unmerged_flag)
   spec start = @view()
   proof {
     unfold start.is_sound_but(no_block)
     start.has_block(block)
   }
 
-  @parked.push(edit @region, size / granule, block)
+  @parked.push(edit @region, block, size)
   proof start.survives(@region, :parked, block, block, block + 8)
   @layout = proof_only(@layout.with_state(block, :parked))
   proof {

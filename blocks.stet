@@ -23,8 +23,9 @@ pub const min_large_block = 512
 pub const no_block = 0
 
 // A header is a number above four bits of flags. The number is the size that was asked for in a
-// live block, and the block's size in any other.
+// live block, and the block's size in a free one. In a parked one, it's a link above the size.
 const flag_bits = 4
+const small_size_bits = 9
 pub const live_flag = 1
 pub const free_flag = 2
 
@@ -96,6 +97,19 @@ pub inline fn set_header(edit region: [u8], block: Int, size: Int, flags: Int) {
 
   proof if 0 <= size <= 1 << 56 and 0 <= flags < 16 { header_has_both(size, flags) }
   set_word(edit region, block - word_size, (size <<% flag_bits) | flags)
+}
+
+// A parked block needs two links, and a sliver has only one word, so the header holds the other.
+pub inline fn set_parked_header(edit region: [u8], block: Int, size: Int, link: Int) {
+  set_header(edit region, block, (link <<% small_size_bits) | size, unmerged_flag)
+}
+
+pub inline fn parked_link(region: [u8], block: Int) -> Size {
+  Int(u64.wrap(word(region, block - word_size)) >> (flag_bits + small_size_bits))
+}
+
+pub inline fn parked_size(region: [u8], block: Int) -> Int {
+  header_size(region, block) & (min_large_block - 1)
 }
 
 // A merged block repeats its size in its last word, so that the block after it can find it.

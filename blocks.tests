@@ -15,6 +15,14 @@ test "the start map knows only the addresses that were marked" {
   }
 }
 
+test "a parked header holds a size and any address" {
+  var region = List.filled(64, u8(0))
+  (size, link) = (each(16, 32, 496), each(no_block, 16, 1 << 32, 1 << 48))
+  set_parked_header(edit region, 32, size, link)
+  expect (parked_size(region, 32), parked_link(region, 32)) == (size, link)
+  expect not has_flag(region, 32, live_flag) and not has_flag(region, 32, free_flag)
+}
+
 fn write_merged(edit region: [u8], block: Int, size: Int) {
   set_header(edit region, block, size, free_flag)
   set_footer(edit region, block, size)

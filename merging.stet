@@ -71,7 +71,9 @@ fn Arena.take_parked(edit self, edit batch: [Int]) -> Size {
 
     this_round &= this_round - 1
     proof @view().has_block(@parked.head_of(index))
-    @add_to_batch(edit batch, count, @unpark(index))
+    block = @unpark(index)
+    @write_header(block, index * granule, unmerged_flag)  // This drops its link.
+    @add_to_batch(edit batch, count, block)
     occupied ^= u64(@parked.head(index) == no_block) << index
   }
 

@@ -1,11 +1,14 @@
 // The small blocks that have been freed since the last merge. Each size has a stack, in which a
-// block's first word links to the one that was parked before it.
-import ./blocks { granule, min_large_block, no_block, set_word, word, word_at }
+// block's header links to the one below it, and its first word to the one above. That isn't kept up
+// for the top one, so that a pop touches no other block.
+import ./blocks {
+  granule, min_large_block, no_block, parked_link, set_parked_header, set_word, word, word_at,
+}
 
 const small_sizes = min_large_block / granule
 
 // For each size, in granules, `heads` has the block that was parked last.
-pub type Parked { heads: [Int; small_sizes], pub readonly stacks: ProofOnly<Stacks> }
+pub type Parked { heads: [Size; small_sizes], pub readonly stacks: ProofOnly<Stacks> }
 
 pub fn Parked.new() -> Parked {
   claim every region: List<u8> { result.is_valid(region) }
@@ -35,16 +38,21 @@ pub fn Parked.occupied(self) -> u64 {
   occupied
 }
 
-internal inline fn Parked.push(edit self, edit region: [u8], index: Int, block: Int) {
-  proved require @is_valid(region), 0 < block <= 1 << 56, 0 <= index < 32
+internal inline fn Parked.push(edit self, edit region: [u8], block: Int, size: Int) {
+  proved require @is_valid(region), 0 < block <= 1 << 56, 0 <= size < 512
   proved require every other: Int {
     if @stacks.has(other) { other + 8 <= block or block + 8 <= other }
   }
 
-  claim @is_valid(region) and @stacks.is_pushed((old self).stacks, index, block)
+  claim @is_valid(region) and @stacks.is_pushed((old self).stacks, size / 16, block)
   claim blocks.differs_only_in(old region, region, block, block + 8)
 
-  set_word(edit region, block, replace(edit @heads[index], block))
+  index = size / granule
+  lower = replace(edit @heads[index], block)
+  set_parked_header(edit region, block, size, lower)
+
+  // With none below, this writes to the block's own unused link, which is cheaper than a branch.
+  set_word(edit region, if lower == no_block { block } else { lower }, block)
   @stacks = proof_only(@stacks.pushed(index, block))
 }
 
@@ -58,11 +66,25 @@ internal inline fn Parked.pop(edit self, region: [u8], index: Int) -> Int {
   }
 
   block = @heads[index]
-  next = word(region, block)
+  next = parked_link(region, block)
   @heads[index] = next
   blocks.prefetch(region, next)  // It may have been parked long ago.
   @stacks = proof_only(@stacks.popped(index, block))
   block
+}
+
+// Takes a block out of its stack, wherever in that it is.
+internal inline fn Parked.remove(edit self, edit region: [u8], block: Int, size: Int) {
+  index = size / granule
+  lower = parked_link(region, block)
+  if @heads[index] == block {
+    @heads[index] = lower
+    return
+  }
+
+  upper = word(region, block)
+  set_parked_header(edit region, upper, size, lower)
+  if lower != no_block { set_word(edit region, lower, upper) }
 }
 
 // What it means for the stacks to be right.

@@ -181,7 +181,7 @@ pub inline fn ParkHeap.free(edit self, address: Int) fails NotLive {
       }
   }
 
-  // The link that's written here isn't always in the header's cache line.
+  // The block's first word will hold a link, and isn't always in the header's cache line.
   @arena.region.prefetch(address)
   spec start = self
   size = @size_of(address)
@@ -707,7 +707,7 @@ inline fn ParkHeap.block_at(self, address: Int) -> Block {
   } else if has_flag(@arena.region, address, free_flag) {
     Block { address, size: number, state: :free }
   } else {
-    Block { address, size: number, state: :parked }
+    Block { address, size: blocks.parked_size(@arena.region, address), state: :parked }
   }
 }
 
