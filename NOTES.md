@@ -15,10 +15,12 @@ None.
 9. My aligned requests don't keep looking at every free block that they can't use, however many there are and however old the heap is.
 10. A resize keeps my block's bytes up to the smaller size, and changes no other live block. If it's refused, my block keeps its address, its size and all its bytes.
 11. Shrinking a block whose address has the alignment never fails, moves or merges.
-12. A resize that stays at once copies nothing, and takes no longer for a larger block.
+12. A resize that stays copies nothing. Trying to stay takes no longer for a larger block, or for more blocks parked or free elsewhere.
 13. If I allocate the size that `largest_available` just told me, with the same alignment, I get a block. If I ask for one byte more instead, I'm refused.
 14. If I'm told that there's no size, every allocation with that alignment is refused.
 15. Asking for the largest size isn't a request. It changes no block and no statistic, and takes no request number.
+16. If my block's address has the alignment, and enough unused bytes are right after it, it grows where it is, with no copy, search or merge.
+17. Growing in place changes only my block and the unused blocks that it grows into. The other parked blocks keep their order.
 
 ## Other rules
 - A large block isn't merged when it's freed. It goes into the trie as it is, and is merged along with the parked ones.
@@ -30,8 +32,8 @@ None.
 - When a block that hasn't been merged is cut, what's left is still unmerged, so it's parked if it's small.
 - A request that finds nothing to merge records no merge. An allocation is then refused at once, and a resize tries to slide.
 - Which of several equal free blocks a request gets isn't specified.
-- A resize takes the first of these steps that works: stay, move, merge and try both again, slide.
-- A resize that stays at once isn't a request. Any other resize of a live block is one: a reuse or a search, and perhaps a refusal.
+- A resize takes the first of these steps that works: stay, move, merge and move, slide.
+- A resize that stays isn't a request. Any other resize of a live block is one: a reuse or a search, and perhaps a refusal.
 - A resize's merge is `exhausted` only if the unused bytes and the whole of its own block, header included, are too few. It's served if any later step works, and a slide adds no joins.
 - `misaligned` is always about a free block. When only a resized block's own address lacks the alignment, the reason is `fragmented`.
 - A resize to the same size counts as one that kept its address. A refused resize counts as neither kept nor changed.

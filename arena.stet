@@ -109,6 +109,14 @@ inline fn Arena.unpark(edit self, index: Int) -> Int {
   block
 }
 
+// Takes a parked block out of its list, wherever in that it is, and returns its size.
+inline fn Arena.remove_parked(edit self, block: Int) -> Int {
+  size = blocks.parked_size(@region, block)
+  @parked.remove(edit @region, block, size)
+  @layout = proof_only(@layout.with_state(block, :held))
+  size
+}
+
 inline fn Arena.pop_listed(edit self, list: ListIndex) -> Int {
   proved require @is_sound(), @lists.head_of(list) != no_block
   claim result == (old self).lists.head_of(list) and (old self).layout.is_free(result)

@@ -112,6 +112,11 @@ pub inline fn parked_size(region: [u8], block: Int) -> Int {
   header_size(region, block) & (min_large_block - 1)
 }
 
+pub inline fn unused_size(region: [u8], block: Int) -> Int {
+  is_free = has_flag(region, block, free_flag)
+  if is_free { header_size(region, block) } else { parked_size(region, block) }
+}
+
 // A merged block repeats its size in its last word, so that the block after it can find it.
 pub inline fn set_footer(edit region: [u8], block: Int, size: Int) {
   set_word(edit region, block + size - 2 * word_size, size)

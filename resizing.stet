@@ -20,8 +20,8 @@ fn ParkHeap.stay(edit self, address: Int, size: Int, alignment: Int) -> Int? {
   proof @arena.opens()
 
   if padding(address, alignment) != 0 { return none }
-  if not holds_request(@arena.reach_of_live(address) - address, size) { return none }
-  @arena.resize_in_place(edit @usage, address, size)
+  last = try @arena.last_block_for(address, size)
+  @arena.resize_in_place(edit @usage, address, size, last)
 
   // The block that was newest may have been freed, and now be a part of this one.
   @newest = address
@@ -71,7 +71,6 @@ fn ParkHeap.resize_by_request(edit self, address: Int, size: Int, alignment: Int
     @merge_and_resize(address, size, alignment)
   } else {
     proof {
-      @arena.layout.merged_reach_is_all_the_room(@arena.region, address, size, alignment)
       @arena.layout.no_fit_means_no_room(
         @arena.region,
         @arena.layout,
@@ -92,7 +91,8 @@ fn ParkHeap.resize_by_request(edit self, address: Int, size: Int, alignment: Int
   fail NoRoom { size, alignment }
 }
 
-// A merge leaves nothing parked, so there's no block to reuse after it.
+// A merge leaves nothing parked, so there's no block to reuse after it. Nor can the block then
+// stay, since it has no more unused bytes after it than it had.
 fn ParkHeap.merge_and_resize(edit self, address: Int, size: Int, alignment: Int) -> Int? {
   spec before = old self
   proved require @is_live(address), size >= 0, alignment.is_power_of_two()
@@ -131,8 +131,6 @@ inline fn ParkHeap.resize_when_merged(edit self, address: Int, size: Int, alignm
   claim @has_same_counts(before)
 
   spec (start, was, needed) = (self, @arena.layout, size_with_header(size))
-  proof was.merged_reach_is_all_the_room(@arena.region, address, size, alignment)
-  if @stay(address, size, alignment) is not none { return address }
   if @move_to_free_block(address, size, alignment) is some(moved) {
     prove every block: Int {
       if was.is_best_fit(block, needed, alignment) {
@@ -320,26 +318,30 @@ inline fn holds_request(room: Int, size: Int) -> Bool {
   size <= room and block_size_for(size) <= room
 }
 
-// Cuts a block anew from itself, and from the free one after it if it grows.
-inline fn Arena.resize_in_place(edit self, edit counts: Usage, block: Int, size: Int) {
-  proved require @is_sound(), @is_counted_by(counts), @layout.is_settled(), @layout.is_live(block)
-  proved require size >= 0, block + size_with_header(size) <= @layout.reach(block)
-  claim @has_resized(old self, block, block, size) and @is_counted_by(counts)
-  claim @layout.is_resized_from((old self).layout, block, size)
-  claim @parked.stacks.builds_on((old self).parked.stacks)
-
-  spec (first, was) = (@region, @layout)
-  next = @stop_of_live(block)
-  proof {
-    @view().has_block(block)
-    @view().has_block(next)
+// Returns the block in which a live one would end, if it had this size. That's itself or an unused
+// one, or else none if a live block or the end of the heap is in the way.
+inline fn Arena.last_block_for(self, block: Int, size: Int) -> Int? {
+  var last = block, stop = @stop_of_live(block)
+  while not holds_request(stop - block, size) {
+    if stop == @end or has_flag(@region, stop, live_flag) { return none }
+    (last, stop) = (stop, stop + blocks.unused_size(@region, stop))
   }
 
-  is_growing = block + block_size_for(size) > next
-  stop = if is_growing { @reach_of_live(block) } else { next }
+  last
+}
 
-  // A spare tail is unmerged, as if it were freed.
-  is_unmerged = not is_growing or has_flag(@region, next, unmerged_flag)
+// Cuts a block anew from itself and the unused ones after it, up to `last`.
+inline fn Arena.resize_in_place(edit self, edit counts: Usage, block: Int, size: Int, last: Int) {
+  proved require @is_sound(), @is_counted_by(counts), @layout.is_settled(), @layout.is_live(block)
+  claim @has_resized(old self, block, block, size) and @is_counted_by(counts)
+  claim @layout.is_resized_from((old self).layout, block, size)
+
+  spec (first, was) = (@region, @layout)
+
+  // A block's own spare tail is unmerged too, as if it were freed.
+  is_unmerged = not blocks.is_merged(@region, last)
+  next = @stop_of_live(block)
+  stop = if last == block { next } else { @hold_unused(edit counts, next, last) }
   @hold_live(edit counts, block, stop)
   @cut_front(edit counts, block, size, stop, is_unmerged)
   proof {
@@ -352,6 +354,26 @@ inline fn Arena.resize_in_place(edit self, edit counts: Usage, block: Int, size:
       min(was.asked(block), size),
     )
   }
+}
+
+// Makes one held block of the unused ones from `start` to `last`, and returns where it stops.
+inline fn Arena.hold_unused(edit self, edit counts: Usage, start: Int, last: Int) -> Int {
+  var stop = start + @remove_unused(edit counts, start)
+  while stop <= last {
+    next = stop
+    stop += @remove_unused(edit counts, next)
+    @join(start, next)
+  }
+
+  stop
+}
+
+// Holds a free or parked block, and returns its size.
+inline fn Arena.remove_unused(edit self, edit counts: Usage, block: Int) -> Int {
+  if has_flag(@region, block, free_flag) { return @remove_free(block) }
+  size = @remove_parked(block)
+  counts.move(size, :parked, :free)
+  size
 }
 
 // The neighbors' links are read before the copy, and the new headers and links are written after
@@ -408,7 +430,9 @@ inline fn Arena.hold_stretch(edit self, edit counts: Usage, block: Int, start: I
     @view().has_block(block + @layout.size(block))
   }
 
+  next = @stop_of_live(block)
   if start < block { _ = @remove_free(start) }
+  if next < stop { _ = @remove_free(next) }
   @hold_live(edit counts, block, stop)
   if start < block { @join(start, block) }
 }
@@ -440,7 +464,7 @@ inline fn Arena.cut_merged(
   if start < target { @add_merged(start, target - start) }
 }
 
-// Makes one held block of a live one and any free one between it and `stop`. The live one's bytes
+// Makes one held block of a live one and any held one between it and `stop`. The live one's bytes
 // stay as they are.
 inline fn Arena.hold_live(edit self, edit counts: Usage, block: Int, stop: Int) {
   spec was = (old self).layout
@@ -461,7 +485,6 @@ inline fn Arena.hold_live(edit self, edit counts: Usage, block: Int, stop: Int) 
   size = header_size(@region, block)
   next = @stop_of_live(block)
   proof @view().has_block(next)
-  if next < stop { _ = @remove_free(next) }
   @relabel(block, proof_only(:held))
   counts.move(next - block, :live(size), :free)
   if next < stop { @join(block, next) }

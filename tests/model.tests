@@ -52,7 +52,8 @@ fn Trial.allocate_largest(edit self, alignment: Int, is_over: Bool) {
 }
 
 fn Trial.resize(edit self, address: Int, size: Int, alignment: Int, fill: u8) {
-  if not @model.can_stay(address, size, alignment) { @start_request(size, alignment, address) }
+  can_stay = @model.can_stay(address, size, alignment)
+  if not can_stay { @start_request(size, alignment, address) }
   choices = @model.resize_choices(address, size, alignment)
   target = @heap.resize(address, size, alignment) catch NoRoom(_) {
     expect choices.is_empty() and @heap.bytes(address) == @contents[address]
@@ -61,7 +62,7 @@ fn Trial.resize(edit self, address: Int, size: Int, alignment: Int, fill: u8) {
     return
   }
 
-  expect choices.has(target)
+  expect choices.has(target) and (target == address) == can_stay
   @model.resize_to(address, target, size, alignment)
   earlier = @contents.swap_remove(address) else panic("the block was live")
   kept = min(earlier.size, size)

@@ -229,13 +229,14 @@ test "a block that can't stay moves to the top parked one, and its old address i
   expect (heap.reuses, heap.searches, heap.refusals, heap.merges.count) == (1, 3, 0, 0)
 }
 
-test "a block moves to the smallest free one, and doesn't take a parked neighbor" {
+test "a block that can't stay moves to the smallest free one" {
   var run = Patterned.new()
   a = run.allocate(300)
+  _ = run.allocate(0)
   holes = [400, 2000, 700, 900].map(size => run.allocate(size))
   for hole in holes { run.free(hole) }
   expect run.resize(a, 600) == holes[2]
-  expect (run.heap.reuses, run.heap.searches, run.heap.merges.count) == (0, 6, 0)
+  expect (run.heap.reuses, run.heap.searches, run.heap.merges.count) == (0, 7, 0)
   expect run.heap.resizes == Resizes { changed_address: 1, bytes_copied: 300 }
 }
 
@@ -258,7 +259,7 @@ test "a block in a full heap grows into a parked neighbor, with no search or mer
   expect run.heap.merges.count == 0 and run.heap.resizes == Resizes { kept_address: 1 }
 }
 
-test "after a merge, a block stays if it can, and else moves" {
+test "a block stays if its parked neighbors are enough, and else merges and moves" {
   var run = Patterned.new()
   a = run.allocate(104)
   neighbors = List.filled_by(3, _ => run.allocate(104))
@@ -266,12 +267,16 @@ test "after a merge, a block stays if it can, and else moves" {
   others = List.filled_by(5, _ => run.allocate(104))
   run.fill_up()
   for block in neighbors + others { run.free(block) }
-  (size, address) = each((440, a), (441, others[0]))
-  expect run.resize(a, size) == address
+  if each(true, false) {
+    expect run.resize(a, 440) == a and run.heap.merges.count == 0
+    return
+  }
+
+  expect run.resize(a, 441) == others[0]
   expect run.heap.merges.recent() == [
     Merge {
       request: 12,
-      size,
+      size: 441,
       alignment: 16,
       reason: :fragmented,
       parked_blocks: 8,
