@@ -44,6 +44,20 @@ fn merge_everything(region: Size) {
   Console.print("merging {addresses.size.with_commas()} blocks took {Clock.monotonic() - start}")
 }
 
+// Shrinks each of a million blocks, and then grows each back into its parked tail.
+fn shrink_and_grow_back(size: Size) {
+  var heap = ParkHeap.new(256 * mib)
+  addresses = List.filled_by(1_000_000, _ => heap.allocate(size))
+
+  start = Clock.monotonic()
+  for new_size in [24, size] {
+    for address in addresses { _ = heap.resize(address, new_size) }
+  }
+
+  elapsed = Clock.monotonic() - start
+  Console.print("shrinking 1,000,000 blocks of {size} and growing them back took {elapsed}")
+}
+
 fn main() {
   churn("100 small blocks", mib, 100, 1, 256)
   churn("100,000 small blocks", 64 * mib, 100_000, 1, 256)
@@ -53,4 +67,5 @@ fn main() {
   churn("100,000 mixed blocks, aligned to 64", 256 * mib, 100_000, 1, 2000, alignment: 64)
   churn("20,000 mixed blocks, aligned to 4096", 256 * mib, 20_000, 1, 8000, alignment: 4096)
   merge_everything(128 * mib)
+  for size in [40, 88] { shrink_and_grow_back(size) }
 }

@@ -1,5 +1,5 @@
 // Checks that an aligned request stays quick, however many free blocks it can't use, and that a
-// resize that stays is quick, however large its block is.
+// resize that stays is quick, however large its block is and however many others are unused.
 import parkheap { ParkHeap }
 import random
 
@@ -8,9 +8,12 @@ const hole_count = 30_000
 // These requests take a few microseconds each, and hundreds if they look at every hole.
 const time_per_request = 100us
 
-fn check_time(start: MonotonicTime, requests: Size, load: Str) {
+// Growing over one block takes under 0.1 µs, and milliseconds if it looks at a million others.
+const time_per_stay = 5us
+
+fn check_time(start: MonotonicTime, requests: Size, load: Str, limit: Duration = time_per_request) {
   mean = (Clock.monotonic() - start) / requests
-  if mean > time_per_request {
+  if mean > limit {
     Log.line("{load}: {mean} a request")
     panic("expected that requests stay quick")
   }
@@ -60,6 +63,35 @@ fn huge_block_stays() {
   check_time(start, 2 * hole_count, "a huge block that stays")
 }
 
+// Each block grows back into its own tail, which is by then at the bottom of a long parked list, or
+// among many free blocks of its size.
+fn blocks_grow_back(count: Size, size: Size) {
+  var heap = ParkHeap.new(256 << 20)
+  blocks = List.filled_by(count, _ => heap.allocate(size))
+  start = Clock.monotonic()
+  for new_size in [24, size] {
+    for block in blocks {
+      if heap.resize(block, new_size) != block { panic("expected that no block moves") }
+    }
+  }
+
+  check_time(start, 2 * count, "blocks of {size} that grow back", time_per_stay)
+  if heap.usage.parked != 0 or heap.merges.count != 0 {
+    panic("expected that nothing is left parked, and nothing is merged")
+  }
+}
+
+// A million parked blocks follow this one, and each resize needs only the first that's left.
+fn block_grows_along_parked_ones() {
+  var heap = ParkHeap.new(64 << 20)
+  blocks = List.filled_by(1_000_000, _ => heap.allocate(24))
+  for block in blocks[1..] { heap.free(block) }
+  start = Clock.monotonic()
+  for count in 1..=blocks.size { _ = heap.resize(blocks[0], 32 * count - 8) }
+  check_time(start, blocks.size, "a block that grows along parked ones", time_per_stay)
+  if heap.searches != blocks.size { panic("expected that each resize stays") }
+}
+
 // Each of these requests leaves a gap that's large enough for the next, but not aligned for it.
 fn gaps_in_an_old_heap() {
   var heap = ParkHeap.new(64 << 20)
@@ -101,6 +133,9 @@ fn main() {
   pages_among_holes()
   resizes_among_holes()
   huge_block_stays()
+  for size in [40, 88] { blocks_grow_back(1_000_000, size) }
+  blocks_grow_back(100_000, 2000)
+  block_grows_along_parked_ones()
   gaps_in_an_old_heap()
   for seed in 0..32 { drawn_load(seed) }
 }
