@@ -111,9 +111,30 @@ inline fn Arena.unpark(edit self, index: Int) -> Int {
 
 // Takes a parked block out of its list, wherever in that it is, and returns its size.
 inline fn Arena.remove_parked(edit self, block: Int) -> Int {
+  proved require @is_sound(), @layout.state(block) is :parked
+  claim result == (old self).layout.size(block) and @changes_state(old self, block, :held)
+  claim @parked.stacks.is_without((old self).parked.stacks, block, block + 1)
+
+  spec start = @view()
+  proof {
+    unfold start.is_sound_but(no_block)
+    start.has_block(block)
+  }
+
   size = blocks.parked_size(@region, block)
   @parked.remove(edit @region, block, size)
+  proof {
+    @parked.has_headers(@region)
+    prove same_header(start.region, @region, block)
+    start.survives(@region, :parked, no_block, 0, 0)
+  }
+
   @layout = proof_only(@layout.with_state(block, :held))
+  proof {
+    start.layout.relabeling_is_sound(@region, block, :held)
+    unfold @view().is_sound_but(no_block)
+  }
+
   size
 }
 
@@ -304,7 +325,11 @@ inline fn Arena.park(edit self, block: Int, size: Int) {
   }
 
   @parked.push(edit @region, block, size)
-  proof start.survives(@region, :parked, block, block, block + 8)
+  proof {
+    @parked.has_headers(@region)
+    start.survives(@region, :parked, block, block - 8, block + 8)
+  }
+
   @layout = proof_only(@layout.with_state(block, :parked))
   proof {
     start.layout.relabeling_is_sound(@region, block, :parked)

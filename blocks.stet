@@ -91,24 +91,33 @@ pub inline fn has_flag(region: [u8], block: Int, flag: Int) -> Bool {
 
 pub inline fn set_header(edit region: [u8], block: Int, size: Int, flags: Int) {
   claim differs_only_in(old region, region, block - 8, block)
-  claim if 0 <= size <= 1 << 56 and 0 <= flags < 16 {
+  claim if 0 <= size <= 1 << 58 and 0 <= flags < 16 {
     number_at(region, block) == size and flags_at(region, block) == flags
   }
 
-  proof if 0 <= size <= 1 << 56 and 0 <= flags < 16 { header_has_both(size, flags) }
+  proof if 0 <= size <= 1 << 58 and 0 <= flags < 16 { header_has_both(size, flags) }
   set_word(edit region, block - word_size, (size <<% flag_bits) | flags)
 }
 
 // A parked block needs two links, and a sliver has only one word, so the header holds the other.
 pub inline fn set_parked_header(edit region: [u8], block: Int, size: Int, link: Int) {
+  claim differs_only_in(old region, region, block - 8, block)
+  claim if 0 <= size < 512 and 0 <= link <= 1 << 48 {
+    is_parked_at(region, block, size) and link_at(region, block) == link
+  }
+
   set_header(edit region, block, (link <<% small_size_bits) | size, unmerged_flag)
 }
 
 pub inline fn parked_link(region: [u8], block: Int) -> Size {
+  claim if number_at(region, block) >= 0 { result == link_at(region, block) }
+
   Int(u64.wrap(word(region, block - word_size)) >> (flag_bits + small_size_bits))
 }
 
 pub inline fn parked_size(region: [u8], block: Int) -> Int {
+  claim if number_at(region, block) >= 0 { result == number_at(region, block) % 512 }
+
   header_size(region, block) & (min_large_block - 1)
 }
 

@@ -1,5 +1,7 @@
 // The blocks of a region, as claims see them. None of this is compiled.
-import ./blocks { fits, flags_at, gap_to, number_at, size_with_header, starts_at, word_at }
+import ./blocks {
+  fits, flags_at, gap_to, is_parked_at, number_at, size_with_header, starts_at, word_at,
+}
 
 // - `absent`: no block has that address.
 // - `live`: it holds the size that was asked for.
@@ -112,7 +114,7 @@ pub spec fn Layout.describes(self, region: [u8], block: Int, tile: Tile) -> Bool
     :absent | :held => true
     :live(asked) =>
       flags == 1 and number == asked and asked >= 0 and tile.size == size_with_header(asked)
-    :parked => flags == 4 and number == tile.size and tile.size < 512
+    :parked => is_parked_at(region, block, tile.size)
     :merged => (flags == 2 or flags == 10)
       and number == tile.size
       and (block + tile.size == @end or word_at(region, block + tile.size - 16) == tile.size)
@@ -294,7 +296,7 @@ pub proof fn Layout.relabeling_is_sound(self, region: [u8], block: Int, state: S
   unfold @is_written_in(region)
 }
 
-// Whether what a block's header and footer say is the same in both.
+// Whether what a block's header and footer say is the same in both, apart from a parked one's link.
 pub spec fn Layout.keeps_marks(self, before: [u8], after: [u8]) -> Bool {
   every block: Int {
     if @has(block) and @state(block) is not :held { @keeps_marks_of(before, after, block) }
@@ -302,7 +304,8 @@ pub spec fn Layout.keeps_marks(self, before: [u8], after: [u8]) -> Bool {
 }
 
 pub spec fn Layout.keeps_marks_of(self, before: [u8], after: [u8], block: Int) -> Bool {
-  word_at(after, block - 8) == word_at(before, block - 8)
+  (word_at(after, block - 8) == word_at(before, block - 8)
+      or (@state(block) is :parked and is_parked_at(after, block, @size(block))))
     and if @state(block) is :merged {
       word_at(after, block + @size(block) - 16) == word_at(before, block + @size(block) - 16)
     }
@@ -480,12 +483,37 @@ pub spec fn Layout.reach(self, block: Int) -> Int {
   if @is_free(next) { next + @size(next) } else { next }
 }
 
+// Whether a block has the alignment, and could have this size with no other live one in its way.
 pub spec fn Layout.can_stay(self, block: Int, needed: Int, alignment: Int) -> Bool {
-  alignment > 0 and block % alignment == 0 and block + needed <= @reach(block)
+  alignment > 0 and block % alignment == 0 and @without(block).is_unused(block, block + needed)
 }
 
-pub spec fn Layout.can_stay_once_merged(self, block: Int, needed: Int, alignment: Int) -> Bool {
-  alignment > 0 and block % alignment == 0 and @without(block).is_unused(block, block + needed)
+// Whether a block with this size would end in `last`, which is itself or an unused one with no live
+// one between them.
+pub spec fn Layout.would_end_in(self, block: Int, needed: Int, last: Int) -> Bool {
+  @has(last)
+    and block <= last < block + needed <= last + @size(last)
+    and @has_no_live_in(block + 1, last + 1)
+}
+
+pub spec fn Layout.has_no_live_in(self, low: Int, high: Int) -> Bool {
+  every block: Int {
+    if low <= block < high { not @is_live(block) }
+  }
+}
+
+// The blocks in `start..stop` have become one held block. No other has changed.
+pub spec fn Layout.has_joined(self, before: Layout, start: Int, stop: Int) -> Bool {
+  @first == before.first
+    and @end == before.end
+    and @tile(start) == Tile { size: stop - start, state: :held }
+    and every other: Int {
+      if start < other < stop and before.has(other) {
+        not @has(other)
+      } else {
+        other == start or @tile(other) == before.tile(other)
+      }
+    }
 }
 
 // Whether `start` is the merged block before this one, or this one itself if there's none.
@@ -511,20 +539,30 @@ pub spec fn remainder(size: Int, is_unmerged: Bool) -> Tile {
   }
 }
 
-// A live block has given up its tail, or taken the front of the next block. No other has changed.
+// A live block has a new end, and any that it now covers are gone. If that end cuts a block
+// in two, the rest is unmerged unless that block was merged. No other has changed.
 pub spec fn Layout.is_resized_from(self, before: Layout, block: Int, asked: Int) -> Bool {
-  (next, rest) = (block + before.size(block), block + size_with_header(asked))
-  stop = if rest > next { next + before.size(next) } else { next }
+  rest = block + size_with_header(asked)
   @first == before.first
     and @end == before.end
     and @tile(block) == Tile { size: rest - block, state: :live(asked) }
-    and (rest <= next or not @has(next))
-    and (rest == stop
-      or @tile(rest) == remainder(stop - rest, rest < next or before.state(next) is :unmerged))
-    and every other: Int {
-      other == block
-        or (other < stop and (other == next or other == rest))
-        or @tile(other) == before.tile(other)
+    and (every other: Int {
+      if block < other < rest {
+        not @has(other)
+      } else {
+        other == block or other == rest or @tile(other) == before.tile(other)
+      }
+    })
+    and any last: Int {
+      stop = last + before.size(last)
+      before.has(last)
+        and last < rest <= stop
+        and @tile(rest)
+          == if rest == stop {
+            before.tile(rest)
+          } else {
+            remainder(stop - rest, before.state(last) is not :merged)
+          }
     }
 }
 
@@ -633,22 +671,6 @@ pub proof fn Layout.best_fit_is_best_stretch(
   }
 }
 
-pub proof fn Layout.merged_reach_is_all_the_room(
-  self,
-  region: [u8],
-  block: Int,
-  asked: Int,
-  alignment: Int,
-) {
-  spec needed = size_with_header(asked)
-
-  require @is_sound(region), @is_all_merged(), @is_live(block)
-
-  claim @can_stay(block, needed, alignment) == @can_stay_once_merged(block, needed, alignment)
-
-  if block + @size(block) < @end { @has_block(region, block + @size(block)) }
-}
-
 pub proof fn Layout.neighbors_make_a_stretch(self, region: [u8], start: Int, block: Int) {
   require @is_sound(region), @is_all_merged(), @is_live(block)
   require @starts_stretch_of(block, start)
@@ -722,8 +744,6 @@ pub proof fn Layout.merging_keeps_stretches(
   require @has_same_live_blocks(earlier), alignment > 0, 0 <= block <= 1 << 57
 
   claim if now.has_no_room_for(needed, alignment) { was.has_no_room_for(needed, alignment) }
-  claim @can_stay_once_merged(block, needed, alignment)
-    == earlier.can_stay_once_merged(block, needed, alignment)
   claim every address: Int {
     if @slides_to(block, address, alignment) { earlier.slides_to(block, address, alignment) }
   }

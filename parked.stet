@@ -1,8 +1,12 @@
 // The small blocks that have been freed since the last merge. Each size has a stack, in which a
 // block's header links to the one below it, and its first word to the one above. That isn't kept up
 // for the top one, so that a pop touches no other block.
+
+part proofs/parked
+
 import ./blocks {
-  granule, min_large_block, no_block, parked_link, set_parked_header, set_word, word, word_at,
+  granule, is_parked_at, link_at, min_large_block, no_block, parked_link, set_parked_header,
+  set_word, touches, word, word_at,
 }
 
 const small_sizes = min_large_block / granule
@@ -17,7 +21,7 @@ pub fn Parked.new() -> Parked {
   Parked {
     heads: [no_block; small_sizes],
     stacks: proof_only(
-      Stacks { blocks: range_list(0, 32).map(_ => no_blocks()), places: SpecMap<Int, Place>() }
+      Stacks { blocks: range_list(0, 32).map(_ => no_blocks()), indexes: SpecMap<Int, Int>() }
     ),
   }
 }
@@ -39,13 +43,13 @@ pub fn Parked.occupied(self) -> u64 {
 }
 
 internal inline fn Parked.push(edit self, edit region: [u8], block: Int, size: Int) {
-  proved require @is_valid(region), 0 < block <= 1 << 56, 0 <= size < 512
+  proved require @is_valid(region), 0 < block <= 1 << 48, 0 <= size < 512, size % 16 == 0
   proved require every other: Int {
-    if @stacks.has(other) { other + 8 <= block or block + 8 <= other }
+    if @stacks.has(other) { other + 16 <= block or block + 16 <= other }
   }
 
   claim @is_valid(region) and @stacks.is_pushed((old self).stacks, size / 16, block)
-  claim blocks.differs_only_in(old region, region, block, block + 8)
+  claim every at: Int { @owns(at) or word_at(region, at) == word_at(old region, at) }
 
   index = size / granule
   lower = replace(edit @heads[index], block)
@@ -69,56 +73,72 @@ internal inline fn Parked.pop(edit self, region: [u8], index: Int) -> Int {
   next = parked_link(region, block)
   @heads[index] = next
   blocks.prefetch(region, next)  // It may have been parked long ago.
-  @stacks = proof_only(@stacks.popped(index, block))
+  @stacks = proof_only(@stacks.removed(index, @stacks.blocks[index].size - 1))
   block
 }
 
 // Takes a block out of its stack, wherever in that it is.
 internal inline fn Parked.remove(edit self, edit region: [u8], block: Int, size: Int) {
+  proved require @is_valid(region), @stacks.has(block), size == 16 * @stacks.index_of(block)
+  claim @is_valid(region) and @stacks.is_without((old self).stacks, block, block + 1)
+  claim every other: Int {
+    @stacks.has(other) == (other != block and (old self).stacks.has(other))
+      and (other == block or @stacks.index_of(other) == (old self).stacks.index_of(other))
+  }
+
+  claim every at: Int { @owns(at) or word_at(region, at) == word_at(old region, at) }
+
+  spec (before, first) = (self, region)
+  spec height = @stacks.stack(size / 16).find(block) else 0
+  proof @has_place(region, block, height)
   index = size / granule
   lower = parked_link(region, block)
   if @heads[index] == block {
     @heads[index] = lower
-    return
+  } else {
+    upper = word(region, block)
+    set_parked_header(edit region, upper, size, lower)
+    if lower != no_block { set_word(edit region, lower, upper) }
   }
 
-  upper = word(region, block)
-  set_parked_header(edit region, upper, size, lower)
-  if lower != no_block { set_word(edit region, lower, upper) }
+  @stacks = proof_only(@stacks.removed(index, height))
+  proof {
+    @unlinking_is_valid(before, first, region, index, height)
+    before.stacks.removing_leaves_the_rest(index, height)
+  }
 }
 
 // What it means for the stacks to be right.
 
-pub spec data Place { index: Int, height: Int }
-
-// `blocks` lists each stack from the bottom, and `places` says where each block is in it.
-pub spec data Stacks { blocks: List<List<Int>>, places: SpecMap<Int, Place> }
+// `blocks` lists each stack from the bottom, and `indexes` says which stack each block is in.
+pub spec data Stacks { blocks: List<List<Int>>, indexes: SpecMap<Int, Int> }
 
 spec fn no_blocks() -> List<Int> { [] }
 
-pub spec fn Stacks.has(self, block: Int) -> Bool { @places.has(block) }
+pub spec fn Stacks.has(self, block: Int) -> Bool { @indexes.has(block) }
 
-pub spec fn Stacks.index_of(self, block: Int) -> Int { @places.get(block)?.index else 0 }
+pub spec fn Stacks.index_of(self, block: Int) -> Int { @indexes.get(block) else 0 }
 
 pub spec fn Stacks.stack(self, index: Int) -> [Int] {
   if 0 <= index < @blocks.size { @blocks[index] } else { [] }
 }
 
 spec fn Stacks.pushed(self, index: Int, block: Int) -> Stacks {
-  require 0 <= index < @blocks.size, 0 <= block <= 1 << 56
+  require 0 <= index < @blocks.size, @blocks.size == 32, 0 <= block <= 1 << 48
 
   Stacks {
     blocks: @blocks.with_item_at(index, @blocks[index] + [block]),
-    places: @places.with_entry(block, Place { index, height: @blocks[index].size }),
+    indexes: @indexes.with_entry(block, index),
   }
 }
 
-spec fn Stacks.popped(self, index: Int, block: Int) -> Stacks {
-  require 0 <= index < @blocks.size, @blocks[index].size > 0
+spec fn Stacks.removed(self, index: Int, height: Int) -> Stacks {
+  require 0 <= index < @blocks.size, 0 <= height < @blocks[index].size
+  require 0 <= @blocks[index][height] <= 1 << 48
 
   Stacks {
-    blocks: @blocks.with_item_at(index, @blocks[index][..@blocks[index].size - 1]),
-    places: @places.without(block),
+    blocks: @blocks.with_item_at(index, @blocks[index].without(height)),
+    indexes: @indexes.without(@blocks[index][height]),
   }
 }
 
@@ -143,27 +163,55 @@ pub spec fn begins_with(stack: [Int], bottom: [Int]) -> Bool {
   bottom.size <= stack.size and every height in 0..bottom.size { stack[height] == bottom[height] }
 }
 
+// The blocks in `low..high` have left, and the others are in the same order.
+pub spec fn Stacks.is_without(self, before: Stacks, low: Int, high: Int) -> Bool {
+  every index in 0..32 { @stack(index) == outside(before.stack(index), low, high) }
+}
+
+// The same, though others may now be on top.
+pub spec fn Stacks.builds_on_those_outside(self, before: Stacks, low: Int, high: Int) -> Bool {
+  every index in 0..32 {
+    begins_with(@stack(index), outside(before.stack(index), low, high))
+  }
+}
+
+pub spec fn outside(stack: [Int], low: Int, high: Int) -> [Int] {
+  opaque
+  stack.filter(block => not low <= block < high)
+}
+
+// The words that the stacks may write.
+pub spec fn Parked.owns(self, at: Int) -> Bool {
+  any block: Int { @stacks.has(block) and touches(at, block - 8, block + 8) }
+}
+
 pub spec fn Parked.head_of(self, index: Int) -> Int {
   if 0 <= index < 32 { @heads[index] } else { no_block }
 }
 
 pub spec fn Parked.is_valid(self, region: [u8]) -> Bool {
   opaque
-  @stacks.blocks.size == 32
+  @stacks.is_valid() and every index in 0..32 {
+    @heads[index] == below(@stacks.stack(index), @stacks.stack(index).size)
+      and is_linked(@stacks.stack(index), region, 16 * index)
+  }
+}
+
+spec fn Stacks.is_valid(self) -> Bool {
+  @blocks.size == 32
     and (every index in 0..32 {
-      @heads[index] == below(@stacks.blocks[index], @stacks.blocks[index].size)
-    })
-    and (every index in 0..32 {
-      every height, block in @stacks.blocks[index] {
-        @stacks.places.get(block) == Place { index, height }
+      every height, block in @blocks[index] {
+        0 < block <= 1 << 48
+          and @indexes.get(block) == index
+          and every lower in 0..height { @blocks[index][lower] != block }
       }
     })
     and (every block: Int {
-      if @stacks.has(block) { @stacks.is_linked(region, block) }
+      if @has(block) { @stack(@index_of(block)).has(block) }
     })
     and every a: Int {
       every b: Int {
-        if @stacks.has(a) and @stacks.has(b) and a < b { a + 8 <= b }
+        if @has(a) and @has(b) and a < b { a + 16 <= b }
       }
     }
 }
@@ -172,15 +220,12 @@ spec fn below(stack: [Int], height: Int) -> Int {
   if 0 < height <= stack.size { stack[height - 1] } else { no_block }
 }
 
-spec fn Stacks.is_linked(self, region: [u8], block: Int) -> Bool {
-  require @has(block)
-
-  place = @places[block]
-  0 < block <= 1 << 56
-    and 0 <= place.index < @blocks.size
-    and 0 <= place.height < @blocks[place.index].size
-    and @blocks[place.index][place.height] == block
-    and word_at(region, block) == below(@blocks[place.index], place.height)
+spec fn is_linked(stack: [Int], region: [u8], size: Int) -> Bool {
+  every height, block in stack {
+    is_parked_at(region, block, size)
+      and link_at(region, block) == below(stack, height)
+      and (height + 1 == stack.size or word_at(region, block) == stack[height + 1])
+  }
 }
 
 pub proof fn Parked.heads_are_tops(self, region: [u8]) {
@@ -202,7 +247,10 @@ pub proof fn Parked.heads_are_tops(self, region: [u8]) {
 pub proof fn Parked.survives(self, before: [u8], after: [u8]) {
   require @is_valid(before)
   require every block: Int {
-    if @stacks.has(block) { word_at(after, block) == word_at(before, block) }
+    if @stacks.has(block) {
+      word_at(after, block - 8) == word_at(before, block - 8)
+        and word_at(after, block) == word_at(before, block)
+    }
   }
 
   claim @is_valid(after)

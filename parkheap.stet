@@ -266,7 +266,7 @@ pub fn ParkHeap.resize(edit self, address: Int, size: Int, alignment: Int = 16) 
     succeeds
       and result == address
       and @arena.layout.is_resized_from(was, address, size)
-      and @keeps_parked_order(before)
+      and @keeps_parked_order_outside(before, address, address + needed)
       and identical(@merges, before.merges)
   }
 
@@ -278,7 +278,7 @@ pub fn ParkHeap.resize(edit self, address: Int, size: Int, alignment: Int = 16) 
     succeeds and @has_moved_to_best_fit(before, address, result, size, alignment)
   }
 
-  // If there's no such block, everything is merged, and it stays, moves or slides.
+  // If there's no such block, everything is merged, and it moves or slides.
   claim if is_search and not was.has_fit(needed, alignment) {
     @has_recorded_merge(before, size, alignment, succeeds, resized: address)
       and if succeeds {
@@ -758,6 +758,13 @@ spec fn ParkHeap.keeps_parked_order(self, before: ParkHeap) -> Bool {
   }
 }
 
+// The same, but for the blocks that were parked in `low..high`.
+spec fn ParkHeap.keeps_parked_order_outside(self, before: ParkHeap, low: Int, high: Int) -> Bool {
+  every size in 0..=488 {
+    parked.begins_with(@parked_for(size), parked.outside(before.parked_for(size), low, high))
+  }
+}
+
 // A merge is recorded exactly if there was anything to merge.
 spec fn ParkHeap.has_recorded_merge(
   self,
@@ -826,7 +833,7 @@ spec fn ParkHeap.has_moved_to_best_fit(
     and identical(@merges, before.merges)
 }
 
-// It stays if it can, and slides only if no stretch between the live blocks holds it.
+// It slides only if no stretch between the live blocks holds it.
 spec fn ParkHeap.has_resized_once_merged(
   self,
   before: ParkHeap,
@@ -837,7 +844,6 @@ spec fn ParkHeap.has_resized_once_merged(
 ) -> Bool {
   (was, needed) = (before.arena.layout, size_with_header(size))
   if alignment <= 0 { return false }
-  if was.can_stay_once_merged(address, needed, alignment) { return target == address }
   (was.is_in_best_stretch(target, needed, alignment) and @has_freed(before, address))
     or (was.has_no_room_for(needed, alignment)
       and was.slides_to(address, target, alignment)

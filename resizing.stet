@@ -10,7 +10,7 @@ fn ParkHeap.stay(edit self, address: Int, size: Int, alignment: Int) -> Int? {
     result == address
       and @has_resized(before, address, address, size, alignment)
       and @arena.layout.is_resized_from(was, address, size)
-      and @keeps_parked_order(before)
+      and @keeps_parked_order_outside(before, address, address + size_with_header(size))
       and @has_same_counts(before)
   } else {
     result is none and identical(self, before)
@@ -36,7 +36,6 @@ fn ParkHeap.resize_by_request(edit self, address: Int, size: Int, alignment: Int
   spec needed = size_with_header(size)
   spec is_reuse = before.can_reuse(size, alignment)
   proved require @is_live(address), size >= 0, alignment.is_power_of_two()
-  proved require not @arena.layout.can_stay(address, size_with_header(size), alignment)
   claim if succeeds {
     @has_resized(before, address, result, size, alignment)
   } else {
@@ -321,8 +320,22 @@ inline fn holds_request(room: Int, size: Int) -> Bool {
 // Returns the block in which a live one would end, if it had this size. That's itself or an unused
 // one, or else none if a live block or the end of the heap is in the way.
 inline fn Arena.last_block_for(self, block: Int, size: Int) -> Int? {
+  spec needed = size_with_header(size)
+  proved require @is_sound(), @layout.is_settled(), @layout.is_live(block), size >= 0
+  claim (result is not none) == @layout.without(block).is_unused(block, block + needed)
+  claim if result is some(last) { @layout.would_end_in(block, needed, last) }
+
+  proof @view().has_block(block)
   var last = block, stop = @stop_of_live(block)
   while not holds_request(stop - block, size) {
+    invariant @layout.has(last) and stop == last + @layout.size(last)
+    invariant block <= last < block + needed and @layout.has_no_live_in(block + 1, last + 1)
+
+    proof {
+      @view().has_block(last)
+      @view().has_block(stop)
+    }
+
     if stop == @end or has_flag(@region, stop, live_flag) { return none }
     (last, stop) = (stop, stop + blocks.unused_size(@region, stop))
   }
@@ -333,16 +346,37 @@ inline fn Arena.last_block_for(self, block: Int, size: Int) -> Int? {
 // Cuts a block anew from itself and the unused ones after it, up to `last`.
 inline fn Arena.resize_in_place(edit self, edit counts: Usage, block: Int, size: Int, last: Int) {
   proved require @is_sound(), @is_counted_by(counts), @layout.is_settled(), @layout.is_live(block)
+  proved require size >= 0, @layout.would_end_in(block, size_with_header(size), last)
   claim @has_resized(old self, block, block, size) and @is_counted_by(counts)
   claim @layout.is_resized_from((old self).layout, block, size)
+  claim @parked.stacks.builds_on_those_outside(
+    (old self).parked.stacks,
+    block,
+    block + size_with_header(size),
+  )
 
-  spec (first, was) = (@region, @layout)
+  spec (first, was, start) = (@region, @layout, @view())
+  proof {
+    @view().has_block(block)
+    @view().has_block(last)
+  }
 
   // A block's own spare tail is unmerged too, as if it were freed.
   is_unmerged = not blocks.is_merged(@region, last)
   next = @stop_of_live(block)
   stop = if last == block { next } else { @hold_unused(edit counts, next, last) }
+  proof {
+    start.lists_only_parked_blocks()
+    if last == block {
+      start.parked.has_none_in(first, block, block + size_with_header(size))
+    } else {
+      start.parked.range_widens(first, next, stop, block, block + size_with_header(size))
+    }
+  }
+
+  prove @parked.stacks.is_without(start.parked.stacks, block, block + size_with_header(size))
   @hold_live(edit counts, block, stop)
+  prove @layout.has_joined(was, block, stop) and stop == last + was.size(last)
   @cut_front(edit counts, block, size, stop, is_unmerged)
   proof {
     @view().has_block(block)
@@ -358,10 +392,36 @@ inline fn Arena.resize_in_place(edit self, edit counts: Usage, block: Int, size:
 
 // Makes one held block of the unused ones from `start` to `last`, and returns where it stops.
 inline fn Arena.hold_unused(edit self, edit counts: Usage, start: Int, last: Int) -> Int {
+  proved require @is_sound(), @is_counted_by(counts), @layout.is_settled()
+  proved require @layout.has(start),
+    @layout.has(last),
+    start <= last,
+    @layout.has_no_live_in(start, last + 1)
+  claim result == last + (old self).layout.size(last)
+  claim @follows(old self)
+    and @is_counted_by(counts)
+    and @layout.has_joined((old self).layout, start, result)
+  claim @parked.stacks.is_without((old self).parked.stacks, start, result)
+
+  spec before = self
+  proof {
+    @view().has_block(start)
+    @view().has_block(last)
+  }
+
   var stop = start + @remove_unused(edit counts, start)
   while stop <= last {
+    invariant start < stop and (stop <= last or stop == last + before.layout.size(last))
+    invariant @follows(before)
+      and @is_counted_by(counts)
+      and @layout.has_joined(before.layout, start, stop)
+    invariant @parked.stacks.is_without(before.parked.stacks, start, stop)
+
+    spec between = @parked.stacks
+    proof @view().has_block(start)
     next = stop
     stop += @remove_unused(edit counts, next)
+    proof @parked.stacks.ranges_join(between, before.parked.stacks, start, next, stop)
     @join(start, next)
   }
 
@@ -370,6 +430,24 @@ inline fn Arena.hold_unused(edit self, edit counts: Usage, start: Int, last: Int
 
 // Holds a free or parked block, and returns its size.
 inline fn Arena.remove_unused(edit self, edit counts: Usage, block: Int) -> Int {
+  proved require @is_sound(),
+    @is_counted_by(counts),
+    @layout.state(block) is :parked | :merged | :unmerged
+  claim result == (old self).layout.size(block) and @changes_state(old self, block, :held)
+  claim @is_counted_by(counts)
+  claim @parked.stacks.is_without((old self).parked.stacks, block, block + result)
+
+  proof {
+    stop = block + @layout.size(block)
+    @view().has_block(block)
+    @view().lists_only_parked_blocks()
+    if @layout.is_free(block) {
+      @parked.has_none_in(@region, block, stop)
+    } else {
+      @parked.range_widens(@region, block, block + 1, block, stop)
+    }
+  }
+
   if has_flag(@region, block, free_flag) { return @remove_free(block) }
   size = @remove_parked(block)
   counts.move(size, :parked, :free)
@@ -467,18 +545,12 @@ inline fn Arena.cut_merged(
 // Makes one held block of a live one and any held one between it and `stop`. The live one's bytes
 // stay as they are.
 inline fn Arena.hold_live(edit self, edit counts: Usage, block: Int, stop: Int) {
-  spec was = (old self).layout
-  spec after = block + was.size(block)
   proved require @is_sound(), @is_counted_by(counts), @layout.is_live(block)
-  proved require stop == block + @layout.size(block) or stop == @layout.reach(block)
-  claim @follows(old self) and @is_counted_by(counts) and @holds(block, stop - block)
-  claim @layout.first == was.first
-    and @layout.end == was.end
-    and (after == stop or not @layout.has(after))
-  claim every other: Int {
-    other == block or (other == after and after < stop) or @layout.tile(other) == was.tile(other)
-  }
-
+  proved require stop == block + @layout.size(block)
+    or @holds(block + @layout.size(block), stop - block - @layout.size(block))
+  claim @follows(old self)
+    and @is_counted_by(counts)
+    and @layout.has_joined((old self).layout, block, stop)
   claim identical(@parked, old @parked)
 
   proof @view().has_block(block)

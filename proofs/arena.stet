@@ -189,7 +189,8 @@ spec fn Arena.has_same_free_lists(self, before: Arena) -> Bool {
 
 spec fn View.owns(self, writer: Writer, at: Int) -> Bool {
   match writer {
-    :holder | :parked => false
+    :holder => false
+    :parked => @parked.owns(at)
     :lists => @lists.owns(at)
     :trie => @trie.shape.owns(at)
     :misfits => @misfits.shape.owns(at)
@@ -206,7 +207,8 @@ spec fn View.is_table_word(self, writer: Writer, at: Int) -> Bool {
 
 // Whether a part may write this word because it's one of this block's links.
 spec fn View.is_link_word(self, writer: Writer, block: Int, at: Int) -> Bool {
-  (writer is :lists and @lists.members.has(block) and touches(at, block, block + 16))
+  (writer is :parked and @parked.stacks.has(block) and touches(at, block - 8, block + 8))
+    or (writer is :lists and @lists.members.has(block) and touches(at, block, block + 16))
     or (writer is :trie and @trie.shape.has(block) and touches(at, block, block + 32))
     or (writer is :misfits
       and @misfits.shape.has(block)
@@ -214,10 +216,14 @@ spec fn View.is_link_word(self, writer: Writer, block: Int, at: Int) -> Bool {
     or (writer is :unmerged and @unmerged.has(block) and touches(at, block + 32, block + 48))
 }
 
-// Whether the writer changed only its own words, and `low..high` of a held block.
+// Whether the writer changed only its own words, and `low..high` of a held block. The parked lists
+// share their blocks' headers, so they also have to leave the sizes there.
 spec fn View.allows(self, after: [u8], writer: Writer, held: Int, low: Int, high: Int) -> Bool {
   after.size == @region.size
     and (held == no_block or @layout.has(held))
+    and (writer is not :parked or every block: Int {
+      if @layout.state(block) is :parked { blocks.is_parked_at(after, block, @layout.size(block)) }
+    })
     and (low == high
       or (@layout.state(held) is :held
         and held - 8 <= low < high <= held + @layout.size(held) - 8
@@ -272,7 +278,10 @@ proof fn View.survives(self, after: [u8], writer: Writer, held: Int, low: Int, h
   claim @layout.keeps_marks(@region, after)
     and @flags_agree(after)
     and keeps_words(@layout, @region, after)
-  claim if @layout.has(held) and (low == high or low >= held) { same_header(@region, after, held) }
+  claim if @layout.has(held) and writer is not :parked and (low == high or low >= held) {
+    same_header(@region, after, held)
+  }
+
   claim if @layout.has(held)
       and (low == high or high <= held + @layout.size(held) - 16)
       and not @unmerged.has(held)
@@ -450,6 +459,11 @@ proof fn View.lists_every_parked_block(self) {
   }
 
   @parked.heads_are_tops(@region)
+}
+
+proof fn View.lists_only_parked_blocks(self) {
+  require @is_sound_but(no_block)
+  claim @parked_agree() and @parked.is_valid(@region)
 }
 
 proof fn View.parked_blocks_are_not_zero(self, index: Int) {

@@ -44,6 +44,13 @@ pub spec fn number_at(region: [u8], block: Int) -> Int { number_in(word_at(regio
 
 pub spec fn flags_at(region: [u8], block: Int) -> Int { flags_in(word_at(region, block - 8)) }
 
+pub spec fn is_parked_at(region: [u8], block: Int, size: Int) -> Bool {
+  number = number_at(region, block)
+  flags_at(region, block) == 4 and number >= 0 and number % 512 == size
+}
+
+pub spec fn link_at(region: [u8], block: Int) -> Int { number_at(region, block) / 512 }
+
 pub spec fn number_in(header: Int) -> Int {
   opaque
   header >> 4
@@ -91,7 +98,7 @@ pub proof fn word_to_byte(before: [u8], after: [u8], at: Int, i: Int) {
 }
 
 proof fn header_has_both(size: Int, flags: Int) {
-  require 0 <= size <= 1 << 56, 0 <= flags < 16
+  require 0 <= size <= 1 << 58, 0 <= flags < 16
   claim number_in((size <<% 4) | flags) == size and flags_in((size <<% 4) | flags) == flags
 }
 
