@@ -341,7 +341,6 @@ fn Arena.add_merged(edit self, block: Int, size: Int) {
   proved require @is_sound(), @holds(block, size), @layout.has_no_merged_neighbor(block)
   claim @changes_state(old self, block, :merged)
 
-  proof @view().has_block(block)
   @write_header(block, size, free_flag)
 
   // Nothing would read the last block's footer.

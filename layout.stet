@@ -292,8 +292,6 @@ pub proof fn Layout.relabeling_is_sound(self, region: [u8], block: Int, state: S
   require if state is :merged { @has_no_merged_neighbor(block) }
 
   claim now.is_sound(region)
-
-  unfold @is_written_in(region)
 }
 
 // Whether what a block's header and footer say is the same in both, apart from a parked one's link.
@@ -467,8 +465,6 @@ pub proof fn Layout.most_room_grows(self, start: Int, block: Int, room: Int, ali
   // No aligned address in the stretch has more room after it than the first.
   prove every low: Int {
     if low >= start and low % alignment == 0 { low >= aligned }
-  } by {
-    if low >= start and low % alignment == 0 { blocks.gap_is_least(start, alignment, low) }
   }
 }
 
@@ -539,7 +535,7 @@ pub spec fn remainder(size: Int, is_unmerged: Bool) -> Tile {
   }
 }
 
-// A live block has a new end, and any that it now covers are gone. If that end cuts a block
+// A live block has a new end, and any blocks that it now covers are gone. If that end cuts a block
 // in two, the rest is unmerged unless that block was merged. No other has changed.
 pub spec fn Layout.is_resized_from(self, before: Layout, block: Int, asked: Int) -> Bool {
   rest = block + size_with_header(asked)

@@ -603,10 +603,7 @@ inline fn ParkHeap.merge_all(edit self, edit merge: Merge) {
   @arena.merge_all(edit merge)
   @usage.move(@usage.parked, :parked, :free)
   @newest = no_block
-  proof {
-    @arena.closes()
-    @arena.layout.parked_total_counts_blocks()
-  }
+  proof @arena.layout.parked_total_counts_blocks()
 }
 
 fn ParkHeap.reason_for_miss(edit self, size: Int, own_bytes: Int) -> MergeReason {
@@ -880,5 +877,4 @@ pub proof fn ParkHeap.parked_blocks_are_listed(self, block: Int, size: Size) {
   claim @parked_for(size).has(block)
 
   unfold @arena.view().is_sound_but(no_block)
-  unfold @arena.parked.is_valid(@arena.region)
 }

@@ -17,7 +17,6 @@ fn ParkHeap.stay(edit self, address: Int, size: Int, alignment: Int) -> Int? {
   }
 
   spec start = self
-  proof @arena.opens()
 
   if padding(address, alignment) != 0 { return none }
   last = try @arena.last_block_for(address, size)
@@ -263,10 +262,7 @@ fn ParkHeap.slide(edit self, address: Int, size: Int, alignment: Int) -> Int? {
 
   start = blocks.merged_block_before(@arena.region, address) else address
   target = start + padding(start, alignment)
-  proof {
-    @arena.view().has_block(start)
-    was.neighbors_make_a_stretch(@arena.region, start, address)
-  }
+  proof was.neighbors_make_a_stretch(@arena.region, start, address)
 
   if not holds_request(@arena.reach_of_live(address) - target, size) {
     proof was.no_slide_means_no_room(
@@ -281,10 +277,7 @@ fn ParkHeap.slide(edit self, address: Int, size: Int, alignment: Int) -> Int? {
 
   @arena.slide(edit @usage, address, start, target, size)
   @newest = target
-  proof {
-    @arena.closes()
-    @resizing_keeps_other_blocks(first, address, target, size)
-  }
+  proof @resizing_keeps_other_blocks(first, address, target, size)
 
   target
 }
@@ -325,7 +318,6 @@ inline fn Arena.last_block_for(self, block: Int, size: Int) -> Int? {
   claim (result is not none) == @layout.without(block).is_unused(block, block + needed)
   claim if result is some(last) { @layout.would_end_in(block, needed, last) }
 
-  proof @view().has_block(block)
   var last = block, stop = @stop_of_live(block)
   while not holds_request(stop - block, size) {
     invariant @layout.has(last) and stop == last + @layout.size(last)
@@ -415,6 +407,8 @@ inline fn Arena.hold_unused(edit self, edit counts: Usage, start: Int, last: Int
     invariant @follows(before)
       and @is_counted_by(counts)
       and @layout.has_joined(before.layout, start, stop)
+
+    // The parked blocks that are outside the held one keep their order.
     invariant @parked.stacks.is_without(before.parked.stacks, start, stop)
 
     spec between = @parked.stacks
@@ -440,7 +434,6 @@ inline fn Arena.remove_unused(edit self, edit counts: Usage, block: Int) -> Int 
   proof {
     stop = block + @layout.size(block)
     @view().has_block(block)
-    @view().lists_only_parked_blocks()
     if @layout.is_free(block) {
       @parked.has_none_in(@region, block, stop)
     } else {

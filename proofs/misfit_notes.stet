@@ -245,7 +245,6 @@ proof fn inheriting_keeps_notes(
       under_after_inheriting(pruned, middle, block, heir, size, other, top)
       under_after_unlinking(shape, heir, if other == heir { block } else { other }, top)
       if other == heir { shape.under_is_transitive(heir, block, top) }
-      prove shape.note(after, top, alignment) >= shape.note(before, top, alignment)
     }
   }
 }

@@ -11,8 +11,6 @@ proof fn Parked.has_place(self, region: [u8], block: Int, height: Int) {
   claim (@head_of(@stacks.index_of(block)) == block) == (height + 1 == stack.size)
   claim blocks.number_at(region, block) >= 0 and link_at(region, block) == below(stack, height)
   claim height + 1 == stack.size or word_at(region, block) == stack[height + 1]
-
-  unfold @is_valid(region)
 }
 
 proof fn Stacks.removing_is_valid(self, index: Int, height: Int) {
@@ -26,18 +24,7 @@ proof fn Stacks.removing_leaves_the_rest(self, index: Int, height: Int) {
   spec block = @blocks[index][height]
   claim @removed(index, height).is_without(self, block, block + 1)
 
-  prove every other in 0..32 {
-    other == index or outside(@stack(other), block, block + 1) == @stack(other)
-  } by {
-    if other != index { none_inside(@stack(other), block, block + 1) }
-  }
-
   one_inside(@stack(index), height)
-}
-
-proof fn none_inside(stack: [Int], low: Int, high: Int) {
-  require every block in stack { not low <= block < high }
-  claim outside(stack, low, high) == stack
 }
 
 proof fn one_inside(stack: [Int], height: Int) {
@@ -46,12 +33,6 @@ proof fn one_inside(stack: [Int], height: Int) {
 
   spec block = stack[height]
   claim outside(stack, block, block + 1) == stack.without(height)
-
-  none_inside(stack[..height], block, block + 1)
-  none_inside(stack[height + 1..], block, block + 1)
-  prove stack == stack[..height] + [block] + stack[height + 1..]
-  filter_join(stack[..height] + [block], stack[height + 1..], each => not block <= each < block + 1)
-  filter_join(stack[..height], [block], each => not block <= each < block + 1)
 }
 
 // The blocks on each side of one have been linked to each other.
@@ -136,9 +117,6 @@ pub proof fn Parked.has_none_in(self, region: [u8], low: Int, high: Int) {
   require @is_valid(region), every block in low..high { not @stacks.has(block) }
   claim every index in 0..32 {
     outside(@stacks.stack(index), low, high) == @stacks.stack(index)
-  } by {
-    unfold @is_valid(region)
-    none_inside(@stacks.stack(index), low, high)
   }
 }
 

@@ -48,7 +48,6 @@ proof fn View.survives_callers_write(self, after: [u8], address: Int, size: Int)
   claim @layout.is_sound(after) and @has_valid_parts(after, :holder) and @flags_agree(after)
 
   @has_block(address)
-  unfold @is_sound_but(no_block)
   prove every block: Int {
     every at: Int {
       if @layout.has(block)
@@ -59,9 +58,7 @@ proof fn View.survives_callers_write(self, after: [u8], address: Int, size: Int)
     }
   }
 
-  prove @layout.keeps_marks(@region, after)
   blocks.start_map_survives(@region, after, @unmerged.slot)
-  @layout.survives(@region, after)
   @parked.survives(@region, after)
   @lists.survives(@region, after)
   @trie.survives(@region, after)
@@ -154,7 +151,6 @@ proof fn ParkHeap.cutting_gives_a_block(
 
   found.view().has_block(block)
   @arena.view().has_block(address)
-  blocks.gap_leads_to_alignment(block, alignment)
   prove not found.layout.is_live(address)
   prove found.layout.is_unused(address, address + size_with_header(size))
   prove before.arena.layout.is_unused(address, address + size_with_header(size))

@@ -180,7 +180,4 @@ proof fn ParkHeap.merging_changes_no_answer(
   before.arena.view().has_block(address)
   now.has_same_stretches(was, needed, alignment)
   now.merging_keeps_stretches(was, address, needed, alignment)
-  if resized is some(target) {
-    @resize_follows(before, merged, address, target, size, alignment)
-  }
 }
