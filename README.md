@@ -37,7 +37,7 @@ fn main() {
 | `bytes(address)`, `size_of(address)` | A block's bytes, to read or change in place, and how many there are. |
 | `largest_available(alignment = 16)` | The largest size that `allocate` would grant right now, or none if it would refuse even 0. It says nothing of how far a live block could be resized. Asking isn't a request, and changes nothing. It reads every block's header, so it's far slower than allocating (see Speed). |
 | `usage` | The `live`, `parked`, `free` and `bookkeeping` bytes, which add up to `region`. |
-| `reuses`, `searches`, `refusals` | How many requests took a parked block, needed a search, or failed after one. A request is an `allocate`, or a `resize` that can't stay at once. |
+| `reuses`, `searches`, `refusals` | How many requests took a parked block, needed a search, or failed after one. A request is an `allocate`, or a `resize` that can't stay. |
 | `resizes` | How many resizes `kept_address`, how many `changed_address`, and the `bytes_copied` by those. |
 | `merges` | A `count`, `count_for(reason)`, and totals of `parked_blocks` and `parked_bytes`. `recent()` describes the last 32: which request caused each, whether that `is_resize`, why, and whether it was then served. |
 | `list_blocks()` | Every block's address, size and state. |
@@ -47,14 +47,14 @@ An address is an offset into the region, and alignment is counted from the regio
 demo/main.stet draws a region as it's used. Build it with `stet build demo/main.stet -o tmp/demo`, and run tmp/demo.
 
 ## How it works
-- **A small block** (up to 488 bytes) is parked when it's freed, on a list for its size that runs through the blocks' own bytes. The next request of that size pops it, if it has that request's alignment.
+- **A small block** (up to 488 bytes) is parked when it's freed, on a list for its size that runs both ways through the blocks' own bytes (parked.stet). The next request of that size pops it, if it has that request's alignment.
 - **Any other request** takes the smallest free block that holds it at its alignment, from a trie that branches on the bits of the size (trie.stet). Its top levels are flattened into tables. For sizes below 8 KiB, or less in a region under 2 MiB, all its levels are, so the usual search reads no block (size_lists.stet). If searches keep passing over blocks for their alignment, those go to a second trie, where later requests can rule out many at once (misfits.stet). A search that finds no room in one of its branches leaves a note there, so that the next needn't look again (room_notes.stet).
 - **If there's no such block,** everything that was freed since the last merge is merged with its neighbors, and the search is repeated. Only then is a request refused. The reason that's recorded is `fragmented` (enough bytes, but no free block large enough), `misaligned` (a free block large enough, but not at that alignment) or `exhausted` (not enough bytes). Parked blocks count here only as bytes, even if one is large enough.
 
 A resize takes the first of these steps that works (resizing.stet). A size of 0 keeps the block live. The old alignment isn't remembered, so pass it again if you still need it.
-1. **Stay,** if the address has the alignment. A block that shrinks gives up its tail as if that were freed. One that grows takes the front of the free block right after it, but not of a parked one. Nothing is copied.
+1. **Stay,** if the address has the alignment. A block that shrinks gives up its tail as if that were freed. One that grows takes the unused blocks right after it, free or parked, as far as it needs. What's left of the last is still unmerged if it was, and then parked if it's small. If they aren't enough, it takes none. Nothing is copied, and this isn't a request or a merge.
 2. **Move** to the block that `allocate` would get without merging, and free the old one.
-3. **Merge** everything, if anything is unmerged, and try 1 and 2 again. The reason is `exhausted` only if the unused bytes and the block's own are too few.
+3. **Merge** everything, if anything is unmerged, and try 2 again. The reason is `exhausted` only if the unused bytes and the block's own are too few.
 4. **Slide** to the lowest aligned address in the stretch of the block and any free block on each side. The old and new places may overlap, so there needn't be room for both.
 
 A block has an 8-byte header, and is rounded up to a multiple of 16, and to at least 32. The region's tables take 1/128 of it, plus a few KB at most. Outside the region, the `ParkHeap` record is about 3 KB, and has a table of 1 to 16 KB.
@@ -77,6 +77,8 @@ These are from bench/main.stet, for freeing a random block and allocating anothe
 
 Delayed work is paid for by the request that needs it, so this isn't a heap for hard deadlines. Merging a million scattered blocks takes about 0.1 s.
 
+Trying to stay takes time in proportion to the unused blocks within the new size, even if they turn out to be too few. It takes no longer for a larger block, or for more blocks parked or free elsewhere. Shrinking a million blocks, and then growing each back into its parked tail, takes about 0.04 s.
+
 `largest_available` takes time in proportion to the number of blocks, whether they're live, parked or free. That's about 0.02 ms for 1,000 blocks, 6 to 16 ms for 100,000, and 40 to 200 ms for a million. The longer times are for blocks of a KB or more, where each header is a cache miss. It counts unused neighbors as one stretch without merging them, so allocating the size that it gives may cause a merge.
 
 ## What's checked
@@ -97,7 +99,9 @@ Resizing:
 - A resized block has its new size and alignment, and its old bytes up to the smaller size. No other live block changes.
 - A resize is refused for room only if another live block or an end of the heap is in the way at every aligned address. The block then keeps its address, its size and all its bytes.
 - Shrinking a block whose address has the alignment never fails, moves or merges.
-- A resize gets its address from the first of the four steps that works. Staying at once changes only the block, the tail that it gives up and the free block that it grows into. Moving leaves the old block as `free` would, and sliding leaves everything merged.
+- A block whose address has the alignment grows where it is, with no search or merge, if no other live block or end of the heap is in the way.
+- Staying changes only the block, the tail that it gives up and the unused blocks that it grows into. What's left of the last one is as step 1 says, and the other parked blocks keep their order.
+- A resize gets its address from the first of the four steps that works. Moving leaves the old block as `free` would, and sliding leaves everything merged.
 
 Statistics:
 - A merge is recorded exactly when a request finds no block and something is unmerged. The record has the request's number, size and alignment, the reason, the parked blocks and their bytes, whether it was a resize, and whether it was served. For an allocation, it also has the right `joins`, which is how many boundaries between blocks the merge removed.
@@ -111,10 +115,10 @@ The compiler also checks that `allocate`, `resize`, `free` and `largest_availabl
 **Where the proofs stop.** They say what's true once a call returns or fails. These are only tested:
 - that a valid call doesn't panic or loop forever, and how fast it is
 - the `joins` of a merge that a resize caused
-- which unused blocks are left when a resize stays or moves after a merge
+- which unused blocks are left when a resize moves after a merge
 - that the other parked blocks keep their order when a resize moves
 
-**Tested:** tests/ compares every block, the usage and the recent merges with a plain model after each step of random runs, in which blocks are allocated, resized and freed, and hold forged headers and footers. Each allocation there has to agree with `largest_available`, and some ask for just that size, or one byte more. test/large.stet runs a 5 GiB region, a million blocks, and two million resizes in a crowded region. It also checks samples of the large requests against a search of every block, among 200,000 live blocks in a crowded region, and in deep tries with sizes of up to 512 MiB. test/speed.stet times aligned requests among 30,000 holes that are large enough, but often not at that alignment, and in a heap that has already served 150 million requests. It also times resizes of a 5 GiB block that stays.
+**Tested:** tests/ compares every block, the usage and the recent merges with a plain model after each step of random runs, in which blocks are allocated, resized and freed, and hold forged headers and footers. Each allocation there has to agree with `largest_available`, and some ask for just that size, or one byte more. test/large.stet runs a 5 GiB region, a million blocks, and two million resizes in a crowded region. It also checks samples of the large requests against a search of every block, among 200,000 live blocks in a crowded region, and in deep tries with sizes of up to 512 MiB. test/speed.stet times aligned requests among 30,000 holes that are large enough, but often not at that alignment, and in a heap that has already served 150 million requests. It also times resizes that stay: of a 5 GiB block, and of blocks that grow into one of a million parked ones.
 
 **Checked at run time:** every access to the region is in bounds, and no sum overflows. A negative size, or an alignment that isn't a power of two, panics. A region that the machine can't provide stops the program.
 
