@@ -46,6 +46,32 @@ An address is an offset into the region, and alignment is counted from the regio
 
 demo/main.stet draws a region as it's used. Build it with `stet build demo/main.stet -o tmp/demo`, and run tmp/demo.
 
+## Limits
+**A heap can come to use all of its region's memory, however little is live.** Nothing is merged until a request finds no block, so blocks that keep moving work their way to the region's end. In 5 GiB, two buffers that each grow by 64 bytes in turn, up to 4 MiB, take 6 s, copy 25 GiB and touch the whole region. Doubling each buffer instead takes about 4 ms. So grow buffers by doubling, and make a region no larger than the memory that you can spare.
+
+**An aligned block isn't aligned in the machine's memory.** Only its offset in the region is, and the region may start anywhere. The bytes of a block aligned to 4,096 have been 672 past a page's start in a region of 64 KiB, and 16 past in 1 MiB. So you can't rely on the alignment for direct I/O, vector loads or cache lines.
+
+**A heap is a value.** If you store one and go on using the original, you get a copy, with no warning. A copy costs the time and memory of its whole region. It's independent from then on, so the two can give out the same address for different bytes. To keep a heap in a record without copying it, make it there, or move it there and never use the old name again. Then reach it only through the record, and pass it to functions with `edit`.
+
+```stet
+type Cache { heap: ParkHeap }
+
+fn Cache.add(edit self, value: [u8]) -> Int {
+  address = @heap.allocate(value.size)
+  @heap.bytes(address).copy_from(value)
+  address
+}
+
+fn main() {
+  var cache = Cache { heap: ParkHeap.new(1 << 20) }
+  name = cache.add("hello")
+  cache.heap.free(name)
+}
+```
+`stet check FILE NAME --copies` shows where a function makes a copy.
+
+**An address belongs to its own heap, and a mix-up may not be caught.** Another heap accepts it if one of its own live blocks has that address, and then frees, resizes or shows that block. That's likely, since heaps of the same size start at the same address: two new ones of 64 KiB both give 1,840 first.
+
 ## How it works
 - **A small block** (up to 488 bytes) is parked when it's freed, on a list for its size that runs both ways through the blocks' own bytes (parked.stet). The next request of that size pops it, if it has that request's alignment.
 - **Any other request** takes the smallest free block that holds it at its alignment, from a trie that branches on the bits of the size (trie.stet). Its top levels are flattened into tables. For sizes below 8 KiB, or less in a region under 2 MiB, all its levels are, so the usual search reads no block (size_lists.stet). If searches keep passing over blocks for their alignment, those go to a second trie, where later requests can rule out many at once (misfits.stet). A search that finds no room in one of its branches leaves a note there, so that the next needn't look again (room_notes.stet).

@@ -1,4 +1,5 @@
 # Reviews
+The owner has settled all nine questions below. For 6, a growing block now takes all the unused blocks that it needs right after it. The rest stay as built, and the README gives each: 1, 7, 8 and 9 are under Limits.
 
 ## 2027-01-07, of 8a1e76a
 **No bug was found.**

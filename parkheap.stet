@@ -1,7 +1,8 @@
 // A general-purpose heap inside one region of bytes. It parks small freed blocks for instant reuse,
 // finds large ones in a bitwise trie, and merges only when a request requires it.
 //
-// An address is an offset into the region, and is never 0.
+// An address is an offset into its own heap's region, and is never 0. Alignment is counted from the
+// region's start, and says nothing of the machine's memory.
 
 pub module
 

@@ -106,6 +106,19 @@ test "only a live block's address is accepted" {
     == (before.arena.region, before.usage, before.list_blocks())
 }
 
+test "a copy of a heap is independent, and an address means something in each" {
+  var heap = ParkHeap.new(1 << 16)
+  var other = copy heap
+  address = heap.allocate(5)
+  expect other.free(address) fails NotLive { address }
+  expect other.allocate(5) == address
+
+  heap.bytes(address).copy_from("first")
+  other.bytes(address).copy_from("other")
+  other.free(address)
+  expect heap.bytes(address).utf8_lossy() == "first"
+}
+
 // Fills a heap with blocks of one size, and what's left with blocks that stay live.
 fn ParkHeap.fill_with(edit self, size: Int) -> List<Int> {
   var addresses = List<Int>()
