@@ -144,7 +144,7 @@ The compiler also checks that `allocate`, `resize`, `free` and `largest_availabl
 - which unused blocks are left when a resize moves after a merge
 - that the other parked blocks keep their order when a resize moves
 
-**Tested:** tests/ compares every block, the usage and the recent merges with a plain model after each step of random runs, in which blocks are allocated, resized and freed, and hold forged headers and footers. Each allocation there has to agree with `largest_available`, and some ask for just that size, or one byte more. test/large.stet runs a 5 GiB region, a million blocks, and two million resizes in a crowded region. It also checks samples of the large requests against a search of every block, among 200,000 live blocks in a crowded region, and in deep tries with sizes of up to 512 MiB. test/speed.stet times aligned requests among 30,000 holes that are large enough, but often not at that alignment, and in a heap that has already served 150 million requests. It also times resizes that stay: of a 5 GiB block, and of blocks that grow into one of a million parked ones.
+**Tested:** tests/ compares every block, the usage and the recent merges with a plain model after each step of random runs, in which blocks are allocated, resized and freed, and hold forged headers and footers. Each allocation there has to agree with `largest_available`, and some ask for just that size, or one byte more. test/large.stet runs a 5 GiB region, a million blocks, a block that grows over a million parked ones, and two million resizes in a crowded region. It also checks samples of the large requests against a search of every block, among 200,000 live blocks in a crowded region, and in deep tries with sizes of up to 512 MiB. test/speed.stet times aligned requests among 30,000 holes that are large enough, but often not at that alignment, and in a heap that has already served 150 million requests. It also times resizes that stay: of a 5 GiB block, and of blocks that grow into one of a million parked ones.
 
 **Checked at run time:** every access to the region is in bounds, and no sum overflows. A negative size, or an alignment that isn't a power of two, panics. A region that the machine can't provide stops the program.
 

@@ -35,6 +35,29 @@ fn resizes_beyond_32_bits() {
   check(heap.bytes(block)[..5].utf8_lossy() == "hello", "it keeps its bytes")
 }
 
+// Each block is trimmed, so half of the parked ones are slivers. One resize then takes the middle
+// half of both lists.
+fn growing_beyond_32_bits(count: Size) {
+  var heap = ParkHeap.new(5 * gib)
+  _ = heap.allocate(4 * gib)
+  addresses = List.filled_by(count, _ => heap.allocate(40))
+  (block, stop) = (addresses[count / 4], addresses[3 * count / 4])
+  for address in addresses {
+    _ = heap.resize(address, 24)
+    if address != block { heap.free(address) }
+  }
+
+  check(heap.resize(block, stop - block - 8) == block, "a block grows over many parked ones")
+  for address in reverse addresses {
+    if block <= address < stop { continue }
+    check(heap.allocate(24) == address, "the other parked blocks keep their order")
+  }
+
+  check(heap.usage.parked == 16 * (count / 2), "only the other slivers are still parked")
+  _ = heap.allocate(gib) catch _ {}
+  check(heap.merges.parked_blocks == count / 2, "a merge finds each of them")
+}
+
 fn largest_size_beyond_32_bits() {
   var heap = ParkHeap.new(5 * gib)
   largest = heap.usage.free - 8
@@ -233,6 +256,7 @@ fn check_refusal(heap: ParkHeap, size: Int, alignment: Int) {
 fn main() {
   addresses_beyond_32_bits()
   resizes_beyond_32_bits()
+  growing_beyond_32_bits(1_000_000)
   largest_size_beyond_32_bits()
   largest_size_among_many(1_000_000)
   many_gaps(1_000_000, size: 8, alignment: 64)
