@@ -3,6 +3,66 @@ part of parkheap
 
 const batch_size = 32
 
+fn ParkHeap.has_unmerged(self) -> Bool {
+  claim result == not @arena.layout.is_all_merged()
+
+  proof @arena.layout.parked_total_counts_blocks()
+
+  @usage.parked > 0 or @arena.has_large_unmerged()
+}
+
+// Merges everything for the current request, and returns the record of that. A request to resize a
+// block also has that block's `own_bytes` to draw on.
+inline fn ParkHeap.merge_for(edit self, size: Int, alignment: Int, own_bytes: Int) -> Merge {
+  spec before = old self
+  spec was = before.arena.layout.totals()
+  proved require size >= 0
+  claim @arena.is_rearranged(before.arena) and @arena.layout.is_all_merged()
+  claim identical(self, ParkHeap { ..before, arena: @arena, usage: @usage, newest: no_block })
+  claim (result.request, result.size, result.alignment, result.is_resize)
+    == (@reuses + @searches, size, alignment, false)
+  claim (result.reason, result.parked_bytes, result.parked_blocks)
+    == (before.reason_for(size, own_bytes), before.usage.parked, was.parked_blocks)
+  claim result.joins == was.blocks - @arena.layout.totals().blocks
+
+  reason = @reason_for_miss(size, own_bytes)
+  var merge = Merge {
+    request: @reuses + @searches,
+    size,
+    alignment,
+    reason,
+    parked_bytes: @usage.parked,
+  }
+
+  @merge_all(edit merge)
+  merge
+}
+
+inline fn ParkHeap.merge_all(edit self, edit merge: Merge) {
+  spec was = (old self).arena.layout.totals()
+  claim @arena.is_rearranged((old self).arena) and @arena.layout.is_all_merged()
+  claim identical(self, ParkHeap { ..old self, arena: @arena, usage: @usage, newest: no_block })
+  claim merge == Merge { ..old merge, parked_blocks: merge.parked_blocks, joins: merge.joins }
+  claim merge.parked_blocks == (old merge).parked_blocks + was.parked_blocks
+  claim merge.joins == (old merge).joins + was.blocks - @arena.layout.totals().blocks
+
+  @arena.merge_all(edit merge)
+  @usage.move(@usage.parked, :parked, :free)
+  @newest = no_block
+  proof @arena.layout.parked_total_counts_blocks()
+}
+
+fn ParkHeap.reason_for_miss(edit self, size: Int, own_bytes: Int) -> MergeReason {
+  proved require size >= 0
+  claim @arena.has_same_blocks((old self).arena)
+    and identical(self, ParkHeap { ..old self, arena: @arena })
+  claim result == (old self).reason_for(size, own_bytes)
+
+  unused = @usage.parked + @usage.free + own_bytes
+  if size > unused or block_size_for(size) > unused { return :exhausted }
+  if @find(size, granule) is none { :fragmented } else { :misaligned }
+}
+
 fn Arena.has_large_unmerged(self) -> Bool {
   proved require @is_sound()
   claim result == @layout.has_any(:unmerged)

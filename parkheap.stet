@@ -3,10 +3,14 @@
 //
 // An address is an offset into its own heap's region, and is never 0. Alignment is counted from the
 // region's start, and says nothing of the machine's memory.
+//
+// This file has the public calls and their claims. The terms that those use are in vocabulary.stet,
+// and the private steps are in the other parts.
 
 pub module
 
-part arena, searching, merging, resizing, proofs/arena, proofs/parkheap, proofs/resizing
+part vocabulary, allocating, resizing, merging, reading, searching, arena
+part proofs/arena, proofs/parkheap, proofs/resizing
 
 import ./blocks {
   block_size_for, bytes_at, fits, flags_at, free_flag, gap_to, granule, has_flag, header_size,
@@ -56,6 +60,11 @@ pub type ParkHeap {
 
 // Counts the resizes that succeeded. Each change of address copies the smaller of the two sizes.
 pub data Resizes { kept_address: Int = 0, changed_address: Int = 0, bytes_copied: Int = 0 }
+
+pub type BlockState = live | parked | free
+
+// The size includes the header, which is the 8 bytes before the address.
+pub data Block { address: Int, size: Int, state: BlockState }
 
 // No stretch of unused bytes can hold the block.
 pub data NoRoom { size: Int, alignment: Int }
@@ -149,62 +158,6 @@ pub inline fn ParkHeap.allocate(edit self, size: Int, alignment: Int = 16) -> In
   claim @resizes == before.resizes
 
   @reuse(size, alignment) else @allocate_by_search(size, alignment)
-}
-
-// Gives a block back, without merging it with its neighbors.
-pub inline fn ParkHeap.free(edit self, address: Int) fails NotLive {
-  spec before = old self
-  spec was = before.arena.layout
-  claim never allocates
-
-  // It refuses every address but a live block's, and then changes nothing.
-  claim fails == not before.is_live(address)
-  claim if fails { identical(self, before) }
-
-  // The block keeps its place and its size, and so does every other, so nothing is merged.
-  claim not @is_live(address)
-    and every other: Int { other == address or @keeps_block(before, other) }
-  claim if succeeds {
-    state: State = if before.contents(address).size <= 488 { :parked } else { :unmerged }
-    identical(@arena.layout, was.with_state(address, :held).with_state(address, state))
-  }
-
-  claim identical(self, ParkHeap { ..before, arena: @arena, usage: @usage })
-
-  // A small block goes on top of the parked ones of its size.
-  claim every request in 0..=488 {
-    is_its_size = succeeds and size_with_header(request) == was.size(address)
-    @parked_for(request)
-      == if is_its_size {
-        before.parked_for(request) + [address]
-      } else {
-        before.parked_for(request)
-      }
-  }
-
-  // The block's first word will hold a link, and isn't always in the header's cache line.
-  @arena.region.prefetch(address)
-  spec start = self
-  size = @size_of(address)
-  proof {
-    @arena.opens()
-    @arena.view().has_block(address)
-  }
-
-  block_size = block_size_for(size)
-  @arena.relabel(address, proof_only(:held))
-  if block_size < min_large_block {
-    @arena.park(address, block_size)
-    @usage.move(block_size, :live(size), :parked)
-  } else {
-    @arena.add_unmerged(address, block_size)
-    @usage.move(block_size, :live(size), :free)
-  }
-
-  proof {
-    @arena.closes()
-    @keeps_other_blocks(start, address)
-  }
 }
 
 // Gives a live block a new size and alignment, and returns its address. It keeps its bytes up to
@@ -321,6 +274,62 @@ pub fn ParkHeap.resize(edit self, address: Int, size: Int, alignment: Int = 16) 
   resized
 }
 
+// Gives a block back, without merging it with its neighbors.
+pub inline fn ParkHeap.free(edit self, address: Int) fails NotLive {
+  spec before = old self
+  spec was = before.arena.layout
+  claim never allocates
+
+  // It refuses every address but a live block's, and then changes nothing.
+  claim fails == not before.is_live(address)
+  claim if fails { identical(self, before) }
+
+  // The block keeps its place and its size, and so does every other, so nothing is merged.
+  claim not @is_live(address)
+    and every other: Int { other == address or @keeps_block(before, other) }
+  claim if succeeds {
+    state: State = if before.contents(address).size <= 488 { :parked } else { :unmerged }
+    identical(@arena.layout, was.with_state(address, :held).with_state(address, state))
+  }
+
+  claim identical(self, ParkHeap { ..before, arena: @arena, usage: @usage })
+
+  // A small block goes on top of the parked ones of its size.
+  claim every request in 0..=488 {
+    is_its_size = succeeds and size_with_header(request) == was.size(address)
+    @parked_for(request)
+      == if is_its_size {
+        before.parked_for(request) + [address]
+      } else {
+        before.parked_for(request)
+      }
+  }
+
+  // The block's first word will hold a link, and isn't always in the header's cache line.
+  @arena.region.prefetch(address)
+  spec start = self
+  size = @size_of(address)
+  proof {
+    @arena.opens()
+    @arena.view().has_block(address)
+  }
+
+  block_size = block_size_for(size)
+  @arena.relabel(address, proof_only(:held))
+  if block_size < min_large_block {
+    @arena.park(address, block_size)
+    @usage.move(block_size, :live(size), :parked)
+  } else {
+    @arena.add_unmerged(address, block_size)
+    @usage.move(block_size, :live(size), :free)
+  }
+
+  proof {
+    @arena.closes()
+    @keeps_other_blocks(start, address)
+  }
+}
+
 // Returns the size that a live block was asked for with.
 pub inline fn ParkHeap.size_of(self, address: Int) -> Int fails NotLive {
   claim fails == not @is_live(address)
@@ -339,320 +348,6 @@ pub inline fn ParkHeap.size_of(self, address: Int) -> Int fails NotLive {
 pub inline fn ParkHeap.bytes(self, address: Int) -> edit [u8] fails NotLive {
   size = @size_to_lend(address)
   @arena.region[address..address + size]
-}
-
-inline fn ParkHeap.size_to_lend(self, address: Int) -> Int fails NotLive {
-  claim fails == not @is_live(address)
-  claim if succeeds {
-    result == @contents(address).size and lends(@arena.view(), address, result)
-  }
-
-  proof @arena.opens()
-
-  // Callers usually write to a block as soon as they get it.
-  is_newest =
-    address == @newest and address != no_block and has_flag(@arena.region, address, live_flag)
-  size = if is_newest { header_size(@arena.region, address) } else { @size_of(address) }
-  size
-}
-
-// Takes the top parked block of a request's size, if there's one and it has the alignment.
-inline fn ParkHeap.reuse(edit self, size: Int, alignment: Int) -> Int? {
-  proved require size >= 0, alignment.is_power_of_two()
-
-  spec start = self
-  proof {
-    @arena.opens()
-    @arena.view().lists_every_parked_block()
-  }
-
-  if size <= max_small_request {
-    block_size = block_size_for(size)
-    block = @arena.parked.head(block_size / granule)
-    proof {
-      @arena.view().has_block(block)
-      if block != no_block { blocks.gap_leads_to_alignment(block, alignment) }
-    }
-
-    proof @arena.view().parked_blocks_are_not_zero(block_size / 16)
-    if block != no_block and (alignment <= granule or padding(block, alignment) == 0) {
-      _ = @arena.unpark(block_size / granule)
-      @arena.make_live(block, size)
-      @usage.move(block_size, :parked, :live(size))
-      @reuses += 1
-      @newest = block
-      proof {
-        @arena.closes()
-        @keeps_other_blocks(start, block)
-        start.arena.layout.unused_block_has_room(block, size_with_header(size), alignment)
-      }
-
-      return block
-    }
-  }
-
-  none
-}
-
-fn ParkHeap.allocate_by_search(edit self, size: Int, alignment: Int) -> Int fails NoRoom {
-  spec before = old self
-  spec was = before.arena.layout
-  spec needed = size_with_header(size)
-  proved require size >= 0, alignment.is_power_of_two()
-  claim if succeeds {
-    @has_given(before, result, size, alignment)
-  } else {
-    @has_refused(before, size, alignment)
-  }
-
-  claim if was.has_fit(needed, alignment) {
-    succeeds
-      and @has_cut_best_fit(before, result, size, alignment)
-      and @keeps_parked_order(before)
-      and identical(@merges, before.merges)
-  } else {
-    @has_recorded_merge(before, size, alignment, succeeds, resized: none)
-      and @arena.layout.is_all_merged()
-      and if succeeds { was.is_in_best_stretch(result, needed, alignment) }
-  }
-
-  claim (@reuses, @searches, @refusals)
-    == (before.reuses, before.searches + 1, before.refusals + Int(fails))
-
-  spec start = self
-  @searches += 1
-
-  // Most searches end at the head of a list, which tells all that's needed to cut the block.
-  if @arena.best_list(size, alignment) is some(list) {
-    block = @arena.cut_listed(edit @usage, list, size)
-    @newest = block
-    proof {
-      @arena.closes()
-      @cutting_gives_a_block(start, start.arena, block, block, size, alignment)
-    }
-
-    return block
-  }
-
-  @allocate_anywhere(size, alignment)
-}
-
-fn ParkHeap.allocate_anywhere(edit self, size: Int, alignment: Int) -> Int fails NoRoom {
-  spec before = old self
-  spec was = before.arena.layout
-  spec needed = size_with_header(size)
-  proved require size >= 0, alignment.is_power_of_two()
-  claim if succeeds {
-    @has_given(before, result, size, alignment)
-  } else {
-    @has_refused(before, size, alignment)
-  }
-
-  claim if was.has_fit(needed, alignment) {
-    succeeds
-      and @has_cut_best_fit(before, result, size, alignment)
-      and @keeps_parked_order(before)
-      and identical(@merges, before.merges)
-  } else {
-    @has_recorded_merge(before, size, alignment, succeeds, resized: none)
-      and @arena.layout.is_all_merged()
-      and if succeeds { was.is_in_best_stretch(result, needed, alignment) }
-  }
-
-  claim (@reuses, @searches, @refusals)
-    == (before.reuses, before.searches, before.refusals + Int(fails))
-
-  spec start = self
-  block = @find(size, alignment) else @merge_and_find(size, alignment)
-  spec found = @arena
-  proof @arena.opens()
-  @newest = @arena.cut(edit @usage, block, size, alignment)
-  proof {
-    @arena.closes()
-    @cutting_gives_a_block(start, found, block, @newest, size, alignment)
-  }
-
-  @newest
-}
-
-inline fn ParkHeap.find(edit self, size: Int, alignment: Int) -> Int? {
-  spec needed = size_with_header(size)
-  proved require size >= 0, alignment.is_power_of_two()
-  claim @arena.has_same_blocks((old self).arena)
-    and identical(self, ParkHeap { ..old self, arena: @arena })
-  claim if result is some(block) {
-    @arena.layout.is_best_fit(block, needed, alignment)
-  } else {
-    not @arena.layout.has_fit(needed, alignment)
-  }
-
-  claim every other: Int { @keeps_block(old self, other) }
-
-  spec start = self
-  found = @arena.find(size, alignment, @searches)
-  proof {
-    @arena.closes()
-    @keeps_other_blocks(start, no_block)
-  }
-
-  found
-}
-
-fn ParkHeap.merge_and_find(edit self, size: Int, alignment: Int) -> Int fails NoRoom {
-  spec before = old self
-  spec was = before.arena.layout
-  spec needed = size_with_header(size)
-  proved require size >= 0,
-    alignment.is_power_of_two(),
-    not @arena.layout.has_fit(size_with_header(size), alignment)
-  claim @arena.is_rearranged(before.arena)
-    and @arena.layout.is_all_merged()
-    and @has_recorded_merge(before, size, alignment, succeeds, resized: none)
-  claim was.is_all_merged()
-    or (@merges.last() is some(merge)
-      and merge.joins == was.totals().blocks - @arena.layout.totals().blocks)
-  claim if succeeds {
-    @arena.layout.is_best_fit(result, needed, alignment)
-      and was.is_best_stretch(result, result + @arena.layout.size(result), needed, alignment)
-  } else {
-    @has_refused(before, size, alignment)
-  }
-
-  claim (@reuses, @searches, @refusals)
-    == (before.reuses, before.searches, before.refusals + Int(fails))
-
-  spec start = self
-
-  // With nothing to merge, a second search would only repeat the first.
-  if @has_unmerged() {
-    merge = @merge_for(size, alignment, own_bytes: 0)
-    found = @find(size, alignment)
-    @merges.record(Merge { ..merge, was_served: found is not none })
-    if found is some(block) {
-      proof {
-        @arena.view().has_block(block)
-        @arena.layout.best_fit_is_best_stretch(
-          @arena.region,
-          start.arena.layout,
-          block,
-          size_with_header(size),
-          alignment,
-        )
-      }
-
-      return block
-    }
-  }
-
-  @refusals += 1
-  proof {
-    @arena.layout.no_fit_means_no_room(
-      @arena.region,
-      start.arena.layout,
-      size_with_header(size),
-      alignment,
-    )
-    @keeps_other_blocks(start, no_block)
-  }
-
-  fail NoRoom { size, alignment }
-}
-
-fn ParkHeap.has_unmerged(self) -> Bool {
-  claim result == not @arena.layout.is_all_merged()
-
-  proof @arena.layout.parked_total_counts_blocks()
-
-  @usage.parked > 0 or @arena.has_large_unmerged()
-}
-
-// Merges everything for the current request, and returns the record of that. A request to resize a
-// block also has that block's `own_bytes` to draw on.
-inline fn ParkHeap.merge_for(edit self, size: Int, alignment: Int, own_bytes: Int) -> Merge {
-  spec before = old self
-  spec was = before.arena.layout.totals()
-  proved require size >= 0
-  claim @arena.is_rearranged(before.arena) and @arena.layout.is_all_merged()
-  claim identical(self, ParkHeap { ..before, arena: @arena, usage: @usage, newest: no_block })
-  claim (result.request, result.size, result.alignment, result.is_resize)
-    == (@reuses + @searches, size, alignment, false)
-  claim (result.reason, result.parked_bytes, result.parked_blocks)
-    == (before.reason_for(size, own_bytes), before.usage.parked, was.parked_blocks)
-  claim result.joins == was.blocks - @arena.layout.totals().blocks
-
-  reason = @reason_for_miss(size, own_bytes)
-  var merge = Merge {
-    request: @reuses + @searches,
-    size,
-    alignment,
-    reason,
-    parked_bytes: @usage.parked,
-  }
-
-  @merge_all(edit merge)
-  merge
-}
-
-inline fn ParkHeap.merge_all(edit self, edit merge: Merge) {
-  spec was = (old self).arena.layout.totals()
-  claim @arena.is_rearranged((old self).arena) and @arena.layout.is_all_merged()
-  claim identical(self, ParkHeap { ..old self, arena: @arena, usage: @usage, newest: no_block })
-  claim merge == Merge { ..old merge, parked_blocks: merge.parked_blocks, joins: merge.joins }
-  claim merge.parked_blocks == (old merge).parked_blocks + was.parked_blocks
-  claim merge.joins == (old merge).joins + was.blocks - @arena.layout.totals().blocks
-
-  @arena.merge_all(edit merge)
-  @usage.move(@usage.parked, :parked, :free)
-  @newest = no_block
-  proof @arena.layout.parked_total_counts_blocks()
-}
-
-fn ParkHeap.reason_for_miss(edit self, size: Int, own_bytes: Int) -> MergeReason {
-  proved require size >= 0
-  claim @arena.has_same_blocks((old self).arena)
-    and identical(self, ParkHeap { ..old self, arena: @arena })
-  claim result == (old self).reason_for(size, own_bytes)
-
-  unused = @usage.parked + @usage.free + own_bytes
-  if size > unused or block_size_for(size) > unused { return :exhausted }
-  if @find(size, granule) is none { :fragmented } else { :misaligned }
-}
-
-pub type BlockState = live | parked | free
-
-// The size includes the header, which is the 8 bytes before the address.
-pub data Block { address: Int, size: Int, state: BlockState }
-
-// Lists every block in order of address, for a leak report or a map of the region.
-pub fn ParkHeap.list_blocks(self) -> List<Block> {
-  claim every block in result { @shows(block) }
-  claim every address: Int {
-    if @arena.layout.has(address) { result.any(block => block.address == address) }
-  }
-
-  claim every i in 1..result.size {
-    result[i].address == result[i - 1].address + result[i - 1].size
-  }
-
-  proof @arena.opens()
-  var found = List<Block>(), address = @arena.first
-  while address < @arena.end {
-    invariant address == @arena.end or @arena.layout.has(address)
-    invariant every earlier: Int {
-      if @arena.layout.has(earlier) and earlier < address {
-        found.any(block => block.address == earlier)
-      }
-    }
-
-    invariant if found.last() is some(last) { address == last.address + last.size }
-
-    proof @arena.view().has_block(address)
-    block = @block_at(address)
-    found.push(block)
-    address += block.size
-  }
-
-  found
 }
 
 // Returns the largest size that `allocate` would grant now, or none if it would refuse even 0. This
@@ -698,184 +393,34 @@ pub fn ParkHeap.largest_available(self, alignment: Int = 16) -> Int? {
   if room >= min_block { room - word_size } else { none }
 }
 
-inline fn ParkHeap.block_at(self, address: Int) -> Block {
-  number = header_size(@arena.region, address)
-  if has_flag(@arena.region, address, live_flag) {
-    Block { address, size: block_size_for(number), state: :live }
-  } else if has_flag(@arena.region, address, free_flag) {
-    Block { address, size: number, state: :free }
-  } else {
-    Block { address, size: blocks.parked_size(@arena.region, address), state: :parked }
+// Lists every block in order of address, for a leak report or a map of the region.
+pub fn ParkHeap.list_blocks(self) -> List<Block> {
+  claim every block in result { @shows(block) }
+  claim every address: Int {
+    if @arena.layout.has(address) { result.any(block => block.address == address) }
   }
-}
 
-// The words that the claims above are written in. None of this is compiled.
-
-// Whether `allocate` or `resize` has returned this address, and its block is still there.
-pub spec fn ParkHeap.is_live(self, address: Int) -> Bool { @arena.layout.is_live(address) }
-
-// What `bytes` returns.
-pub spec fn ParkHeap.contents(self, address: Int) -> [u8] {
-  stop = address + @arena.layout.asked(address)
-  if 0 <= address <= stop <= @arena.region.size { @arena.region[address..stop] } else { [] }
-}
-
-// Whether a block of this size could be put at an aligned address, with no live block in its way.
-pub spec fn ParkHeap.has_room_for(self, size: Int, alignment: Int) -> Bool {
-  alignment > 0 and not @arena.layout.has_no_room_for(size_with_header(size), alignment)
-}
-
-// The blocks that are parked for a request of this size, in the order that they were parked.
-pub spec fn ParkHeap.parked_for(self, size: Int) -> [Int] {
-  @arena.parked.stacks.stack(size_with_header(size) / 16)
-}
-
-// Whether a block is live now exactly if it was before, and then has the same bytes.
-pub spec fn ParkHeap.keeps_block(self, before: ParkHeap, address: Int) -> Bool {
-  @is_live(address) == before.is_live(address)
-    and if @is_live(address) { @contents(address) == before.contents(address) }
-}
-
-spec fn ParkHeap.has_cut_best_fit(
-  self,
-  before: ParkHeap,
-  address: Int,
-  size: Int,
-  alignment: Int,
-) -> Bool {
-  any block: Int {
-    before.arena.layout.is_best_fit(block, size_with_header(size), alignment)
-      and address == block + gap_to(block, alignment)
-      and @arena.layout.is_cut_from(before.arena.layout, block, address, size)
+  claim every i in 1..result.size {
+    result[i].address == result[i - 1].address + result[i - 1].size
   }
-}
 
-spec fn ParkHeap.keeps_parked_order(self, before: ParkHeap) -> Bool {
-  every size in 0..=488 {
-    parked.begins_with(@parked_for(size), before.parked_for(size))
+  proof @arena.opens()
+  var found = List<Block>(), address = @arena.first
+  while address < @arena.end {
+    invariant address == @arena.end or @arena.layout.has(address)
+    invariant every earlier: Int {
+      if @arena.layout.has(earlier) and earlier < address {
+        found.any(block => block.address == earlier)
+      }
+    }
+
+    invariant if found.last() is some(last) { address == last.address + last.size }
+
+    proof @arena.view().has_block(address)
+    block = @block_at(address)
+    found.push(block)
+    address += block.size
   }
-}
 
-// The same, but for the blocks that were parked in `low..high`.
-spec fn ParkHeap.keeps_parked_order_outside(self, before: ParkHeap, low: Int, high: Int) -> Bool {
-  every size in 0..=488 {
-    parked.begins_with(@parked_for(size), parked.outside(before.parked_for(size), low, high))
-  }
-}
-
-// A merge is recorded exactly if there was anything to merge.
-spec fn ParkHeap.has_recorded_merge(
-  self,
-  before: ParkHeap,
-  size: Int,
-  alignment: Int,
-  was_served: Bool,
-  resized: Int?,
-) -> Bool {
-  own_bytes = if resized is some(block) { before.arena.layout.size(block) } else { 0 }
-  if before.arena.layout.is_all_merged() { return identical(@merges, before.merges) }
-  @merges.last() is some(merge)
-    and @merges.adds(before.merges, merge)
-    and (merge.request, merge.size, merge.alignment) == (@reuses + @searches, size, alignment)
-    and (merge.reason, merge.parked_bytes, merge.was_served)
-      == (before.reason_for(size, own_bytes), before.usage.parked, was_served)
-    and merge.parked_blocks == before.arena.layout.totals().parked_blocks
-    and merge.is_resize == (resized is not none)
-}
-
-spec fn ParkHeap.can_reuse(self, size: Int, alignment: Int) -> Bool {
-  size <= 488 and alignment > 0 and @parked_for(size).last() is some(last) and last % alignment == 0
-}
-
-// A block that was live is now as `free` leaves it.
-spec fn ParkHeap.has_freed(self, before: ParkHeap, address: Int) -> Bool {
-  asked = before.arena.layout.asked(address)
-  @arena.layout.tile(address)
-      == layout.remainder(before.arena.layout.size(address), is_unmerged: true)
-    and (asked > 488 or @parked_for(asked).last() == address)
-}
-
-spec fn ParkHeap.has_moved_to_parked(
-  self,
-  before: ParkHeap,
-  address: Int,
-  target: Int,
-  size: Int,
-) -> Bool {
-  before.parked_for(size).last() == target
-    and @has_freed(before, address)
-    and (every other: Int {
-      other == address
-        or other == target
-        or @arena.layout.tile(other) == before.arena.layout.tile(other)
-    })
-    and identical(@merges, before.merges)
-}
-
-spec fn ParkHeap.has_moved_to_best_fit(
-  self,
-  before: ParkHeap,
-  address: Int,
-  target: Int,
-  size: Int,
-  alignment: Int,
-) -> Bool {
-  was = before.arena.layout
-  (any block: Int {
-    was.is_best_fit(block, size_with_header(size), alignment)
-      and target == block + gap_to(block, alignment)
-      and @arena.layout.with_state(address, was.state(address))
-        .is_cut_from(was, block, target, size)
-  })
-    and @has_freed(before, address)
-    and identical(@merges, before.merges)
-}
-
-// It slides only if no stretch between the live blocks holds it.
-spec fn ParkHeap.has_resized_once_merged(
-  self,
-  before: ParkHeap,
-  address: Int,
-  target: Int,
-  size: Int,
-  alignment: Int,
-) -> Bool {
-  (was, needed) = (before.arena.layout, size_with_header(size))
-  if alignment <= 0 { return false }
-  (was.is_in_best_stretch(target, needed, alignment) and @has_freed(before, address))
-    or (was.has_no_room_for(needed, alignment)
-      and was.slides_to(address, target, alignment)
-      and @arena.layout.is_all_merged())
-}
-
-spec fn ParkHeap.reason_for(self, size: Int, own_bytes: Int) -> MergeReason {
-  needed = size_with_header(size)
-  if needed > @usage.parked + @usage.free + own_bytes { return :exhausted }
-  if @arena.layout.has_fit(needed, 16) { :misaligned } else { :fragmented }
-}
-
-spec fn ParkHeap.shows(self, block: Block) -> Bool {
-  block.size == @arena.layout.size(block.address) and match block.state {
-    :live => @is_live(block.address)
-    :parked => @arena.layout.state(block.address) is :parked
-    :free => @arena.layout.is_free(block.address)
-  }
-}
-
-// A live block is inside the region, and overlaps no other.
-pub proof fn ParkHeap.live_blocks_are_apart(self, address: Int, other: Int) {
-  require @is_live(address)
-  claim 0 < address and address % 16 == 0 and address + @contents(address).size <= @usage.region
-  claim @contents(address).size == @arena.layout.asked(address)
-  claim if @is_live(other) and address < other { address + @contents(address).size < other }
-
-  @arena.view().has_block(address)
-}
-
-// Every parked block is there for the requests of its size.
-pub proof fn ParkHeap.parked_blocks_are_listed(self, block: Int, size: Size) {
-  require @arena.layout.tile(block) == Tile { size: size_with_header(size), state: :parked }
-  claim @parked_for(size).has(block)
-
-  unfold @arena.view().is_sound_but(no_block)
+  found
 }
