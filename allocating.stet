@@ -39,87 +39,43 @@ inline fn ParkHeap.reuse(edit self, size: Int, alignment: Int) -> Int? {
   none
 }
 
+// Most searches end at the head of a size list, which tells all that's needed to cut the block.
 fn ParkHeap.allocate_by_search(edit self, size: Int, alignment: Int) -> Int fails NoRoom {
   spec before = old self
-  spec was = before.arena.layout
-  spec needed = size_with_header(size)
   proved require size >= 0, alignment.is_power_of_two()
-  claim if succeeds {
-    @has_given(before, result, size, alignment)
-  } else {
-    @has_refused(before, size, alignment)
-  }
-
-  claim if was.has_fit(needed, alignment) {
-    succeeds
-      and @has_cut_best_fit(before, result, size, alignment)
-      and @keeps_parked_order(before)
-      and identical(@merges, before.merges)
-  } else {
-    @has_recorded_merge(before, size, alignment, succeeds, resized: none)
-      and @arena.layout.is_all_merged()
-      and if succeeds { was.is_in_best_stretch(result, needed, alignment) }
-  }
-
-  claim (@reuses, @searches, @refusals)
-    == (before.reuses, before.searches + 1, before.refusals + Int(fails))
+  claim @has_searched(before, if succeeds { result } else { none }, size, alignment)
+  claim @searches == before.searches + 1
 
   spec start = self
   @searches += 1
-
-  // Most searches end at the head of a list, which tells all that's needed to cut the block.
-  if @arena.best_list(size, alignment) is some(list) {
-    block = @arena.cut_listed(edit @usage, list, size)
-    @newest = block
-    proof {
-      @arena.closes()
-      @cutting_gives_a_block(start, start.arena, block, block, size, alignment)
-    }
-
-    return block
+  list = @arena.best_list(size, alignment) else return @search_past_list_heads(size, alignment)
+  block = @arena.cut_listed(edit @usage, list, size)
+  @newest = block
+  proof {
+    @arena.closes()
+    @cutting_gives_a_block(start, block, block, size, alignment)
   }
 
-  @allocate_anywhere(size, alignment)
+  block
 }
 
-fn ParkHeap.allocate_anywhere(edit self, size: Int, alignment: Int) -> Int fails NoRoom {
+// The rest of that search, which walks the lists and the tries, and may merge. It's a function of
+// its own so that the usual case stays short.
+fn ParkHeap.search_past_list_heads(edit self, size: Int, alignment: Int) -> Int fails NoRoom {
   spec before = old self
-  spec was = before.arena.layout
-  spec needed = size_with_header(size)
   proved require size >= 0, alignment.is_power_of_two()
-  claim if succeeds {
-    @has_given(before, result, size, alignment)
-  } else {
-    @has_refused(before, size, alignment)
-  }
-
-  claim if was.has_fit(needed, alignment) {
-    succeeds
-      and @has_cut_best_fit(before, result, size, alignment)
-      and @keeps_parked_order(before)
-      and identical(@merges, before.merges)
-  } else {
-    @has_recorded_merge(before, size, alignment, succeeds, resized: none)
-      and @arena.layout.is_all_merged()
-      and if succeeds { was.is_in_best_stretch(result, needed, alignment) }
-  }
-
-  claim (@reuses, @searches, @refusals)
-    == (before.reuses, before.searches, before.refusals + Int(fails))
+  claim @has_searched(before, if succeeds { result } else { none }, size, alignment)
+  claim @searches == before.searches
 
   spec start = self
   block = @find(size, alignment) else @merge_and_find(size, alignment)
-  spec found = @arena
-  proof @arena.opens()
-  @newest = @arena.cut(edit @usage, block, size, alignment)
-  proof {
-    @arena.closes()
-    @cutting_gives_a_block(start, found, block, @newest, size, alignment)
-  }
-
-  @newest
+  spec found = self
+  address = @cut(block, size, alignment)
+  proof @giving_follows(start, found, address, size, alignment)
+  address
 }
 
+// Returns the smallest free block that can hold a request.
 inline fn ParkHeap.find(edit self, size: Int, alignment: Int) -> Int? {
   spec needed = size_with_header(size)
   proved require size >= 0, alignment.is_power_of_two()
@@ -141,6 +97,29 @@ inline fn ParkHeap.find(edit self, size: Int, alignment: Int) -> Int? {
   }
 
   found
+}
+
+// Gives out a part of a free block that can hold the request, and returns its address.
+inline fn ParkHeap.cut(edit self, block: Int, size: Int, alignment: Int) -> Int {
+  spec before = old self
+  spec was = before.arena.layout
+  proved require size >= 0, alignment.is_power_of_two()
+  proved require @arena.layout.can_hold(block, size_with_header(size), alignment)
+  claim @has_given(before, result, size, alignment) and @has_same_counts(before)
+  claim result == block + gap_to(block, alignment)
+    and @arena.layout.is_cut_from(was, block, result, size)
+  claim @arena.parked.stacks.builds_on(before.arena.parked.stacks)
+  claim if was.is_all_merged() { @arena.layout.is_all_merged() }
+
+  spec start = self
+  proof @arena.opens()
+  @newest = @arena.cut(edit @usage, block, size, alignment)
+  proof {
+    @arena.closes()
+    @cutting_gives_a_block(start, block, @newest, size, alignment)
+  }
+
+  @newest
 }
 
 fn ParkHeap.merge_and_find(edit self, size: Int, alignment: Int) -> Int fails NoRoom {

@@ -102,8 +102,7 @@ pub inline fn ParkHeap.allocate(edit self, size: Int, alignment: Int = 16) -> In
   spec before = old self
   spec was = before.arena.layout
   spec needed = size_with_header(size)
-  spec is_reuse =
-    size <= 488 and before.parked_for(size).last() is some(last) and last % alignment == 0
+  spec is_reuse = before.can_reuse(size, alignment)
   require size >= 0, alignment.is_power_of_two()
   claim never allocates
 

@@ -193,20 +193,13 @@ fn ParkHeap.move_to_free_block(edit self, address: Int, size: Int, alignment: In
 
   spec start = self
   block = try @find(size, alignment)
-  spec found = @arena
-  proof @arena.opens()
-  moved = @arena.cut(edit @usage, block, size, alignment)
-  @newest = moved
-  proof {
-    @arena.closes()
-    @cutting_gives_a_block(start, found, block, moved, size, alignment)
-  }
-
+  spec (found, was) = (self, @arena.layout)
+  moved = @cut(block, size, alignment)
+  proof @giving_follows(start, found, moved, size, alignment)
   spec given = self
   @move_to(address, moved)
   proof @moving_is_resizing(start, given, address, moved, size, alignment)
-  prove @arena.layout.with_state(address, found.layout.state(address))
-    .is_cut_from(found.layout, block, moved, size)
+  prove @arena.layout.with_state(address, was.state(address)).is_cut_from(was, block, moved, size)
   moved
 }
 

@@ -48,6 +48,7 @@ pub proof fn ParkHeap.parked_blocks_are_listed(self, block: Int, size: Size) {
 
 // Requests
 
+// Whether the request is small, and the top parked block of its size has the alignment.
 spec fn ParkHeap.can_reuse(self, size: Int, alignment: Int) -> Bool {
   size <= 488 and alignment > 0 and @parked_for(size).last() is some(last) and last % alignment == 0
 }

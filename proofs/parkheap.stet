@@ -109,6 +109,11 @@ proof fn ParkHeap.keeps_other_blocks(self, before: ParkHeap, changed: Int) {
   claim if @is_live(changed) { @contents(changed).size == now.asked(changed) }
 }
 
+// Only the blocks have changed, and no statistic.
+spec fn ParkHeap.has_same_counts(self, before: ParkHeap) -> Bool {
+  identical(self, ParkHeap { ..before, arena: @arena, usage: @usage, newest: @newest })
+}
+
 spec fn ParkHeap.has_given(
   self,
   before: ParkHeap,
@@ -131,28 +136,71 @@ spec fn ParkHeap.has_refused(self, before: ParkHeap, size: Int, alignment: Int) 
     and every other: Int { @keeps_block(before, other) }
 }
 
-// `found` is the arena after the search, and before the cut.
+// An allocation that reused no parked block has been given this address, or else refused.
+spec fn ParkHeap.has_searched(
+  self,
+  before: ParkHeap,
+  given: Int?,
+  size: Int,
+  alignment: Int,
+) -> Bool {
+  (was, needed) = (before.arena.layout, size_with_header(size))
+  if alignment <= 0 { return false }
+  (@reuses, @refusals) == (before.reuses, before.refusals + Int(given is none))
+    and (if given is some(address) {
+      @has_given(before, address, size, alignment)
+    } else {
+      @has_refused(before, size, alignment)
+    })
+    and if was.has_fit(needed, alignment) {
+      given is some(address)
+        and @has_cut_best_fit(before, address, size, alignment)
+        and @keeps_parked_order(before)
+        and identical(@merges, before.merges)
+    } else {
+      @has_recorded_merge(before, size, alignment, given is not none, resized: none)
+        and @arena.layout.is_all_merged()
+        and if given is some(address) { was.is_in_best_stretch(address, needed, alignment) }
+    }
+}
+
 proof fn ParkHeap.cutting_gives_a_block(
   self,
   before: ParkHeap,
-  found: Arena,
   block: Int,
   address: Int,
   size: Int,
   alignment: Int,
 ) {
-  require found.is_rearranged(before.arena),
-    @arena.follows(found),
-    found.layout.is_free(block),
-    alignment > 0
-  require @arena.layout.is_cut_from(found.layout, block, address, size),
+  spec was = before.arena.layout
+
+  require @arena.follows(before.arena), was.is_free(block), alignment > 0
+  require @arena.layout.is_cut_from(was, block, address, size),
     address == block + gap_to(block, alignment)
+
   claim @has_given(before, address, size, alignment)
 
-  found.view().has_block(block)
+  before.arena.view().has_block(block)
   @arena.view().has_block(address)
-  prove not found.layout.is_live(address)
-  prove found.layout.is_unused(address, address + size_with_header(size))
-  prove before.arena.layout.is_unused(address, address + size_with_header(size))
+  prove not was.is_live(address)
+  prove was.is_unused(address, address + size_with_header(size))
   @keeps_other_blocks(before, address)
+}
+
+// A search or a merge that came before the cut changes nothing that a caller sees. `found` is the
+// heap between the two.
+proof fn ParkHeap.giving_follows(
+  self,
+  before: ParkHeap,
+  found: ParkHeap,
+  address: Int,
+  size: Int,
+  alignment: Int,
+) {
+  require found.arena.is_rearranged(before.arena), @has_given(found, address, size, alignment)
+  claim @has_given(before, address, size, alignment)
+
+  found.keeps_other_blocks(before, no_block)
+  found.arena.layout.has_same_stretches(before.arena.layout, size_with_header(size), alignment)
+  before.arena.layout.has_same_stretches(found.arena.layout, size_with_header(size), alignment)
 }

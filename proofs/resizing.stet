@@ -35,11 +35,6 @@ spec fn ParkHeap.has_resized(
     and bytes_at(@arena.region, target, kept) == bytes_at(before.arena.region, address, kept)
 }
 
-// Only the blocks have changed, and no statistic.
-spec fn ParkHeap.has_same_counts(self, before: ParkHeap) -> Bool {
-  identical(self, ParkHeap { ..before, arena: @arena, usage: @usage, newest: @newest })
-}
-
 proof fn same_bytes(before: [u8], after: [u8], block: Int, size: Int, count: Int) {
   require before.size == after.size, before.size <= 1 << 48, same_words(before, after, block, size)
   require 0 <= block, size % 16 == 0, 0 <= count <= size - 8, block + size - 8 <= before.size
