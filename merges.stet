@@ -9,8 +9,8 @@
 pub type Reason = fragmented | misaligned | exhausted
 
 // `request` says which request caused the merge, counting from 1. Each `allocate` is one, and so is
-// each `resize` that can't stay at once. `joins` counts the boundaries between blocks that the
-// merge removed, whether they were parked or large.
+// each `resize` that can't stay. `joins` counts the boundaries between blocks that the merge
+// removed, whether they were parked or large.
 pub data Merge {
   request: Int,
   size: Int,

@@ -19,10 +19,8 @@ inline fn ParkHeap.merge_for(edit self, size: Int, alignment: Int, own_bytes: In
   proved require size >= 0
   claim @arena.is_rearranged(before.arena) and @arena.layout.is_all_merged()
   claim identical(self, ParkHeap { ..before, arena: @arena, usage: @usage, newest: no_block })
-  claim (result.request, result.size, result.alignment, result.is_resize)
-    == (@reuses + @searches, size, alignment, false)
-  claim (result.reason, result.parked_bytes, result.parked_blocks)
-    == (before.reason_for(size, own_bytes), before.usage.parked, was.parked_blocks)
+  claim before.is_merge_for(result, size, alignment, own_bytes)
+  claim result.request == @reuses + @searches and not result.is_resize
   claim result.joins == was.blocks - @arena.layout.totals().blocks
 
   reason = @reason_for_miss(size, own_bytes)

@@ -161,7 +161,7 @@ pub inline fn ParkHeap.allocate(edit self, size: Int, alignment: Int = 16) -> In
 
 // Gives a live block a new size and alignment, and returns its address. It keeps its bytes up to
 // the smaller size, and any more are whatever was there before.
-pub fn ParkHeap.resize(edit self, address: Int, size: Int, alignment: Int = 16) -> Int
+pub inline fn ParkHeap.resize(edit self, address: Int, size: Int, alignment: Int = 16) -> Int
     fails NotLive | NoRoom {
   spec before = old self
   spec was = before.arena.layout
@@ -216,11 +216,7 @@ pub fn ParkHeap.resize(edit self, address: Int, size: Int, alignment: Int = 16) 
 
   // It stays if it can, and else moves to where `allocate` would put it with no merge.
   claim if stays {
-    succeeds
-      and result == address
-      and @arena.layout.is_resized_from(was, address, size)
-      and @keeps_parked_order_outside(before, address, address + needed)
-      and identical(@merges, before.merges)
+    succeeds and result == address and @has_stayed(before, address, size)
   }
 
   claim if is_reuse {
@@ -257,7 +253,7 @@ pub fn ParkHeap.resize(edit self, address: Int, size: Int, alignment: Int = 16) 
   spec start = self
   proof @arena.view().has_block(address)
   kept_bytes = min(@size_of(address), size)
-  resized = @stay(address, size, alignment) else @resize_by_request(address, size, alignment)
+  resized = @resize_by_steps(address, size, alignment)
   if resized == address {
     @resizes.kept_address += 1
   } else {

@@ -1,39 +1,14 @@
-// The steps that give a live block a new size.
+// The four steps that give a live block a new size: stay, move, merge and move, and slide.
 part of parkheap
 
-// Resizes a block where it is, if it can.
-fn ParkHeap.stay(edit self, address: Int, size: Int, alignment: Int) -> Int? {
-  spec before = old self
-  spec was = before.arena.layout
-  proved require @is_live(address), size >= 0, alignment.is_power_of_two()
-  claim if was.can_stay(address, size_with_header(size), alignment) {
-    result == address
-      and @has_resized(before, address, address, size, alignment)
-      and @arena.layout.is_resized_from(was, address, size)
-      and @keeps_parked_order_outside(before, address, address + size_with_header(size))
-      and @has_same_counts(before)
-  } else {
-    result is none and identical(self, before)
-  }
-
-  spec start = self
-
-  if padding(address, alignment) != 0 { return none }
-  last = try @arena.last_block_for(address, size)
-  @arena.resize_in_place(edit @usage, address, size, last)
-
-  // The block that was newest may have been freed, and now be a part of this one.
-  @newest = address
-  proof @resizing_keeps_other_blocks(start, address, address, size)
-
-  address
-}
-
-fn ParkHeap.resize_by_request(edit self, address: Int, size: Int, alignment: Int) -> Int {
+// Takes the first of the steps that works, and returns the block's address.
+inline fn ParkHeap.resize_by_steps(edit self, address: Int, size: Int, alignment: Int) -> Int
+    fails NoRoom {
   spec before = old self
   spec was = before.arena.layout
   spec needed = size_with_header(size)
-  spec is_reuse = before.can_reuse(size, alignment)
+  spec stays = was.can_stay(address, needed, alignment)
+  spec is_reuse = not stays and before.can_reuse(size, alignment)
   proved require @is_live(address), size >= 0, alignment.is_power_of_two()
   claim if succeeds {
     @has_resized(before, address, result, size, alignment)
@@ -41,7 +16,9 @@ fn ParkHeap.resize_by_request(edit self, address: Int, size: Int, alignment: Int
     @has_refused_resize(before, address, size, alignment)
   }
 
-  claim if is_reuse {
+  claim if stays {
+    succeeds and result == address and @has_stayed(before, address, size)
+  } else if is_reuse {
     succeeds and @has_moved_to_parked(before, address, result, size)
   } else if was.has_fit(needed, alignment) {
     succeeds and @has_moved_to_best_fit(before, address, result, size, alignment)
@@ -55,184 +32,130 @@ fn ParkHeap.resize_by_request(edit self, address: Int, size: Int, alignment: Int
   claim (@reuses, @searches, @refusals)
     == (
       before.reuses + Int(is_reuse),
-      before.searches + Int(not is_reuse),
+      before.searches + Int(not stays and not is_reuse),
       before.refusals + Int(fails),
     )
   claim @resizes == before.resizes
 
   spec start = self
-  if @move_to_parked_block(address, size, alignment) is some(moved) { return moved }
-  @searches += 1
-  if @move_to_free_block(address, size, alignment) is some(moved) { return moved }
+  if @stay(address, size, alignment) { return address }
+  if @move(address, size, alignment) is some(moved) { return moved }
   spec searched = self
-  last_resort = if @has_unmerged() {
-    @merge_and_resize(address, size, alignment)
-  } else {
-    proof {
-      @arena.layout.no_fit_means_no_room(
-        @arena.region,
-        @arena.layout,
-        size_with_header(size),
-        alignment,
-      )
-    }
+  var merge: Merge? = none
+  moved = @merge_and_move(edit merge, address, size, alignment)
+  spec merged = self
+  resized = moved else @slide(address, size, alignment)
+  spec last_start = if moved is none { merged } else { searched }
+  proof @merging_changes_no_answer(start, last_start, address, resized, size, alignment)
 
-    @slide(address, size, alignment)
+  // The merge isn't recorded until now, because a slide serves its request too.
+  if merge is some(made) {
+    @merges.record(Merge { ..made, was_served: resized is not none, is_resize: true })
   }
 
-  if last_resort is some(resized) {
-    proof @resize_follows(start, searched, address, resized, size, alignment)
-    return resized
-  }
-
+  if resized is some(target) { return target }
   @refusals += 1
   fail NoRoom { size, alignment }
 }
 
-// A merge leaves nothing parked, so there's no block to reuse after it. Nor can the block then
-// stay, since it has no more unused bytes after it than it had.
-fn ParkHeap.merge_and_resize(edit self, address: Int, size: Int, alignment: Int) -> Int? {
+// Step 1: resizes a block where it is, and returns whether it could.
+fn ParkHeap.stay(edit self, address: Int, size: Int, alignment: Int) -> Bool {
   spec before = old self
   proved require @is_live(address), size >= 0, alignment.is_power_of_two()
-  proved require not @arena.layout.is_all_merged()
-  claim if result is some(target) {
-    @has_resized(before, address, target, size, alignment)
-      and @has_resized_once_merged(before, address, target, size, alignment)
+  claim result == before.arena.layout.can_stay(address, size_with_header(size), alignment)
+  claim if result {
+    @has_resized(before, address, address, size, alignment)
+      and @has_stayed(before, address, size)
+      and @has_same_counts(before)
   } else {
-    @has_refused_resize(before, address, size, alignment)
+    identical(self, before)
   }
-
-  claim @has_recorded_merge(before, size, alignment, result is not none, resized: address)
-  claim @has_same_counts(ParkHeap { ..before, merges: @merges })
 
   spec start = self
-  merge = @merge_for(size, alignment, own_bytes: @arena.stop_of_live(address) - address)
-  spec merged = self
-  proof @keeps_other_blocks(start, no_block)
-  resized = @resize_when_merged(address, size, alignment)
-  proof @merging_changes_no_answer(start, merged, address, resized, size, alignment)
-  @merges.record(Merge { ..merge, was_served: resized is not none, is_resize: true })
-  resized
+
+  if padding(address, alignment) != 0 { return false }
+  last = @arena.last_block_for(address, size) else return false
+  @arena.resize_in_place(edit @usage, address, size, last)
+
+  // The block that was newest may have been freed, and now be a part of this one.
+  @newest = address
+  proof @resizing_keeps_other_blocks(start, address, address, size)
+
+  true
 }
 
-inline fn ParkHeap.resize_when_merged(edit self, address: Int, size: Int, alignment: Int) -> Int? {
-  spec before = old self
+// Step 2: moves a block to the one that `allocate` would get with no merge, if there is one.
+inline fn ParkHeap.move(edit self, address: Int, size: Int, alignment: Int) -> Int? {
   proved require @is_live(address), size >= 0, alignment.is_power_of_two()
-  proved require @arena.layout.is_all_merged()
-  claim if result is some(target) {
-    @has_resized(before, address, target, size, alignment)
-      and @has_resized_once_merged(before, address, target, size, alignment)
-  } else {
-    @has_refused_resize(before, address, size, alignment)
-  }
 
-  claim @has_same_counts(before)
-
-  spec (start, was, needed) = (self, @arena.layout, size_with_header(size))
-  if @move_to_free_block(address, size, alignment) is some(moved) {
-    prove every block: Int {
-      if was.is_best_fit(block, needed, alignment) {
-        was.is_best_stretch(block, block + was.size(block), needed, alignment)
-      }
-    } by {
-      if was.is_best_fit(block, needed, alignment) {
-        was.best_fit_is_best_stretch(start.arena.region, was, block, needed, alignment)
-      }
-    }
-
-    return moved
-  }
-
-  spec searched = self
-  proof was.no_fit_means_no_room(start.arena.region, was, needed, alignment)
-  slid = try @slide(address, size, alignment)
-  proof @resize_follows(start, searched, address, slid, size, alignment)
-  slid
+  if @move_to_parked_block(address, size, alignment) is some(moved) { return moved }
+  @searches += 1
+  @move_to_free_block(address, size, alignment)
 }
 
-inline fn ParkHeap.move_to_parked_block(
+// Step 3: if anything is unmerged, merges it all, describes that in `merge` and searches again. A
+// merge leaves no parked block to reuse, and no more unused bytes after this one to stay in.
+fn ParkHeap.merge_and_move(
   edit self,
+  edit merge: Merge?,
   address: Int,
   size: Int,
   alignment: Int,
 ) -> Int? {
   spec before = old self
+  spec was = before.arena.layout
+  spec needed = size_with_header(size)
   proved require @is_live(address), size >= 0, alignment.is_power_of_two()
-  claim if before.can_reuse(size, alignment) {
-    result is some(target)
-      and @has_resized(before, address, target, size, alignment)
-      and @has_moved_to_parked(before, address, target, size)
-      and (@reuses, @searches, @refusals) == (before.reuses + 1, before.searches, before.refusals)
-      and @resizes == before.resizes
-  } else {
-    result is none and identical(self, before)
+  proved require merge is none, not @arena.layout.has_fit(size_with_header(size), alignment)
+  claim @has_same_counts(before) and (merge is none) == was.is_all_merged()
+  claim if merge is some(made) {
+    before.is_merge_for(made, size, alignment, was.size(address))
+      and made.request == @reuses + @searches
   }
 
-  spec start = self
-  moved = try @reuse(size, alignment)
-  spec given = self
-  @move_to(address, moved)
-  proof @moving_is_resizing(start, given, address, moved, size, alignment)
-  moved
-}
-
-fn ParkHeap.move_to_free_block(edit self, address: Int, size: Int, alignment: Int) -> Int? {
-  spec before = old self
-  proved require @is_live(address), size >= 0, alignment.is_power_of_two()
-  claim @has_same_counts(before)
-  claim if before.arena.layout.has_fit(size_with_header(size), alignment) {
-    result is some(target)
-      and @has_resized(before, address, target, size, alignment)
-      and @has_moved_to_best_fit(before, address, target, size, alignment)
+  claim if result is some(target) {
+    @has_resized(before, address, target, size, alignment)
+      and @has_resized_once_merged(before, address, target, size, alignment)
   } else {
-    result is none
-      and identical(@arena.layout, before.arena.layout)
-      and identical(@usage, before.usage)
+    @arena.layout.is_all_merged()
+      and @arena.layout.has_no_room_for(needed, alignment)
+      and @arena.layout.has_same_live_blocks(was)
       and every other: Int { @keeps_block(before, other) }
   }
 
   spec start = self
-  block = try @find(size, alignment)
-  spec (found, was) = (self, @arena.layout)
-  moved = @cut(block, size, alignment)
-  proof @giving_follows(start, found, moved, size, alignment)
-  spec given = self
-  @move_to(address, moved)
-  proof @moving_is_resizing(start, given, address, moved, size, alignment)
-  prove @arena.layout.with_state(address, was.state(address)).is_cut_from(was, block, moved, size)
+  if not @has_unmerged() {
+    proof was.no_fit_means_no_room(@arena.region, was, needed, alignment)
+    return none
+  }
+
+  merge = @merge_for(size, alignment, own_bytes: @arena.stop_of_live(address) - address)
+  spec (merged, now) = (self, @arena.layout)
+  proof @keeps_other_blocks(start, no_block)
+  moved = @move_to_free_block(address, size, alignment)
+  prove every block: Int {
+    if now.is_best_fit(block, needed, alignment) {
+      now.is_best_stretch(block, block + now.size(block), needed, alignment)
+    }
+  } by {
+    if now.is_best_fit(block, needed, alignment) {
+      now.best_fit_is_best_stretch(merged.arena.region, now, block, needed, alignment)
+    }
+  }
+
+  proof {
+    if moved is none {
+      now.no_fit_means_no_room(merged.arena.region, now, needed, alignment)
+    } else {
+      @merging_changes_no_answer(start, merged, address, moved, size, alignment)
+    }
+  }
+
   moved
 }
 
-// Copies as much of one live block as fits into another, and frees the first.
-fn ParkHeap.move_to(edit self, address: Int, target: Int) {
-  spec before = old self
-  proved require @is_live(address), @is_live(target), address != target
-  claim @has_same_counts(before) and @has_moved(before, address, target)
-
-  spec start = self
-  kept_bytes = min(header_size(@arena.region, address), header_size(@arena.region, target))
-  proof {
-    @arena.opens()
-    @arena.view().has_block(address)
-    @arena.view().has_block(target)
-  }
-
-  @arena.copy_to_live(address, target, kept_bytes)
-  spec copied = self
-  proof {
-    @arena.closes()
-    @keeps_other_blocks(start, target)
-    @contents_begin_with(target, kept_bytes)
-    @contents_begin_with(address, kept_bytes)
-    @arena.view().has_block(address)
-  }
-
-  @free(address) catch _ { panic("a block is live until it has been moved") }
-  proof @contents_begin_with(target, kept_bytes)
-}
-
-// Moves a block to the lowest aligned address in the stretch of it and its free neighbors, if it
-// fits there.
+// Step 4: moves a block to the lowest aligned address in the stretch of it and its free neighbors,
+// if it fits there.
 fn ParkHeap.slide(edit self, address: Int, size: Int, alignment: Int) -> Int? {
   spec before = old self
   proved require @is_live(address), size >= 0, alignment.is_power_of_two()
@@ -273,6 +196,87 @@ fn ParkHeap.slide(edit self, address: Int, size: Int, alignment: Int) -> Int? {
   proof @resizing_keeps_other_blocks(first, address, target, size)
 
   target
+}
+
+inline fn ParkHeap.move_to_parked_block(
+  edit self,
+  address: Int,
+  size: Int,
+  alignment: Int,
+) -> Int? {
+  spec before = old self
+  proved require @is_live(address), size >= 0, alignment.is_power_of_two()
+  claim if before.can_reuse(size, alignment) {
+    result is some(target)
+      and @has_resized(before, address, target, size, alignment)
+      and @has_moved_to_parked(before, address, target, size)
+      and (@reuses, @searches, @refusals) == (before.reuses + 1, before.searches, before.refusals)
+      and @resizes == before.resizes
+  } else {
+    result is none and identical(self, before)
+  }
+
+  spec start = self
+  moved = try @reuse(size, alignment)
+  spec given = self
+  @copy_and_free(address, moved)
+  proof @moving_is_resizing(start, given, address, moved, size, alignment)
+  moved
+}
+
+fn ParkHeap.move_to_free_block(edit self, address: Int, size: Int, alignment: Int) -> Int? {
+  spec before = old self
+  proved require @is_live(address), size >= 0, alignment.is_power_of_two()
+  claim @has_same_counts(before)
+  claim if before.arena.layout.has_fit(size_with_header(size), alignment) {
+    result is some(target)
+      and @has_resized(before, address, target, size, alignment)
+      and @has_moved_to_best_fit(before, address, target, size, alignment)
+  } else {
+    result is none
+      and identical(@arena.layout, before.arena.layout)
+      and identical(@usage, before.usage)
+      and every other: Int { @keeps_block(before, other) }
+  }
+
+  spec start = self
+  block = try @find(size, alignment)
+  spec (found, was) = (self, @arena.layout)
+  moved = @cut(block, size, alignment)
+  proof @giving_follows(start, found, moved, size, alignment)
+  spec given = self
+  @copy_and_free(address, moved)
+  proof @moving_is_resizing(start, given, address, moved, size, alignment)
+  prove @arena.layout.with_state(address, was.state(address)).is_cut_from(was, block, moved, size)
+  moved
+}
+
+// Copies as much of one live block as fits into another, and frees the first.
+fn ParkHeap.copy_and_free(edit self, address: Int, target: Int) {
+  spec before = old self
+  proved require @is_live(address), @is_live(target), address != target
+  claim @has_same_counts(before) and @has_moved(before, address, target)
+
+  spec start = self
+  kept_bytes = min(header_size(@arena.region, address), header_size(@arena.region, target))
+  proof {
+    @arena.opens()
+    @arena.view().has_block(address)
+    @arena.view().has_block(target)
+  }
+
+  @arena.copy_to_live(address, target, kept_bytes)
+  spec copied = self
+  proof {
+    @arena.closes()
+    @keeps_other_blocks(start, target)
+    @contents_begin_with(target, kept_bytes)
+    @contents_begin_with(address, kept_bytes)
+    @arena.view().has_block(address)
+  }
+
+  @free(address) catch _ { panic("a block is live until it has been moved") }
+  proof @contents_begin_with(target, kept_bytes)
 }
 
 // Where the block after a live one starts, or the end of the heap.

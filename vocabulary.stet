@@ -86,11 +86,22 @@ spec fn ParkHeap.has_recorded_merge(
   if before.arena.layout.is_all_merged() { return identical(@merges, before.merges) }
   @merges.last() is some(merge)
     and @merges.adds(before.merges, merge)
-    and (merge.request, merge.size, merge.alignment) == (@reuses + @searches, size, alignment)
-    and (merge.reason, merge.parked_bytes, merge.was_served)
-      == (before.reason_for(size, own_bytes), before.usage.parked, was_served)
-    and merge.parked_blocks == before.arena.layout.totals().parked_blocks
-    and merge.is_resize == (resized is not none)
+    and before.is_merge_for(merge, size, alignment, own_bytes)
+    and (merge.request, merge.was_served, merge.is_resize)
+      == (@reuses + @searches, was_served, resized is not none)
+}
+
+// Whether a record says what this heap had parked, and why it had no block for a request.
+spec fn ParkHeap.is_merge_for(
+  self,
+  merge: Merge,
+  size: Int,
+  alignment: Int,
+  own_bytes: Int,
+) -> Bool {
+  (merge.size, merge.alignment, merge.reason) == (size, alignment, @reason_for(size, own_bytes))
+    and merge.parked_bytes == @usage.parked
+    and merge.parked_blocks == @arena.layout.totals().parked_blocks
 }
 
 spec fn ParkHeap.reason_for(self, size: Int, own_bytes: Int) -> MergeReason {
@@ -100,6 +111,12 @@ spec fn ParkHeap.reason_for(self, size: Int, own_bytes: Int) -> MergeReason {
 }
 
 // Resizes
+
+spec fn ParkHeap.has_stayed(self, before: ParkHeap, address: Int, size: Int) -> Bool {
+  @arena.layout.is_resized_from(before.arena.layout, address, size)
+    and @keeps_parked_order_outside(before, address, address + size_with_header(size))
+    and identical(@merges, before.merges)
+}
 
 // Like `keeps_parked_order`, but the blocks that were parked in `low..high` may have gone.
 spec fn ParkHeap.keeps_parked_order_outside(self, before: ParkHeap, low: Int, high: Int) -> Bool {

@@ -74,25 +74,6 @@ proof fn ParkHeap.resizing_keeps_other_blocks(
   }
 }
 
-// What a block keeps through one step and then a resize, it keeps through both.
-proof fn ParkHeap.resize_follows(
-  self,
-  before: ParkHeap,
-  between: ParkHeap,
-  address: Int,
-  target: Int,
-  size: Int,
-  alignment: Int,
-) {
-  require before.is_live(address),
-    size >= 0,
-    every other: Int { between.keeps_block(before, other) }
-  require @has_resized(between, address, target, size, alignment)
-  claim @has_resized(before, address, target, size, alignment)
-
-  before.contents_begin_with(address, 0)
-}
-
 spec fn ParkHeap.has_refused_resize(
   self,
   before: ParkHeap,
@@ -144,7 +125,7 @@ proof fn ParkHeap.moving_is_resizing(
   given.contents_begin_with(address, kept)
 }
 
-// What's true of a resize that began in a merged heap is true of the heap before that merge.
+// What's true of a resize that began after a search or a merge is true of the heap before that.
 proof fn ParkHeap.merging_changes_no_answer(
   self,
   before: ParkHeap,

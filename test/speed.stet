@@ -59,7 +59,7 @@ fn huge_block_stays() {
     for size in [2 << 30, room] { _ = heap.resize(block, size) }
   }
 
-  if heap.searches != 1 { panic("expected that each resize stays at once") }
+  if heap.searches != 1 { panic("expected that each resize stays") }
   check_time(start, 2 * hole_count, "a huge block that stays")
 }
 
