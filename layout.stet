@@ -473,8 +473,8 @@ pub proof fn Layout.most_room_grows(self, start: Int, block: Int, room: Int, ali
 // The same blocks, but this one's bytes count as unused.
 pub spec fn Layout.without(self, block: Int) -> Layout { @with_state(block, :held) }
 
-// Where a block stops, or the next one does if that's free.
-pub spec fn Layout.reach(self, block: Int) -> Int {
+// Where the stretch of a block and its free neighbors stops, once everything is merged.
+pub spec fn Layout.stretch_stop(self, block: Int) -> Int {
   next = block + @size(block)
   if @is_free(next) { next + @size(next) } else { next }
 }
@@ -670,13 +670,13 @@ pub proof fn Layout.best_fit_is_best_stretch(
 pub proof fn Layout.neighbors_make_a_stretch(self, region: [u8], start: Int, block: Int) {
   require @is_sound(region), @is_all_merged(), @is_live(block)
   require @starts_stretch_of(block, start)
-  claim @without(block).is_stretch(start, @reach(block))
+  claim @without(block).is_stretch(start, @stretch_stop(block))
 
   @has_block(region, start)
   @has_block(region, block)
   if block + @size(block) < @end { @has_block(region, block + @size(block)) }
-  prove @reach(block) == @end or @is_live(@reach(block))
-  prove @without(block).is_unused(start, @reach(block))
+  prove @stretch_stop(block) == @end or @is_live(@stretch_stop(block))
+  prove @without(block).is_unused(start, @stretch_stop(block))
   if start > @first {
     before = @block_around(region, @first, start - 1)
     prove @is_live(before) and before + @size(before) == start

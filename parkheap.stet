@@ -9,13 +9,13 @@
 
 pub module
 
-part vocabulary, allocating, resizing, merging, reading, searching, arena
+part vocabulary, allocating, resizing, staying, sliding, merging, reading, searching, arena
 part proofs/arena, proofs/parkheap, proofs/resizing
 
 import ./blocks {
   block_size_for, bytes_at, fits, flags_at, free_flag, gap_to, granule, has_flag, header_size,
-  live_flag, min_block, min_large_block, misfit_flag, no_block, number_at, padding, same_words,
-  set_header, size_with_header, starts_at, touches, unmerged_flag, word_at, word_size,
+  live_flag, min_block, min_large_block, misfit_flag, no_block, number_at, padding, same_bytes,
+  same_words, set_header, size_with_header, starts_at, touches, unmerged_flag, word_at, word_size,
 }
 import ./layout { Layout, State, Tile }
 import ./merges

@@ -180,10 +180,10 @@ fn ParkHeap.slide(edit self, address: Int, size: Int, alignment: Int) -> Int? {
   target = start + padding(start, alignment)
   proof was.neighbors_make_a_stretch(@arena.region, start, address)
 
-  if not holds_request(@arena.reach_of_live(address) - target, size) {
+  if not holds_request(@arena.stop_of_stretch(address) - target, size) {
     proof was.no_slide_means_no_room(
       start,
-      was.reach(address),
+      was.stretch_stop(address),
       address,
       size_with_header(size),
       alignment,
@@ -197,6 +197,8 @@ fn ParkHeap.slide(edit self, address: Int, size: Int, alignment: Int) -> Int? {
 
   target
 }
+
+// Moving
 
 inline fn ParkHeap.move_to_parked_block(
   edit self,
@@ -279,6 +281,21 @@ fn ParkHeap.copy_and_free(edit self, address: Int, target: Int) {
   proof @contents_begin_with(target, kept_bytes)
 }
 
+inline fn Arena.copy_to_live(edit self, from: Int, block: Int, count: Int) {
+  proved require @is_sound(), @layout.is_live(block), 0 <= count <= @layout.asked(block)
+  claim @is_sound() and identical(self, Arena { ..old self, region: @region })
+  claim @region.size == old @region.size
+    and keeps_words(@layout.without(block), old @region, @region)
+  claim bytes_at(@region, block, count) == bytes_at(old @region, from, count)
+
+  spec start = @view()
+  proof start.has_block(block)
+  blocks.copy_bytes(edit @region, from, block, count)
+  proof start.survives_callers_write(@region, block, start.layout.asked(block))
+}
+
+// What staying.stet and sliding.stet share
+
 // Where the block after a live one starts, or the end of the heap.
 inline fn Arena.stop_of_live(self, block: Int) -> Int {
   proved require @is_sound(), @layout.is_live(block)
@@ -287,249 +304,9 @@ inline fn Arena.stop_of_live(self, block: Int) -> Int {
   block + block_size_for(header_size(@region, block))
 }
 
-// The same, but past the next block if that's free.
-inline fn Arena.reach_of_live(self, block: Int) -> Int {
-  proved require @is_sound(), @layout.is_settled(), @layout.is_live(block)
-  claim result == @layout.reach(block)
-
-  next = @stop_of_live(block)
-  proof {
-    @view().has_block(block)
-    @view().has_block(next)
-  }
-
-  is_free = next < @end and has_flag(@region, next, free_flag)
-  if is_free { next + header_size(@region, next) } else { next }
-}
-
 // The first test keeps a huge size from overflowing in the second.
 inline fn holds_request(room: Int, size: Int) -> Bool {
   size <= room and block_size_for(size) <= room
-}
-
-// Returns the block in which a live one would end, if it had this size. That's itself or an unused
-// one, or else none if a live block or the end of the heap is in the way.
-inline fn Arena.last_block_for(self, block: Int, size: Int) -> Int? {
-  spec needed = size_with_header(size)
-  proved require @is_sound(), @layout.is_settled(), @layout.is_live(block), size >= 0
-  claim (result is not none) == @layout.without(block).is_unused(block, block + needed)
-  claim if result is some(last) { @layout.would_end_in(block, needed, last) }
-
-  var last = block, stop = @stop_of_live(block)
-  while not holds_request(stop - block, size) {
-    invariant @layout.has(last) and stop == last + @layout.size(last)
-    invariant block <= last < block + needed and @layout.has_no_live_in(block + 1, last + 1)
-
-    proof {
-      @view().has_block(last)
-      @view().has_block(stop)
-    }
-
-    if stop == @end or has_flag(@region, stop, live_flag) { return none }
-    (last, stop) = (stop, stop + blocks.unused_size(@region, stop))
-  }
-
-  last
-}
-
-// Cuts a block anew from itself and the unused ones after it, up to `last`.
-inline fn Arena.resize_in_place(edit self, edit counts: Usage, block: Int, size: Int, last: Int) {
-  proved require @is_sound(), @is_counted_by(counts), @layout.is_settled(), @layout.is_live(block)
-  proved require size >= 0, @layout.would_end_in(block, size_with_header(size), last)
-  claim @has_resized(old self, block, block, size) and @is_counted_by(counts)
-  claim @layout.is_resized_from((old self).layout, block, size)
-  claim @parked.stacks.builds_on_those_outside(
-    (old self).parked.stacks,
-    block,
-    block + size_with_header(size),
-  )
-
-  spec (first, was, start) = (@region, @layout, @view())
-  proof {
-    @view().has_block(block)
-    @view().has_block(last)
-  }
-
-  // A block's own spare tail is unmerged too, as if it were freed.
-  is_unmerged = not blocks.is_merged(@region, last)
-  next = @stop_of_live(block)
-  stop = if last == block { next } else { @hold_unused(edit counts, next, last) }
-  proof {
-    start.lists_only_parked_blocks()
-    if last == block {
-      start.parked.has_none_in(first, block, block + size_with_header(size))
-    } else {
-      start.parked.range_widens(first, next, stop, block, block + size_with_header(size))
-    }
-  }
-
-  prove @parked.stacks.is_without(start.parked.stacks, block, block + size_with_header(size))
-  @hold_live(edit counts, block, stop)
-  prove @layout.has_joined(was, block, stop) and stop == last + was.size(last)
-  @cut_front(edit counts, block, size, stop, is_unmerged)
-  proof {
-    @view().has_block(block)
-    same_bytes(
-      first,
-      @region,
-      block,
-      min(was.size(block), size_with_header(size)),
-      min(was.asked(block), size),
-    )
-  }
-}
-
-// Makes one held block of the unused ones from `start` to `last`, and returns where it stops.
-inline fn Arena.hold_unused(edit self, edit counts: Usage, start: Int, last: Int) -> Int {
-  proved require @is_sound(), @is_counted_by(counts), @layout.is_settled()
-  proved require @layout.has(start),
-    @layout.has(last),
-    start <= last,
-    @layout.has_no_live_in(start, last + 1)
-  claim result == last + (old self).layout.size(last)
-  claim @follows(old self)
-    and @is_counted_by(counts)
-    and @layout.has_joined((old self).layout, start, result)
-  claim @parked.stacks.is_without((old self).parked.stacks, start, result)
-
-  spec before = self
-  proof {
-    @view().has_block(start)
-    @view().has_block(last)
-  }
-
-  var stop = start + @remove_unused(edit counts, start)
-  while stop <= last {
-    invariant start < stop and (stop <= last or stop == last + before.layout.size(last))
-    invariant @follows(before)
-      and @is_counted_by(counts)
-      and @layout.has_joined(before.layout, start, stop)
-
-    // The parked blocks that are outside the held one keep their order.
-    invariant @parked.stacks.is_without(before.parked.stacks, start, stop)
-
-    spec between = @parked.stacks
-    proof @view().has_block(start)
-    next = stop
-    stop += @remove_unused(edit counts, next)
-    proof @parked.stacks.ranges_join(between, before.parked.stacks, start, next, stop)
-    @join(start, next)
-  }
-
-  stop
-}
-
-// Holds a free or parked block, and returns its size.
-inline fn Arena.remove_unused(edit self, edit counts: Usage, block: Int) -> Int {
-  proved require @is_sound(),
-    @is_counted_by(counts),
-    @layout.state(block) is :parked | :merged | :unmerged
-  claim result == (old self).layout.size(block) and @changes_state(old self, block, :held)
-  claim @is_counted_by(counts)
-  claim @parked.stacks.is_without((old self).parked.stacks, block, block + result)
-
-  proof {
-    stop = block + @layout.size(block)
-    @view().has_block(block)
-    if @layout.is_free(block) {
-      @parked.has_none_in(@region, block, stop)
-    } else {
-      @parked.range_widens(@region, block, block + 1, block, stop)
-    }
-  }
-
-  if has_flag(@region, block, free_flag) { return @remove_free(block) }
-  size = @remove_parked(block)
-  counts.move(size, :parked, :free)
-  size
-}
-
-// The neighbors' links are read before the copy, and the new headers and links are written after
-// it, since any of them may be where the block's bytes are or will be.
-inline fn Arena.slide(
-  edit self,
-  edit counts: Usage,
-  block: Int,
-  start: Int,
-  target: Int,
-  size: Int,
-) {
-  proved require @is_sound(),
-    @is_counted_by(counts),
-    @layout.is_all_merged(),
-    @layout.is_live(block)
-  proved require @layout.starts_stretch_of(block, start)
-  proved require size >= 0,
-    start <= target,
-    target % 16 == 0,
-    target + size_with_header(size) <= @layout.reach(block)
-  claim @has_resized(old self, block, target, size) and @is_counted_by(counts)
-  claim @layout.is_all_merged()
-
-  spec (first, was) = (@region, @layout)
-  proof @view().has_block(block)
-  kept_bytes = min(header_size(@region, block), size)
-  stop = @reach_of_live(block)
-  @hold_stretch(edit counts, block, start, stop)
-  proof same_bytes(first, @region, block, was.size(block), kept_bytes)
-  spec held = @layout
-  @copy_in_held(start, block, target, kept_bytes)
-  spec copied = @region
-  @cut_merged(edit counts, start, target, size, stop)
-  proof same_bytes(copied, @region, target, size_with_header(size), kept_bytes)
-  prove @layout.without(target).has_same_live_blocks(held)
-}
-
-// Makes one held block of a live one and its free neighbors. The live one's bytes stay as they are.
-inline fn Arena.hold_stretch(edit self, edit counts: Usage, block: Int, start: Int, stop: Int) {
-  spec was = (old self).layout
-  proved require @is_sound(),
-    @is_counted_by(counts),
-    @layout.is_all_merged(),
-    @layout.is_live(block)
-  proved require @layout.starts_stretch_of(block, start), stop == @layout.reach(block)
-  claim @follows(old self) and @is_counted_by(counts) and @holds(start, stop - start)
-  claim @layout.has_same_live_blocks(was.without(block)) and @layout.has_no_merged_neighbor(start)
-  claim @layout.is_all_merged_but(start)
-
-  proof {
-    @view().has_block(start)
-    @view().has_block(block)
-    @view().has_block(block + @layout.size(block))
-  }
-
-  next = @stop_of_live(block)
-  if start < block { _ = @remove_free(start) }
-  if next < stop { _ = @remove_free(next) }
-  @hold_live(edit counts, block, stop)
-  if start < block { @join(start, block) }
-}
-
-// Makes a live block at an address in a held one, and leaves what's on each side merged.
-inline fn Arena.cut_merged(
-  edit self,
-  edit counts: Usage,
-  start: Int,
-  target: Int,
-  size: Int,
-  stop: Int,
-) {
-  proved require @is_sound(), @is_counted_by(counts), @holds(start, stop - start)
-  proved require @layout.has_no_merged_neighbor(start), @layout.is_all_merged_but(start)
-  proved require size >= 0,
-    start <= target,
-    target % 16 == 0,
-    target + size_with_header(size) <= stop
-  claim @follows(old self) and @is_counted_by(counts) and @layout.is_all_merged()
-  claim @layout.state(target) == :live(size) and not (old self).layout.is_live(target)
-  claim @layout.without(target).has_same_live_blocks((old self).layout)
-  claim same_words(old @region, @region, target, size_with_header(size))
-
-  proof @view().has_block(start)
-  if start < target { @split(start, target) }
-  @cut_front(edit counts, target, size, stop, is_unmerged: false)
-  proof @view().has_block(target)
-  if start < target { @add_merged(start, target - start) }
 }
 
 // Makes one held block of a live one and any held one between it and `stop`. The live one's bytes
@@ -550,30 +327,4 @@ inline fn Arena.hold_live(edit self, edit counts: Usage, block: Int, stop: Int) 
   @relabel(block, proof_only(:held))
   counts.move(next - block, :live(size), :free)
   if next < stop { @join(block, next) }
-}
-
-inline fn Arena.copy_in_held(edit self, held: Int, from: Int, to: Int, count: Int) {
-  proved require @is_sound(), @layout.state(held) is :held
-  proved require held <= to <= to + count <= held + @layout.size(held) - 8
-  claim @follows(old self) and identical(self, Arena { ..old self, region: @region })
-  claim bytes_at(@region, to, count) == bytes_at(old @region, from, count)
-
-  spec start = @view()
-  proof start.has_block(held)
-
-  blocks.copy_bytes(edit @region, from, to, count)
-  proof start.survives(@region, :holder, held, to, held + start.layout.size(held) - 8)
-}
-
-inline fn Arena.copy_to_live(edit self, from: Int, block: Int, count: Int) {
-  proved require @is_sound(), @layout.is_live(block), 0 <= count <= @layout.asked(block)
-  claim @is_sound() and identical(self, Arena { ..old self, region: @region })
-  claim @region.size == old @region.size
-    and keeps_words(@layout.without(block), old @region, @region)
-  claim bytes_at(@region, block, count) == bytes_at(old @region, from, count)
-
-  spec start = @view()
-  proof start.has_block(block)
-  blocks.copy_bytes(edit @region, from, block, count)
-  proof start.survives_callers_write(@region, block, start.layout.asked(block))
 }

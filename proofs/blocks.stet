@@ -97,6 +97,16 @@ pub proof fn word_to_byte(before: [u8], after: [u8], at: Int, i: Int) {
   claim after[i] == before[i]
 }
 
+// A block whose words are the same has the same first `count` bytes.
+pub proof fn same_bytes(before: [u8], after: [u8], block: Int, size: Int, count: Int) {
+  require before.size == after.size, before.size <= 1 << 48, same_words(before, after, block, size)
+  require 0 <= block, size % 16 == 0, 0 <= count <= size - 8, block + size - 8 <= before.size
+  claim after[block..block + count] == before[block..block + count]
+  claim bytes_at(after, block, count) == bytes_at(before, block, count)
+
+  prove every i in block..block + count { after[i] == before[i] }
+}
+
 proof fn header_has_both(size: Int, flags: Int) {
   require 0 <= size <= 1 << 58, 0 <= flags < 16
   claim number_in((size <<% 4) | flags) == size and flags_in((size <<% 4) | flags) == flags

@@ -66,19 +66,6 @@ proof fn View.survives_callers_write(self, after: [u8], address: Int, size: Int)
   @unmerged.survives(@region, after)
 }
 
-proof fn same_contents(before: [u8], after: [u8], block: Int, size: Int, asked: Int) {
-  require before.size == after.size,
-    before.size <= 1 << 48,
-    0 <= block,
-    size % 16 == 0,
-    0 <= asked <= size - 8,
-    block + size - 8 <= before.size
-  require every at in block..=block + size - 16 { word_at(after, at) == word_at(before, at) }
-  claim after[block..block + asked] == before[block..block + asked]
-
-  prove every i in block..block + asked { after[i] == before[i] }
-}
-
 proof fn ParkHeap.keeps_other_blocks(self, before: ParkHeap, changed: Int) {
   spec (now, was) = (@arena.layout, before.arena.layout)
 
@@ -100,7 +87,7 @@ proof fn ParkHeap.keeps_other_blocks(self, before: ParkHeap, changed: Int) {
   claim every other: Int { other == changed or @keeps_block(before, other) } by {
     if other != changed and was.is_live(other) {
       before.arena.opens()
-      same_contents(before.arena.region, @arena.region, other, was.size(other), was.asked(other))
+      same_bytes(before.arena.region, @arena.region, other, was.size(other), was.asked(other))
     }
   }
 

@@ -35,12 +35,6 @@ spec fn ParkHeap.has_resized(
     and bytes_at(@arena.region, target, kept) == bytes_at(before.arena.region, address, kept)
 }
 
-proof fn same_bytes(before: [u8], after: [u8], block: Int, size: Int, count: Int) {
-  require before.size == after.size, before.size <= 1 << 48, same_words(before, after, block, size)
-  require 0 <= block, size % 16 == 0, 0 <= count <= size - 8, block + size - 8 <= before.size
-  claim bytes_at(after, block, count) == bytes_at(before, block, count)
-}
-
 proof fn ParkHeap.contents_begin_with(self, address: Int, count: Int) {
   require @is_live(address), 0 <= count <= @arena.layout.asked(address)
   claim @contents(address).size == @arena.layout.asked(address) and address % 16 == 0
@@ -68,7 +62,7 @@ proof fn ParkHeap.resizing_keeps_other_blocks(
       prove @arena.layout.without(target).tile(other) == @arena.layout.tile(other)
       prove was.without(address).tile(other) == was.tile(other)
       if was.is_live(other) {
-        same_contents(before.arena.region, @arena.region, other, was.size(other), was.asked(other))
+        same_bytes(before.arena.region, @arena.region, other, was.size(other), was.asked(other))
       }
     }
   }
