@@ -174,7 +174,7 @@ inline fn Arena.remove_free(edit self, block: Int) -> Int {
   }
 
   proof @view().has_block(block)
-  size = header_size(@region, block)
+  size = free_size(@region, block)
   is_unmerged = has_flag(@region, block, unmerged_flag)
   if size >= @lists.limit or has_flag(@region, block, misfit_flag) {
     @remove_from_trie(block, size)

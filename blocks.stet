@@ -22,8 +22,11 @@ pub const min_large_block = 512
 // Ends a list, or marks an empty branch. The start map is at 0, so no block is.
 pub const no_block = 0
 
-// A header is a number above four bits of flags. The number is the size that was asked for in a
-// live block, and the block's size in a free one. In a parked one, it's a link above the size.
+// A header is a number above four bits of flags. What the number means depends on the flags, so
+// each kind of block has its own readers.
+// - Live: the size that was asked for (`asked_size`).
+// - Free: the block's size (`free_size`).
+// - Parked: a link (`parked_link`) above the block's size (`parked_size`).
 const flag_bits = 4
 const small_size_bits = 9
 pub const live_flag = 1
@@ -74,12 +77,6 @@ pub fn copy_bytes(edit region: [u8], from: Int, to: Int, count: Int) {
   region.copy_items(from, to, count)
 }
 
-pub inline fn header_size(region: [u8], block: Int) -> Int {
-  claim result == number_at(region, block)
-
-  word(region, block - word_size) >> flag_bits
-}
-
 pub inline fn has_flag(region: [u8], block: Int, flag: Int) -> Bool {
   claim if flag == live_flag { result == (flags_at(region, block) % 2 == 1) }
   claim if flag == free_flag { result == (flags_at(region, block) % 4 >= 2) }
@@ -89,25 +86,15 @@ pub inline fn has_flag(region: [u8], block: Int, flag: Int) -> Bool {
   (word(region, block - word_size) & flag) != 0
 }
 
-pub inline fn set_header(edit region: [u8], block: Int, size: Int, flags: Int) {
-  claim differs_only_in(old region, region, block - 8, block)
-  claim if 0 <= size <= 1 << 58 and 0 <= flags < 16 {
-    number_at(region, block) == size and flags_at(region, block) == flags
-  }
+inline fn header_number(region: [u8], block: Int) -> Int {
+  claim result == number_at(region, block)
 
-  proof if 0 <= size <= 1 << 58 and 0 <= flags < 16 { header_has_both(size, flags) }
-  set_word(edit region, block - word_size, (size <<% flag_bits) | flags)
+  word(region, block - word_size) >> flag_bits
 }
 
-// A parked block needs two links, and a sliver has only one word, so the header holds the other.
-pub inline fn set_parked_header(edit region: [u8], block: Int, size: Int, link: Int) {
-  claim differs_only_in(old region, region, block - 8, block)
-  claim if 0 <= size < 512 and 0 <= link <= 1 << 48 {
-    is_parked_at(region, block, size) and link_at(region, block) == link
-  }
+pub inline fn asked_size(region: [u8], live: Int) -> Int { header_number(region, live) }
 
-  set_header(edit region, block, (link <<% small_size_bits) | size, unmerged_flag)
-}
+pub inline fn free_size(region: [u8], free: Int) -> Int { header_number(region, free) }
 
 pub inline fn parked_link(region: [u8], block: Int) -> Size {
   claim if number_at(region, block) >= 0 { result == link_at(region, block) }
@@ -118,12 +105,33 @@ pub inline fn parked_link(region: [u8], block: Int) -> Size {
 pub inline fn parked_size(region: [u8], block: Int) -> Int {
   claim if number_at(region, block) >= 0 { result == number_at(region, block) % 512 }
 
-  header_size(region, block) & (min_large_block - 1)
+  header_number(region, block) & (min_large_block - 1)
 }
 
+// The size of a block that's either free or parked.
 pub inline fn unused_size(region: [u8], block: Int) -> Int {
   is_free = has_flag(region, block, free_flag)
-  if is_free { header_size(region, block) } else { parked_size(region, block) }
+  if is_free { free_size(region, block) } else { parked_size(region, block) }
+}
+
+pub inline fn set_header(edit region: [u8], block: Int, number: Int, flags: Int) {
+  claim differs_only_in(old region, region, block - 8, block)
+  claim if 0 <= number <= 1 << 58 and 0 <= flags < 16 {
+    number_at(region, block) == number and flags_at(region, block) == flags
+  }
+
+  proof if 0 <= number <= 1 << 58 and 0 <= flags < 16 { header_has_both(number, flags) }
+  set_word(edit region, block - word_size, (number <<% flag_bits) | flags)
+}
+
+// A parked block needs two links, and a sliver has only one word, so the header holds the other.
+pub inline fn set_parked_header(edit region: [u8], block: Int, size: Int, link: Int) {
+  claim differs_only_in(old region, region, block - 8, block)
+  claim if 0 <= size < 512 and 0 <= link <= 1 << 48 {
+    is_parked_at(region, block, size) and link_at(region, block) == link
+  }
+
+  set_header(edit region, block, (link <<% small_size_bits) | size, unmerged_flag)
 }
 
 // A merged block repeats its size in its last word, so that the block after it can find it.
@@ -152,7 +160,7 @@ pub inline fn merged_block_before(region: [u8], block: Int) -> Int? {
   if not 0 < size < block { return none }
   before = block - size
   is_confirmed =
-    is_start(region, before) and is_merged(region, before) and header_size(region, before) == size
+    is_start(region, before) and is_merged(region, before) and free_size(region, before) == size
   if is_confirmed { before } else { none }
 }
 
@@ -196,10 +204,10 @@ pub inline fn prefetch(region: [u8], block: Int) {
   region.prefetch(block >> 7)
 }
 
-// Starts loading the headers on each side of an unused block. The footer that leads to the earlier
-// one may be a caller's data, which does no harm here.
-pub inline fn prefetch_neighbors(region: [u8], block: Int) {
-  region.prefetch(block + header_size(region, block) - word_size)
+// Starts loading the headers on each side of a block of this size. The footer that leads to the
+// earlier one may be a caller's data, which does no harm here.
+pub inline fn prefetch_neighbors(region: [u8], block: Int, size: Int) {
+  region.prefetch(block + size - word_size)
   footer = word(region, block - 2 * word_size)
   if 0 < footer < block { prefetch(region, block - footer) }
 }

@@ -130,7 +130,9 @@ fn Arena.take_parked(edit self, edit batch: [Int]) -> Size {
     this_round &= this_round - 1
     proof @view().has_block(@parked.head_of(index))
     block = @unpark(index)
-    @write_header(block, index * granule, unmerged_flag)  // This drops its link.
+
+    // This drops the link from its header, so that `waiting_size` reads all of a batch alike.
+    @write_header(block, index * granule, unmerged_flag)
     @add_to_batch(edit batch, count, block)
     occupied ^= u64(@parked.head(index) == no_block) << index
   }
@@ -172,7 +174,7 @@ fn Arena.take_unmerged(edit self, edit batch: [Int], taken: Size) -> Size {
     proof @view().lists_every_unmerged_block()
     block = @unmerged.first(@region) else break
     proof @view().has_block(block)
-    @remove_from_trie(block, header_size(@region, block))
+    @remove_from_trie(block, free_size(@region, block))
     @add_to_batch(edit batch, count, block)
     count += 1
   }
@@ -185,6 +187,15 @@ inline fn Arena.add_to_batch(edit self, edit batch: [Int], place: Int, block: In
   @relabel(block, proof_only(:waiting(place)))
 }
 
+// A waiting block's header holds only its size, as a free one's does, even if it was parked.
+inline fn Arena.waiting_size(self, block: Int) -> Int {
+  proved require @is_sound(), @layout.state(block) is :waiting(_)
+  claim result == @layout.size(block)
+
+  proof @view().has_block(block)
+  free_size(@region, block)
+}
+
 // Returns the number of joins.
 inline fn Arena.merge_batch(edit self, batch: [Int], count: Size) -> Int {
   proved require @is_sound(), @layout.is_waiting_in(batch, 0, count)
@@ -193,7 +204,10 @@ inline fn Arena.merge_batch(edit self, batch: [Int], count: Size) -> Int {
     and @layout.has_no_more_to_merge_than((old self).layout)
   claim @layout.has_lost((old self).layout, result, 0)
 
-  for block in batch[..count] { blocks.prefetch_neighbors(@region, block) }
+  for block in batch[..count] {
+    blocks.prefetch_neighbors(@region, block, @waiting_size(block))
+  }
+
   spec start = self
   var joins = 0
   for place in 0..count {
@@ -214,7 +228,7 @@ fn Arena.merge_around(edit self, block: Int) -> Int {
     and @layout.has_lost((old self).layout, result, 0)
 
   proof @view().has_block(block)
-  end = block + header_size(@region, block)
+  end = block + @waiting_size(block)
   start = @join_before(block)
   stop = @join_after(start, end)
   @add_merged(start, stop - start)

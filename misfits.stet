@@ -18,7 +18,7 @@
 part proofs/misfits, proofs/misfit_notes
 
 import ./blocks {
-  fits, gap_to, granule, header_size, min_block, min_large_block, no_block, number_at, padding,
+  fits, gap_to, granule, free_size, min_block, min_large_block, no_block, number_at, padding,
   set_word, touches, word, word_at, word_size,
 }
 import ./proofs/bits { lowest_bit_from, without_lowest_bit }
@@ -281,7 +281,7 @@ internal fn Misfits.improve_on(
     @widths_are_occupied(region)
   }
 
-  best_size = if rival == no_block { Int.max_value() } else { header_size(region, rival) }
+  best_size = if rival == no_block { Int.max_value() } else { free_size(region, rival) }
   var search = Search { size, alignment, best: rival, best_size }
   var widths = @occupied & (u64.max_value() <<% width(size))
   while widths != 0 {
@@ -365,7 +365,7 @@ fn Misfits.visit(self, edit search: Search, edit region: [u8], node: Int, path: 
     if noted < search.size { return noted }
   }
 
-  node_size = header_size(region, node)
+  node_size = free_size(region, node)
   var room = node_size - padding(node, search.alignment)
   if search.size <= room and node_size < search.best_size {
     (search.best, search.best_size) = (node, node_size)

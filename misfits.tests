@@ -17,7 +17,7 @@ test "the search finds what a search of every block finds" (seed: u32) {
       held.push(block)
     } else if not held.is_empty() {
       block = held.swap_remove(rng.below(held.size))
-      misfits.remove(edit region, block, header_size(region, block))
+      misfits.remove(edit region, block, free_size(region, block))
       spare.push(block)
     }
 
@@ -25,19 +25,19 @@ test "the search finds what a search of every block finds" (seed: u32) {
 
     wanted = max(lowest + 16 * (rng.below(spread) - rng.below(4)), 32)
     beyond = wanted + 16 * rng.below(spread + 2)
-    if held.any(block => wanted <= header_size(region, block) < beyond) {
+    if held.any(block => wanted <= free_size(region, block) < beyond) {
       expect misfits.may_have(wanted, beyond)
     }
 
     alignment = 1 << rng.below(14)
     suitable = held.filter(block => {
-      block.round_up(alignment) + wanted <= block + header_size(region, block)
+      block.round_up(alignment) + wanted <= block + free_size(region, block)
     })
 
     rival = if rng.chance(0.5) { rng.choice(suitable) else no_block } else { no_block }
     found = misfits.improve_on(edit region, rival, wanted, alignment)
-    if suitable.map(block => header_size(region, block)).min() is some(best) {
-      expect suitable.has(found) and header_size(region, found) == best
+    if suitable.map(block => free_size(region, block)).min() is some(best) {
+      expect suitable.has(found) and free_size(region, found) == best
     } else {
       expect found == no_block
     }

@@ -13,9 +13,10 @@ part vocabulary, allocating, resizing, staying, sliding, merging, reading, searc
 part proofs/arena, proofs/parkheap, proofs/resizing
 
 import ./blocks {
-  block_size_for, bytes_at, fits, flags_at, free_flag, gap_to, granule, has_flag, header_size,
-  live_flag, min_block, min_large_block, misfit_flag, no_block, number_at, padding, same_bytes,
-  same_words, set_header, size_with_header, starts_at, touches, unmerged_flag, word_at, word_size,
+  asked_size, block_size_for, bytes_at, fits, flags_at, free_flag, free_size, gap_to, granule,
+  has_flag, live_flag, min_block, min_large_block, misfit_flag, no_block, number_at, padding,
+  same_bytes, same_words, set_header, size_with_header, starts_at, touches, unmerged_flag, word_at,
+  word_size,
 }
 import ./layout { Layout, State, Tile }
 import ./merges
@@ -336,7 +337,7 @@ pub inline fn ParkHeap.size_of(self, address: Int) -> Int fails NotLive {
 
   is_live = blocks.is_start(@arena.region, address) and has_flag(@arena.region, address, live_flag)
   if not is_live { fail NotLive { address } }
-  header_size(@arena.region, address)
+  asked_size(@arena.region, address)
 }
 
 // Returns a live block's bytes, exactly as many as were asked for, to read or change in place.

@@ -12,17 +12,15 @@ inline fn ParkHeap.size_to_lend(self, address: Int) -> Int fails NotLive {
   // Callers usually write to a block as soon as they get it.
   is_newest =
     address == @newest and address != no_block and has_flag(@arena.region, address, live_flag)
-  size = if is_newest { header_size(@arena.region, address) } else { @size_of(address) }
+  size = if is_newest { asked_size(@arena.region, address) } else { @size_of(address) }
   size
 }
 
 inline fn ParkHeap.block_at(self, address: Int) -> Block {
-  number = header_size(@arena.region, address)
   if has_flag(@arena.region, address, live_flag) {
-    Block { address, size: block_size_for(number), state: :live }
-  } else if has_flag(@arena.region, address, free_flag) {
-    Block { address, size: number, state: :free }
-  } else {
-    Block { address, size: blocks.parked_size(@arena.region, address), state: :parked }
+    return Block { address, size: block_size_for(asked_size(@arena.region, address)), state: :live }
   }
+
+  state: BlockState = if has_flag(@arena.region, address, free_flag) { :free } else { :parked }
+  Block { address, size: blocks.unused_size(@arena.region, address), state }
 }

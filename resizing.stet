@@ -260,7 +260,7 @@ fn ParkHeap.copy_and_free(edit self, address: Int, target: Int) {
   claim @has_same_counts(before) and @has_moved(before, address, target)
 
   spec start = self
-  kept_bytes = min(header_size(@arena.region, address), header_size(@arena.region, target))
+  kept_bytes = min(asked_size(@arena.region, address), asked_size(@arena.region, target))
   proof {
     @arena.opens()
     @arena.view().has_block(address)
@@ -301,7 +301,7 @@ inline fn Arena.stop_of_live(self, block: Int) -> Int {
   proved require @is_sound(), @layout.is_live(block)
   claim result == block + @layout.size(block)
 
-  block + block_size_for(header_size(@region, block))
+  block + block_size_for(asked_size(@region, block))
 }
 
 // The first test keeps a huge size from overflowing in the second.
@@ -321,7 +321,7 @@ inline fn Arena.hold_live(edit self, edit counts: Usage, block: Int, stop: Int) 
   claim identical(@parked, old @parked)
 
   proof @view().has_block(block)
-  size = header_size(@region, block)
+  size = asked_size(@region, block)
   next = @stop_of_live(block)
   proof @view().has_block(next)
   @relabel(block, proof_only(:held))

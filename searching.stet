@@ -161,7 +161,7 @@ fn Arena.find_in_trie(edit self, block_size: Int, alignment: Int) -> Int {
     proof @view().lists_every_free_block()
     block = @trie.smallest_from(@region, max(block_size, @lists.limit))
     proof @view().has_block(block)
-    if block == no_block or padding(block, alignment) + block_size <= header_size(@region, block) {
+    if block == no_block or padding(block, alignment) + block_size <= free_size(@region, block) {
       return block
     }
 

@@ -13,7 +13,7 @@ inline fn Arena.stop_of_stretch(self, block: Int) -> Int {
   }
 
   is_free = next < @end and has_flag(@region, next, free_flag)
-  if is_free { next + header_size(@region, next) } else { next }
+  if is_free { next + free_size(@region, next) } else { next }
 }
 
 // The neighbors' links are read before the copy, and the new headers and links are written after
@@ -40,7 +40,7 @@ inline fn Arena.slide(
 
   spec (first, was) = (@region, @layout)
   proof @view().has_block(block)
-  kept_bytes = min(header_size(@region, block), size)
+  kept_bytes = min(asked_size(@region, block), size)
   stop = @stop_of_stretch(block)
   @hold_stretch(edit counts, block, start, stop)
   proof same_bytes(first, @region, block, was.size(block), kept_bytes)

@@ -11,7 +11,7 @@
 
 part proofs/trie
 
-import ./blocks { header_size, no_block, number_at, set_word, touches, word, word_at, word_size }
+import ./blocks { free_size, no_block, number_at, set_word, touches, word, word_at, word_size }
 import ./links
 import ./proofs/bits { clear_bit_if, set_bit }
 
@@ -121,7 +121,7 @@ inline fn Trie.slot_for_size(self, region: [u8], size: Int) -> (Int, Int) {
     node = word(region, slot)
     if node == no_block { return (slot, bit) }
     proof @shape.slot_holds_node(region, slot, size, bit)
-    if header_size(region, node) == size { return (node, bit) }
+    if free_size(region, node) == size { return (node, bit) }
     bit -= 1
     slot = branch_slot(node, side_at(size, bit))
   }
@@ -301,7 +301,7 @@ inline fn Trie.smallest_in_bin_from(self, region: [u8], root: Int, size: Int) ->
       }
     }
 
-    node_size = header_size(region, node)
+    node_size = free_size(region, node)
     if node_size == size { return node }
     if size < node_size < best_size { (best, best_size) = (node, node_size) }
 
@@ -317,7 +317,7 @@ inline fn Trie.smallest_in_bin_from(self, region: [u8], root: Int, size: Int) ->
   if larger == no_block { return best }
   candidate = @smallest_below(region, larger)
   prove shape.is_under(region, larger, larger)
-  if header_size(region, candidate) < best_size { candidate } else { best }
+  if free_size(region, candidate) < best_size { candidate } else { best }
 }
 
 // A node isn't ordered against those below it, so any on the leftmost path may be the smallest.
@@ -339,7 +339,7 @@ inline fn Trie.smallest_below(self, region: [u8], top: Int) -> Int {
       }
     }
 
-    if header_size(region, node) < header_size(region, best) { best = node }
+    if free_size(region, node) < free_size(region, best) { best = node }
     proof shape.leftmost_leads_below(region, node, top)
     node = leftmost_branch(region, node)
   }

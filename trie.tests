@@ -26,15 +26,15 @@ test "the trie finds what a search of every block finds" (seed: u32) {
       held.push(block)
     } else if not held.is_empty() {
       block = held.swap_remove(rng.below(held.size))
-      trie.remove(edit region, block, header_size(region, block))
+      trie.remove(edit region, block, free_size(region, block))
       spare.push(block)
     }
 
     wanted = lowest + 16 * rng.below(spread)
-    smallest = held.map(block => header_size(region, block)).filter(each => each >= wanted).min()
+    smallest = held.map(block => free_size(region, block)).filter(each => each >= wanted).min()
     found = trie.smallest_from(region, wanted)
     if smallest is some(best) {
-      expect held.has(found) and header_size(region, found) == best
+      expect held.has(found) and free_size(region, found) == best
     } else {
       expect found == no_block
     }

@@ -107,9 +107,9 @@ pub proof fn same_bytes(before: [u8], after: [u8], block: Int, size: Int, count:
   prove every i in block..block + count { after[i] == before[i] }
 }
 
-proof fn header_has_both(size: Int, flags: Int) {
-  require 0 <= size <= 1 << 58, 0 <= flags < 16
-  claim number_in((size <<% 4) | flags) == size and flags_in((size <<% 4) | flags) == flags
+proof fn header_has_both(number: Int, flags: Int) {
+  require 0 <= number <= 1 << 58, 0 <= flags < 16
+  claim number_in((number <<% 4) | flags) == number and flags_in((number <<% 4) | flags) == flags
 }
 
 pub proof fn start_map_survives(before: [u8], after: [u8], map_size: Int) {
