@@ -13,7 +13,7 @@ inline fn ParkHeap.reuse(edit self, size: Int, alignment: Int) -> Int? {
 
   if size <= max_small_request {
     block_size = block_size_for(size)
-    block = @arena.parked.head(block_size / granule)
+    block = @arena.parked.head(block_size)
     proof {
       @arena.view().has_block(block)
       if block != no_block { blocks.gap_leads_to_alignment(block, alignment) }
@@ -21,7 +21,7 @@ inline fn ParkHeap.reuse(edit self, size: Int, alignment: Int) -> Int? {
 
     proof @arena.view().parked_blocks_are_not_zero(block_size / 16)
     if block != no_block and (alignment <= granule or padding(block, alignment) == 0) {
-      _ = @arena.unpark(block_size / granule)
+      _ = @arena.unpark(block_size)
       @arena.make_live(block, size)
       @usage.move(block_size, :parked, :live(size))
       @reuses += 1

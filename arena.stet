@@ -84,11 +84,12 @@ fn Arena.new(region_size: Size) -> Arena {
 // Such a region may be too small even for the tables, so they mustn't be read.
 inline fn Arena.has_no_blocks(self) -> Bool { @end == @first }
 
-// Pops a parked list, which has to have a block.
-inline fn Arena.unpark(edit self, index: Int) -> Int {
-  proved require @is_sound(), @parked.head_of(index) != no_block
+// Pops the parked list for a block size, which has to have a block.
+inline fn Arena.unpark(edit self, size: Int) -> Int {
+  spec index = size / 16
+  proved require @is_sound(), size % 16 == 0, @parked.head_of(size / 16) != no_block
   claim result == (old self).parked.head_of(index)
-    and (old self).layout.tile(result) == Tile { size: 16 * index, state: :parked }
+    and (old self).layout.tile(result) == Tile { size, state: :parked }
   claim @changes_state(old self, result, :held) and identical(@region, old @region)
   claim @has_same_free_lists(old self)
     and (old self).parked.stacks.is_pushed(@parked.stacks, index, result)
@@ -97,9 +98,9 @@ inline fn Arena.unpark(edit self, index: Int) -> Int {
   }
 
   spec start = @view()
-  proof start.has_block(@parked.head_of(index))
+  proof start.has_block(@parked.head_of(size / 16))
 
-  block = @parked.pop(@region, index)
+  block = @parked.pop(@region, size)
   @layout = proof_only(@layout.with_state(block, :held))
   proof {
     start.layout.relabeling_is_sound(@region, block, :held)

@@ -126,15 +126,16 @@ fn Arena.take_parked(edit self, edit batch: [Int]) -> Size {
     if occupied == 0 { return count }
     if this_round == 0 { this_round = occupied }
     index = this_round.trailing_zeros()
-
     this_round &= this_round - 1
+
+    size = index * granule
     proof @view().has_block(@parked.head_of(index))
-    block = @unpark(index)
+    block = @unpark(size)
 
     // This drops the link from its header, so that `waiting_size` reads all of a batch alike.
-    @write_header(block, index * granule, unmerged_flag)
+    @write_header(block, size, unmerged_flag)
     @add_to_batch(edit batch, count, block)
-    occupied ^= u64(@parked.head(index) == no_block) << index
+    occupied ^= u64(@parked.head(size) == no_block) << index
   }
 
   batch.size

@@ -11,7 +11,8 @@ import ./blocks {
 
 const small_sizes = min_large_block / granule
 
-// For each size, in granules, `heads` has the block that was parked last.
+// Callers name a stack by its blocks' size. Its index, here and in claims, is that size in
+// granules. For each index, `heads` has the block that was parked last.
 pub type Parked { heads: [Size; small_sizes], pub readonly stacks: ProofOnly<Stacks> }
 
 pub fn Parked.new() -> Parked {
@@ -26,13 +27,13 @@ pub fn Parked.new() -> Parked {
   }
 }
 
-pub inline fn Parked.head(self, index: Int) -> Int {
-  claim result == @head_of(index)
+pub inline fn Parked.head(self, size: Int) -> Int {
+  claim result == @head_of(size / 16)
 
-  @heads[index]
+  @heads[size / granule]
 }
 
-// Returns a bit for each stack that has a block.
+// Returns a bit for each stack that has a block, at its index.
 pub fn Parked.occupied(self) -> u64 {
   claim every index in 0..64 { has_bit(result, index) == (@head_of(index) != no_block) }
 
@@ -61,14 +62,15 @@ internal inline fn Parked.push(edit self, edit region: [u8], block: Int, size: I
 }
 
 // The stack has to have a block.
-internal inline fn Parked.pop(edit self, region: [u8], index: Int) -> Int {
-  proved require @is_valid(region), @head_of(index) != no_block
-  claim result == (old self).head_of(index)
-  claim @is_valid(region) and (old self).stacks.is_pushed(@stacks, index, result)
+internal inline fn Parked.pop(edit self, region: [u8], size: Int) -> Int {
+  proved require @is_valid(region), @head_of(size / 16) != no_block
+  claim result == (old self).head_of(size / 16)
+  claim @is_valid(region) and (old self).stacks.is_pushed(@stacks, size / 16, result)
   claim every other in 0..64 {
-    other == index or @head_of(other) == (old self).head_of(other)
+    other == size / 16 or @head_of(other) == (old self).head_of(other)
   }
 
+  index = size / granule
   block = @heads[index]
   next = parked_link(region, block)
   @heads[index] = next

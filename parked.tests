@@ -5,17 +5,17 @@ test "the stacks keep their order through pushes, pops and removals" (seed: u32)
   var rng = random.new(seed), region = List.filled(1024, u8(0)), parked = Parked.new()
   var stacks = List.filled(small_sizes, List<Int>()), spare = List.filled_by(60, i => 16 + 16 * i)
   for _ in 0..300 {
-    index = [1, 2, 31][rng.below(3)]
-    edit stack = stacks[index]
+    size = [16, 32, 496][rng.below(3)]
+    edit stack = stacks[size / granule]
     if rng.chance(0.6) and spare.pop() is some(block) {
-      parked.push(edit region, block, index * granule)
+      parked.push(edit region, block, size)
       stack.push(block)
     } else if not stack.is_empty() {
       block = stack.remove(rng.below(stack.size))
-      if block == parked.head(index) and rng.chance(0.5) {
-        expect parked.pop(region, index) == block
+      if block == parked.head(size) and rng.chance(0.5) {
+        expect parked.pop(region, size) == block
       } else {
-        parked.remove(edit region, block, index * granule)
+        parked.remove(edit region, block, size)
       }
 
       // Its next owner may write anything there.
@@ -25,10 +25,10 @@ test "the stacks keep their order through pushes, pops and removals" (seed: u32)
 
     var emptied = copy parked
     for block in reverse stack {
-      expect blocks.parked_size(region, block) == index * granule
-      expect emptied.pop(region, index) == block
+      expect blocks.parked_size(region, block) == size
+      expect emptied.pop(region, size) == block
     }
 
-    expect emptied.head(index) == no_block
+    expect emptied.head(size) == no_block
   }
 }
