@@ -9,6 +9,8 @@
 
 part proofs/blocks
 
+import ./proofs/bounds { header_bound, region_bound, size_bound }
+
 pub const word_size = 8
 pub const granule = 16
 
@@ -116,18 +118,18 @@ pub inline fn unused_size(region: [u8], block: Int) -> Int {
 
 pub inline fn set_header(edit region: [u8], block: Int, number: Int, flags: Int) {
   claim differs_only_in(old region, region, block - 8, block)
-  claim if 0 <= number <= 1 << 58 and 0 <= flags < 16 {
+  claim if 0 <= number <= header_bound and 0 <= flags < 16 {
     number_at(region, block) == number and flags_at(region, block) == flags
   }
 
-  proof if 0 <= number <= 1 << 58 and 0 <= flags < 16 { header_has_both(number, flags) }
+  proof if 0 <= number <= header_bound and 0 <= flags < 16 { header_has_both(number, flags) }
   set_word(edit region, block - word_size, (number <<% flag_bits) | flags)
 }
 
 // A parked block needs two links, and a sliver has only one word, so the header holds the other.
 pub inline fn set_parked_header(edit region: [u8], block: Int, size: Int, link: Int) {
   claim differs_only_in(old region, region, block - 8, block)
-  claim if 0 <= size < 512 and 0 <= link <= 1 << 48 {
+  claim if 0 <= size < 512 and 0 <= link <= region_bound {
     is_parked_at(region, block, size) and link_at(region, block) == link
   }
 

@@ -2,6 +2,7 @@
 import ./blocks {
   fits, flags_at, gap_to, is_parked_at, number_at, size_with_header, starts_at, word_at,
 }
+import ./proofs/bounds { layout_bound, size_bound }
 
 // - `absent`: no block has that address.
 // - `live`: it holds the size that was asked for.
@@ -42,7 +43,7 @@ pub spec fn Tile.asked(self) -> Int {
 
 // The blocks follow each other from `first` to `end`, with no gap and no overlap.
 pub spec fn Layout.is_tiled(self) -> Bool {
-  16 <= @first <= @end <= (1 << 56) + 8
+  16 <= @first <= @end <= size_bound + 8
     and @first % 16 == 0
     and (@first == @end or @has(@first))
     and (every block: Int {
@@ -190,7 +191,7 @@ pub spec fn empty(first: Int, end: Int) -> Layout {
 pub spec fn Layout.with_tile(self, block: Int, tile: Tile) -> Layout {
   opaque
 
-  require 0 <= block <= 1 << 57
+  require 0 <= block <= layout_bound
   claim result.first == @first and result.end == @end and result.tile(block) == tile
   claim every other: Int { other == block or result.tile(other) == @tile(other) }
   claim result.totals().live == @totals().live + tile.asked() - @tile(block).asked()
@@ -205,7 +206,11 @@ pub spec fn Layout.with_tile(self, block: Int, tile: Tile) -> Layout {
 }
 
 pub spec fn Layout.with_state(self, block: Int, state: State) -> Layout {
-  if 0 <= block <= 1 << 57 { @with_tile(block, Tile { size: @size(block), state }) } else { self }
+  if 0 <= block <= layout_bound {
+    @with_tile(block, Tile { size: @size(block), state })
+  } else {
+    self
+  }
 }
 
 // One block has been cut into a live one, with at most one unused one on each side. No other has
@@ -258,14 +263,14 @@ pub spec fn Layout.only_merges(self, before: Layout, block: Int) -> Bool {
 
 // Makes two held blocks of one.
 pub spec fn Layout.split(self, block: Int, at: Int) -> Layout {
-  if not 0 <= block <= at <= 1 << 57 { return self }
+  if not 0 <= block <= at <= layout_bound { return self }
   @with_tile(block, Tile { size: at - block, state: :held })
     .with_tile(at, Tile { size: block + @size(block) - at, state: :held })
 }
 
 // Makes one held block of two.
 pub spec fn Layout.joined(self, block: Int, next: Int) -> Layout {
-  if not 0 <= block <= next <= 1 << 57 { return self }
+  if not 0 <= block <= next <= layout_bound { return self }
   @with_tile(block, Tile { size: @size(block) + @size(next), state: :held })
     .with_tile(next, Tile { size: 0, state: :absent })
 }
@@ -737,7 +742,7 @@ pub proof fn Layout.merging_keeps_stretches(
 ) {
   spec (now, was) = (@without(block), earlier.without(block))
 
-  require @has_same_live_blocks(earlier), alignment > 0, 0 <= block <= 1 << 57
+  require @has_same_live_blocks(earlier), alignment > 0, 0 <= block <= layout_bound
 
   claim if now.has_no_room_for(needed, alignment) { was.has_no_room_for(needed, alignment) }
   claim every address: Int {

@@ -22,6 +22,7 @@ import ./blocks {
   set_word, touches, word, word_at, word_size,
 }
 import ./proofs/bits { lowest_bit_from, without_lowest_bit }
+import ./proofs/bounds { size_bound }
 import ./room_notes
 
 // The table of roots is in the region, at `table`. `occupied` has a bit for each root with a block.
@@ -43,7 +44,7 @@ pub fn table_size(region_size: Size) -> Int {
 }
 
 inline fn width(size: Int) -> Int {
-  claim if 0 <= size <= 1 << 56 { result == width_of(size) }
+  claim if 0 <= size <= size_bound { result == width_of(size) }
 
   size.bit_width()
 }
@@ -56,7 +57,7 @@ pub inline fn Misfits.is_empty(self) -> Bool {
 
 // Returns false only if no misfit's size is in `low..high`.
 internal inline fn Misfits.may_have(self, low: Int, high: Int) -> Bool {
-  proved require @has_every_width(), 0 <= low <= 1 << 56, 0 <= high <= 1 << 56
+  proved require @has_every_width(), 0 <= low <= size_bound, 0 <= high <= size_bound
   claim result or every block: Int { not (@shape.has(block) and low <= @shape.size(block) < high) }
 
   proof widths_order_sizes()
@@ -260,7 +261,7 @@ internal fn Misfits.improve_on(
   size: Int,
   alignment: Int,
 ) -> Int {
-  proved require @is_valid(region), 32 <= size <= 1 << 56, room_notes.is_alignment(alignment)
+  proved require @is_valid(region), 32 <= size <= size_bound, room_notes.is_alignment(alignment)
   spec rival_size = if rival == no_block { Int.max_value() } else { number_at(old region, rival) }
   claim @is_valid(region)
   claim every at: Int {
@@ -348,7 +349,7 @@ type Search { size: Int, alignment: Int, best: Int, best_size: Int }
 // Returns a room that no block in the branch exceeds, at the search's alignment.
 fn Misfits.visit(self, edit search: Search, edit region: [u8], node: Int, path: Path) -> Int {
   proved require @shape.matches(region), @shape.has(node), path == @shape.path(node)
-  proved require 32 <= search.size <= 1 << 56, room_notes.is_alignment(search.alignment)
+  proved require 32 <= search.size <= size_bound, room_notes.is_alignment(search.alignment)
   proved require @shape.has_true_notes(region)
   claim @shape.matches(region) and @shape.keeps_links(old region, region)
   claim @shape.lowers_reaches(old region, region, @shape.depth(node))
@@ -412,7 +413,7 @@ fn Misfits.visit(self, edit search: Search, edit region: [u8], node: Int, path: 
 
 // A block can be cut at an address with some alignment only if this is at least that alignment.
 fn own_reach(block: Int, size: Int) -> Int {
-  claim if 0 < block <= 1 << 56 and 32 <= size <= 1 << 56 { result == reach_for(block, size) }
+  claim if 0 < block <= size_bound and 32 <= size <= size_bound { result == reach_for(block, size) }
 
   (block - 1) ^ (block + size - min_block)
 }

@@ -8,6 +8,7 @@ import ./blocks {
   granule, is_parked_at, link_at, min_large_block, no_block, parked_link, set_parked_header,
   set_word, touches, word, word_at,
 }
+import ./proofs/bounds { region_bound }
 
 const small_sizes = min_large_block / granule
 
@@ -44,7 +45,7 @@ pub fn Parked.occupied(self) -> u64 {
 }
 
 internal inline fn Parked.push(edit self, edit region: [u8], block: Int, size: Int) {
-  proved require @is_valid(region), 0 < block <= 1 << 48, 0 <= size < 512, size % 16 == 0
+  proved require @is_valid(region), 0 < block <= region_bound, 0 <= size < 512, size % 16 == 0
   proved require every other: Int {
     if @stacks.has(other) { other + 16 <= block or block + 16 <= other }
   }
@@ -126,7 +127,7 @@ pub spec fn Stacks.stack(self, index: Int) -> [Int] {
 }
 
 spec fn Stacks.pushed(self, index: Int, block: Int) -> Stacks {
-  require 0 <= index < @blocks.size, @blocks.size == 32, 0 <= block <= 1 << 48
+  require 0 <= index < @blocks.size, @blocks.size == 32, 0 <= block <= region_bound
 
   Stacks {
     blocks: @blocks.with_item_at(index, @blocks[index] + [block]),
@@ -136,7 +137,7 @@ spec fn Stacks.pushed(self, index: Int, block: Int) -> Stacks {
 
 spec fn Stacks.removed(self, index: Int, height: Int) -> Stacks {
   require 0 <= index < @blocks.size, 0 <= height < @blocks[index].size
-  require 0 <= @blocks[index][height] <= 1 << 48
+  require 0 <= @blocks[index][height] <= region_bound
 
   Stacks {
     blocks: @blocks.with_item_at(index, @blocks[index].without(height)),
@@ -203,7 +204,7 @@ spec fn Stacks.is_valid(self) -> Bool {
   @blocks.size == 32
     and (every index in 0..32 {
       every height, block in @blocks[index] {
-        0 < block <= 1 << 48
+        0 < block <= region_bound
           and @indexes.get(block) == index
           and every lower in 0..height { @blocks[index][lower] != block }
       }

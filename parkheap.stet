@@ -22,6 +22,7 @@ import ./layout { Layout, State, Tile }
 import ./merges
 import ./misfits { Misfits }
 import ./parked { Parked }
+import ./proofs/bounds { region_bound, size_bound }
 import ./room_notes
 import ./size_lists { ListIndex, SizeLists }
 import ./storage

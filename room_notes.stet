@@ -5,9 +5,10 @@
 // The notes follow the block's item in the unmerged list. Their first word has the bit of each
 // alignment that has a note, so that one write clears them all. Then comes a word for each.
 import ./blocks { differs_only_in, set_word, word, word_at, word_size }
+import ./proofs/bounds { region_bound }
 
-// No region is larger than this.
-pub const max_alignment = 1 << 48
+// No address in a region has a larger alignment.
+pub const max_alignment = region_bound
 
 // Where the notes start and stop, from a block's address.
 pub const start = 6 * word_size

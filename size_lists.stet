@@ -17,6 +17,7 @@ import ./blocks {
 }
 
 import ./proofs/bits { flip_bit_if, lowest_bit_from, set_bit }
+import ./proofs/bounds { size_bound }
 
 const page_size = 4096
 
@@ -140,7 +141,7 @@ inline fn SizeLists.first_among(self, wanted: u64, from: Size) -> ListIndex? {
 pub inline fn next_after(region: [u8], block: Int) -> Int { word(region, block) }
 
 internal inline fn SizeLists.push(edit self, edit region: [u8], list: ListIndex, block: Int) {
-  proved require @is_valid(region), 0 < block <= 1 << 56
+  proved require @is_valid(region), 0 < block <= size_bound
   proved require every other, _ in @members { other + 16 <= block or block + 16 <= other }
   claim @is_valid(region) and @limit == old @limit
   claim identical(@members, (old @members).with_entry(block, Member {

@@ -14,6 +14,7 @@ part proofs/trie
 import ./blocks { free_size, no_block, number_at, set_word, touches, word, word_at, word_size }
 import ./links
 import ./proofs/bits { clear_bit_if, set_bit }
+import ./proofs/bounds { size_bound }
 
 // The table of bins is in the region, at `table`. `occupied` has a bit for each bin with a block.
 pub type Trie { table: Int, occupied: [u64; 13], pub readonly shape: ProofOnly<Shape> }
@@ -38,13 +39,13 @@ pub fn table_size(region_size: Size) -> Int {
 
 // The number of a size's low bits that its bin doesn't settle.
 inline fn low_bits(size: Int) -> Int {
-  claim if 0 <= size <= 1 << 56 { result == root_bit(bin_for(size)) }
+  claim if 0 <= size <= size_bound { result == root_bit(bin_for(size)) }
 
   max(size.bit_width() - 5, 4)
 }
 
 inline fn bin_of(size: Int) -> Int {
-  claim if 0 <= size <= 1 << 56 { result == bin_for(size) }
+  claim if 0 <= size <= size_bound { result == bin_for(size) }
 
   (low_bits(size) - 4) * 16 + (size >> low_bits(size))
 }
@@ -129,7 +130,7 @@ inline fn Trie.slot_for_size(self, region: [u8], size: Int) -> (Int, Int) {
 
 inline fn side_at(size: Int, bit: Int) -> Int {
   claim 0 <= result <= 1 and 0 <= bit
-  claim if 0 <= size <= 1 << 56 and bit < 60 {
+  claim if 0 <= size <= size_bound and bit < 60 {
     prefix(size, bit) == 2 * prefix(size, bit + 1) + result
   }
 
@@ -199,7 +200,7 @@ inline fn Trie.leaf_below(self, region: [u8], node: Int) -> Int {
 
 // Returns no_block if none is large enough.
 internal inline fn Trie.smallest_from(self, region: [u8], size: Int) -> Int {
-  proved require @is_valid(region), 0 <= size <= 1 << 56
+  proved require @is_valid(region), 0 <= size <= size_bound
   claim result == no_block or (@shape.has(result) and @shape.size(result) >= size)
   claim every block: Int {
     if @shape.has(block) and @shape.size(block) >= size {
@@ -253,7 +254,7 @@ inline fn Trie.first_occupied_from(self, bin: Int) -> Int? {
 // The answer is either on the path that the size spells, or in the last branch that leaves that
 // path to the right.
 inline fn Trie.smallest_in_bin_from(self, region: [u8], root: Int, size: Int) -> Int {
-  proved require @is_valid(region), 0 <= size <= 1 << 56
+  proved require @is_valid(region), 0 <= size <= size_bound
   proved require @shape.is_node(root)
     and @shape.bin(root) == bin_for(size)
     and @shape.bit(root) == root_bit(bin_for(size))

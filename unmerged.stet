@@ -2,6 +2,7 @@
 // size_lists.stet have lists of their own.
 import ./blocks { no_block, touches, word, word_at, word_size }
 import ./links
+import ./proofs/bounds { size_bound }
 
 // Where a block keeps its item in the list (links.stet), after the words that the tries use.
 const item_offset = 4 * word_size
@@ -28,7 +29,7 @@ internal fn Unmerged.first(self, region: [u8]) -> Int? {
 }
 
 internal inline fn Unmerged.push(edit self, edit region: [u8], block: Int) {
-  proved require @is_valid(region), @slot + 8 <= block <= 1 << 56
+  proved require @is_valid(region), @slot + 8 <= block <= size_bound
   proved require every other: Int {
     if @has(other) { other + 48 <= block or block + 48 <= other }
   }
@@ -91,7 +92,7 @@ pub spec fn Unmerged.owns(self, at: Int) -> Bool {
 pub spec fn Unmerged.is_valid(self, region: [u8]) -> Bool {
   opaque
   head = word_at(region, @slot)
-  0 <= @slot <= 1 << 56
+  0 <= @slot <= size_bound
     and (head == no_block or (@has(head - 32) and word_at(region, head + 8) == @slot))
     and (every block: Int {
       if @has(block) { @is_linked(region, block) }
@@ -113,7 +114,7 @@ spec fn Unmerged.leads_to(self, item: Int, block: Int) -> Bool {
 
 spec fn Unmerged.is_linked(self, region: [u8], block: Int) -> Bool {
   (next, back) = (word_at(region, block + 32), word_at(region, block + 40))
-  @slot + 8 <= block <= 1 << 56
+  @slot + 8 <= block <= size_bound
     and @leads_to(word_at(region, @slot), block)
     and (next == no_block
       or (@has(next - 32)
@@ -124,7 +125,7 @@ spec fn Unmerged.is_linked(self, region: [u8], block: Int) -> Bool {
 }
 
 pub proof fn Unmerged.starts_valid(self, region: [u8]) {
-  require 0 <= @slot <= 1 << 56,
+  require 0 <= @slot <= size_bound,
     word_at(region, @slot) == no_block,
     every block: Int { not @has(block) }
   claim @is_valid(region)

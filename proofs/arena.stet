@@ -53,7 +53,7 @@ spec fn View.has_tables(self) -> Bool {
     and @misfits.shape.table_end() + 8 <= @layout.first
     and @trie.shape.max_size == @region.size
     and @misfits.shape.max_size == @region.size
-    and @region.size <= 1 << 48
+    and @region.size <= region_bound
     and (@layout.end == @layout.first or @layout.end - 8 <= @region.size)
 }
 
@@ -350,7 +350,7 @@ proof fn View.has_block(self, block: Int) {
 // Searches
 
 spec fn is_request(block_size: Int, alignment: Int) -> Bool {
-  32 <= block_size <= 1 << 56 and block_size % 16 == 0 and room_notes.is_alignment(alignment)
+  32 <= block_size <= size_bound and block_size % 16 == 0 and room_notes.is_alignment(alignment)
 }
 
 // A search may move free blocks between lists, but nothing else.
@@ -392,7 +392,7 @@ proof fn View.lists_every_free_block(self) {
     and @misfits.has_every_width()
   claim @lists_agree() and @trie_agrees() and @misfits_agree()
   claim every block: Int {
-    if @layout.has(block) { @layout.is_placed(block) and block <= 1 << 56 }
+    if @layout.has(block) { @layout.is_placed(block) and block <= size_bound }
   }
 
   claim every list in 0..2048 {

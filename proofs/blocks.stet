@@ -99,7 +99,9 @@ pub proof fn word_to_byte(before: [u8], after: [u8], at: Int, i: Int) {
 
 // A block whose words are the same has the same first `count` bytes.
 pub proof fn same_bytes(before: [u8], after: [u8], block: Int, size: Int, count: Int) {
-  require before.size == after.size, before.size <= 1 << 48, same_words(before, after, block, size)
+  require before.size == after.size,
+    before.size <= region_bound,
+    same_words(before, after, block, size)
   require 0 <= block, size % 16 == 0, 0 <= count <= size - 8, block + size - 8 <= before.size
   claim after[block..block + count] == before[block..block + count]
   claim bytes_at(after, block, count) == bytes_at(before, block, count)
@@ -108,7 +110,7 @@ pub proof fn same_bytes(before: [u8], after: [u8], block: Int, size: Int, count:
 }
 
 proof fn header_has_both(number: Int, flags: Int) {
-  require 0 <= number <= 1 << 58, 0 <= flags < 16
+  require 0 <= number <= header_bound, 0 <= flags < 16
   claim number_in((number <<% 4) | flags) == number and flags_in((number <<% 4) | flags) == flags
 }
 
@@ -117,7 +119,7 @@ pub proof fn start_map_survives(before: [u8], after: [u8], map_size: Int) {
     before.size <= 128 * map_size,
     map_size <= before.size,
     map_size % 8 == 0,
-    before.size <= 1 << 56
+    before.size <= size_bound
   require every at: Int {
     if at + 8 <= map_size { word_at(after, at) == word_at(before, at) }
   }

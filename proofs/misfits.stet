@@ -40,7 +40,7 @@ pub spec fn width_of(size: Int) -> Int {
 
   claim 0 <= result <= 57
 
-  if 0 <= size <= 1 << 56 { size.bit_width() } else { 0 }
+  if 0 <= size <= size_bound { size.bit_width() } else { 0 }
 }
 
 spec fn least_size(width: Int) -> Int {
@@ -53,7 +53,11 @@ spec fn reach_for(block: Int, size: Int) -> Int {
 
   claim result <= Int.max_value()
 
-  if 0 < block <= 1 << 56 and 32 <= size <= 1 << 56 { (block - 1) ^ (block + size - 32) } else { 0 }
+  if 0 < block <= size_bound and 32 <= size <= size_bound {
+    (block - 1) ^ (block + size - 32)
+  } else {
+    0
+  }
 }
 
 // How many of a block's bytes its branches and reach take.
@@ -91,7 +95,7 @@ pub spec fn Shape.reads(self, at: Int) -> Bool {
 }
 
 pub spec fn Shape.has_room_for(self, block: Int, size: Int) -> Bool {
-  @table_end() + 8 <= block <= 1 << 56
+  @table_end() + 8 <= block <= size_bound
     and block % 16 == 0
     and 32 <= size <= @max_size
     and every other: Int {
@@ -165,7 +169,7 @@ pub spec fn Misfits.has_no_roots(self) -> Bool { @occupied == 0 }
 pub spec fn Misfits.has_every_width(self) -> Bool {
   every block: Int {
     if @shape.has(block) {
-      has_bit(@occupied, @shape.width(block)) and 0 <= @shape.size(block) <= 1 << 56
+      has_bit(@occupied, @shape.width(block)) and 0 <= @shape.size(block) <= size_bound
     }
   }
 }
@@ -199,10 +203,10 @@ spec fn Shape.matches(self, region: [u8]) -> Bool {
 }
 
 spec fn Shape.is_spaced(self) -> Bool {
-  0 < @table <= 1 << 56
-    and 0 <= @max_size <= 1 << 56
+  0 < @table <= size_bound
+    and 0 <= @max_size <= size_bound
     and (every block: Int {
-      if @has(block) { @table_end() + 8 <= block <= 1 << 56 }
+      if @has(block) { @table_end() + 8 <= block <= size_bound }
     })
     and every a: Int {
       every b: Int {
@@ -342,8 +346,8 @@ spec fn Path.covers(self, block: Int, size: Int) -> Bool {
       and (@lowest >= 512) == (size >= 512)
   }
 
-  0 < block <= 1 << 56
-    and 32 <= size <= 1 << 56
+  0 < block <= size_bound
+    and 32 <= size <= size_bound
     and @span >= 16
     and @span.is_power_of_two()
     and @next_bit >= 16
@@ -685,7 +689,7 @@ proof fn new_reach_keeps_shape(shape: Shape, before: [u8], after: [u8], node: In
 // Edits
 
 pub proof fn Misfits.starts_valid(self, region: [u8], table: Int, max_size: Size) {
-  require @is_new(table, max_size), 0 < table <= 1 << 56
+  require @is_new(table, max_size), 0 < table <= size_bound
   require every at in table..@shape.table_end() { word_at(region, at) == 0 }
   claim @is_valid(region)
 }

@@ -84,7 +84,7 @@ spec fn is_linked(region: [u8], heads: [Int], members: SpecMap<Int, Member>, blo
   list = members[block].list
   next = word_at(region, block)
   back = word_at(region, block + 8)
-  0 < block <= 1 << 56
+  0 < block <= size_bound
     and 0 <= list < heads.size
     and leads_to(members, heads[list], block)
     and (next == no_block

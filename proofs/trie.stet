@@ -35,7 +35,7 @@ pub spec fn bin_for(size: Int) -> Int {
 
   claim result >= 0
 
-  if 0 <= size <= 1 << 56 {
+  if 0 <= size <= size_bound {
     (max(size.bit_width() - 5, 4) - 4) * 16 + (size >> max(size.bit_width() - 5, 4))
   } else {
     0
@@ -46,7 +46,7 @@ spec fn root_bit(bin: Int) -> Int { max(bin / 16 + 3, 4) }
 
 spec fn prefix(size: Int, bit: Int) -> Int {
   opaque
-  if 0 <= size <= 1 << 56 and 0 <= bit <= 60 { size >> bit } else { 0 }
+  if 0 <= size <= size_bound and 0 <= bit <= 60 { size >> bit } else { 0 }
 }
 
 // The words that the trie may write.
@@ -56,7 +56,7 @@ pub spec fn Shape.owns(self, at: Int) -> Bool {
 }
 
 pub spec fn Shape.has_room_for(self, block: Int, size: Int) -> Bool {
-  @table_end() + 8 <= block <= 1 << 56 and 0 <= size <= @max_size and every other: Int {
+  @table_end() + 8 <= block <= size_bound and 0 <= size <= @max_size and every other: Int {
     if @has(other) { other + 40 <= block or block + 40 <= other }
   }
 }
@@ -113,7 +113,7 @@ pub spec fn Trie.is_valid(self, region: [u8]) -> Bool {
 }
 
 spec fn Shape.matches(self, region: [u8]) -> Bool {
-  0 <= @max_size <= 1 << 56
+  0 <= @max_size <= size_bound
     and @is_spaced()
     and (every bin in 0..=bin_for(@max_size) { @has_right_root(region, bin) })
     and (every block: Int {
@@ -406,7 +406,7 @@ proof fn Shape.leftmost_leads_below(self, region: [u8], node: Int, top: Int) {
 // Edits
 
 pub proof fn Trie.starts_valid(self, region: [u8], table: Int, max_size: Size) {
-  require @is_new(table, max_size), 0 < table <= 1 << 56
+  require @is_new(table, max_size), 0 < table <= size_bound
   require every at in table..@shape.table_end() { word_at(region, at) == 0 }
   claim @is_valid(region)
 }
@@ -467,10 +467,10 @@ spec fn Shape.is_slot(self, slot: Int) -> Bool {
 }
 
 spec fn Shape.is_spaced(self) -> Bool {
-  0 < @table <= 1 << 56
+  0 < @table <= size_bound
     and bin_for(@max_size) < 13 * 64
     and (every block: Int {
-      if @has(block) { @table_end() + 8 <= block <= 1 << 56 }
+      if @has(block) { @table_end() + 8 <= block <= size_bound }
     })
     and every a: Int {
       every b: Int {
