@@ -369,7 +369,7 @@ fn Arena.add_unmerged(edit self, block: Int, size: Int) {
 inline fn Arena.add_to_lists(edit self, block: Int, size: Int, is_unmerged: Bool) {
   proved require @is_sound(),
     @is_ready(block, size, is_unmerged),
-    flags_at(@region, block) < 8,
+    not says_misfit(@region, block),
     size < @lists.limit
   claim @changes_state(old self, block, free_state(is_unmerged)) and identical(@parked, old @parked)
 
@@ -394,7 +394,7 @@ inline fn Arena.add_to_lists(edit self, block: Int, size: Int, is_unmerged: Bool
 inline fn Arena.add_to_trie(edit self, block: Int, size: Int, is_unmerged: Bool) {
   proved require @is_sound(),
     @is_ready(block, size, is_unmerged),
-    flags_at(@region, block) < 8,
+    not says_misfit(@region, block),
     size >= @lists.limit
   claim @changes_state(old self, block, free_state(is_unmerged)) and identical(@parked, old @parked)
 

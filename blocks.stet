@@ -80,10 +80,10 @@ pub fn copy_bytes(edit region: [u8], from: Int, to: Int, count: Int) {
 }
 
 pub inline fn has_flag(region: [u8], block: Int, flag: Int) -> Bool {
-  claim if flag == live_flag { result == (flags_at(region, block) % 2 == 1) }
-  claim if flag == free_flag { result == (flags_at(region, block) % 4 >= 2) }
-  claim if flag == unmerged_flag { result == (flags_at(region, block) % 8 >= 4) }
-  claim if flag == misfit_flag { result == (flags_at(region, block) >= 8) }
+  claim if flag == live_flag { result == says_live(region, block) }
+  claim if flag == free_flag { result == says_free(region, block) }
+  claim if flag == unmerged_flag { result == says_unmerged(region, block) }
+  claim if flag == misfit_flag { result == says_misfit(region, block) }
 
   (word(region, block - word_size) & flag) != 0
 }
@@ -142,7 +142,7 @@ pub inline fn set_footer(edit region: [u8], block: Int, size: Int) {
 }
 
 pub inline fn is_merged(region: [u8], block: Int) -> Bool {
-  claim result == (flags_at(region, block) % 8 is 2 | 3)
+  claim result == says_merged(region, block)
 
   (word(region, block - word_size) & (free_flag | unmerged_flag)) == free_flag
 }
@@ -150,13 +150,8 @@ pub inline fn is_merged(region: [u8], block: Int) -> Bool {
 // Returns the block that ends where this one starts, if it's merged. The word that should be its
 // footer may be a caller's data, so it's believed only if a real header agrees with it.
 pub inline fn merged_block_before(region: [u8], block: Int) -> Int? {
-  spec footer = word_at(region, block - 16)
-  claim if result is some(before) { before == block - footer }
-  claim (result is not none)
-    == (0 < footer < block
-      and starts_at(region, block - footer)
-      and flags_at(region, block - footer) % 8 is 2 | 3
-      and number_at(region, block - footer) == footer)
+  claim (result is not none) == follows_footer(region, block)
+  claim if result is some(before) { before == block - word_at(region, block - 16) }
 
   size = word(region, block - 2 * word_size)
   if not 0 < size < block { return none }

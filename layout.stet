@@ -1,6 +1,7 @@
 // The blocks of a region, as claims see them. None of this is compiled.
 import ./blocks {
-  fits, flags_at, gap_to, is_parked_at, number_at, size_with_header, starts_at, word_at,
+  fits, gap_to, is_free_at, is_live_at, is_parked_at, number_at, says_unmerged, size_with_header,
+  starts_at, word_at,
 }
 import ./proofs/bounds { layout_bound, size_bound }
 
@@ -110,17 +111,15 @@ pub spec fn Layout.is_written_in(self, region: [u8]) -> Bool {
 }
 
 pub spec fn Layout.describes(self, region: [u8], block: Int, tile: Tile) -> Bool {
-  (number, flags) = (number_at(region, block), flags_at(region, block))
   match tile.state {
     :absent | :held => true
     :live(asked) =>
-      flags == 1 and number == asked and asked >= 0 and tile.size == size_with_header(asked)
+      is_live_at(region, block, asked) and asked >= 0 and tile.size == size_with_header(asked)
     :parked => is_parked_at(region, block, tile.size)
-    :merged => (flags == 2 or flags == 10)
-      and number == tile.size
+    :merged => is_free_at(region, block, tile.size, is_unmerged: false)
       and (block + tile.size == @end or word_at(region, block + tile.size - 16) == tile.size)
-    :unmerged => (flags == 6 or flags == 14) and number == tile.size and tile.size >= 512
-    :waiting(_) => flags % 8 >= 4 and number == tile.size
+    :unmerged => is_free_at(region, block, tile.size, is_unmerged: true) and tile.size >= 512
+    :waiting(_) => says_unmerged(region, block) and number_at(region, block) == tile.size
   }
 }
 

@@ -15,8 +15,8 @@ part proofs/arena, proofs/parkheap, proofs/resizing
 import ./blocks {
   asked_size, block_size_for, bytes_at, fits, flags_at, free_flag, free_size, gap_to, granule,
   has_flag, live_flag, min_block, min_large_block, misfit_flag, no_block, number_at, padding,
-  same_bytes, same_words, set_header, size_with_header, starts_at, touches, unmerged_flag, word_at,
-  word_size,
+  same_bytes, same_words, says_misfit, set_header, size_with_header, starts_at, touches,
+  unmerged_flag, word_at, word_size,
 }
 import ./layout { Layout, State, Tile }
 import ./merges
@@ -122,7 +122,7 @@ pub inline fn ParkHeap.allocate(edit self, size: Int, alignment: Int = 16) -> In
   claim if is_reuse {
     succeeds
       and @parked_for(size) + [result] == before.parked_for(size)
-      and (every other in 0..=488 {
+      and (every other in 0..=small_limit {
         size_with_header(other) == needed or @parked_for(other) == before.parked_for(other)
       })
       and identical(@arena.layout, was.with_state(result, :held).with_state(result, :live(size)))
@@ -285,14 +285,14 @@ pub inline fn ParkHeap.free(edit self, address: Int) fails NotLive {
   claim not @is_live(address)
     and every other: Int { other == address or @keeps_block(before, other) }
   claim if succeeds {
-    state: State = if before.contents(address).size <= 488 { :parked } else { :unmerged }
+    state: State = if before.contents(address).size <= small_limit { :parked } else { :unmerged }
     identical(@arena.layout, was.with_state(address, :held).with_state(address, state))
   }
 
   claim identical(self, ParkHeap { ..before, arena: @arena, usage: @usage })
 
   // A small block goes on top of the parked ones of its size.
-  claim every request in 0..=488 {
+  claim every request in 0..=small_limit {
     is_its_size = succeeds and size_with_header(request) == was.size(address)
     @parked_for(request)
       == if is_its_size {

@@ -63,7 +63,8 @@ pub fn free_twice(edit heap: ParkHeap, size: Size) -> Bool {
   false
 }
 
-// Small blocks come back in the opposite order to the one that they were freed in.
+// Small blocks, of up to 488 bytes, come back in the opposite order to the one that they were freed
+// in.
 pub fn free_two_and_allocate_two(
   edit heap: ParkHeap,
   first: Int,

@@ -1,6 +1,10 @@
 // The terms that parkheap.stet's claims are written in. None of this is compiled.
 part of parkheap
 
+// The largest small request, whose block is 496 bytes with its header. Claims don't use
+// `max_small_request`, so that a change to that breaks a proof.
+const small_limit = 488
+
 // Terms and lemmas for a caller's own claims
 
 // Whether `allocate` or `resize` has returned this address, and its block is still there.
@@ -50,7 +54,10 @@ pub proof fn ParkHeap.parked_blocks_are_listed(self, block: Int, size: Size) {
 
 // Whether the request is small, and the top parked block of its size has the alignment.
 spec fn ParkHeap.can_reuse(self, size: Int, alignment: Int) -> Bool {
-  size <= 488 and alignment > 0 and @parked_for(size).last() is some(last) and last % alignment == 0
+  size <= small_limit
+    and alignment > 0
+    and @parked_for(size).last() is some(last)
+    and last % alignment == 0
 }
 
 spec fn ParkHeap.has_cut_best_fit(
@@ -68,7 +75,7 @@ spec fn ParkHeap.has_cut_best_fit(
 }
 
 spec fn ParkHeap.keeps_parked_order(self, before: ParkHeap) -> Bool {
-  every size in 0..=488 {
+  every size in 0..=small_limit {
     parked.begins_with(@parked_for(size), before.parked_for(size))
   }
 }
@@ -120,7 +127,7 @@ spec fn ParkHeap.has_stayed(self, before: ParkHeap, address: Int, size: Int) -> 
 
 // Like `keeps_parked_order`, but the blocks that were parked in `low..high` may have gone.
 spec fn ParkHeap.keeps_parked_order_outside(self, before: ParkHeap, low: Int, high: Int) -> Bool {
-  every size in 0..=488 {
+  every size in 0..=small_limit {
     parked.begins_with(@parked_for(size), parked.outside(before.parked_for(size), low, high))
   }
 }
@@ -130,7 +137,7 @@ spec fn ParkHeap.has_freed(self, before: ParkHeap, address: Int) -> Bool {
   asked = before.arena.layout.asked(address)
   @arena.layout.tile(address)
       == layout.remainder(before.arena.layout.size(address), is_unmerged: true)
-    and (asked > 488 or @parked_for(asked).last() == address)
+    and (asked > small_limit or @parked_for(asked).last() == address)
 }
 
 spec fn ParkHeap.has_moved_to_parked(

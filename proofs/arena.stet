@@ -116,7 +116,7 @@ spec fn View.unmerged_agree(self, moving: Int) -> Bool {
 
 spec fn View.flags_agree(self, region: [u8]) -> Bool {
   every block: Int {
-    if @layout.is_free(block) { (flags_at(region, block) >= 8) == @misfits.shape.has(block) }
+    if @layout.is_free(block) { says_misfit(region, block) == @misfits.shape.has(block) }
   }
 }
 
@@ -341,7 +341,7 @@ proof fn View.has_block(self, block: Int) {
     and @layout.describes(@region, block, @layout.tile(block))
   claim if @layout.has(block) { @layout.is_placed(block) and @layout.is_followed(block) }
   claim if @layout.state(block) is :merged { @layout.has_no_merged_neighbor(block) }
-  claim if @layout.is_free(block) { (flags_at(@region, block) >= 8) == @misfits.shape.has(block) }
+  claim if @layout.is_free(block) { says_misfit(@region, block) == @misfits.shape.has(block) }
   claim if @layout.has(block) { @is_sound_but(block) }
 
   @layout.has_block(@region, block)
@@ -504,11 +504,7 @@ proof fn View.footer_finds_merged_block(self, block: Size) {
   require @is_sound_but(no_block), @layout.has(block), not @layout.has_any(:held)
 
   spec footer = word_at(@region, block - 16)
-  spec is_confirmed = 0 < footer < block
-    and starts_at(@region, block - footer)
-    and flags_at(@region, block - footer) % 8 is 2 | 3
-    and number_at(@region, block - footer) == footer
-  claim if is_confirmed {
+  claim if blocks.follows_footer(@region, block) {
     @layout.tile(block - footer) == Tile { size: footer, state: :merged }
   } else {
     not @layout.has_merged_before(block)

@@ -1,8 +1,13 @@
 // The terms in which claims describe a region. They go by words, and leave bytes to the lemmas
 // here.
+//
+// Claims have their own copies of the format's numbers, so that a change to one of the code's
+// constants breaks a proof. They write four sizes plainly: 8 is a word or a header, 16 is a
+// granule, 32 is the smallest block that's given out, and 512 is the smallest large one.
 part of blocks
 
-pub spec fn size_with_header(request: Int) -> Int { max((request + 23) / 16 * 16, 32) }
+// A request and its header, rounded up to a granule.
+pub spec fn size_with_header(request: Int) -> Int { max((request + 8 + 15) / 16 * 16, 32) }
 
 // How far it is from a block to the first address with this alignment.
 pub spec fn gap_to(block: Int, alignment: Int) -> Int {
@@ -44,13 +49,6 @@ pub spec fn number_at(region: [u8], block: Int) -> Int { number_in(word_at(regio
 
 pub spec fn flags_at(region: [u8], block: Int) -> Int { flags_in(word_at(region, block - 8)) }
 
-pub spec fn is_parked_at(region: [u8], block: Int, size: Int) -> Bool {
-  number = number_at(region, block)
-  flags_at(region, block) == 4 and number >= 0 and number % 512 == size
-}
-
-pub spec fn link_at(region: [u8], block: Int) -> Int { number_at(region, block) / 512 }
-
 pub spec fn number_in(header: Int) -> Int {
   opaque
   header >> 4
@@ -64,6 +62,52 @@ pub spec fn flags_in(header: Int) -> Int {
   header & 15
 }
 
+// The flags are worth 1 for live, 2 for free, 4 for unmerged and 8 for a misfit.
+
+pub spec fn says_live(region: [u8], block: Int) -> Bool { flags_at(region, block) % 2 == 1 }
+
+pub spec fn says_free(region: [u8], block: Int) -> Bool { flags_at(region, block) % 4 >= 2 }
+
+pub spec fn says_unmerged(region: [u8], block: Int) -> Bool { flags_at(region, block) % 8 >= 4 }
+
+pub spec fn says_misfit(region: [u8], block: Int) -> Bool { flags_at(region, block) >= 8 }
+
+pub spec fn says_merged(region: [u8], block: Int) -> Bool {
+  says_free(region, block) and not says_unmerged(region, block)
+}
+
+// A live block has no other flag.
+pub spec fn is_live_at(region: [u8], block: Int, asked: Int) -> Bool {
+  flags_at(region, block) == 1 and number_at(region, block) == asked
+}
+
+// A free block may be a misfit or not.
+pub spec fn is_free_at(region: [u8], block: Int, size: Int, is_unmerged: Bool) -> Bool {
+  says_free(region, block)
+    and not says_live(region, block)
+    and says_unmerged(region, block) == is_unmerged
+    and number_at(region, block) == size
+}
+
+// A parked block has only the unmerged flag. Its size is below 512, and its link is above that.
+pub spec fn is_parked_at(region: [u8], block: Int, size: Int) -> Bool {
+  number = number_at(region, block)
+  flags_at(region, block) == 4 and number >= 0 and number % 512 == size
+}
+
+pub spec fn link_at(region: [u8], block: Int) -> Int { number_at(region, block) / 512 }
+
+// Whether the word before a block's header leads to a real header, of a merged block that ends
+// here.
+pub spec fn follows_footer(region: [u8], block: Int) -> Bool {
+  footer = word_at(region, block - 16)
+  0 < footer < block
+    and starts_at(region, block - footer)
+    and says_merged(region, block - footer)
+    and number_at(region, block - footer) == footer
+}
+
+// A byte of the start map has a bit for each of 8 granules, so it covers 128 bytes.
 pub spec fn starts_at(region: [u8], address: Int) -> Bool {
   opaque
 
