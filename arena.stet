@@ -142,8 +142,8 @@ inline fn Arena.remove_parked(edit self, block: Int) -> Int {
 inline fn Arena.pop_listed(edit self, list: ListIndex) -> Int {
   proved require @is_sound(), @lists.head_of(list) != no_block
   claim result == (old self).lists.head_of(list) and (old self).layout.is_free(result)
-  claim (old self).layout.size(result) == list / 4 * 16
-    and ((old self).layout.state(result) is :unmerged) == (list % 2 == 0)
+  claim (old self).layout.size(result) == size_lists.size_of_list(list)
+    and ((old self).layout.state(result) is :unmerged) == is_unmerged_list(list)
   claim @changes_state(old self, result, :held) and identical(@region, old @region)
   claim identical(@lists.members, (old self).lists.members.without(result))
 
@@ -403,7 +403,7 @@ inline fn Arena.add_to_trie(edit self, block: Int, size: Int, is_unmerged: Bool)
   spec start = @view()
   proof unfold start.is_sound_but(block)
   @trie.insert(edit @region, block, size)
-  proof start.survives(@region, :trie, block, block, block + 32)
+  proof start.survives(@region, :trie, block, block, block + trie.links_stop)
   @layout = proof_only(@layout.with_state(block, free_state(is_unmerged)))
   proof {
     start.layout.relabeling_is_sound(@region, block, free_state(is_unmerged))
@@ -426,7 +426,13 @@ inline fn Arena.list_if_unmerged(edit self, block: Int, is_unmerged: Bool) {
 
   if is_unmerged {
     @unmerged.push(edit @region, block)
-    proof start.survives(@region, :unmerged, block, block + 32, block + 48)
+    proof start.survives(
+      @region,
+      :unmerged,
+      block,
+      block + unmerged.next_link,
+      block + unmerged.item_stop,
+    )
   }
 }
 

@@ -170,7 +170,7 @@ fn Arena.take_unmerged(edit self, edit batch: [Int], taken: Size) -> Size {
     }
 
     // The size lists have been emptied of unmerged blocks, so any that are left are in the tries.
-    invariant count == batch.size or @lists_no_unmerged_before(2048)
+    invariant count == batch.size or @lists_no_unmerged_before(list_count)
 
     proof @view().lists_every_unmerged_block()
     block = @unmerged.first(@region) else break

@@ -113,7 +113,8 @@ internal inline fn Parked.remove(edit self, edit region: [u8], block: Int, size:
 
 // What it means for the stacks to be right.
 
-// `blocks` lists each stack from the bottom, and `indexes` says which stack each block is in.
+// `blocks` lists each stack from the bottom, and `indexes` says which stack each block is in. There
+// are 32 stacks, one for each multiple of 16 below 512.
 pub spec data Stacks { blocks: List<List<Int>>, indexes: SpecMap<Int, Int> }
 
 spec fn no_blocks() -> List<Int> { [] }

@@ -24,7 +24,7 @@ import ./misfits { Misfits }
 import ./parked { Parked }
 import ./proofs/bounds { region_bound, size_bound }
 import ./room_notes
-import ./size_lists { ListIndex, SizeLists }
+import ./size_lists { ListIndex, SizeLists, is_unmerged_list, list_count }
 import ./storage
 import ./trie { Trie }
 import ./unmerged { Unmerged }

@@ -95,10 +95,12 @@ internal inline fn SizeLists.first_from(self, list: ListIndex) -> ListIndex? {
 internal fn SizeLists.first_unmerged_from(self, from: Size) -> ListIndex? {
   proved require @has_valid_bits()
   claim if result is some(list) {
-    list >= from and list % 2 == 0 and @head_of(list) != no_block
+    list >= from and is_unmerged_list(list) and @head_of(list) != no_block
   }
 
-  claim every list in from..(result else max_lists) { list % 2 == 1 or @head_of(list) == no_block }
+  claim every list in from..(result else max_lists) {
+    not is_unmerged_list(list) or @head_of(list) == no_block
+  }
 
   @first_among(unmerged_lists, from)
 }
@@ -108,7 +110,7 @@ internal inline fn SizeLists.first_for_alignment(self, alignment: Int, from: Siz
   proved require @has_valid_bits()
   claim if result is some(list) { list >= from and @head_of(list) != no_block }
   claim every list in from..(result else max_lists) {
-    @head_of(list) == no_block or (alignment >= 4096 and list % 4 < 2)
+    @head_of(list) == no_block or (alignment >= 4096 and not is_page_list(list))
   }
 
   @first_among(if alignment >= page_size { page_lists } else { all_lists }, from)

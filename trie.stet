@@ -16,7 +16,8 @@ import ./links
 import ./proofs/bits { clear_bit_if, set_bit }
 import ./proofs/bounds { size_bound }
 
-// The table of bins is in the region, at `table`. `occupied` has a bit for each bin with a block.
+// The table of bins is in the region, at `table`. `occupied` has a bit for each bin with a block,
+// and 13 words are enough for the bins of every size.
 pub type Trie { table: Int, occupied: [u64; 13], pub readonly shape: ProofOnly<Shape> }
 
 pub fn Trie.new(table: Int, region_size: Size) -> Trie {
@@ -163,7 +164,8 @@ internal inline fn Trie.remove(edit self, edit region: [u8], block: Int, size: I
 // begins with the same bits.
 fn Trie.replace_node(edit self, edit region: [u8], node: Int) {
   proved require @is_valid(region), @shape.has(node)
-  proved require word_at(region, node + 16) != no_block or word_at(region, node + 24) != no_block
+  proved require word_at(region, node + left_link) != no_block
+    or word_at(region, node + right_link) != no_block
   claim @is_valid(region) and @shape.drops((old self).shape, node)
   claim every at: Int {
     (old self).shape.owns(at) or word_at(region, at) == word_at(old region, at)
@@ -186,7 +188,8 @@ inline fn Trie.leaf_below(self, region: [u8], node: Int) -> Int {
   proved require @is_valid(region), @shape.is_node(node)
   claim @shape.is_node(result) and @shape.shares_prefix(result, node)
   claim result == node or @shape.bit(result) < @shape.bit(node)
-  claim word_at(region, result + 16) == no_block and word_at(region, result + 24) == no_block
+  claim word_at(region, result + left_link) == no_block
+    and word_at(region, result + right_link) == no_block
 
   var leaf = node
   while leftmost_branch(region, leaf) != no_block {

@@ -31,7 +31,7 @@ internal fn Unmerged.first(self, region: [u8]) -> Int? {
 internal inline fn Unmerged.push(edit self, edit region: [u8], block: Int) {
   proved require @is_valid(region), @slot + 8 <= block <= size_bound
   proved require every other: Int {
-    if @has(other) { other + 48 <= block or block + 48 <= other }
+    if @has(other) { other + item_stop <= block or block + item_stop <= other }
   }
 
   claim @is_valid(region) and @slot == old @slot
@@ -39,13 +39,17 @@ internal inline fn Unmerged.push(edit self, edit region: [u8], block: Int) {
   claim every at: Int { @owns(at) or word_at(region, at) == word_at(old region, at) }
 
   spec (before, first, head) = (self, region, word_at(region, @slot))
-  @members = proof_only(@members.with_entry(block, Member { age: @age(head - 32) + 1 }))
+  @members = proof_only(@members.with_entry(block, Member { age: @age(head - next_link) + 1 }))
   links.push(edit region, @slot, block + item_offset)
   prove every other: Int {
     if before.has(other) {
-      word_at(region, other + 32) == word_at(first, other + 32)
-        and word_at(region, other + 40)
-          == if other + 32 == head { block + 32 } else { word_at(first, other + 40) }
+      word_at(region, other + next_link) == word_at(first, other + next_link)
+        and word_at(region, other + back_link)
+          == if other + next_link == head {
+            block + next_link
+          } else {
+            word_at(first, other + back_link)
+          }
     }
   }
 }
@@ -59,22 +63,28 @@ internal inline fn Unmerged.remove(edit self, edit region: [u8], block: Int) {
   }
 
   spec (before, first, next, back) =
-    (self, region, word_at(region, block + 32), word_at(region, block + 40))
+    (self, region, word_at(region, block + next_link), word_at(region, block + back_link))
   prove @is_linked(region, block)
   links.unlink(edit region, block + item_offset)
   @members = proof_only(@members.without(block))
   prove word_at(region, @slot) == if back == @slot { next } else { word_at(first, @slot) }
   prove every other: Int {
     if before.has(other) {
-      word_at(region, other + 32)
-          == (if other + 32 == back { next } else { word_at(first, other + 32) })
-        and word_at(region, other + 40)
-          == if other + 32 == next { back } else { word_at(first, other + 40) }
+      word_at(region, other + next_link)
+          == (if other + next_link == back { next } else { word_at(first, other + next_link) })
+        and word_at(region, other + back_link)
+          == if other + next_link == next { back } else { word_at(first, other + back_link) }
     }
   }
 }
 
 // What it means for the list to be right.
+
+// Where a block's item has its two links, and where it stops. The list's links point at items, so
+// taking `next_link` from one gives its block.
+pub const next_link = 32
+pub const back_link = 40
+pub const item_stop = 48
 
 // The ages fall from the list's head to its end, so no member can be in a loop that's cut off.
 spec data Member { age: Int }
@@ -85,43 +95,44 @@ spec fn Unmerged.age(self, block: Int) -> Int { @members.get(block)?.age else 0 
 
 // The words that the list may write.
 pub spec fn Unmerged.owns(self, at: Int) -> Bool {
-  touches(at, @slot, @slot + 8)
-    or any block: Int { @has(block) and touches(at, block + 32, block + 48) }
+  touches(at, @slot, @slot + 8) or any block: Int {
+    @has(block) and touches(at, block + next_link, block + item_stop)
+  }
 }
 
 pub spec fn Unmerged.is_valid(self, region: [u8]) -> Bool {
   opaque
   head = word_at(region, @slot)
   0 <= @slot <= size_bound
-    and (head == no_block or (@has(head - 32) and word_at(region, head + 8) == @slot))
+    and (head == no_block or (@has(head - next_link) and word_at(region, head + 8) == @slot))
     and (every block: Int {
       if @has(block) { @is_linked(region, block) }
     })
     and every a: Int {
       every b: Int {
         if @has(a) and @has(b) and a != b {
-          (a + 48 <= b or b + 48 <= a)
+          (a + item_stop <= b or b + item_stop <= a)
             and @age(a) != @age(b)
-            and if @age(b) < @age(a) { @leads_to(word_at(region, a + 32), b) }
+            and if @age(b) < @age(a) { @leads_to(word_at(region, a + next_link), b) }
         }
       }
     }
 }
 
 spec fn Unmerged.leads_to(self, item: Int, block: Int) -> Bool {
-  item != no_block and @age(block) <= @age(item - 32)
+  item != no_block and @age(block) <= @age(item - next_link)
 }
 
 spec fn Unmerged.is_linked(self, region: [u8], block: Int) -> Bool {
-  (next, back) = (word_at(region, block + 32), word_at(region, block + 40))
+  (next, back) = (word_at(region, block + next_link), word_at(region, block + back_link))
   @slot + 8 <= block <= size_bound
     and @leads_to(word_at(region, @slot), block)
     and (next == no_block
-      or (@has(next - 32)
-        and @age(next - 32) < @age(block)
-        and word_at(region, next + 8) == block + 32))
-    and word_at(region, back) == block + 32
-    and (back == @slot or @has(back - 32))
+      or (@has(next - next_link)
+        and @age(next - next_link) < @age(block)
+        and word_at(region, next + 8) == block + next_link))
+    and word_at(region, back) == block + next_link
+    and (back == @slot or @has(back - next_link))
 }
 
 pub proof fn Unmerged.starts_valid(self, region: [u8]) {
@@ -135,8 +146,8 @@ pub proof fn Unmerged.survives(self, before: [u8], after: [u8]) {
   require @is_valid(before), word_at(after, @slot) == word_at(before, @slot)
   require every block: Int {
     if @has(block) {
-      word_at(after, block + 32) == word_at(before, block + 32)
-        and word_at(after, block + 40) == word_at(before, block + 40)
+      word_at(after, block + next_link) == word_at(before, block + next_link)
+        and word_at(after, block + back_link) == word_at(before, block + back_link)
     }
   }
 

@@ -177,8 +177,8 @@ spec fn same_header(before: [u8], after: [u8], block: Int) -> Bool {
 }
 
 spec fn same_unmerged_item(before: [u8], after: [u8], block: Int) -> Bool {
-  word_at(after, block + 32) == word_at(before, block + 32)
-    and word_at(after, block + 40) == word_at(before, block + 40)
+  (next, back) = (block + unmerged.next_link, block + unmerged.back_link)
+  word_at(after, next) == word_at(before, next) and word_at(after, back) == word_at(before, back)
 }
 
 spec fn Arena.has_same_free_lists(self, before: Arena) -> Bool {
@@ -209,11 +209,13 @@ spec fn View.is_table_word(self, writer: Writer, at: Int) -> Bool {
 spec fn View.is_link_word(self, writer: Writer, block: Int, at: Int) -> Bool {
   (writer is :parked and @parked.stacks.has(block) and touches(at, block - 8, block + 8))
     or (writer is :lists and @lists.members.has(block) and touches(at, block, block + 16))
-    or (writer is :trie and @trie.shape.has(block) and touches(at, block, block + 32))
+    or (writer is :trie and @trie.shape.has(block) and touches(at, block, block + trie.links_stop))
     or (writer is :misfits
       and @misfits.shape.has(block)
       and misfits.uses_word(block, @layout.size(block), at))
-    or (writer is :unmerged and @unmerged.has(block) and touches(at, block + 32, block + 48))
+    or (writer is :unmerged
+      and @unmerged.has(block)
+      and touches(at, block + unmerged.next_link, block + unmerged.item_stop))
 }
 
 // Whether the writer changed only its own words, and `low..high` of a held block. The parked lists
@@ -395,14 +397,14 @@ proof fn View.lists_every_free_block(self) {
     if @layout.has(block) { @layout.is_placed(block) and block <= size_bound }
   }
 
-  claim every list in 0..2048 {
+  claim every list in 0..list_count {
     @lists.head_of(list) == no_block or size_lists.is_in(@lists.members, @lists.head_of(list), list)
   }
 
   claim every block: Int {
     if @lists.members.has(block) {
       list = @lists.members[block].list
-      0 <= list < 2048
+      0 <= list < list_count
         and @lists.head_of(list) != no_block
         and size_lists.leads_to(@lists.members, @lists.head_of(list), block)
     }
@@ -474,8 +476,8 @@ proof fn View.parked_blocks_are_not_zero(self, index: Int) {
 proof fn View.lists_every_unmerged_block(self) {
   require @is_sound_but(no_block)
   claim @lists.has_valid_bits() and @unmerged.is_valid(@region)
-  claim every list in 0..2048 {
-    if list % 2 == 0 and @lists.head_of(list) != no_block {
+  claim every list in 0..list_count {
+    if is_unmerged_list(list) and @lists.head_of(list) != no_block {
       @layout.state(@lists.head_of(list)) is :unmerged
     }
   }
@@ -491,7 +493,7 @@ proof fn View.lists_every_unmerged_block(self) {
   claim every block: Int {
     if @layout.state(block) is :unmerged and @lists.members.has(block) {
       list = @lists.members[block].list
-      0 <= list < 2048 and list % 2 == 0 and @lists.head_of(list) != no_block
+      0 <= list < list_count and is_unmerged_list(list) and @lists.head_of(list) != no_block
     }
   }
 

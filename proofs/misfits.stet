@@ -23,6 +23,7 @@ spec fn Shape.depth(self, block: Int) -> Int { @member(block).depth }
 
 spec fn Shape.width(self, block: Int) -> Int { width_of(@size(block)) }
 
+// A block of 64 bytes or more has its reach in its third word, after its two branches.
 spec fn Shape.reach(self, region: [u8], block: Int) -> Int {
   if @size(block) >= 64 { word_at(region, block + 16) } else { Int.max_value() }
 }
@@ -35,6 +36,7 @@ spec fn Shape.root(self, region: [u8], width: Int) -> Int {
 
 spec fn slot_in(table: Int, width: Int) -> Int { table + 8 * width }
 
+// The widest size is `size_bound`, which has 57 bits.
 pub spec fn width_of(size: Int) -> Int {
   opaque
 

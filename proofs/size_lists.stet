@@ -5,11 +5,22 @@ part of size_lists
 // the list meets every member.
 pub spec data Member { list: Int, age: Int }
 
+// There are four lists for each multiple of 16 below 8,192. That's 32 words of 64 bits.
+pub const list_count = 2048
+
+// Of a size's four lists, the odd ones have merged blocks. The last two have those that could be
+// cut at the start of a page, which is 4,096 bytes.
 pub spec fn list_of(block: Int, size: Int, is_unmerged: Bool) -> Int {
   size / 16 * 4
     + (if is_unmerged { 0 } else { 1 })
     + (if gap_to(block, 4096) + 32 <= size { 2 } else { 0 })
 }
+
+pub spec fn size_of_list(list: Int) -> Int { list / 4 * 16 }
+
+pub spec fn is_unmerged_list(list: Int) -> Bool { list % 2 == 0 }
+
+spec fn is_page_list(list: Int) -> Bool { list % 4 >= 2 }
 
 pub spec fn SizeLists.head_of(self, list: Int) -> Int { head_in(@heads, list) }
 
@@ -25,7 +36,7 @@ pub spec fn SizeLists.has_no_heads(self) -> Bool {
   every list: Int { @head_of(list) == no_block }
 }
 
-// The words that the lists may write.
+// The words that the lists may write, which are each block's first two.
 pub spec fn SizeLists.owns(self, at: Int) -> Bool {
   any block: Int { @members.has(block) and touches(at, block, block + 16) }
 }
@@ -101,14 +112,14 @@ spec fn SizeLists.is_wanted(self, wanted: u64, list: Int) -> Bool {
 pub proof fn SizeLists.heads_lead_to_members(self, region: [u8]) {
   require @is_valid(region)
   claim @has_valid_bits()
-  claim every list in 0..2048 {
+  claim every list in 0..list_count {
     @head_of(list) == no_block or is_in(@members, @head_of(list), list)
   }
 
   claim every block: Int {
     if @members.has(block) {
       block > 0
-        and 0 <= @members[block].list < 2048
+        and 0 <= @members[block].list < list_count
         and @head_of(@members[block].list) != no_block
         and leads_to(@members, @head_of(@members[block].list), block)
     }

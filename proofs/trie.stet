@@ -2,6 +2,14 @@
 // to, so they're easy to keep through an edit. What a search needs follows from them by induction.
 part of trie
 
+// Where a block has its two branches, after the two words of its item, and where those stop.
+const left_link = 16
+const right_link = 24
+pub const links_stop = 32
+
+// Two blocks are at least this far apart, so that one's links leave room for the other's header.
+const spacing = links_stop + 8
+
 // `bit` is the number of a node's low bits that the path to it leaves open. The blocks behind a
 // node get older toward the end of its list.
 pub spec data Member { size: Int, bit: Int, is_node: Bool, age: Int }
@@ -44,6 +52,8 @@ pub spec fn bin_for(size: Int) -> Int {
 
 spec fn root_bit(bin: Int) -> Int { max(bin / 16 + 3, 4) }
 
+// A size without its low bits. Any limit on `bit` would do that's above a size's width and
+// below 64.
 spec fn prefix(size: Int, bit: Int) -> Int {
   opaque
   if 0 <= size <= size_bound and 0 <= bit <= 60 { size >> bit } else { 0 }
@@ -52,12 +62,12 @@ spec fn prefix(size: Int, bit: Int) -> Int {
 // The words that the trie may write.
 pub spec fn Shape.owns(self, at: Int) -> Bool {
   touches(at, @table, @table_end())
-    or any block: Int { @has(block) and touches(at, block, block + 32) }
+    or any block: Int { @has(block) and touches(at, block, block + links_stop) }
 }
 
 pub spec fn Shape.has_room_for(self, block: Int, size: Int) -> Bool {
   @table_end() + 8 <= block <= size_bound and 0 <= size <= @max_size and every other: Int {
-    if @has(other) { other + 40 <= block or block + 40 <= other }
+    if @has(other) { other + spacing <= block or block + spacing <= other }
   }
 }
 
@@ -161,14 +171,14 @@ spec fn Shape.has_right_list(self, region: [u8], block: Int) -> Bool {
 }
 
 spec fn Shape.has_right_branch(self, region: [u8], node: Int, side: Int) -> Bool {
-  below = word_at(region, node + 16 + 8 * side)
+  below = word_at(region, node + left_link + 8 * side)
   below == no_block
     or (@is_node(node)
       and @is_node(below)
       and @bin(below) == @bin(node)
       and @bit(below) == @bit(node) - 1
       and @path(below) == 2 * @path(node) + side
-      and word_at(region, below + 8) == node + 16 + 8 * side)
+      and word_at(region, below + 8) == node + left_link + 8 * side)
 }
 
 spec fn Shape.is_linked_to(self, region: [u8], block: Int) -> Bool {
@@ -302,8 +312,8 @@ proof fn Shape.goes_up(self, region: [u8], block: Int) {
       and ((word_at(region, above) == block
           and @size(above) == @size(block)
           and not @is_node(block))
-        or word_at(region, above + 16) == block
-        or word_at(region, above + 24) == block))
+        or word_at(region, above + left_link) == block
+        or word_at(region, above + right_link) == block))
 }
 
 proof fn Shape.is_under_root(self, region: [u8], block: Int) {
@@ -343,8 +353,8 @@ proof fn Shape.under_a_branch(self, region: [u8], block: Int, top: Int) {
   require @matches(region), @is_node(top), @is_under(region, block, top)
   decreases @depth(block)
   claim (@size(block) == @size(top) and (block == top or not @is_node(block)))
-    or @is_under(region, block, word_at(region, top + 16))
-    or @is_under(region, block, word_at(region, top + 24))
+    or @is_under(region, block, word_at(region, top + left_link))
+    or @is_under(region, block, word_at(region, top + right_link))
 
   if block != top { @under_a_branch(region, @parent(region, block), top) }
 }
@@ -353,7 +363,7 @@ proof fn Shape.under_a_branch(self, region: [u8], block: Int, top: Int) {
 proof fn Shape.branches_split(self, region: [u8], node: Int) {
   require @matches(region), @is_node(node)
 
-  spec (left, right) = (word_at(region, node + 16), word_at(region, node + 24))
+  spec (left, right) = (word_at(region, node + left_link), word_at(region, node + right_link))
   claim @has_right_branch(region, node, 0) and @has_right_branch(region, node, 1)
   claim every block: Int {
     if @is_under(region, block, node) {
@@ -381,7 +391,7 @@ proof fn Shape.branches_split(self, region: [u8], node: Int) {
 proof fn Shape.branches_are_under(self, region: [u8], node: Int, top: Int) {
   require @matches(region), @is_node(node), @is_under(region, node, top)
 
-  spec (left, right) = (word_at(region, node + 16), word_at(region, node + 24))
+  spec (left, right) = (word_at(region, node + left_link), word_at(region, node + right_link))
   claim left == no_block or @is_under(region, left, top)
   claim right == no_block or @is_under(region, right, top)
 }
@@ -389,8 +399,8 @@ proof fn Shape.branches_are_under(self, region: [u8], node: Int, top: Int) {
 proof fn Shape.leftmost_leads_below(self, region: [u8], node: Int, top: Int) {
   require @matches(region), @is_node(node), @is_under(region, node, top)
 
-  spec left = word_at(region, node + 16)
-  spec leftmost = if left != no_block { left } else { word_at(region, node + 24) }
+  spec left = word_at(region, node + left_link)
+  spec leftmost = if left != no_block { left } else { word_at(region, node + right_link) }
   claim leftmost == no_block or (@is_node(leftmost) and @is_under(region, leftmost, top))
   claim every block: Int {
     if @is_under(region, block, node) {
@@ -424,8 +434,8 @@ pub proof fn Trie.survives(self, before: [u8], after: [u8]) {
       word_at(after, block - 8) == word_at(before, block - 8)
         and word_at(after, block) == word_at(before, block)
         and word_at(after, block + 8) == word_at(before, block + 8)
-        and word_at(after, block + 16) == word_at(before, block + 16)
-        and word_at(after, block + 24) == word_at(before, block + 24)
+        and word_at(after, block + left_link) == word_at(before, block + left_link)
+        and word_at(after, block + right_link) == word_at(before, block + right_link)
     }
   }
 
@@ -437,7 +447,7 @@ pub proof fn Trie.survives(self, before: [u8], after: [u8]) {
 // The words that the trie depends on.
 pub spec fn Shape.reads(self, at: Int) -> Bool {
   @table <= at <= @table_end() - 8
-    or any block: Int { @has(block) and block - 8 <= at <= block + 24 }
+    or any block: Int { @has(block) and block - 8 <= at <= block + right_link }
 }
 
 // Whether the only change is to point a slot at an item, and the item back at the slot.
@@ -451,10 +461,10 @@ spec fn Shape.attaches(self, before: [u8], after: [u8], slot: Int, item: Int) ->
           and word_at(after, block) == (if slot == block { item } else { word_at(before, block) })
           and word_at(after, block + 8)
             == (if item == block { slot } else { word_at(before, block + 8) })
-          and word_at(after, block + 16)
-            == (if slot == block + 16 { item } else { word_at(before, block + 16) })
-          and word_at(after, block + 24)
-            == (if slot == block + 24 { item } else { word_at(before, block + 24) })
+          and word_at(after, block + left_link)
+            == (if slot == block + left_link { item } else { word_at(before, block + left_link) })
+          and word_at(after, block + right_link)
+            == (if slot == block + right_link { item } else { word_at(before, block + right_link) })
       }
     }
 }
@@ -474,7 +484,7 @@ spec fn Shape.is_spaced(self) -> Bool {
     })
     and every a: Int {
       every b: Int {
-        if @has(a) and @has(b) and a < b { a + 40 <= b }
+        if @has(a) and @has(b) and a < b { a + spacing <= b }
       }
     }
 }
@@ -494,7 +504,8 @@ proof fn linking_keeps_shape(
     shape.with_member(block, Member { size, bit, is_node: not shape.has(slot), age: shape.clock })
 
   require shape.matches(before), shape.has_room_for(block, size), number_at(before, block) == size
-  require word_at(before, block + 16) == no_block, word_at(before, block + 24) == no_block
+  require word_at(before, block + left_link) == no_block,
+    word_at(before, block + right_link) == no_block
   require (shape.is_node(slot) and shape.size(slot) == size)
     or (next == no_block and shape.is_slot_for(slot, size, bit))
   require now.attaches(before, middle, block, next), now.attaches(middle, after, slot, block)
@@ -533,7 +544,8 @@ proof fn unlinking_keeps_shape(shape: Shape, before: [u8], after: [u8], block: I
   spec now = shape.handed_over(block, next)
 
   require shape.matches(before), shape.has(block)
-  require word_at(before, block + 16) == no_block, word_at(before, block + 24) == no_block
+  require word_at(before, block + left_link) == no_block,
+    word_at(before, block + right_link) == no_block
   require shape.attaches(before, after, slot, next)
 
   claim now.matches(after)
@@ -586,8 +598,8 @@ proof fn Shape.hands_over(self, block: Int, heir: Int) {
 spec fn Shape.is_heir(self, region: [u8], heir: Int, node: Int) -> Bool {
   @has(heir)
     and heir != node
-    and word_at(region, heir + 16) == no_block
-    and word_at(region, heir + 24) == no_block
+    and word_at(region, heir + left_link) == no_block
+    and word_at(region, heir + right_link) == no_block
     and (heir == word_at(region, node)
       or (word_at(region, node) == no_block
         and @is_node(heir)
@@ -598,8 +610,8 @@ spec fn Shape.is_heir(self, region: [u8], heir: Int, node: Int) -> Bool {
 // Whether the heir has left its slot, and has taken the node's slot and its branches.
 spec fn Shape.inherits(self, before: [u8], after: [u8], node: Int, heir: Int) -> Bool {
   (slot, left_slot) = (word_at(before, node + 8), word_at(before, heir + 8))
-  left = if left_slot == node + 16 { no_block } else { word_at(before, node + 16) }
-  right = if left_slot == node + 24 { no_block } else { word_at(before, node + 24) }
+  left = if left_slot == node + left_link { no_block } else { word_at(before, node + left_link) }
+  right = if left_slot == node + right_link { no_block } else { word_at(before, node + right_link) }
   (every bin in 0..=bin_for(@max_size) {
     @root(after, bin) == if slot == slot_in(@table, bin) { heir } else { @root(before, bin) }
   })
@@ -611,31 +623,31 @@ spec fn Shape.inherits(self, before: [u8], after: [u8], node: Int, heir: Int) ->
             == (if block == heir {
               slot
             } else if block == left {
-              heir + 16
+              heir + left_link
             } else if block == right {
-              heir + 24
+              heir + right_link
             } else {
               word_at(before, block + 8)
             })
-          and word_at(after, block + 16)
+          and word_at(after, block + left_link)
             == (if block == heir {
               left
-            } else if block + 16 == slot {
+            } else if block + left_link == slot {
               heir
-            } else if block + 16 == left_slot {
+            } else if block + left_link == left_slot {
               no_block
             } else {
-              word_at(before, block + 16)
+              word_at(before, block + left_link)
             })
-          and word_at(after, block + 24)
+          and word_at(after, block + right_link)
             == (if block == heir {
               right
-            } else if block + 24 == slot {
+            } else if block + right_link == slot {
               heir
-            } else if block + 24 == left_slot {
+            } else if block + right_link == left_slot {
               no_block
             } else {
-              word_at(before, block + 24)
+              word_at(before, block + right_link)
             })
       }
     }
@@ -661,8 +673,8 @@ proof fn Shape.slots_of_heir(self, region: [u8], heir: Int, node: Int) {
     and @is_in_place(region, node)
   claim @shares_prefix(heir, node)
     and slot != left_slot
-    and not heir <= slot < heir + 32
-    and not node <= slot < node + 32
+    and not heir <= slot < heir + links_stop
+    and not node <= slot < node + links_stop
 
   prove @is_linked_to(region, node) and @is_linked_to(region, heir)
   @is_under_root(region, node)
