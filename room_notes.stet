@@ -4,6 +4,9 @@
 //
 // The notes follow the block's item in the unmerged list. Their first word has the bit of each
 // alignment that has a note, so that one write clears them all. Then comes a word for each.
+
+part proofs/room_notes
+
 import ./blocks { differs_only_in, set_word, word, word_at, word_size }
 import ./proofs/bounds { region_bound }
 
@@ -58,43 +61,4 @@ inline fn offset_of(alignment: Int) -> Int {
   claim result == offset_for(alignment)
 
   start + word_size * (1 + alignment.trailing_zeros())
-}
-
-// The words that the claims above are written in.
-
-pub spec fn is_alignment(alignment: Int) -> Bool {
-  0 < alignment <= max_alignment and alignment.is_power_of_two()
-}
-
-spec fn offset_for(alignment: Int) -> Int {
-  opaque
-
-  claim start + 8 <= result <= stop - 8
-
-  if is_alignment(alignment) { start + 8 + 8 * alignment.trailing_zeros() } else { start + 8 }
-}
-
-pub spec fn note_at(region: [u8], block: Int, alignment: Int) -> Int {
-  opaque
-
-  claim result <= no_note
-
-  if is_alignment(alignment) and (word_at(region, block + start) & alignment) != 0 {
-    word_at(region, block + offset_for(alignment))
-  } else {
-    no_note
-  }
-}
-
-proof fn notes_are_apart(noted: Int, alignment: Int, other: Int) {
-  require Int.min_value() <= noted <= Int.max_value(), is_alignment(alignment), is_alignment(other)
-  claim (((noted | alignment) & other) != 0) == (other == alignment or (noted & other) != 0) by bits
-  claim other == alignment or offset_for(other) != offset_for(alignment)
-}
-
-pub proof fn survive(before: [u8], after: [u8], block: Int) {
-  require every at in block + start..=block + stop - 8 { word_at(after, at) == word_at(before, at) }
-  claim every alignment: Int {
-    note_at(after, block, alignment) == note_at(before, block, alignment)
-  }
 }

@@ -250,7 +250,8 @@ proof fn View.tables_survive(self, after: [u8], writer: Writer, held: Int, low: 
   }
 }
 
-spec fn View.keeps_block(self, after: [u8], writer: Writer, block: Int, at: Int) -> Bool {
+// Whether a word of a block is as it was, unless it's one of the writer's links.
+spec fn View.changes_only_links(self, after: [u8], writer: Writer, block: Int, at: Int) -> Bool {
   word_at(after, at) == word_at(@region, at) or @is_link_word(writer, block, at)
 }
 
@@ -266,7 +267,7 @@ proof fn View.word_survives(
 ) {
   require @is_sound_but(held), @allows(after, writer, held, low, high)
   require @layout.has(block), block - 8 <= at <= block + @layout.size(block) - 16
-  claim @keeps_block(after, writer, block, at)
+  claim @changes_only_links(after, writer, block, at)
     or (block == held and low < high and touches(at, low, high))
 
   unfold @is_sound_but(held)
@@ -296,7 +297,7 @@ proof fn View.survives(self, after: [u8], writer: Writer, held: Int, low: Int, h
   prove every block: Int {
     every at: Int {
       if @layout.has(block) and block - 8 <= at <= block + @layout.size(block) - 16 {
-        @keeps_block(after, writer, block, at)
+        @changes_only_links(after, writer, block, at)
           or (block == held and low < high and touches(at, low, high))
       }
     }
