@@ -84,6 +84,21 @@ fn Arena.new(region_size: Size) -> Arena {
 // Such a region may be too small even for the tables, so they mustn't be read.
 inline fn Arena.has_no_blocks(self) -> Bool { @end == @first }
 
+// Ends each step that changes a block's state. The step has already changed the lists and the
+// block's header, so the arena is sound again once the layout says the same. Only proofs see the
+// layout, so this compiles to nothing.
+inline fn Arena.record_state(edit self, block: Int, state: ProofOnly<State>) {
+  proved require @first == @layout.first, @end == @layout.end, @layout.is_sound(@region)
+  proved require @layout.can_relabel(@region, block, state)
+  proved require View { ..@view(), layout: @layout.with_state(block, state) }.parts_agree(no_block)
+  claim @is_sound() and identical(self, Arena { ..old self, layout: @layout })
+  claim identical(@layout, (old self).layout.with_state(block, state))
+
+  proof @layout.relabeling_is_sound(@region, block, state)
+  @layout = proof_only(@layout.with_state(block, state))
+  proof unfold @view().is_sound_but(no_block)
+}
+
 // Pops the parked list for a block size, which has to have a block.
 inline fn Arena.unpark(edit self, size: Int) -> Int {
   spec index = size / 16
@@ -101,11 +116,7 @@ inline fn Arena.unpark(edit self, size: Int) -> Int {
   proof start.has_block(@parked.head_of(size / 16))
 
   block = @parked.pop(@region, size)
-  @layout = proof_only(@layout.with_state(block, :held))
-  proof {
-    start.layout.relabeling_is_sound(@region, block, :held)
-    unfold @view().is_sound_but(no_block)
-  }
+  @record_state(block, proof_only(:held))
 
   block
 }
@@ -130,11 +141,7 @@ inline fn Arena.remove_parked(edit self, block: Int) -> Int {
     start.survives(@region, :parked, no_block, 0, 0)
   }
 
-  @layout = proof_only(@layout.with_state(block, :held))
-  proof {
-    start.layout.relabeling_is_sound(@region, block, :held)
-    unfold @view().is_sound_but(no_block)
-  }
+  @record_state(block, proof_only(:held))
 
   size
 }
@@ -155,11 +162,7 @@ inline fn Arena.pop_listed(edit self, list: ListIndex) -> Int {
 
   proof @lists.heads_lead_to_members(@region)
   block = @lists.pop(@region, list)
-  @layout = proof_only(@layout.with_state(block, :held))
-  proof {
-    start.layout.relabeling_is_sound(@region, block, :held)
-    unfold @view().is_sound_but(no_block)
-  }
+  @record_state(block, proof_only(:held))
 
   block
 }
@@ -208,11 +211,7 @@ inline fn Arena.remove_from_lists(edit self, block: Int, size: Int, is_unmerged:
   }
 
   proof start.survives(@region, :lists, no_block, 0, 0)
-  @layout = proof_only(@layout.with_state(block, :held))
-  proof {
-    start.layout.relabeling_is_sound(@region, block, :held)
-    unfold @view().is_sound_but(no_block)
-  }
+  @record_state(block, proof_only(:held))
 }
 
 fn Arena.remove_from_trie(edit self, block: Int, size: Int) {
@@ -246,11 +245,7 @@ fn Arena.remove_from_trie(edit self, block: Int, size: Int) {
     proof unlinked.survives(@region, :trie, block, 0, 0)
   }
 
-  @layout = proof_only(@layout.with_state(block, :held))
-  proof {
-    start.layout.relabeling_is_sound(@region, block, :held)
-    unfold @view().is_sound_but(no_block)
-  }
+  @record_state(block, proof_only(:held))
 }
 
 // Moves a block between states that have no list, when its header already suits the new one.
@@ -262,11 +257,12 @@ inline fn Arena.relabel(edit self, block: Int, state: ProofOnly<State>) {
   claim @is_sound() and identical(self, Arena { ..old self, layout: @layout })
   claim identical(@layout, (old self).layout.with_state(block, state))
 
-  spec start = @view()
-  proof start.has_block(block)
+  proof {
+    unfold @view().is_sound_but(no_block)
+    @view().has_block(block)
+  }
 
-  @layout = proof_only(@layout.with_state(block, state))
-  proof start.layout.relabeling_is_sound(@region, block, state)
+  @record_state(block, proof_only(state))
 }
 
 inline fn Arena.write_header(edit self, block: Int, number: Int, flags: Int) {
@@ -331,11 +327,7 @@ inline fn Arena.park(edit self, block: Int, size: Int) {
     start.survives(@region, :parked, block, block - 8, block + 8)
   }
 
-  @layout = proof_only(@layout.with_state(block, :parked))
-  proof {
-    start.layout.relabeling_is_sound(@region, block, :parked)
-    unfold @view().is_sound_but(no_block)
-  }
+  @record_state(block, proof_only(:parked))
 }
 
 fn Arena.add_merged(edit self, block: Int, size: Int) {
@@ -384,11 +376,7 @@ inline fn Arena.add_to_lists(edit self, block: Int, size: Int, is_unmerged: Bool
     proof start.survives(@region, :lists, block, block, block + 16)
   }
 
-  @layout = proof_only(@layout.with_state(block, free_state(is_unmerged)))
-  proof {
-    start.layout.relabeling_is_sound(@region, block, free_state(is_unmerged))
-    unfold @view().is_sound_but(no_block)
-  }
+  @record_state(block, proof_only(free_state(is_unmerged)))
 }
 
 inline fn Arena.add_to_trie(edit self, block: Int, size: Int, is_unmerged: Bool) {
@@ -404,11 +392,7 @@ inline fn Arena.add_to_trie(edit self, block: Int, size: Int, is_unmerged: Bool)
   proof unfold start.is_sound_but(block)
   @trie.insert(edit @region, block, size)
   proof start.survives(@region, :trie, block, block, block + trie.links_stop)
-  @layout = proof_only(@layout.with_state(block, free_state(is_unmerged)))
-  proof {
-    start.layout.relabeling_is_sound(@region, block, free_state(is_unmerged))
-    unfold @view().is_sound_but(no_block)
-  }
+  @record_state(block, proof_only(free_state(is_unmerged)))
 }
 
 inline fn Arena.list_if_unmerged(edit self, block: Int, is_unmerged: Bool) {
@@ -449,11 +433,7 @@ fn Arena.add_misfit(edit self, block: Int, size: Int, is_unmerged: Bool) {
   proof unfold start.is_sound_but(block)
   @misfits.insert(edit @region, block, size)
   proof start.survives(@region, :misfits, block, block, block + misfits.used_bytes(size))
-  @layout = proof_only(@layout.with_state(block, free_state(is_unmerged)))
-  proof {
-    start.layout.relabeling_is_sound(@region, block, free_state(is_unmerged))
-    unfold @view().is_sound_but(no_block)
-  }
+  @record_state(block, proof_only(free_state(is_unmerged)))
 }
 
 // Makes two held blocks of one.
@@ -485,12 +465,18 @@ inline fn Arena.join(edit self, block: Int, next: Int) {
   claim @changes_only_tables(old self)
 
   spec start = @view()
-  proof start.has_block(next)
+  proof {
+    unfold start.is_sound_but(no_block)
+    start.has_block(block)
+    start.has_block(next)
+  }
 
   blocks.clear_start(edit @region, next)
   @layout = proof_only(@layout.joined(block, next))
   proof {
     start.survives_start_change(@region, next, false)
     start.layout.joining_is_sound(start.region, @region, block, next)
+    prove @view().parts_agree(no_block)
+    unfold @view().is_sound_but(no_block)
   }
 }

@@ -144,6 +144,14 @@ pub spec fn Layout.describes(self, region: [u8], block: Int, tile: Tile) -> Bool
   }
 }
 
+// Whether a block's header, footer and neighbors already suit a new state.
+pub spec fn Layout.can_relabel(self, region: [u8], block: Int, state: State) -> Bool {
+  @has(block)
+    and state is not :absent
+    and @describes(region, block, Tile { size: @size(block), state })
+    and if state is :merged { @has_no_merged_neighbor(block) }
+}
+
 // Whether what a block's header and footer say is the same in both, apart from a parked one's link.
 pub spec fn Layout.keeps_marks(self, before: [u8], after: [u8]) -> Bool {
   every block: Int {

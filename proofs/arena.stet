@@ -34,8 +34,12 @@ spec fn Arena.is_sound(self) -> Bool {
 // One block may be on its way into or out of the list of unmerged blocks.
 spec fn View.is_sound_but(self, moving: Int) -> Bool {
   opaque
+  @layout.is_sound(@region) and @parts_agree(moving)
+}
+
+// The tables, the lists and the tries are valid, and agree with the layout.
+spec fn View.parts_agree(self, moving: Int) -> Bool {
   @has_tables()
-    and @layout.is_sound(@region)
     and @has_valid_parts(@region, :holder)
     and @parked_agree()
     and @lists_agree()

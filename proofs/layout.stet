@@ -52,9 +52,7 @@ pub proof fn Layout.survives(self, before: [u8], after: [u8]) {
 pub proof fn Layout.relabeling_is_sound(self, region: [u8], block: Int, state: State) {
   spec now = @with_state(block, state)
 
-  require @is_sound(region), @has(block), state is not :absent
-  require @describes(region, block, Tile { size: @size(block), state })
-  require if state is :merged { @has_no_merged_neighbor(block) }
+  require @is_sound(region), @can_relabel(region, block, state)
 
   claim now.is_sound(region)
 }
