@@ -1,6 +1,7 @@
 import random
 import sim
 import ./blocks { set_word, word }
+import ./tests/helpers { fill_up }
 
 fn ParkHeap.states(self) -> List<BlockState> { @list_blocks().map(block => block.state) }
 
@@ -146,7 +147,7 @@ test "a parked block is cut up for a smaller request only when there's nothing e
   var heap = ParkHeap.new(4096)
   parked = heap.allocate(200)
   heap.free(parked)
-  expect heap.allocate(heap.usage.free - 8) != parked
+  expect fill_up(edit heap) != parked
   expect heap.usage.parked == 208
   expect heap.allocate(10) == parked
 }

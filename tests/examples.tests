@@ -2,8 +2,7 @@
 import parkheap { Block, Merge, NoRoom, NotLive, ParkHeap, Resizes }
 import sim
 import tasks
-
-const kib = 1 << 10
+import ./helpers { kib }
 
 test "scattered live blocks leave no room for a request, though most of the region is unused" {
   var heap = ParkHeap.new(64 * kib)

@@ -1,13 +1,12 @@
 import parkheap { NoRoom, ParkHeap }
 import sim
 import tasks
-
-const kib = 1 << 10
+import ./helpers { fill_up, kib }
 
 // Allocates A, B of 24 bytes and C, fills up, and frees A and C. Returns C's address.
 fn leave_two_holes(edit heap: ParkHeap, a_size: Int, c_size: Int) -> Int {
   (a, _, c) = (heap.allocate(a_size), heap.allocate(24), heap.allocate(c_size))
-  _ = heap.allocate(heap.usage.free - 8)
+  _ = fill_up(edit heap)
   heap.free(a)
   heap.free(c)
   c
@@ -41,7 +40,7 @@ test "holes with a live block between them don't add up" {
 test "parked and free neighbors add up, and asking doesn't merge them" {
   var heap = ParkHeap.new(64 * kib)
   neighbors = [heap.allocate(104), heap.allocate(1000), heap.allocate(24)]
-  _ = heap.allocate(heap.usage.free - 8)
+  _ = fill_up(edit heap)
   for block in neighbors { heap.free(block) }
   blocks = heap.list_blocks()
   expect heap.largest_available() == 112 + 1008 + 32 - 8

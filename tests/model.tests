@@ -1,12 +1,13 @@
 import parkheap { Merge, MergeReason, NoRoom, ParkHeap, Resizes }
 import random
+import ./helpers { Contents }
 import ./plain_heap { Model, Span }
 
-// Runs the real heap and the model side by side. `contents` is what each live block should hold.
+// Runs the real heap and the model side by side.
 type Trial {
   heap: ParkHeap,
   model: Model,
-  contents: Map<Int, List<u8>>,
+  contents: Contents,
   table_bytes: Int,
   requests: Int = 0,
   reuses: Int = 0,
@@ -22,7 +23,7 @@ fn Trial.new(region_size: Size) -> Trial {
   })
 
   table_bytes = region_size - spans.sum(span => span.size)
-  Trial { heap, model: Model { spans }, contents: Map(), table_bytes }
+  Trial { heap, model: Model { spans }, contents: Contents.new(), table_bytes }
 }
 
 fn Trial.allocate(edit self, size: Int, alignment: Int, fill: u8) {
@@ -55,8 +56,9 @@ fn Trial.resize(edit self, address: Int, size: Int, alignment: Int, fill: u8) {
   can_stay = @model.can_stay(address, size, alignment)
   if not can_stay { @start_request(size, alignment, address) }
   choices = @model.resize_choices(address, size, alignment)
-  target = @heap.resize(address, size, alignment) catch NoRoom(_) {
-    expect choices.is_empty() and @heap.bytes(address) == @contents[address]
+  kept = min(@contents.blocks[address].size, size)
+  target = @contents.resize(edit @heap, address, size, alignment) catch NoRoom(_) {
+    expect choices.is_empty()
     @expect_no_gap_for(size, alignment, address)
     @refusals += 1
     return
@@ -64,13 +66,9 @@ fn Trial.resize(edit self, address: Int, size: Int, alignment: Int, fill: u8) {
 
   expect choices.has(target) and (target == address) == can_stay
   @model.resize_to(address, target, size, alignment)
-  earlier = @contents.swap_remove(address) else panic("the block was live")
-  kept = min(earlier.size, size)
-  expect @heap.size_of(target) == size and @heap.bytes(target)[..kept] == earlier[..kept]
   if target == address {
     @resizes.kept_address += 1
   } else {
-    expect @heap.bytes(address) fails parkheap.NotLive { address }
     @resizes.changed_address += 1
     @resizes.bytes_copied += kept
   }
@@ -87,7 +85,8 @@ fn Trial.start_request(edit self, size: Int, alignment: Int, resized: Int?) {
 }
 
 fn Trial.pick(self, pick: Int) -> Int? {
-  if @contents.is_empty() { none } else { @contents.keys()[pick % @contents.size] }
+  live = @contents.blocks.keys()
+  if live.is_empty() { none } else { live[pick % live.size] }
 }
 
 fn Trial.write(edit self, address: Int, fill: u8) {
@@ -96,7 +95,7 @@ fn Trial.write(edit self, address: Int, fill: u8) {
   // These marks would show a copy that's shifted.
   for at in 0..@heap.size_of(address) by 40 { @heap.bytes(address)[at] = u8.wrap(fill + at / 40) }
   if fill % 2 == 1 { @forge(address, random.new(fill + @requests)) }
-  @contents[address] = copy @heap.bytes(address)
+  @contents.remember(@heap, address)
 }
 
 // Makes a live block end like a merged one. Its last word is a footer, which leads either to a real
@@ -147,10 +146,10 @@ fn Trial.merge_model(edit self, size: Int, alignment: Int, resized: Int?) {
 fn Trial.expect_no_gap_for(self, size: Int, alignment: Int, resized: Int?) {
   var start = @model.spans.first()?.address else return
   needed = max((size + 8).round_up(16), 32)
-  for address in @contents.keys().sorted() {
+  for address in @contents.blocks.keys().sorted() {
     if address == resized { continue }
     expect start.round_up(alignment) + needed > address
-    start = address + max((@contents[address].size + 8).round_up(16), 32)
+    start = address + max((@contents.blocks[address].size + 8).round_up(16), 32)
   }
 
   expect start.round_up(alignment) + needed - 8 > @heap.usage.region
@@ -158,10 +157,8 @@ fn Trial.expect_no_gap_for(self, size: Int, alignment: Int, resized: Int?) {
 
 fn Trial.free(edit self, pick: Int) {
   address = @pick(pick) else return
-  expect @contents.swap_remove(address) is some(contents) and @heap.bytes(address) == contents
-  @heap.free(address)
+  @contents.free(edit @heap, address)
   @model.free(address)
-  expect @heap.free(address) fails parkheap.NotLive { address }
 }
 
 fn Trial.compare(self) {
@@ -185,11 +182,11 @@ fn Trial.compare(self) {
 
 // With everything freed, the whole region can be had as one block again.
 fn Trial.finish(edit self) {
-  while not @contents.is_empty() { @free(0) }
+  while not @contents.blocks.is_empty() { @free(0) }
   room = @heap.usage.region - @table_bytes
   if room > 0 {
     @allocate(room - 8, 1, 0)
-    expect @contents.size == 1
+    expect @contents.blocks.size == 1
   }
 
   @compare()
@@ -253,7 +250,7 @@ test "a load whose sizes drift agrees with the model" (seed: u32) {
   trial.allocate(trial.heap.usage.free - rng.between(60_000, 200_000), 16, 0)
   for step in 0..600 {
     if step % 100 == 0 { band = rng.between(8, 186) }
-    if trial.contents.size > 60 { trial.free(rng.between(1, 60)) }
+    if trial.contents.blocks.size > 60 { trial.free(rng.between(1, 60)) }
     size = match rng.below(20) {
       0..=11 => rng.between(band, band + 70)
       12..=16 => rng.between(257, 4096)

@@ -1,14 +1,14 @@
 import parkheap { Block, Merge, NoRoom, NotLive, ParkHeap, Resizes, Usage }
 import sim
 import tasks
-
-const kib = 1 << 10
-const mib = 1 << 20
+import ./helpers { Contents, fill_up, kib, mib }
 
 // A heap whose blocks each hold a pattern of their own, which is checked after every call.
-type Patterned { heap: ParkHeap, contents: Map<Int, List<u8>>, patterns: Int = 0 }
+type Patterned { heap: ParkHeap, contents: Contents, patterns: Int = 0 }
 
-fn Patterned.new() -> Patterned { Patterned { heap: ParkHeap.new(64 * kib), contents: Map() } }
+fn Patterned.new() -> Patterned {
+  Patterned { heap: ParkHeap.new(64 * kib), contents: Contents.new() }
+}
 
 fn Patterned.allocate(edit self, size: Int) -> Int {
   address = @heap.allocate(size)
@@ -16,23 +16,19 @@ fn Patterned.allocate(edit self, size: Int) -> Int {
   address
 }
 
-fn Patterned.fill_up(edit self) { _ = @allocate(@heap.usage.free - 8) }
+fn Patterned.fill_up(edit self) { @write_pattern(fill_up(edit @heap)) }
 
 fn Patterned.free(edit self, address: Int) {
-  @heap.free(address)
-  _ = @contents.swap_remove(address)
+  @contents.free(edit @heap, address)
   @check()
 }
 
 fn Patterned.resize(edit self, address: Int, size: Int, alignment: Int = 16) -> Int {
-  resized = @heap.resize(address, size, alignment) catch e {
+  resized = @contents.resize(edit @heap, address, size, alignment) catch e {
     @check()
     fail e
   }
 
-  earlier = @contents.swap_remove(address) else panic("the block was live")
-  kept = min(earlier.size, size)
-  expect @heap.size_of(resized) == size and @heap.bytes(resized)[..kept] == earlier[..kept]
   @write_pattern(resized)
   resized
 }
@@ -42,12 +38,13 @@ fn Patterned.write_pattern(edit self, address: Int) {
   @patterns += 1
   pattern = List.filled_by(@heap.size_of(address), at => u8((at + 37 * @patterns) % 251))
   @heap.bytes(address).copy_from(pattern)
-  @contents[address] = pattern
+  expect @heap.bytes(address) == pattern
+  @contents.remember(@heap, address)
   @check()
 }
 
 fn Patterned.check(self) {
-  for address, contents in @contents { expect @heap.bytes(address) == contents }
+  @contents.check(@heap)
   expect adds_up(@heap.usage, 64 * kib)
 }
 
@@ -372,7 +369,7 @@ test "a block moves rather than slides, if it can do either" {
 test "the newest block's address is refused once it has slid away" {
   var heap = ParkHeap.new(64 * kib)
   a = heap.allocate(24)
-  newest = heap.allocate(heap.usage.free - 8)
+  newest = fill_up(edit heap)
   heap.free(a)
   expect heap.resize(newest, heap.size_of(newest) + 1) == a
 
