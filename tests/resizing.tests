@@ -159,16 +159,19 @@ fn Patterned.allocate_before_three_unused(edit self) -> Int {
 test "a block grows over parked and free ones, only as far as it needs" {
   var run = Patterned.new()
   a = run.allocate_before_three_unused()
-  if each(true, false) {
-    expect run.resize(a, 1000) == a
-    expect run.unused_blocks()[..2] == [
-      Block { address: a + 1008, size: 144, state: :parked },
-      Block { address: a + 1152, size: 48, state: :parked },
-    ]
-  } else {
-    expect run.resize(a, 1192) == a and run.unused_blocks()[0].address == a + 1232
-  }
+  expect run.resize(a, 1000) == a
+  expect run.unused_blocks()[..2] == [
+    Block { address: a + 1008, size: 144, state: :parked },
+    Block { address: a + 1152, size: 48, state: :parked },
+  ]
 
+  expect (run.heap.reuses, run.heap.searches, run.heap.merges.count) == (0, 5, 0)
+}
+
+test "a block grows over all the unused ones after it, up to a live one" {
+  var run = Patterned.new()
+  a = run.allocate_before_three_unused()
+  expect run.resize(a, 1192) == a and run.unused_blocks()[0].address == a + 1232
   expect (run.heap.reuses, run.heap.searches, run.heap.merges.count) == (0, 5, 0)
 }
 
@@ -256,20 +259,28 @@ test "a block in a full heap grows into a parked neighbor, with no search or mer
   expect run.heap.merges.count == 0 and run.heap.resizes == Resizes { kept_address: 1 }
 }
 
-test "a block stays if its parked neighbors are enough, and else merges and moves" {
-  var run = Patterned.new()
-  a = run.allocate(104)
-  neighbors = List.filled_by(3, _ => run.allocate(104))
-  _ = run.allocate(0)
-  others = List.filled_by(5, _ => run.allocate(104))
-  run.fill_up()
-  for block in neighbors + others { run.free(block) }
-  if each(true, false) {
-    expect run.resize(a, 440) == a and run.heap.merges.count == 0
-    return
-  }
+// In a full heap, a block is followed by three parked ones, a live one and five more parked ones.
+// Returns that block and the first of the five.
+fn Patterned.allocate_before_two_parked_runs(edit self) -> (Int, Int) {
+  a = @allocate(104)
+  neighbors = List.filled_by(3, _ => @allocate(104))
+  _ = @allocate(0)
+  others = List.filled_by(5, _ => @allocate(104))
+  @fill_up()
+  for block in neighbors + others { @free(block) }
+  (a, others[0])
+}
 
-  expect run.resize(a, 441) == others[0]
+test "a block stays if its parked neighbors are enough" {
+  var run = Patterned.new()
+  (a, _) = run.allocate_before_two_parked_runs()
+  expect run.resize(a, 440) == a and run.heap.merges.count == 0
+}
+
+test "a block merges and moves if its parked neighbors aren't enough" {
+  var run = Patterned.new()
+  (a, longer_run) = run.allocate_before_two_parked_runs()
+  expect run.resize(a, 441) == longer_run
   expect run.heap.merges.recent() == [
     Merge {
       request: 12,
@@ -309,22 +320,40 @@ test "a merge is fragmented, and not misaligned, if only the block's own address
   expect run.heap.merges.recent().map(merge => merge.reason) == [:fragmented]
 }
 
+// In a full heap, a block of 1,000 bytes is between two freed ones of that size. Returns the first
+// of those, and then the live one.
+fn Patterned.allocate_between_two_freed(edit self) -> (Int, Int) {
+  (a, b, c) = (@allocate(1000), @allocate(1000), @allocate(1000))
+  @fill_up()
+  @free(a)
+  @free(c)
+  (a, b)
+}
+
 test "a block slides over both of its neighbors, if the three are enough" {
   var run = Patterned.new()
-  (a, b, c) = (run.allocate(1000), run.allocate(1000), run.allocate(1000))
-  run.fill_up()
-  run.free(a)
-  run.free(c)
-  merge = Merge { request: 5, size: 3016, alignment: 16, reason: :fragmented, is_resize: true }
-  if each(true, false) {
-    expect run.resize(b, 3016) == a and run.unused_blocks().is_empty()
-    expect run.heap.merges.recent() == [Merge { ..merge, was_served: true }]
-    expect run.heap.refusals == 0
-  } else {
-    expect run.resize(b, 3017) fails NoRoom { size: 3017, alignment: 16 }
-    expect run.heap.merges.recent() == [Merge { ..merge, size: 3017, reason: :exhausted }]
-    expect run.heap.refusals == 1
-  }
+  (a, b) = run.allocate_between_two_freed()
+  expect run.resize(b, 3016) == a and run.unused_blocks().is_empty()
+  expect run.heap.refusals == 0
+  expect run.heap.merges.recent() == [
+    Merge {
+      request: 5,
+      size: 3016,
+      alignment: 16,
+      reason: :fragmented,
+      was_served: true,
+      is_resize: true,
+    },
+  ]
+}
+
+test "a block is refused if it and both of its neighbors are a byte short" {
+  var run = Patterned.new()
+  (_, b) = run.allocate_between_two_freed()
+  expect run.resize(b, 3017) fails NoRoom { size: 3017, alignment: 16 }
+  expect run.heap.refusals == 1
+  expect run.heap.merges.recent()
+    == [Merge { request: 5, size: 3017, alignment: 16, reason: :exhausted, is_resize: true }]
 }
 
 test "a block slides down onto its own bytes" {
