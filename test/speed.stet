@@ -5,6 +5,9 @@ import random
 
 const hole_count = 30_000
 
+// How many steps each load times, unless it has a step for each of its own blocks.
+const step_count = 30_000
+
 // These requests take a few microseconds each, and hundreds if they look at every hole.
 const time_per_request = 100us
 
@@ -35,18 +38,18 @@ fn pages_among_holes() {
   var heap = ParkHeap.new(512 << 20), rng = random.new(1)
   make_holes(edit heap, edit rng, 4096)
   start = Clock.monotonic()
-  for _ in 0..hole_count { _ = heap.allocate(4096, 4096) }
-  check_time(start, hole_count, "pages among holes")
+  for _ in 0..step_count { _ = heap.allocate(4096, 4096) }
+  check_time(start, step_count, "pages among holes")
 }
 
 // The same, for blocks that have to move to become pages.
 fn resizes_among_holes() {
   var heap = ParkHeap.new(512 << 20), rng = random.new(1)
-  small = List.filled_by(hole_count, _ => heap.allocate(24))
+  small = List.filled_by(step_count, _ => heap.allocate(24))
   make_holes(edit heap, edit rng, 4096)
   start = Clock.monotonic()
   for block in small { _ = heap.resize(block, 4096, 4096) }
-  check_time(start, hole_count, "resizes among holes")
+  check_time(start, step_count, "resizes among holes")
 }
 
 // Even a pass over this block's part of the start map would take milliseconds.
@@ -55,12 +58,12 @@ fn huge_block_stays() {
   room = heap.usage.free - 8
   block = heap.allocate(room)
   start = Clock.monotonic()
-  for _ in 0..hole_count {
+  for _ in 0..step_count {
     for size in [2 << 30, room] { _ = heap.resize(block, size) }
   }
 
   if heap.searches != 1 { panic("expected that each resize stays") }
-  check_time(start, 2 * hole_count, "a huge block that stays")
+  check_time(start, 2 * step_count, "a huge block that stays")
 }
 
 // Each block grows back into its own tail, which is by then at the bottom of a long parked list, or
@@ -97,8 +100,8 @@ fn gaps_in_an_old_heap() {
   var heap = ParkHeap.new(64 << 20)
   for _ in 0..150_000_000 { heap.free(heap.allocate(600)) }
   start = Clock.monotonic()
-  for _ in 0..hole_count { _ = heap.allocate(8, 1024) }
-  check_time(start, hole_count, "gaps in an old heap")
+  for _ in 0..step_count { _ = heap.allocate(8, 1024) }
+  check_time(start, step_count, "gaps in an old heap")
 }
 
 // Several alignments take turns, with sizes that are near the holes', and some blocks are freed.
@@ -120,13 +123,13 @@ fn drawn_load(seed: Int) {
   spread = [1, scale / 2][rng.below(2)]
   freed_share = [0.0, 0.3][rng.below(2)]
   start = Clock.monotonic()
-  for step in 0..hole_count {
+  for step in 0..step_count {
     (size, alignment) = kinds[step % kinds.size]
     live.push(heap.allocate(size + rng.below(spread), alignment) catch _ { continue })
     if rng.chance(freed_share) { heap.free(live.swap_remove(rng.below(live.size))) }
   }
 
-  check_time(start, hole_count, "the load with seed {seed}")
+  check_time(start, step_count, "the load with seed {seed}")
 }
 
 fn main() {
