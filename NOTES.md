@@ -19,9 +19,8 @@ None.
 
 ## Other rules
 - A bad size or alignment panics even if a resize's address isn't live.
-- A request looks only at the top of its own parked list. So it can cause a merge although a larger parked block, or an aligned one further down, could have held it.
 - When a request cuts its block from one that hasn't been merged, what's left is still unmerged, so it's parked if it's small.
 - Which of several equal free blocks a request gets isn't specified.
-- A resize's merge is `exhausted` only if the unused bytes and the whole of its own block, header included, are too few. It's served if the block then moves or slides, and a slide adds no joins.
-- `misaligned` is always about a free block. When only a resized block's own address lacks the alignment, the reason is `fragmented`.
+- For a merge's reason, a resized block's own bytes include its header. When only that block's address lacks the alignment, the reason is `fragmented`.
+- A resize's merge is served if the block then moves or slides, and a slide adds no joins.
 - A resize to the same size counts as one that kept its address. A refused resize counts as neither kept nor changed.
