@@ -96,7 +96,6 @@ inline fn Arena.record_state(edit self, block: Int, state: ProofOnly<State>) {
 
   proof @layout.relabeling_is_sound(@region, block, state)
   @layout = proof_only(@layout.with_state(block, state))
-  proof unfold @view().is_sound_but(no_block)
 }
 
 // Pops the parked list for a block size, which has to have a block.
@@ -201,10 +200,7 @@ inline fn Arena.remove_from_lists(edit self, block: Int, size: Int, is_unmerged:
   }
 
   spec start = @view()
-  proof {
-    unfold start.is_sound_but(no_block)
-    start.has_block(block)
-  }
+  proof start.has_block(block)
 
   if size >= min_block {
     @lists.remove(edit @region, size_lists.list_for(block, size, is_unmerged), block)
@@ -287,10 +283,7 @@ inline fn Arena.write_footer(edit self, block: Int, size: Int) {
   claim word_at(@region, block + size - 16) == size and same_header(old @region, @region, block)
 
   spec start = @view()
-  proof {
-    unfold start.is_sound_but(no_block)
-    start.has_block(block)
-  }
+  proof start.has_block(block)
 
   blocks.set_footer(edit @region, block, size)
   proof {
@@ -468,7 +461,6 @@ inline fn Arena.join(edit self, block: Int, next: Int) {
   proof {
     unfold start.is_sound_but(no_block)
     start.has_block(block)
-    start.has_block(next)
   }
 
   blocks.clear_start(edit @region, next)

@@ -65,10 +65,7 @@ fn Arena.has_large_unmerged(self) -> Bool {
   proved require @is_sound()
   claim result == @layout.has_any(:unmerged)
 
-  proof {
-    @view().lists_every_unmerged_block()
-    @view().has_block(no_block)
-  }
+  proof @view().lists_every_unmerged_block()
 
   if @has_no_blocks() { return false }
   @lists.first_unmerged_from(0) is not none or @unmerged.first(@region) is not none

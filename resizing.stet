@@ -245,7 +245,6 @@ fn ParkHeap.move_to_free_block(edit self, address: Int, size: Int, alignment: In
   block = try @find(size, alignment)
   spec (found, was) = (self, @arena.layout)
   moved = @cut(block, size, alignment)
-  proof @giving_follows(start, found, moved, size, alignment)
   spec given = self
   @copy_and_free(address, moved)
   proof @moving_is_resizing(start, given, address, moved, size, alignment)
@@ -262,7 +261,6 @@ fn ParkHeap.copy_and_free(edit self, address: Int, target: Int) {
   spec start = self
   kept_bytes = min(asked_size(@arena.region, address), asked_size(@arena.region, target))
   proof {
-    @arena.opens()
     @arena.view().has_block(address)
     @arena.view().has_block(target)
   }

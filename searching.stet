@@ -226,10 +226,7 @@ inline fn Arena.cut(edit self, edit counts: Usage, block: Int, size: Int, alignm
   claim if (old self).layout.is_all_merged() { @layout.is_all_merged() }
   claim @parked.stacks.builds_on((old self).parked.stacks)
 
-  proof {
-    @view().has_block(block)
-    blocks.gaps_of_blocks(alignment)
-  }
+  proof @view().has_block(block)
 
   is_unmerged = has_flag(@region, block, unmerged_flag)
   stop = block + @remove_free(block)

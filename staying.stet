@@ -49,7 +49,6 @@ inline fn Arena.resize_in_place(edit self, edit counts: Usage, block: Int, size:
   next = @stop_of_live(block)
   stop = if last == block { next } else { @hold_unused(edit counts, next, last) }
   proof {
-    start.lists_only_parked_blocks()
     if last == block {
       start.parked.has_none_in(first, block, block + size_with_header(size))
     } else {
@@ -57,7 +56,6 @@ inline fn Arena.resize_in_place(edit self, edit counts: Usage, block: Int, size:
     }
   }
 
-  prove @parked.stacks.is_without(start.parked.stacks, block, block + size_with_header(size))
   @hold_live(edit counts, block, stop)
   prove @layout.has_joined(was, block, stop) and stop == last + was.size(last)
   @cut_front(edit counts, block, size, stop, is_unmerged)

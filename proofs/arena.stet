@@ -274,7 +274,6 @@ proof fn View.word_survives(
   claim @changes_only_links(after, writer, block, at)
     or (block == held and low < high and touches(at, low, high))
 
-  unfold @is_sound_but(held)
   prove if @owns(writer, at) { @is_link_word(writer, block, at) }
 }
 
@@ -425,8 +424,6 @@ proof fn View.depends_only_on_tiles(self, other: Layout) {
   require every block: Int { other.tile(block) == @layout.tile(block) }
 
   claim now.is_sound_but(no_block)
-
-  unfold @is_sound_but(no_block)
 }
 
 // Merges
@@ -466,11 +463,6 @@ proof fn View.lists_every_parked_block(self) {
   }
 
   @parked.heads_are_tops(@region)
-}
-
-proof fn View.lists_only_parked_blocks(self) {
-  require @is_sound_but(no_block)
-  claim @parked_agree() and @parked.is_valid(@region)
 }
 
 proof fn View.parked_blocks_are_not_zero(self, index: Int) {

@@ -102,8 +102,6 @@ proof fn Layout.unused_bytes_are_in_a_block(self, region: [u8], start: Int, stop
 
   spec block = @block_around(region, @first, start)
   claim @state(block) is :merged and stop <= block + @size(block)
-
-  @has_block(region, block)
 }
 
 proof fn Layout.stretch_is_a_block(self, region: [u8], start: Int, stop: Int) {

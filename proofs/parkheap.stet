@@ -188,6 +188,5 @@ proof fn ParkHeap.giving_follows(
   claim @has_given(before, address, size, alignment)
 
   found.keeps_other_blocks(before, no_block)
-  found.arena.layout.has_same_stretches(before.arena.layout, size_with_header(size), alignment)
   before.arena.layout.has_same_stretches(found.arena.layout, size_with_header(size), alignment)
 }
